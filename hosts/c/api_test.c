@@ -1,0 +1,60 @@
+// Checks that values and failures cross between C and the library intact.
+#include <stdio.h>
+#include <stdlib.h>
+#include <string.h>
+#include "populations.h"
+
+#define COUNT(array) (sizeof(array) / sizeof *(array))
+#define LIST(array) {array, COUNT(array), 0}
+#define EXPECT(condition) expect(condition, #condition, __LINE__)
+
+static void expect(bool is_true, const char *condition, int line) {
+  if (is_true) return;
+  fprintf(stderr, "api_test.c:%d: FAILED: %s\n", line, condition);
+  exit(1);
+}
+
+static populations_Projection start(const populations_Scenario *scenario) {
+  populations_ProjectionOrProblem made = populations_Projection_new(scenario);
+  EXPECT(made.kind == populations_ProjectionOrProblem_ok);
+  return made.ok;
+}
+
+static void advance(populations_Projection *projection, int months) {
+  for (int month = 0; month < months; month++) populations_Projection_advance_month(projection);
+}
+
+static void test_people_age(void) {
+  int64_t ages[] = {0, 12}, people[] = {120, 7};
+  populations_Region regions[] = {{.people = LIST(people)}};
+  populations_Scenario scenario = {.age_groups = LIST(ages), .regions = LIST(regions)};
+  populations_Projection projection = start(&scenario);
+
+  people[0] = ages[1] = -1;  // The projection has its own copy.
+  advance(&projection, 3);
+
+  populations_PopulationList rows = populations_Projection_populations(&projection);
+  EXPECT(rows.size == 2 && rows.data[0].actual == 90 && rows.data[1].actual == 37);
+  populations_drop_PopulationList(&rows);
+  populations_drop_Projection(&projection);
+}
+
+static void test_a_bad_number_is_a_failure(void) {
+  int64_t ages[] = {0}, people[] = {-5};
+  populations_Region regions[] = {{.people = LIST(people)}};
+  populations_Scenario scenario = {.age_groups = LIST(ages), .regions = LIST(regions)};
+
+  populations_ProjectionOrProblem made = populations_Projection_new(&scenario);
+  EXPECT(made.kind == populations_ProjectionOrProblem_failed);
+  EXPECT(made.failed.kind == populations_Problem_negative_people);
+
+  const char *expected = "region 0 has a negative number of people";
+  populations_Text message = populations_Problem_message(&made.failed);
+  EXPECT(message.size == strlen(expected) && memcmp(message.data, expected, message.size) == 0);
+  populations_drop_Text(&message);
+}
+
+int main(void) {
+  test_people_age();
+  test_a_bad_number_is_a_failure();
+}

@@ -1,0 +1,67 @@
+// What the caller supplies, and the checks on it. Its numbers are plain Ints and not ranged types,
+// so that a bad cell in a table is a failure that names its row, and doesn't abort the C program.
+
+// This leaves room in 64 bits for a year's flows, which can count each person many times.
+pub const max_people = 10_000_000_000_000_000
+
+// Each month of age gets a group of its own, so a mistyped age could otherwise fill the memory.
+pub const max_age = 150 * 12
+
+// Each list has an item for each age group.
+pub data Region {
+  // The people at the start. They're spread evenly over their age group's months.
+  people: List<Int>,
+}
+
+// Age groups and regions are known by their positions in these lists, from 0.
+pub data Scenario {
+  // The age in months at which each age group begins. The first is 0, and the last has no end.
+  age_groups: List<Int>,
+  regions: List<Region>,
+}
+
+// Why a scenario or a month was refused. Each number is a position in one of the scenario's lists.
+pub type Problem =
+  | bad_age_groups
+  | wrong_region_size(Size)
+  | negative_people(Size)
+  | too_many_people
+
+Problem is Shown {
+  fn text(self) -> Text {
+    match self {
+      :bad_age_groups => "the age groups must start at 0 months and rise, to at most {max_age}"
+      :wrong_region_size(region) => "region {region} needs one value for each age group"
+      :negative_people(region) => "region {region} has a negative number of people"
+      :too_many_people => "there are more than {max_people.with_commas()} people"
+    }
+  }
+}
+
+// Returns a message for the person who wrote the scenario.
+export fn Problem.message(self) -> Text { "{self}" }
+
+pub fn Scenario.check(self) fails Problem {
+  check_age_groups(@age_groups)
+  @check_regions()
+}
+
+fn check_age_groups(starts: [Int]) fails Problem {
+  if starts.first() != 0 { fail :bad_age_groups }
+  for at in 1..starts.size {
+    if not starts[at - 1] < starts[at] <= max_age { fail :bad_age_groups }
+  }
+}
+
+fn Scenario.check_regions(self) fails Problem {
+  var total = 0
+  for at, region in @regions {
+    if region.people.size != @age_groups.size { fail :wrong_region_size(at) }
+
+    for people in region.people {
+      if people < 0 { fail :negative_people(at) }
+      if people > max_people - total { fail :too_many_people }
+      total += people
+    }
+  }
+}

@@ -1,0 +1,30 @@
+fn valid() -> Scenario {
+  region = Region { people: [10, 20] }
+  Scenario { age_groups: [0, 12], regions: [region, region] }
+}
+
+test "a valid scenario is accepted, up to the limits" {
+  var scenario = valid()
+  scenario.age_groups[1] = max_age
+  scenario.regions[1].people[1] = max_people - 40
+  scenario.check()
+}
+
+test "age groups have to start at zero and rise" {
+  starts: List<Int> = each([], [1, 12], [0, 0], [0, 12, 6], [0, -1], [0, max_age + 1])
+  expect Scenario { ..valid(), age_groups: starts }.check() fails :bad_age_groups
+}
+
+test "a region needs a value for each age group" {
+  var scenario = valid()
+  scenario.regions[1].people.push(5)
+  expect scenario.check() fails :wrong_region_size(1)
+}
+
+test "people can't be negative, or too many to count" {
+  var scenario = valid()
+  scenario.regions[1].people[1] = -1
+  expect scenario.check() fails :negative_people(1)
+  scenario.regions[1].people[1] = each(max_people - 39, Int.max_value())
+  expect scenario.check() fails :too_many_people
+}

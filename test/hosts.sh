@@ -1,0 +1,13 @@
+#!/bin/sh
+# Builds the library for C, and runs the C programs that call it. It runs in the project's folder.
+set -eu
+
+stet build --lib c populations.stet -o dist/c
+
+compile() {
+  cc -O2 -Wall -Wextra -Werror -iquote dist/c "hosts/c/$1.c" dist/c/populations_rt.c \
+    dist/c/libpopulations.a -pthread -o "dist/$1"
+}
+
+compile api_test
+dist/api_test
