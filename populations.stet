@@ -1,15 +1,22 @@
 // Ages regional populations month by month through births, deaths and moves.
 
-import ./ages { AgeGroups }
+import ./books { Account, Book }
 import ./groups { Group, merged }
+import ./rates { Rates }
 import ./rounding
-import ./scenario { Problem, Scenario }
+import ./scenario { Problem, Scenario, max_people }
 
 // A rate is a number of parts in this many, so this rate applies to everyone.
 export const rate_scale = rounding.rate_scale
 
 // A scenario's people, some number of months after its start.
-pub type Projection { ages: AgeGroups, region_count: Size, groups: List<Group>, months: Size = 0 }
+pub type Projection {
+  rates: Rates,
+  region_count: Size,
+  groups: List<Group>,
+  actual: Book,
+  months: Size = 0,
+}
 
 // The people of one age group in one region.
 pub data Population {
@@ -19,41 +26,95 @@ pub data Population {
   actual: Int = 0,
 }
 
+pub data RegionAccounts { actual: Account }
+
+// The year that the latest month belongs to, as far as it has gone.
+pub data Year {
+  // The first year is 1.
+  number: Int,
+  // This is 12 when the year is complete.
+  months: Int,
+  regions: List<RegionAccounts>,
+}
+
 // Starts a projection, which keeps its own copy of what it needs from the scenario.
 export fn Projection.new(scenario: Scenario) -> Projection fails Problem {
   scenario.check()
 
-  ages = AgeGroups.new(scenario.age_groups)
+  rates = Rates.new(scenario)
   var groups = List<Group>()
   for region, given in scenario.regions {
     for age_group, people in given.people {
-      for cohort in ages.spread(age_group, people) {
+      for cohort in rates.ages.spread(age_group, people) {
         groups.push(Group { region, age: cohort.age, people: cohort.people })
       }
     }
   }
 
-  Projection { ages, region_count: scenario.regions.size, groups: merged(groups) }
+  actual = Book.new(scenario.regions.map(region => region.people.sum()))
+  Projection { rates, region_count: scenario.regions.size, groups: merged(groups), actual }
 }
 
-// Makes everyone a month older.
-export fn Projection.advance_month(edit self) {
-  for edit group in @groups { group.age = @ages.next_age(group.age) }
+// Runs a month. It's refused, and changes nothing, if the population has grown too large to count.
+export fn Projection.advance_month(edit self) fails Problem {
+  if @groups.sum(group => group.people) > max_people { fail :too_many_people }
+  if @months % 12 == 0 { @actual.start_year() }
+
+  babies = @draw_births()
+  @remove_dead()
+  @grow_older()
+  @add_babies(babies)
   @groups = merged(replace(edit @groups, []))
   @months += 1
 }
 
+// Returns how many will be born in each region this month.
+fn Projection.draw_births(edit self) -> List<Size> {
+  var babies = List<Size>.filled(@region_count, 0)
+  for group in @groups { babies[group.region] += @rates.draw_births(group) }
+  babies
+}
+
+fn Projection.remove_dead(edit self) {
+  for edit group in @groups {
+    dead = @rates.draw_deaths(group)
+    group.people -= dead
+    @actual.add_deaths(group.region, dead)
+  }
+}
+
+fn Projection.grow_older(edit self) {
+  for edit group in @groups { group.age = @rates.ages.next_age(group.age) }
+}
+
+fn Projection.add_babies(edit self, babies: [Size]) {
+  for region, people in babies {
+    @groups.push(Group { region, age: 0, people })
+    @actual.add_births(region, people)
+  }
+}
+
 // Returns a row for each age group of each region, ordered by region and then by age.
 export fn Projection.populations(self) -> List<Population> {
-  width = @ages.count()
+  width = @rates.ages.count()
   var rows = List<Population>()
   for region in 0..@region_count {
     for age_group in 0..width { rows.push(Population { region, age_group }) }
   }
 
   for group in @groups {
-    rows[group.region * width + @ages.group_of(group.age)].actual += group.people
+    rows[group.region * width + @rates.ages.group_of(group.age)].actual += group.people
   }
 
   rows
+}
+
+// Returns each region's accounts. Read them after every twelfth month, as the next one clears them.
+export fn Projection.year(self) -> Year {
+  years_before = max(@months - 1, 0) / 12
+  Year {
+    number: years_before + 1,
+    months: @months - years_before * 12,
+    regions: @actual.accounts.map(actual => RegionAccounts { actual }),
+  }
 }

@@ -4,16 +4,62 @@ fn Projection.advance(edit self, months: Int) {
   for _ in 0..months { @advance_month() }
 }
 
-fn Projection.actual(self) -> List<Int> { @populations().map(row => row.actual) }
+fn Projection.actual_people(self) -> List<Int> { @populations().map(row => row.actual) }
+
+const percent = rate_scale / 100
+
+// Returns a region in which nobody is born or dies.
+fn region(people: [Int]) -> Region {
+  Region { people, birth_rates: people.map(_ => 0), death_rates: people.map(_ => 0) }
+}
 
 test "people pass through the age groups, and stay in the last" {
   var projection =
-    Projection.new(Scenario { age_groups: [0, 12, 24], regions: [Region { people: [120, 0, 7] }] })
+    Projection.new(Scenario { age_groups: [0, 12, 24], regions: [region([120, 0, 7])] })
 
   projection.advance(1)
-  expect projection.actual() == [110, 10, 7]
+  expect projection.actual_people() == [110, 10, 7]
   projection.advance(12)
-  expect projection.actual() == [0, 110, 17]
+  expect projection.actual_people() == [0, 110, 17]
   projection.advance(100)
-  expect projection.actual() == [0, 0, 127]
+  expect projection.actual_people() == [0, 0, 127]
+}
+
+test "births and deaths come from the people who began the month" {
+  town = Region {
+    people: [0, 1000],
+    birth_rates: [0, 10 * percent],
+    death_rates: [100 * percent, 50 * percent],
+  }
+
+  var projection = Projection.new(Scenario { age_groups: [0, 12], regions: [town] })
+  projection.advance(1)
+  expect projection.actual_people() == [100, 500]
+  projection.advance(1)
+  expect projection.actual_people() == [50, 250]
+  expect projection.year().regions[0].actual
+    == Account { opening: 1000, births: 150, deaths: 850, closing: 300 }
+}
+
+test "a year opens with what the last one closed with" {
+  town = Region { ..region([1000]), death_rates: [1 * percent] }
+  var projection = Projection.new(Scenario { age_groups: [0], regions: [town] })
+  expect projection.year() is Year { number: 1, months: 0, .. }
+
+  projection.advance(12)
+  expect projection.year() is Year { number: 1, months: 12, .. }
+  expect projection.year().regions[0].actual == Account { opening: 1000, deaths: 114, closing: 886 }
+
+  projection.advance(1)
+  expect projection.year() is Year { number: 2, months: 1, .. }
+  expect projection.year().regions[0].actual == Account { opening: 886, deaths: 8, closing: 878 }
+}
+
+test "a population that outgrows the counts is refused, and left as it was" {
+  town = Region { ..region([max_people]), birth_rates: [100 * percent] }
+  var projection = Projection.new(Scenario { age_groups: [0], regions: [town] })
+  projection.advance(1)
+  year = projection.year()
+  expect projection.advance_month() fails :too_many_people
+  expect projection.year() == year and projection.actual_people() == [2 * max_people]
 }

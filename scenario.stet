@@ -1,6 +1,8 @@
 // What the caller supplies, and the checks on it. Its numbers are plain Ints and not ranged types,
 // so that a bad cell in a table is a failure that names its row, and doesn't abort the C program.
 
+import ./rounding { Rate, rate_scale }
+
 // This leaves room in 64 bits for a year's flows, which can count each person many times.
 pub const max_people = 10_000_000_000_000_000
 
@@ -11,6 +13,10 @@ pub const max_age = 150 * 12
 pub data Region {
   // The people at the start. They're spread evenly over their age group's months.
   people: List<Int>,
+  // Births in a month for each person of the age group, in parts of `rate_scale`.
+  birth_rates: List<Int>,
+  // The share of the age group that dies in a month.
+  death_rates: List<Int>,
 }
 
 // Age groups and regions are known by their positions in these lists, from 0.
@@ -25,6 +31,7 @@ pub type Problem =
   | bad_age_groups
   | wrong_region_size(Size)
   | negative_people(Size)
+  | bad_region_rate(Size)
   | too_many_people
 
 Problem is Shown {
@@ -33,6 +40,7 @@ Problem is Shown {
       :bad_age_groups => "the age groups must start at 0 months and rise, to at most {max_age}"
       :wrong_region_size(region) => "region {region} needs one value for each age group"
       :negative_people(region) => "region {region} has a negative number of people"
+      :bad_region_rate(region) => "region {region} has a rate outside 0 to {rate_scale}"
       :too_many_people => "there are more than {max_people.with_commas()} people"
     }
   }
@@ -56,7 +64,11 @@ fn check_age_groups(starts: [Int]) fails Problem {
 fn Scenario.check_regions(self) fails Problem {
   var total = 0
   for at, region in @regions {
-    if region.people.size != @age_groups.size { fail :wrong_region_size(at) }
+    sizes = [region.people.size, region.birth_rates.size, region.death_rates.size]
+    if sizes.any(size => size != @age_groups.size) { fail :wrong_region_size(at) }
+    if not are_rates(region.birth_rates) or not are_rates(region.death_rates) {
+      fail :bad_region_rate(at)
+    }
 
     for people in region.people {
       if people < 0 { fail :negative_people(at) }
@@ -65,3 +77,5 @@ fn Scenario.check_regions(self) fails Problem {
     }
   }
 }
+
+fn are_rates(numbers: [Int]) -> Bool { numbers.all(number => Rate.of(number) is not none) }

@@ -1,5 +1,5 @@
 fn valid() -> Scenario {
-  region = Region { people: [10, 20] }
+  region = Region { people: [10, 20], birth_rates: [0, rate_scale], death_rates: [1, 2] }
   Scenario { age_groups: [0, 12], regions: [region, region] }
 }
 
@@ -17,7 +17,13 @@ test "age groups have to start at zero and rise" {
 
 test "a region needs a value for each age group" {
   var scenario = valid()
-  scenario.regions[1].people.push(5)
+  edit region = scenario.regions[1]
+  match each(0..3) {
+    0 => region.people.push(5)
+    1 => region.birth_rates.clear()
+    else => region.death_rates.push(5)
+  }
+
   expect scenario.check() fails :wrong_region_size(1)
 }
 
@@ -27,4 +33,12 @@ test "people can't be negative, or too many to count" {
   expect scenario.check() fails :negative_people(1)
   scenario.regions[1].people[1] = each(max_people - 39, Int.max_value())
   expect scenario.check() fails :too_many_people
+}
+
+test "a region's rates are from nobody to everyone" {
+  var scenario = valid()
+  edit region = scenario.regions[1]
+  edit rates = if each(true, false) { region.birth_rates } else { region.death_rates }
+  rates[1] = each(-1, rate_scale + 1)
+  expect scenario.check() fails :bad_region_rate(1)
 }

@@ -21,12 +21,16 @@ static populations_Projection start(const populations_Scenario *scenario) {
 }
 
 static void advance(populations_Projection *projection, int months) {
-  for (int month = 0; month < months; month++) populations_Projection_advance_month(projection);
+  for (int month = 0; month < months; month++) {
+    EXPECT(populations_Projection_advance_month(projection).kind == populations_NothingOrProblem_ok);
+  }
 }
 
 static void test_people_age(void) {
-  int64_t ages[] = {0, 12}, people[] = {120, 7};
-  populations_Region regions[] = {{.people = LIST(people)}};
+  int64_t ages[] = {0, 12}, people[] = {120, 7}, zeros[] = {0, 0};
+  populations_Region regions[] = {
+    {.people = LIST(people), .birth_rates = LIST(zeros), .death_rates = LIST(zeros)},
+  };
   populations_Scenario scenario = {.age_groups = LIST(ages), .regions = LIST(regions)};
   populations_Projection projection = start(&scenario);
 
@@ -40,8 +44,10 @@ static void test_people_age(void) {
 }
 
 static void test_a_bad_number_is_a_failure(void) {
-  int64_t ages[] = {0}, people[] = {-5};
-  populations_Region regions[] = {{.people = LIST(people)}};
+  int64_t ages[] = {0}, people[] = {-5}, zeros[] = {0};
+  populations_Region regions[] = {
+    {.people = LIST(people), .birth_rates = LIST(zeros), .death_rates = LIST(zeros)},
+  };
   populations_Scenario scenario = {.age_groups = LIST(ages), .regions = LIST(regions)};
 
   populations_ProjectionOrProblem made = populations_Projection_new(&scenario);
