@@ -33,3 +33,10 @@ pub fn Book.add_deaths(edit self, region: Size, people: Size) {
   @accounts[region].deaths += people
   @accounts[region].closing -= people
 }
+
+pub fn Book.add_moves(edit self, from: Size, to: Size, people: Size) {
+  @accounts[from].departures += people
+  @accounts[from].closing -= people
+  @accounts[to].arrivals += people
+  @accounts[to].closing += people
+}

@@ -62,6 +62,7 @@ export fn Projection.advance_month(edit self) fails Problem {
 
   babies = @draw_births()
   @remove_dead()
+  @move_people()
   @grow_older()
   @add_babies(babies)
   @groups = merged(replace(edit @groups, []))
@@ -81,6 +82,20 @@ fn Projection.remove_dead(edit self) {
     group.people -= dead
     @actual.add_deaths(group.region, dead)
   }
+}
+
+fn Projection.move_people(edit self) {
+  // Those who arrive are kept apart until the end, so that nobody moves twice in a month.
+  var arrived = List<Group>()
+  for edit group in @groups {
+    for move in @rates.draw_moves(group) {
+      group.people -= move.people
+      arrived.push(Group { region: move.to, age: group.age, people: move.people })
+      @actual.add_moves(group.region, move.to, move.people)
+    }
+  }
+
+  @groups.append(arrived)
 }
 
 fn Projection.grow_older(edit self) {

@@ -1,4 +1,4 @@
-import ./scenario { Region }
+import ./scenario { Region, Route }
 
 fn Projection.advance(edit self, months: Int) {
   for _ in 0..months { @advance_month() }
@@ -62,4 +62,40 @@ test "a population that outgrows the counts is refused, and left as it was" {
   year = projection.year()
   expect projection.advance_month() fails :too_many_people
   expect projection.year() == year and projection.actual_people() == [2 * max_people]
+}
+
+fn route(from: Int, to: Int, rate: Int) -> Route { Route { from, to, move_rates: [rate] } }
+
+// Starts regions that have one age group, and no births or deaths.
+fn start(people: [Int], routes: [Route]) -> Projection {
+  Projection.new(Scenario { age_groups: [0], regions: people.map(each => region([each])), routes })
+}
+
+test "each route takes its share of the region" {
+  var projection = start([1000, 0, 0], [route(0, 1, 10 * percent), route(0, 2, 30 * percent)])
+  projection.advance(1)
+  expect projection.actual_people() == [600, 100, 300]
+  expect projection.year().regions.map(accounts => accounts.actual) == [
+    Account { opening: 1000, departures: 400, closing: 600 },
+    Account { arrivals: 100, closing: 100 },
+    Account { arrivals: 300, closing: 300 },
+  ]
+}
+
+test "one person isn't sent along two routes that would each round up" {
+  var projection = start([1, 0, 0], [route(0, 1, 50 * percent), route(0, 2, 50 * percent)])
+  projection.advance(1)
+  expect projection.actual_people() == [0, 1, 0]
+}
+
+test "nobody moves twice in a month" {
+  var projection = start([5, 0, 0], [route(0, 1, 100 * percent), route(1, 2, 100 * percent)])
+  projection.advance(1)
+  expect projection.actual_people() == [0, 5, 0]
+}
+
+test "a route that takes less than a person a month still takes its share" {
+  var projection = start([1000, 0], [route(0, 1, percent / 100)])
+  projection.advance(100)
+  expect projection.actual_people() == [990, 10]
 }

@@ -19,11 +19,20 @@ pub data Region {
   death_rates: List<Int>,
 }
 
+// Moves in one direction between two regions. Nobody sets out between two that have no route.
+pub data Route {
+  from: Int,
+  to: Int,
+  // For each age group, the share of those in `from` who take this route in a month.
+  move_rates: List<Int>,
+}
+
 // Age groups and regions are known by their positions in these lists, from 0.
 pub data Scenario {
   // The age in months at which each age group begins. The first is 0, and the last has no end.
   age_groups: List<Int>,
   regions: List<Region>,
+  routes: List<Route> = [],
 }
 
 // Why a scenario or a month was refused. Each number is a position in one of the scenario's lists.
@@ -32,6 +41,11 @@ pub type Problem =
   | wrong_region_size(Size)
   | negative_people(Size)
   | bad_region_rate(Size)
+  | bad_route_ends(Size)
+  | repeated_route(Size)
+  | wrong_route_size(Size)
+  | bad_route_rate(Size)
+  | too_many_leaving(Size)
   | too_many_people
 
 Problem is Shown {
@@ -41,6 +55,11 @@ Problem is Shown {
       :wrong_region_size(region) => "region {region} needs one value for each age group"
       :negative_people(region) => "region {region} has a negative number of people"
       :bad_region_rate(region) => "region {region} has a rate outside 0 to {rate_scale}"
+      :bad_route_ends(route) => "route {route} must join two different regions of the scenario"
+      :repeated_route(route) => "route {route} has the same ends as an earlier one"
+      :wrong_route_size(route) => "route {route} needs one move rate for each age group"
+      :bad_route_rate(route) => "route {route} has a rate outside 0 to {rate_scale}"
+      :too_many_leaving(region) => "the routes from region {region} take over 100% of an age group"
       :too_many_people => "there are more than {max_people.with_commas()} people"
     }
   }
@@ -52,6 +71,7 @@ export fn Problem.message(self) -> Text { "{self}" }
 pub fn Scenario.check(self) fails Problem {
   check_age_groups(@age_groups)
   @check_regions()
+  @check_routes()
 }
 
 fn check_age_groups(starts: [Int]) fails Problem {
@@ -74,6 +94,25 @@ fn Scenario.check_regions(self) fails Problem {
       if people < 0 { fail :negative_people(at) }
       if people > max_people - total { fail :too_many_people }
       total += people
+    }
+  }
+}
+
+fn Scenario.check_routes(self) fails Problem {
+  var seen = Set<(Int, Int)>()
+  var leaving = @regions.map(_ => List.filled(@age_groups.size, 0))
+  for at, route in @routes {
+    has_regions = 0 <= route.from < @regions.size and 0 <= route.to < @regions.size
+    if not has_regions or route.from == route.to { fail :bad_route_ends(at) }
+    if seen.has((route.from, route.to)) { fail :repeated_route(at) }
+    seen.add((route.from, route.to))
+
+    if route.move_rates.size != @age_groups.size { fail :wrong_route_size(at) }
+    if not are_rates(route.move_rates) { fail :bad_route_rate(at) }
+    for age_group, rate in route.move_rates {
+      edit total = leaving[route.from][age_group]
+      total += rate
+      if total > rate_scale { fail :too_many_leaving(route.from) }
     }
   }
 }
