@@ -1,6 +1,14 @@
 // Whole people who are alike in everything that the library remembers.
 
-pub data Group { region: Size, age: Size, people: Size }
+import ./stays { Stay }
+
+pub data Group {
+  region: Size,
+  age: Size,
+  people: Size,
+  // This is none for people who have settled, or have never moved.
+  stay: Stay? = none,
+}
 
 // Sorts the groups, joins those that have become alike, and drops the empty ones.
 pub fn merged(take groups: List<Group>) -> List<Group> {
@@ -19,6 +27,15 @@ pub fn merged(take groups: List<Group>) -> List<Group> {
   joined
 }
 
-fn Group.is_like(self, other: Group) -> Bool { @region == other.region and @age == other.age }
+fn Group.is_like(self, other: Group) -> Bool {
+  @region == other.region and @age == other.age and @stay == other.stay
+}
 
-fn comes_before(a: Group, b: Group) -> Bool { (a.region, a.age) < (b.region, b.age) }
+fn comes_before(a: Group, b: Group) -> Bool {
+  if a.region != b.region { return a.region < b.region }
+  if a.age != b.age { return a.age < b.age }
+  match (a.stay, b.stay) {
+    (some(first), some(second)) => first.comes_before(second)
+    else => b.stay is not none
+  }
+}

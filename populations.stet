@@ -5,6 +5,7 @@ import ./groups { Group, merged }
 import ./rates { Rates }
 import ./rounding
 import ./scenario { Problem, Scenario, max_people }
+import ./stays { Stay }
 
 // A rate is a number of parts in this many, so this rate applies to everyone.
 export const rate_scale = rounding.rate_scale
@@ -25,6 +26,9 @@ pub data Population {
   // Those who are there.
   actual: Int = 0,
 }
+
+// People who moved from `origin` to `region`, perhaps on their way back, and are still there.
+pub data Newcomers { region: Size, origin: Size, months_since_arrival: Size, people: Int }
 
 pub data RegionAccounts { actual: Account }
 
@@ -63,7 +67,7 @@ export fn Projection.advance_month(edit self) fails Problem {
   babies = @draw_births()
   @remove_dead()
   @move_people()
-  @grow_older()
+  @pass_month()
   @add_babies(babies)
   @groups = merged(replace(edit @groups, []))
   @months += 1
@@ -90,7 +94,8 @@ fn Projection.move_people(edit self) {
   for edit group in @groups {
     for move in @rates.draw_moves(group) {
       group.people -= move.people
-      arrived.push(Group { region: move.to, age: group.age, people: move.people })
+      stay = Stay { route: move.route, origin: group.region }
+      arrived.push(Group { region: move.to, age: group.age, people: move.people, stay })
       @actual.add_moves(group.region, move.to, move.people)
     }
   }
@@ -98,8 +103,16 @@ fn Projection.move_people(edit self) {
   @groups.append(arrived)
 }
 
-fn Projection.grow_older(edit self) {
-  for edit group in @groups { group.age = @rates.ages.next_age(group.age) }
+// Adds the month to every age and every stay.
+fn Projection.pass_month(edit self) {
+  for edit group in @groups {
+    group.age = @rates.ages.next_age(group.age)
+
+    edit stay = group.stay else continue
+    stay.months += 1
+    if stay.route is some(route) and not @rates.can_return(route, stay.months) { stay.route = none }
+    if stay.is_settled() { group.stay = none }
+  }
 }
 
 fn Projection.add_babies(edit self, babies: [Size]) {
@@ -122,6 +135,19 @@ export fn Projection.populations(self) -> List<Population> {
   }
 
   rows
+}
+
+// Returns the people who might still go back, ordered by the fields of a row.
+export fn Projection.newcomers(self) -> List<Newcomers> {
+  var totals = Map<(Size, Size, Size), Int>()
+  for group in @groups {
+    stay = group.stay else continue
+    totals.get_or_insert((group.region, stay.origin, stay.months), 0) += group.people
+  }
+
+  totals.keys().sorted().map(key => {
+    Newcomers { region: key.0, origin: key.1, months_since_arrival: key.2, people: totals[key] }
+  })
 }
 
 // Returns each region's accounts. Read them after every twelfth month, as the next one clears them.

@@ -64,7 +64,9 @@ test "a population that outgrows the counts is refused, and left as it was" {
   expect projection.year() == year and projection.actual_people() == [2 * max_people]
 }
 
-fn route(from: Int, to: Int, rate: Int) -> Route { Route { from, to, move_rates: [rate] } }
+fn route(from: Int, to: Int, rate: Int, take return_rates: List<Int> = []) -> Route {
+  Route { from, to, move_rates: [rate], return_rates }
+}
 
 // Starts regions that have one age group, and no births or deaths.
 fn start(people: [Int], routes: [Route]) -> Projection {
@@ -98,4 +100,30 @@ test "a route that takes less than a person a month still takes its share" {
   var projection = start([1000, 0], [route(0, 1, percent / 100)])
   projection.advance(100)
   expect projection.actual_people() == [990, 10]
+}
+
+test "people go back at the rate for the length of their stay" {
+  var projection = start([1000, 0], [route(0, 1, 10 * percent, [0, 50 * percent])])
+  projection.advance(2)
+  expect projection.newcomers() == [
+    Newcomers { region: 1, origin: 0, months_since_arrival: 1, people: 90 },
+    Newcomers { region: 1, origin: 0, months_since_arrival: 2, people: 100 },
+  ]
+
+  projection.advance(1)
+  expect projection.actual_people() == [810 - 81 + 50, 190 + 81 - 50]
+}
+
+test "people go back to their own origin" {
+  back = 100 * percent
+  var projection = start([3, 5, 0], [route(0, 2, back, [back]), route(1, 2, back, [back])])
+  projection.advance(2)
+  expect projection.actual_people() == [3, 5, 0]
+}
+
+test "going back isn't a trip that has a return of its own" {
+  routes = [route(0, 1, 10 * percent, [100 * percent]), route(1, 0, 0, [100 * percent])]
+  var projection = start([100, 0], routes)
+  projection.advance(3)
+  expect projection.actual_people() == [91, 9]
 }

@@ -10,15 +10,16 @@ import ./scenario { Region, Route, Scenario }
 type Cell { births: Share, deaths: Share, leavers: Share, exits: List<Exit> }
 
 // Its share is of the leavers that the earlier exits didn't take, so the last takes all the rest.
-type Exit { to: Size, share: Share }
+type Exit { route: Size, to: Size, share: Share }
 
-fn Cell.new(region: Region, routes: [Route], age_group: Size) -> Cell {
-  total = routes.sum(route => route.move_rates[age_group])
+// `leading_out` has the positions in `routes` of those that start in the region.
+fn Cell.new(region: Region, age_group: Size, routes: [Route], leading_out: [Size]) -> Cell {
+  total = leading_out.sum(route => routes[route].move_rates[age_group])
   var exits = List<Exit>(), remaining = total
-  for route in routes {
-    rate = route.move_rates[age_group]
+  for route in leading_out {
+    rate = routes[route].move_rates[age_group]
     if rate > 0 {
-      exits.push(Exit { to: route.to, share: Share.new(rate, remaining) })
+      exits.push(Exit { route, to: routes[route].to, share: Share.new(rate, remaining) })
     }
 
     remaining -= rate
@@ -32,20 +33,29 @@ fn Cell.new(region: Region, routes: [Route], age_group: Size) -> Cell {
   }
 }
 
-pub type Rates { pub readonly ages: AgeGroups, cells: List<List<Cell>> }
+pub type Rates {
+  pub readonly ages: AgeGroups,
+  // By region, and then by age group.
+  cells: List<List<Cell>>,
+  // By route, and then by month of the stay.
+  returns: List<List<Share>>,
+}
 
 // The scenario has to have passed its check.
 pub fn Rates.new(scenario: Scenario) -> Rates {
   ages = AgeGroups.new(scenario.age_groups)
-  var routes_from = scenario.regions.map(_ => List<Route>())
-  for route in scenario.routes { routes_from[route.from].push(route) }
+  var routes_from = scenario.regions.map(_ => List<Size>())
+  for at, route in scenario.routes { routes_from[route.from].push(at) }
 
   var cells = List<List<Cell>>()
   for at, region in scenario.regions {
-    cells.push(List.filled_by(ages.count(), group => Cell.new(region, routes_from[at], group)))
+    cells.push(List.filled_by(ages.count(), age_group => {
+      Cell.new(region, age_group, scenario.routes, routes_from[at])
+    }))
   }
 
-  Rates { ages, cells }
+  returns = scenario.routes.map(route => route.return_rates.map(rate => Share.new(rate)))
+  Rates { ages, cells, returns }
 }
 
 fn Rates.cell(self, group: Group) -> edit Cell { @cells[group.region][@ages.group_of(group.age)] }
@@ -54,16 +64,28 @@ pub fn Rates.draw_births(edit self, group: Group) -> Size { @cell(group).births.
 
 pub fn Rates.draw_deaths(edit self, group: Group) -> Size { @cell(group).deaths.draw(group.people) }
 
-pub data Move { to: Size, people: Size }
+// Returns whether a route has a return rate for a stay of this length.
+pub fn Rates.can_return(self, route: Size, months: Size) -> Bool { months <= @returns[route].size }
 
-// Returns the parts of a group that leave its region this month.
+// The route is none for people who are going back where they came from.
+pub data Move { to: Size, route: Size?, people: Size }
+
+// Returns the parts of a group that leave its region this month. Returns are drawn first, and the
+// routes' rates apply to those who are left.
 pub fn Rates.draw_moves(edit self, group: Group) -> List<Move> {
+  var moves = List<Move>(), remaining = group.people
+  if group.stay is some(stay) and stay.route is some(route) {
+    people = @returns[route][stay.months - 1].draw(remaining)
+    if people > 0 { moves.push(Move { to: stay.origin, route: none, people }) }
+    remaining -= people
+  }
+
   edit cell = @cell(group)
-  var moves = List<Move>(), leavers = cell.leavers.draw(group.people)
+  var leavers = cell.leavers.draw(remaining)
   for edit exit in cell.exits {
     if leavers == 0 { break }
     people = exit.share.draw(leavers)
-    if people > 0 { moves.push(Move { to: exit.to, people }) }
+    if people > 0 { moves.push(Move { to: exit.to, route: exit.route, people }) }
     leavers -= people
   }
 

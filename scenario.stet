@@ -25,6 +25,9 @@ pub data Route {
   to: Int,
   // For each age group, the share of those in `from` who take this route in a month.
   move_rates: List<Int>,
+  // Of those who took this route and are still in `to`, the share who go back after exactly 1
+  // month, after 2 months, and so on. It can be any length, or empty.
+  return_rates: List<Int> = [],
 }
 
 // Age groups and regions are known by their positions in these lists, from 0.
@@ -108,7 +111,10 @@ fn Scenario.check_routes(self) fails Problem {
     seen.add((route.from, route.to))
 
     if route.move_rates.size != @age_groups.size { fail :wrong_route_size(at) }
-    if not are_rates(route.move_rates) { fail :bad_route_rate(at) }
+    if not are_rates(route.move_rates) or not are_rates(route.return_rates) {
+      fail :bad_route_rate(at)
+    }
+
     for age_group, rate in route.move_rates {
       edit total = leaving[route.from][age_group]
       total += rate

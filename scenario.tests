@@ -74,3 +74,9 @@ test "the routes from a region can't take more than everyone" {
   scenario.routes[1].move_rates[1] = 2
   expect scenario.check() fails :too_many_leaving(2)
 }
+
+test "a route's return rates are checked too" {
+  var scenario = valid()
+  scenario.routes[1].return_rates = [0, rate_scale, each(-1, rate_scale + 1)]
+  expect scenario.check() fails :bad_route_rate(1)
+}
