@@ -10,6 +10,11 @@ pub data Group {
   stay: Stay? = none,
 }
 
+// Returns the region where a rule has these people living.
+pub fn Group.residence(self, rule: Size) -> Size {
+  if @stay is some(stay) { stay.records[rule].residence } else { @region }
+}
+
 // Sorts the groups, joins those that have become alike, and drops the empty ones.
 pub fn merged(take groups: List<Group>) -> List<Group> {
   groups.sort_with(comes_before)
@@ -34,8 +39,7 @@ fn Group.is_like(self, other: Group) -> Bool {
 fn comes_before(a: Group, b: Group) -> Bool {
   if a.region != b.region { return a.region < b.region }
   if a.age != b.age { return a.age < b.age }
-  match (a.stay, b.stay) {
-    (some(first), some(second)) => first.comes_before(second)
-    else => b.stay is not none
-  }
+  second = b.stay else return false
+  first = a.stay else return true
+  first.comes_before(second)
 }

@@ -3,9 +3,9 @@
 import ./books { Account, Book }
 import ./groups { Group, merged }
 import ./rates { Rates }
+import ./residence { Rules }
 import ./rounding
 import ./scenario { Problem, Scenario, max_people }
-import ./stays { Stay }
 
 // A rate is a number of parts in this many, so this rate applies to everyone.
 export const rate_scale = rounding.rate_scale
@@ -13,9 +13,12 @@ export const rate_scale = rounding.rate_scale
 // A scenario's people, some number of months after its start.
 pub type Projection {
   rates: Rates,
+  rules: Rules,
   region_count: Size,
   groups: List<Group>,
   actual: Book,
+  // A book for each rule. A region is reported from the book of its own country's rule.
+  recorded: List<Book>,
   months: Size = 0,
 }
 
@@ -25,12 +28,14 @@ pub data Population {
   age_group: Size,
   // Those who are there.
   actual: Int = 0,
+  // Those whom the region's country has living there, wherever they are.
+  recorded: Int = 0,
 }
 
 // People who moved from `origin` to `region`, perhaps on their way back, and are still there.
 pub data Newcomers { region: Size, origin: Size, months_since_arrival: Size, people: Int }
 
-pub data RegionAccounts { actual: Account }
+pub data RegionAccounts { actual: Account, recorded: Account }
 
 // The year that the latest month belongs to, as far as it has gone.
 pub data Year {
@@ -56,13 +61,21 @@ export fn Projection.new(scenario: Scenario) -> Projection fails Problem {
   }
 
   actual = Book.new(scenario.regions.map(region => region.people.sum()))
-  Projection { rates, region_count: scenario.regions.size, groups: merged(groups), actual }
+  rules = Rules.new(scenario)
+  Projection {
+    rates,
+    rules,
+    region_count: scenario.regions.size,
+    groups: merged(groups),
+    actual,
+    recorded: List.filled(rules.thresholds.size, actual),
+  }
 }
 
 // Runs a month. It's refused, and changes nothing, if the population has grown too large to count.
 export fn Projection.advance_month(edit self) fails Problem {
   if @groups.sum(group => group.people) > max_people { fail :too_many_people }
-  if @months % 12 == 0 { @actual.start_year() }
+  if @months % 12 == 0 { @start_year() }
 
   babies = @draw_births()
   @remove_dead()
@@ -71,6 +84,11 @@ export fn Projection.advance_month(edit self) fails Problem {
   @add_babies(babies)
   @groups = merged(replace(edit @groups, []))
   @months += 1
+}
+
+fn Projection.start_year(edit self) {
+  @actual.start_year()
+  for edit book in @recorded { book.start_year() }
 }
 
 // Returns how many will be born in each region this month.
@@ -85,6 +103,7 @@ fn Projection.remove_dead(edit self) {
     dead = @rates.draw_deaths(group)
     group.people -= dead
     @actual.add_deaths(group.region, dead)
+    for rule, edit book in @recorded { book.add_deaths(group.residence(rule), dead) }
   }
 }
 
@@ -94,7 +113,7 @@ fn Projection.move_people(edit self) {
   for edit group in @groups {
     for move in @rates.draw_moves(group) {
       group.people -= move.people
-      stay = Stay { route: move.route, origin: group.region }
+      stay = @rules.begin_stay(group, move.to, move.route)
       arrived.push(Group { region: move.to, age: group.age, people: move.people, stay })
       @actual.add_moves(group.region, move.to, move.people)
     }
@@ -103,15 +122,22 @@ fn Projection.move_people(edit self) {
   @groups.append(arrived)
 }
 
-// Adds the month to every age and every stay.
+// Adds the month to every age and every stay, and counts the stays that reach a threshold.
 fn Projection.pass_month(edit self) {
   for edit group in @groups {
     group.age = @rates.ages.next_age(group.age)
 
     edit stay = group.stay else continue
     stay.months += 1
+    stay.months_in_country += 1
+    for rule, edit book in @recorded {
+      if not @rules.is_migration(rule, group.region, stay) { continue }
+      book.add_moves(stay.records[rule].residence, group.region, group.people)
+      stay.records[rule].residence = group.region
+    }
+
     if stay.route is some(route) and not @rates.can_return(route, stay.months) { stay.route = none }
-    if stay.is_settled() { group.stay = none }
+    if @rules.is_settled(stay) { group.stay = none }
   }
 }
 
@@ -119,6 +145,7 @@ fn Projection.add_babies(edit self, babies: [Size]) {
   for region, people in babies {
     @groups.push(Group { region, age: 0, people })
     @actual.add_births(region, people)
+    for edit book in @recorded { book.add_births(region, people) }
   }
 }
 
@@ -131,13 +158,21 @@ export fn Projection.populations(self) -> List<Population> {
   }
 
   for group in @groups {
-    rows[group.region * width + @rates.ages.group_of(group.age)].actual += group.people
+    age_group = @rates.ages.group_of(group.age)
+    rows[group.region * width + age_group].actual += group.people
+    for rule in 0..@recorded.size {
+      residence = group.residence(rule)
+      if @rules.of_region(residence) == rule {
+        rows[residence * width + age_group].recorded += group.people
+      }
+    }
   }
 
   rows
 }
 
-// Returns the people who might still go back, ordered by the fields of a row.
+// Returns those who haven't reached the longest threshold, or whom a return rate still applies to.
+// The rows are ordered by region, origin and months.
 export fn Projection.newcomers(self) -> List<Newcomers> {
   var totals = Map<(Size, Size, Size), Int>()
   for group in @groups {
@@ -156,6 +191,9 @@ export fn Projection.year(self) -> Year {
   Year {
     number: years_before + 1,
     months: @months - years_before * 12,
-    regions: @actual.accounts.map(actual => RegionAccounts { actual }),
+    regions: List.filled_by(@region_count, region => RegionAccounts {
+      actual: @actual.accounts[region],
+      recorded: @recorded[@rules.of_region(region)].accounts[region],
+    }),
   }
 }

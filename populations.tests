@@ -1,4 +1,4 @@
-import ./scenario { Region, Route }
+import ./scenario { Country, Region, Route }
 
 fn Projection.advance(edit self, months: Int) {
   for _ in 0..months { @advance_month() }
@@ -7,15 +7,16 @@ fn Projection.advance(edit self, months: Int) {
 fn Projection.actual_people(self) -> List<Int> { @populations().map(row => row.actual) }
 
 const percent = rate_scale / 100
+const countries: List<Country> = [Country { threshold: 0 }]
 
 // Returns a region in which nobody is born or dies.
 fn region(people: [Int]) -> Region {
-  Region { people, birth_rates: people.map(_ => 0), death_rates: people.map(_ => 0) }
+  Region { country: 0, people, birth_rates: people.map(_ => 0), death_rates: people.map(_ => 0) }
 }
 
 test "people pass through the age groups, and stay in the last" {
   var projection =
-    Projection.new(Scenario { age_groups: [0, 12, 24], regions: [region([120, 0, 7])] })
+    Projection.new(Scenario { age_groups: [0, 12, 24], countries, regions: [region([120, 0, 7])] })
 
   projection.advance(1)
   expect projection.actual_people() == [110, 10, 7]
@@ -27,12 +28,13 @@ test "people pass through the age groups, and stay in the last" {
 
 test "births and deaths come from the people who began the month" {
   town = Region {
+    country: 0,
     people: [0, 1000],
     birth_rates: [0, 10 * percent],
     death_rates: [100 * percent, 50 * percent],
   }
 
-  var projection = Projection.new(Scenario { age_groups: [0, 12], regions: [town] })
+  var projection = Projection.new(Scenario { age_groups: [0, 12], countries, regions: [town] })
   projection.advance(1)
   expect projection.actual_people() == [100, 500]
   projection.advance(1)
@@ -43,7 +45,7 @@ test "births and deaths come from the people who began the month" {
 
 test "a year opens with what the last one closed with" {
   town = Region { ..region([1000]), death_rates: [1 * percent] }
-  var projection = Projection.new(Scenario { age_groups: [0], regions: [town] })
+  var projection = Projection.new(Scenario { age_groups: [0], countries, regions: [town] })
   expect projection.year() is Year { number: 1, months: 0, .. }
 
   projection.advance(12)
@@ -57,7 +59,7 @@ test "a year opens with what the last one closed with" {
 
 test "a population that outgrows the counts is refused, and left as it was" {
   town = Region { ..region([max_people]), birth_rates: [100 * percent] }
-  var projection = Projection.new(Scenario { age_groups: [0], regions: [town] })
+  var projection = Projection.new(Scenario { age_groups: [0], countries, regions: [town] })
   projection.advance(1)
   year = projection.year()
   expect projection.advance_month() fails :too_many_people
@@ -70,7 +72,12 @@ fn route(from: Int, to: Int, rate: Int, take return_rates: List<Int> = []) -> Ro
 
 // Starts regions that have one age group, and no births or deaths.
 fn start(people: [Int], routes: [Route]) -> Projection {
-  Projection.new(Scenario { age_groups: [0], regions: people.map(each => region([each])), routes })
+  Projection.new(Scenario {
+    age_groups: [0],
+    countries,
+    regions: people.map(each => region([each])),
+    routes,
+  })
 }
 
 test "each route takes its share of the region" {

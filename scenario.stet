@@ -9,8 +9,14 @@ pub const max_people = 10_000_000_000_000_000
 // Each month of age gets a group of its own, so a mistyped age could otherwise fill the memory.
 pub const max_age = 150 * 12
 
+pub data Country {
+  // The months that a stay has to last for this country to count it as migration, in or out.
+  threshold: Int,
+}
+
 // Each list has an item for each age group.
 pub data Region {
+  country: Int,
   // The people at the start. They're spread evenly over their age group's months.
   people: List<Int>,
   // Births in a month for each person of the age group, in parts of `rate_scale`.
@@ -30,10 +36,11 @@ pub data Route {
   return_rates: List<Int> = [],
 }
 
-// Age groups and regions are known by their positions in these lists, from 0.
+// Age groups, countries and regions are known by their positions in these lists, from 0.
 pub data Scenario {
   // The age in months at which each age group begins. The first is 0, and the last has no end.
   age_groups: List<Int>,
+  countries: List<Country>,
   regions: List<Region>,
   routes: List<Route> = [],
 }
@@ -41,6 +48,8 @@ pub data Scenario {
 // Why a scenario or a month was refused. Each number is a position in one of the scenario's lists.
 pub type Problem =
   | bad_age_groups
+  | bad_threshold(Size)
+  | unknown_country(Size)
   | wrong_region_size(Size)
   | negative_people(Size)
   | bad_region_rate(Size)
@@ -55,6 +64,8 @@ Problem is Shown {
   fn text(self) -> Text {
     match self {
       :bad_age_groups => "the age groups must start at 0 months and rise, to at most {max_age}"
+      :bad_threshold(country) => "country {country} has a threshold outside 0 to 2^56 months"
+      :unknown_country(region) => "region {region} isn't in a country of the scenario"
       :wrong_region_size(region) => "region {region} needs one value for each age group"
       :negative_people(region) => "region {region} has a negative number of people"
       :bad_region_rate(region) => "region {region} has a rate outside 0 to {rate_scale}"
@@ -73,6 +84,10 @@ export fn Problem.message(self) -> Text { "{self}" }
 
 pub fn Scenario.check(self) fails Problem {
   check_age_groups(@age_groups)
+  for at, country in @countries {
+    if Size.of(country.threshold) is none { fail :bad_threshold(at) }
+  }
+
   @check_regions()
   @check_routes()
 }
@@ -87,6 +102,8 @@ fn check_age_groups(starts: [Int]) fails Problem {
 fn Scenario.check_regions(self) fails Problem {
   var total = 0
   for at, region in @regions {
+    if not 0 <= region.country < @countries.size { fail :unknown_country(at) }
+
     sizes = [region.people.size, region.birth_rates.size, region.death_rates.size]
     if sizes.any(size => size != @age_groups.size) { fail :wrong_region_size(at) }
     if not are_rates(region.birth_rates) or not are_rates(region.death_rates) {

@@ -1,11 +1,18 @@
 fn valid() -> Scenario {
-  region = Region { people: [10, 20], birth_rates: [0, rate_scale], death_rates: [1, 2] }
+  region = Region {
+    country: 0,
+    people: [10, 20],
+    birth_rates: [0, rate_scale],
+    death_rates: [1, 2],
+  }
+
   routes: List<Route> = [
     Route { from: 2, to: 0, move_rates: [0, rate_scale - 1] },
     Route { from: 2, to: 1, move_rates: [rate_scale, 1] },
   ]
 
-  Scenario { age_groups: [0, 12], regions: [region, region, region], routes }
+  countries: List<Country> = [Country { threshold: 12 }, Country { threshold: 0 }]
+  Scenario { age_groups: [0, 12], countries, regions: [region, region, region], routes }
 }
 
 test "a valid scenario is accepted, up to the limits" {
@@ -18,6 +25,18 @@ test "a valid scenario is accepted, up to the limits" {
 test "age groups have to start at zero and rise" {
   starts: List<Int> = each([], [1, 12], [0, 0], [0, 12, 6], [0, -1], [0, max_age + 1])
   expect Scenario { ..valid(), age_groups: starts }.check() fails :bad_age_groups
+}
+
+test "a threshold is a number of months" {
+  var scenario = valid()
+  scenario.countries[1].threshold = each(-1, Int.max_value())
+  expect scenario.check() fails :bad_threshold(1)
+}
+
+test "a region is in one of the countries" {
+  var scenario = valid()
+  scenario.regions[1].country = each(-1, 2)
+  expect scenario.check() fails :unknown_country(1)
 }
 
 test "a region needs a value for each age group" {

@@ -1,5 +1,10 @@
 // What's remembered about people who have moved, until it can no longer matter.
 
+// What the statistics say about these people under one threshold.
+pub data Record { residence: Size }
+
+Record is Ordered
+
 pub data Stay {
   // The route that they came by, for as long as its return rates apply to them. It's none for
   // those who are going back themselves, or they'd be sent to and fro.
@@ -8,11 +13,24 @@ pub data Stay {
   months: Size = 0,
   // The region that they came from.
   origin: Size,
+  // Like `months`, but a move to another region of the same country doesn't restart it.
+  months_in_country: Size,
+  // One for each rule of residence.
+  records: List<Record>,
 }
 
 // Orders stays by the return rate that applies to them, with those that have none first.
+//
+// What depends on the thresholds has to come last. Groups that differ only in that are then drawn
+// from in a row, which gives what one group would, so rounding can't let a threshold move anyone.
 pub fn Stay.comes_before(self, other: Stay) -> Bool {
-  (@route else -1, @months, @origin) < (other.route else -1, other.months, other.origin)
+  if @numbers() != other.numbers() {
+    @numbers() < other.numbers()
+  } else {
+    @records < other.records
+  }
 }
 
-pub fn Stay.is_settled(self) -> Bool { @route is none }
+fn Stay.numbers(self) -> (Int, Int, Int, Int) {
+  (@route else -1, @months, @origin, @months_in_country)
+}

@@ -28,10 +28,13 @@ static void advance(populations_Projection *projection, int months) {
 
 static void test_people_age(void) {
   int64_t ages[] = {0, 12}, people[] = {120, 7}, zeros[] = {0, 0};
+  populations_Country countries[] = {{.threshold = 12}};
   populations_Region regions[] = {
-    {.people = LIST(people), .birth_rates = LIST(zeros), .death_rates = LIST(zeros)},
+    {.country = 0, .people = LIST(people), .birth_rates = LIST(zeros), .death_rates = LIST(zeros)},
   };
-  populations_Scenario scenario = {.age_groups = LIST(ages), .regions = LIST(regions)};
+  populations_Scenario scenario = {
+    .age_groups = LIST(ages), .countries = LIST(countries), .regions = LIST(regions),
+  };
   populations_Projection projection = start(&scenario);
 
   people[0] = ages[1] = -1;  // The projection has its own copy.
@@ -45,10 +48,13 @@ static void test_people_age(void) {
 
 static void test_a_bad_number_is_a_failure(void) {
   int64_t ages[] = {0}, people[] = {-5}, zeros[] = {0};
+  populations_Country countries[] = {{.threshold = 12}};
   populations_Region regions[] = {
-    {.people = LIST(people), .birth_rates = LIST(zeros), .death_rates = LIST(zeros)},
+    {.country = 0, .people = LIST(people), .birth_rates = LIST(zeros), .death_rates = LIST(zeros)},
   };
-  populations_Scenario scenario = {.age_groups = LIST(ages), .regions = LIST(regions)};
+  populations_Scenario scenario = {
+    .age_groups = LIST(ages), .countries = LIST(countries), .regions = LIST(regions),
+  };
 
   populations_ProjectionOrProblem made = populations_Projection_new(&scenario);
   EXPECT(made.kind == populations_ProjectionOrProblem_failed);

@@ -1,0 +1,56 @@
+// Decides where the statistics have people living.
+//
+// A country applies its own threshold to everywhere that a person has been, and counts them if that
+// puts them in one of its regions. Countries with the same threshold always agree, so they share a
+// rule, and a stay has a record for each rule.
+
+import ./groups { Group }
+import ./scenario { Scenario }
+import ./stays { Record, Stay }
+
+pub type Rules {
+  // The different thresholds, shortest first. A rule is a position in this list.
+  pub readonly thresholds: List<Size>,
+  rule_by_country: List<Size>,
+  country_by_region: List<Size>,
+}
+
+// The scenario has to have passed its check.
+pub fn Rules.new(scenario: Scenario) -> Rules {
+  given = scenario.countries.map(country => Size(country.threshold))
+  var thresholds = given.sorted()
+  thresholds.dedup()
+
+  Rules {
+    thresholds,
+    rule_by_country: given.map(months => thresholds.find(months) else panic("each one is listed")),
+    country_by_region: scenario.regions.map(region => Size(region.country)),
+  }
+}
+
+pub fn Rules.country_of(self, region: Size) -> Size { @country_by_region[region] }
+
+pub fn Rules.of_country(self, country: Size) -> Size { @rule_by_country[country] }
+
+pub fn Rules.of_region(self, region: Size) -> Size { @of_country(@country_of(region)) }
+
+// Returns the stay that part of a group begins by moving. The move itself changes no residence.
+pub fn Rules.begin_stay(self, group: Group, to: Size, route: Size?) -> Stay {
+  records = List.filled_by(@thresholds.size, rule => Record { residence: group.residence(rule) })
+  is_abroad = @country_of(to) != @country_of(group.region)
+  months_in_country = if is_abroad { 0 } else { group.stay?.months_in_country else 0 }
+  Stay { route, origin: group.region, months_in_country, records }
+}
+
+// Returns whether a rule should now move the residence of people who are staying in a region.
+pub fn Rules.is_migration(self, rule: Size, region: Size, stay: Stay) -> Bool {
+  residence = stay.records[rule].residence
+  is_abroad = @country_of(residence) != @country_of(region)
+  months = if is_abroad { stay.months_in_country } else { stay.months }
+  residence != region and months >= @thresholds[rule]
+}
+
+// Returns whether a stay can be forgotten, since it has met every threshold and nobody will return.
+pub fn Rules.is_settled(self, stay: Stay) -> Bool {
+  stay.route is none and @thresholds.all(threshold => stay.months >= threshold)
+}
