@@ -1,6 +1,7 @@
 // Ages regional populations month by month through births, deaths and moves.
 
 import ./books { Account, Book }
+import ./gaps { Gap, Gaps }
 import ./groups { Group, merged }
 import ./rates { Rates }
 import ./residence { Rules }
@@ -19,6 +20,7 @@ pub type Projection {
   actual: Book,
   // A book for each rule. A region is reported from the book of its own country's rule.
   recorded: List<Book>,
+  gaps: Gaps,
   months: Size = 0,
 }
 
@@ -44,6 +46,8 @@ pub data Year {
   // This is 12 when the year is complete.
   months: Int,
   regions: List<RegionAccounts>,
+  // A row for each ordered pair of countries that has anything to report, sorted by the pair.
+  gaps: List<Gap>,
 }
 
 // Starts a projection, which keeps its own copy of what it needs from the scenario.
@@ -69,6 +73,7 @@ export fn Projection.new(scenario: Scenario) -> Projection fails Problem {
     groups: merged(groups),
     actual,
     recorded: List.filled(rules.thresholds.size, actual),
+    gaps: Gaps.new(),
   }
 }
 
@@ -89,6 +94,7 @@ export fn Projection.advance_month(edit self) fails Problem {
 fn Projection.start_year(edit self) {
   @actual.start_year()
   for edit book in @recorded { book.start_year() }
+  @gaps.start_year()
 }
 
 // Returns how many will be born in each region this month.
@@ -101,9 +107,12 @@ fn Projection.draw_births(edit self) -> List<Size> {
 fn Projection.remove_dead(edit self) {
   for edit group in @groups {
     dead = @rates.draw_deaths(group)
+    if dead == 0 { continue }
+
     group.people -= dead
     @actual.add_deaths(group.region, dead)
     for rule, edit book in @recorded { book.add_deaths(group.residence(rule), dead) }
+    @gaps.add_deaths(@rules, group, dead)
   }
 }
 
@@ -116,6 +125,7 @@ fn Projection.move_people(edit self) {
       stay = @rules.begin_stay(group, move.to, move.route)
       arrived.push(Group { region: move.to, age: group.age, people: move.people, stay })
       @actual.add_moves(group.region, move.to, move.people)
+      @gaps.add_move(@rules, group, move.to, move.people)
     }
   }
 
@@ -132,8 +142,13 @@ fn Projection.pass_month(edit self) {
     stay.months_in_country += 1
     for rule, edit book in @recorded {
       if not @rules.is_migration(rule, group.region, stay) { continue }
-      book.add_moves(stay.records[rule].residence, group.region, group.people)
-      stay.records[rule].residence = group.region
+
+      from = replace(edit stay.records[rule].residence, group.region)
+      book.add_moves(from, group.region, group.people)
+      country = @rules.country_of(group.region)
+      if @rules.country_of(from) != country {
+        @gaps.add_migration(@rules, rule, country, stay, group.people)
+      }
     }
 
     if stay.route is some(route) and not @rates.can_return(route, stay.months) { stay.route = none }
@@ -185,7 +200,7 @@ export fn Projection.newcomers(self) -> List<Newcomers> {
   })
 }
 
-// Returns each region's accounts. Read them after every twelfth month, as the next one clears them.
+// Returns the year's accounts. Read them after every twelfth month, as the next one clears them.
 export fn Projection.year(self) -> Year {
   years_before = max(@months - 1, 0) / 12
   Year {
@@ -195,5 +210,6 @@ export fn Projection.year(self) -> Year {
       actual: @actual.accounts[region],
       recorded: @recorded[@rules.of_region(region)].accounts[region],
     }),
+    gaps: @gaps.rows(),
   }
 }

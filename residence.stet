@@ -36,10 +36,17 @@ pub fn Rules.of_region(self, region: Size) -> Size { @of_country(@country_of(reg
 
 // Returns the stay that part of a group begins by moving. The move itself changes no residence.
 pub fn Rules.begin_stay(self, group: Group, to: Size, route: Size?) -> Stay {
-  records = List.filled_by(@thresholds.size, rule => Record { residence: group.residence(rule) })
   is_abroad = @country_of(to) != @country_of(group.region)
-  months_in_country = if is_abroad { 0 } else { group.stay?.months_in_country else 0 }
-  Stay { route, origin: group.region, months_in_country, records }
+  if not is_abroad and group.stay is some(stay) {
+    return Stay { ..stay, route, months: 0, origin: group.region }
+  }
+
+  records = List.filled_by(@thresholds.size, rule => {
+    residence = group.residence(rule)
+    Record { residence, country_before: @country_of(residence) }
+  })
+
+  Stay { route, origin: group.region, months_in_country: 0, records }
 }
 
 // Returns whether a rule should now move the residence of people who are staying in a region.

@@ -1,7 +1,12 @@
 // What's remembered about people who have moved, until it can no longer matter.
 
 // What the statistics say about these people under one threshold.
-pub data Record { residence: Size }
+pub data Record {
+  // The region that they live in.
+  residence: Size,
+  // The country that they lived in just before they entered the one that they're in.
+  country_before: Size,
+}
 
 Record is Ordered
 
