@@ -186,8 +186,8 @@ export fn Projection.populations(self) -> List<Population> {
   rows
 }
 
-// Returns those who haven't reached the longest threshold, or whom a return rate still applies to.
-// The rows are ordered by region, origin and months.
+// Returns those who arrived less than a year ago, haven't reached the longest threshold, or still
+// have a return rate ahead of them. The rows are ordered by region, origin and months.
 export fn Projection.newcomers(self) -> List<Newcomers> {
   var totals = Map<(Size, Size, Size), Int>()
   for group in @groups {

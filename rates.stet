@@ -37,6 +37,10 @@ pub type Rates {
   pub readonly ages: AgeGroups,
   // By region, and then by age group.
   cells: List<List<Cell>>,
+  // The same rates, with remainders of their own, for people in the first year of a stay. Their
+  // groups are tiny, and a remainder that came through large ones would hit them too often or too
+  // seldom for years on end.
+  newcomer_cells: List<List<Cell>>,
   // By route, and then by month of the stay.
   returns: List<List<Share>>,
 }
@@ -55,10 +59,17 @@ pub fn Rates.new(scenario: Scenario) -> Rates {
   }
 
   returns = scenario.routes.map(route => route.return_rates.map(rate => Share.new(rate)))
-  Rates { ages, cells, returns }
+  Rates { ages, cells, newcomer_cells: cells, returns }
 }
 
-fn Rates.cell(self, group: Group) -> edit Cell { @cells[group.region][@ages.group_of(group.age)] }
+fn Rates.cell(self, group: Group) -> edit Cell {
+  age_group = @ages.group_of(group.age)
+  if group.stay is some(stay) and stay.is_in_first_year() {
+    @newcomer_cells[group.region][age_group]
+  } else {
+    @cells[group.region][age_group]
+  }
+}
 
 pub fn Rates.draw_births(edit self, group: Group) -> Size { @cell(group).births.draw(group.people) }
 

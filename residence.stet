@@ -59,5 +59,7 @@ pub fn Rules.is_migration(self, rule: Size, region: Size, stay: Stay) -> Bool {
 
 // Returns whether a stay can be forgotten, since it has met every threshold and nobody will return.
 pub fn Rules.is_settled(self, stay: Stay) -> Bool {
-  stay.route is none and @thresholds.all(threshold => stay.months >= threshold)
+  stay.route is none
+    and not stay.is_in_first_year()
+    and @thresholds.all(threshold => stay.months >= threshold)
 }

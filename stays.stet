@@ -39,3 +39,6 @@ pub fn Stay.comes_before(self, other: Stay) -> Bool {
 fn Stay.numbers(self) -> (Int, Int, Int, Int) {
   (@route else -1, @months, @origin, @months_in_country)
 }
+
+// Every stay is remembered through its first year, whatever the thresholds are.
+pub fn Stay.is_in_first_year(self) -> Bool { @months < 12 }

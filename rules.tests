@@ -1,0 +1,162 @@
+// Tries the rules in NOTES.md on random scenarios whose rates need rounding.
+
+import random
+import ./books { Account }
+import ./gaps { Gap, Tally }
+import ./populations { Projection, Year, rate_scale }
+import ./scenario { Country, Region, Route, Scenario }
+
+const age_groups: List<Int> = [0, 2, 5]
+
+fn random_rates(edit rng: random.Rng, count: Size, most: Int) -> List<Int> {
+  List.filled_by(count, _ => if rng.below(4) == 0 { 0 } else { rng.below(most + 1) })
+}
+
+fn random_countries(edit rng: random.Rng) -> List<Country> {
+  List.filled_by(3, _ => Country { threshold: rng.below(15) })
+}
+
+// Makes four regions in three countries, with groups of fewer than `crowd` people.
+fn random_scenario(edit rng: random.Rng, crowd: Int) -> Scenario {
+  regions = [0, 1, 1, 2].map(country => Region {
+    country,
+    people: age_groups.map(_ => rng.below(crowd)),
+    birth_rates: random_rates(edit rng, 3, rate_scale / 10),
+    death_rates: random_rates(edit rng, 3, rate_scale / 10),
+  })
+
+  most_moving = rate_scale / [3, 10, 100][rng.below(3)]
+  var routes = List<Route>()
+  for from in 0..4 {
+    for to in 0..4 {
+      if from == to or rng.below(5) == 0 { continue }
+      move_rates = random_rates(edit rng, 3, most_moving)
+      return_months = rng.below(8)
+      return_rates = random_rates(edit rng, return_months, rate_scale / 2)
+      routes.push(Route { from, to, move_rates, return_rates })
+    }
+  }
+
+  rng.shuffle(edit routes)
+  Scenario { age_groups, countries: random_countries(edit rng), regions, routes }
+}
+
+fn expect_balanced(account: Account, last_year: Account, people: Int) {
+  expect account.opening == last_year.closing and account.closing == people
+  expect account.opening + account.births + account.arrivals - account.deaths - account.departures
+    == account.closing
+}
+
+fn expect_explained(tally: Tally, matched: Int) {
+  reasons = [
+    tally.waiting_at_closing,
+    tally.returned_early,
+    tally.moved_on,
+    tally.died,
+    tally.already_resident,
+    tally.other_origin,
+  ]
+
+  expect reasons.all(people => people >= 0)
+  expect tally.counted + tally.waiting_at_opening == matched + reasons.sum()
+}
+
+test "accounts balance, and gaps are explained in full" (seed: u32) {
+  var rng = random.new(seed)
+  scenario = random_scenario(edit rng, each(4, 100))
+  var projection = Projection.new(scenario), last_year = projection.year()
+  for _ in 0..27 {
+    projection.advance_month()
+    year = projection.year()
+    rows = projection.populations()
+    expect rows.all(row => row.actual >= 0 and row.recorded >= 0)
+
+    for region, accounts in year.regions {
+      own = rows.filter(row => row.region == region)
+      last = last_year.regions[region]
+      expect_balanced(accounts.actual, last.actual, own.sum(row => row.actual))
+      expect_balanced(accounts.recorded, last.recorded, own.sum(row => row.recorded))
+    }
+
+    for gap in year.gaps {
+      expect_explained(gap.departures, gap.matched)
+      expect_explained(gap.arrivals, gap.matched)
+    }
+
+    // Country 0 is just region 0, so its gaps have to hold all that region's migration.
+    recorded = year.regions[0].recorded
+    expect total(year, gap => Int(gap.from == 0) * gap.departures.counted) == recorded.departures
+    expect total(year, gap => Int(gap.to == 0) * gap.arrivals.counted) == recorded.arrivals
+
+    if year.months == 12 { last_year = year }
+  }
+}
+
+fn total(year: Year, people: fn(Gap) -> Int) -> Int { year.gaps.sum(people) }
+
+test "moves alone leave the total as it was" (seed: u32) {
+  var rng = random.new(seed), scenario = random_scenario(edit rng, each(2, 100))
+  for edit region in scenario.regions {
+    region.birth_rates.fill(0)
+    region.death_rates.fill(0)
+  }
+
+  people = scenario.regions.sum(region => region.people.sum())
+  var projection = Projection.new(scenario)
+  for _ in 0..15 {
+    projection.advance_month()
+    expect projection.populations().sum(row => row.actual) == people
+  }
+}
+
+test "other thresholds don't change where anyone is" (seed: u32) {
+  var rng = random.new(seed)
+  scenario = random_scenario(edit rng, each(4, 100))
+  var one = Projection.new(scenario)
+  var other = Projection.new(Scenario { ..scenario, countries: random_countries(edit rng) })
+  for _ in 0..27 {
+    one.advance_month()
+    other.advance_month()
+    expect one.populations().map(row => row.actual) == other.populations().map(row => row.actual)
+    expect one.year().regions.map(row => row.actual) == other.year().regions.map(row => row.actual)
+  }
+}
+
+test "with one threshold for all, everyone is recorded once and there's no gap" (seed: u32) {
+  var rng = random.new(seed), scenario = random_scenario(edit rng, 100)
+  scenario.countries.fill(Country { threshold: rng.below(15) })
+  var projection = Projection.new(scenario)
+  for _ in 0..15 {
+    projection.advance_month()
+    expect projection.populations().sum(row => row.actual - row.recorded) == 0
+    expect projection.year().gaps.all(gap => gap.departures.counted == gap.arrivals.counted)
+  }
+}
+
+// Rounding mustn't favor small groups of newcomers, or pass them over.
+test "newcomers die at the same rate as everyone else" {
+  rate = rate_scale / 1000
+  region = Region {
+    country: 0,
+    people: [each(777_777, 1_000_000), 0],
+    birth_rates: [0, 0],
+    death_rates: [rate, rate],
+  }
+
+  var projection = Projection.new(Scenario {
+    age_groups: [0, 1200],
+    countries: [Country { threshold: 12 }, Country { threshold: 1 }],
+    regions: [region, Region { ..region, country: 1 }],
+    routes: [Route { from: 0, to: 1, move_rates: [3 * rate, 3 * rate] }],
+  })
+
+  var at_risk = 0, died = 0
+  for _ in 0..60 {
+    at_risk += total(projection.year(), gap => gap.arrivals.waiting_at_closing)
+    projection.advance_month()
+    if projection.year().months == 12 { died += total(projection.year(), gap => gap.arrivals.died) }
+  }
+
+  // When newcomers shared a remainder with the settled, these were 14% apart.
+  expect (died - at_risk / 1000).abs() <= 1 and died > 1000
+}
