@@ -12,5 +12,9 @@ compile() {
 compile api_test
 dist/api_test
 
+compile batch
+dist/batch > dist/batch.txt
+diff hosts/c/batch.txt dist/batch.txt
+
 compile europe_test
 dist/europe_test 1

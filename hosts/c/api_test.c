@@ -66,7 +66,39 @@ static void test_a_bad_number_is_a_failure(void) {
   populations_drop_Text(&message);
 }
 
+static void test_an_early_return(void) {
+  const int64_t everyone = populations_rate_scale;
+  int64_t ages[] = {0, 1}, zeros[] = {0, 0}, people[] = {10, 0};
+  int64_t moves[] = {everyone, 0}, returns[] = {0, 0, 0, 0, everyone};
+  populations_Country countries[] = {{.threshold = 12}, {.threshold = 3}};
+  populations_Region regions[] = {
+    {.country = 0, .people = LIST(people), .birth_rates = LIST(zeros), .death_rates = LIST(zeros)},
+    {.country = 1, .people = LIST(zeros), .birth_rates = LIST(zeros), .death_rates = LIST(zeros)},
+  };
+  populations_Route routes[] = {
+    {.from = 0, .to = 1, .move_rates = LIST(moves), .return_rates = LIST(returns)},
+  };
+  populations_Projection projection = start(&(populations_Scenario){
+    LIST(ages), LIST(countries), LIST(regions), LIST(routes),
+  });
+
+  advance(&projection, 7);
+
+  populations_NewcomersList newcomers = populations_Projection_newcomers(&projection);
+  EXPECT(newcomers.size == 1 && newcomers.data[0].region == 0 && newcomers.data[0].origin == 1);
+  EXPECT(newcomers.data[0].months_since_arrival == 2 && newcomers.data[0].people == 10);
+  populations_drop_NewcomersList(&newcomers);
+
+  populations_Year year = populations_Projection_year(&projection);
+  EXPECT(year.regions.data[1].actual.closing == 0 && year.regions.data[1].recorded.closing == 10);
+  EXPECT(year.gaps.size == 2 && year.gaps.data[0].departures.counted == 0);
+  EXPECT(year.gaps.data[0].arrivals.counted == 10 && year.gaps.data[0].arrivals.returned_early == 10);
+  populations_drop_Year(&year);
+  populations_drop_Projection(&projection);
+}
+
 int main(void) {
   test_people_age();
+  test_an_early_return();
   test_a_bad_number_is_a_failure();
 }
