@@ -11,8 +11,14 @@ pub data Account {
   closing: Int = 0,
 }
 
+pub spec fn Account.is_balanced(self) -> Bool {
+  @closing == @opening + @births + @arrivals - @deaths - @departures
+}
+
 // An account for each region, under one idea of where people live.
 pub type Book { pub readonly accounts: List<Account> }
+  claim every account in @accounts { account.is_balanced() }
+  claim @accounts.sum(account => account.arrivals) == @accounts.sum(account => account.departures)
 
 pub fn Book.new(populations: [Int]) -> Book {
   Book { accounts: populations.map(people => Account { opening: people, closing: people }) }

@@ -43,6 +43,22 @@ pub data Gap {
   arrivals: Tally = Tally {},
 }
 
+// Says that every stay that a side counted is under exactly one heading.
+spec fn Tally.is_explained(self, matched: Int) -> Bool {
+  @counted + @waiting_at_opening
+    == matched
+      + @waiting_at_closing
+      + @returned_early
+      + @moved_on
+      + @died
+      + @already_resident
+      + @other_origin
+}
+
+pub spec fn Gap.is_explained(self) -> Bool {
+  @departures.is_explained(@matched) and @arrivals.is_explained(@matched)
+}
+
 type Side = departures | arrivals
 
 // How a stay that one country counts looks to the other.
@@ -91,6 +107,7 @@ fn Tally.next_year(self) -> Tally {
 }
 
 pub type Gaps { by_countries: Map<(Size, Size), Gap> }
+  claim every _, gap in @by_countries { gap.is_explained() }
 
 pub fn Gaps.new() -> Gaps { Gaps { by_countries: Map() } }
 
@@ -103,6 +120,8 @@ pub fn Gaps.start_year(edit self) {
 
 // Returns the gaps that have anything in them, ordered by their countries.
 pub fn Gaps.rows(self) -> List<Gap> {
+  claim every gap in result { gap.is_explained() }
+
   @by_countries.values()
     .filter(gap => gap != Gap { from: gap.from, to: gap.to })
     .sorted_by(gap => (gap.from, gap.to))

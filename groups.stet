@@ -15,12 +15,19 @@ pub fn Group.residence(self, rule: Size) -> Size {
   if @stay is some(stay) { stay.records[rule].residence } else { @region }
 }
 
+pub spec fn total(groups: [Group]) -> Int { groups.sum(group => group.people) }
+
 // Sorts the groups, joins those that have become alike, and drops the empty ones.
 pub fn merged(take groups: List<Group>) -> List<Group> {
+  claim total(result) == total(old groups)
+
   groups.sort_with(comes_before)
 
+  spec sorted = groups
   var joined = List<Group>()
-  for group in take groups {
+  for at, group in take groups {
+    invariant total(joined) == total(sorted[..at])
+
     if group.people == 0 { continue }
     if edit joined.last() is some(last) and last.is_like(group) {
       last.people += group.people

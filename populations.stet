@@ -2,7 +2,7 @@
 
 import ./books { Account, Book }
 import ./gaps { Gap, Gaps }
-import ./groups { Group, merged }
+import ./groups { Group, merged, total }
 import ./rates { Rates }
 import ./residence { Rules }
 import ./rounding
@@ -117,6 +117,8 @@ fn Projection.remove_dead(edit self) {
 }
 
 fn Projection.move_people(edit self) {
+  claim total(@groups) == total(old @groups)
+
   // Those who arrive are kept apart until the end, so that nobody moves twice in a month.
   var arrived = List<Group>()
   for edit group in @groups {
@@ -202,6 +204,12 @@ export fn Projection.newcomers(self) -> List<Newcomers> {
 
 // Returns the year's accounts. Read them after every twelfth month, as the next one clears them.
 export fn Projection.year(self) -> Year {
+  claim every region in result.regions {
+    region.actual.is_balanced() and region.recorded.is_balanced()
+  }
+
+  claim every gap in result.gaps { gap.is_explained() }
+
   years_before = max(@months - 1, 0) / 12
   Year {
     number: years_before + 1,

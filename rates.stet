@@ -73,7 +73,11 @@ fn Rates.cell(self, group: Group) -> edit Cell {
 
 pub fn Rates.draw_births(edit self, group: Group) -> Size { @cell(group).births.draw(group.people) }
 
-pub fn Rates.draw_deaths(edit self, group: Group) -> Size { @cell(group).deaths.draw(group.people) }
+pub fn Rates.draw_deaths(edit self, group: Group) -> Size {
+  claim result <= group.people
+
+  @cell(group).deaths.draw(group.people)
+}
 
 // Returns whether a route has a return rate for a stay of this length.
 pub fn Rates.can_return(self, route: Size, months: Size) -> Bool { months <= @returns[route].size }
@@ -84,6 +88,8 @@ pub data Move { to: Size, route: Size?, people: Size }
 // Returns the parts of a group that leave its region this month. Returns are drawn first, and the
 // routes' rates apply to those who are left.
 pub fn Rates.draw_moves(edit self, group: Group) -> List<Move> {
+  claim result.sum(move => move.people) <= group.people
+
   var moves = List<Move>(), remaining = group.people
   if group.stay is some(stay) and stay.route is some(route) {
     people = @returns[route][stay.months - 1].draw(remaining)
@@ -94,6 +100,8 @@ pub fn Rates.draw_moves(edit self, group: Group) -> List<Move> {
   edit cell = @cell(group)
   var leavers = cell.leavers.draw(remaining)
   for edit exit in cell.exits {
+    invariant moves.sum(move => move.people) + leavers <= group.people
+
     if leavers == 0 { break }
     people = exit.share.draw(leavers)
     if people > 0 { moves.push(Move { to: exit.to, route: exit.route, people }) }
