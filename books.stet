@@ -1,5 +1,7 @@
 // Keeps each region's account of the current year.
 
+import ./groups { Group, headcount, no_rule }
+
 // One region's year so far. `closing` is `opening + births + arrivals - deaths - departures`.
 pub data Account {
   opening: Int = 0,
@@ -20,29 +22,101 @@ pub type Book { pub readonly accounts: List<Account> }
   claim every account in @accounts { account.is_balanced() }
   claim @accounts.sum(account => account.arrivals) == @accounts.sum(account => account.departures)
 
-pub fn Book.new(populations: [Int]) -> Book {
+fn Book.new(populations: [Int]) -> Book {
   Book { accounts: populations.map(people => Account { opening: people, closing: people }) }
 }
 
-pub fn Book.start_year(edit self) {
+fn Book.start_year(edit self) {
   for edit account in @accounts {
     account = Account { opening: account.closing, closing: account.closing }
   }
 }
 
-pub fn Book.add_births(edit self, region: Size, people: Size) {
+fn Book.add_births(edit self, region: Size, people: Size) {
   @accounts[region].births += people
   @accounts[region].closing += people
 }
 
-pub fn Book.add_deaths(edit self, region: Size, people: Size) {
+fn Book.add_deaths(edit self, region: Size, people: Size) {
   @accounts[region].deaths += people
   @accounts[region].closing -= people
 }
 
-pub fn Book.add_moves(edit self, from: Size, to: Size, people: Size) {
+fn Book.add_moves(edit self, from: Size, to: Size, people: Size) {
   @accounts[from].departures += people
   @accounts[from].closing -= people
   @accounts[to].arrivals += people
   @accounts[to].closing += people
+}
+
+// The book of where people are, and a book for each rule of residence.
+pub type Books { pub readonly actual: Book, pub readonly recorded: List<Book> }
+
+pub spec fn Books.closing(self, rule: Int, region: Int) -> Int {
+  book = @recorded.get(rule) else @actual
+  book.accounts.get(region)?.closing else 0
+}
+
+// Returns how far a closing population is from a count of the groups.
+pub spec fn Books.excess(self, groups: [Group], rule: Int, region: Int) -> Int {
+  @closing(rule, region) - headcount(groups, rule, region)
+}
+
+// Opens the books on people who are all settled.
+pub fn Books.new(groups: [Group], region_count: Size, rule_count: Size) -> Books {
+  proved require every group in groups { group.stay is none }
+
+  claim result.recorded.size == rule_count
+  claim every rule in no_rule..rule_count, region: Int { result.excess(groups, rule, region) == 0 }
+
+  var populations = List.filled(region_count, 0)
+  for at, group in groups {
+    invariant every rule: Int, region: Int {
+      (populations.get(region) else 0) == headcount(groups[..at], rule, region)
+    }
+
+    populations[group.region] += group.people
+  }
+
+  actual = Book.new(populations)
+  Books { actual, recorded: List.filled(rule_count, actual) }
+}
+
+pub fn Books.start_year(edit self) {
+  claim @recorded.size == old @recorded.size
+  claim every rule: Int, region: Int { @closing(rule, region) == (old self).closing(rule, region) }
+
+  @actual.start_year()
+  for edit book in @recorded { book.start_year() }
+}
+
+// Babies live where they're born, under every rule.
+pub fn Books.add_births(edit self, at: Size, people: Size) {
+  claim @recorded.size == old @recorded.size
+  claim every rule: Int, region: Int {
+    @closing(rule, region)
+      == (old self).closing(rule, region) + if region == at { people } else { 0 }
+  }
+
+  @actual.add_births(at, people)
+  for edit book in @recorded { book.add_births(at, people) }
+}
+
+pub fn Books.add_deaths(edit self, group: Group, people: Size) {
+  claim @recorded.size == old @recorded.size
+  claim every rule in no_rule..@recorded.size, region: Int {
+    @closing(rule, region)
+      == (old self).closing(rule, region) - if region == group.home(rule) { people } else { 0 }
+  }
+
+  @actual.add_deaths(group.region, people)
+  for rule, edit book in @recorded { book.add_deaths(group.residence(rule), people) }
+}
+
+pub fn Books.add_moves(edit self, from: Size, to: Size, people: Size) {
+  @actual.add_moves(from, to, people)
+}
+
+pub fn Books.add_migrations(edit self, rule: Size, from: Size, to: Size, people: Size) {
+  @recorded[rule].add_moves(from, to, people)
 }

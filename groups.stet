@@ -15,11 +15,33 @@ pub fn Group.residence(self, rule: Size) -> Size {
   if @stay is some(stay) { stay.records[rule].residence } else { @region }
 }
 
+// In a claim, this stands in for a rule, and means where people actually are.
+pub const no_rule = -1
+
+pub spec fn Group.home(self, rule: Int) -> Int {
+  if @stay is some(stay) and 0 <= rule < stay.records.size {
+    stay.records[rule].residence
+  } else {
+    @region
+  }
+}
+
+pub spec fn Group.living_in(self, rule: Int, region: Int) -> Int {
+  if @home(rule) == region { @people } else { 0 }
+}
+
+pub spec fn headcount(groups: [Group], rule: Int, region: Int) -> Int {
+  groups.sum(group => group.living_in(rule, region))
+}
+
 pub spec fn total(groups: [Group]) -> Int { groups.sum(group => group.people) }
 
 // Sorts the groups, joins those that have become alike, and drops the empty ones.
 pub fn merged(take groups: List<Group>) -> List<Group> {
   claim total(result) == total(old groups)
+  claim every rule: Int, region: Int {
+    headcount(result, rule, region) == headcount(old groups, rule, region)
+  }
 
   groups.sort_with(comes_before)
 
@@ -27,6 +49,9 @@ pub fn merged(take groups: List<Group>) -> List<Group> {
   var joined = List<Group>()
   for at, group in take groups {
     invariant total(joined) == total(sorted[..at])
+    invariant every rule: Int, region: Int {
+      headcount(joined, rule, region) == headcount(sorted[..at], rule, region)
+    }
 
     if group.people == 0 { continue }
     if edit joined.last() is some(last) and last.is_like(group) {

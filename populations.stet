@@ -1,9 +1,9 @@
 // Ages regional populations month by month through births, deaths and moves.
 
-import ./books { Account, Book }
+import ./books { Account, Books }
 import ./gaps { Gap, Gaps }
-import ./groups { Group, merged, total }
-import ./rates { Rates }
+import ./groups { Group, headcount, merged, no_rule, total }
+import ./rates { Move, Rates }
 import ./residence { Rules }
 import ./rounding
 import ./scenario { Problem, Scenario, max_people }
@@ -17,12 +17,15 @@ pub type Projection {
   rules: Rules,
   region_count: Size,
   groups: List<Group>,
-  actual: Book,
-  // A book for each rule. A region is reported from the book of its own country's rule.
-  recorded: List<Book>,
+  books: Books,
   gaps: Gaps,
   months: Size = 0,
 }
+  claim @books.recorded.size == @rules.thresholds.size
+  // Every closing population in the books is a true count of the people.
+  claim every rule in no_rule..@books.recorded.size, region: Int {
+    @books.excess(@groups, rule, region) == 0
+  }
 
 // The people of one age group in one region.
 pub data Population {
@@ -64,21 +67,23 @@ export fn Projection.new(scenario: Scenario) -> Projection fails Problem {
     }
   }
 
-  actual = Book.new(scenario.regions.map(region => region.people.sum()))
   rules = Rules.new(scenario)
+  books = Books.new(groups, scenario.regions.size, rules.thresholds.size)
   Projection {
     rates,
     rules,
     region_count: scenario.regions.size,
     groups: merged(groups),
-    actual,
-    recorded: List.filled(rules.thresholds.size, actual),
+    books,
     gaps: Gaps.new(),
   }
 }
 
 // Runs a month. It's refused, and changes nothing, if the population has grown too large to count.
 export fn Projection.advance_month(edit self) fails Problem {
+  claim fails == (total(old @groups) > max_people)
+  claim if fails { identical(self, old self) }
+
   if @groups.sum(group => group.people) > max_people { fail :too_many_people }
   if @months % 12 == 0 { @start_year() }
 
@@ -92,8 +97,7 @@ export fn Projection.advance_month(edit self) fails Problem {
 }
 
 fn Projection.start_year(edit self) {
-  @actual.start_year()
-  for edit book in @recorded { book.start_year() }
+  @books.start_year()
   @gaps.start_year()
 }
 
@@ -110,8 +114,7 @@ fn Projection.remove_dead(edit self) {
     if dead == 0 { continue }
 
     group.people -= dead
-    @actual.add_deaths(group.region, dead)
-    for rule, edit book in @recorded { book.add_deaths(group.residence(rule), dead) }
+    @books.add_deaths(group, dead)
     @gaps.add_deaths(@rules, group, dead)
   }
 }
@@ -123,46 +126,81 @@ fn Projection.move_people(edit self) {
   var arrived = List<Group>()
   for edit group in @groups {
     for move in @rates.draw_moves(group) {
-      group.people -= move.people
-      stay = @rules.begin_stay(group, move.to, move.route)
-      arrived.push(Group { region: move.to, age: group.age, people: move.people, stay })
-      @actual.add_moves(group.region, move.to, move.people)
       @gaps.add_move(@rules, group, move.to, move.people)
+      arrived.push(send(edit group, move, @rules, edit @books))
     }
   }
 
   @groups.append(arrived)
 }
 
-// Adds the month to every age and every stay, and counts the stays that reach a threshold.
+// Takes some people out of a group, and returns them as they arrive.
+fn send(edit group: Group, move: Move, rules: Rules, edit books: Books) -> Group {
+  proved require books.recorded.size == rules.thresholds.size
+
+  claim books.recorded.size == old books.recorded.size
+  claim result.people + group.people == old group.people
+  claim every rule in no_rule..books.recorded.size, region: Int {
+    books.closing(rule, region) - group.living_in(rule, region) - result.living_in(rule, region)
+      == (old books).closing(rule, region) - (old group).living_in(rule, region)
+  }
+
+  group.people -= move.people
+  books.add_moves(group.region, move.to, move.people)
+  stay = rules.begin_stay(group, move.to, move.route)
+  Group { region: move.to, age: group.age, people: move.people, stay }
+}
+
+// Adds the month to every age and every stay.
 fn Projection.pass_month(edit self) {
   for edit group in @groups {
     group.age = @rates.ages.next_age(group.age)
+    extend_stay(edit group, @rates, @rules, edit @books, edit @gaps)
+  }
+}
 
-    edit stay = group.stay else continue
-    stay.months += 1
-    stay.months_in_country += 1
-    for rule, edit book in @recorded {
-      if not @rules.is_migration(rule, group.region, stay) { continue }
+// Makes a group's stay a month longer, and counts it under each rule whose threshold it reaches.
+fn extend_stay(edit group: Group, rates: Rates, rules: Rules, edit books: Books, edit gaps: Gaps) {
+  proved require books.recorded.size == rules.thresholds.size
 
-      from = replace(edit stay.records[rule].residence, group.region)
-      book.add_moves(from, group.region, group.people)
-      country = @rules.country_of(group.region)
-      if @rules.country_of(from) != country {
-        @gaps.add_migration(@rules, rule, country, stay, group.people)
-      }
+  claim books.recorded.size == old books.recorded.size
+  claim every rule in no_rule..books.recorded.size, region: Int {
+    books.closing(rule, region) - group.living_in(rule, region)
+      == (old books).closing(rule, region) - (old group).living_in(rule, region)
+  }
+
+  edit stay = group.stay else return
+  stay.months_in_country += 1
+  stay.months += 1
+  for rule in 0..rules.thresholds.size {
+    invariant books.recorded.size == old books.recorded.size
+    invariant every each in no_rule..books.recorded.size, region: Int {
+      books.closing(each, region) - group.living_in(each, region)
+        == (old books).closing(each, region) - (old group).living_in(each, region)
     }
 
-    if stay.route is some(route) and not @rates.can_return(route, stay.months) { stay.route = none }
-    if @rules.is_settled(stay) { group.stay = none }
+    invariant every each in 0..rule {
+      if stay.months >= rules.thresholds[each] { group.home(each) == group.region }
+    }
+
+    if not rules.is_migration(rule, group.region, stay) { continue }
+
+    from = replace(edit stay.records[rule].residence, group.region)
+    books.add_migrations(rule, from, group.region, group.people)
+    country = rules.country_of(group.region)
+    if rules.country_of(from) != country {
+      gaps.add_migration(rules, rule, country, stay, group.people)
+    }
   }
+
+  if stay.route is some(route) and not rates.can_return(route, stay.months) { stay.route = none }
+  if rules.is_settled(stay) { group.stay = none }
 }
 
 fn Projection.add_babies(edit self, babies: [Size]) {
   for region, people in babies {
     @groups.push(Group { region, age: 0, people })
-    @actual.add_births(region, people)
-    for edit book in @recorded { book.add_births(region, people) }
+    @books.add_births(region, people)
   }
 }
 
@@ -177,7 +215,7 @@ export fn Projection.populations(self) -> List<Population> {
   for group in @groups {
     age_group = @rates.ages.group_of(group.age)
     rows[group.region * width + age_group].actual += group.people
-    for rule in 0..@recorded.size {
+    for rule in 0..@rules.thresholds.size {
       residence = group.residence(rule)
       if @rules.of_region(residence) == rule {
         rows[residence * width + age_group].recorded += group.people
@@ -208,6 +246,11 @@ export fn Projection.year(self) -> Year {
     region.actual.is_balanced() and region.recorded.is_balanced()
   }
 
+  claim every region, accounts in result.regions {
+    accounts.actual.closing == headcount(@groups, no_rule, region)
+      and accounts.recorded.closing == headcount(@groups, @rules.of_region(region), region)
+  }
+
   claim every gap in result.gaps { gap.is_explained() }
 
   years_before = max(@months - 1, 0) / 12
@@ -215,8 +258,8 @@ export fn Projection.year(self) -> Year {
     number: years_before + 1,
     months: @months - years_before * 12,
     regions: List.filled_by(@region_count, region => RegionAccounts {
-      actual: @actual.accounts[region],
-      recorded: @recorded[@rules.of_region(region)].accounts[region],
+      actual: @books.actual.accounts[region],
+      recorded: @books.recorded[@rules.of_region(region)].accounts[region],
     }),
     gaps: @gaps.rows(),
   }

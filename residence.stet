@@ -36,17 +36,24 @@ pub fn Rules.of_region(self, region: Size) -> Size { @of_country(@country_of(reg
 
 // Returns the stay that part of a group begins by moving. The move itself changes no residence.
 pub fn Rules.begin_stay(self, group: Group, to: Size, route: Size?) -> Stay {
-  is_abroad = @country_of(to) != @country_of(group.region)
-  if not is_abroad and group.stay is some(stay) {
-    return Stay { ..stay, route, months: 0, origin: group.region }
+  claim result.records.size == @thresholds.size
+  claim every rule, record in result.records { record.residence == group.home(rule) }
+
+  var next = Stay { route, origin: group.region, months_in_country: 0, records: [] }
+  for rule in 0..@thresholds.size {
+    residence = group.residence(rule)
+    next.records.push(Record { residence, country_before: @country_of(residence) })
   }
 
-  records = List.filled_by(@thresholds.size, rule => {
-    residence = group.residence(rule)
-    Record { residence, country_before: @country_of(residence) }
-  })
+  // A stay in a country goes on from one of its regions to the next.
+  if @country_of(to) == @country_of(group.region) and group.stay is some(stay) {
+    next.months_in_country = stay.months_in_country
+    for rule, edit record in next.records {
+      record.country_before = stay.records[rule].country_before
+    }
+  }
 
-  Stay { route, origin: group.region, months_in_country: 0, records }
+  next
 }
 
 // Returns whether a rule should now move the residence of people who are staying in a region.

@@ -22,7 +22,7 @@ pub data Stay {
   months_in_country: Size,
   // One for each rule of residence.
   records: List<Record>,
-}
+} where months <= months_in_country
 
 // Orders stays by the return rate that applies to them, with those that have none first.
 //
