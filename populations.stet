@@ -140,6 +140,15 @@ fn send(edit group: Group, move: Move, rules: Rules, edit books: Books) -> Group
 
   claim books.recorded.size == old books.recorded.size
   claim result.people + group.people == old group.people
+
+  // Moving starts the clock, and changes no residence by itself.
+  claim result.stay?.months == 0
+  claim if rules.country_of(move.to) != rules.country_of(group.region) {
+    result.stay?.months_in_country == 0
+  }
+
+  claim every rule in 0..rules.thresholds.size { result.home(rule) == group.home(rule) }
+
   claim every rule in no_rule..books.recorded.size, region: Int {
     books.closing(rule, region) - group.living_in(rule, region) - result.living_in(rule, region)
       == (old books).closing(rule, region) - (old group).living_in(rule, region)
@@ -169,6 +178,13 @@ fn extend_stay(edit group: Group, rates: Rates, rules: Rules, edit books: Books,
       == (old books).closing(rule, region) - (old group).living_in(rule, region)
   }
 
+  // A residence follows people when their stay reaches the threshold, and never before.
+  claim group.region == old group.region
+  claim every rule in 0..rules.thresholds.size {
+    group.home(rule)
+      == if rules.is_due(rule, old group) { group.region } else { (old group).home(rule) }
+  }
+
   edit stay = group.stay else return
   stay.months_in_country += 1
   stay.months += 1
@@ -179,8 +195,15 @@ fn extend_stay(edit group: Group, rates: Rates, rules: Rules, edit books: Books,
         == (old books).closing(each, region) - (old group).living_in(each, region)
     }
 
+    invariant stay.months == ((old group).stay?.months else 0) + 1
+    invariant stay.months_in_country == ((old group).stay?.months_in_country else 0) + 1
+    invariant every each in rule..rules.thresholds.size {
+      group.home(each) == (old group).home(each)
+    }
+
     invariant every each in 0..rule {
-      if stay.months >= rules.thresholds[each] { group.home(each) == group.region }
+      group.home(each)
+        == if rules.is_due(each, old group) { group.region } else { (old group).home(each) }
     }
 
     if not rules.is_migration(rule, group.region, stay) { continue }

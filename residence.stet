@@ -17,6 +17,13 @@ pub type Rules {
 
 // The scenario has to have passed its check.
 pub fn Rules.new(scenario: Scenario) -> Rules {
+  // A region is reported under its own country's threshold.
+  claim every at, region in scenario.regions {
+    if scenario.countries.get(region.country) is some(country) {
+      result.thresholds[result.of_region(at)] == country.threshold
+    }
+  }
+
   given = scenario.countries.map(country => Size(country.threshold))
   var thresholds = given.sorted()
   thresholds.dedup()
@@ -54,6 +61,15 @@ pub fn Rules.begin_stay(self, group: Group, to: Size, route: Size?) -> Stay {
   }
 
   next
+}
+
+// Says that a group will have stayed for a rule's threshold by the end of this month. A stay is in
+// the country for people who live abroad, and in the region for those who don't.
+pub spec fn Rules.is_due(self, rule: Int, group: Group) -> Bool {
+  stay = group.stay else return false
+  lives_abroad = @country_by_region.get(group.home(rule)) != @country_by_region.get(group.region)
+  months = if lives_abroad { stay.months_in_country } else { stay.months }
+  @thresholds.get(rule) is some(threshold) and months + 1 >= threshold
 }
 
 // Returns whether a rule should now move the residence of people who are staying in a region.
