@@ -1,7 +1,6 @@
 // Compares the library with a slow model that keeps each person's whole history, and works out
 // every figure from those histories afresh. Rates are 0 or 100%, so that there's no rounding.
 
-import arrays
 import random
 import ./books { Account }
 import ./gaps { Gap, Tally }
@@ -109,6 +108,13 @@ data Visit { start: Int, end: Int, next_country: Int?, has_ended: Bool }
 // How one country sees a visit: where they came from, and the month when it reaches the threshold.
 data View { origin: Int, due: Int }
 
+// Returns how a country sees the visit that comes straight after a history.
+fn view(scenario: Scenario, history: [Int], country: Int) -> View {
+  threshold = scenario.countries[country].threshold
+  home = residence(scenario, history, threshold)
+  View { origin: scenario.regions[home].country, due: history.size + max(threshold, 1) - 1 }
+}
+
 // Adds a visit to one side's tally for the months from `first` to `last`.
 fn Tally.add(edit self, gap: Gap, visit: Visit, own: View, other: View, first: Int, last: Int) {
   if own.origin != gap.from or own.due >= visit.end or own.due > last { return }
@@ -140,11 +146,8 @@ fn Gap.add(edit self, scenario: Scenario, person: Person, first: Int, last: Int)
 
     end = start + (countries[start..].find_where(each => each != @to) else (countries.size - start))
     visit = Visit { start, end, next_country: countries.get(end), has_ended: end <= months_run }
-    [sender, receiver] = arrays.map([@from, @to], country => {
-      threshold = scenario.countries[country].threshold
-      home = residence(scenario, person.places[..start], threshold)
-      View { origin: scenario.regions[home].country, due: start + max(threshold, 1) - 1 }
-    })
+    sender = view(scenario, person.places[..start], @from)
+    receiver = view(scenario, person.places[..start], @to)
 
     if countries[start - 1] == @from and first <= start <= last { @moves += 1 }
     both = max(sender.due, receiver.due)

@@ -134,3 +134,17 @@ test "going back isn't a trip that has a return of its own" {
   projection.advance(3)
   expect projection.actual_people() == [91, 9]
 }
+
+test "the largest population can move every month of a year" {
+  var projection = start([max_people, 0], [route(0, 1, 100 * percent), route(1, 0, 100 * percent)])
+  projection.advance(12)
+  flow = 6 * max_people
+  expect projection.year().regions[1].recorded == Account { arrivals: flow, departures: flow }
+}
+
+test "a scenario with no regions runs, and has nothing to report" {
+  var projection = Projection.new(Scenario { age_groups: [0], countries: [], regions: [] })
+  projection.advance(13)
+  expect projection.populations().is_empty() and projection.newcomers().is_empty()
+  expect projection.year() == Year { number: 2, months: 1, regions: [], gaps: [] }
+}

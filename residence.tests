@@ -59,3 +59,13 @@ test "a death is recorded wherever the person is recorded" {
   expect recorded_accounts(journey([12, 3], [0, 1], [stay(1, 3), stay(dies, 1)]))
     == [Account { opening: party, deaths: party }, Account { arrivals: party, deaths: party }]
 }
+
+test "a stay is remembered for a year, or up to the longest threshold" {
+  (threshold, months) = each((3, 12), (20, 20))
+  expect journey([threshold, 1], [0, 1], [stay(1, months - 1)]).newcomers().size == 1
+  expect journey([threshold, 1], [0, 1], [stay(1, months)]).newcomers().is_empty()
+}
+
+test "a country with the longest possible threshold never counts a departure" {
+  expect recorded_in(journey([1 << 56, 3], [0, 1], [stay(1, 100)])) == [0, 1]
+}
