@@ -125,7 +125,17 @@ fn Projection.move_people(edit self) {
   // Those who arrive are kept apart until the end, so that nobody moves twice in a month.
   var arrived = List<Group>()
   for edit group in @groups {
+    spec start = group
+    spec books_before = @books
+    spec arrived_before = arrived
     for move in @rates.draw_moves(group) {
+      // Whoever the books move is taken from the group and added to those who arrive.
+      invariant @books.recorded.size == books_before.recorded.size
+      invariant every rule in no_rule..@books.recorded.size, region: Int {
+        @books.excess(arrived, rule, region) - group.living_in(rule, region)
+          == books_before.excess(arrived_before, rule, region) - start.living_in(rule, region)
+      }
+
       @gaps.add_move(@rules, group, move.to, move.people)
       arrived.push(send(edit group, move, @rules, edit @books))
     }
@@ -265,6 +275,7 @@ export fn Projection.newcomers(self) -> List<Newcomers> {
 
 // Returns the year's accounts. Read them after every twelfth month, as the next one clears them.
 export fn Projection.year(self) -> Year {
+  claim result.regions.size == @region_count
   claim every region in result.regions {
     region.actual.is_balanced() and region.recorded.is_balanced()
   }
