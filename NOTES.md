@@ -19,3 +19,23 @@ SPEC.md is silent on these. Each has the answer that the library gives today.
    and departures. That goes for every region, both as it is and as it's recorded.
 5. The reasons given for a gap between two countries add up to exactly that gap.
 6. A threshold changes what's recorded, and never where anyone actually is.
+
+## Other rules
+- A month draws births and deaths from the people who began it. Survivors then go back or move, at
+  most once. Last, everyone gets a month older and stays are counted. Babies join at the end.
+- Moves happen as a month begins, so every stay lasts at least a month, and thresholds of 0 and 1
+  are the same. A stay of exactly the threshold counts.
+- A country applies its threshold to a person's whole history, so someone can be recorded in several
+  countries or in none. A death is recorded wherever the person is.
+- A return is a stay like any other, and has to reach the threshold to undo a recorded migration.
+- A move between regions of one country is counted at that country's threshold. It's in the regions'
+  arrivals and departures, and not in the gaps.
+- A route's return rates send people back to the region that they last came from. They don't apply
+  to someone who is going back, or who has since moved again. Move rates apply to those who don't
+  return, and those out of a region can add up to at most 100%.
+- Everyone starts settled, so the first year's recorded flows lack the stays that would already have
+  been under way. To avoid that, run some years first and discard them.
+- An age group's people start spread evenly over its months. No age group can begin after 150 years.
+- Rates and thresholds are fixed for the whole run. A birth rate is per person, as there are no sexes.
+- The fraction of a person that rounding leaves is carried to the next group or month, so small
+  groups get their share over time. Reordering the routes can change which way a person is rounded.

@@ -1,3 +1,77 @@
 # populations
 
-Ages regional populations month by month, for a program in C. SPEC.md says what it's for.
+A library for C that ages regional populations month by month through births, deaths and moves. It
+keeps where people actually are apart from where each country's statistics have them living, and
+explains the gap between one country's departures and another's arrivals. It counts whole people,
+uses no randomness, and leaves files and tables to its caller.
+
+## Build it, and run the demo
+
+    stet release populations.stet --lib c -o out
+    cc -O2 -iquote out hosts/c/batch.c out/populations_rt.c out/libpopulations.a -pthread -o out/batch
+    out/batch
+
+[hosts/c/batch.c](hosts/c/batch.c) is a small batch job to start from. It projects three invented
+countries, and [prints](hosts/c/batch.txt) their accounts, populations and gaps. Alda needs a stay
+of 12 months and Borea one of 3, so in the second year:
+
+    Alda to Borea: 14276 moves, 8885 departures, 13881 arrivals, gap -4996
+       +7672  counted by one country before this year
+       -7505  not yet at the longer threshold
+       -4868  returned early
+         -53  moved on to a third country
+         -32  died
+        -213  already living there, by one threshold
+          +3  from a third country, by one threshold
+
+## Calling it
+
+Fill in a `populations_Scenario`. Its lists are `{data, size, 0}`, and things are known by their
+positions in them. Rates are monthly, in parts of `populations_rate_scale`, which is a billion.
+
+| List | Each item has |
+|-|-|
+| `age_groups` | The age in months at which the group begins. The first is 0, and the last has no end. |
+| `countries` | The `threshold`, which is the months that a stay must last to count as migration. |
+| `regions` | Its `country`, and for each age group its `people`, `birth_rates` and `death_rates`. |
+| `routes` | The regions `from` and `to`, `move_rates` by age group, and `return_rates` by month of the stay. |
+
+| `populations_…` | What it does |
+|-|-|
+| `Projection_new` | Checks the scenario and starts it, or gives a `Problem`. |
+| `Projection_advance_month` | Runs a month, or gives a `Problem` once there are over 10^16 people. |
+| `Projection_populations` | Gives the actual and recorded people, by region and age group. |
+| `Projection_newcomers` | Gives recent arrivals, by region, origin and months since arrival. |
+| `Projection_year` | Gives the year's actual and recorded accounts, and its gaps. Read it after every twelfth month. |
+| `Problem_message` | Says what's wrong, and in which country, region or route. |
+
+Free each result with its `populations_drop_…` function. out/populations.h describes every field,
+and [NOTES.md](NOTES.md) has the model's conventions.
+
+Time and memory grow with the people whose stay is still remembered. That's for a year, or up to the
+longest threshold or return table, so a threshold of many years is costly. A scenario of 460 million
+people, 54 regions, 101 age groups and every possible route takes about 2 seconds a month and
+1.4 GB. Running out of memory aborts the process, unless the call is made in `populations_TRY`.
+
+## What's proved
+
+These hold for every call that returns.
+- A month's moves don't change the total population.
+- Rounding never takes more people from a group than it has, by deaths or by moves.
+- A move changes nobody's recorded residence. A month of a stay changes it when that stay reaches
+  the threshold, and never before. Each region is reported under its own country's threshold.
+- In every region's actual and recorded accounts, closing equals opening plus births and arrivals,
+  minus deaths and departures. The closing figure is a true count of the people.
+- On each side of a gap, the reasons add up to the count.
+- A month that's refused changes nothing.
+
+## What's only tested
+
+- Each figure is the right one, including which reason a stay goes under, that a year opens with the
+  last one's closing, the clock of a stay that spans regions, and the tables by age. These are
+  compared with a slow model that keeps every person's history, at rates of 0 and 100%.
+- Rates in between give the expected numbers, in worked examples.
+- Thresholds never change where anyone actually is, on random scenarios.
+- The list of newcomers, the refusal of bad scenarios, and the C programs.
+
+Indexes and overflow are checked at run time, and no valid scenario is known to fail those checks.
