@@ -68,7 +68,7 @@ These hold for every call that returns.
 ## What's only tested
 
 - Each figure is the right one, including which reason a stay goes under, that a year opens with the
-  last one's closing, the clock of a stay that spans regions, and the tables by age. These are
+  last one's closing, the counting of a stay's months, and the tables by age. These are
   compared with a slow model that keeps every person's history, at rates of 0 and 100%.
 - Rates in between give the expected numbers, in worked examples.
 - Thresholds never change where anyone actually is, on random scenarios.
