@@ -1,16 +1,5 @@
 # Notes
 
-## Open questions
-SPEC.md is silent on these. Each has the answer that the library gives today.
-- **Does a move inside a country restart a stay in that country?** No. Six months in one region and
-  six in another reach a threshold of twelve, and the arrival goes to the region where it's reached.
-- **When has someone departed?** When they've stayed in one other country for the threshold of the
-  country that's counting. Time away that's split among several countries doesn't add up.
-- **Is a migration dated back to the move?** No. It falls in the month when the threshold is
-  reached, so a closed year is never revised.
-- **Where is a baby recorded whose parent isn't yet counted?** Where it's born. There are no
-  households, so children move at the rates of their own age group.
-
 ## Rules that must always hold
 1. Moves never change the total population.
 2. Groups are whole people, and rounding never takes one below zero.
@@ -21,6 +10,14 @@ SPEC.md is silent on these. Each has the answer that the library gives today.
 6. A threshold changes what's recorded, and never where anyone actually is.
 
 ## Other rules
+- A move inside a country doesn't restart a stay in that country. Six months in one region and six
+  in another reach a threshold of twelve, and the arrival goes to the region where it's reached.
+- Someone has departed when they've stayed in one other country for the threshold of the country
+  that's counting. Time away that's split among several countries doesn't add up.
+- A migration isn't dated back to the move. It falls in the month when the threshold is reached, so
+  a closed year is never revised.
+- A baby is recorded where it's born, even if its parent isn't yet counted there. There are no
+  households, so children move at the rates of their own age group.
 - A month draws births and deaths from the people who began it. Survivors then go back or move, at
   most once. Last, everyone gets a month older and stays are counted. Babies join at the end.
 - Moves happen as a month begins, so every stay lasts at least a month, and thresholds of 0 and 1
