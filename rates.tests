@@ -1,0 +1,90 @@
+// Thin flows, each of which is owed much less than a person a month by any one age group.
+
+import ./books { Account }
+import ./populations { Projection, rate_scale }
+import ./scenario { Country }
+
+const single_years = 101
+
+fn at_every_age(number: Int) -> List<Int> { List.filled(single_years, number) }
+
+// Returns a region with the same number of people in each of its first few years of age.
+fn region(people: Int = 0, years: Int = single_years) -> Region {
+  Region {
+    country: 0,
+    people: List.filled_by(single_years, age => if age < years { people } else { 0 }),
+    birth_rates: at_every_age(0),
+    death_rates: at_every_age(0),
+  }
+}
+
+// Starts a projection in which each region is its own country.
+fn start(take regions: List<Region>, routes: [Route] = [], months_apart: Int = 12) -> Projection {
+  for at, edit each in regions { each.country = at }
+  Projection.new(Scenario {
+    age_groups: List.filled_by(regions[0].people.size, at => at * months_apart),
+    countries: regions.map(each => Country { threshold: if each.country == 0 { 12 } else { 3 } }),
+    regions,
+    routes,
+  })
+}
+
+// Runs a year, and returns each region's actual account.
+fn run_year(edit projection: Projection) -> List<Account> {
+  for _ in 0..12 { projection.advance_month() }
+  projection.year().regions.map(accounts => accounts.actual)
+}
+
+test "a thin route has its moves every year" {
+  route = Route { from: 0, to: 1, move_rates: at_every_age(4000) }
+  var projection = start([region(5000), region()], [route])
+  for _ in 0..10 { expect 22 <= run_year(edit projection)[1].arrivals <= 27 }
+}
+
+test "a small region has its deaths every year" {
+  var projection = start([Region { ..region(200, 60), death_rates: at_every_age(100_000) }])
+  for _ in 0..10 { expect 12 <= run_year(edit projection)[0].deaths <= 17 }
+}
+
+test "a small region has its births every year" {
+  var projection = start([Region { ..region(200, 60), birth_rates: at_every_age(100_000) }])
+  for _ in 0..10 { expect 12 <= run_year(edit projection)[0].births <= 17 }
+}
+
+test "a few people don't escape death by passing through the age groups" {
+  var village = Region { ..region(), death_rates: at_every_age(2_000_000) }
+  village.people[20] = 20
+  var projection = start([village])
+  for _ in 0..49 { _ = run_year(edit projection) }
+  expect 3 <= run_year(edit projection)[0].closing <= 9
+}
+
+test "a few people don't escape returning by passing through the months of a stay" {
+  empty = Region { country: 0, people: [0, 0], birth_rates: [0, 0], death_rates: [0, 0] }
+  return_rates = List.filled(36, rate_scale / 50)
+  route = Route { from: 0, to: 1, move_rates: [rate_scale, 0], return_rates }
+  var projection = start([Region { ..empty, people: [20, 0] }, empty], [route], months_apart: 1)
+  for _ in 0..37 { projection.advance_month() }
+  expect 8 <= projection.year().regions[0].actual.closing <= 13
+}
+
+test "a few deaths a year are spread over the age groups" {
+  var projection = start([Region { ..region(1000, 100), death_rates: at_every_age(10_000) }])
+  for _ in 0..10 { expect 9 <= run_year(edit projection)[0].deaths <= 15 }
+  expect projection.populations()[10..100].all(row => row.actual >= 996)
+}
+
+test "thin routes out of one region each have their own moves every year" {
+  var regions: List<Region> = [region(5000)], routes = List<Route>()
+  for rate in [1000, 2000, 4000, 40_000] {
+    routes.push(Route { from: 0, to: regions.size, move_rates: at_every_age(rate) })
+    regions.push(region())
+  }
+
+  var projection = start(regions, routes)
+  for _ in 0..5 {
+    moves = run_year(edit projection).map(account => account.arrivals)
+    expect 4 <= moves[1] <= 9 and 10 <= moves[2] <= 15
+    expect 22 <= moves[3] <= 27 and 239 <= moves[4] <= 245
+  }
+}
