@@ -1,3 +1,4 @@
+import ./dues { Audit, finely_divided }
 import ./scenario { Country, Region, Route }
 
 fn Projection.advance(edit self, months: Int) {
@@ -147,4 +148,50 @@ test "a scenario with no regions runs, and has nothing to report" {
   projection.advance(13)
   expect projection.populations().is_empty() and projection.newcomers().is_empty()
   expect projection.year() == Year { number: 2, months: 1, regions: [], gaps: [] }
+}
+
+// Runs a scenario, and after each month expects every flow to be within 3 people of what's due.
+fn expect_rates_followed(scenario: Scenario, months: Int) {
+  var projection = Projection.new(scenario), audit = Audit.new(scenario)
+  for month in 0..months {
+    // The month's steps are first taken on a copy, to see who's drawn from each group.
+    var steps = copy projection
+    if month % 12 == 0 {
+      steps.start_year()
+      audit.start_year()
+    }
+
+    babies = steps.draw_births()
+    steps.remove_dead()
+    survivors = steps.groups
+    steps.move_people()
+    audit.add_month(projection.groups, babies, survivors, steps.groups)
+    audit.expect_within(3)
+
+    steps.add_babies(babies)
+    projection.advance_month()
+    expect projection.books.actual.accounts == steps.books.actual.accounts
+  }
+}
+
+test "every flow, age group and month of a stay is within 3 people of what's due" (seed: u32) {
+  set_time_limit(120s)
+  expect_rates_followed(finely_divided(seed), 36)
+}
+
+// Only one month of the stay has anyone in it at a time, so the months never meet to be compared.
+test "parties that set out once a year don't always return in the same month" {
+  ages = 12 * 30
+  zeros = List.filled(ages + 1, 0)
+  people = List.filled_by(ages + 1, age => if age % 12 == 11 { 10 } else { 0 })
+  move_rates = List.filled_by(ages + 1, age => if age == ages - 1 { rate_scale } else { 0 })
+  return_rates = List.filled(each(2, 4, 10), each(1, 3, 5) * percent)
+  scenario = Scenario {
+    age_groups: List.filled_by(ages + 1, age => Int(age)),
+    countries,
+    regions: [region(people), region(zeros)],
+    routes: [Route { from: 0, to: 1, move_rates, return_rates }],
+  }
+
+  expect_rates_followed(scenario, ages)
 }
