@@ -43,7 +43,13 @@ fn Shortfall.add(edit self, age_group: Int, month: Int, parts: Int) {
 
 // Adds a month. `survivors` has the groups of `began` after their deaths, and `moved` has them
 // after their moves, followed by those who arrived, in the order of the groups that they left.
-pub fn Audit.add_month(edit self, began: [Group], babies: [Size], survivors: [Group], moved: [Group]) {
+pub fn Audit.add_month(
+  edit self,
+  began: [Group],
+  babies: [Size],
+  survivors: [Group],
+  moved: [Group],
+) {
   for region, people in babies { @births[region].add_to_total(-people * rate_scale) }
 
   var next_arrival = began.size

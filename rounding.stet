@@ -3,21 +3,24 @@
 pub const rate_scale = 1_000_000_000
 
 pub type Rate = Int where 0 <= it <= rate_scale
-pub type Denominator = Int where 1 <= it <= rate_scale
 
-// A fraction that's taken from one group after another. The part of a person that one group leaves
-// over is carried to the next. If each group were rounded alone, nobody in a small one would die.
-pub type Share {
-  pub readonly parts: Rate,
-  pub readonly whole: Denominator,
-  pub readonly carry: Rate,
-} where parts <= whole and carry < whole
+// Less than one whole, in parts of `rate_scale`.
+pub type Fraction = Int where 0 <= it < rate_scale
 
-pub fn Share.new(parts: Rate, whole: Denominator = rate_scale) -> Share {
-  require parts <= whole
+// So many people out of so many, taken from one group after another. The part of a person that one
+// group leaves over is carried to the next, so those who are taken are evenly spaced.
+pub type Share { pub readonly parts: Size, pub readonly whole: Size, pub readonly carry: Size }
+  where parts <= whole and carry < whole
 
-  // Starting with half a person rounds the running total to the nearest, and not down.
-  Share { parts, whole, carry: whole / 2 }
+// It starts with `head_start` of a person. A half rounds the running total to the nearest.
+pub fn Share.new(
+  parts: Size,
+  whole: Size = rate_scale,
+  head_start: Fraction = rate_scale / 2,
+) -> Share {
+  require parts <= whole and whole > 0
+
+  Share { parts, whole, carry: Size(i128(whole) * head_start / rate_scale) }
 }
 
 // Returns how many of a group the share takes.
@@ -28,8 +31,10 @@ pub fn Share.draw(edit self, people: Size) -> Size {
   claim result * @whole + @carry == people * @parts + old @carry
   claim @parts == old @parts and @whole == old @whole
 
-  // The group is divided first, since `people * parts` might not fit in an Int.
-  due = people % @whole * @parts + @carry
-  @carry = due % @whole
-  people / @whole * @parts + due / @whole
+  due = i128(people) * @parts + @carry
+
+  // Most groups give up nobody, and dividing is slow.
+  taken = if due < @whole { 0 } else { Size(due / @whole) }
+  @carry = Size(due - i128(taken) * @whole)
+  taken
 }
