@@ -1,6 +1,6 @@
 // Whole people who are alike in everything that the library remembers.
 
-import ./stays { Stay }
+import ./stays { Stay, first_year }
 
 pub data Group {
   region: Size,
@@ -14,6 +14,10 @@ pub data Group {
 pub fn Group.residence(self, rule: Size) -> Size {
   if @stay is some(stay) { stay.records[rule].residence } else { @region }
 }
+
+// Returns the months since these people arrived, up to a year. Everyone else counts as having been
+// there for just a year, since it's the thresholds that decide whether a longer stay is remembered.
+pub fn Group.month_of_stay(self) -> Size { min(@stay?.months else first_year, first_year) }
 
 // In a claim, this stands in for a rule, and means where people actually are.
 pub const no_rule = -1

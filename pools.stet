@@ -47,6 +47,11 @@ pub fn Pools.add(edit self, month: Size, age_group: Size, people: Size) {
   }
 }
 
+// Returns how many people the pools have given.
+pub fn Pools.given(self) -> Size {
+  @by_month.sum(row => row.sum(pool => pool.people - pool.left))
+}
+
 // Drops the pools that have given nobody, so that drawing from their groups is quick.
 pub fn Pools.drop_untouched(edit self) {
   for edit pools in @by_month { pools.retain(pool => pool.left < pool.people) }

@@ -3,6 +3,7 @@
 import ./books { Account, Books }
 import ./gaps { Gap, Gaps }
 import ./groups { Group, headcount, merged, no_rule, total }
+import ./pools { Pools }
 import ./rates { Move, Rates }
 import ./residence { Rules }
 import ./rounding
@@ -87,8 +88,9 @@ export fn Projection.advance_month(edit self) fails Problem {
   if @groups.sum(group => group.people) > max_people { fail :too_many_people }
   if @months % 12 == 0 { @start_year() }
 
-  babies = @draw_births()
-  @remove_dead()
+  pools = @rates.pooled(@groups)
+  babies = @rates.draw_births(pools)
+  @remove_dead(pools)
   @move_people()
   @pass_month()
   @add_babies(babies)
@@ -101,16 +103,10 @@ fn Projection.start_year(edit self) {
   @gaps.start_year()
 }
 
-// Returns how many will be born in each region this month.
-fn Projection.draw_births(edit self) -> List<Size> {
-  var babies = List<Size>.filled(@region_count, 0)
-  for group in @groups { babies[group.region] += @rates.draw_births(group) }
-  babies
-}
-
-fn Projection.remove_dead(edit self) {
+fn Projection.remove_dead(edit self, take pools: List<Pools>) {
+  var deaths = @rates.plan_deaths(pools)
   for edit group in @groups {
-    dead = @rates.draw_deaths(group)
+    dead = deaths.draw(group, @rates.ages)
     if dead == 0 { continue }
 
     group.people -= dead

@@ -161,8 +161,9 @@ fn expect_rates_followed(scenario: Scenario, months: Int) {
       audit.start_year()
     }
 
-    babies = steps.draw_births()
-    steps.remove_dead()
+    pools = steps.rates.pooled(steps.groups)
+    babies = steps.rates.draw_births(pools)
+    steps.remove_dead(pools)
     survivors = steps.groups
     steps.move_people()
     audit.add_month(projection.groups, babies, survivors, steps.groups)

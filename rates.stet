@@ -1,19 +1,21 @@
 // Applies a scenario's rates to groups of people.
 
 import ./ages { AgeGroups }
+import ./flows { Flows }
 import ./groups { Group }
+import ./pools { Pools }
 import ./rounding { Share }
 import ./scenario { Region, Route, Scenario }
 
 // The rates of one age group in one region. Leavers are drawn first and then shared among the
 // exits, so that the routes can't each round up and together take more people than there are.
-type Cell { births: Share, deaths: Share, leavers: Share, exits: List<Exit> }
+type Cell { leavers: Share, exits: List<Exit> }
 
 // Its share is of the leavers that the earlier exits didn't take, so the last takes all the rest.
 type Exit { route: Size, to: Size, share: Share }
 
 // `leading_out` has the positions in `routes` of those that start in the region.
-fn Cell.new(region: Region, age_group: Size, routes: [Route], leading_out: [Size]) -> Cell {
+fn Cell.new(age_group: Size, routes: [Route], leading_out: [Size]) -> Cell {
   total = leading_out.sum(route => routes[route].move_rates[age_group])
   var exits = List<Exit>(), remaining = total
   for route in leading_out {
@@ -25,16 +27,14 @@ fn Cell.new(region: Region, age_group: Size, routes: [Route], leading_out: [Size
     remaining -= rate
   }
 
-  Cell {
-    births: Share.new(region.birth_rates[age_group]),
-    deaths: Share.new(region.death_rates[age_group]),
-    leavers: Share.new(total),
-    exits,
-  }
+  Cell { leavers: Share.new(total), exits }
 }
 
 pub type Rates {
   pub readonly ages: AgeGroups,
+  regions: List<Region>,
+  births: Flows,
+  deaths: Flows,
   // By region, and then by age group.
   cells: List<List<Cell>>,
   // The same rates, with remainders of their own, for people in the first year of a stay. Their
@@ -52,14 +52,23 @@ pub fn Rates.new(scenario: Scenario) -> Rates {
   for at, route in scenario.routes { routes_from[route.from].push(at) }
 
   var cells = List<List<Cell>>()
-  for at, region in scenario.regions {
+  for at in 0..scenario.regions.size {
     cells.push(List.filled_by(ages.count(), age_group => {
-      Cell.new(region, age_group, scenario.routes, routes_from[at])
+      Cell.new(age_group, scenario.routes, routes_from[at])
     }))
   }
 
   returns = scenario.routes.map(route => route.return_rates.map(rate => Share.new(rate)))
-  Rates { ages, cells, newcomer_cells: cells, returns }
+  by_region = Flows.new(scenario.regions.size, ages.count())
+  Rates {
+    ages,
+    regions: scenario.regions,
+    births: by_region,
+    deaths: by_region,
+    cells,
+    newcomer_cells: cells,
+    returns,
+  }
 }
 
 fn Rates.cell(self, group: Group) -> edit Cell {
@@ -71,12 +80,44 @@ fn Rates.cell(self, group: Group) -> edit Cell {
   }
 }
 
-pub fn Rates.draw_births(edit self, group: Group) -> Size { @cell(group).births.draw(group.people) }
+// Returns each region's pools. The groups have to be in order of age within each region.
+pub fn Rates.pooled(self, groups: [Group]) -> List<Pools> {
+  var by_region = @regions.map(_ => Pools {})
+  for group in groups {
+    by_region[group.region].add(group.month_of_stay(), @ages.group_of(group.age), group.people)
+  }
 
-pub fn Rates.draw_deaths(edit self, group: Group) -> Size {
+  by_region
+}
+
+// Returns how many are born in each region.
+pub fn Rates.draw_births(edit self, take by_region: List<Pools>) -> List<Size> {
+  for region, edit pools in by_region {
+    @births.draw(region, edit pools, pool => @regions[region].birth_rates[pool.age_group])
+  }
+
+  by_region.map(pools => pools.given())
+}
+
+// How many die in each region's pools this month.
+pub type Deaths { by_region: List<Pools> }
+
+pub fn Rates.plan_deaths(edit self, take by_region: List<Pools>) -> Deaths {
+  for region, edit pools in by_region {
+    @deaths.draw(region, edit pools, pool => @regions[region].death_rates[pool.age_group])
+    pools.drop_untouched()
+  }
+
+  Deaths { by_region }
+}
+
+// Returns how many of a group die. Call it once for each group that was pooled.
+pub fn Deaths.draw(edit self, group: Group, ages: AgeGroups) -> Size {
   claim result <= group.people
 
-  @cell(group).deaths.draw(group.people)
+  edit pools = @by_region[group.region]
+  pools.draw(group.month_of_stay(), ages.group_of(group.age), group.people)
+    .sum(drawn => drawn.people)
 }
 
 // Returns whether a route has a return rate for a stay of this length.

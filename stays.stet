@@ -40,5 +40,7 @@ fn Stay.numbers(self) -> (Int, Int, Int, Int) {
   (@route else -1, @months, @origin, @months_in_country)
 }
 
-// Every stay is remembered through its first year, whatever the thresholds are.
-pub fn Stay.is_in_first_year(self) -> Bool { @months < 12 }
+// Every stay is remembered for this many months, whatever the thresholds are.
+pub const first_year = 12
+
+pub fn Stay.is_in_first_year(self) -> Bool { @months < first_year }
