@@ -72,6 +72,23 @@ pub fn Flows.draw(edit self, flow: Size, edit pools: Pools, rate_of: fn(Pool) ->
   @round_up(flow, edit pools, rate_of)
 }
 
+// Gives everyone in a pool to some flows, whose rates add up to 100%.
+pub fn Flows.share_out(edit self, flows: [Size], edit pool: Pool, rate_of: fn(Size) -> Rate) {
+  claim pool.left == 0
+
+  takers = flows.filter(flow => rate_of(flow) > 0)
+  for flow in takers {
+    @flows[flow].owed.make_room(pool.month + 1)
+    _ = @charge(flow, edit pool, rate_of(flow))
+  }
+
+  while pool.left > 0 {
+    flow = takers.max_by(each => @flows[each].owed.total + @priority(each, pool))
+      else panic("the rates add up to 100%")
+    @take_one(flow, edit pool)
+  }
+}
+
 // Takes the whole people that are due from each pool, and then those that the rest adds up to.
 fn Flows.draw_month_of_stay(edit self, flow: Size, edit row: [Pool], rate_of: fn(Pool) -> Rate) {
   var rest = 0

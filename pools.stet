@@ -18,6 +18,8 @@ pub type Pool {
   portions: List<Portion> = [],
 } where left <= people
 
+pub fn Pool.given(self) -> Size { @people - @left }
+
 // Gives a flow some of the people who are left. `head_start` decides which of them it gets.
 pub fn Pool.give(edit self, flow: Size, people: Size, head_start: Fraction) {
   require people <= @left
@@ -47,14 +49,26 @@ pub fn Pools.add(edit self, month: Size, age_group: Size, people: Size) {
   }
 }
 
-// Returns how many people the pools have given.
-pub fn Pools.given(self) -> Size {
-  @by_month.sum(row => row.sum(pool => pool.people - pool.left))
+// Takes back some of the people who were added.
+pub fn Pools.remove(edit self, month: Size, age_group: Size, people: Size) {
+  at = @find(month, age_group) else panic("they were added")
+  edit pool = @by_month[month][at]
+  pool.left -= people
+  pool.people -= people
 }
+
+fn Pools.find(self, month: Size, age_group: Size) -> Size? {
+  pools = @by_month[month]
+  at = pools.partition_point(pool => pool.age_group < age_group)
+  if pools.get(at)?.age_group == age_group { at } else { none }
+}
+
+// Returns how many people the pools have given.
+pub fn Pools.given(self) -> Size { @by_month.sum(row => row.sum(pool => pool.given())) }
 
 // Drops the pools that have given nobody, so that drawing from their groups is quick.
 pub fn Pools.drop_untouched(edit self) {
-  for edit pools in @by_month { pools.retain(pool => pool.left < pool.people) }
+  for edit pools in @by_month { pools.retain(pool => pool.given() > 0) }
 }
 
 pub data Drawn { flow: Size, people: Size }
@@ -64,12 +78,9 @@ pub data Drawn { flow: Size, people: Size }
 pub fn Pools.draw(edit self, month: Size, age_group: Size, people: Size) -> List<Drawn> {
   claim result.sum(drawn => drawn.people) <= people
 
-  edit pools = @by_month[month]
-  at = pools.partition_point(pool => pool.age_group < age_group)
-  if pools.get(at)?.age_group != age_group { return [] }
-
+  at = @find(month, age_group) else return []
   var all = List<Drawn>(), remaining = people
-  for edit portion in pools[at].portions {
+  for edit portion in @by_month[month][at].portions {
     invariant all.sum(drawn => drawn.people) + remaining == people
 
     taken = portion.share.draw(remaining)

@@ -119,12 +119,12 @@ fn Projection.move_people(edit self) {
   claim total(@groups) == total(old @groups)
 
   // Those who arrive are kept apart until the end, so that nobody moves twice in a month.
-  var arrived = List<Group>()
+  var arrived = List<Group>(), moves = @rates.plan_moves(@groups)
   for edit group in @groups {
     spec start = group
     spec books_before = @books
     spec arrived_before = arrived
-    for move in @rates.draw_moves(group) {
+    for move in moves.draw(group, @rates) {
       // Whoever the books move is taken from the group and added to those who arrive.
       invariant @books.recorded.size == books_before.recorded.size
       invariant every rule in no_rule..@books.recorded.size, region: Int {

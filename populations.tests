@@ -196,3 +196,13 @@ test "parties that set out once a year don't always return in the same month" {
 
   expect_rates_followed(scenario, ages)
 }
+
+test "routes whose rates add up to 100% leave nobody behind" {
+  people = each(1, 2, 7, 1000)
+  third = rate_scale / 3
+  routes = [route(0, 1, 0), route(0, 2, third), route(0, 3, third), route(0, 4, third + 1)]
+  var projection = start([people, 0, 0, 0, 0], routes)
+  projection.advance(1)
+  expect projection.actual_people()[..2] == [0, 0]
+  expect projection.actual_people()[2..].all(arrived => people / 3 <= arrived <= people / 3 + 1)
+}

@@ -1,49 +1,30 @@
 // Applies a scenario's rates to groups of people.
+//
+// Deaths and moves take two steps. A plan says how many each pool gives up this month, and then
+// each group that it was made for is drawn from, once.
 
 import ./ages { AgeGroups }
 import ./flows { Flows }
 import ./groups { Group }
 import ./pools { Pools }
-import ./rounding { Share }
+import ./rounding { rate_scale }
 import ./scenario { Region, Route, Scenario }
-
-// The rates of one age group in one region. Leavers are drawn first and then shared among the
-// exits, so that the routes can't each round up and together take more people than there are.
-type Cell { leavers: Share, exits: List<Exit> }
-
-// Its share is of the leavers that the earlier exits didn't take, so the last takes all the rest.
-type Exit { route: Size, to: Size, share: Share }
-
-// `leading_out` has the positions in `routes` of those that start in the region.
-fn Cell.new(age_group: Size, routes: [Route], leading_out: [Size]) -> Cell {
-  total = leading_out.sum(route => routes[route].move_rates[age_group])
-  var exits = List<Exit>(), remaining = total
-  for route in leading_out {
-    rate = routes[route].move_rates[age_group]
-    if rate > 0 {
-      exits.push(Exit { route, to: routes[route].to, share: Share.new(rate, remaining) })
-    }
-
-    remaining -= rate
-  }
-
-  Cell { leavers: Share.new(total), exits }
-}
+import ./stays { first_year }
 
 pub type Rates {
   pub readonly ages: AgeGroups,
   regions: List<Region>,
+  routes: List<Route>,
+  // Births and deaths have a flow for each region, and moves and returns have one for each route.
   births: Flows,
   deaths: Flows,
-  // By region, and then by age group.
-  cells: List<List<Cell>>,
-  // The same rates, with remainders of their own, for people in the first year of a stay. Their
-  // groups are tiny, and a remainder that came through large ones would hit them too often or too
-  // seldom for years on end.
-  newcomer_cells: List<List<Cell>>,
-  // By route, and then by month of the stay.
-  returns: List<List<Share>>,
+  moves: Flows,
+  returns: Flows,
+  exits: List<Exits>,
 }
+
+// The routes out of a region, and for each age group, whether their rates add up to 100%.
+type Exits { routes: List<Size>, take_everyone: List<Bool> }
 
 // The scenario has to have passed its check.
 pub fn Rates.new(scenario: Scenario) -> Rates {
@@ -51,32 +32,24 @@ pub fn Rates.new(scenario: Scenario) -> Rates {
   var routes_from = scenario.regions.map(_ => List<Size>())
   for at, route in scenario.routes { routes_from[route.from].push(at) }
 
-  var cells = List<List<Cell>>()
-  for at in 0..scenario.regions.size {
-    cells.push(List.filled_by(ages.count(), age_group => {
-      Cell.new(age_group, scenario.routes, routes_from[at])
-    }))
-  }
+  exits = routes_from.map(routes => Exits {
+    routes,
+    take_everyone: List.filled_by(ages.count(), age_group => {
+      routes.sum(route => scenario.routes[route].move_rates[age_group]) == rate_scale
+    }),
+  })
 
-  returns = scenario.routes.map(route => route.return_rates.map(rate => Share.new(rate)))
   by_region = Flows.new(scenario.regions.size, ages.count())
+  by_route = Flows.new(scenario.routes.size, ages.count())
   Rates {
     ages,
     regions: scenario.regions,
+    routes: scenario.routes,
     births: by_region,
     deaths: by_region,
-    cells,
-    newcomer_cells: cells,
-    returns,
-  }
-}
-
-fn Rates.cell(self, group: Group) -> edit Cell {
-  age_group = @ages.group_of(group.age)
-  if group.stay is some(stay) and stay.is_in_first_year() {
-    @newcomer_cells[group.region][age_group]
-  } else {
-    @cells[group.region][age_group]
+    moves: by_route,
+    returns: by_route,
+    exits,
   }
 }
 
@@ -111,7 +84,7 @@ pub fn Rates.plan_deaths(edit self, take by_region: List<Pools>) -> Deaths {
   Deaths { by_region }
 }
 
-// Returns how many of a group die. Call it once for each group that was pooled.
+// Returns how many of a group die.
 pub fn Deaths.draw(edit self, group: Group, ages: AgeGroups) -> Size {
   claim result <= group.people
 
@@ -121,32 +94,86 @@ pub fn Deaths.draw(edit self, group: Group, ages: AgeGroups) -> Size {
 }
 
 // Returns whether a route has a return rate for a stay of this length.
-pub fn Rates.can_return(self, route: Size, months: Size) -> Bool { months <= @returns[route].size }
+pub fn Rates.can_return(self, route: Size, months: Size) -> Bool {
+  months <= @routes[route].return_rates.size
+}
+
+// How many go back from each route's pools this month, and how many set out from each region's.
+pub type Moves { by_route: List<Pools>, by_region: List<Pools> }
+
+// Returns are drawn first, and the routes' rates apply to those who are left.
+pub fn Rates.plan_moves(edit self, groups: [Group]) -> Moves {
+  var by_route = @routes.map(_ => Pools {}), by_region = @regions.map(_ => Pools {})
+  for group in groups {
+    age_group = @ages.group_of(group.age)
+    by_region[group.region].add(group.month_of_stay(), age_group, group.people)
+    if group.stay is some(stay) and stay.route is some(route) {
+      by_route[route].add(stay.months, age_group, group.people)
+    }
+  }
+
+  for route, edit pools in by_route {
+    @plan_returns(route, edit pools, edit by_region[@routes[route].to])
+  }
+
+  for region, edit pools in by_region { @plan_setting_out(region, edit pools) }
+  Moves { by_route, by_region }
+}
+
+// Decides how many of a route's visitors go back, and takes them out of their region's pools.
+fn Rates.plan_returns(edit self, route: Size, edit visitors: Pools, edit everyone: Pools) {
+  rates = @routes[route].return_rates
+  @returns.draw(route, edit visitors, pool => rates[pool.month - 1])
+  visitors.drop_untouched()
+  for month, row in visitors.by_month {
+    for pool in row {
+      everyone.remove(min(month, first_year), pool.age_group, pool.given())
+    }
+  }
+}
+
+fn Rates.plan_setting_out(edit self, region: Size, edit pools: Pools) {
+  exits = @exits[region]
+
+  // Pools that have to be emptied come first, so that the others can make up for their rounding.
+  for edit row in pools.by_month {
+    for edit pool in row {
+      age_group = pool.age_group
+      if exits.take_everyone[age_group] {
+        @moves.share_out(exits.routes, edit pool, route => @routes[route].move_rates[age_group])
+      }
+    }
+  }
+
+  for route in exits.routes {
+    rates = @routes[route].move_rates
+    @moves.draw(route, edit pools, pool => if exits.take_everyone[pool.age_group] {
+      0
+    } else {
+      rates[pool.age_group]
+    })
+  }
+
+  pools.drop_untouched()
+}
 
 // The route is none for people who are going back where they came from.
 pub data Move { to: Size, route: Size?, people: Size }
 
-// Returns the parts of a group that leave its region this month. Returns are drawn first, and the
-// routes' rates apply to those who are left.
-pub fn Rates.draw_moves(edit self, group: Group) -> List<Move> {
+// Returns the parts of a group that leave its region.
+pub fn Moves.draw(edit self, group: Group, rates: Rates) -> List<Move> {
   claim result.sum(move => move.people) <= group.people
 
+  age_group = rates.ages.group_of(group.age)
   var moves = List<Move>(), remaining = group.people
   if group.stay is some(stay) and stay.route is some(route) {
-    people = @returns[route][stay.months - 1].draw(remaining)
+    people = @by_route[route].draw(stay.months, age_group, remaining).sum(drawn => drawn.people)
     if people > 0 { moves.push(Move { to: stay.origin, route: none, people }) }
     remaining -= people
   }
 
-  edit cell = @cell(group)
-  var leavers = cell.leavers.draw(remaining)
-  for edit exit in cell.exits {
-    invariant moves.sum(move => move.people) + leavers <= group.people
-
-    if leavers == 0 { break }
-    people = exit.share.draw(leavers)
-    if people > 0 { moves.push(Move { to: exit.to, route: exit.route, people }) }
-    leavers -= people
+  for drawn in @by_region[group.region].draw(group.month_of_stay(), age_group, remaining) {
+    moves.push(Move { to: rates.routes[drawn.flow].to, route: drawn.flow, people: drawn.people })
   }
 
   moves
