@@ -25,12 +25,7 @@ pub fn Pool.give(edit self, flow: Size, people: Size, head_start: Fraction) {
   require people <= @left
 
   if people == 0 { return }
-  if edit @portions.last() is some(last) and last.flow == flow {
-    last.share = Share.new(last.share.parts + people, last.share.whole, head_start)
-  } else {
-    @portions.push(Portion { flow, share: Share.new(people, @left, head_start) })
-  }
-
+  @portions.push(Portion { flow, share: Share.new(people, @left, head_start) })
   @left -= people
 }
 

@@ -206,3 +206,25 @@ test "routes whose rates add up to 100% leave nobody behind" {
   expect projection.actual_people()[..2] == [0, 0]
   expect projection.actual_people()[2..].all(arrived => people / 3 <= arrived <= people / 3 + 1)
 }
+
+// Most of the settled, and nearly all the newcomers, end up in the last age group. Its pool of the
+// settled is then in the fullest age group and the fullest month of a stay at once.
+test "a crowded age group doesn't pay for the rounding of the others" {
+  set_time_limit(120s)
+  ages = 40
+  rates = List.filled(ages, each(1, 5) * percent / 2)
+  town = Region {
+    ..region(List.filled(ages, 500)),
+    birth_rates: List.filled(ages, percent / 2),
+    death_rates: rates,
+  }
+
+  scenario = Scenario {
+    age_groups: List.filled_by(ages, age => Int(age)),
+    countries,
+    regions: [region(List.filled(ages, 500)), town],
+    routes: [Route { from: 0, to: 1, move_rates: List.filled(ages, each(1, 2) * percent / 5) }],
+  }
+
+  expect_rates_followed(scenario, 240)
+}

@@ -7,7 +7,6 @@ import ./ages { AgeGroups }
 import ./flows { Flows }
 import ./groups { Group }
 import ./pools { Pools }
-import ./rounding { rate_scale }
 import ./scenario { Region, Route, Scenario }
 import ./stays { first_year }
 
@@ -15,16 +14,13 @@ pub type Rates {
   pub readonly ages: AgeGroups,
   regions: List<Region>,
   routes: List<Route>,
-  // Births and deaths have a flow for each region, and moves and returns have one for each route.
-  births: Flows,
-  deaths: Flows,
-  moves: Flows,
-  returns: Flows,
-  exits: List<Exits>,
+  // These three are by region. A flow of moves is known by its route.
+  births: List<Flows>,
+  deaths: List<Flows>,
+  moves: List<Flows>,
+  // By route.
+  returns: List<Flows>,
 }
-
-// The routes out of a region, and for each age group, whether their rates add up to 100%.
-type Exits { routes: List<Size>, take_everyone: List<Bool> }
 
 // The scenario has to have passed its check.
 pub fn Rates.new(scenario: Scenario) -> Rates {
@@ -32,24 +28,15 @@ pub fn Rates.new(scenario: Scenario) -> Rates {
   var routes_from = scenario.regions.map(_ => List<Size>())
   for at, route in scenario.routes { routes_from[route.from].push(at) }
 
-  exits = routes_from.map(routes => Exits {
-    routes,
-    take_everyone: List.filled_by(ages.count(), age_group => {
-      routes.sum(route => scenario.routes[route].move_rates[age_group]) == rate_scale
-    }),
-  })
-
-  by_region = Flows.new(scenario.regions.size, ages.count())
-  by_route = Flows.new(scenario.routes.size, ages.count())
+  alone = Flows.new([0], ages.count())
   Rates {
     ages,
     regions: scenario.regions,
     routes: scenario.routes,
-    births: by_region,
-    deaths: by_region,
-    moves: by_route,
-    returns: by_route,
-    exits,
+    births: scenario.regions.map(_ => alone),
+    deaths: scenario.regions.map(_ => alone),
+    moves: routes_from.map(routes => Flows.new(routes, ages.count())),
+    returns: scenario.routes.map(_ => alone),
   }
 }
 
@@ -66,7 +53,7 @@ pub fn Rates.pooled(self, groups: [Group]) -> List<Pools> {
 // Returns how many are born in each region.
 pub fn Rates.draw_births(edit self, take by_region: List<Pools>) -> List<Size> {
   for region, edit pools in by_region {
-    @births.draw(region, edit pools, pool => @regions[region].birth_rates[pool.age_group])
+    @births[region].draw(edit pools, (_, pool) => @regions[region].birth_rates[pool.age_group])
   }
 
   by_region.map(pools => pools.given())
@@ -77,7 +64,7 @@ pub type Deaths { by_region: List<Pools> }
 
 pub fn Rates.plan_deaths(edit self, take by_region: List<Pools>) -> Deaths {
   for region, edit pools in by_region {
-    @deaths.draw(region, edit pools, pool => @regions[region].death_rates[pool.age_group])
+    @deaths[region].draw(edit pools, (_, pool) => @regions[region].death_rates[pool.age_group])
     pools.drop_untouched()
   }
 
@@ -116,45 +103,24 @@ pub fn Rates.plan_moves(edit self, groups: [Group]) -> Moves {
     @plan_returns(route, edit pools, edit by_region[@routes[route].to])
   }
 
-  for region, edit pools in by_region { @plan_setting_out(region, edit pools) }
+  for region, edit pools in by_region {
+    @moves[region].draw(edit pools, (route, pool) => @routes[route].move_rates[pool.age_group])
+    pools.drop_untouched()
+  }
+
   Moves { by_route, by_region }
 }
 
 // Decides how many of a route's visitors go back, and takes them out of their region's pools.
 fn Rates.plan_returns(edit self, route: Size, edit visitors: Pools, edit everyone: Pools) {
   rates = @routes[route].return_rates
-  @returns.draw(route, edit visitors, pool => rates[pool.month - 1])
+  @returns[route].draw(edit visitors, (_, pool) => rates[pool.month - 1])
   visitors.drop_untouched()
   for month, row in visitors.by_month {
     for pool in row {
       everyone.remove(min(month, first_year), pool.age_group, pool.given())
     }
   }
-}
-
-fn Rates.plan_setting_out(edit self, region: Size, edit pools: Pools) {
-  exits = @exits[region]
-
-  // Pools that have to be emptied come first, so that the others can make up for their rounding.
-  for edit row in pools.by_month {
-    for edit pool in row {
-      age_group = pool.age_group
-      if exits.take_everyone[age_group] {
-        @moves.share_out(exits.routes, edit pool, route => @routes[route].move_rates[age_group])
-      }
-    }
-  }
-
-  for route in exits.routes {
-    rates = @routes[route].move_rates
-    @moves.draw(route, edit pools, pool => if exits.take_everyone[pool.age_group] {
-      0
-    } else {
-      rates[pool.age_group]
-    })
-  }
-
-  pools.drop_untouched()
 }
 
 // The route is none for people who are going back where they came from.

@@ -1,7 +1,7 @@
 // Thin flows, each of which is owed much less than a person a month by any one age group.
 
 import ./books { Account }
-import ./populations { Projection }
+import ./populations { Projection, rate_scale }
 import ./scenario { Country }
 
 const single_years = 101
@@ -87,4 +87,17 @@ test "thin routes out of one region each have their own moves every year" {
     expect 4 <= moves[1] <= 9 and 10 <= moves[2] <= 15
     expect 22 <= moves[3] <= 27 and 239 <= moves[4] <= 245
   }
+}
+
+test "routes with the same thin rate don't all take someone at once" {
+  var regions: List<Region> = [region(1000)], routes = List<Route>()
+  for to in 1..=20 {
+    routes.push(Route { from: 0, to, move_rates: at_every_age(200) })
+    regions.push(region())
+  }
+
+  // Each route is due 0.24 moves a year, which makes 4.8 in all.
+  var projection = start(regions, routes)
+  for _ in 0..10 { expect 2 <= run_year(edit projection)[0].departures <= 7 }
+  expect projection.populations()[10..100].all(row => row.actual >= 997)
 }

@@ -1,115 +1,116 @@
 Year 1                opening  births  deaths  arrivals  departures  closing
-Alda Coast actual     1000000   10268   11224      8282        6455  1000871
-           recorded   1000000   10268   11223       596         444   999197
-Alda Hills actual      400000    3333    5182      3302       12591   388862
-           recorded    400000    3333    5201         0         636   397496
-Borea      actual     2000000   21777   20018     20447       18677  2003529
-           recorded   2000000   21777   20016     16369       14416  2003714
-Cirra      actual      600000    5961    7000     11595        5903   604653
-           recorded    600000    5961    6999      5122        1389   602695
+Alda Coast actual     1000000   10268   11224      8282        6454  1000872
+           recorded   1000000   10268   11221       590         437   999200
+Alda Hills actual      400000    3333    5182      3303       12591   388863
+           recorded    400000    3333    5201         0         633   397499
+Borea      actual     2000000   21777   20018     20447       18680  2003526
+           recorded   2000000   21777   20015     16370       14424  2003708
+Cirra      actual      600000    5962    7000     11596        5903   604655
+           recorded    600000    5962    6997      5124        1394   602695
 
-Alda to Borea: 14544 moves, 759 departures, 11792 arrivals, gap -11033
-   -7674  not yet at the longer threshold
-   -3222  returned early
-     -17  moved on to a third country
-     -12  died
-    -108  already living there, by one threshold
+Alda to Borea: 14544 moves, 752 departures, 11796 arrivals, gap -11044
+   -7679  not yet at the longer threshold
+   -3225  returned early
+     -22  moved on to a third country
+     -13  died
+    -105  already living there, by one threshold
 
-Alda to Cirra: 0 moves, 0 departures, 11 arrivals, gap -11
-     -11  not yet at the longer threshold
+Alda to Cirra: 0 moves, 0 departures, 9 arrivals, gap -9
+      -9  not yet at the longer threshold
 
-Borea to Alda: 7082 moves, 5290 departures, 275 arrivals, gap +5015
-   +2490  not yet at the longer threshold
-    +146  returned early
-      +3  died
-   +2374  already living there, by one threshold
-      +2  from a third country, by one threshold
-
-Borea to Cirra: 11595 moves, 9126 departures, 5111 arrivals, gap +4015
-   +2312  not yet at the longer threshold
-    +383  returned early
+Borea to Alda: 7084 moves, 5293 departures, 272 arrivals, gap +5021
+   +2494  not yet at the longer threshold
+    +143  returned early
       +4  died
-   +1309  already living there, by one threshold
-      +7  from a third country, by one threshold
+   +2379  already living there, by one threshold
+      +1  from a third country, by one threshold
+
+Borea to Cirra: 11596 moves, 9131 departures, 5115 arrivals, gap +4016
+   +2306  not yet at the longer threshold
+    +385  returned early
+      +6  died
+   +1311  already living there, by one threshold
+      +8  from a third country, by one threshold
 
 Cirra to Alda: 0 moves, 2 departures, 0 arrivals, gap +2
       +2  not yet at the longer threshold
 
-Cirra to Borea: 5903 moves, 1387 departures, 4577 arrivals, gap -3190
-   -1122  not yet at the longer threshold
-   -1773  returned early
-      -3  moved on to a third country
-      -6  died
-    -285  already living there, by one threshold
+Cirra to Borea: 5903 moves, 1392 departures, 4574 arrivals, gap -3182
+   -1118  not yet at the longer threshold
+   -1767  returned early
+      -1  moved on to a third country
+      -5  died
+    -290  already living there, by one threshold
       -1  from a third country, by one threshold
 
 Year 2                opening  births  deaths  arrivals  departures  closing
-Alda Coast actual     1000871   10204   11417      8235        6598  1001295
-           recorded    999197   10204   11412      6997        5235   999751
-Alda Hills actual      388862    3175    5204      4935       12108   379660
-           recorded    397496    3175    5245         0        7421   388005
-Borea      actual     2003529   21567   20473     20465       21347  2003741
-           recorded   2003714   21567   20471     19646       20528  2003928
-Cirra      actual      604653    6053    7114     12603        6185   610010
-           recorded    602695    6053    7110      8862        2404   608096
+Alda Coast actual     1000872   10204   11417      8234        6599  1001294
+           recorded    999200   10204   11409      7002        5247   999750
+Alda Hills actual      388863    3175    5204      4936       12108   379662
+           recorded    397499    3175    5241         0        7416   388017
+Borea      actual     2003526   21567   20473     20465       21345  2003740
+           recorded   2003708   21567   20475     19652       20525  2003927
+Cirra      actual      604655    6052    7114     12602        6185   610010
+           recorded    602695    6052    7106      8859        2403   608097
 
-Alda to Borea: 14280 moves, 8890 departures, 13899 arrivals, gap -5009
-   +7674  counted by one country before this year
-   -7505  not yet at the longer threshold
-   -4882  returned early
-     -53  moved on to a third country
-     -33  died
-    -211  already living there, by one threshold
+Alda to Borea: 14280 moves, 8889 departures, 13901 arrivals, gap -5012
+   +7679  counted by one country before this year
+   -7518  not yet at the longer threshold
+   -4883  returned early
+     -54  moved on to a third country
+     -32  died
+    -205  already living there, by one threshold
       +1  from a third country, by one threshold
 
-Alda to Cirra: 0 moves, 33 departures, 26 arrivals, gap +7
-     +11  counted by one country before this year
-     -15  not yet at the longer threshold
+Alda to Cirra: 0 moves, 36 departures, 28 arrivals, gap +8
+      +9  counted by one country before this year
+     -10  not yet at the longer threshold
+      -2  moved on to a third country
      +11  from a third country, by one threshold
 
-Borea to Alda: 8744 moves, 8359 departures, 3260 arrivals, gap +5099
-   -2490  counted by one country before this year
-   +2467  not yet at the longer threshold
-    +217  returned early
-      +6  died
-   +4895  already living there, by one threshold
-      +4  from a third country, by one threshold
+Borea to Alda: 8743 moves, 8357 departures, 3261 arrivals, gap +5096
+   -2494  counted by one country before this year
+   +2460  not yet at the longer threshold
+    +221  returned early
+     +11  died
+   +4896  already living there, by one threshold
+      +2  from a third country, by one threshold
 
-Borea to Cirra: 12603 moves, 12169 departures, 8836 arrivals, gap +3333
-   -2312  counted by one country before this year
-   +2295  not yet at the longer threshold
-    +576  returned early
-      +7  died
-   +2753  already living there, by one threshold
-     +14  from a third country, by one threshold
+Borea to Cirra: 12602 moves, 12168 departures, 8831 arrivals, gap +3337
+   -2306  counted by one country before this year
+   +2296  not yet at the longer threshold
+    +577  returned early
+      +9  died
+   +2743  already living there, by one threshold
+     +18  from a third country, by one threshold
 
-Cirra to Alda: 0 moves, 5 departures, 4 arrivals, gap +1
+Cirra to Alda: 0 moves, 3 departures, 3 arrivals, gap +0
       -2  counted by one country before this year
-      +3  not yet at the longer threshold
+      +2  not yet at the longer threshold
 
-Cirra to Borea: 6185 moves, 2399 departures, 5747 arrivals, gap -3348
-   +1122  counted by one country before this year
-   -1129  not yet at the longer threshold
-   -2762  returned early
-      -3  moved on to a third country
-      -6  died
-    -569  already living there, by one threshold
+Cirra to Borea: 6185 moves, 2400 departures, 5751 arrivals, gap -3351
+   +1118  counted by one country before this year
+   -1131  not yet at the longer threshold
+   -2759  returned early
+      -2  moved on to a third country
+      -5  died
+    -571  already living there, by one threshold
       -1  from a third country, by one threshold
 
 At the end          actual  recorded
-Alda Coast 0-19     209757    209554
-Alda Coast 20-44    325865    325033
-Alda Coast 45-64    267240    266835
-Alda Coast 65+      198433    198329
-Alda Hills 0-19      76660     77604
-Alda Hills 20-44     99317    104297
-Alda Hills 45-64    111555    113480
-Alda Hills 65+       92128     92624
-Borea      0-19     448137    448156
-Borea      20-44    687387    687572
-Borea      45-64    518767    518767
-Borea      65+      349450    349433
-Cirra      0-19     130189    129983
-Cirra      20-44    195568    194223
-Cirra      45-64    159636    159323
-Cirra      65+      124617    124567
+Alda Coast 0-19     209750    209553
+Alda Coast 20-44    325885    325038
+Alda Coast 45-64    267226    266824
+Alda Coast 65+      198433    198335
+Alda Hills 0-19      76668     77606
+Alda Hills 20-44     99300    104302
+Alda Hills 45-64    111571    113498
+Alda Hills 65+       92123     92611
+Borea      0-19     448137    448153
+Borea      20-44    687400    687587
+Borea      45-64    518774    518772
+Borea      65+      349429    349415
+Cirra      0-19     130186    129979
+Cirra      20-44    195561    194227
+Cirra      45-64    159628    159308
+Cirra      65+      124635    124583

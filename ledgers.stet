@@ -1,0 +1,164 @@
+// Rounds one flow, so that its total, each age group and each month of a stay all keep close to
+// what's been due over the run.
+//
+// If each of those were rounded by itself, a hundred of them could hold back a hundred people. So
+// the total decides how many are taken, and the others decide who.
+
+import ./pools { Pool }
+import ./rounding { Rate, rate_scale }
+
+// Amounts are in parts of a person.
+pub const person = rate_scale
+const half = person / 2
+
+// The furthest that a total may get ahead or behind over the run. A year can be out by twice this.
+const leeway = person + half
+
+// What a flow asks of one pool this month, and how many it takes.
+pub data Demand {
+  month: Size,
+  age_group: Size,
+  // The whole people that are due, or as many of them as are left.
+  least: Size,
+  // What's due beyond those.
+  parts: Size,
+  most: Size,
+  taken: Size,
+  // Raises or lowers the pool's priority.
+  nudge: Int = 0,
+} where least <= taken <= most
+
+pub fn Demand.new(pool: Pool, rate: Rate) -> Demand {
+  // The pool is divided first, since `people * rate` might not fit in an Int.
+  parts = pool.people % person * rate
+  due = pool.people / person * rate + parts / person
+  least = min(due, pool.left)
+  Demand {
+    month: pool.month,
+    age_group: pool.age_group,
+    least,
+    parts: (due - least) * person + parts % person,
+    most: pool.left,
+    taken: least,
+  }
+}
+
+// What's been due less what's been taken.
+pub type Ledger {
+  pub readonly total: Int = 0,
+  pub readonly by_age_group: List<Int>,
+  by_month: List<Int> = [],
+  // By month of the stay, and then by age group.
+  by_pool: List<List<Int>> = [],
+}
+
+pub fn Ledger.new(age_groups: Size) -> Ledger {
+  Ledger { by_age_group: List.filled(age_groups, 0) }
+}
+
+// Decides how many are taken for each of a month's demands. A positive `nudge` has the total
+// rounded up sooner.
+pub fn Ledger.round(edit self, edit demands: [Demand], nudge: Int) {
+  // This settles all but a few, since each step after it has to look through the whole list.
+  for edit each in demands {
+    @charge(each)
+    if @total >= person and each.taken < each.most and @priority(each) >= person + half {
+      @take_one(edit each)
+    }
+  }
+
+  @top_up(edit demands, nudge)
+  while @exchange_one(edit demands) {}
+}
+
+// Takes people until the total is at the nearest whole person. It uses its leeway where that would
+// favor an age group or a month of a stay, or pass one over.
+fn Ledger.top_up(edit self, edit demands: [Demand], nudge: Int) {
+  while @total - person >= -leeway {
+    at = @furthest_behind(demands) else break
+    if @total < leeway and @total + nudge + @urgency(demands[at]) < half { break }
+    @take_one(edit demands[at])
+  }
+}
+
+// Puts back the person who's least due, if someone else is a clearly better choice. Each exchange
+// leaves the ledger more even, so they can't go on for ever.
+fn Ledger.exchange_one(edit self, edit demands: [Demand]) -> Bool {
+  from = @furthest_ahead(demands) else return false
+  demands[from].taken -= 1
+  @add(demands[from], person)
+
+  to = @furthest_behind(demands) else panic("someone was just put back")
+  is_better = @priority(demands[to]) > @priority(demands[from]) + person
+  @take_one(edit demands[if is_better { to } else { from }])
+  is_better
+}
+
+// Returns the pool to take someone from. A tie goes to the later one, which people will move into.
+fn Ledger.furthest_behind(self, demands: [Demand]) -> Size? {
+  var best: Size? = none, highest = Int.min_value()
+  for at, each in demands {
+    if each.taken < each.most and @priority(each) >= highest {
+      (best, highest) = (at, @priority(each))
+    }
+  }
+
+  best
+}
+
+fn Ledger.furthest_ahead(self, demands: [Demand]) -> Size? {
+  var best: Size? = none, lowest = Int.max_value()
+  for at, each in demands {
+    if each.taken > each.least and @priority(each) < lowest {
+      (best, lowest) = (at, @priority(each))
+    }
+  }
+
+  best
+}
+
+// Returns how strong a claim a pool has to be taken from next. Its own amount is capped, since that
+// can drift once the people of other pools have gone, and mustn't then outweigh the rest.
+fn Ledger.priority(self, demand: Demand) -> Int {
+  own = @by_pool[demand.month][demand.age_group].clamp(-person, person)
+  @by_age_group[demand.age_group]
+    + @by_month[demand.month]
+    + own
+    + demand.nudge
+    + 3 * @urgency(demand)
+}
+
+// Returns how strong a claim this flow has on someone who has to go with one flow or another.
+pub fn Ledger.priority_among_flows(self, demand: Demand) -> Int {
+  @total + 4 * excess(@total) + @priority(demand)
+}
+
+// Returns how much a pool's age group and month call for taking someone, or if negative, against.
+fn Ledger.urgency(self, demand: Demand) -> Int {
+  excess(@by_age_group[demand.age_group]) + excess(@by_month[demand.month])
+}
+
+// Returns how far an amount is above one person, or below none. In between, it's within a person
+// of what's due whether or not another is taken.
+fn excess(owed: Int) -> Int { owed - owed.clamp(0, person) }
+
+pub fn Ledger.charge(edit self, demand: Demand) {
+  while @by_month.size <= demand.month {
+    @by_month.push(0)
+    @by_pool.push(List.filled(@by_age_group.size, 0))
+  }
+
+  @add(demand, demand.parts)
+}
+
+pub fn Ledger.take_one(edit self, edit demand: Demand) {
+  demand.taken += 1
+  @add(demand, -person)
+}
+
+fn Ledger.add(edit self, demand: Demand, parts: Int) {
+  @total += parts
+  @by_age_group[demand.age_group] += parts
+  @by_month[demand.month] += parts
+  @by_pool[demand.month][demand.age_group] += parts
+}
