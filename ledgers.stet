@@ -4,7 +4,7 @@
 // If each of those were rounded by itself, a hundred of them could hold back a hundred people. So
 // the total decides how many are taken, and the others decide who.
 
-import ./pools { Pool }
+import ./pools { Place, Pool }
 import ./rounding { Rate, rate_scale }
 
 // Amounts are in parts of a person.
@@ -14,9 +14,14 @@ const half = person / 2
 // The furthest that a total may get ahead or behind over the run. A year can be out by twice this.
 const leeway = person + half
 
+// A thin route has a thousand pools that are each due next to nothing, and weighing them all every
+// month would be slow. So a pool is only weighed when it takes an amount past a multiple of this.
+// The leeway has to be such a multiple, or a total could pass it unseen.
+const mark = person / 16
+
 // What a flow asks of one pool this month, and how many it takes.
 pub data Demand {
-  month: Size,
+  place: Place,
   age_group: Size,
   // The whole people that are due, or as many of them as are left.
   least: Size,
@@ -28,13 +33,13 @@ pub data Demand {
   nudge: Int = 0,
 } where least <= taken <= most
 
-pub fn Demand.new(pool: Pool, rate: Rate) -> Demand {
+pub fn Demand.new(pool: Pool, place: Place, rate: Rate) -> Demand {
   // The pool is divided first, since `people * rate` might not fit in an Int.
   parts = pool.people % person * rate
   due = pool.people / person * rate + parts / person
   least = min(due, pool.left)
   Demand {
-    month: pool.month,
+    place,
     age_group: pool.age_group,
     least,
     parts: (due - least) * person + parts % person,
@@ -56,17 +61,51 @@ pub fn Ledger.new(age_groups: Size) -> Ledger {
   Ledger { by_age_group: List.filled(age_groups, 0) }
 }
 
-// Decides how many are taken for each of a month's demands. A positive `nudge` has the total
-// rounded up sooner.
-pub fn Ledger.round(edit self, edit demands: [Demand], nudge: Int) {
-  // This settles all but a few, since each step after it has to look through the whole list.
-  for edit each in demands {
-    @charge(each)
-    if @total >= person and each.taken < each.most and @priority(each) >= person + half {
-      @take_one(edit each)
-    }
+// Charges what's due from the pools of one month of a stay, if it's too slight to change anything,
+// and returns whether it was. A thin route would otherwise spend its time weighing pools that
+// hardly ever give it anyone.
+pub fn Ledger.charge_if_slight(
+  edit self,
+  month: Size,
+  pools: [Pool],
+  rate_of: fn(Pool) -> Rate,
+) -> Bool {
+  @make_room(month)
+  due = pools.sum(pool => i128(pool.people) * rate_of(pool))
+  if passes_mark(@total, due) or passes_mark(@by_month[month], due) { return false }
+
+  @total += Int(due)
+  @by_month[month] += Int(due)
+  edit by_pool = @by_pool[month]
+  for pool in pools {
+    parts = pool.people * rate_of(pool)
+    @by_age_group[pool.age_group] += parts
+    by_pool[pool.age_group] += parts
   }
 
+  true
+}
+
+fn passes_mark(owed: Int, added: i128) -> Bool { owed.floor_mod(mark) + added >= mark }
+
+// Charges a demand, and makes a first guess at rounding it. Returns false if it takes nobody and is
+// too slight to settle. Both leave little for `settle`, which looks through its list at each step.
+pub fn Ledger.charge_and_guess(edit self, edit demand: Demand) -> Bool {
+  is_slight = not passes_mark(@total, demand.parts)
+    and not passes_mark(@by_age_group[demand.age_group], demand.parts)
+    and not passes_mark(@by_month[demand.place.month], demand.parts)
+
+  @charge(demand)
+  if is_slight { return demand.taken > 0 }
+  if @total >= person and demand.taken < demand.most and @priority(demand) >= person + half {
+    @take_one(edit demand)
+  }
+
+  true
+}
+
+// Finishes rounding a month's demands. A positive `nudge` has the total rounded up sooner.
+pub fn Ledger.settle(edit self, edit demands: [Demand], nudge: Int) {
   @top_up(edit demands, nudge)
   while @exchange_one(edit demands) {}
 }
@@ -89,7 +128,7 @@ fn Ledger.exchange_one(edit self, edit demands: [Demand]) -> Bool {
   @add(demands[from], person)
 
   to = @furthest_behind(demands) else panic("someone was just put back")
-  is_better = @priority(demands[to]) > @priority(demands[from]) + person
+  is_better = @priority(demands[to]) > @priority(demands[from]) + 2 * person
   @take_one(edit demands[if is_better { to } else { from }])
   is_better
 }
@@ -120,9 +159,9 @@ fn Ledger.furthest_ahead(self, demands: [Demand]) -> Size? {
 // Returns how strong a claim a pool has to be taken from next. Its own amount is capped, since that
 // can drift once the people of other pools have gone, and mustn't then outweigh the rest.
 fn Ledger.priority(self, demand: Demand) -> Int {
-  own = @by_pool[demand.month][demand.age_group].clamp(-person, person)
+  own = @by_pool[demand.place.month][demand.age_group].clamp(-person, person)
   @by_age_group[demand.age_group]
-    + @by_month[demand.month]
+    + @by_month[demand.place.month]
     + own
     + demand.nudge
     + 3 * @urgency(demand)
@@ -135,7 +174,7 @@ pub fn Ledger.priority_among_flows(self, demand: Demand) -> Int {
 
 // Returns how much a pool's age group and month call for taking someone, or if negative, against.
 fn Ledger.urgency(self, demand: Demand) -> Int {
-  excess(@by_age_group[demand.age_group]) + excess(@by_month[demand.month])
+  excess(@by_age_group[demand.age_group]) + excess(@by_month[demand.place.month])
 }
 
 // Returns how far an amount is above one person, or below none. In between, it's within a person
@@ -143,12 +182,15 @@ fn Ledger.urgency(self, demand: Demand) -> Int {
 fn excess(owed: Int) -> Int { owed - owed.clamp(0, person) }
 
 pub fn Ledger.charge(edit self, demand: Demand) {
-  while @by_month.size <= demand.month {
+  @make_room(demand.place.month)
+  @add(demand, demand.parts)
+}
+
+fn Ledger.make_room(edit self, month: Size) {
+  while @by_month.size <= month {
     @by_month.push(0)
     @by_pool.push(List.filled(@by_age_group.size, 0))
   }
-
-  @add(demand, demand.parts)
 }
 
 pub fn Ledger.take_one(edit self, edit demand: Demand) {
@@ -159,6 +201,6 @@ pub fn Ledger.take_one(edit self, edit demand: Demand) {
 fn Ledger.add(edit self, demand: Demand, parts: Int) {
   @total += parts
   @by_age_group[demand.age_group] += parts
-  @by_month[demand.month] += parts
-  @by_pool[demand.month][demand.age_group] += parts
+  @by_month[demand.place.month] += parts
+  @by_pool[demand.place.month][demand.age_group] += parts
 }

@@ -5,79 +5,101 @@
 
 import ./rounding { Fraction, Share }
 
-// The people that one flow takes from a pool. Its share is of those that earlier portions left.
-pub data Portion { flow: Size, share: Share }
-
 // The people of one age group who are in the same month of a stay.
-pub type Pool {
-  pub readonly month: Size,
-  pub readonly age_group: Size,
-  pub readonly people: Size,
+pub data Pool {
+  month: Size,
+  age_group: Size,
+  people: Size,
   // Those whom no flow has taken.
-  pub readonly left: Size,
-  portions: List<Portion> = [],
+  left: Size,
 } where left <= people
 
-pub fn Pool.given(self) -> Size { @people - @left }
+// The people that one flow takes from a pool. Its share is of those that earlier portions left.
+pub data Portion { month: Size, age_group: Size, flow: Size, share: Share }
 
-// Gives a flow some of the people who are left. `head_start` decides which of them it gets.
-pub fn Pool.give(edit self, flow: Size, people: Size, head_start: Fraction) {
-  require people <= @left
-
-  if people == 0 { return }
-  @portions.push(Portion { flow, share: Share.new(people, @left, head_start) })
-  @left -= people
+pub type Pools {
+  // By month of the stay, and then in order of age. A pool that no group is in is left out.
+  pub readonly by_month: List<List<Pool>> = [],
+  pub readonly portions: List<Portion> = [],
 }
 
-// By month of the stay, and then in order of age. A pool that no group is in is left out.
-pub data Pools { by_month: List<List<Pool>> = [] }
+pub fn Pools.new() -> Pools { Pools {} }
 
-// Groups have to be added youngest first, and before anything is given.
-pub fn Pools.add(edit self, month: Size, age_group: Size, people: Size) {
+// Empties the pools, and keeps their memory for the next use.
+pub fn Pools.clear(edit self) {
+  for edit row in @by_month { row.clear() }
+  @portions.clear()
+}
+
+// Groups have to be added youngest first.
+pub inline fn Pools.add(edit self, month: Size, age_group: Size, people: Size) {
   @by_month.grow_to(month + 1, [])
-  edit pools = @by_month[month]
-  if edit pools.last() is some(last) and last.age_group == age_group {
+  edit row = @by_month[month]
+  if edit row.last() is some(last) and last.age_group == age_group {
     last.people += people
     last.left += people
   } else {
-    pools.push(Pool { month, age_group, people, left: people })
+    row.push(Pool { month, age_group, people, left: people })
   }
 }
 
 // Takes back some of the people who were added.
 pub fn Pools.remove(edit self, month: Size, age_group: Size, people: Size) {
-  at = @find(month, age_group) else panic("they were added")
-  edit pool = @by_month[month][at]
+  edit row = @by_month[month]
+  edit pool = row[row.partition_point(each => each.age_group < age_group)]
   pool.left -= people
   pool.people -= people
 }
 
-fn Pools.find(self, month: Size, age_group: Size) -> Size? {
-  pools = @by_month[month]
-  at = pools.partition_point(pool => pool.age_group < age_group)
-  if pools.get(at)?.age_group == age_group { at } else { none }
+// Where a pool is in `by_month`.
+pub data Place { month: Size, at: Size }
+
+pub fn Pools.at(self, place: Place) -> Pool { @by_month[place.month][place.at] }
+
+// Gives a flow some of the people who are left in a pool. `head_start` decides which it gets.
+pub fn Pools.give(edit self, place: Place, flow: Size, people: Size, head_start: Fraction) {
+  if people == 0 { return }
+  edit pool = @by_month[place.month][place.at]
+  share = Share.new(people, pool.left, head_start)
+  pool.left -= people
+  @portions.push(Portion { month: place.month, age_group: pool.age_group, flow, share })
 }
 
-// Returns how many people the pools have given.
-pub fn Pools.given(self) -> Size { @by_month.sum(row => row.sum(pool => pool.given())) }
+// Says that nothing more is due from a pool that's been emptied.
+pub fn Pools.close(edit self, place: Place) { @by_month[place.month][place.at].people = 0 }
 
-// Drops the pools that have given nobody, so that drawing from their groups is quick.
-pub fn Pools.drop_untouched(edit self) {
-  for edit pools in @by_month { pools.retain(pool => pool.given() > 0) }
+// The portions that some pools have given, by month of the stay.
+pub type Plan { by_month: List<Queue> }
+
+// Portions in order of age. Those before `next` are for age groups that have been passed.
+type Queue { portions: List<Portion> = [], next: Size = 0 }
+
+pub fn Pools.plan(self) -> Plan {
+  var by_month = @by_month.map(_ => Queue {})
+  for portion in @portions.sorted_by(each => each.age_group) {
+    by_month[portion.month].portions.push(portion)
+  }
+
+  Plan { by_month }
 }
 
 pub data Drawn { flow: Size, people: Size }
 
-// Returns whom the flows take from one group. Once each group of a pool has been drawn from, every
-// flow has just the number that it was given.
-pub fn Pools.draw(edit self, month: Size, age_group: Size, people: Size) -> List<Drawn> {
+// Returns whom the flows take from one group. Once the groups have been drawn from in the order
+// that they were added, every flow has just the number that it was given.
+pub inline fn Plan.draw(edit self, month: Size, age_group: Size, people: Size) -> List<Drawn> {
   claim result.sum(drawn => drawn.people) <= people
 
-  at = @find(month, age_group) else return []
+  edit queue = @by_month[month]
+  while queue.portions.get(queue.next) is some(first) and first.age_group < age_group {
+    queue.next += 1
+  }
+
   var all = List<Drawn>(), remaining = people
-  for edit portion in @by_month[month][at].portions {
+  for edit portion in queue.portions[queue.next..] {
     invariant all.sum(drawn => drawn.people) + remaining == people
 
+    if portion.age_group != age_group { break }
     taken = portion.share.draw(remaining)
     if taken > 0 { all.push(Drawn { flow: portion.flow, people: taken }) }
     remaining -= taken

@@ -1,5 +1,7 @@
 import ./rounding { rate_scale }
 
+const first = Place { month: 0, at: 0 }
+
 fn pooled(groups: [Int]) -> Pools {
   var pools = Pools {}
   for people in groups { pools.add(0, 0, people) }
@@ -18,29 +20,30 @@ test "groups of the same age group and month of a stay share a pool" {
 test "what a pool gives is spread over its groups by their sizes" {
   groups = [100, 300, 0, 600]
   var pools = pooled(groups)
-  pools.by_month[0][0].give(7, 10, each(0, rate_scale - 1))
-  expect groups.map(people => pools.draw(0, 0, people).sum(drawn => drawn.people)) == [1, 3, 0, 6]
+  pools.give(first, 7, 10, each(0, rate_scale - 1))
+  var plan = pools.plan()
+  expect groups.map(people => plan.draw(0, 0, people).sum(drawn => drawn.people)) == [1, 3, 0, 6]
 }
 
 test "a pool that gave nobody doesn't draw on another's account" {
   var pools = Pools {}
   for age_group in 0..3 { pools.add(0, age_group, 5) }
-  pools.by_month[0][1].give(0, 5, 0)
-  pools.drop_untouched()
-  expect [0, 1, 2].map(age_group => pools.draw(0, age_group, 5).size) == [0, 1, 0]
+  pools.give(Place { month: 0, at: 1 }, 0, 5, 0)
+  var plan = pools.plan()
+  expect [0, 1, 2].map(age_group => plan.draw(0, age_group, 5).size) == [0, 1, 0]
 }
 
 test "each flow gets what it was given" (groups: List<u32>, gifts: List<(Bool, u32, Fraction)>) {
   var pools = pooled(groups.map(people => Int(people)) + [1]), owed = [0, 0]
   for (is_second, wanted, head_start) in gifts {
-    edit pool = pools.by_month[0][0]
-    people = min(Int(wanted), pool.left)
-    pool.give(Int(is_second), people, head_start)
+    people = min(Int(wanted), pools.at(first).left)
+    pools.give(first, Int(is_second), people, head_start)
     owed[Int(is_second)] += people
   }
 
+  var plan = pools.plan()
   for people in groups + [1] {
-    for drawn in pools.draw(0, 0, people) { owed[drawn.flow] -= drawn.people }
+    for drawn in plan.draw(0, 0, people) { owed[drawn.flow] -= drawn.people }
   }
 
   expect owed == [0, 0]

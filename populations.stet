@@ -168,7 +168,11 @@ fn send(edit group: Group, move: Move, rules: Rules, edit books: Books) -> Group
 
 // Adds the month to every age and every stay.
 fn Projection.pass_month(edit self) {
-  for edit group in @groups {
+  for at in 0..@groups.size {
+    // Waiting for each group's records to come from memory is much of a large run's time.
+    if @groups.get(at + 32)?.stay is some(stay) { stay.records.prefetch(0) }
+
+    edit group = @groups[at]
     group.age = @rates.ages.next_age(group.age)
     extend_stay(edit group, @rates, @rules, edit @books, edit @gaps)
   }

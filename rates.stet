@@ -6,15 +6,16 @@
 import ./ages { AgeGroups }
 import ./flows { Flows }
 import ./groups { Group }
-import ./pools { Pools }
-import ./scenario { Region, Route, Scenario }
+import ./pools { Plan, Pools }
+import ./scenario { Route, Scenario }
 import ./stays { first_year }
 
 pub type Rates {
   pub readonly ages: AgeGroups,
-  regions: List<Region>,
   routes: List<Route>,
-  // These three are by region. A flow of moves is known by its route.
+  // These are by region. The flows of moves are in the order of `routes_from`.
+  routes_from: List<List<Size>>,
+  routes_into: List<List<Size>>,
   births: List<Flows>,
   deaths: List<Flows>,
   moves: List<Flows>,
@@ -25,24 +26,30 @@ pub type Rates {
 // The scenario has to have passed its check.
 pub fn Rates.new(scenario: Scenario) -> Rates {
   ages = AgeGroups.new(scenario.age_groups)
-  var routes_from = scenario.regions.map(_ => List<Size>())
-  for at, route in scenario.routes { routes_from[route.from].push(at) }
+  var routes_from = scenario.regions.map(_ => List<Size>()), routes_into = routes_from
+  for at, route in scenario.routes {
+    routes_from[route.from].push(at)
+    routes_into[route.to].push(at)
+  }
 
-  alone = Flows.new([0], ages.count())
+  count = ages.count()
   Rates {
     ages,
-    regions: scenario.regions,
     routes: scenario.routes,
-    births: scenario.regions.map(_ => alone),
-    deaths: scenario.regions.map(_ => alone),
-    moves: routes_from.map(routes => Flows.new(routes, ages.count())),
-    returns: scenario.routes.map(_ => alone),
+    routes_from,
+    routes_into,
+    births: scenario.regions.map(region => Flows.new([region.birth_rates], :age_group, count)),
+    deaths: scenario.regions.map(region => Flows.new([region.death_rates], :age_group, count)),
+    moves: routes_from.map(
+      routes => Flows.new(routes.map(at => scenario.routes[at].move_rates), :age_group, count)
+    ),
+    returns: scenario.routes.map(route => Flows.new([route.return_rates], :month_of_stay, count)),
   }
 }
 
 // Returns each region's pools. The groups have to be in order of age within each region.
 pub fn Rates.pooled(self, groups: [Group]) -> List<Pools> {
-  var by_region = @regions.map(_ => Pools {})
+  var by_region = @births.map(_ => Pools.new())
   for group in groups {
     by_region[group.region].add(group.month_of_stay(), @ages.group_of(group.age), group.people)
   }
@@ -52,31 +59,26 @@ pub fn Rates.pooled(self, groups: [Group]) -> List<Pools> {
 
 // Returns how many are born in each region.
 pub fn Rates.draw_births(edit self, take by_region: List<Pools>) -> List<Size> {
-  for region, edit pools in by_region {
-    @births[region].draw(edit pools, (_, pool) => @regions[region].birth_rates[pool.age_group])
-  }
+  for region, edit pools in by_region { @births[region].draw(edit pools) }
 
-  by_region.map(pools => pools.given())
+  by_region.map(pools => pools.portions.sum(portion => portion.share.parts))
 }
 
 // How many die in each region's pools this month.
-pub type Deaths { by_region: List<Pools> }
+pub type Deaths { by_region: List<Plan> }
 
 pub fn Rates.plan_deaths(edit self, take by_region: List<Pools>) -> Deaths {
-  for region, edit pools in by_region {
-    @deaths[region].draw(edit pools, (_, pool) => @regions[region].death_rates[pool.age_group])
-    pools.drop_untouched()
-  }
+  for region, edit pools in by_region { @deaths[region].draw(edit pools) }
 
-  Deaths { by_region }
+  Deaths { by_region: by_region.map(pools => pools.plan()) }
 }
 
 // Returns how many of a group die.
 pub fn Deaths.draw(edit self, group: Group, ages: AgeGroups) -> Size {
   claim result <= group.people
 
-  edit pools = @by_region[group.region]
-  pools.draw(group.month_of_stay(), ages.group_of(group.age), group.people)
+  edit plan = @by_region[group.region]
+  plan.draw(group.month_of_stay(), ages.group_of(group.age), group.people)
     .sum(drawn => drawn.people)
 }
 
@@ -86,41 +88,50 @@ pub fn Rates.can_return(self, route: Size, months: Size) -> Bool {
 }
 
 // How many go back from each route's pools this month, and how many set out from each region's.
-pub type Moves { by_route: List<Pools>, by_region: List<Pools> }
+pub type Moves { by_route: List<Plan>, by_region: List<Plan> }
 
-// Returns are drawn first, and the routes' rates apply to those who are left.
+// Returns are drawn first, and the routes' rates apply to those who are left. It goes a region at a
+// time, since the pools of all the routes at once would take much memory.
 pub fn Rates.plan_moves(edit self, groups: [Group]) -> Moves {
-  var by_route = @routes.map(_ => Pools {}), by_region = @regions.map(_ => Pools {})
-  for group in groups {
-    age_group = @ages.group_of(group.age)
-    by_region[group.region].add(group.month_of_stay(), age_group, group.people)
-    if group.stay is some(stay) and stay.route is some(route) {
-      by_route[route].add(stay.months, age_group, group.people)
+  var moves = Moves {
+    by_route: @routes.map(_ => Pools.new().plan()),
+    by_region: @births.map(_ => Pools.new().plan()),
+  }
+
+  // By origin.
+  var visitors = @births.map(_ => Pools.new())
+  for neighbors in groups.chunks_by(group => group.region) {
+    var everyone = Pools.new()
+    for group in neighbors {
+      age_group = @ages.group_of(group.age)
+      everyone.add(group.month_of_stay(), age_group, group.people)
+      if group.stay is some(stay) and stay.route is not none {
+        visitors[stay.origin].add(stay.months, age_group, group.people)
+      }
     }
+
+    region = neighbors[0].region
+    for route in copy @routes_into[region] {
+      edit pools = visitors[@routes[route].from]
+      moves.by_route[route] = @plan_returns(route, edit pools, edit everyone)
+      pools.clear()
+    }
+
+    @moves[region].draw(edit everyone)
+    moves.by_region[region] = everyone.plan()
   }
 
-  for route, edit pools in by_route {
-    @plan_returns(route, edit pools, edit by_region[@routes[route].to])
-  }
-
-  for region, edit pools in by_region {
-    @moves[region].draw(edit pools, (route, pool) => @routes[route].move_rates[pool.age_group])
-    pools.drop_untouched()
-  }
-
-  Moves { by_route, by_region }
+  moves
 }
 
 // Decides how many of a route's visitors go back, and takes them out of their region's pools.
-fn Rates.plan_returns(edit self, route: Size, edit visitors: Pools, edit everyone: Pools) {
-  rates = @routes[route].return_rates
-  @returns[route].draw(edit visitors, (_, pool) => rates[pool.month - 1])
-  visitors.drop_untouched()
-  for month, row in visitors.by_month {
-    for pool in row {
-      everyone.remove(min(month, first_year), pool.age_group, pool.given())
-    }
+fn Rates.plan_returns(edit self, route: Size, edit visitors: Pools, edit everyone: Pools) -> Plan {
+  @returns[route].draw(edit visitors)
+  for gone in visitors.portions {
+    everyone.remove(min(gone.month, first_year), gone.age_group, gone.share.parts)
   }
+
+  visitors.plan()
 }
 
 // The route is none for people who are going back where they came from.
@@ -139,7 +150,8 @@ pub fn Moves.draw(edit self, group: Group, rates: Rates) -> List<Move> {
   }
 
   for drawn in @by_region[group.region].draw(group.month_of_stay(), age_group, remaining) {
-    moves.push(Move { to: rates.routes[drawn.flow].to, route: drawn.flow, people: drawn.people })
+    route = rates.routes_from[group.region][drawn.flow]
+    moves.push(Move { to: rates.routes[route].to, route, people: drawn.people })
   }
 
   moves

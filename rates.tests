@@ -2,7 +2,7 @@
 
 import ./books { Account }
 import ./populations { Projection, rate_scale }
-import ./scenario { Country }
+import ./scenario { Country, Region }
 
 const single_years = 101
 
