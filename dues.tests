@@ -2,6 +2,7 @@
 
 import random
 import ./groups { Group }
+import ./rates { Move }
 import ./rounding { rate_scale }
 import ./scenario { Country, Region, Route, Scenario }
 
@@ -41,54 +42,48 @@ fn Shortfall.add(edit self, age_group: Int, month: Int, parts: Int) {
   @by_month_of_stay[month] += parts
 }
 
-// Adds a month. `survivors` has the groups of `began` after their deaths, and `moved` has them
-// after their moves, followed by those who arrived, in the order of the groups that they left.
+// Adds a month. `survivors` has the groups of `began` after their deaths, and `moves` has the parts
+// that then left each one.
 pub fn Audit.add_month(
   edit self,
   began: [Group],
   babies: [Size],
   survivors: [Group],
-  moved: [Group],
+  moves: [List<Move>],
 ) {
   for region, people in babies { @births[region].add_to_total(-people * rate_scale) }
 
-  var next_arrival = began.size
   for at, group in began {
     region = @scenario.regions[group.region]
     age_group = @scenario.age_groups.partition_point(start => start <= group.age) - 1
 
     // Not every stay is remembered after its first year, so those months are counted together.
     month = min(group.stay?.months else 12, 12)
-    var left = survivors[at].people
+    left = survivors[at].people
     deaths = group.people * region.death_rates[age_group] - (group.people - left) * rate_scale
     @deaths[group.region].add(age_group, month, deaths)
     @births[group.region].add_to_total(group.people * region.birth_rates[age_group])
 
     var returned = 0
-    while left > moved[at].people {
-      arrived = moved[next_arrival]
-      next_arrival += 1
-      left -= arrived.people
-      if arrived.stay?.route is some(route) {
-        @moves[route].add(age_group, month, -arrived.people * rate_scale)
+    for move in moves[at] {
+      if move.route is some(route) {
+        @moves[route].add(age_group, month, -move.people * rate_scale)
       } else {
-        returned += arrived.people
+        returned += move.people
       }
     }
 
     if group.stay is some(stay) and stay.route is some(route) {
-      due = survivors[at].people * @scenario.routes[route].return_rates[stay.months - 1]
+      due = left * @scenario.routes[route].return_rates[stay.months - 1]
       @returns[route].add(age_group, stay.months, due - returned * rate_scale)
     }
 
     for number, route in @scenario.routes {
       if route.from != group.region { continue }
-      due = (survivors[at].people - returned) * route.move_rates[age_group]
+      due = (left - returned) * route.move_rates[age_group]
       @moves[number].add(age_group, month, due)
     }
   }
-
-  expect next_arrival == moved.size
 }
 
 pub fn Audit.start_year(edit self) {

@@ -1,5 +1,6 @@
 // Whole people who are alike in everything that the library remembers.
 
+import ./scenario { max_age }
 import ./stays { Stay, first_year }
 
 pub data Group {
@@ -39,6 +40,17 @@ pub spec fn headcount(groups: [Group], rule: Int, region: Int) -> Int {
 }
 
 pub spec fn total(groups: [Group]) -> Int { groups.sum(group => group.people) }
+
+// Orders groups by region and age, which is quick, and saves `merged` from leaping about in memory.
+pub fn presorted(take groups: List<Group>) -> List<Group> {
+  claim total(result) == total(old groups)
+  claim every rule: Int, region: Int {
+    headcount(result, rule, region) == headcount(old groups, rule, region)
+  }
+
+  groups.sort_by_int(group => group.region * (max_age + 1) + group.age)
+  groups
+}
 
 // Sorts the groups, joins those that have become alike, and drops the empty ones.
 pub fn merged(take groups: List<Group>) -> List<Group> {

@@ -2,7 +2,7 @@
 
 import ./books { Account, Books }
 import ./gaps { Gap, Gaps }
-import ./groups { Group, headcount, merged, no_rule, total }
+import ./groups { Group, headcount, merged, no_rule, presorted, total }
 import ./pools { Pools }
 import ./rates { Move, Rates }
 import ./residence { Rules }
@@ -125,6 +125,8 @@ fn Projection.move_people(edit self) {
     spec books_before = @books
     spec arrived_before = arrived
     for move in moves.draw(group, @rates) {
+      invariant total(arrived) + group.people == total(arrived_before) + start.people
+
       // Whoever the books move is taken from the group and added to those who arrive.
       invariant @books.recorded.size == books_before.recorded.size
       invariant every rule in no_rule..@books.recorded.size, region: Int {
@@ -137,7 +139,12 @@ fn Projection.move_people(edit self) {
     }
   }
 
-  @groups.append(arrived)
+  prove total(@groups) + total(arrived) == total(old @groups)
+  prove every rule in no_rule..@books.recorded.size, region: Int {
+    @books.excess(@groups, rule, region) == headcount(arrived, rule, region)
+  }
+
+  @groups.append(presorted(arrived))
 }
 
 // Takes some people out of a group, and returns them as they arrive.

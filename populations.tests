@@ -164,10 +164,16 @@ fn expect_rates_followed(scenario: Scenario, months: Int) {
     pools = steps.rates.pooled(steps.groups)
     babies = steps.rates.draw_births(pools)
     steps.remove_dead(pools)
-    survivors = steps.groups
-    steps.move_people()
-    audit.add_month(projection.groups, babies, survivors, steps.groups)
+    var rates = copy steps.rates, plan = rates.plan_moves(steps.groups)
+    moves = steps.groups.map(group => plan.draw(group, rates))
+    audit.add_month(projection.groups, babies, steps.groups, moves)
     audit.expect_within(3)
+
+    // What was audited has to be what happens.
+    began = steps.groups.size
+    steps.move_people()
+    expect steps.groups[began..].map(group => (group.region, group.people)).sorted()
+      == moves.flat_map(parts => parts.map(move => (move.to, move.people))).sorted()
 
     steps.add_babies(babies)
     projection.advance_month()
