@@ -34,6 +34,9 @@ pub data Demand {
 } where least <= taken <= most
 
 pub fn Demand.new(pool: Pool, place: Place, rate: Rate) -> Demand {
+  claim result.taken * person + result.parts == pool.people * rate
+  claim result.most == pool.left
+
   // The pool is divided first, since `people * rate` might not fit in an Int.
   parts = pool.people % person * rate
   due = pool.people / person * rate + parts / person
@@ -46,6 +49,12 @@ pub fn Demand.new(pool: Pool, place: Place, rate: Rate) -> Demand {
     most: pool.left,
     taken: least,
   }
+}
+
+spec fn taken(demands: [Demand]) -> Int { demands.sum(demand => demand.taken) }
+
+spec fn are_exhausted(demands: [Demand]) -> Bool {
+  every demand in demands { demand.taken == demand.most }
 }
 
 // What's been due less what's been taken.
@@ -106,6 +115,12 @@ pub fn Ledger.charge_and_guess(edit self, edit demand: Demand) -> Bool {
 
 // Finishes rounding a month's demands. A positive `nudge` has the total rounded up sooner.
 pub fn Ledger.settle(edit self, edit demands: [Demand], nudge: Int) {
+  // Whoever is taken is paid off the total. It's left within its leeway, if there are people to
+  // take.
+  claim @total + taken(demands) * person == old @total + taken(old demands) * person
+  claim @total < leeway or are_exhausted(demands)
+  claim @total >= min(old @total, -leeway)
+
   @top_up(edit demands, nudge)
   while @exchange_one(edit demands) {}
 }
@@ -123,6 +138,8 @@ fn Ledger.top_up(edit self, edit demands: [Demand], nudge: Int) {
 // Puts back the person who's least due, if someone else is a clearly better choice. Each exchange
 // leaves the ledger more even, so they can't go on for ever.
 fn Ledger.exchange_one(edit self, edit demands: [Demand]) -> Bool {
+  claim if are_exhausted(old demands) { are_exhausted(demands) }
+
   from = @furthest_ahead(demands) else return false
   demands[from].taken -= 1
   @add(demands[from], person)
@@ -135,8 +152,20 @@ fn Ledger.exchange_one(edit self, edit demands: [Demand]) -> Bool {
 
 // Returns the pool to take someone from. A tie goes to the later one, which people will move into.
 fn Ledger.furthest_behind(self, demands: [Demand]) -> Size? {
+  claim if result is some(at) {
+    demands[at].taken < demands[at].most
+  } else {
+    are_exhausted(demands)
+  }
+
   var best: Size? = none, highest = Int.min_value()
   for at, each in demands {
+    invariant if best is some(found) {
+      found < at and demands[found].taken < demands[found].most
+    } else {
+      highest == Int.min_value() and are_exhausted(demands[..at])
+    }
+
     if each.taken < each.most and @priority(each) >= highest {
       (best, highest) = (at, @priority(each))
     }
