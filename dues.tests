@@ -102,15 +102,17 @@ pub fn Audit.expect_within(self, people: Int) {
   }
 }
 
-// Returns numbers up to `most` that are all the same, rise, have gaps, or follow no pattern.
+// Returns numbers up to `most` that are all the same, rise, fall, have gaps, or follow no pattern.
 // Rounding goes wrong most easily where they're regular, and many remainders fill at once.
 fn random_profile(edit rng: random.Rng, count: Size, most: Int) -> List<Int> {
   top = most / [1, 2, 10, 100][rng.below(4)]
   step = 2 + rng.below(12)
-  match rng.below(5) {
+  match rng.below(7) {
     0 | 1 => List.filled(count, top)
     2 => List.filled_by(count, at => top * (at + 1) / count)
     3 => List.filled_by(count, at => if at % step == 0 { top } else { 0 })
+    4 => List.filled_by(count, at => top / (at + 1))
+    5 => List.filled_by(count, at => top / (count - at))
     else => List.filled_by(count, _ => rng.below(top + 1))
   }
 }

@@ -234,3 +234,53 @@ test "a crowded age group doesn't pay for the rounding of the others" {
 
   expect_rates_followed(scenario, 240)
 }
+
+// With 2 people a month, the first two routes sometimes take both, and the third has to catch up.
+test "a route that loses the last people of a group to others makes it up later" {
+  ages = 200
+  zeros = List.filled(ages + 1, 0)
+  routes = [(1, 25), (2, 25), (3, each(49, 50))].map(((to, rate)) => {
+    move_rates = List.filled_by(ages + 1, age => if age == ages - 1 { rate * percent } else { 0 })
+    Route { from: 0, to, move_rates }
+  })
+
+  scenario = Scenario {
+    age_groups: List.filled_by(ages + 1, age => Int(age)),
+    countries,
+    regions: [
+      region(List.filled(ages + 1, each(1, 2))),
+      region(zeros),
+      region(zeros),
+      region(zeros),
+    ],
+    routes,
+  }
+
+  expect_rates_followed(scenario, ages)
+}
+
+test "thresholds don't change where anyone is, however finely the ages are divided" (seed: u32) {
+  set_time_limit(120s)
+  scenario = finely_divided(seed)
+  var one = Projection.new(scenario)
+  var other = Projection.new(Scenario {
+    ..scenario,
+    countries: [0, 14, 40].map(threshold => Country { threshold }),
+  })
+
+  one.advance(36)
+  other.advance(36)
+  expect one.actual_people() == other.actual_people()
+}
+
+test "a few deaths in a wide age group don't all fall at one end of it" {
+  town = Region { ..region([1200, 0]), death_rates: [percent / 20, 0] }
+  var projection = Projection.new(Scenario { age_groups: [0, 1200], countries, regions: [town] })
+  projection.advance(120)
+
+  // Everyone now aged 10 to 100 was at risk all along, and 5.8% of them should have died.
+  for decade in 1..10 {
+    alive = projection.groups.count(group => group.age / 120 == decade)
+    expect 111 <= alive <= 115
+  }
+}
