@@ -64,6 +64,8 @@ pub type Ledger {
   by_month: List<Int> = [],
   // By month of the stay, and then by age group.
   by_pool: List<List<Int>> = [],
+  // Whether it found too few people to take last month. Every pool is then weighed.
+  is_overdue: Bool = false,
 }
 
 pub fn Ledger.new(age_groups: Size) -> Ledger {
@@ -81,7 +83,7 @@ pub fn Ledger.charge_if_slight(
 ) -> Bool {
   @make_room(month)
   due = pools.sum(pool => i128(pool.people) * rate_of(pool))
-  if passes_mark(@total, due) or passes_mark(@by_month[month], due) { return false }
+  if @is_overdue or passes_mark(@total, due) or passes_mark(@by_month[month], due) { return false }
 
   @total += Int(due)
   @by_month[month] += Int(due)
@@ -100,7 +102,8 @@ fn passes_mark(owed: Int, added: i128) -> Bool { owed.floor_mod(mark) + added >=
 // Charges a demand, and makes a first guess at rounding it. Returns false if it takes nobody and is
 // too slight to settle. Both leave little for `settle`, which looks through its list at each step.
 pub fn Ledger.charge_and_guess(edit self, edit demand: Demand) -> Bool {
-  is_slight = not passes_mark(@total, demand.parts)
+  is_slight = not @is_overdue
+    and not passes_mark(@total, demand.parts)
     and not passes_mark(@by_age_group[demand.age_group], demand.parts)
     and not passes_mark(@by_month[demand.place.month], demand.parts)
 
@@ -115,14 +118,14 @@ pub fn Ledger.charge_and_guess(edit self, edit demand: Demand) -> Bool {
 
 // Finishes rounding a month's demands. A positive `nudge` has the total rounded up sooner.
 pub fn Ledger.settle(edit self, edit demands: [Demand], nudge: Int) {
-  // Whoever is taken is paid off the total. It's left within its leeway, if there are people to
-  // take.
+  // Whoever is taken comes off the total, which ends within its leeway if there are enough people.
   claim @total + taken(demands) * person == old @total + taken(old demands) * person
   claim @total < leeway or are_exhausted(demands)
   claim @total >= min(old @total, -leeway)
 
   @top_up(edit demands, nudge)
   while @exchange_one(edit demands) {}
+  @is_overdue = @total >= leeway
 }
 
 // Takes people until the total is at the nearest whole person. It uses its leeway where that would

@@ -284,3 +284,22 @@ test "a few deaths in a wide age group don't all fall at one end of it" {
     expect 111 <= alive <= 115
   }
 }
+
+// Each age group is one person, whom the first route nearly always takes before the second looks.
+test "a thin route gets its share of what a busy one leaves" {
+  ages = 400
+  zeros = List.filled(ages, 0)
+  people = List.filled_by(ages, age => Int(age < 100))
+  busy = List.filled(ages, 99 * percent)
+  scenario = Scenario {
+    age_groups: List.filled_by(ages, age => Int(age)),
+    countries,
+    regions: [region(people), region(zeros), region(zeros)],
+    routes: [
+      Route { from: 0, to: 1, move_rates: busy, return_rates: [100 * percent] },
+      Route { from: 0, to: 2, move_rates: List.filled(ages, percent / 20) },
+    ],
+  }
+
+  expect_rates_followed(scenario, 300)
+}
