@@ -47,9 +47,11 @@ pub fn Rates.new(scenario: Scenario) -> Rates {
   }
 }
 
-// Returns each region's pools. The groups have to be in order of age within each region.
+fn Rates.empty_by_region(self) -> List<Pools> { List.filled(@routes_from.size, Pools.new()) }
+
+// Returns each region's pools. Here and below, the groups have to be in order of region and age.
 pub fn Rates.pooled(self, groups: [Group]) -> List<Pools> {
-  var by_region = @births.map(_ => Pools.new())
+  var by_region = @empty_by_region()
   for group in groups {
     by_region[group.region].add(group.month_of_stay(), @ages.group_of(group.age), group.people)
   }
@@ -95,11 +97,11 @@ pub type Moves { by_route: List<Plan>, by_region: List<Plan> }
 pub fn Rates.plan_moves(edit self, groups: [Group]) -> Moves {
   var moves = Moves {
     by_route: @routes.map(_ => Pools.new().plan()),
-    by_region: @births.map(_ => Pools.new().plan()),
+    by_region: @empty_by_region().map(pools => pools.plan()),
   }
 
   // By origin.
-  var visitors = @births.map(_ => Pools.new())
+  var visitors = @empty_by_region()
   for neighbors in groups.chunks_by(group => group.region) {
     var everyone = Pools.new()
     for group in neighbors {

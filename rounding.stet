@@ -1,4 +1,4 @@
-// Turns rates into whole people.
+// Rates, and the taking of whole people from groups.
 
 pub const rate_scale = 1_000_000_000
 
@@ -12,12 +12,8 @@ pub type Fraction = Int where 0 <= it < rate_scale
 pub type Share { pub readonly parts: Size, pub readonly whole: Size, pub readonly carry: Size }
   where parts <= whole and carry < whole
 
-// It starts with `head_start` of a person. A half rounds the running total to the nearest.
-pub fn Share.new(
-  parts: Size,
-  whole: Size = rate_scale,
-  head_start: Fraction = rate_scale / 2,
-) -> Share {
+// It starts with `head_start` of a person carried over.
+pub fn Share.new(parts: Size, whole: Size, head_start: Fraction) -> Share {
   require parts <= whole and whole > 0
 
   Share { parts, whole, carry: Size(i128(whole) * head_start / rate_scale) }
