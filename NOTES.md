@@ -1,5 +1,10 @@
 # Notes
 
+## Open questions
+- **Is an age group's bound of 3 people for each route, or for all a region's routes together?** For
+  each route. The routes lean against each other's rounding, but with a dozen of them an age group's
+  departures in all have been 9 people out.
+
 ## Rules that must always hold
 1. Moves never change the total population.
 2. Groups are whole people, and rounding never takes one below zero.
@@ -8,6 +13,9 @@
    and departures. That goes for every region, both as it is and as it's recorded.
 5. The reasons given for a gap between two countries add up to exactly that gap.
 6. A threshold changes what's recorded, and never where anyone actually is.
+7. Births, deaths, moves and returns follow the rates to within 3 people, in each year and over the
+   run, however finely the ages are divided. No age group or month of a stay is favored or passed
+   over for that. README.md says where this may give way.
 
 ## Other rules
 - A move inside a country doesn't restart a stay in that country. Six months in one region and six
@@ -34,5 +42,7 @@
   been under way. To avoid that, run some years first and discard them.
 - An age group's people start spread evenly over its months. No age group can begin after 150 years.
 - Rates and thresholds are fixed for the whole run. A birth rate is per person, as there are no sexes.
-- The fraction of a person that rounding leaves is carried to the next group or month, so small
-  groups get their share over time. Reordering the routes can change which way a person is rounded.
+- For births, deaths and setting out, all who have been in a region for a year or more count as one
+  month of a stay, since it's the thresholds that decide whether a longer stay is remembered.
+- Those taken from an age group are spread over its months of age and its origins, with no bound on
+  each. Reordering the routes can change which way a person is rounded.

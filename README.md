@@ -15,14 +15,14 @@ uses no randomness, and leaves files and tables to its caller.
 countries, and [prints](hosts/c/batch.txt) their accounts, populations and gaps. Alda needs a stay
 of 12 months and Borea one of 3, so in the second year:
 
-    Alda to Borea: 14276 moves, 8885 departures, 13881 arrivals, gap -4996
-       +7672  counted by one country before this year
-       -7505  not yet at the longer threshold
-       -4868  returned early
-         -53  moved on to a third country
-         -32  died
-        -213  already living there, by one threshold
-          +3  from a third country, by one threshold
+    Alda to Borea: 14280 moves, 8896 departures, 13893 arrivals, gap -4997
+       +7682  counted by one country before this year
+       -7500  not yet at the longer threshold
+       -4873  returned early
+         -52  moved on to a third country
+         -33  died
+        -220  already living there, by one threshold
+          -1  from a third country, by one threshold
 
 ## Calling it
 
@@ -51,13 +51,28 @@ and [NOTES.md](NOTES.md) has the model's conventions.
 Time and memory grow with the people whose stay is still remembered. That's for a year, or up to the
 longest threshold or return table, so a threshold of many years is costly. A scenario of 460 million
 people, 54 regions, 101 age groups and every possible route takes about 2 seconds a month and
-1.4 GB. Running out of memory aborts the process, unless the call is made in `populations_TRY`.
+1.6 GB. Running out of memory aborts the process, unless the call is made in `populations_TRY`.
+
+## Rounding
+
+What's due is each month's rate times the people it applied to, added up with no rounding. A
+region's births and deaths, and a route's moves and returns, are each within 3 people of what's due,
+in every year and over the run so far. Over the run, so is each of their age groups and each month
+of a stay, however many there are. A rate of 0 takes nobody. A rate of 100% takes everyone, and so
+do routes whose rates add up to 100%.
+
+**These bounds may give way where rates compete for the last few people of a group, or nobody is
+left to take.** Routes that add up to 100% always compete for the last few. A route that misses out
+makes it up when it next has people to take. An age group whose last people have gone can't, as when
+a population dies out one person at a time. No group ever goes below zero.
 
 ## What's proved
 
 These hold for every call that returns.
 - A month's moves don't change the total population.
 - Rounding never takes more people from a group than it has, by deaths or by moves.
+- The last step in rounding a month's births, deaths, moves or returns loses no fraction of a person.
+  It leaves the run's total under 1.5 people behind, if the earlier steps offered it enough people.
 - A move changes nobody's recorded residence. A month of a stay changes it when that stay reaches
   the threshold, and never before. Each region is reported under its own country's threshold.
 - In every region's actual and recorded accounts, closing equals opening plus births and arrivals,
@@ -70,7 +85,8 @@ These hold for every call that returns.
 - Each figure is the right one, including which reason a stay goes under, that a year opens with the
   last one's closing, the counting of a stay's months, and the tables by age. These are
   compared with a slow model that keeps every person's history, at rates of 0 and 100%.
-- Rates in between give the expected numbers, in worked examples.
+- The bounds of 3 people, against an audit of what's due, on random scenarios and worked examples.
+  That covers adding up what's due, and choosing the age groups and months that people come from.
 - Thresholds never change where anyone actually is, on random scenarios.
 - The list of newcomers, the refusal of bad scenarios, and the C programs.
 
