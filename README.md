@@ -71,7 +71,7 @@ a population dies out one person at a time. No group ever goes below zero.
 These hold for every call that returns.
 - A month's moves don't change the total population.
 - Rounding never takes more people from a group than it has, by deaths or by moves.
-- The last step in rounding a month's births, deaths, moves or returns loses no fraction of a person.
+- The last step in rounding a month's births, deaths, moves or returns loses no part of a person.
   It leaves the run's total under 1.5 people behind, if the earlier steps offered it enough people.
 - A move changes nobody's recorded residence. A month of a stay changes it when that stay reaches
   the threshold, and never before. Each region is reported under its own country's threshold.
