@@ -1,8 +1,7 @@
 // Works out what's due with no rounding, for comparison with the people who were really taken.
 
 import random
-import ./groups { Group }
-import ./rates { Move }
+import ./draws { Draws }
 import ./rounding { rate_scale }
 import ./scenario { Country, Region, Route, Scenario }
 
@@ -42,30 +41,23 @@ fn Shortfall.add(edit self, age_group: Int, month: Int, parts: Int) {
   @by_month_of_stay[month] += parts
 }
 
-// Adds a month. `survivors` has the groups of `began` after their deaths, and `moves` has the parts
-// that then left each one.
-pub fn Audit.add_month(
-  edit self,
-  began: [Group],
-  babies: [Size],
-  survivors: [Group],
-  moves: [List<Move>],
-) {
-  for region, people in babies { @births[region].add_to_total(-people * rate_scale) }
+pub fn Audit.add_month(edit self, draws: Draws) {
+  for region, people in draws.babies { @births[region].add_to_total(-people * rate_scale) }
 
-  for at, group in began {
+  for fate in draws.fates {
+    group = fate.group
     region = @scenario.regions[group.region]
     age_group = @scenario.age_groups.partition_point(start => start <= group.age) - 1
 
     // Not every stay is remembered after its first year, so those months are counted together.
     month = min(group.stay?.months else 12, 12)
-    left = survivors[at].people
-    deaths = group.people * region.death_rates[age_group] - (group.people - left) * rate_scale
+    left = group.people - fate.deaths
+    deaths = group.people * region.death_rates[age_group] - fate.deaths * rate_scale
     @deaths[group.region].add(age_group, month, deaths)
     @births[group.region].add_to_total(group.people * region.birth_rates[age_group])
 
     var returned = 0
-    for move in moves[at] {
+    for move in fate.moves {
       if move.route is some(route) {
         @moves[route].add(age_group, month, -move.people * rate_scale)
       } else {

@@ -1,13 +1,14 @@
 // Compares the library with a slow model that keeps each person's whole history, and works out
-// every figure from those histories afresh. Rates are 0 or 100%, so that there's no rounding.
+// every figure from those histories afresh. At rates of 0 and 100% the model runs by itself. At
+// others it's told how many the library took from each group, and dues.tests audits those numbers.
 
 import random
 import ./books { Account }
+import ./draws { Draws }
 import ./gaps { Gap, Tally }
-import ./populations { Projection, rate_scale }
+import ./groups { Group }
+import ./populations { Newcomers, Projection, rate_scale }
 import ./scenario { Country, Region, Route, Scenario }
-
-const months_run = 27
 
 // `places` has the person's region at the end of each month of the run that they were alive for,
 // and their first region for the months before that. Month 0 is the start.
@@ -23,6 +24,18 @@ fn Person.is_alive(self, month: Int) -> Bool { @born <= month < @places.size }
 
 fn Person.age_group(self, scenario: Scenario, month: Int) -> Int {
   scenario.age_groups.count(start => start <= month - @born) - 1
+}
+
+fn Person.latest_move(self) -> Newcomers? {
+  now = @places.size - 1
+  region = @places[now]
+  left = try @places.find_last_where(place => place != region)
+  Newcomers { region, origin: @places[left], months_since_arrival: now - left, people: 1 }
+}
+
+// Returns whether a return rate applies to them in the month after this one.
+fn Person.can_return(self, month: Int) -> Bool {
+  @trip is some((route, began)) and month - began < route.return_rates.size
 }
 
 fn Person.live_month(edit self, scenario: Scenario, month: Int) {
@@ -45,35 +58,127 @@ fn Person.live_month(edit self, scenario: Scenario, month: Int) {
   }
 }
 
-fn live(scenario: Scenario) -> List<Person> {
-  var people = List<Person>()
-  for place, region in scenario.regions {
-    for age, count in region.people {
-      people.grow_by(count, Person { born: -age, places: [place] })
-    }
+// Everyone who has lived in the first `months` of a run.
+pub type Model { scenario: Scenario, people: List<Person> = [], months: Int = 0 }
+
+pub fn Model.new(take scenario: Scenario, groups: [Group]) -> Model {
+  var model = Model { scenario }
+  for group in groups {
+    model.people.grow_by(group.people, Person { born: -group.age, places: [group.region] })
   }
 
-  for month in 1..=months_run {
-    var babies = List<Person>()
-    for edit person in people {
-      if person.died is not none { continue }
-      here = person.places[month - 1]
-      if scenario.regions[here].birth_rates[person.age_group(scenario, month - 1)] > 0 {
-        babies.push(Person { born: month, places: List.filled(month + 1, here) })
+  model
+}
+
+fn baby(month: Int, region: Int) -> Person {
+  Person { born: month, places: List.filled(month + 1, region) }
+}
+
+// Runs a month of a scenario whose rates are all 0 or 100%.
+fn Model.live_month(edit self) {
+  @months += 1
+  var babies = List<Person>()
+  for edit person in @people {
+    if person.died is not none { continue }
+    here = person.places[@months - 1]
+    if @scenario.regions[here].birth_rates[person.age_group(@scenario, @months - 1)] > 0 {
+      babies.push(baby(@months, here))
+    }
+
+    person.live_month(@scenario, @months)
+  }
+
+  @people.append(babies)
+}
+
+// Runs a month in which each group's fate falls on people whose histories put them in that group.
+pub fn Model.follow(edit self, draws: Draws) {
+  for fate in draws.fates {
+    for _ in 0..fate.deaths { @people[@find_member(fate.group)].died = @months + 1 }
+
+    for move in fate.moves {
+      for _ in 0..move.people {
+        edit person = @people[@find_member(fate.group)]
+        person.trip = move.route.map(route => (@scenario.routes[route], @months + 1))
+        if person.trip is some((route, _)) {
+          expect route.from == fate.group.region
+          person.places.push(route.to)
+        } else {
+          person.places.push(person.latest_move()?.origin else panic("they're going back"))
+        }
       }
-
-      person.live_month(scenario, month)
     }
 
-    people.append(babies)
+    for _ in fate.deaths + fate.moves.sum(move => move.people)..fate.group.people {
+      @people[@find_member(fate.group)].places.push(fate.group.region)
+    }
   }
 
-  people
+  @months += 1
+  expect @people.all(person => person.is_alive(@months) or person.died is not none)
+  for region, count in draws.babies { @people.grow_by(count, baby(@months, region)) }
+}
+
+// Returns one of a group's people who hasn't yet been given a fate this month.
+fn Model.find_member(self, group: Group) -> Size {
+  @people.find_where(person => {
+    person.died is none and person.places.size == @months + 1 and @is_member(person, group)
+  }) else panic("a group has more people than have its history")
+}
+
+fn Model.is_member(self, person: Person, group: Group) -> Bool {
+  if person.places[@months] != group.region { return false }
+  if min(@months - person.born, @scenario.age_groups.last() else 0) != group.age { return false }
+
+  arrival = @as_newcomer(person) else return group.stay is none
+  stay = group.stay else return false
+  if stay.months != arrival.months_since_arrival or stay.origin != arrival.origin { return false }
+  if (stay.route is not none) != person.can_return(@months) { return false }
+
+  var thresholds = @scenario.countries.map(each => each.threshold).sorted()
+  thresholds.dedup()
+  homes = thresholds.map(threshold => residence(@scenario, person.places, threshold))
+  if stay.records.map(record => Int(record.residence)) != homes { return false }
+
+  // How they entered the country only matters while some threshold has them living abroad.
+  country = @country_of(group.region)
+  if homes.all(home => @country_of(home) == country) { return true }
+
+  left = person.places.find_last_where(place => @country_of(place) != country) else return false
+  stay.months_in_country == @months - left
+    and stay.records.map(record => Int(record.country_before))
+      == thresholds.map(months => @country_of(residence(@scenario, person.places[..=left], months)))
+}
+
+fn Model.country_of(self, region: Int) -> Int { @scenario.regions[region].country }
+
+// Returns a person's latest move, if it's recent enough to be remembered.
+fn Model.as_newcomer(self, person: Person) -> Newcomers? {
+  arrival = try person.latest_move()
+  months = arrival.months_since_arrival
+  is_remembered = months < 12
+    or @scenario.countries.any(country => months < country.threshold)
+    or person.can_return(@months)
+
+  if is_remembered { arrival } else { none }
+}
+
+fn Model.newcomers(self) -> List<Newcomers> {
+  @people
+    .filter_map(person => if person.is_alive(@months) { @as_newcomer(person) } else { none })
+    .sorted_by(row => (row.region, row.origin, row.months_since_arrival))
+    .chunks_by(row => row)
+    .map(alike => Newcomers { ..alike[0], people: alike.size })
 }
 
 // Returns where a threshold has someone living at the end of their history.
 fn residence(scenario: Scenario, history: [Int], threshold: Int) -> Int {
-  var home = history[0]
+  residences(scenario, history, threshold)[history.size - 1]
+}
+
+// Returns the same for the end of each month.
+fn residences(scenario: Scenario, history: [Int], threshold: Int) -> List<Int> {
+  var home = history[0], homes = List<Int>()
   for month, place in history {
     country = scenario.regions[place].country
     recent = history[..=month].last_items(threshold)
@@ -84,9 +189,10 @@ fn residence(scenario: Scenario, history: [Int], threshold: Int) -> Int {
     }
 
     if has_stayed { home = place }
+    homes.push(home)
   }
 
-  home
+  homes
 }
 
 // `homes` has where the person counts as living at the end of each month.
@@ -145,7 +251,7 @@ fn Gap.add(edit self, scenario: Scenario, person: Person, first: Int, last: Int)
     if countries[start] != @to or countries[start - 1] == @to { continue }
 
     end = start + (countries[start..].find_where(each => each != @to) else (countries.size - start))
-    visit = Visit { start, end, next_country: countries.get(end), has_ended: end <= months_run }
+    visit = Visit { start, end, next_country: countries.get(end), has_ended: end <= last }
     sender = view(scenario, person.places[..start], @from)
     receiver = view(scenario, person.places[..start], @to)
 
@@ -173,6 +279,34 @@ fn model_gaps(scenario: Scenario, people: [Person], first: Int, last: Int) -> Li
   }
 
   rows
+}
+
+// Compares all that a projection reports with what the histories say.
+pub fn Model.expect_figures_of(self, projection: Projection) {
+  year = projection.year()
+  first = (@months - 1) / 12 * 12 + 1
+  expect year.gaps == model_gaps(@scenario, @people, first, @months)
+  expect projection.newcomers() == @newcomers()
+
+  var rows = projection.populations()
+  for place, region in @scenario.regions {
+    var actual = Account {}, recorded = Account {}
+    for person in @people {
+      homes = residences(@scenario, person.places, @scenario.countries[region.country].threshold)
+      actual.add(person, person.places, place, first, @months)
+      recorded.add(person, homes, place, first, @months)
+
+      if not person.is_alive(@months) { continue }
+      edit row = rows[place * @scenario.age_groups.size + person.age_group(@scenario, @months)]
+      if person.places[@months] == place { row.actual -= 1 }
+      if homes[@months] == place { row.recorded -= 1 }
+    }
+
+    expect year.regions[place].actual == actual and year.regions[place].recorded == recorded
+  }
+
+  // The model's people were subtracted from the rows, which should have left nobody.
+  expect rows.all(row => row.actual == 0 and row.recorded == 0)
 }
 
 // Makes five regions in three countries, in which each month of age has its own fate.
@@ -208,39 +342,16 @@ fn all_or_nothing(seed: u32) -> Scenario {
 test "every figure agrees with the people's whole histories" (seed: u32) {
   set_time_limit(120s)
   scenario = all_or_nothing(seed)
-  people = live(scenario)
-
-  // This is by country, then by person, then by month.
-  homes = scenario.countries.map(country => people.map(person => {
-    List.filled_by(person.places.size, month => {
-      residence(scenario, person.places[..=month], country.threshold)
-    })
-  }))
-
-  var projection = Projection.new(scenario)
-  for month in 1..=months_run {
-    projection.advance_month()
-    year = projection.year()
-    first = (month - 1) / 12 * 12 + 1
-    expect year.gaps == model_gaps(scenario, people, first, month)
-
-    var rows = projection.populations()
-    for place, region in scenario.regions {
-      var actual = Account {}, recorded = Account {}
-      for at, person in people {
-        actual.add(person, person.places, place, first, month)
-        recorded.add(person, homes[region.country][at], place, first, month)
-
-        if not person.is_alive(month) { continue }
-        edit row = rows[place * scenario.age_groups.size + person.age_group(scenario, month)]
-        if person.places[month] == place { row.actual -= 1 }
-        if homes[region.country][at][month] == place { row.recorded -= 1 }
-      }
-
-      expect year.regions[place].actual == actual and year.regions[place].recorded == recorded
+  var projection = Projection.new(scenario), model = Model { scenario }
+  for place, region in scenario.regions {
+    for age, count in region.people {
+      model.people.grow_by(count, Person { born: -age, places: [place] })
     }
+  }
 
-    // The model's people were subtracted from the rows, which should have left nobody.
-    expect rows.all(row => row.actual == 0 and row.recorded == 0)
+  for _ in 0..27 {
+    projection.advance_month()
+    model.live_month()
+    model.expect_figures_of(projection)
   }
 }

@@ -1,4 +1,8 @@
+import random
+import ./draws { Draws, Fate }
 import ./dues { Audit, finely_divided }
+import ./model { Model }
+import ./rules { random_scenario }
 import ./scenario { Country, Region, Route }
 
 fn Projection.advance(edit self, months: Int) {
@@ -150,34 +154,49 @@ test "a scenario with no regions runs, and has nothing to report" {
   expect projection.year() == Year { number: 2, months: 1, regions: [], gaps: [] }
 }
 
+// Runs a month, and returns whom it took. Its steps are first taken on a copy, to see that.
+fn Projection.watch_month(edit self) -> Draws {
+  var steps = copy self
+  if @months % 12 == 0 { steps.start_year() }
+
+  pools = steps.rates.pooled(steps.groups)
+  babies = steps.rates.draw_births(pools)
+  steps.remove_dead(pools)
+  var rates = copy steps.rates, plan = rates.plan_moves(steps.groups), fates = List<Fate>()
+  for at, survivors in steps.groups {
+    deaths = @groups[at].people - survivors.people
+    fates.push(Fate { group: @groups[at], deaths, moves: plan.draw(survivors, rates) })
+  }
+
+  // What was seen has to be what happens.
+  steps.move_people()
+  expect steps.groups[fates.size..].map(group => (group.region, group.people)).sorted()
+    == fates.flat_map(fate => fate.moves.map(move => (move.to, move.people))).sorted()
+
+  steps.add_babies(babies)
+  @advance_month()
+  expect @books.actual.accounts == steps.books.actual.accounts
+  Draws { babies, fates }
+}
+
 // Runs a scenario, and after each month expects every flow to be within 3 people of what's due.
 fn expect_rates_followed(scenario: Scenario, months: Int) {
   var projection = Projection.new(scenario), audit = Audit.new(scenario)
   for month in 0..months {
-    // The month's steps are first taken on a copy, to see who's drawn from each group.
-    var steps = copy projection
-    if month % 12 == 0 {
-      steps.start_year()
-      audit.start_year()
-    }
-
-    pools = steps.rates.pooled(steps.groups)
-    babies = steps.rates.draw_births(pools)
-    steps.remove_dead(pools)
-    var rates = copy steps.rates, plan = rates.plan_moves(steps.groups)
-    moves = steps.groups.map(group => plan.draw(group, rates))
-    audit.add_month(projection.groups, babies, steps.groups, moves)
+    if month % 12 == 0 { audit.start_year() }
+    audit.add_month(projection.watch_month())
     audit.expect_within(3)
+  }
+}
 
-    // What was audited has to be what happens.
-    began = steps.groups.size
-    steps.move_people()
-    expect steps.groups[began..].map(group => (group.region, group.people)).sorted()
-      == moves.flat_map(parts => parts.map(move => (move.to, move.people))).sorted()
-
-    steps.add_babies(babies)
-    projection.advance_month()
-    expect projection.books.actual.accounts == steps.books.actual.accounts
+test "at rates that need rounding, every figure agrees with the people's histories" (seed: u32) {
+  set_time_limit(120s)
+  var rng = random.new(seed)
+  scenario = random_scenario(edit rng, 16)
+  var projection = Projection.new(scenario), followed = Model.new(scenario, projection.groups)
+  for _ in 0..27 {
+    followed.follow(projection.watch_month())
+    followed.expect_figures_of(projection)
   }
 }
 

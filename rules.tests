@@ -17,7 +17,7 @@ fn random_countries(edit rng: random.Rng) -> List<Country> {
 }
 
 // Makes four regions in three countries, with groups of fewer than `crowd` people.
-fn random_scenario(edit rng: random.Rng, crowd: Int) -> Scenario {
+pub fn random_scenario(edit rng: random.Rng, crowd: Int) -> Scenario {
   regions = [0, 1, 1, 2].map(country => Region {
     country,
     people: age_groups.map(_ => rng.below(crowd)),
