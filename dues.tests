@@ -1,16 +1,16 @@
 // Works out what's due with no rounding, for comparison with the people who were really taken.
 
 import random
-import ./draws { Draws }
+import ./draws { Draws, Fate }
 import ./rounding { rate_scale }
 import ./scenario { Country, Region, Route, Scenario }
 
 // What's due less what's been taken, in parts of `rate_scale`, for one flow.
 data Shortfall {
-  this_year: Int = 0,
-  whole_run: Int = 0,
-  by_age_group: List<Int> = [],
-  by_month_of_stay: List<Int> = [],
+  this_year: i128 = 0,
+  whole_run: i128 = 0,
+  by_age_group: List<i128> = [],
+  by_month_of_stay: List<i128> = [],
 }
 
 // Births and deaths are by region, and moves and returns are by route.
@@ -20,6 +20,8 @@ pub type Audit {
   deaths: List<Shortfall>,
   moves: List<Shortfall>,
   returns: List<Shortfall>,
+  // The regions whose routes have taken the last people of an age group in a month of a stay.
+  drained: Set<Int> = Set(),
 }
 
 pub fn Audit.new(take scenario: Scenario) -> Audit {
@@ -28,12 +30,12 @@ pub fn Audit.new(take scenario: Scenario) -> Audit {
   Audit { scenario, births: by_region, deaths: by_region, moves: by_route, returns: by_route }
 }
 
-fn Shortfall.add_to_total(edit self, parts: Int) {
+fn Shortfall.add_to_total(edit self, parts: i128) {
   @this_year += parts
   @whole_run += parts
 }
 
-fn Shortfall.add(edit self, age_group: Int, month: Int, parts: Int) {
+fn Shortfall.add(edit self, age_group: Int, month: Int, parts: i128) {
   @add_to_total(parts)
   @by_age_group.grow_to(age_group + 1, 0)
   @by_age_group[age_group] += parts
@@ -41,41 +43,81 @@ fn Shortfall.add(edit self, age_group: Int, month: Int, parts: Int) {
   @by_month_of_stay[month] += parts
 }
 
-pub fn Audit.add_month(edit self, draws: Draws) {
-  for region, people in draws.babies { @births[region].add_to_total(-people * rate_scale) }
+fn in_parts(people: Int, rate: Int = rate_scale) -> i128 { i128(people) * rate }
 
+pub fn Audit.add_month(edit self, draws: Draws) {
+  for region, people in draws.babies { @births[region].add_to_total(-in_parts(people)) }
+
+  // By region, age group and month of a stay.
+  var set_out = Set<(Int, Int, Int)>(), stayed = Set<(Int, Int, Int)>()
   for fate in draws.fates {
     group = fate.group
     region = @scenario.regions[group.region]
     age_group = @scenario.age_groups.partition_point(start => start <= group.age) - 1
+    @expect_all_or_nobody(fate, age_group)
 
     // Not every stay is remembered after its first year, so those months are counted together.
     month = min(group.stay?.months else 12, 12)
     left = group.people - fate.deaths
-    deaths = group.people * region.death_rates[age_group] - fate.deaths * rate_scale
+    deaths = in_parts(group.people, region.death_rates[age_group]) - in_parts(fate.deaths)
     @deaths[group.region].add(age_group, month, deaths)
-    @births[group.region].add_to_total(group.people * region.birth_rates[age_group])
+    @births[group.region].add_to_total(in_parts(group.people, region.birth_rates[age_group]))
 
     var returned = 0
     for move in fate.moves {
       if move.route is some(route) {
-        @moves[route].add(age_group, month, -move.people * rate_scale)
+        @moves[route].add(age_group, month, -in_parts(move.people))
+        set_out.add((group.region, age_group, month))
       } else {
         returned += move.people
       }
     }
 
     if group.stay is some(stay) and stay.route is some(route) {
-      due = left * @scenario.routes[route].return_rates[stay.months - 1]
-      @returns[route].add(age_group, stay.months, due - returned * rate_scale)
+      due = in_parts(left, @scenario.routes[route].return_rates[stay.months - 1])
+      @returns[route].add(age_group, stay.months, due - in_parts(returned))
     }
 
     for number, route in @scenario.routes {
       if route.from != group.region { continue }
-      due = (left - returned) * route.move_rates[age_group]
+      due = in_parts(left - returned, route.move_rates[age_group])
       @moves[number].add(age_group, month, due)
     }
+
+    if fate.moves.sum(move => move.people) < left { stayed.add((group.region, age_group, month)) }
   }
+
+  for (region, _, _) in set_out.difference(stayed) { @drained.add(region) }
+}
+
+// A rate of 0 takes nobody, and one of 100% takes everyone, as do routes that add up to it.
+fn Audit.expect_all_or_nobody(self, fate: Fate, age_group: Int) {
+  group = fate.group
+  expect_taken(fate.deaths, group.people, @scenario.regions[group.region].death_rates[age_group])
+
+  left = group.people - fate.deaths
+  returned = fate.moves.sum(move => if move.route is none { move.people } else { 0 })
+  if group.stay is some(stay) and stay.route is some(route) {
+    expect_taken(returned, left, @scenario.routes[route].return_rates[stay.months - 1])
+  } else {
+    expect returned == 0
+  }
+
+  leaving = @scenario.routes.sum(route => if route.from == group.region {
+    route.move_rates[age_group]
+  } else {
+    0
+  })
+
+  expect_taken(fate.moves.sum(move => move.people) - returned, left - returned, leaving)
+  for move in fate.moves {
+    if move.route is some(route) { expect @scenario.routes[route].move_rates[age_group] > 0 }
+  }
+}
+
+fn expect_taken(taken: Int, people: Int, rate: Int) {
+  if rate == 0 { expect taken == 0 }
+  if rate == rate_scale { expect taken == people }
 }
 
 pub fn Audit.start_year(edit self) {
@@ -85,13 +127,23 @@ pub fn Audit.start_year(edit self) {
   for edit flow in @returns { flow.this_year = 0 }
 }
 
-pub fn Audit.expect_within(self, people: Int) {
-  most = people * rate_scale
-  for flow in @births + @deaths + @moves + @returns {
-    expect flow.this_year.abs() <= most and flow.whole_run.abs() <= most
-    expect flow.by_age_group.all(parts => parts.abs() <= most)
-    expect flow.by_month_of_stay.all(parts => parts.abs() <= most)
+// If `may_give_way`, the routes out of a drained region only have to keep from getting ahead.
+pub fn Audit.expect_within(self, people: Int, may_give_way: Bool) {
+  most = in_parts(people)
+  for flow in @births + @deaths + @returns { flow.expect_within(most) }
+  for at, flow in @moves {
+    if may_give_way and @drained.has(@scenario.routes[at].from) {
+      expect flow.whole_run >= -most
+    } else {
+      flow.expect_within(most)
+    }
   }
+}
+
+fn Shortfall.expect_within(self, most: i128) {
+  expect @this_year.abs() <= most and @whole_run.abs() <= most
+  expect @by_age_group.all(parts => parts.abs() <= most)
+  expect @by_month_of_stay.all(parts => parts.abs() <= most)
 }
 
 // Returns numbers up to `most` that are all the same, rise, fall, have gaps, or follow no pattern.
@@ -110,13 +162,13 @@ fn random_profile(edit rng: random.Rng, count: Size, most: Int) -> List<Int> {
 }
 
 // Makes three regions whose ages are finely divided, and whose rates are too low to compete.
-pub fn finely_divided(seed: u32) -> Scenario {
+pub fn finely_divided(seed: u32, crowd: Int = 200) -> Scenario {
   var rng = random.new(seed)
   (ages, width) = [(101, 1), (30, 3), (12, 12), (1, 1)][rng.below(4)]
   percent = rate_scale / 100
   regions = [0, 1, 2].map(country => Region {
     country,
-    people: random_profile(edit rng, ages, 200),
+    people: random_profile(edit rng, ages, crowd),
     birth_rates: random_profile(edit rng, ages, percent),
     death_rates: random_profile(edit rng, ages, percent),
   })
@@ -132,6 +184,45 @@ pub fn finely_divided(seed: u32) -> Scenario {
   Scenario {
     age_groups: List.filled_by(ages, at => at * width),
     countries: List.filled_by(3, _ => Country { threshold: rng.below(15) }),
+    regions,
+    routes,
+  }
+}
+
+// Returns a rate for each route out of a region. They add up to `most`, or to just under it.
+fn competing_rates(edit rng: random.Rng, routes: Size, most: Int) -> List<Int> {
+  if rng.below(3) == 0 { return List.filled(routes, most / routes) }
+
+  cuts = [0] + List.filled_by(routes - 1, _ => Int(rng.below(most + 1))).sorted() + [most]
+  List.filled_by(routes, at => cuts[at + 1] - cuts[at])
+}
+
+// Makes four regions with up to `crowd` people in an age group. Three routes compete for each
+// region's people, and their rates add up to `leaving`.
+pub fn competing(seed: u32, crowd: Int, leaving: Int) -> Scenario {
+  var rng = random.new(seed)
+  (ages, width) = [(12, 1), (4, 3), (1, 1)][rng.below(3)]
+  regions = [0, 1, 1, 2].map(country => Region {
+    country,
+    people: random_profile(edit rng, ages, crowd),
+    birth_rates: random_profile(edit rng, ages, rate_scale / 10),
+    death_rates: random_profile(edit rng, ages, rate_scale / [1, 10, 100][rng.below(3)]),
+  })
+
+  var routes = List<Route>()
+  for from in 0..4 {
+    by_age = List.filled_by(ages, _ => competing_rates(edit rng, 3, leaving))
+    for at in 0..3 {
+      return_months = [0, 3, 14][rng.below(3)]
+      return_rates = random_profile(edit rng, return_months, rate_scale)
+      move_rates = by_age.map(rates => rates[at])
+      routes.push(Route { from, to: (from + 1 + at) % 4, move_rates, return_rates })
+    }
+  }
+
+  Scenario {
+    age_groups: List.filled_by(ages, at => at * width),
+    countries: List.filled_by(3, _ => Country { threshold: rng.below(4) }),
     regions,
     routes,
   }

@@ -1,6 +1,6 @@
 import random
 import ./draws { Draws, Fate }
-import ./dues { Audit, finely_divided }
+import ./dues { Audit, competing, finely_divided }
 import ./model { Model }
 import ./rules { random_scenario }
 import ./scenario { Country, Region, Route }
@@ -180,12 +180,12 @@ fn Projection.watch_month(edit self) -> Draws {
 }
 
 // Runs a scenario, and after each month expects every flow to be within 3 people of what's due.
-fn expect_rates_followed(scenario: Scenario, months: Int) {
+fn expect_rates_followed(scenario: Scenario, months: Int, may_give_way: Bool = false) {
   var projection = Projection.new(scenario), audit = Audit.new(scenario)
   for month in 0..months {
     if month % 12 == 0 { audit.start_year() }
     audit.add_month(projection.watch_month())
-    audit.expect_within(3)
+    audit.expect_within(3, may_give_way)
   }
 }
 
@@ -203,6 +203,25 @@ test "at rates that need rounding, every figure agrees with the people's histori
 test "every flow, age group and month of a stay is within 3 people of what's due" (seed: u32) {
   set_time_limit(120s)
   expect_rates_followed(finely_divided(seed), 36)
+}
+
+test "so is each in a population of thousands, of billions, or near the limit" (seed: u32) {
+  set_time_limit(120s)
+  crowd = [5000, 3 * rate_scale, max_people / 500][seed % 3]
+  expect_rates_followed(finely_divided(seed, crowd), 15)
+}
+
+test "so is each where routes compete for half of a region every month" (seed: u32) {
+  set_time_limit(120s)
+  crowd = [10, 1000, 3 * rate_scale][seed % 3]
+  expect_rates_followed(competing(seed, crowd, 50 * percent), 15)
+}
+
+test "the bounds only give way for routes that have run out of people" (seed: u32) {
+  set_time_limit(120s)
+  crowd = [10, 1000, 3 * rate_scale, max_people / 500][seed % 4]
+  leaving = [90 * percent, rate_scale - percent / 10, rate_scale][seed % 3]
+  expect_rates_followed(competing(seed, crowd, leaving), 15, may_give_way: true)
 }
 
 // Only one month of the stay has anyone in it at a time, so the months never meet to be compared.
@@ -289,6 +308,20 @@ test "thresholds don't change where anyone is, however finely the ages are divid
 
   one.advance(36)
   other.advance(36)
+  expect one.actual_people() == other.actual_people()
+}
+
+test "thresholds don't change where anyone is when routes compete" (seed: u32) {
+  set_time_limit(120s)
+  scenario = competing(seed, [10, 1000][seed % 2], [90, 99, 100][seed % 3] * percent)
+  var one = Projection.new(scenario)
+  var other = Projection.new(Scenario {
+    ..scenario,
+    countries: [5, 14, 40].map(threshold => Country { threshold }),
+  })
+
+  one.advance(18)
+  other.advance(18)
   expect one.actual_people() == other.actual_people()
 }
 
