@@ -57,6 +57,27 @@ pub spec fn Books.closing(self, rule: Int, region: Int) -> Int {
   book.accounts.get(region)?.closing else 0
 }
 
+pub spec fn Books.opening(self, rule: Int, region: Int) -> Int {
+  book = @recorded.get(rule) else @actual
+  book.accounts.get(region)?.opening else 0
+}
+
+pub spec fn Books.opens_like(self, other: Books) -> Bool {
+  every rule: Int, region: Int { @opening(rule, region) == other.opening(rule, region) }
+}
+
+pub spec fn Books.opens_after(self, last_year: Books) -> Bool {
+  every rule: Int, region: Int { @opening(rule, region) == last_year.closing(rule, region) }
+}
+
+// These two are the year's actual counts so far, in all the regions together.
+pub spec fn Books.births(self) -> Int { @actual.accounts.sum(account => account.births) }
+pub spec fn Books.deaths(self) -> Int { @actual.accounts.sum(account => account.deaths) }
+
+pub spec fn Books.adds_only_moves_to(self, earlier: Books) -> Bool {
+  @opens_like(earlier) and @births() == earlier.births() and @deaths() == earlier.deaths()
+}
+
 // Returns how far a closing population is from a count of the groups.
 pub spec fn Books.excess(self, groups: [Group], rule: Int, region: Int) -> Int {
   @closing(rule, region) - headcount(groups, rule, region)
@@ -85,6 +106,8 @@ pub fn Books.new(groups: [Group], region_count: Size, rule_count: Size) -> Books
 pub fn Books.start_year(edit self) {
   claim @recorded.size == old @recorded.size
   claim every rule: Int, region: Int { @closing(rule, region) == (old self).closing(rule, region) }
+  claim @opens_after(old self)
+  claim @births() == 0 and @deaths() == 0
 
   @actual.start_year()
   for edit book in @recorded { book.start_year() }
@@ -98,6 +121,9 @@ pub fn Books.add_births(edit self, at: Size, people: Size) {
       == (old self).closing(rule, region) + if region == at { people } else { 0 }
   }
 
+  claim @opens_like(old self)
+  claim @births() == (old self).births() + people and @deaths() == (old self).deaths()
+
   @actual.add_births(at, people)
   for edit book in @recorded { book.add_births(at, people) }
 }
@@ -109,14 +135,22 @@ pub fn Books.add_deaths(edit self, group: Group, people: Size) {
       == (old self).closing(rule, region) - if region == group.home(rule) { people } else { 0 }
   }
 
+  claim @opens_like(old self)
+  claim @births() == (old self).births() and @deaths() == (old self).deaths() + people
+
   @actual.add_deaths(group.region, people)
   for rule, edit book in @recorded { book.add_deaths(group.residence(rule), people) }
 }
 
 pub fn Books.add_moves(edit self, from: Size, to: Size, people: Size) {
+  claim @opens_like(old self)
+  claim @births() == (old self).births() and @deaths() == (old self).deaths()
+
   @actual.add_moves(from, to, people)
 }
 
 pub fn Books.add_migrations(edit self, rule: Size, from: Size, to: Size, people: Size) {
+  claim @opens_like(old self)
+
   @recorded[rule].add_moves(from, to, people)
 }

@@ -84,6 +84,19 @@ export fn Projection.new(scenario: Scenario) -> Projection fails Problem {
 export fn Projection.advance_month(edit self) fails Problem {
   claim fails == (total(old @groups) > max_people)
   claim if fails { identical(self, old self) }
+  claim if succeeds { @months == old @months + 1 }
+
+  // Each year opens with the last one's closing, in every account, and that's never revised.
+  spec is_new_year = old @months % 12 == 0
+  claim if succeeds {
+    if is_new_year { @books.opens_after(old @books) } else { @books.opens_like(old @books) }
+  }
+
+  // The total changes by just the births and deaths that the month adds to the accounts.
+  spec earlier = if is_new_year { 0 } else { (old @books).births() - (old @books).deaths() }
+  claim if succeeds {
+    total(@groups) == total(old @groups) + @books.births() - @books.deaths() - earlier
+  }
 
   if @groups.sum(group => group.people) > max_people { fail :too_many_people }
   if @months % 12 == 0 { @start_year() }
@@ -104,6 +117,9 @@ fn Projection.start_year(edit self) {
 }
 
 fn Projection.remove_dead(edit self, take pools: List<Pools>) {
+  claim @books.opens_like(old @books) and @books.births() == (old @books).births()
+  claim total(@groups) + @books.deaths() == total(old @groups) + (old @books).deaths()
+
   var deaths = @rates.plan_deaths(pools)
   for edit group in @groups {
     dead = deaths.draw(group, @rates.ages)
@@ -117,6 +133,7 @@ fn Projection.remove_dead(edit self, take pools: List<Pools>) {
 
 fn Projection.move_people(edit self) {
   claim total(@groups) == total(old @groups)
+  claim @books.adds_only_moves_to(old @books)
 
   // Those who arrive are kept apart until the end, so that nobody moves twice in a month.
   var arrived = List<Group>(), moves = @rates.plan_moves(@groups)
@@ -152,6 +169,7 @@ fn send(edit group: Group, move: Move, rules: Rules, edit books: Books) -> Group
   proved require books.recorded.size == rules.thresholds.size
 
   claim books.recorded.size == old books.recorded.size
+  claim books.adds_only_moves_to(old books)
   claim result.people + group.people == old group.people
 
   // Moving starts the clock, and changes no residence by itself.
@@ -175,6 +193,9 @@ fn send(edit group: Group, move: Move, rules: Rules, edit books: Books) -> Group
 
 // Adds the month to every age and every stay.
 fn Projection.pass_month(edit self) {
+  claim total(@groups) == total(old @groups)
+  claim @books.adds_only_moves_to(old @books)
+
   for at in 0..@groups.size {
     // Waiting for each group's records to come from memory is much of a large run's time.
     if @groups.get(at + 32)?.stay is some(stay) { stay.records.prefetch(0) }
@@ -194,6 +215,8 @@ fn extend_stay(edit group: Group, rates: Rates, rules: Rules, edit books: Books,
     books.closing(rule, region) - group.living_in(rule, region)
       == (old books).closing(rule, region) - (old group).living_in(rule, region)
   }
+
+  claim group.people == old group.people and books.adds_only_moves_to(old books)
 
   // A residence follows people when their stay reaches the threshold, and never before.
   claim group.region == old group.region
@@ -238,6 +261,9 @@ fn extend_stay(edit group: Group, rates: Rates, rules: Rules, edit books: Books,
 }
 
 fn Projection.add_babies(edit self, babies: [Size]) {
+  claim @books.opens_like(old @books) and @books.deaths() == (old @books).deaths()
+  claim total(@groups) - @books.births() == total(old @groups) - (old @books).births()
+
   for region, people in babies {
     @groups.push(Group { region, age: 0, people })
     @books.add_births(region, people)
@@ -292,6 +318,13 @@ export fn Projection.year(self) -> Year {
       and accounts.recorded.closing == headcount(@groups, @rules.of_region(region), region)
   }
 
+  claim every region, accounts in result.regions {
+    accounts.actual == @books.actual.accounts[region]
+      and accounts.recorded == @books.recorded[@rules.of_region(region)].accounts[region]
+  }
+
+  claim (result.number - 1) * 12 + result.months == @months
+  claim 1 <= result.months <= 12 or @months == 0
   claim every gap in result.gaps { gap.is_explained() }
 
   years_before = max(@months - 1, 0) / 12
