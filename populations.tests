@@ -156,16 +156,16 @@ test "a scenario with no regions runs, and has nothing to report" {
 
 // Runs a month, and returns whom it took. Its steps are first taken on a copy, to see that.
 fn Projection.watch_month(edit self) -> Draws {
-  var steps = copy self
+  var steps = copy @state
   if @months % 12 == 0 { steps.start_year() }
 
   pools = steps.rates.pooled(steps.groups)
-  babies = steps.rates.draw_births(pools)
+  babies = steps.draw_births(pools)
   steps.remove_dead(pools)
   var rates = copy steps.rates, plan = rates.plan_moves(steps.groups), fates = List<Fate>()
   for at, survivors in steps.groups {
-    deaths = @groups[at].people - survivors.people
-    fates.push(Fate { group: @groups[at], deaths, moves: plan.draw(survivors, rates) })
+    deaths = @state.groups[at].people - survivors.people
+    fates.push(Fate { group: @state.groups[at], deaths, moves: plan.draw(survivors, rates) })
   }
 
   // What was seen has to be what happens.
@@ -175,7 +175,7 @@ fn Projection.watch_month(edit self) -> Draws {
 
   steps.add_babies(babies)
   @advance_month()
-  expect @books.actual.accounts == steps.books.actual.accounts
+  expect @state.books.actual.accounts == steps.books.actual.accounts
   Draws { babies, fates }
 }
 
@@ -193,7 +193,7 @@ test "at rates that need rounding, every figure agrees with the people's histori
   set_time_limit(120s)
   var rng = random.new(seed)
   scenario = random_scenario(edit rng, 16)
-  var projection = Projection.new(scenario), followed = Model.new(scenario, projection.groups)
+  var projection = Projection.new(scenario), followed = Model.new(scenario, projection.state.groups)
   for _ in 0..27 {
     followed.follow(projection.watch_month())
     followed.expect_figures_of(projection)
@@ -332,7 +332,7 @@ test "a few deaths in a wide age group don't all fall at one end of it" {
 
   // Everyone now aged 10 to 100 was at risk all along, and 5.8% of them should have died.
   for decade in 1..10 {
-    alive = projection.groups.count(group => group.age / 120 == decade)
+    alive = projection.state.groups.count(group => group.age / 120 == decade)
     expect 111 <= alive <= 115
   }
 }

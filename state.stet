@@ -1,0 +1,206 @@
+// The people and their accounts, and the steps that a month takes them through.
+
+import ./books { Books }
+import ./gaps { Gaps }
+import ./groups { Group, headcount, merged, no_rule, presorted, total }
+import ./pools { Pools }
+import ./rates { Move, Rates }
+import ./residence { Rules }
+import ./scenario { Scenario }
+
+// Its claims hold after every step. What only holds between months is claimed of the Projection.
+pub type State {
+  pub readonly rates: Rates,
+  pub readonly rules: Rules,
+  pub readonly groups: List<Group>,
+  pub readonly books: Books,
+  pub readonly gaps: Gaps,
+}
+  claim @books.recorded.size == @rules.thresholds.size
+  // Every closing population in the books is a true count of the people.
+  claim every rule in no_rule..@books.recorded.size, region: Int {
+    @books.excess(@groups, rule, region) == 0
+  }
+
+// The scenario has to have passed its check.
+pub fn State.new(scenario: Scenario) -> State {
+  rates = Rates.new(scenario)
+  var groups = List<Group>()
+  for region, given in scenario.regions {
+    for age_group, people in given.people {
+      for cohort in rates.ages.spread(age_group, people) {
+        groups.push(Group { region, age: cohort.age, people: cohort.people })
+      }
+    }
+  }
+
+  rules = Rules.new(scenario)
+  books = Books.new(groups, scenario.regions.size, rules.thresholds.size)
+  State { rates, rules, groups: merged(groups), books, gaps: Gaps.new() }
+}
+
+pub fn State.start_year(edit self) {
+  @books.start_year()
+  @gaps.start_year()
+}
+
+// Returns how many are born in each region. They join at the end of the month.
+pub fn State.draw_births(edit self, take pools: List<Pools>) -> List<Size> {
+  @rates.draw_births(pools)
+}
+
+pub fn State.remove_dead(edit self, take pools: List<Pools>) {
+  claim @books.opens_like(old @books) and @books.births() == (old @books).births()
+  claim total(@groups) + @books.deaths() == total(old @groups) + (old @books).deaths()
+
+  var deaths = @rates.plan_deaths(pools)
+  for edit group in @groups {
+    dead = deaths.draw(group, @rates.ages)
+    if dead == 0 { continue }
+
+    group.people -= dead
+    @books.add_deaths(group, dead)
+    @gaps.add_deaths(@rules, group, dead)
+  }
+}
+
+pub fn State.move_people(edit self) {
+  claim total(@groups) == total(old @groups)
+  claim @books.adds_only_moves_to(old @books)
+
+  // Those who arrive are kept apart until the end, so that nobody moves twice in a month.
+  var arrived = List<Group>(), moves = @rates.plan_moves(@groups)
+  for edit group in @groups {
+    spec start = group
+    spec books_before = @books
+    spec arrived_before = arrived
+    for move in moves.draw(group, @rates) {
+      invariant total(arrived) + group.people == total(arrived_before) + start.people
+
+      // Whoever the books move is taken from the group and added to those who arrive.
+      invariant @books.recorded.size == books_before.recorded.size
+      invariant every rule in no_rule..@books.recorded.size, region: Int {
+        @books.excess(arrived, rule, region) - group.living_in(rule, region)
+          == books_before.excess(arrived_before, rule, region) - start.living_in(rule, region)
+      }
+
+      @gaps.add_move(@rules, group, move.to, move.people)
+      arrived.push(send(edit group, move, @rules, edit @books))
+    }
+  }
+
+  prove total(@groups) + total(arrived) == total(old @groups)
+  prove every rule in no_rule..@books.recorded.size, region: Int {
+    @books.excess(@groups, rule, region) == headcount(arrived, rule, region)
+  }
+
+  @groups.append(presorted(arrived))
+}
+
+// Takes some people out of a group, and returns them as they arrive.
+fn send(edit group: Group, move: Move, rules: Rules, edit books: Books) -> Group {
+  proved require books.recorded.size == rules.thresholds.size
+
+  claim books.recorded.size == old books.recorded.size
+  claim books.adds_only_moves_to(old books)
+  claim result.people + group.people == old group.people
+
+  // Moving starts the clock, and changes no residence by itself.
+  claim result.stay?.months == 0
+  claim if rules.country_of(move.to) != rules.country_of(group.region) {
+    result.stay?.months_in_country == 0
+  }
+
+  claim every rule in 0..rules.thresholds.size { result.home(rule) == group.home(rule) }
+
+  claim every rule in no_rule..books.recorded.size, region: Int {
+    books.closing(rule, region) - group.living_in(rule, region) - result.living_in(rule, region)
+      == (old books).closing(rule, region) - (old group).living_in(rule, region)
+  }
+
+  group.people -= move.people
+  books.add_moves(group.region, move.to, move.people)
+  stay = rules.begin_stay(group, move.to, move.route)
+  Group { region: move.to, age: group.age, people: move.people, stay }
+}
+
+// Adds the month to every age and every stay.
+pub fn State.pass_month(edit self) {
+  claim total(@groups) == total(old @groups)
+  claim @books.adds_only_moves_to(old @books)
+
+  for at in 0..@groups.size {
+    // Waiting for each group's records to come from memory is much of a large run's time.
+    if @groups.get(at + 32)?.stay is some(stay) { stay.records.prefetch(0) }
+
+    edit group = @groups[at]
+    group.age = @rates.ages.next_age(group.age)
+    extend_stay(edit group, @rates, @rules, edit @books, edit @gaps)
+  }
+}
+
+// Makes a group's stay a month longer, and counts it under each rule whose threshold it reaches.
+fn extend_stay(edit group: Group, rates: Rates, rules: Rules, edit books: Books, edit gaps: Gaps) {
+  proved require books.recorded.size == rules.thresholds.size
+
+  claim books.recorded.size == old books.recorded.size
+  claim every rule in no_rule..books.recorded.size, region: Int {
+    books.closing(rule, region) - group.living_in(rule, region)
+      == (old books).closing(rule, region) - (old group).living_in(rule, region)
+  }
+
+  claim group.people == old group.people and books.adds_only_moves_to(old books)
+
+  // A residence follows people when their stay reaches the threshold, and never before.
+  claim group.region == old group.region
+  claim every rule in 0..rules.thresholds.size {
+    group.home(rule)
+      == if rules.is_due(rule, old group) { group.region } else { (old group).home(rule) }
+  }
+
+  edit stay = group.stay else return
+  stay.months_in_country += 1
+  stay.months += 1
+  for rule in 0..rules.thresholds.size {
+    invariant books.recorded.size == old books.recorded.size
+    invariant every each in no_rule..books.recorded.size, region: Int {
+      books.closing(each, region) - group.living_in(each, region)
+        == (old books).closing(each, region) - (old group).living_in(each, region)
+    }
+
+    invariant stay.months == ((old group).stay?.months else 0) + 1
+    invariant stay.months_in_country == ((old group).stay?.months_in_country else 0) + 1
+    invariant every each in rule..rules.thresholds.size {
+      group.home(each) == (old group).home(each)
+    }
+
+    invariant every each in 0..rule {
+      group.home(each)
+        == if rules.is_due(each, old group) { group.region } else { (old group).home(each) }
+    }
+
+    if not rules.is_migration(rule, group.region, stay) { continue }
+
+    from = replace(edit stay.records[rule].residence, group.region)
+    books.add_migrations(rule, from, group.region, group.people)
+    country = rules.country_of(group.region)
+    if rules.country_of(from) != country {
+      gaps.add_migration(rules, rule, country, stay, group.people)
+    }
+  }
+
+  if stay.route is some(route) and not rates.can_return(route, stay.months) { stay.route = none }
+  if rules.is_settled(stay) { group.stay = none }
+}
+
+pub fn State.add_babies(edit self, babies: [Size]) {
+  claim @books.opens_like(old @books) and @books.deaths() == (old @books).deaths()
+  claim total(@groups) - @books.births() == total(old @groups) - (old @books).births()
+
+  for region, people in babies {
+    @groups.push(Group { region, age: 0, people })
+    @books.add_births(region, people)
+  }
+}
+
+pub fn State.merge_groups(edit self) { @groups = merged(replace(edit @groups, [])) }
