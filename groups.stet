@@ -1,5 +1,6 @@
 // Whole people who are alike in everything that the library remembers.
 
+import ./histories { History }
 import ./scenario { max_age }
 import ./stays { Stay, first_year }
 
@@ -9,6 +10,23 @@ pub data Group {
   people: Size,
   // This is none for people who have settled, or have never moved.
   stay: Stay? = none,
+  // Where these people have been. Groups that join are alike in all else, and keep the first's.
+  history: ProofOnly<History>,
+}
+
+// Returns people who are first seen at the end of a month. The run starts with month 0.
+pub fn Group.new(region: Size, age: Size, people: Size, month: Size) -> Group {
+  Group { region, age, people, history: proof_only(History.begun(region, month)) }
+}
+
+pub spec fn Group.has_just_moved(self) -> Bool { @history.regions.last() != @region }
+
+// Says that two groups differ at most in how many people they have.
+pub spec fn Group.is_resized(self, other: Group) -> Bool {
+  @region == other.region
+    and @age == other.age
+    and @stay == other.stay
+    and @history == other.history
 }
 
 // Returns the region where a rule has these people living.
@@ -48,6 +66,8 @@ pub fn presorted(take groups: List<Group>) -> List<Group> {
     headcount(result, rule, region) == headcount(old groups, rule, region)
   }
 
+  claim is_permutation(result, old groups)
+
   groups.sort_by_int(group => group.region * (max_age + 1) + group.age)
   groups
 }
@@ -59,6 +79,10 @@ pub fn merged(take groups: List<Group>) -> List<Group> {
     headcount(result, rule, region) == headcount(old groups, rule, region)
   }
 
+  claim every group in result {
+    any source in old groups { group.is_resized(source) }
+  }
+
   groups.sort_with(comes_before)
 
   spec sorted = groups
@@ -67,6 +91,10 @@ pub fn merged(take groups: List<Group>) -> List<Group> {
     invariant total(joined) == total(sorted[..at])
     invariant every rule: Int, region: Int {
       headcount(joined, rule, region) == headcount(sorted[..at], rule, region)
+    }
+
+    invariant every each in joined {
+      any source in sorted { each.is_resized(source) }
     }
 
     if group.people == 0 { continue }

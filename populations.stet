@@ -11,7 +11,9 @@ import ./state { State }
 export const rate_scale = rounding.rate_scale
 
 // A scenario's people, some number of months after its start.
-pub type Projection { state: State, region_count: Size, months: Size = 0 }
+pub type Projection { state: State, region_count: Size }
+  // Each month goes into the histories after its moves, so they leave no move out.
+  claim @state.is_still()
 
 // The people of one age group in one region.
 pub data Population {
@@ -48,11 +50,12 @@ export fn Projection.new(scenario: Scenario) -> Projection fails Problem {
 // Runs a month. It's refused, and changes nothing, if the population has grown too large to count.
 export fn Projection.advance_month(edit self) fails Problem {
   claim fails == (total(old @state.groups) > max_people)
+  claim identical(@state.rules, old @state.rules)
   claim if fails { identical(self, old self) }
-  claim if succeeds { @months == old @months + 1 }
+  claim if succeeds { @state.months == old @state.months + 1 }
 
   // Each year opens with the last one's closing, in every account, and that's never revised.
-  spec is_new_year = old @months % 12 == 0
+  spec is_new_year = old @state.months % 12 == 0
   claim if succeeds {
     if is_new_year {
       @state.books.opens_after(old @state.books)
@@ -74,7 +77,7 @@ export fn Projection.advance_month(edit self) fails Problem {
   }
 
   if @state.groups.sum(group => group.people) > max_people { fail :too_many_people }
-  if @months % 12 == 0 { @state.start_year() }
+  if @state.months % 12 == 0 { @state.start_year() }
 
   pools = @state.rates.pooled(@state.groups)
   babies = @state.draw_births(pools)
@@ -83,7 +86,6 @@ export fn Projection.advance_month(edit self) fails Problem {
   @state.pass_month()
   @state.add_babies(babies)
   @state.merge_groups()
-  @months += 1
 }
 
 // Returns a row for each age group of each region, ordered by region and then by age.
@@ -141,14 +143,14 @@ export fn Projection.year(self) -> Year {
         == @state.books.recorded[@state.rules.of_region(region)].accounts[region]
   }
 
-  claim (result.number - 1) * 12 + result.months == @months
-  claim 1 <= result.months <= 12 or @months == 0
+  claim (result.number - 1) * 12 + result.months == @state.months
+  claim 1 <= result.months <= 12 or @state.months == 0
   claim every gap in result.gaps { gap.is_explained() }
 
-  years_before = max(@months - 1, 0) / 12
+  years_before = max(@state.months - 1, 0) / 12
   Year {
     number: years_before + 1,
-    months: @months - years_before * 12,
+    months: @state.months - years_before * 12,
     regions: List.filled_by(@region_count, region => RegionAccounts {
       actual: @state.books.actual.accounts[region],
       recorded: @state.books.recorded[@state.rules.of_region(region)].accounts[region],

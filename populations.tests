@@ -157,7 +157,7 @@ test "a scenario with no regions runs, and has nothing to report" {
 // Runs a month, and returns whom it took. Its steps are first taken on a copy, to see that.
 fn Projection.watch_month(edit self) -> Draws {
   var steps = copy @state
-  if @months % 12 == 0 { steps.start_year() }
+  if steps.months % 12 == 0 { steps.start_year() }
 
   pools = steps.rates.pooled(steps.groups)
   babies = steps.draw_births(pools)

@@ -22,9 +22,14 @@ pub type Rates {
   // By route.
   returns: List<Flows>,
 }
+  claim every region, leaving in @routes_from {
+    every at in leaving { @routes.get(at) is some(route) and route.to != region }
+  }
 
 // The scenario has to have passed its check.
 pub fn Rates.new(scenario: Scenario) -> Rates {
+  proved require every route in scenario.routes { route.from != route.to }
+
   ages = AgeGroups.new(scenario.age_groups)
   var routes_from = scenario.regions.map(_ => List<Size>()), routes_into = routes_from
   for at, route in scenario.routes {
@@ -142,6 +147,9 @@ pub data Move { to: Size, route: Size?, people: Size }
 // Returns the parts of a group that leave its region.
 pub fn Moves.draw(edit self, group: Group, rates: Rates) -> List<Move> {
   claim result.sum(move => move.people) <= group.people
+  claim every move in result {
+    if move.route is none { group.stay?.origin == move.to } else { move.to != group.region }
+  }
 
   age_group = rates.ages.group_of(group.age)
   var moves = List<Move>(), remaining = group.people

@@ -24,6 +24,8 @@ pub fn Rules.new(scenario: Scenario) -> Rules {
     }
   }
 
+  claim every at, region in scenario.regions { result.country(at) == region.country }
+
   given = scenario.countries.map(country => Size(country.threshold))
   var thresholds = given.sorted()
   thresholds.dedup()
@@ -36,6 +38,8 @@ pub fn Rules.new(scenario: Scenario) -> Rules {
 }
 
 pub fn Rules.country_of(self, region: Size) -> Size { @country_by_region[region] }
+
+pub spec fn Rules.country(self, region: Int) -> Int { @country_by_region.get(region) else 0 }
 
 pub fn Rules.of_country(self, country: Size) -> Size { @rule_by_country[country] }
 
@@ -67,7 +71,7 @@ pub fn Rules.begin_stay(self, group: Group, to: Size, route: Size?) -> Stay {
 // the country for people who live abroad, and in the region for those who don't.
 pub spec fn Rules.is_due(self, rule: Int, group: Group) -> Bool {
   stay = group.stay else return false
-  lives_abroad = @country_by_region.get(group.home(rule)) != @country_by_region.get(group.region)
+  lives_abroad = @country(group.home(rule)) != @country(group.region)
   months = if lives_abroad { stay.months_in_country } else { stay.months }
   @thresholds.get(rule) is some(threshold) and months + 1 >= threshold
 }

@@ -83,6 +83,10 @@ Problem is Shown {
 export fn Problem.message(self) -> Text { "{self}" }
 
 pub fn Scenario.check(self) fails Problem {
+  claim if succeeds {
+    every route in @routes { route.from != route.to }
+  }
+
   check_age_groups(@age_groups)
   for at, country in @countries {
     if Size.of(country.threshold) is none { fail :bad_threshold(at) }

@@ -3,6 +3,7 @@
 import ./books { Books }
 import ./gaps { Gaps }
 import ./groups { Group, headcount, merged, no_rule, presorted, total }
+import ./histories { History, fits_history }
 import ./pools { Pools }
 import ./rates { Move, Rates }
 import ./residence { Rules }
@@ -15,31 +16,52 @@ pub type State {
   pub readonly groups: List<Group>,
   pub readonly books: Books,
   pub readonly gaps: Gaps,
+  pub readonly months: Size = 0,
 }
   claim @books.recorded.size == @rules.thresholds.size
   // Every closing population in the books is a true count of the people.
   claim every rule in no_rule..@books.recorded.size, region: Int {
     @books.excess(@groups, rule, region) == 0
   }
+  // Each threshold has people living just where their whole history puts them.
+  claim every group in @groups {
+    fits_history(@rules, group) and group.history.month == @months
+  }
+
+// Says that nobody has moved since their history was last added to.
+pub spec fn State.is_still(self) -> Bool {
+  every group in @groups { not group.has_just_moved() }
+}
 
 // The scenario has to have passed its check.
 pub fn State.new(scenario: Scenario) -> State {
+  proved require every route in scenario.routes { route.from != route.to }
+
+  claim result.months == 0 and result.is_still()
+
   rates = Rates.new(scenario)
   var groups = List<Group>()
   for region, given in scenario.regions {
     for age_group, people in given.people {
       for cohort in rates.ages.spread(age_group, people) {
-        groups.push(Group { region, age: cohort.age, people: cohort.people })
+        groups.push(Group.new(region, cohort.age, cohort.people, 0))
       }
     }
   }
 
   rules = Rules.new(scenario)
+  prove every group in groups {
+    group.stay is none and group.history == History.begun(group.region, 0)
+  }
+
+  prove every group in groups { fits_history(rules, group) }
   books = Books.new(groups, scenario.regions.size, rules.thresholds.size)
   State { rates, rules, groups: merged(groups), books, gaps: Gaps.new() }
 }
 
 pub fn State.start_year(edit self) {
+  claim @books.opens_after(old @books) and @books.births() == 0 and @books.deaths() == 0
+
   @books.start_year()
   @gaps.start_year()
 }
@@ -52,6 +74,7 @@ pub fn State.draw_births(edit self, take pools: List<Pools>) -> List<Size> {
 pub fn State.remove_dead(edit self, take pools: List<Pools>) {
   claim @books.opens_like(old @books) and @books.births() == (old @books).births()
   claim total(@groups) + @books.deaths() == total(old @groups) + (old @books).deaths()
+  claim if (old self).is_still() { @is_still() }
 
   var deaths = @rates.plan_deaths(pools)
   for edit group in @groups {
@@ -65,28 +88,18 @@ pub fn State.remove_dead(edit self, take pools: List<Pools>) {
 }
 
 pub fn State.move_people(edit self) {
+  proved require @is_still()
+
   claim total(@groups) == total(old @groups)
   claim @books.adds_only_moves_to(old @books)
 
   // Those who arrive are kept apart until the end, so that nobody moves twice in a month.
   var arrived = List<Group>(), moves = @rates.plan_moves(@groups)
   for edit group in @groups {
-    spec start = group
-    spec books_before = @books
-    spec arrived_before = arrived
-    for move in moves.draw(group, @rates) {
-      invariant total(arrived) + group.people == total(arrived_before) + start.people
+    invariant @books.adds_only_moves_to(old @books)
+    invariant every each in arrived { fits_history(@rules, each) and each.history.month == @months }
 
-      // Whoever the books move is taken from the group and added to those who arrive.
-      invariant @books.recorded.size == books_before.recorded.size
-      invariant every rule in no_rule..@books.recorded.size, region: Int {
-        @books.excess(arrived, rule, region) - group.living_in(rule, region)
-          == books_before.excess(arrived_before, rule, region) - start.living_in(rule, region)
-      }
-
-      @gaps.add_move(@rules, group, move.to, move.people)
-      arrived.push(send(edit group, move, @rules, edit @books))
-    }
+    send_all(edit group, moves.draw(group, @rates), edit arrived, @rules, edit @books, edit @gaps)
   }
 
   prove total(@groups) + total(arrived) == total(old @groups)
@@ -97,13 +110,50 @@ pub fn State.move_people(edit self) {
   @groups.append(presorted(arrived))
 }
 
+// Takes each move's people out of a group, and adds them to those who have arrived.
+fn send_all(
+  edit group: Group,
+  moves: [Move],
+  edit arrived: List<Group>,
+  rules: Rules,
+  edit books: Books,
+  edit gaps: Gaps,
+) {
+  proved require books.recorded.size == rules.thresholds.size
+  proved require fits_history(rules, group) and not group.has_just_moved()
+  proved require every move in moves { move.to != group.region }
+  proved require every each in arrived {
+    fits_history(rules, each) and each.history.month == group.history.month
+  }
+
+  claim books.recorded.size == old books.recorded.size and books.adds_only_moves_to(old books)
+  claim group.is_resized(old group)
+  claim total(arrived) + group.people == total(old arrived) + old group.people
+  claim every each in arrived {
+    fits_history(rules, each) and each.history.month == group.history.month
+  }
+
+  claim every rule in no_rule..books.recorded.size, region: Int {
+    books.excess(arrived, rule, region) - group.living_in(rule, region)
+      == (old books).excess(old arrived, rule, region) - (old group).living_in(rule, region)
+  }
+
+  for move in moves {
+    gaps.add_move(rules, group, move.to, move.people)
+    arrived.push(send(edit group, move, rules, edit books))
+  }
+}
+
 // Takes some people out of a group, and returns them as they arrive.
 fn send(edit group: Group, move: Move, rules: Rules, edit books: Books) -> Group {
+  proved require fits_history(rules, group) and not group.has_just_moved()
+  proved require move.to != group.region
   proved require books.recorded.size == rules.thresholds.size
 
   claim books.recorded.size == old books.recorded.size
   claim books.adds_only_moves_to(old books)
   claim result.people + group.people == old group.people
+  claim fits_history(rules, result) and result.history == group.history
 
   // Moving starts the clock, and changes no residence by itself.
   claim result.stay?.months == 0
@@ -121,13 +171,14 @@ fn send(edit group: Group, move: Move, rules: Rules, edit books: Books) -> Group
   group.people -= move.people
   books.add_moves(group.region, move.to, move.people)
   stay = rules.begin_stay(group, move.to, move.route)
-  Group { region: move.to, age: group.age, people: move.people, stay }
+  Group { region: move.to, age: group.age, people: move.people, stay, history: group.history }
 }
 
 // Adds the month to every age and every stay.
 pub fn State.pass_month(edit self) {
   claim total(@groups) == total(old @groups)
   claim @books.adds_only_moves_to(old @books)
+  claim @months == old @months + 1 and @is_still()
 
   for at in 0..@groups.size {
     // Waiting for each group's records to come from memory is much of a large run's time.
@@ -137,10 +188,13 @@ pub fn State.pass_month(edit self) {
     group.age = @rates.ages.next_age(group.age)
     extend_stay(edit group, @rates, @rules, edit @books, edit @gaps)
   }
+
+  @months += 1
 }
 
 // Makes a group's stay a month longer, and counts it under each rule whose threshold it reaches.
 fn extend_stay(edit group: Group, rates: Rates, rules: Rules, edit books: Books, edit gaps: Gaps) {
+  proved require fits_history(rules, group)
   proved require books.recorded.size == rules.thresholds.size
 
   claim books.recorded.size == old books.recorded.size
@@ -158,6 +212,9 @@ fn extend_stay(edit group: Group, rates: Rates, rules: Rules, edit books: Books,
       == if rules.is_due(rule, old group) { group.region } else { (old group).home(rule) }
   }
 
+  claim group.history == (old group.history).then(group.region) and fits_history(rules, group)
+
+  group.history = proof_only(group.history.then(group.region))
   edit stay = group.stay else return
   stay.months_in_country += 1
   stay.months += 1
@@ -196,11 +253,17 @@ fn extend_stay(edit group: Group, rates: Rates, rules: Rules, edit books: Books,
 pub fn State.add_babies(edit self, babies: [Size]) {
   claim @books.opens_like(old @books) and @books.deaths() == (old @books).deaths()
   claim total(@groups) - @books.births() == total(old @groups) - (old @books).births()
+  claim if (old self).is_still() { @is_still() }
 
   for region, people in babies {
-    @groups.push(Group { region, age: 0, people })
+    @groups.push(Group.new(region, 0, people, @months))
     @books.add_births(region, people)
   }
 }
 
-pub fn State.merge_groups(edit self) { @groups = merged(replace(edit @groups, [])) }
+pub fn State.merge_groups(edit self) {
+  claim if (old self).is_still() { @is_still() }
+  claim total(@groups) == total(old @groups)
+
+  @groups = merged(replace(edit @groups, []))
+}
