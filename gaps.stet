@@ -55,11 +55,35 @@ spec fn Tally.is_explained(self, matched: Int) -> Bool {
       + @other_origin
 }
 
+// This leaves out `waiting_at_closing`, the one figure that can fall.
+spec fn Tally.has_no_negative_total(self) -> Bool {
+  @counted >= 0
+    and @waiting_at_opening >= 0
+    and @returned_early >= 0
+    and @moved_on >= 0
+    and @died >= 0
+    and @already_resident >= 0
+    and @other_origin >= 0
+}
+
+spec fn Gap.has_no_negative_total(self) -> Bool {
+  @moves >= 0
+    and @matched >= 0
+    and @departures.has_no_negative_total()
+    and @arrivals.has_no_negative_total()
+}
+
+pub spec fn Gap.has_nothing_negative(self) -> Bool {
+  @has_no_negative_total()
+    and @departures.waiting_at_closing >= 0
+    and @arrivals.waiting_at_closing >= 0
+}
+
 pub spec fn Gap.is_explained(self) -> Bool {
   @departures.is_explained(@matched) and @arrivals.is_explained(@matched)
 }
 
-type Side = departures | arrivals
+pub type Side = departures | arrivals
 
 // How a stay that one country counts looks to the other.
 type Verdict = counted_earlier | not_yet | already_resident | other_origin
@@ -108,10 +132,70 @@ fn Tally.next_year(self) -> Tally {
 
 pub type Gaps { by_countries: Map<(Size, Size), Gap> }
   claim every _, gap in @by_countries { gap.is_explained() }
+  claim every _, gap in @by_countries { gap.has_no_negative_total() }
+  claim every countries, gap in @by_countries { countries == (gap.from, gap.to) }
+
+// One country's view of the flow between it and another.
+pub data View { from: Size, to: Size, side: Side }
+
+pub spec fn Gaps.gap(self, from: Size, to: Size) -> Gap {
+  @by_countries.get((from, to)) else Gap { from, to }
+}
+
+pub spec fn Gaps.tally(self, view: View) -> Tally {
+  gap = @gap(view.from, view.to)
+  if view.side is :departures { gap.departures } else { gap.arrivals }
+}
+
+// Says that both countries have a stay coming from the first, and only the view's has counted it.
+pub spec fn View.is_waiting(self, rules: Rules, stay: Stay, country: Int) -> Bool {
+  sender = stay.records.get(rules.rule(@from)) else return false
+  receiver = stay.records.get(rules.rule(@to)) else return false
+  country == @to
+    and @from != @to
+    and sender.country_before == @from
+    and receiver.country_before == @from
+    and (rules.country(sender.residence) == @to) == (@side is :departures)
+    and (rules.country(receiver.residence) == @to) == (@side is :arrivals)
+}
+
+pub spec fn View.awaits(self, rules: Rules, group: Group) -> Bool {
+  group.stay is some(stay) and @is_waiting(rules, stay, rules.country(group.region))
+}
+
+pub spec fn View.waiting_in(self, rules: Rules, group: Group) -> Int {
+  claim result >= 0
+
+  if @awaits(rules, group) { group.people } else { 0 }
+}
+
+pub spec fn View.waiting(self, rules: Rules, groups: [Group]) -> Int {
+  claim result >= 0
+
+  groups.sum(group => @waiting_in(rules, group))
+}
+
+pub spec fn Gaps.waiting(self, view: View) -> Int { @tally(view).waiting_at_closing }
+
+proof fn nothing_is_negative(gaps: Gaps) {
+  require every view: View { gaps.waiting(view) >= 0 }
+
+  claim every _, gap in gaps.by_countries { gap.has_nothing_negative() }
+
+  prove every _, gap in gaps.by_countries {
+    gap.departures == gaps.tally(View { from: gap.from, to: gap.to, side: :departures })
+      and gap.arrivals == gaps.tally(View { from: gap.from, to: gap.to, side: :arrivals })
+  }
+}
 
 pub fn Gaps.new() -> Gaps { Gaps { by_countries: Map() } }
 
 pub fn Gaps.start_year(edit self) {
+  proved require every view: View { @waiting(view) >= 0 }
+
+  claim every view: View { @tally(view) == (old self).tally(view).next_year() }
+
+  proof nothing_is_negative(self)
   for _, edit gap in @by_countries {
     departures = gap.departures.next_year()
     gap = Gap { from: gap.from, to: gap.to, departures, arrivals: gap.arrivals.next_year() }
@@ -120,15 +204,44 @@ pub fn Gaps.start_year(edit self) {
 
 // Returns the gaps that have anything in them, ordered by their countries.
 pub fn Gaps.rows(self) -> List<Gap> {
-  claim every gap in result { gap.is_explained() }
+  proved require every view: View { @waiting(view) >= 0 }
 
+  claim every gap in result { gap.is_explained() }
+  claim every gap in result { gap.has_nothing_negative() and gap == @gap(gap.from, gap.to) }
+
+  claim every from: Size, to: Size {
+    @gap(from, to) == Gap { from, to } or result.has(@gap(from, to))
+  }
+
+  proof nothing_is_negative(self)
   @by_countries.values()
     .filter(gap => gap != Gap { from: gap.from, to: gap.to })
     .sorted_by(gap => (gap.from, gap.to))
 }
 
 // Notes that a rule has just moved the residence of people in a country to it from abroad.
-pub fn Gaps.add_migration(edit self, rules: Rules, rule: Size, to: Size, stay: Stay, people: Size) {
+// `earlier` is their stay as it was just before.
+pub fn Gaps.add_migration(
+  edit self,
+  rules: Rules,
+  rule: Size,
+  to: Size,
+  stay: Stay,
+  people: Size,
+  earlier: ProofOnly<Stay>,
+) {
+  proved require rules.is_coherent(stay, to) and rules.is_coherent(earlier, to)
+  proved require rule < stay.records.size and earlier.records.size == stay.records.size
+  proved require stay.records == earlier.records.with_item_at(rule, stay.records[rule])
+  proved require stay.records[rule].country_before == earlier.records[rule].country_before
+  proved require rules.country(earlier.records[rule].residence) != to
+  proved require rules.country(stay.records[rule].residence) == to
+
+  claim every view: View {
+    @waiting(view) - (if view.is_waiting(rules, stay, to) { people } else { 0 })
+      == (old self).waiting(view) - if view.is_waiting(rules, earlier, to) { people } else { 0 }
+  }
+
   from = stay.records[rule].country_before
   sender = rules.of_country(from)
   receiver = rules.of_country(to)
@@ -156,6 +269,11 @@ pub fn Gaps.add_migration(edit self, rules: Rules, rule: Size, to: Size, stay: S
 
 // Notes that part of a group has left for another region.
 pub fn Gaps.add_move(edit self, rules: Rules, group: Group, region: Size, people: Size) {
+  claim every view: View {
+    is_ended = view.awaits(rules, group) and rules.country(region) != rules.country(group.region)
+    @waiting(view) == (old self).waiting(view) - if is_ended { people } else { 0 }
+  }
+
   here = rules.country_of(group.region)
   next = rules.country_of(region)
   if next == here { return }
@@ -167,6 +285,10 @@ pub fn Gaps.add_move(edit self, rules: Rules, group: Group, region: Size, people
 }
 
 pub fn Gaps.add_deaths(edit self, rules: Rules, group: Group, people: Size) {
+  claim every view: View {
+    @waiting(view) == (old self).waiting(view) - if view.awaits(rules, group) { people } else { 0 }
+  }
+
   (from, side) = counted_on_one_side(rules, group) else return
   @between(from, rules.country_of(group.region)).tally(side).stop_waiting(:died, people)
 }
@@ -178,6 +300,11 @@ fn Gaps.between(edit self, from: Size, to: Size) -> edit Gap {
 // If one country has counted a group's stay and is waiting for the other to, returns the country
 // that both have them coming from, and the side that has counted it.
 fn counted_on_one_side(rules: Rules, group: Group) -> (Size, Side)? {
+  claim every view: View {
+    view.awaits(rules, group)
+      == (result == (view.from, view.side) and view.to == rules.country(group.region))
+  }
+
   stay = try group.stay
   to = rules.country_of(group.region)
   receiver = stay.records[rules.of_country(to)]

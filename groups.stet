@@ -1,6 +1,8 @@
 // Whole people who are alike in everything that the library remembers.
 
+import ./gaps { View }
 import ./histories { History }
+import ./residence { Rules }
 import ./scenario { max_age }
 import ./stays { Stay, first_year }
 
@@ -79,6 +81,10 @@ pub fn merged(take groups: List<Group>) -> List<Group> {
     headcount(result, rule, region) == headcount(old groups, rule, region)
   }
 
+  claim every view: View, rules: Rules {
+    view.waiting(rules, result) == view.waiting(rules, old groups)
+  }
+
   claim every group in result {
     any source in old groups { group.is_resized(source) }
   }
@@ -91,6 +97,10 @@ pub fn merged(take groups: List<Group>) -> List<Group> {
     invariant total(joined) == total(sorted[..at])
     invariant every rule: Int, region: Int {
       headcount(joined, rule, region) == headcount(sorted[..at], rule, region)
+    }
+
+    invariant every view: View, rules: Rules {
+      view.waiting(rules, joined) == view.waiting(rules, sorted[..at])
     }
 
     invariant every each in joined {

@@ -60,6 +60,7 @@ pub spec fn fits_history(rules: Rules, group: Group) -> Bool {
     and stay.records.size == rules.thresholds.size
     and stay.months == months_in_region(regions, group.region)
     and regions.get(regions.size - stay.months - 1) == stay.origin
+    and rules.is_coherent(stay, country)
     and stay.origin != group.region
     and every record in stay.records {
       rules.country(record.residence) == country

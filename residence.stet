@@ -4,7 +4,7 @@
 // puts them in one of its regions. Countries with the same threshold always agree, so they share a
 // rule, and a stay has a record for each rule.
 
-import ./groups { Group }
+import ./groups { Group, no_rule }
 import ./scenario { Scenario }
 import ./stays { Record, Stay }
 
@@ -43,12 +43,28 @@ pub spec fn Rules.country(self, region: Int) -> Int { @country_by_region.get(reg
 
 pub fn Rules.of_country(self, country: Size) -> Size { @rule_by_country[country] }
 
+pub spec fn Rules.rule(self, country: Int) -> Int { @rule_by_country.get(country) else no_rule }
+
 pub fn Rules.of_region(self, region: Size) -> Size { @of_country(@country_of(region)) }
+
+// Says that each rule has people living in the country that they're in, or the one they came from.
+pub spec fn Rules.is_coherent(self, stay: Stay, country: Int) -> Bool {
+  every record in stay.records {
+    @country(record.residence) == country or @country(record.residence) == record.country_before
+  }
+}
 
 // Returns the stay that part of a group begins by moving. The move itself changes no residence.
 pub fn Rules.begin_stay(self, group: Group, to: Size, route: Size?) -> Stay {
   claim result.records.size == @thresholds.size
   claim every rule, record in result.records { record.residence == group.home(rule) }
+  claim every rule, record in result.records {
+    if @country(to) == @country(group.region) and group.stay is some(stay) {
+      stay.records.get(rule) == record
+    } else {
+      record.country_before == @country(record.residence)
+    }
+  }
 
   var next = Stay { route, origin: group.region, months_in_country: 0, records: [] }
   for rule in 0..@thresholds.size {

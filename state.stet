@@ -1,13 +1,14 @@
 // The people and their accounts, and the steps that a month takes them through.
 
 import ./books { Books }
-import ./gaps { Gaps }
+import ./gaps { Gaps, View }
 import ./groups { Group, headcount, merged, no_rule, presorted, total }
 import ./histories { History, fits_history }
 import ./pools { Pools }
 import ./rates { Move, Rates }
 import ./residence { Rules }
 import ./scenario { Scenario }
+import ./stays { Stay }
 
 // Its claims hold after every step. What only holds between months is claimed of the Projection.
 pub type State {
@@ -27,6 +28,8 @@ pub type State {
   claim every group in @groups {
     fits_history(@rules, group) and group.history.month == @months
   }
+  // Those whom a gap has waiting for the other country's threshold are a true count of people.
+  claim every view: View { @gaps.waiting(view) == view.waiting(@rules, @groups) }
 
 // Says that nobody has moved since their history was last added to.
 pub spec fn State.is_still(self) -> Bool {
@@ -61,6 +64,9 @@ pub fn State.new(scenario: Scenario) -> State {
 
 pub fn State.start_year(edit self) {
   claim @books.opens_after(old @books) and @books.births() == 0 and @books.deaths() == 0
+  claim every view: View {
+    @gaps.tally(view).waiting_at_opening == (old @gaps).waiting(view)
+  }
 
   @books.start_year()
   @gaps.start_year()
@@ -107,6 +113,10 @@ pub fn State.move_people(edit self) {
     @books.excess(@groups, rule, region) == headcount(arrived, rule, region)
   }
 
+  prove every view: View {
+    @gaps.waiting(view) == view.waiting(@rules, @groups) + view.waiting(@rules, arrived)
+  }
+
   @groups.append(presorted(arrived))
 }
 
@@ -138,14 +148,20 @@ fn send_all(
       == (old books).excess(old arrived, rule, region) - (old group).living_in(rule, region)
   }
 
+  claim every view: View {
+    gaps.waiting(view) - view.waiting(rules, arrived) - view.waiting_in(rules, group)
+      == (old gaps).waiting(view)
+        - view.waiting(rules, old arrived)
+        - view.waiting_in(rules, old group)
+  }
+
   for move in moves {
-    gaps.add_move(rules, group, move.to, move.people)
-    arrived.push(send(edit group, move, rules, edit books))
+    arrived.push(send(edit group, move, rules, edit books, edit gaps))
   }
 }
 
 // Takes some people out of a group, and returns them as they arrive.
-fn send(edit group: Group, move: Move, rules: Rules, edit books: Books) -> Group {
+fn send(edit group: Group, move: Move, rules: Rules, edit books: Books, edit gaps: Gaps) -> Group {
   proved require fits_history(rules, group) and not group.has_just_moved()
   proved require move.to != group.region
   proved require books.recorded.size == rules.thresholds.size
@@ -168,6 +184,12 @@ fn send(edit group: Group, move: Move, rules: Rules, edit books: Books) -> Group
       == (old books).closing(rule, region) - (old group).living_in(rule, region)
   }
 
+  claim every view: View {
+    gaps.waiting(view) - view.waiting_in(rules, group) - view.waiting_in(rules, result)
+      == (old gaps).waiting(view) - view.waiting_in(rules, old group)
+  }
+
+  gaps.add_move(rules, group, move.to, move.people)
   group.people -= move.people
   books.add_moves(group.region, move.to, move.people)
   stay = rules.begin_stay(group, move.to, move.route)
@@ -203,6 +225,11 @@ fn extend_stay(edit group: Group, rates: Rates, rules: Rules, edit books: Books,
       == (old books).closing(rule, region) - (old group).living_in(rule, region)
   }
 
+  claim every view: View {
+    gaps.waiting(view) - view.waiting_in(rules, group)
+      == (old gaps).waiting(view) - view.waiting_in(rules, old group)
+  }
+
   claim group.people == old group.people and books.adds_only_moves_to(old books)
 
   // A residence follows people when their stay reaches the threshold, and never before.
@@ -225,6 +252,12 @@ fn extend_stay(edit group: Group, rates: Rates, rules: Rules, edit books: Books,
         == (old books).closing(each, region) - (old group).living_in(each, region)
     }
 
+    invariant rules.is_coherent(stay, rules.country(group.region))
+    invariant every view: View {
+      gaps.waiting(view) - view.waiting_in(rules, group)
+        == (old gaps).waiting(view) - view.waiting_in(rules, old group)
+    }
+
     invariant stay.months == ((old group).stay?.months else 0) + 1
     invariant stay.months_in_country == ((old group).stay?.months_in_country else 0) + 1
     invariant every each in rule..rules.thresholds.size {
@@ -236,18 +269,42 @@ fn extend_stay(edit group: Group, rates: Rates, rules: Rules, edit books: Books,
         == if rules.is_due(each, old group) { group.region } else { (old group).home(each) }
     }
 
-    if not rules.is_migration(rule, group.region, stay) { continue }
-
-    from = replace(edit stay.records[rule].residence, group.region)
-    books.add_migrations(rule, from, group.region, group.people)
-    country = rules.country_of(group.region)
-    if rules.country_of(from) != country {
-      gaps.add_migration(rules, rule, country, stay, group.people)
+    if rules.is_migration(rule, group.region, stay) {
+      migrate(edit stay, rule, group.region, group.people, rules, edit books, edit gaps)
     }
   }
 
   if stay.route is some(route) and not rates.can_return(route, stay.months) { stay.route = none }
   if rules.is_settled(stay) { group.stay = none }
+}
+
+// Moves the residence that one rule gives some people to the region where they're staying.
+fn migrate(
+  edit stay: Stay,
+  rule: Size,
+  region: Size,
+  people: Size,
+  rules: Rules,
+  edit books: Books,
+  edit gaps: Gaps,
+) {
+  proved require rules.is_coherent(stay, rules.country(region))
+
+  claim rules.is_coherent(stay, rules.country(region))
+  claim every view: View {
+    is_waiting = view.is_waiting(rules, stay, rules.country(region))
+    was_waiting = view.is_waiting(rules, old stay, rules.country(region))
+    gaps.waiting(view) - (if is_waiting { people } else { 0 })
+      == (old gaps).waiting(view) - if was_waiting { people } else { 0 }
+  }
+
+  spec earlier = stay
+  from = replace(edit stay.records[rule].residence, region)
+  books.add_migrations(rule, from, region, people)
+  country = rules.country_of(region)
+  if rules.country_of(from) != country {
+    gaps.add_migration(rules, rule, country, stay, people, proof_only(earlier))
+  }
 }
 
 pub fn State.add_babies(edit self, babies: [Size]) {
