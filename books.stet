@@ -1,6 +1,7 @@
 // Keeps each region's account of the current year.
 
 import ./groups { Group, headcount, no_rule }
+import ./residence { Rules }
 
 // One region's year so far. `closing` is `opening + births + arrivals - deaths - departures`.
 pub data Account {
@@ -17,16 +18,36 @@ pub spec fn Account.is_balanced(self) -> Bool {
   @closing == @opening + @births + @arrivals - @deaths - @departures
 }
 
+spec data Entry { from: Int, to: Int, people: Int }
+
 // An account for each region, under one idea of where people live.
-pub type Book { pub readonly accounts: List<Account> }
+pub type Book {
+  pub readonly accounts: List<Account>,
+  // The year's moves, of which the accounts only keep each region's totals.
+  journal: ProofOnly<List<Entry>> = proof_only([]),
+}
   claim every account in @accounts { account.is_balanced() }
   claim @accounts.sum(account => account.arrivals) == @accounts.sum(account => account.departures)
+  claim every region, account in @accounts {
+    account.departures == @journal.sum(entry => if entry.from == region { entry.people } else { 0 })
+      and account.arrivals
+        == @journal.sum(entry => if entry.to == region { entry.people } else { 0 })
+  }
+
+// Returns how many of the departures from one country's regions were arrivals in another's.
+pub spec fn Book.crossings(self, rules: Rules, from: Int, to: Int) -> Int {
+  @journal.sum(entry => {
+    is_crossing = from != to and rules.country(entry.from) == from and rules.country(entry.to) == to
+    if is_crossing { entry.people } else { 0 }
+  })
+}
 
 fn Book.new(populations: [Int]) -> Book {
   Book { accounts: populations.map(people => Account { opening: people, closing: people }) }
 }
 
 fn Book.start_year(edit self) {
+  @journal = proof_only([])
   for edit account in @accounts {
     account = Account { opening: account.closing, closing: account.closing }
   }
@@ -47,6 +68,7 @@ fn Book.add_moves(edit self, from: Size, to: Size, people: Size) {
   @accounts[from].closing -= people
   @accounts[to].arrivals += people
   @accounts[to].closing += people
+  @journal = proof_only(@journal + [Entry { from, to, people }])
 }
 
 // The book of where people are, and a book for each rule of residence.
@@ -78,6 +100,22 @@ pub spec fn Books.adds_only_moves_to(self, earlier: Books) -> Bool {
   @opens_like(earlier) and @births() == earlier.births() and @deaths() == earlier.deaths()
 }
 
+// Returns the crossings in the book that a country's regions are reported from.
+pub spec fn Books.recorded_by(self, country: Int, rules: Rules, from: Int, to: Int) -> Int {
+  book = @recorded.get(rules.rule(country)) else return 0
+  book.crossings(rules, from, to)
+}
+
+pub spec fn Books.has_no_moves(self) -> Bool {
+  @actual.journal.is_empty() and every book in @recorded { book.journal.is_empty() }
+}
+
+pub spec fn Books.has_moves_of(self, other: Books) -> Bool {
+  @actual.journal == other.actual.journal
+    and @recorded.size == other.recorded.size
+    and every rule, book in @recorded { book.journal == other.recorded[rule].journal }
+}
+
 // Returns how far a closing population is from a count of the groups.
 pub spec fn Books.excess(self, groups: [Group], rule: Int, region: Int) -> Int {
   @closing(rule, region) - headcount(groups, rule, region)
@@ -87,7 +125,7 @@ pub spec fn Books.excess(self, groups: [Group], rule: Int, region: Int) -> Int {
 pub fn Books.new(groups: [Group], region_count: Size, rule_count: Size) -> Books {
   proved require every group in groups { group.stay is none }
 
-  claim result.recorded.size == rule_count
+  claim result.recorded.size == rule_count and result.has_no_moves()
   claim every rule in no_rule..rule_count, region: Int { result.excess(groups, rule, region) == 0 }
 
   var populations = List.filled(region_count, 0)
@@ -106,7 +144,7 @@ pub fn Books.new(groups: [Group], region_count: Size, rule_count: Size) -> Books
 pub fn Books.start_year(edit self) {
   claim @recorded.size == old @recorded.size
   claim every rule: Int, region: Int { @closing(rule, region) == (old self).closing(rule, region) }
-  claim @opens_after(old self)
+  claim @opens_after(old self) and @has_no_moves()
   claim @births() == 0 and @deaths() == 0
 
   @actual.start_year()
@@ -121,7 +159,7 @@ pub fn Books.add_births(edit self, at: Size, people: Size) {
       == (old self).closing(rule, region) + if region == at { people } else { 0 }
   }
 
-  claim @opens_like(old self)
+  claim @opens_like(old self) and @has_moves_of(old self)
   claim @births() == (old self).births() + people and @deaths() == (old self).deaths()
 
   @actual.add_births(at, people)
@@ -135,7 +173,7 @@ pub fn Books.add_deaths(edit self, group: Group, people: Size) {
       == (old self).closing(rule, region) - if region == group.home(rule) { people } else { 0 }
   }
 
-  claim @opens_like(old self)
+  claim @opens_like(old self) and @has_moves_of(old self)
   claim @births() == (old self).births() and @deaths() == (old self).deaths() + people
 
   @actual.add_deaths(group.region, people)
@@ -145,6 +183,7 @@ pub fn Books.add_deaths(edit self, group: Group, people: Size) {
 pub fn Books.add_moves(edit self, from: Size, to: Size, people: Size) {
   claim @opens_like(old self)
   claim @births() == (old self).births() and @deaths() == (old self).deaths()
+  claim @actual.journal == old @actual.journal + [Entry { from, to, people }]
 
   @actual.add_moves(from, to, people)
 }

@@ -3,6 +3,7 @@
 // Whenever a country counts a stay, the other country has counted it too, or may yet, or never
 // will. Each such stay goes under exactly one heading, so the headings add up to the counts.
 
+import ./books { Books }
 import ./groups { Group }
 import ./residence { Rules }
 import ./stays { Stay }
@@ -81,6 +82,10 @@ pub spec fn Gap.has_nothing_negative(self) -> Bool {
 
 pub spec fn Gap.is_explained(self) -> Bool {
   @departures.is_explained(@matched) and @arrivals.is_explained(@matched)
+}
+
+spec fn Gap.has_counts_of(self, other: Gap) -> Bool {
+  @departures.counted == other.departures.counted and @arrivals.counted == other.arrivals.counted
 }
 
 pub type Side = departures | arrivals
@@ -177,6 +182,17 @@ pub spec fn View.waiting(self, rules: Rules, groups: [Group]) -> Int {
 
 pub spec fn Gaps.waiting(self, view: View) -> Int { @tally(view).waiting_at_closing }
 
+// Says that each count is of just those moves in the regions' accounts that are between its two
+// countries: the actual ones, or the ones that the counting country records.
+pub spec fn Gaps.agrees_with(self, books: Books, rules: Rules) -> Bool {
+  every from: Size, to: Size {
+    gap = @gap(from, to)
+    gap.moves == books.actual.crossings(rules, from, to)
+      and gap.departures.counted == books.recorded_by(from, rules, from, to)
+      and gap.arrivals.counted == books.recorded_by(to, rules, from, to)
+  }
+}
+
 proof fn nothing_is_negative(gaps: Gaps) {
   require every view: View { gaps.waiting(view) >= 0 }
 
@@ -194,6 +210,10 @@ pub fn Gaps.start_year(edit self) {
   proved require every view: View { @waiting(view) >= 0 }
 
   claim every view: View { @tally(view) == (old self).tally(view).next_year() }
+  claim every from: Size, to: Size {
+    gap = @gap(from, to)
+    gap.moves == 0 and gap.departures.counted == 0 and gap.arrivals.counted == 0
+  }
 
   proof nothing_is_negative(self)
   for _, edit gap in @by_countries {
@@ -242,6 +262,16 @@ pub fn Gaps.add_migration(
       == (old self).waiting(view) - if view.is_waiting(rules, earlier, to) { people } else { 0 }
   }
 
+  claim every a: Size, b: Size {
+    (gap, was) = (@gap(a, b), (old self).gap(a, b))
+    added = if a == stay.records[rule].country_before and b == to { people } else { 0 }
+    gap.moves == was.moves
+      and gap.departures.counted
+        == was.departures.counted + (if rules.rule(a) == rule { added } else { 0 })
+      and gap.arrivals.counted
+        == was.arrivals.counted + if rules.rule(b) == rule { added } else { 0 }
+  }
+
   from = stay.records[rule].country_before
   sender = rules.of_country(from)
   receiver = rules.of_country(to)
@@ -274,6 +304,12 @@ pub fn Gaps.add_move(edit self, rules: Rules, group: Group, region: Size, people
     @waiting(view) == (old self).waiting(view) - if is_ended { people } else { 0 }
   }
 
+  claim every a: Size, b: Size {
+    (gap, was) = (@gap(a, b), (old self).gap(a, b))
+    is_crossing = a != b and a == rules.country(group.region) and b == rules.country(region)
+    gap.has_counts_of(was) and gap.moves == was.moves + if is_crossing { people } else { 0 }
+  }
+
   here = rules.country_of(group.region)
   next = rules.country_of(region)
   if next == here { return }
@@ -287,6 +323,11 @@ pub fn Gaps.add_move(edit self, rules: Rules, group: Group, region: Size, people
 pub fn Gaps.add_deaths(edit self, rules: Rules, group: Group, people: Size) {
   claim every view: View {
     @waiting(view) == (old self).waiting(view) - if view.awaits(rules, group) { people } else { 0 }
+  }
+
+  claim every a: Size, b: Size {
+    (gap, was) = (@gap(a, b), (old self).gap(a, b))
+    gap.has_counts_of(was) and gap.moves == was.moves
   }
 
   (from, side) = counted_on_one_side(rules, group) else return

@@ -146,6 +146,7 @@ export fn Projection.year(self) -> Year {
   claim (result.number - 1) * 12 + result.months == @state.months
   claim 1 <= result.months <= 12 or @state.months == 0
   claim every gap in result.gaps { gap.is_explained() and gap.has_nothing_negative() }
+  claim result.gaps == @state.gaps.rows()
 
   years_before = max(@state.months - 1, 0) / 12
   Year {

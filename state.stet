@@ -30,6 +30,7 @@ pub type State {
   }
   // Those whom a gap has waiting for the other country's threshold are a true count of people.
   claim every view: View { @gaps.waiting(view) == view.waiting(@rules, @groups) }
+  claim @gaps.agrees_with(@books, @rules)
 
 // Says that nobody has moved since their history was last added to.
 pub spec fn State.is_still(self) -> Bool {
@@ -84,6 +85,8 @@ pub fn State.remove_dead(edit self, take pools: List<Pools>) {
 
   var deaths = @rates.plan_deaths(pools)
   for edit group in @groups {
+    invariant @gaps.agrees_with(@books, @rules)
+
     dead = deaths.draw(group, @rates.ages)
     if dead == 0 { continue }
 
@@ -102,7 +105,7 @@ pub fn State.move_people(edit self) {
   // Those who arrive are kept apart until the end, so that nobody moves twice in a month.
   var arrived = List<Group>(), moves = @rates.plan_moves(@groups)
   for edit group in @groups {
-    invariant @books.adds_only_moves_to(old @books)
+    invariant @books.adds_only_moves_to(old @books) and @gaps.agrees_with(@books, @rules)
     invariant every each in arrived { fits_history(@rules, each) and each.history.month == @months }
 
     send_all(edit group, moves.draw(group, @rates), edit arrived, @rules, edit @books, edit @gaps)
@@ -137,6 +140,7 @@ fn send_all(
   }
 
   claim books.recorded.size == old books.recorded.size and books.adds_only_moves_to(old books)
+  claim if (old gaps).agrees_with(old books, rules) { gaps.agrees_with(books, rules) }
   claim group.is_resized(old group)
   claim total(arrived) + group.people == total(old arrived) + old group.people
   claim every each in arrived {
@@ -168,6 +172,7 @@ fn send(edit group: Group, move: Move, rules: Rules, edit books: Books, edit gap
 
   claim books.recorded.size == old books.recorded.size
   claim books.adds_only_moves_to(old books)
+  claim if (old gaps).agrees_with(old books, rules) { gaps.agrees_with(books, rules) }
   claim result.people + group.people == old group.people
   claim fits_history(rules, result) and result.history == group.history
 
@@ -230,6 +235,7 @@ fn extend_stay(edit group: Group, rates: Rates, rules: Rules, edit books: Books,
       == (old gaps).waiting(view) - view.waiting_in(rules, old group)
   }
 
+  claim if (old gaps).agrees_with(old books, rules) { gaps.agrees_with(books, rules) }
   claim group.people == old group.people and books.adds_only_moves_to(old books)
 
   // A residence follows people when their stay reaches the threshold, and never before.
@@ -252,6 +258,7 @@ fn extend_stay(edit group: Group, rates: Rates, rules: Rules, edit books: Books,
         == (old books).closing(each, region) - (old group).living_in(each, region)
     }
 
+    invariant if (old gaps).agrees_with(old books, rules) { gaps.agrees_with(books, rules) }
     invariant rules.is_coherent(stay, rules.country(group.region))
     invariant every view: View {
       gaps.waiting(view) - view.waiting_in(rules, group)
@@ -290,6 +297,7 @@ fn migrate(
 ) {
   proved require rules.is_coherent(stay, rules.country(region))
 
+  claim if (old gaps).agrees_with(old books, rules) { gaps.agrees_with(books, rules) }
   claim rules.is_coherent(stay, rules.country(region))
   claim every view: View {
     is_waiting = view.is_waiting(rules, stay, rules.country(region))
