@@ -1,22 +1,12 @@
 // Decides how many whole people each flow takes from each pool in a month. A flow is a region's
 // births or its deaths, or a route's moves or its returns.
 
-import ./ledgers { Demand, Ledger, person }
-import ./pools { Place, Pool, Pools }
+import ./ledgers { Demand, Ledger, person, taken }
+import ./pools { Place, Pool, Pools, RatesBy, row_due }
 import ./rounding { Fraction, Rate, rate_scale }
 
 // The golden ratio's fraction. Its multiples cover the range evenly, and fall into no short cycle.
 const golden_step = 618_033_989
-
-// What a list of rates has an item for.
-pub type RatesBy = age_group | month_of_stay
-
-fn RatesBy.index(self, pool: Pool) -> Int {
-  match self {
-    :age_group => pool.age_group
-    :month_of_stay => pool.month - 1
-  }
-}
 
 type Flow { rates: List<Rate>, owed: Ledger, head_start: Fraction = person / 2 }
 
@@ -43,11 +33,46 @@ pub fn Flows.new(rates: [List<Int>], rates_by: RatesBy, age_groups: Size) -> Flo
   }
 }
 
+// Returns what a flow is owed or has been given, in parts of a person.
+pub spec fn Flows.credit(self, number: Int, pools: Pools) -> Int {
+  (@flows.get(number)?.owed.total else 0) + pools.given(number) * person
+}
+
+pub spec fn Flows.due(self, number: Int, pools: Pools) -> Int {
+  flow = @flows.get(number) else return 0
+  pools.due(flow.rates, @rates_by)
+}
+
+pub spec fn Flows.has_rates_of(self, other: Flows) -> Bool {
+  @rates_by == other.rates_by
+    and @flows.size == other.flows.size
+    and every number, flow in @flows { flow.rates == other.flows[number].rates }
+}
+
 // Gives each flow its people for the month.
 pub fn Flows.draw(edit self, edit pools: Pools) {
+  // Just what's due to a flow is either given to it, or added to what it's owed.
+  claim every number in 0..@flows.size {
+    @credit(number, pools)
+      == (old self).credit(number, old pools) + (old self).due(number, old pools)
+  }
+
+  claim @has_rates_of(old self)
+
   if @flows.is_empty() { return }
 
   // Pools that have to be emptied come first, so that the others can make up for their rounding.
+  @empty_pools(edit pools)
+  @draw_in_turn(edit pools)
+}
+
+fn Flows.empty_pools(edit self, edit pools: Pools) {
+  claim @has_rates_of(old self)
+  claim every number in 0..@flows.size {
+    @credit(number, pools) + @due(number, pools)
+      == (old self).credit(number, old pools) + (old self).due(number, old pools)
+  }
+
   for month in 0..pools.by_month.size {
     for at in 0..pools.by_month[month].size {
       place = Place { month, at }
@@ -56,10 +81,29 @@ pub fn Flows.draw(edit self, edit pools: Pools) {
       }
     }
   }
+}
+
+fn Flows.draw_in_turn(edit self, edit pools: Pools) {
+  claim @has_rates_of(old self)
+  claim every number in 0..@flows.size {
+    @credit(number, pools)
+      == (old self).credit(number, old pools) + (old self).due(number, old pools)
+  }
 
   var others = Together { by_age_group: List.filled(@age_groups, 0) }
   for flow in @flows { others.add(flow.owed, 1) }
   for number, edit flow in @flows {
+    invariant @has_rates_of(old self)
+    invariant every rates: List<Rate> {
+      pools.due(rates, @rates_by) == (old pools).due(rates, @rates_by)
+    }
+
+    invariant every each in 0..@flows.size {
+      @credit(each, pools)
+        == (old self).credit(each, old pools)
+          + if each < number { (old self).due(each, old pools) } else { 0 }
+    }
+
     others.add(flow.owed, -1)
     flow.draw(number, @rates_by, edit pools, others)
     others.add(flow.owed, 1)
@@ -68,9 +112,47 @@ pub fn Flows.draw(edit self, edit pools: Pools) {
 
 // Gives out everyone in a pool whose rates add up to 100%.
 fn Flows.share_out(edit self, edit pools: Pools, place: Place) {
+  claim @has_rates_of(old self)
+  claim every number in 0..@flows.size {
+    @credit(number, pools) + @due(number, pools)
+      == (old self).credit(number, old pools) + (old self).due(number, old pools)
+  }
+
   pool = pools.at(place)
+  demands = @divide(pool, place)
+  for at, (number, demand) in demands {
+    invariant @has_rates_of(old self)
+    invariant every each in 0..@flows.size {
+      pools.given(each) == (old pools).given(each) + taken_by(demands[..at], each)
+    }
+
+    @flows[number].give(number, edit pools, demand)
+  }
+
+  pools.close(place)
+}
+
+spec fn taken_by(demands: [(Size, Demand)], number: Int) -> Int {
+  demands.sum(each => if each.0 == number { each.1.taken } else { 0 })
+}
+
+// Charges the flows for such a pool, and returns what each of them takes from it.
+fn Flows.divide(edit self, pool: Pool, place: Place) -> List<(Size, Demand)> {
+  claim @has_rates_of(old self)
+  claim every each, flow in @flows {
+    flow.owed.total + taken_by(result, each) * person
+      == (old @flows)[each].owed.total + pool.due(flow.rates, @rates_by)
+  }
+
   var demands = List<(Size, Demand)>()
   for number, edit flow in @flows {
+    invariant @has_rates_of(old self)
+    invariant every each, other in @flows {
+      other.owed.total + taken_by(demands, each) * person
+        == (old @flows)[each].owed.total
+          + if each < number { pool.due(other.rates, @rates_by) } else { 0 }
+    }
+
     rate = flow.rates[@rates_by.index(pool)]
     if rate == 0 { continue }
     demand = Demand.new(pool, place, rate)
@@ -79,6 +161,12 @@ fn Flows.share_out(edit self, edit pools: Pools, place: Place) {
   }
 
   for _ in demands.sum(each => each.1.least)..pool.left {
+    invariant @has_rates_of(old self)
+    invariant every each, flow in @flows {
+      flow.owed.total + taken_by(demands, each) * person
+        == (old @flows)[each].owed.total + pool.due(flow.rates, @rates_by)
+    }
+
     next = demands.find_max_by(
       ((number, demand)) => @flows[number].owed.priority_among_flows(demand)
     ) else panic("the rates add up to 100%")
@@ -86,8 +174,7 @@ fn Flows.share_out(edit self, edit pools: Pools, place: Place) {
     @flows[chosen.0].owed.take_one(edit chosen.1)
   }
 
-  for (number, demand) in demands { @flows[number].give(number, edit pools, demand) }
-  pools.close(place)
+  demands
 }
 
 // What several flows are owed in all. Each leans a little against the others' rounding, or routes
@@ -100,11 +187,43 @@ fn Together.add(edit self, owed: Ledger, sign: Int) {
 }
 
 fn Flow.draw(edit self, number: Size, rates_by: RatesBy, edit pools: Pools, others: Together) {
+  claim @owed.total + pools.given(number) * person
+    == old @owed.total + (old pools).given(number) * person + (old pools).due(@rates, rates_by)
+
+  claim every other: Int {
+    other == number or pools.given(other) == (old pools).given(other)
+  }
+
+  claim every rates: List<Rate> {
+    pools.due(rates, rates_by) == (old pools).due(rates, rates_by)
+  }
+
+  var demands = @charge(rates_by, pools, others)
+  @owed.settle(edit demands, others.total.clamp(-person, person) / 2)
+  for at, demand in demands {
+    invariant pools.given(number) == (old pools).given(number) + taken(demands[..at])
+
+    @give(number, edit pools, demand)
+  }
+}
+
+// Charges all that's due from the pools, and returns the demands that are worth settling.
+fn Flow.charge(edit self, rates_by: RatesBy, pools: Pools, others: Together) -> List<Demand> {
+  claim @owed.total + taken(result) * person == old @owed.total + pools.due(@rates, rates_by)
+
   var demands = List<Demand>()
   for month, row in pools.by_month {
-    if @owed.charge_if_slight(month, row, pool => @rates[rates_by.index(pool)]) { continue }
+    spec charged =
+      old @owed.total + pools.by_month[..month].sum(each => row_due(each, @rates, rates_by))
+
+    invariant @owed.total + taken(demands) * person == charged
+
+    if @owed.charge_if_slight(month, row, @rates, rates_by) { continue }
 
     for at, pool in row {
+      invariant @owed.total + taken(demands) * person
+        == charged + row_due(row[..at], @rates, rates_by)
+
       rate = @rates[rates_by.index(pool)]
       if rate == 0 or pool.people == 0 { continue }
       var demand = Demand.new(pool, Place { month, at }, rate)
@@ -113,8 +232,7 @@ fn Flow.draw(edit self, number: Size, rates_by: RatesBy, edit pools: Pools, othe
     }
   }
 
-  @owed.settle(edit demands, others.total.clamp(-person, person) / 2)
-  for demand in demands { @give(number, edit pools, demand) }
+  demands
 }
 
 // The head start moves on each time, or the same end of a pool would always be the one to go.

@@ -4,7 +4,7 @@
 // If each of those were rounded by itself, a hundred of them could hold back a hundred people. So
 // the total decides how many are taken, and the others decide who.
 
-import ./pools { Place, Pool }
+import ./pools { Place, Pool, RatesBy, row_due }
 import ./rounding { Rate, rate_scale }
 
 // Amounts are in parts of a person.
@@ -51,7 +51,7 @@ pub fn Demand.new(pool: Pool, place: Place, rate: Rate) -> Demand {
   }
 }
 
-spec fn taken(demands: [Demand]) -> Int { demands.sum(demand => demand.taken) }
+pub spec fn taken(demands: [Demand]) -> Int { demands.sum(demand => demand.taken) }
 
 spec fn are_exhausted(demands: [Demand]) -> Bool {
   every demand in demands { demand.taken == demand.most }
@@ -79,17 +79,20 @@ pub fn Ledger.charge_if_slight(
   edit self,
   month: Size,
   pools: [Pool],
-  rate_of: fn(Pool) -> Rate,
+  rates: [Rate],
+  rates_by: RatesBy,
 ) -> Bool {
+  claim @total == old @total + if result { row_due(pools, rates, rates_by) } else { 0 }
+
   @make_room(month)
-  due = pools.sum(pool => i128(pool.people) * rate_of(pool))
+  due = pools.sum(pool => i128(pool.people) * rates[rates_by.index(pool)])
   if @is_overdue or passes_mark(@total, due) or passes_mark(@by_month[month], due) { return false }
 
   @total += Int(due)
   @by_month[month] += Int(due)
   edit by_pool = @by_pool[month]
   for pool in pools {
-    parts = pool.people * rate_of(pool)
+    parts = pool.people * rates[rates_by.index(pool)]
     @by_age_group[pool.age_group] += parts
     by_pool[pool.age_group] += parts
   }
@@ -102,6 +105,9 @@ fn passes_mark(owed: Int, added: i128) -> Bool { owed.floor_mod(mark) + added >=
 // Charges a demand, and makes a first guess at rounding it. Returns false if it takes nobody and is
 // too slight to settle. Both leave little for `settle`, which looks through its list at each step.
 pub fn Ledger.charge_and_guess(edit self, edit demand: Demand) -> Bool {
+  claim @total + demand.taken * person == old @total + old demand.taken * person + demand.parts
+  claim result or demand.taken == 0
+
   is_slight = not @is_overdue
     and not passes_mark(@total, demand.parts)
     and not passes_mark(@by_age_group[demand.age_group], demand.parts)

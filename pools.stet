@@ -3,7 +3,7 @@
 // What a pool gives up can't depend on how its people are split into groups, since the thresholds
 // decide some of those splits.
 
-import ./rounding { Fraction, Share }
+import ./rounding { Fraction, Rate, Share }
 
 // The people of one age group who are in the same month of a stay.
 pub data Pool {
@@ -14,6 +14,21 @@ pub data Pool {
   left: Size,
 } where left <= people
 
+// What a list of rates has an item for.
+pub type RatesBy = age_group | month_of_stay
+
+pub fn RatesBy.index(self, pool: Pool) -> Int {
+  match self {
+    :age_group => pool.age_group
+    :month_of_stay => pool.month - 1
+  }
+}
+
+// Returns what some rates ask of a pool, in parts of a person, with no rounding.
+pub spec fn Pool.due(self, rates: [Rate], rates_by: RatesBy) -> Int {
+  @people * (rates.get(rates_by.index(self)) else 0)
+}
+
 // The people that one flow takes from a pool. Its share is of those that earlier portions left.
 pub data Portion { month: Size, age_group: Size, flow: Size, share: Share }
 
@@ -21,6 +36,19 @@ pub type Pools {
   // By month of the stay, and then in order of age. A pool that no group is in is left out.
   pub readonly by_month: List<List<Pool>> = [],
   pub readonly portions: List<Portion> = [],
+}
+
+pub spec fn row_due(row: [Pool], rates: [Rate], rates_by: RatesBy) -> Int {
+  row.sum(pool => pool.due(rates, rates_by))
+}
+
+pub spec fn Pools.due(self, rates: [Rate], rates_by: RatesBy) -> Int {
+  @by_month.sum(row => row_due(row, rates, rates_by))
+}
+
+// Returns how many people a flow has been given.
+pub spec fn Pools.given(self, flow: Int) -> Int {
+  @portions.sum(portion => if portion.flow == flow { portion.share.parts } else { 0 })
 }
 
 pub fn Pools.new() -> Pools { Pools {} }
@@ -58,6 +86,14 @@ pub fn Pools.at(self, place: Place) -> Pool { @by_month[place.month][place.at] }
 
 // Gives a flow some of the people who are left in a pool. `head_start` decides which it gets.
 pub fn Pools.give(edit self, place: Place, flow: Size, people: Size, head_start: Fraction) {
+  claim every each: Int {
+    @given(each) == (old self).given(each) + if each == flow { people } else { 0 }
+  }
+
+  claim every rates: List<Rate>, rates_by: RatesBy {
+    @due(rates, rates_by) == (old self).due(rates, rates_by)
+  }
+
   if people == 0 { return }
   edit pool = @by_month[place.month][place.at]
   share = Share.new(people, pool.left, head_start)
@@ -66,7 +102,14 @@ pub fn Pools.give(edit self, place: Place, flow: Size, people: Size, head_start:
 }
 
 // Says that nothing more is due from a pool that's been emptied.
-pub fn Pools.close(edit self, place: Place) { @by_month[place.month][place.at].people = 0 }
+pub fn Pools.close(edit self, place: Place) {
+  claim every rates: List<Rate>, rates_by: RatesBy {
+    @due(rates, rates_by)
+      == (old self).due(rates, rates_by) - (old self).at(place).due(rates, rates_by)
+  }
+
+  @by_month[place.month][place.at].people = 0
+}
 
 // The portions that some pools have given, by month of the stay.
 pub type Plan { by_month: List<Queue> }
