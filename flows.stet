@@ -1,7 +1,7 @@
 // Decides how many whole people each flow takes from each pool in a month. A flow is a region's
 // births or its deaths, or a route's moves or its returns.
 
-import ./ledgers { Demand, Ledger, person, taken }
+import ./ledgers { Demand, Ledger, are_exhausted, person, spare, taken }
 import ./pools { Place, Pool, Pools, RatesBy, row_due }
 import ./rounding { Fraction, Rate, rate_scale }
 
@@ -18,6 +18,15 @@ pub type Flows {
   // The flows' rates added together.
   all_rates: List<Int>,
   age_groups: Size,
+}
+  // A flow that has its people to itself is always within a person and a half of what's been due.
+  claim if @flows.size == 1 { @flows[0].owed.is_within_leeway() }
+  claim if @flows.size == 1 {
+    every at, rate in @all_rates { @flows[0].rates.get(at) == rate }
+  }
+
+pub spec fn Flows.are_within_leeway(self) -> Bool {
+  every flow in @flows { flow.owed.is_within_leeway() }
 }
 
 // `rates` has a list for each flow, and they're all of one size.
@@ -51,6 +60,8 @@ pub spec fn Flows.has_rates_of(self, other: Flows) -> Bool {
 
 // Gives each flow its people for the month.
 pub fn Flows.draw(edit self, edit pools: Pools) {
+  require pools.portions.is_empty()
+
   // Just what's due to a flow is either given to it, or added to what it's owed.
   claim every number in 0..@flows.size {
     @credit(number, pools)
@@ -58,6 +69,9 @@ pub fn Flows.draw(edit self, edit pools: Pools) {
   }
 
   claim @has_rates_of(old self)
+
+  // Flows that compete keep that close too, until one of them takes the last people of a pool.
+  claim if (old self).are_within_leeway() { @are_within_leeway() or pools.has_run_out() }
 
   if @flows.is_empty() { return }
 
@@ -67,6 +81,10 @@ pub fn Flows.draw(edit self, edit pools: Pools) {
 }
 
 fn Flows.empty_pools(edit self, edit pools: Pools) {
+  proved require pools.are_whole()
+
+  claim pools.are_whole()
+  claim if (old self).are_within_leeway() { @are_within_leeway() or pools.has_run_out() }
   claim @has_rates_of(old self)
   claim every number in 0..@flows.size {
     @credit(number, pools) + @due(number, pools)
@@ -84,6 +102,12 @@ fn Flows.empty_pools(edit self, edit pools: Pools) {
 }
 
 fn Flows.draw_in_turn(edit self, edit pools: Pools) {
+  proved require pools.are_whole()
+
+  claim if (old self).are_within_leeway() or (old pools).has_run_out() {
+    @are_within_leeway() or pools.has_run_out()
+  }
+
   claim @has_rates_of(old self)
   claim every number in 0..@flows.size {
     @credit(number, pools)
@@ -104,6 +128,12 @@ fn Flows.draw_in_turn(edit self, edit pools: Pools) {
           + if each < number { (old self).due(each, old pools) } else { 0 }
     }
 
+    invariant number > 0 or pools.are_whole()
+    invariant if @flows.size == 1 { @flows[0].owed.is_within_leeway() }
+    invariant if (old self).are_within_leeway() or (old pools).has_run_out() {
+      @are_within_leeway() or pools.has_run_out()
+    }
+
     others.add(flow.owed, -1)
     flow.draw(number, @rates_by, edit pools, others)
     others.add(flow.owed, 1)
@@ -112,6 +142,15 @@ fn Flows.draw_in_turn(edit self, edit pools: Pools) {
 
 // Gives out everyone in a pool whose rates add up to 100%.
 fn Flows.share_out(edit self, edit pools: Pools, place: Place) {
+  proved require pools.are_whole()
+  proved require pools.find(place) is some(pool)
+    and @all_rates.get(@rates_by.index(pool)) == rate_scale
+
+  claim pools.are_whole()
+  claim if (old self).are_within_leeway() or (old pools).has_run_out() {
+    @are_within_leeway() or pools.has_run_out()
+  }
+
   claim @has_rates_of(old self)
   claim every number in 0..@flows.size {
     @credit(number, pools) + @due(number, pools)
@@ -120,13 +159,24 @@ fn Flows.share_out(edit self, edit pools: Pools, place: Place) {
 
   pool = pools.at(place)
   demands = @divide(pool, place)
+  spec charged = self
   for at, (number, demand) in demands {
-    invariant @has_rates_of(old self)
+    invariant @has_rates_of(old self) and pools.are_whole_except(place)
+    invariant every rates: List<Rate> {
+      pools.due(rates, @rates_by) == (old pools).due(rates, @rates_by)
+        and pools.find(place)?.due(rates, @rates_by) == pool.due(rates, @rates_by)
+    }
+
     invariant every each in 0..@flows.size {
-      pools.given(each) == (old pools).given(each) + taken_by(demands[..at], each)
+      @credit(each, pools)
+        == charged.credit(each, old pools) + taken_by(demands[..at], each) * person
     }
 
     @flows[number].give(number, edit pools, demand)
+  }
+
+  prove every each, flow in @flows {
+    @credit(each, pools) == (old self).credit(each, old pools) + pool.due(flow.rates, @rates_by)
   }
 
   pools.close(place)
@@ -138,6 +188,10 @@ spec fn taken_by(demands: [(Size, Demand)], number: Int) -> Int {
 
 // Charges the flows for such a pool, and returns what each of them takes from it.
 fn Flows.divide(edit self, pool: Pool, place: Place) -> List<(Size, Demand)> {
+  proved require pool.left == pool.people and @all_rates.get(@rates_by.index(pool)) == rate_scale
+
+  claim every each in result { each.1.place == place }
+  claim if pool.people == 0 and (old self).are_within_leeway() { @are_within_leeway() }
   claim @has_rates_of(old self)
   claim every each, flow in @flows {
     flow.owed.total + taken_by(result, each) * person
@@ -153,6 +207,11 @@ fn Flows.divide(edit self, pool: Pool, place: Place) -> List<(Size, Demand)> {
           + if each < number { pool.due(other.rates, @rates_by) } else { 0 }
     }
 
+    invariant if @flows.size == 1 { demands.sum(each => each.1.least) == number * pool.people }
+    invariant if @flows.size == 1 or pool.people == 0 {
+      every each, other in @flows { other.owed.total == (old @flows)[each].owed.total }
+    }
+
     rate = flow.rates[@rates_by.index(pool)]
     if rate == 0 { continue }
     demand = Demand.new(pool, place, rate)
@@ -165,6 +224,10 @@ fn Flows.divide(edit self, pool: Pool, place: Place) -> List<(Size, Demand)> {
     invariant every each, flow in @flows {
       flow.owed.total + taken_by(demands, each) * person
         == (old @flows)[each].owed.total + pool.due(flow.rates, @rates_by)
+    }
+
+    invariant if @flows.size == 1 or pool.people == 0 {
+      every each, other in @flows { other.owed.total == (old @flows)[each].owed.total }
     }
 
     next = demands.find_max_by(
@@ -198,10 +261,21 @@ fn Flow.draw(edit self, number: Size, rates_by: RatesBy, edit pools: Pools, othe
     pools.due(rates, rates_by) == (old pools).due(rates, rates_by)
   }
 
+  claim if (old pools).has_run_out() { pools.has_run_out() }
+  claim if (old @owed).is_within_leeway() and ((old pools).are_whole() or not pools.has_run_out()) {
+    @owed.is_within_leeway()
+  }
+
   var demands = @charge(rates_by, pools, others)
   @owed.settle(edit demands, others.total.clamp(-person, person) / 2)
   for at, demand in demands {
     invariant pools.given(number) == (old pools).given(number) + taken(demands[..at])
+    invariant if (old pools).has_run_out() { pools.has_run_out() }
+    invariant if at == 0 {
+      pools == old pools
+    } else {
+      pools.has_run_out() or not are_exhausted(demands)
+    }
 
     @give(number, edit pools, demand)
   }
@@ -210,6 +284,13 @@ fn Flow.draw(edit self, number: Size, rates_by: RatesBy, edit pools: Pools, othe
 // Charges all that's due from the pools, and returns the demands that are worth settling.
 fn Flow.charge(edit self, rates_by: RatesBy, pools: Pools, others: Together) -> List<Demand> {
   claim @owed.total + taken(result) * person == old @owed.total + pools.due(@rates, rates_by)
+  claim every demand in result { demand.is_for(pools) }
+  claim (old @owed).is_ahead() or not @owed.is_ahead()
+
+  // What's left out as slight never takes the total past its leeway.
+  claim if (old @owed).can_catch_up(0) and (pools.are_whole() or result.is_empty()) {
+    @owed.can_catch_up(spare(result))
+  }
 
   var demands = List<Demand>()
   for month, row in pools.by_month {
@@ -218,11 +299,21 @@ fn Flow.charge(edit self, rates_by: RatesBy, pools: Pools, others: Together) -> 
 
     invariant @owed.total + taken(demands) * person == charged
 
+    invariant every demand in demands { demand.is_for(pools) }
+    invariant if (old @owed).can_catch_up(0) and (pools.are_whole() or demands.is_empty()) {
+      @owed.can_catch_up(spare(demands))
+    }
+
     if @owed.charge_if_slight(month, row, @rates, rates_by) { continue }
 
     for at, pool in row {
       invariant @owed.total + taken(demands) * person
         == charged + row_due(row[..at], @rates, rates_by)
+
+      invariant every demand in demands { demand.is_for(pools) }
+      invariant if (old @owed).can_catch_up(0) and (pools.are_whole() or demands.is_empty()) {
+        @owed.can_catch_up(spare(demands))
+      }
 
       rate = @rates[rates_by.index(pool)]
       if rate == 0 or pool.people == 0 { continue }

@@ -4,7 +4,7 @@
 // If each of those were rounded by itself, a hundred of them could hold back a hundred people. So
 // the total decides how many are taken, and the others decide who.
 
-import ./pools { Place, Pool, RatesBy, row_due }
+import ./pools { Place, Pool, Pools, RatesBy, row_due }
 import ./rounding { Rate, rate_scale }
 
 // Amounts are in parts of a person.
@@ -35,7 +35,9 @@ pub data Demand {
 
 pub fn Demand.new(pool: Pool, place: Place, rate: Rate) -> Demand {
   claim result.taken * person + result.parts == pool.people * rate
-  claim result.most == pool.left
+  claim result.most == pool.left and result.place == place
+  claim if pool.left == pool.people { result.parts <= (result.most - result.taken) * person }
+  claim if pool.left == pool.people and rate == rate_scale { result.least == pool.people }
 
   // The pool is divided first, since `people * rate` might not fit in an Int.
   parts = pool.people % person * rate
@@ -51,9 +53,17 @@ pub fn Demand.new(pool: Pool, place: Place, rate: Rate) -> Demand {
   }
 }
 
+// Says that a demand may take all who are left in a pool that had people.
+pub spec fn Demand.is_for(self, pools: Pools) -> Bool {
+  pools.find(@place) is some(pool) and pool.people > 0 and pool.left == @most
+}
+
 pub spec fn taken(demands: [Demand]) -> Int { demands.sum(demand => demand.taken) }
 
-spec fn are_exhausted(demands: [Demand]) -> Bool {
+// Returns how many more people the demands could take.
+pub spec fn spare(demands: [Demand]) -> Int { demands.sum(demand => demand.most - demand.taken) }
+
+pub spec fn are_exhausted(demands: [Demand]) -> Bool {
   every demand in demands { demand.taken == demand.most }
 }
 
@@ -67,6 +77,13 @@ pub type Ledger {
   // Whether it found too few people to take last month. Every pool is then weighed.
   is_overdue: Bool = false,
 }
+
+// Says that taking some more people would be enough to have the total under its leeway.
+pub spec fn Ledger.can_catch_up(self, people: Int) -> Bool { @total < leeway + people * person }
+
+pub spec fn Ledger.is_ahead(self) -> Bool { @total < -leeway }
+
+pub spec fn Ledger.is_within_leeway(self) -> Bool { -leeway <= @total < leeway }
 
 pub fn Ledger.new(age_groups: Size) -> Ledger {
   Ledger { by_age_group: List.filled(age_groups, 0) }
@@ -83,6 +100,7 @@ pub fn Ledger.charge_if_slight(
   rates_by: RatesBy,
 ) -> Bool {
   claim @total == old @total + if result { row_due(pools, rates, rates_by) } else { 0 }
+  claim @total >= old @total and @total.floor_div(mark) == (old @total).floor_div(mark)
 
   @make_room(month)
   due = pools.sum(pool => i128(pool.people) * rates[rates_by.index(pool)])
@@ -107,6 +125,15 @@ fn passes_mark(owed: Int, added: i128) -> Bool { owed.floor_mod(mark) + added >=
 pub fn Ledger.charge_and_guess(edit self, edit demand: Demand) -> Bool {
   claim @total + demand.taken * person == old @total + old demand.taken * person + demand.parts
   claim result or demand.taken == 0
+  claim demand.most == old demand.most and demand.place == old demand.place
+  claim @total >= min(old @total, 0)
+
+  // If the pool has enough people, then it offers enough to pay for each mark that the total
+  // passes.
+  claim if not result or demand.parts <= (demand.most - old demand.taken) * person {
+    offered = if result { demand.most - demand.taken } else { 0 }
+    (@total - offered * person).floor_div(mark) <= (old @total).floor_div(mark)
+  }
 
   is_slight = not @is_overdue
     and not passes_mark(@total, demand.parts)
@@ -128,9 +155,15 @@ pub fn Ledger.settle(edit self, edit demands: [Demand], nudge: Int) {
   claim @total + taken(demands) * person == old @total + taken(old demands) * person
   claim @total < leeway or are_exhausted(demands)
   claim @total >= min(old @total, -leeway)
+  claim if (old self).can_catch_up(spare(old demands)) { @total < leeway }
+  claim every at, demand in demands {
+    demand.most == (old demands)[at].most and demand.place == (old demands)[at].place
+  }
 
   @top_up(edit demands, nudge)
   while @exchange_one(edit demands) {}
+  prove demands.sum(demand => demand.most) == (old demands).sum(demand => demand.most)
+  prove if are_exhausted(demands) { taken(demands) == demands.sum(demand => demand.most) }
   @is_overdue = @total >= leeway
 }
 

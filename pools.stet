@@ -37,6 +37,19 @@ pub type Pools {
   pub readonly by_month: List<List<Pool>> = [],
   pub readonly portions: List<Portion> = [],
 }
+  claim every row in @by_month, pool in row {
+    pool.left == pool.people or (not @portions.is_empty() and pool.left > 0) or @has_run_out()
+  }
+
+// Says that some flow has taken the last people of a pool.
+pub spec fn Pools.has_run_out(self) -> Bool {
+  any portion in @portions { portion.share.parts == portion.share.whole }
+}
+
+// Says that nobody has been taken from a pool that anything is still due from.
+pub spec fn Pools.are_whole(self) -> Bool {
+  every row in @by_month, pool in row { pool.left == pool.people }
+}
 
 pub spec fn row_due(row: [Pool], rates: [Rate], rates_by: RatesBy) -> Int {
   row.sum(pool => pool.due(rates, rates_by))
@@ -73,6 +86,8 @@ pub inline fn Pools.add(edit self, month: Size, age_group: Size, people: Size) {
 
 // Takes back some of the people who were added.
 pub fn Pools.remove(edit self, month: Size, age_group: Size, people: Size) {
+  require @portions.is_empty()
+
   edit row = @by_month[month]
   edit pool = row[row.partition_point(each => each.age_group < age_group)]
   pool.left -= people
@@ -81,6 +96,16 @@ pub fn Pools.remove(edit self, month: Size, age_group: Size, people: Size) {
 
 // Where a pool is in `by_month`.
 pub data Place { month: Size, at: Size }
+
+pub spec fn Pools.find(self, place: Place) -> Pool? { @by_month.get(place.month)?.get(place.at) }
+
+pub spec fn Pools.are_whole_except(self, place: Place) -> Bool {
+  every month, row in @by_month {
+    every at, pool in row {
+      pool.left == pool.people or (month == place.month and at == place.at)
+    }
+  }
+}
 
 pub fn Pools.at(self, place: Place) -> Pool { @by_month[place.month][place.at] }
 
@@ -93,6 +118,9 @@ pub fn Pools.give(edit self, place: Place, flow: Size, people: Size, head_start:
   claim every rates: List<Rate>, rates_by: RatesBy {
     @due(rates, rates_by) == (old self).due(rates, rates_by)
   }
+
+  claim if (old self).are_whole_except(place) { @are_whole_except(place) }
+  claim if (old self).has_run_out() { @has_run_out() }
 
   if people == 0 { return }
   edit pool = @by_month[place.month][place.at]
@@ -107,6 +135,8 @@ pub fn Pools.close(edit self, place: Place) {
     @due(rates, rates_by)
       == (old self).due(rates, rates_by) - (old self).at(place).due(rates, rates_by)
   }
+
+  claim if (old self).are_whole_except(place) { @are_whole() }
 
   @by_month[place.month][place.at].people = 0
 }
