@@ -3,7 +3,9 @@
 // What a pool gives up can't depend on how its people are split into groups, since the thresholds
 // decide some of those splits.
 
-import ./rounding { Fraction, Rate, Share }
+part plans
+
+import ./rounding { Fraction, Rate, Rest, Share }
 
 // The people of one age group who are in the same month of a stay.
 pub data Pool {
@@ -30,16 +32,69 @@ pub spec fn Pool.due(self, rates: [Rate], rates_by: RatesBy) -> Int {
 }
 
 // The people that one flow takes from a pool. Its share is of those that earlier portions left.
-pub data Portion { month: Size, age_group: Size, flow: Size, share: Share }
+pub data Portion { month: Size, age_group: Size, flow: Size, share: Share, turn: ProofOnly<Size> }
+
+// Returns how many people a pool had given before a turn.
+spec fn given_before(portions: [Portion], month: Int, age_group: Int, turn: Int) -> Int {
+  portions.sum(each => {
+    is_earlier = each.month == month and each.age_group == age_group and each.turn < turn
+    if is_earlier { each.share.parts } else { 0 }
+  })
+}
+
+// A number of people for each pool, by its month and its age group.
+pub spec data Census { counts: List<Count> = [] }
+
+pub spec data Count { month: Int, age_group: Int, people: Int }
+
+pub spec fn Census.of(self, month: Int, age_group: Int) -> Int {
+  @counts.sum(each => if each.month == month and each.age_group == age_group {
+    each.people
+  } else {
+    0
+  })
+}
+
+pub spec fn Census.plus(self, month: Int, age_group: Int, people: Int) -> Census {
+  Census { counts: @counts + [Count { month, age_group, people }] }
+}
 
 pub type Pools {
   // By month of the stay, and then in order of age. A pool that no group is in is left out.
   pub readonly by_month: List<List<Pool>> = [],
   pub readonly portions: List<Portion> = [],
+  // The people who have been added.
+  pub readonly census: ProofOnly<Census> = proof_only(Census {}),
 }
+  claim every row in @by_month {
+    every j in 0..row.size, i in 0..j { row[i].age_group < row[j].age_group }
+  }
+  claim every month: Size, age_group: Size {
+    @census.of(month, age_group) == 0 or @reaches(month, age_group)
+  }
+  claim every month, row in @by_month {
+    every pool in row {
+      pool.left
+        == @census.of(month, pool.age_group)
+          - given_before(@portions, month, pool.age_group, @portions.size)
+    }
+  }
+  claim every turn, each in @portions { each.turn == turn and @is_unstarted(each) }
   claim every row in @by_month, pool in row {
     pool.left == pool.people or (not @portions.is_empty() and pool.left > 0) or @has_run_out()
   }
+
+spec fn Pools.reaches(self, month: Int, age_group: Int) -> Bool {
+  @by_month.get(month)?.last() is some(last) and age_group <= last.age_group
+}
+
+// Says that a portion has taken nobody yet, and is a share of those that its pool had left.
+spec fn Pools.is_unstarted(self, portion: Portion) -> Bool {
+  (month, age_group, share) = (portion.month, portion.age_group, portion.share)
+  share.rest == Rest { to_come: share.whole, to_take: share.parts }
+    and share.whole
+      == @census.of(month, age_group) - given_before(@portions, month, age_group, portion.turn)
+}
 
 // Says that some flow has taken the last people of a pool.
 pub spec fn Pools.has_run_out(self) -> Bool {
@@ -70,10 +125,17 @@ pub fn Pools.new() -> Pools { Pools {} }
 pub fn Pools.clear(edit self) {
   for edit row in @by_month { row.clear() }
   @portions.clear()
+  @census = proof_only(Census {})
 }
 
-// Groups have to be added youngest first.
+// Groups have to be added youngest first, and before anyone is given to a flow.
 pub inline fn Pools.add(edit self, month: Size, age_group: Size, people: Size) {
+  require @portions.is_empty()
+  require (@by_month.get(month)?.last()?.age_group else 0) <= age_group
+
+  claim @census == (old @census).plus(month, age_group, people)
+
+  @census = proof_only(@census.plus(month, age_group, people))
   @by_month.grow_to(month + 1, [])
   edit row = @by_month[month]
   if edit row.last() is some(last) and last.age_group == age_group {
@@ -92,6 +154,7 @@ pub fn Pools.remove(edit self, month: Size, age_group: Size, people: Size) {
   edit pool = row[row.partition_point(each => each.age_group < age_group)]
   pool.left -= people
   pool.people -= people
+  @census = proof_only(@census.plus(month, pool.age_group, -people))
 }
 
 // Where a pool is in `by_month`.
@@ -126,7 +189,8 @@ pub fn Pools.give(edit self, place: Place, flow: Size, people: Size, head_start:
   edit pool = @by_month[place.month][place.at]
   share = Share.new(people, pool.left, head_start)
   pool.left -= people
-  @portions.push(Portion { month: place.month, age_group: pool.age_group, flow, share })
+  turn: ProofOnly<Size> = proof_only(@portions.size)
+  @portions.push(Portion { month: place.month, age_group: pool.age_group, flow, share, turn })
 }
 
 // Says that nothing more is due from a pool that's been emptied.
@@ -139,44 +203,4 @@ pub fn Pools.close(edit self, place: Place) {
   claim if (old self).are_whole_except(place) { @are_whole() }
 
   @by_month[place.month][place.at].people = 0
-}
-
-// The portions that some pools have given, by month of the stay.
-pub type Plan { by_month: List<Queue> }
-
-// Portions in order of age. Those before `next` are for age groups that have been passed.
-type Queue { portions: List<Portion> = [], next: Size = 0 }
-
-pub fn Pools.plan(self) -> Plan {
-  var by_month = @by_month.map(_ => Queue {})
-  for portion in @portions.sorted_by(each => each.age_group) {
-    by_month[portion.month].portions.push(portion)
-  }
-
-  Plan { by_month }
-}
-
-pub data Drawn { flow: Size, people: Size }
-
-// Returns whom the flows take from one group. Once the groups have been drawn from in the order
-// that they were added, every flow has just the number that it was given.
-pub inline fn Plan.draw(edit self, month: Size, age_group: Size, people: Size) -> List<Drawn> {
-  claim result.sum(drawn => drawn.people) <= people
-
-  edit queue = @by_month[month]
-  while queue.portions.get(queue.next) is some(first) and first.age_group < age_group {
-    queue.next += 1
-  }
-
-  var all = List<Drawn>(), remaining = people
-  for edit portion in queue.portions[queue.next..] {
-    invariant all.sum(drawn => drawn.people) + remaining == people
-
-    if portion.age_group != age_group { break }
-    taken = portion.share.draw(remaining)
-    if taken > 0 { all.push(Drawn { flow: portion.flow, people: taken }) }
-    remaining -= taken
-  }
-
-  all
 }
