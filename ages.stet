@@ -14,6 +14,8 @@ pub fn AgeGroups.count(self) -> Size { @starts.size }
 
 pub fn AgeGroups.group_of(self, age: Size) -> Size { @group_by_age[age] }
 
+pub spec fn AgeGroups.group(self, age: Int) -> Size { @group_by_age.get(age) else 0 }
+
 // Age stops at the start of the last age group, since nothing depends on it after that.
 pub fn AgeGroups.next_age(self, age: Size) -> Size {
   if age + 1 < @group_by_age.size { age + 1 } else { age }

@@ -96,8 +96,26 @@ pub spec fn Books.opens_after(self, last_year: Books) -> Bool {
 pub spec fn Books.births(self) -> Int { @actual.accounts.sum(account => account.births) }
 pub spec fn Books.deaths(self) -> Int { @actual.accounts.sum(account => account.deaths) }
 
+pub spec fn Books.births_in(self, region: Int) -> Int {
+  @actual.accounts.get(region)?.births else 0
+}
+
+pub spec fn Books.deaths_in(self, region: Int) -> Int {
+  @actual.accounts.get(region)?.deaths else 0
+}
+
+pub spec fn Books.has_births_of(self, other: Books) -> Bool {
+  @births() == other.births()
+    and every region: Int { @births_in(region) == other.births_in(region) }
+}
+
+pub spec fn Books.has_deaths_of(self, other: Books) -> Bool {
+  @deaths() == other.deaths()
+    and every region: Int { @deaths_in(region) == other.deaths_in(region) }
+}
+
 pub spec fn Books.adds_only_moves_to(self, earlier: Books) -> Bool {
-  @opens_like(earlier) and @births() == earlier.births() and @deaths() == earlier.deaths()
+  @opens_like(earlier) and @has_births_of(earlier) and @has_deaths_of(earlier)
 }
 
 // Returns the crossings in the book that a country's regions are reported from.
@@ -146,6 +164,7 @@ pub fn Books.start_year(edit self) {
   claim every rule: Int, region: Int { @closing(rule, region) == (old self).closing(rule, region) }
   claim @opens_after(old self) and @has_no_moves()
   claim @births() == 0 and @deaths() == 0
+  claim every region: Int { @births_in(region) == 0 and @deaths_in(region) == 0 }
 
   @actual.start_year()
   for edit book in @recorded { book.start_year() }
@@ -160,7 +179,10 @@ pub fn Books.add_births(edit self, at: Size, people: Size) {
   }
 
   claim @opens_like(old self) and @has_moves_of(old self)
-  claim @births() == (old self).births() + people and @deaths() == (old self).deaths()
+  claim @births() == (old self).births() + people and @has_deaths_of(old self)
+  claim every region: Int {
+    @births_in(region) == (old self).births_in(region) + if region == at { people } else { 0 }
+  }
 
   @actual.add_births(at, people)
   for edit book in @recorded { book.add_births(at, people) }
@@ -174,15 +196,18 @@ pub fn Books.add_deaths(edit self, group: Group, people: Size) {
   }
 
   claim @opens_like(old self) and @has_moves_of(old self)
-  claim @births() == (old self).births() and @deaths() == (old self).deaths() + people
+  claim @deaths() == (old self).deaths() + people and @has_births_of(old self)
+  claim every region: Int {
+    @deaths_in(region)
+      == (old self).deaths_in(region) + if region == group.region { people } else { 0 }
+  }
 
   @actual.add_deaths(group.region, people)
   for rule, edit book in @recorded { book.add_deaths(group.residence(rule), people) }
 }
 
 pub fn Books.add_moves(edit self, from: Size, to: Size, people: Size) {
-  claim @opens_like(old self)
-  claim @births() == (old self).births() and @deaths() == (old self).deaths()
+  claim @adds_only_moves_to(old self)
   claim @actual.journal == old @actual.journal + [Entry { from, to, people }]
 
   @actual.add_moves(from, to, people)

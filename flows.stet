@@ -2,7 +2,7 @@
 // births or its deaths, or a route's moves or its returns.
 
 import ./ledgers { Demand, Ledger, are_exhausted, person, spare, taken }
-import ./pools { Place, Pool, Pools, RatesBy, row_due }
+import ./pools { Place, Pool, Pools, RatesBy, are_for_first_flow, row_due }
 import ./rounding { Fraction, Rate, rate_scale }
 
 // The golden ratio's fraction. Its multiples cover the range evenly, and fall into no short cycle.
@@ -31,6 +31,11 @@ pub spec fn Flows.are_within_leeway(self) -> Bool {
 
 // `rates` has a list for each flow, and they're all of one size.
 pub fn Flows.new(rates: [List<Int>], rates_by: RatesBy, age_groups: Size) -> Flows {
+  claim if rates.size == 1 { result.is_one_flow(rates_by) }
+  claim every number, own in rates {
+    result.owed(number) == 0 and result.rates(number).map(rate => Int(rate)) == own
+  }
+
   Flows {
     flows: rates.map(own => Flow {
       rates: own.map(rate => Rate(rate)),
@@ -42,9 +47,17 @@ pub fn Flows.new(rates: [List<Int>], rates_by: RatesBy, age_groups: Size) -> Flo
   }
 }
 
+pub spec fn Flows.is_one_flow(self, rates_by: RatesBy) -> Bool {
+  @flows.size == 1 and @rates_by == rates_by
+}
+
+pub spec fn Flows.rates(self, number: Int) -> List<Rate> { @flows.get(number)?.rates else [] }
+
+pub spec fn Flows.owed(self, number: Int) -> Int { @flows.get(number)?.owed.total else 0 }
+
 // Returns what a flow is owed or has been given, in parts of a person.
 pub spec fn Flows.credit(self, number: Int, pools: Pools) -> Int {
-  (@flows.get(number)?.owed.total else 0) + pools.given(number) * person
+  @owed(number) + pools.given(number) * person
 }
 
 pub spec fn Flows.due(self, number: Int, pools: Pools) -> Int {
@@ -70,6 +83,9 @@ pub fn Flows.draw(edit self, edit pools: Pools) {
 
   claim @has_rates_of(old self)
 
+  claim if @flows.size == 1 { are_for_first_flow(pools.portions) }
+  claim pools.census == old pools.census
+
   // Flows that compete keep that close too, until one of them takes the last people of a pool.
   claim if (old self).are_within_leeway() { @are_within_leeway() or pools.has_run_out() }
 
@@ -84,6 +100,10 @@ fn Flows.empty_pools(edit self, edit pools: Pools) {
   proved require pools.are_whole()
 
   claim pools.are_whole()
+  claim if @flows.size == 1 and are_for_first_flow(old pools.portions) {
+    are_for_first_flow(pools.portions)
+  }
+
   claim if (old self).are_within_leeway() { @are_within_leeway() or pools.has_run_out() }
   claim @has_rates_of(old self)
   claim every number in 0..@flows.size {
@@ -103,6 +123,10 @@ fn Flows.empty_pools(edit self, edit pools: Pools) {
 
 fn Flows.draw_in_turn(edit self, edit pools: Pools) {
   proved require pools.are_whole()
+
+  claim if @flows.size == 1 and are_for_first_flow(old pools.portions) {
+    are_for_first_flow(pools.portions)
+  }
 
   claim if (old self).are_within_leeway() or (old pools).has_run_out() {
     @are_within_leeway() or pools.has_run_out()
@@ -128,6 +152,10 @@ fn Flows.draw_in_turn(edit self, edit pools: Pools) {
           + if each < number { (old self).due(each, old pools) } else { 0 }
     }
 
+    invariant if @flows.size == 1 and are_for_first_flow(old pools.portions) {
+      are_for_first_flow(pools.portions)
+    }
+
     invariant number > 0 or pools.are_whole()
     invariant if @flows.size == 1 { @flows[0].owed.is_within_leeway() }
     invariant if (old self).are_within_leeway() or (old pools).has_run_out() {
@@ -147,6 +175,10 @@ fn Flows.share_out(edit self, edit pools: Pools, place: Place) {
     and @all_rates.get(@rates_by.index(pool)) == rate_scale
 
   claim pools.are_whole()
+  claim if @flows.size == 1 and are_for_first_flow(old pools.portions) {
+    are_for_first_flow(pools.portions)
+  }
+
   claim if (old self).are_within_leeway() or (old pools).has_run_out() {
     @are_within_leeway() or pools.has_run_out()
   }
@@ -259,6 +291,10 @@ fn Flow.draw(edit self, number: Size, rates_by: RatesBy, edit pools: Pools, othe
 
   claim every rates: List<Rate> {
     pools.due(rates, rates_by) == (old pools).due(rates, rates_by)
+  }
+
+  claim if number == 0 and are_for_first_flow(old pools.portions) {
+    are_for_first_flow(pools.portions)
   }
 
   claim if (old pools).has_run_out() { pools.has_run_out() }

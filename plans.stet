@@ -42,6 +42,10 @@ pub spec fn Plan.to_take(self, flow: Int) -> Int {
   @by_month.sum(queue => to_take_for(queue.portions, flow))
 }
 
+pub spec fn Plan.has_one_flow(self) -> Bool {
+  every queue in @by_month { are_for_first_flow(queue.portions) }
+}
+
 pub spec fn Plan.is_finished(self) -> Bool {
   every month: Size, age_group: Size { @undrawn.of(month, age_group) == 0 }
 }
@@ -94,6 +98,7 @@ proof fn earlier_turns_are_ahead(portions: [Portion], month: Int, at: Int) {
 }
 
 pub fn Pools.plan(self) -> Plan {
+  claim if are_for_first_flow(@portions) { result.has_one_flow() }
   claim identical(result.undrawn, @census)
   claim every flow: Int { result.to_take(flow) == @given(flow) }
 
@@ -146,6 +151,7 @@ pub spec fn drawn_for(all: [Drawn], flow: Int) -> Int {
 // Returns whom the flows take from one group. Groups have to be drawn from youngest first.
 pub inline fn Plan.draw(edit self, month: Size, age_group: Size, people: Size) -> List<Drawn> {
   claim result.sum(drawn => drawn.people) <= people
+  claim if (old self).has_one_flow() { @has_one_flow() and result.all(drawn => drawn.flow == 0) }
   claim @undrawn == (old @undrawn).plus(month, age_group, -people)
   claim every flow: Int {
     @to_take(flow) + drawn_for(result, flow) == (old self).to_take(flow)
@@ -160,6 +166,10 @@ inline fn Queue.draw(edit self, age_group: Size, people: Size) -> List<Drawn> {
   proved require are_by_age(@portions)
 
   claim result.sum(drawn => drawn.people) <= people
+  claim if are_for_first_flow(old @portions) {
+    are_for_first_flow(@portions) and result.all(drawn => drawn.flow == 0)
+  }
+
   claim @portions.size == old @portions.size
   claim every at, each in @portions {
     each.age_group == (old @portions)[at].age_group

@@ -119,6 +119,10 @@ pub spec fn Pools.given(self, flow: Int) -> Int {
   @portions.sum(portion => if portion.flow == flow { portion.share.parts } else { 0 })
 }
 
+pub spec fn are_for_first_flow(portions: [Portion]) -> Bool {
+  every portion in portions { portion.flow == 0 }
+}
+
 pub fn Pools.new() -> Pools { Pools {} }
 
 // Empties the pools, and keeps their memory for the next use.
@@ -132,6 +136,11 @@ pub fn Pools.clear(edit self) {
 pub inline fn Pools.add(edit self, month: Size, age_group: Size, people: Size) {
   require @portions.is_empty()
   require (@by_month.get(month)?.last()?.age_group else 0) <= age_group
+
+  claim every rates: List<Rate> {
+    @due(rates, :age_group)
+      == (old self).due(rates, :age_group) + people * (rates.get(age_group) else 0)
+  }
 
   claim @census == (old @census).plus(month, age_group, people)
 
@@ -183,6 +192,7 @@ pub fn Pools.give(edit self, place: Place, flow: Size, people: Size, head_start:
   }
 
   claim if (old self).are_whole_except(place) { @are_whole_except(place) }
+  claim if flow == 0 and are_for_first_flow(old @portions) { are_for_first_flow(@portions) }
   claim if (old self).has_run_out() { @has_run_out() }
 
   if people == 0 { return }

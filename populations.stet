@@ -3,6 +3,7 @@
 import ./books { Account }
 import ./gaps { Gap }
 import ./groups { headcount, no_rule, total }
+import ./rates { is_paid_or_owed }
 import ./rounding
 import ./scenario { Problem, Scenario, max_people }
 import ./state { State }
@@ -74,6 +75,25 @@ export fn Projection.advance_month(edit self) fails Problem {
   claim if succeeds {
     total(@state.groups)
       == total(old @state.groups) + @state.books.births() - @state.books.deaths() - earlier
+  }
+
+  // A region's births and deaths are what its rates ask of those who began the month, apart from
+  // what's carried over. That's never more than a person and a half.
+  spec was = old @state
+  claim if succeeds {
+    every region, births in @state.rates.births {
+      born = @state.books.births_in(region)
+        - if is_new_year { 0 } else { was.books.births_in(region) }
+      is_paid_or_owed(births, was.rates.births[region], born, was.groups, region, was.rates.ages)
+    }
+  }
+
+  claim if succeeds {
+    every region, deaths in @state.rates.deaths {
+      died = @state.books.deaths_in(region)
+        - if is_new_year { 0 } else { was.books.deaths_in(region) }
+      is_paid_or_owed(deaths, was.rates.deaths[region], died, was.groups, region, was.rates.ages)
+    }
   }
 
   if @state.groups.sum(group => group.people) > max_people { fail :too_many_people }

@@ -6,7 +6,8 @@
 import ./ages { AgeGroups }
 import ./flows { Flows }
 import ./groups { Group }
-import ./pools { Plan, Pools }
+import ./pools { Plan, Pools, are_for_first_flow }
+import ./rounding { Rate, rate_scale }
 import ./scenario { Route, Scenario }
 import ./stays { first_year }
 
@@ -16,8 +17,8 @@ pub type Rates {
   // These are by region. The flows of moves are in the order of `routes_from`.
   routes_from: List<List<Size>>,
   routes_into: List<List<Size>>,
-  births: List<Flows>,
-  deaths: List<Flows>,
+  pub readonly births: List<Flows>,
+  pub readonly deaths: List<Flows>,
   moves: List<Flows>,
   // By route.
   returns: List<Flows>,
@@ -25,10 +26,75 @@ pub type Rates {
   claim every region, leaving in @routes_from {
     every at in leaving { @routes.get(at) is some(route) and route.to != region }
   }
+  claim every flows in @births { flows.is_one_flow(:age_group) }
+  claim every flows in @deaths { flows.is_one_flow(:age_group) }
+  claim every flows in @returns { flows.is_one_flow(:month_of_stay) }
+  claim @births.size == @deaths.size == @routes_from.size
+
+// Returns what rates by age group ask of a region's people, in parts of a person.
+pub spec fn due(groups: [Group], region: Int, rates: [Rate], ages: AgeGroups) -> Int {
+  groups.sum(group => {
+    if group.region == region {
+      group.people * (rates.get(ages.group(group.age)) else 0)
+    } else {
+      0
+    }
+  })
+}
+
+// Says that what a region's births or deaths were due in a month was taken, or is now owed, and
+// that what's owed is within a person and a half of nothing.
+pub spec fn is_paid_or_owed(
+  now: Flows,
+  was: Flows,
+  taken: Int,
+  groups: [Group],
+  region: Int,
+  ages: AgeGroups,
+) -> Bool {
+  now.rates(0) == was.rates(0)
+    and now.owed(0) + taken * rate_scale == was.owed(0) + due(groups, region, was.rates(0), ages)
+    and -3 * rate_scale <= 2 * now.owed(0) < 3 * rate_scale
+}
+
+// Returns how many people belong in one of a region's pools.
+pub spec fn in_pool(
+  groups: [Group],
+  region: Int,
+  month: Int,
+  age_group: Int,
+  ages: AgeGroups,
+) -> Int {
+  groups.sum(group => {
+    belongs = group.region == region
+      and group.month_of_stay() == month
+      and ages.group(group.age) == age_group
+    if belongs { group.people } else { 0 }
+  })
+}
+
+pub spec fn are_pooled(groups: [Group], by_region: [Pools], ages: AgeGroups) -> Bool {
+  every region, pools in by_region {
+    (every rates: List<Rate> {
+      pools.due(rates, :age_group) == due(groups, region, rates, ages)
+    })
+      and every month: Size, age_group: Size {
+        pools.census.of(month, age_group) == in_pool(groups, region, month, age_group, ages)
+      }
+  }
+}
 
 // The scenario has to have passed its check.
 pub fn Rates.new(scenario: Scenario) -> Rates {
   proved require every route in scenario.routes { route.from != route.to }
+
+  claim result.births.size == scenario.regions.size
+  claim every at, region in scenario.regions {
+    (births, deaths) = (result.births[at], result.deaths[at])
+    births.rates(0).map(rate => Int(rate)) == region.birth_rates
+      and deaths.rates(0).map(rate => Int(rate)) == region.death_rates
+      and births.owed(0) == deaths.owed(0) == 0
+  }
 
   ages = AgeGroups.new(scenario.age_groups)
   var routes_from = scenario.regions.map(_ => List<Size>()), routes_into = routes_from
@@ -56,8 +122,12 @@ fn Rates.empty_by_region(self) -> List<Pools> { List.filled(@routes_from.size, P
 
 // Returns each region's pools. Here and below, the groups have to be in order of region and age.
 pub fn Rates.pooled(self, groups: [Group]) -> List<Pools> {
+  claim result.size == @births.size and are_pooled(groups, result, @ages)
+
   var by_region = @empty_by_region()
-  for group in groups {
+  for at, group in groups {
+    invariant by_region.size == @births.size and are_pooled(groups[..at], by_region, @ages)
+
     by_region[group.region].add(group.month_of_stay(), @ages.group_of(group.age), group.people)
   }
 
@@ -66,23 +136,81 @@ pub fn Rates.pooled(self, groups: [Group]) -> List<Pools> {
 
 // Returns how many are born in each region.
 pub fn Rates.draw_births(edit self, take by_region: List<Pools>) -> List<Size> {
-  for region, edit pools in by_region { @births[region].draw(edit pools) }
+  claim result.size == (old by_region).size
+  claim every region, pools in old by_region {
+    (now, was) = (@births[region], (old @births)[region])
+    now.rates(0) == was.rates(0)
+      and now.owed(0) + result[region] * rate_scale
+        == was.owed(0) + pools.due(was.rates(0), :age_group)
+  }
 
+  draw_each(edit @births, edit by_region)
   by_region.map(pools => pools.portions.sum(portion => portion.share.parts))
 }
 
+// Draws each region's births, or its deaths.
+fn draw_each(edit flows: [Flows], edit by_region: [Pools]) {
+  proved require every each in flows { each.is_one_flow(:age_group) }
+
+  claim by_region.size <= flows.size
+  claim every each in flows { each.is_one_flow(:age_group) }
+  claim every region, pools in by_region {
+    has_drawn(flows[region], (old flows)[region], pools, (old by_region)[region])
+  }
+
+  for region, edit pools in by_region {
+    invariant region <= flows.size
+    invariant every each in flows { each.is_one_flow(:age_group) }
+    invariant every at in region..flows.size { identical(flows[at], (old flows)[at]) }
+    invariant every at in 0..region {
+      has_drawn(flows[at], (old flows)[at], by_region[at], (old by_region)[at])
+    }
+
+    flows[region].draw(edit pools)
+  }
+}
+
+spec fn has_drawn(now: Flows, was: Flows, pools: Pools, fresh: Pools) -> Bool {
+  now.rates(0) == was.rates(0)
+    and now.owed(0) + pools.given(0) * rate_scale
+      == was.owed(0) + fresh.due(was.rates(0), :age_group)
+    and pools.census == fresh.census
+    and are_for_first_flow(pools.portions)
+}
+
 // How many die in each region's pools this month.
-pub type Deaths { by_region: List<Plan> }
+pub type Deaths { pub readonly by_region: List<Plan> }
 
 pub fn Rates.plan_deaths(edit self, take by_region: List<Pools>) -> Deaths {
-  for region, edit pools in by_region { @deaths[region].draw(edit pools) }
+  claim result.by_region.size == (old by_region).size
+  claim every region, pools in old by_region {
+    (now, was, plan) = (@deaths[region], (old @deaths)[region], result.by_region[region])
+    now.rates(0) == was.rates(0)
+      and now.owed(0) + plan.to_take(0) * rate_scale
+        == was.owed(0) + pools.due(was.rates(0), :age_group)
+      and plan.undrawn == pools.census
+      and plan.has_one_flow()
+  }
 
+  draw_each(edit @deaths, edit by_region)
   Deaths { by_region: by_region.map(pools => pools.plan()) }
 }
 
 // Returns how many of a group die.
 pub fn Deaths.draw(edit self, group: Group, ages: AgeGroups) -> Size {
   claim result <= group.people
+  claim group.region < @by_region.size == old @by_region.size
+  claim every region, plan in @by_region {
+    was = (old @by_region)[region]
+    if region == group.region {
+      plan.undrawn == was.undrawn.plus(group.month_of_stay(), ages.group(group.age), -group.people)
+        and if was.has_one_flow() {
+          plan.has_one_flow() and plan.to_take(0) + result == was.to_take(0)
+        }
+    } else {
+      identical(plan, was)
+    }
+  }
 
   edit plan = @by_region[group.region]
   plan.draw(group.month_of_stay(), ages.group_of(group.age), group.people)

@@ -1,7 +1,7 @@
 // Thin flows, each of which is owed much less than a person a month by any one age group.
 
 import ./books { Account }
-import ./populations { Projection, rate_scale }
+import ./populations { Projection }
 import ./scenario { Country, Region }
 
 const single_years = 101

@@ -4,8 +4,8 @@ import ./books { Books }
 import ./gaps { Gaps, View }
 import ./groups { Group, headcount, merged, no_rule, presorted, total }
 import ./histories { History, fits_history }
-import ./pools { Pools }
-import ./rates { Move, Rates }
+import ./pools { Pools, a_finished_plan_has_taken_all }
+import ./rates { Move, Rates, are_pooled, in_pool, is_paid_or_owed }
 import ./residence { Rules }
 import ./scenario { Scenario }
 import ./stays { Stay }
@@ -65,8 +65,8 @@ pub fn State.new(scenario: Scenario) -> State {
 
 pub fn State.start_year(edit self) {
   claim @books.opens_after(old @books) and @books.births() == 0 and @books.deaths() == 0
-  claim every view: View {
-    @gaps.tally(view).waiting_at_opening == (old @gaps).waiting(view)
+  claim every region: Int {
+    @books.births_in(region) == 0 and @books.deaths_in(region) == 0
   }
 
   @books.start_year()
@@ -75,17 +75,48 @@ pub fn State.start_year(edit self) {
 
 // Returns how many are born in each region. They join at the end of the month.
 pub fn State.draw_births(edit self, take pools: List<Pools>) -> List<Size> {
+  proved require pools.size == @rates.births.size and are_pooled(@groups, pools, @rates.ages)
+
+  claim result.size == @rates.births.size == old @rates.births.size
+  claim every region, flows in @rates.births {
+    is_paid_or_owed(
+      flows,
+      (old @rates.births)[region],
+      result[region],
+      @groups,
+      region,
+      @rates.ages,
+    )
+  }
+
   @rates.draw_births(pools)
 }
 
 pub fn State.remove_dead(edit self, take pools: List<Pools>) {
-  claim @books.opens_like(old @books) and @books.births() == (old @books).births()
+  proved require pools.size == @rates.deaths.size and are_pooled(@groups, pools, @rates.ages)
+
+  claim every region, flows in @rates.deaths {
+    died = @books.deaths_in(region) - (old @books).deaths_in(region)
+    is_paid_or_owed(flows, (old @rates.deaths)[region], died, old @groups, region, @rates.ages)
+  }
+
+  claim @books.opens_like(old @books) and @books.has_births_of(old @books)
   claim total(@groups) + @books.deaths() == total(old @groups) + (old @books).deaths()
   claim if (old self).is_still() { @is_still() }
 
   var deaths = @rates.plan_deaths(pools)
-  for edit group in @groups {
-    invariant @gaps.agrees_with(@books, @rules)
+  spec planned = deaths.by_region
+  for at, edit group in @groups {
+    invariant @gaps.agrees_with(@books, @rules) and deaths.by_region.size == planned.size
+    invariant every region, plan in deaths.by_region {
+      died = @books.deaths_in(region) - (old @books).deaths_in(region)
+      plan.has_one_flow() and plan.to_take(0) + died == planned[region].to_take(0)
+    }
+
+    invariant every region in 0..planned.size, month: Size, age_group: Size {
+      deaths.by_region[region].undrawn.of(month, age_group)
+        == in_pool((old @groups)[at..], region, month, age_group, @rates.ages)
+    }
 
     dead = deaths.draw(group, @rates.ages)
     if dead == 0 { continue }
@@ -93,6 +124,10 @@ pub fn State.remove_dead(edit self, take pools: List<Pools>) {
     group.people -= dead
     @books.add_deaths(group, dead)
     @gaps.add_deaths(@rules, group, dead)
+  }
+
+  prove every plan in deaths.by_region { plan.to_take(0) == 0 } by {
+    a_finished_plan_has_taken_all(plan)
   }
 }
 
@@ -316,11 +351,19 @@ fn migrate(
 }
 
 pub fn State.add_babies(edit self, babies: [Size]) {
-  claim @books.opens_like(old @books) and @books.deaths() == (old @books).deaths()
+  claim @books.opens_like(old @books) and @books.has_deaths_of(old @books)
+  claim every region, people in babies {
+    @books.births_in(region) == (old @books).births_in(region) + people
+  }
+
   claim total(@groups) - @books.births() == total(old @groups) - (old @books).births()
   claim if (old self).is_still() { @is_still() }
 
   for region, people in babies {
+    invariant every each: Int {
+      @books.births_in(each) == (old @books).births_in(each) + (babies[..region].get(each) else 0)
+    }
+
     @groups.push(Group.new(region, 0, people, @months))
     @books.add_births(region, people)
   }
