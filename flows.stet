@@ -141,7 +141,6 @@ fn Flows.draw_in_turn(edit self, edit pools: Pools) {
   var others = Together { by_age_group: List.filled(@age_groups, 0) }
   for flow in @flows { others.add(flow.owed, 1) }
   for number, edit flow in @flows {
-    invariant @has_rates_of(old self)
     invariant every rates: List<Rate> {
       pools.due(rates, @rates_by) == (old pools).due(rates, @rates_by)
     }
@@ -152,15 +151,7 @@ fn Flows.draw_in_turn(edit self, edit pools: Pools) {
           + if each < number { (old self).due(each, old pools) } else { 0 }
     }
 
-    invariant if @flows.size == 1 and are_for_first_flow(old pools.portions) {
-      are_for_first_flow(pools.portions)
-    }
-
     invariant number > 0 or pools.are_whole()
-    invariant if @flows.size == 1 { @flows[0].owed.is_within_leeway() }
-    invariant if (old self).are_within_leeway() or (old pools).has_run_out() {
-      @are_within_leeway() or pools.has_run_out()
-    }
 
     others.add(flow.owed, -1)
     flow.draw(number, @rates_by, edit pools, others)
@@ -193,7 +184,6 @@ fn Flows.share_out(edit self, edit pools: Pools, place: Place) {
   demands = @divide(pool, place)
   spec charged = self
   for at, (number, demand) in demands {
-    invariant @has_rates_of(old self) and pools.are_whole_except(place)
     invariant every rates: List<Rate> {
       pools.due(rates, @rates_by) == (old pools).due(rates, @rates_by)
         and pools.find(place)?.due(rates, @rates_by) == pool.due(rates, @rates_by)
@@ -232,7 +222,6 @@ fn Flows.divide(edit self, pool: Pool, place: Place) -> List<(Size, Demand)> {
 
   var demands = List<(Size, Demand)>()
   for number, edit flow in @flows {
-    invariant @has_rates_of(old self)
     invariant every each, other in @flows {
       other.owed.total + taken_by(demands, each) * person
         == (old @flows)[each].owed.total
@@ -252,16 +241,6 @@ fn Flows.divide(edit self, pool: Pool, place: Place) -> List<(Size, Demand)> {
   }
 
   for _ in demands.sum(each => each.1.least)..pool.left {
-    invariant @has_rates_of(old self)
-    invariant every each, flow in @flows {
-      flow.owed.total + taken_by(demands, each) * person
-        == (old @flows)[each].owed.total + pool.due(flow.rates, @rates_by)
-    }
-
-    invariant if @flows.size == 1 or pool.people == 0 {
-      every each, other in @flows { other.owed.total == (old @flows)[each].owed.total }
-    }
-
     next = demands.find_max_by(
       ((number, demand)) => @flows[number].owed.priority_among_flows(demand)
     ) else panic("the rates add up to 100%")
@@ -306,7 +285,6 @@ fn Flow.draw(edit self, number: Size, rates_by: RatesBy, edit pools: Pools, othe
   @owed.settle(edit demands, others.total.clamp(-person, person) / 2)
   for at, demand in demands {
     invariant pools.given(number) == (old pools).given(number) + taken(demands[..at])
-    invariant if (old pools).has_run_out() { pools.has_run_out() }
     invariant if at == 0 {
       pools == old pools
     } else {

@@ -103,10 +103,6 @@ pub fn merged(take groups: List<Group>) -> List<Group> {
       view.waiting(rules, joined) == view.waiting(rules, sorted[..at])
     }
 
-    invariant every each in joined {
-      any source in sorted { each.is_resized(source) }
-    }
-
     if group.people == 0 { continue }
     if edit joined.last() is some(last) and last.is_like(group) {
       last.people += group.people

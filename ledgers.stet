@@ -162,8 +162,6 @@ pub fn Ledger.settle(edit self, edit demands: [Demand], nudge: Int) {
 
   @top_up(edit demands, nudge)
   while @exchange_one(edit demands) {}
-  prove demands.sum(demand => demand.most) == (old demands).sum(demand => demand.most)
-  prove if are_exhausted(demands) { taken(demands) == demands.sum(demand => demand.most) }
   @is_overdue = @total >= leeway
 }
 

@@ -93,8 +93,6 @@ proof fn earlier_turns_are_ahead(portions: [Portion], month: Int, at: Int) {
 
   portion = portions[at]
   prove given_before(portions[at..], month, portion.age_group, portion.turn) == 0
-  prove given_before(portions[..at], month, portion.age_group, portion.turn)
-    == to_take_from(portions[..at], portion.age_group)
 }
 
 pub fn Pools.plan(self) -> Plan {

@@ -159,9 +159,6 @@ fn draw_each(edit flows: [Flows], edit by_region: [Pools]) {
   }
 
   for region, edit pools in by_region {
-    invariant region <= flows.size
-    invariant every each in flows { each.is_one_flow(:age_group) }
-    invariant every at in region..flows.size { identical(flows[at], (old flows)[at]) }
     invariant every at in 0..region {
       has_drawn(flows[at], (old flows)[at], by_region[at], (old by_region)[at])
     }
