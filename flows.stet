@@ -82,11 +82,10 @@ pub fn Flows.draw(edit self, edit pools: Pools) {
   }
 
   claim @has_rates_of(old self)
-
   claim if @flows.size == 1 { are_for_first_flow(pools.portions) }
   claim pools.census == old pools.census
 
-  // Flows that compete keep that close too, until one of them takes the last people of a pool.
+  // Flows that compete keep within their leeway, until one of them takes the last people of a pool.
   claim if (old self).are_within_leeway() { @are_within_leeway() or pools.has_run_out() }
 
   if @flows.is_empty() { return }
@@ -96,6 +95,7 @@ pub fn Flows.draw(edit self, edit pools: Pools) {
   @draw_in_turn(edit pools)
 }
 
+// Shares out each pool whose rates add up to 100%.
 fn Flows.empty_pools(edit self, edit pools: Pools) {
   proved require pools.are_whole()
 
@@ -121,6 +121,7 @@ fn Flows.empty_pools(edit self, edit pools: Pools) {
   }
 }
 
+// Has each flow draw on what the earlier ones have left.
 fn Flows.draw_in_turn(edit self, edit pools: Pools) {
   proved require pools.are_whole()
 

@@ -32,6 +32,7 @@ pub spec fn Pool.due(self, rates: [Rate], rates_by: RatesBy) -> Int {
 }
 
 // The people that one flow takes from a pool. Its share is of those that earlier portions left.
+// Its turn is its position among all the portions, in the order that they were given.
 pub data Portion { month: Size, age_group: Size, flow: Size, share: Share, turn: ProofOnly<Size> }
 
 // Returns how many people a pool had given before a turn.
@@ -48,10 +49,9 @@ pub spec data Census { counts: List<Count> = [] }
 pub spec data Count { month: Int, age_group: Int, people: Int }
 
 pub spec fn Census.of(self, month: Int, age_group: Int) -> Int {
-  @counts.sum(each => if each.month == month and each.age_group == age_group {
-    each.people
-  } else {
-    0
+  @counts.sum(each => {
+    is_same_pool = each.month == month and each.age_group == age_group
+    if is_same_pool { each.people } else { 0 }
   })
 }
 
@@ -72,6 +72,7 @@ pub type Pools {
   claim every month: Size, age_group: Size {
     @census.of(month, age_group) == 0 or @reaches(month, age_group)
   }
+  // A pool has left all who were added to it and haven't been given.
   claim every month, row in @by_month {
     every pool in row {
       pool.left
@@ -84,6 +85,7 @@ pub type Pools {
     pool.left == pool.people or (not @portions.is_empty() and pool.left > 0) or @has_run_out()
   }
 
+// Says that a month's pools have got as far as an age group.
 spec fn Pools.reaches(self, month: Int, age_group: Int) -> Bool {
   @by_month.get(month)?.last() is some(last) and age_group <= last.age_group
 }

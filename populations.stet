@@ -3,7 +3,8 @@
 import ./books { Account }
 import ./gaps { Gap }
 import ./groups { headcount, no_rule, total }
-import ./rates { is_paid_or_owed }
+import ./rates { Rates, is_paid_or_owed }
+import ./residence { Rules }
 import ./rounding
 import ./scenario { Problem, Scenario, max_people }
 import ./state { State }
@@ -15,6 +16,7 @@ export const rate_scale = rounding.rate_scale
 pub type Projection { state: State, region_count: Size }
   // Each month goes into the histories after its moves, so they leave no move out.
   claim @state.is_still()
+  claim @state.rates.births.size == @region_count
 
 // The people of one age group in one region.
 pub data Population {
@@ -44,42 +46,42 @@ pub data Year {
 
 // Starts a projection, which keeps its own copy of what it needs from the scenario.
 export fn Projection.new(scenario: Scenario) -> Projection fails Problem {
+  claim if succeeds {
+    identical(result.state.rules, Rules.new(scenario))
+      and identical(result.state.rates, Rates.new(scenario))
+  }
+
   scenario.check()
   Projection { state: State.new(scenario), region_count: scenario.regions.size }
 }
 
 // Runs a month. It's refused, and changes nothing, if the population has grown too large to count.
 export fn Projection.advance_month(edit self) fails Problem {
-  claim fails == (total(old @state.groups) > max_people)
-  claim identical(@state.rules, old @state.rules)
-  claim if fails { identical(self, old self) }
-  claim if succeeds { @state.months == old @state.months + 1 }
+  spec was = old @state
+  spec is_new_year = was.months % 12 == 0
+
+  claim fails == (total(was.groups) > max_people)
+  claim if fails { identical(self, old self) } else { @state.months == was.months + 1 }
+  claim identical(@state.rules, was.rules) and identical(@state.rates.ages, was.rates.ages)
 
   // Each year opens with the last one's closing, in every account, and that's never revised.
-  spec is_new_year = old @state.months % 12 == 0
   claim if succeeds {
     if is_new_year {
-      @state.books.opens_after(old @state.books)
+      @state.books.opens_after(was.books)
     } else {
-      @state.books.opens_like(old @state.books)
+      @state.books.opens_like(was.books)
     }
   }
 
   // The total changes by just the births and deaths that the month adds to the accounts.
-  spec earlier = if is_new_year {
-    0
-  } else {
-    (old @state.books).births() - (old @state.books).deaths()
-  }
-
   claim if succeeds {
+    earlier = if is_new_year { 0 } else { was.books.births() - was.books.deaths() }
     total(@state.groups)
-      == total(old @state.groups) + @state.books.births() - @state.books.deaths() - earlier
+      == total(was.groups) + @state.books.births() - @state.books.deaths() - earlier
   }
 
   // A region's births and deaths are what its rates ask of those who began the month, apart from
   // what's carried over. That's never more than a person and a half.
-  spec was = old @state
   claim if succeeds {
     every region, births in @state.rates.births {
       born = @state.books.births_in(region)

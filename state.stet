@@ -30,6 +30,7 @@ pub type State {
   }
   // Those whom a gap has waiting for the other country's threshold are a true count of people.
   claim every view: View { @gaps.waiting(view) == view.waiting(@rules, @groups) }
+  // A gap's counts are of the same moves as the regions' arrivals and departures.
   claim @gaps.agrees_with(@books, @rules)
 
 // Says that nobody has moved since their history was last added to.
@@ -42,6 +43,7 @@ pub fn State.new(scenario: Scenario) -> State {
   proved require every route in scenario.routes { route.from != route.to }
 
   claim result.months == 0 and result.is_still()
+  claim result.rates.births.size == scenario.regions.size
 
   rates = Rates.new(scenario)
   var groups = List<Group>()
