@@ -339,9 +339,7 @@ fn all_or_nothing(seed: u32) -> Scenario {
   }
 }
 
-test "every figure agrees with the people's whole histories" (seed: u32) {
-  set_time_limit(120s)
-  scenario = all_or_nothing(seed)
+fn expect_model_agrees(scenario: Scenario) {
   var projection = Projection.new(scenario), model = Model { scenario }
   for place, region in scenario.regions {
     for age, count in region.people {
@@ -353,5 +351,18 @@ test "every figure agrees with the people's whole histories" (seed: u32) {
     projection.advance_month()
     model.live_month()
     model.expect_figures_of(projection)
+
+    // Where newborns have babies, there would soon be millions of histories to keep.
+    if model.people.size > 5000 { break }
   }
+}
+
+test "every figure agrees with the people's whole histories" (seed: u32) {
+  set_time_limit(120s)
+  expect_model_agrees(all_or_nothing(seed))
+}
+
+test "they agree in a population that nearly doubles every month" {
+  set_time_limit(120s)
+  expect_model_agrees(all_or_nothing(3_489_195_002))
 }
