@@ -66,28 +66,63 @@ left to take.** Routes that add up to 100% always compete for the last few. A ro
 makes it up when it next has people to take. An age group whose last people have gone can't, as when
 a population dies out one person at a time. No group ever goes below zero.
 
+A large region has small groups too, since newcomers are kept apart by age and month. In trials
+where routes took half of a region every month, the bounds held. Where they took 90% or more, a
+route was up to 4 people out, and one of its age groups up to 15 after 20 years.
+
 ## What's proved
 
-These hold for every call that returns.
-- A month's moves don't change the total population.
+These hold for every call that returns. Most of the claims are on `advance_month` and `year` in
+[populations.stet](populations.stet), and on `State` in [state.stet](state.stet).
+
+**People and accounts**
+- Moves don't change the total population. A whole month changes it by just the births minus the
+  deaths that it adds to the actual accounts.
 - Rounding never takes more people from a group than it has, by deaths or by moves.
-- The last step in rounding a month's births, deaths, moves or returns loses no part of a person.
-  It leaves the run's total under 1.5 people behind, if the earlier steps offered it enough people.
-- A move changes nobody's recorded residence. A month of a stay changes it when that stay reaches
-  the threshold, and never before. Each region is reported under its own country's threshold.
 - In every region's actual and recorded accounts, closing equals opening plus births and arrivals,
-  minus deaths and departures. The closing figure is a true count of the people.
-- On each side of a gap, the reasons add up to the count.
-- A month that's refused changes nothing.
+  minus deaths and departures. The closing figure is a true count of the people. Each year opens
+  with the last one's closing, and the opening doesn't change during the year.
+- A month is refused just when there are over 10^16 people, and then it changes nothing.
+
+**Thresholds**
+- After every month, people are recorded just where their whole history puts them. A stay counts in
+  the month when it reaches the threshold, and never before, and no month is skipped or counted
+  twice. [histories.stet](histories.stet) states that rule without the counters that the code keeps.
+- Each region is reported under its own country's threshold.
+
+**Gaps**
+- On each side of a gap, the reasons add up to the count, and no figure is negative.
+- A gap's moves, departures and arrivals are just those in the regions' actual and recorded accounts
+  that go from the one country to the other. No gap that has anything in it is left out.
+- Those waiting at the closing are a true count of the people whom both countries have coming from
+  the same one, and only one has counted.
+
+**Rounding**
+- A region's actual births and its deaths are each within 1.5 people of what's due over the run, and
+  so within 3 in any year. This never gives way. It takes each person's age group as given.
+- For moves and returns, the proofs start from the *pools* that people are gathered into, by age
+  group and month of a stay. Gathering them, and drawing from those same people, is only tested.
+  - All that's due from the pools is either given to the route or carried over.
+  - What's carried over for returns is within 1.5 people. So is that for moves, until a route out
+    of the region takes the last people of a pool. With few newcomers, that can come early in a run.
+  - Once a pool's people have all been drawn from, each route has taken just the number that it was
+    given, however they were split into groups.
 
 ## What's only tested
 
-- Each figure is the right one, including which reason a stay goes under, that a year opens with the
-  last one's closing, the counting of a stay's months, and the tables by age. These are
-  compared with a slow model that keeps every person's history, at rates of 0 and 100%.
-- The bounds of 3 people, against an audit of what's due, on random scenarios and worked examples.
-  That covers adding up what's due, and choosing the age groups and months that people come from.
+- Each figure is the right one, where that's not proved above. That includes which reason a stay
+  goes under, those waiting at a year's opening, aging, the tables by age and the list of newcomers.
+  They're compared with a slow model that keeps every person's history. At rates of 0 and 100% it
+  runs by itself, and at those in between it's told how many the library took from each group.
+- The bounds of 3 people for moves and returns, and for each age group and month of a stay, and that
+  0 takes nobody and 100% everyone. An audit works out what's due, in populations from a handful to
+  near the limit, and with routes that compete for up to 100%. At 90% or more, the routes of a
+  region that has had a pool emptied are only held to not getting 3 ahead. Births are audited by
+  region alone, and not by their parents' age group or month of a stay.
 - Thresholds never change where anyone actually is, on random scenarios.
-- The list of newcomers, the refusal of bad scenarios, and the C programs.
+- Placing a scenario's people at the start, which scenarios are refused, and the C programs.
 
-Indexes and overflow are checked at run time, and no valid scenario is known to fail those checks.
+## What's checked at run time
+
+Indexes, overflow, and that groups come to a pool youngest first and before it gives anyone. No
+valid scenario is known to fail those checks. That every call returns is only tested.
