@@ -83,7 +83,8 @@ pub spec fn Ledger.can_catch_up(self, people: Int) -> Bool { @total < leeway + p
 
 pub spec fn Ledger.is_ahead(self) -> Bool { @total < -leeway }
 
-pub spec fn Ledger.is_within_leeway(self) -> Bool { -leeway <= @total < leeway }
+// This spells out the promised bound, so that a wider `leeway` couldn't loosen the claims.
+pub spec fn Ledger.is_within_leeway(self) -> Bool { -3 * person <= 2 * @total < 3 * person }
 
 pub fn Ledger.new(age_groups: Size) -> Ledger {
   Ledger { by_age_group: List.filled(age_groups, 0) }
