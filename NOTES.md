@@ -4,6 +4,9 @@
 - **Is an age group's bound of 3 people for each route, or for all a region's routes together?** For
   each route. The routes lean against each other's rounding, but with a dozen of them an age group's
   departures in all have been 9 people out.
+- **May the bounds give way in a large region, when the "last few people of a group" are just the
+  newcomers of one age and month?** Yes. It's only been seen where routes take 90% or more of a
+  region every month, and README.md has the figures.
 
 ## Rules that must always hold
 1. Moves never change the total population.
