@@ -355,3 +355,11 @@ test "a thin route gets its share of what a busy one leaves" {
 
   expect_rates_followed(scenario, 300)
 }
+
+test "people who keep moving inside a country don't make each year slower than the last" {
+  var projection = start([1_000_000, 0], [route(0, 1, 20 * percent), route(1, 0, 20 * percent)])
+  projection.advance(120)
+
+  // Each region has its settled people, and newcomers of 1 to 11 months.
+  expect projection.state.groups.size == 24
+}
