@@ -47,7 +47,8 @@ spec fn residence(rules: Rules, regions: [Int], threshold: Int) -> Int {
   if stayed >= threshold { here } else { home }
 }
 
-// Says that a group's residences, origin and counts of months are those that its history gives.
+// Says that a group's residences, origin and counts of months are those that its history gives,
+// as far back as that can matter.
 pub spec fn fits_history(rules: Rules, group: Group) -> Bool {
   regions = group.history.regions
   has_right_homes = every rule, threshold in rules.thresholds {
@@ -62,6 +63,7 @@ pub spec fn fits_history(rules: Rules, group: Group) -> Bool {
     and regions.get(regions.size - stay.months - 1) == stay.origin
     and rules.is_coherent(stay, country)
     and stay.origin != group.region
+    and rules.has_short_memory(stay)
     and every record in stay.records {
       rules.country(record.residence) == country
         or stay.months_in_country == months_in_country(rules, regions, country)

@@ -54,6 +54,14 @@ pub spec fn Rules.is_coherent(self, stay: Stay, country: Int) -> Bool {
   }
 }
 
+// Says that a stay looks back past its own start for less than the longest threshold. Otherwise the
+// kinds of stay, and so the time and memory that a month takes, could grow for as long as a run
+// lasts.
+pub spec fn Rules.has_short_memory(self, stay: Stay) -> Bool {
+  earlier = stay.months_in_country - stay.months
+  earlier == 0 or any threshold in @thresholds { earlier < threshold }
+}
+
 // Returns the stay that part of a group begins by moving. The move itself changes no residence.
 pub fn Rules.begin_stay(self, group: Group, to: Size, route: Size?) -> Stay {
   claim result.records.size == @thresholds.size
