@@ -67,7 +67,8 @@ pub fn Rules.begin_stay(self, group: Group, to: Size, route: Size?) -> Stay {
   claim result.records.size == @thresholds.size
   claim every rule, record in result.records { record.residence == group.home(rule) }
   claim every rule, record in result.records {
-    if @country(to) == @country(group.region) and group.stay is some(stay) {
+    lives_abroad = any each in result.records { @country(each.residence) != @country(to) }
+    if lives_abroad and @country(to) == @country(group.region) and group.stay is some(stay) {
       stay.records.get(rule) == record
     } else {
       record.country_before == @country(record.residence)
@@ -80,8 +81,10 @@ pub fn Rules.begin_stay(self, group: Group, to: Size, route: Size?) -> Stay {
     next.records.push(Record { residence, country_before: @country_of(residence) })
   }
 
-  // A stay in a country goes on from one of its regions to the next.
-  if @country_of(to) == @country_of(group.region) and group.stay is some(stay) {
+  // A stay in a country goes on from one of its regions to the next, until all rules count it.
+  country = @country_of(to)
+  lives_abroad = next.records.any(record => record.country_before != country)
+  if lives_abroad and country == @country_of(group.region) and group.stay is some(stay) {
     next.months_in_country = stay.months_in_country
     for rule, edit record in next.records {
       record.country_before = stay.records[rule].country_before

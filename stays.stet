@@ -18,7 +18,8 @@ pub data Stay {
   months: Size = 0,
   // The region that they came from.
   origin: Size,
-  // Like `months`, but a move to another region of the same country doesn't restart it.
+  // Like `months`, but a move to another region of the same country only restarts it once every
+  // threshold has them living in that country.
   months_in_country: Size,
   // One for each rule of residence.
   records: List<Record>,
