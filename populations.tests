@@ -363,3 +363,33 @@ test "people who keep moving inside a country don't make each year slower than t
   // Each region has its settled people, and newcomers of 1 to 11 months.
   expect projection.state.groups.size == 24
 }
+
+test "a month in which nearly everyone goes back isn't passed over for the later ones" {
+  return_rates = List.filled_by(14, month => 90 * percent / (month + 1))
+  scenario = Scenario {
+    age_groups: [0],
+    countries,
+    regions: [region([each(5, 10, 20, 50, 100, 200)]), region([0])],
+    routes: [route(0, 1, each(1, 2, 5, 10) * percent, return_rates)],
+  }
+
+  expect_rates_followed(scenario, 600)
+}
+
+test "someone who has just come back isn't passed over for setting out again" {
+  scenario = Scenario {
+    age_groups: [0, 60, 120, 180, 240],
+    countries,
+    regions: [region([1, 0, 0, 0, 0]), region([0, 0, 0, 0, 0])],
+    routes: [
+      Route {
+        from: 0,
+        to: 1,
+        move_rates: [10, 20, 30, 40, 50].map(rate => rate * percent),
+        return_rates: [rate_scale],
+      },
+    ],
+  }
+
+  expect_rates_followed(scenario, 600)
+}
