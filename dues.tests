@@ -146,10 +146,14 @@ fn Shortfall.expect_within(self, most: i128) {
   expect @by_month_of_stay.all(parts => parts.abs() <= most)
 }
 
-// Returns numbers up to `most` that are all the same, rise, fall, have gaps, or follow no pattern.
-// Rounding goes wrong most easily where they're regular, and many remainders fill at once.
 fn random_profile(edit rng: random.Rng, count: Size, most: Int) -> List<Int> {
   top = most / [1, 2, 10, 100][rng.below(4)]
+  random_shape(edit rng, count, top)
+}
+
+// Returns numbers up to `top` that are all the same, rise, fall, have gaps, or follow no pattern.
+// Rounding goes wrong most easily where they're regular, and many remainders fill at once.
+fn random_shape(edit rng: random.Rng, count: Size, top: Int) -> List<Int> {
   step = 2 + rng.below(12)
   match rng.below(7) {
     0 | 1 => List.filled(count, top)
@@ -184,6 +188,33 @@ pub fn finely_divided(seed: u32, crowd: Int = 200) -> Scenario {
   Scenario {
     age_groups: List.filled_by(ages, at => at * width),
     countries: List.filled_by(3, _ => Country { threshold: rng.below(15) }),
+    regions,
+    routes,
+  }
+}
+
+// Makes two small regions with a route each way, so that no rates compete, however high they are.
+// Most months, a flow has just one or two people to choose from.
+pub fn few_travelers(seed: u32) -> Scenario {
+  var rng = random.new(seed)
+  (ages, width) = [(1, 1), (4, 3), (5, 60), (12, 12)][rng.below(4)]
+  regions = [0, 1].map(country => Region {
+    country,
+    people: List.filled_by(ages, _ => Int(rng.below(3))),
+    birth_rates: random_profile(edit rng, ages, rate_scale / 500),
+    death_rates: random_profile(edit rng, ages, rate_scale / 500),
+  })
+
+  routes = [0, 1].map(from => {
+    move_rates = random_shape(edit rng, ages, rate_scale / 10 * (1 + rng.below(9)))
+    return_months = [0, 3, 14, 40][rng.below(4)]
+    return_rates = random_shape(edit rng, return_months, rate_scale / 10 * (1 + rng.below(10)))
+    Route { from, to: 1 - from, move_rates, return_rates }
+  })
+
+  Scenario {
+    age_groups: List.filled_by(ages, at => at * width),
+    countries: List.filled_by(2, _ => Country { threshold: rng.below(15) }),
     regions,
     routes,
   }

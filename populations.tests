@@ -1,6 +1,6 @@
 import random
 import ./draws { Draws, Fate }
-import ./dues { Audit, competing, finely_divided }
+import ./dues { Audit, competing, few_travelers, finely_divided }
 import ./model { Model }
 import ./rules { random_scenario }
 import ./scenario { Country, Region, Route }
@@ -209,6 +209,11 @@ test "so is each in a population of thousands, of billions, or near the limit" (
   set_time_limit(120s)
   crowd = [5000, 3 * rate_scale, max_people / 500][seed % 3]
   expect_rates_followed(finely_divided(seed, crowd), 15)
+}
+
+test "so is each for a handful of people, over fifty years" (seed: u32) {
+  set_time_limit(120s)
+  expect_rates_followed(few_travelers(seed), 600)
 }
 
 test "so is each where routes compete for half of a region every month" (seed: u32) {
