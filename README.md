@@ -98,13 +98,14 @@ These hold for every call that returns. Most of the claims are on `advance_month
   the same one, and only one has counted.
 
 **Rounding**
-- A region's actual births and its deaths are each within 1.5 people of what's due over the run, and
-  so within 3 in any year. This never gives way. It takes each person's age group as given.
+- A region's actual births and its deaths are each within 3 people of what's due, over the run and
+  in each year. This never gives way. It takes each person's age group as given.
 - For moves and returns, the proofs start from the *pools* that people are gathered into, by age
   group and month of a stay. Gathering them, and drawing from those same people, is only tested.
   - All that's due from the pools is either given to the route or carried over.
-  - What's carried over for returns is within 1.5 people. So is that for moves, until a route out
-    of the region takes the last people of a pool. With few newcomers, that can come early in a run.
+  - What's carried over for returns is within 3 people, over the run and in each year. So is that
+    for moves, until a route out of the region takes the last people of a pool. With few newcomers,
+    that can come early in a run.
   - Once a pool's people have all been drawn from, each route has taken just the number that it was
     given, however they were split into groups.
 

@@ -19,7 +19,7 @@ pub type Flows {
   all_rates: List<Int>,
   age_groups: Size,
 }
-  // A flow that has its people to itself is always within a person and a half of what's been due.
+  // A flow that has its people to itself is always within 3 people of what's been due.
   claim if @flows.size == 1 { @flows[0].owed.is_within_leeway() }
   claim if @flows.size == 1 {
     every at, rate in @all_rates { @flows[0].rates.get(at) == rate }
@@ -55,6 +55,9 @@ pub spec fn Flows.rates(self, number: Int) -> List<Rate> { @flows.get(number)?.r
 
 pub spec fn Flows.owed(self, number: Int) -> Int { @flows.get(number)?.owed.total else 0 }
 
+// Returns what a flow was owed as the year began.
+pub spec fn Flows.opening(self, number: Int) -> Int { @flows.get(number)?.owed.opening else 0 }
+
 // Returns what a flow is owed or has been given, in parts of a person.
 pub spec fn Flows.credit(self, number: Int, pools: Pools) -> Int {
   @owed(number) + pools.given(number) * person
@@ -71,6 +74,27 @@ pub spec fn Flows.has_rates_of(self, other: Flows) -> Bool {
     and every number, flow in @flows { flow.rates == other.flows[number].rates }
 }
 
+pub spec fn Flows.is_same_year(self, other: Flows) -> Bool {
+  @has_rates_of(other)
+    and every number, flow in @flows { flow.owed.opening == other.flows[number].owed.opening }
+}
+
+pub spec fn Flows.opens_after(self, last_year: Flows) -> Bool {
+  @has_rates_of(last_year) and every number, flow in @flows {
+    was = last_year.flows[number].owed
+    flow.owed.total == was.total
+      and if was.is_within_leeway() {
+        flow.owed.opening == was.total and flow.owed.is_within_leeway()
+      }
+  }
+}
+
+pub fn Flows.start_year(edit self) {
+  claim @opens_after(old self)
+
+  for edit flow in @flows { flow.owed.start_year() }
+}
+
 // Gives each flow its people for the month.
 pub fn Flows.draw(edit self, edit pools: Pools) {
   require pools.portions.is_empty()
@@ -81,7 +105,7 @@ pub fn Flows.draw(edit self, edit pools: Pools) {
       == (old self).credit(number, old pools) + (old self).due(number, old pools)
   }
 
-  claim @has_rates_of(old self)
+  claim @is_same_year(old self)
   claim if @flows.size == 1 { are_for_first_flow(pools.portions) }
   claim pools.census == old pools.census
 
@@ -105,7 +129,7 @@ fn Flows.empty_pools(edit self, edit pools: Pools) {
   }
 
   claim if (old self).are_within_leeway() { @are_within_leeway() or pools.has_run_out() }
-  claim @has_rates_of(old self)
+  claim @is_same_year(old self)
   claim every number in 0..@flows.size {
     @credit(number, pools) + @due(number, pools)
       == (old self).credit(number, old pools) + (old self).due(number, old pools)
@@ -133,7 +157,7 @@ fn Flows.draw_in_turn(edit self, edit pools: Pools) {
     @are_within_leeway() or pools.has_run_out()
   }
 
-  claim @has_rates_of(old self)
+  claim @is_same_year(old self)
   claim every number in 0..@flows.size {
     @credit(number, pools)
       == (old self).credit(number, old pools) + (old self).due(number, old pools)
@@ -175,7 +199,7 @@ fn Flows.share_out(edit self, edit pools: Pools, place: Place) {
     @are_within_leeway() or pools.has_run_out()
   }
 
-  claim @has_rates_of(old self)
+  claim @is_same_year(old self)
   claim every number in 0..@flows.size {
     @credit(number, pools) + @due(number, pools)
       == (old self).credit(number, old pools) + (old self).due(number, old pools)
@@ -215,7 +239,7 @@ fn Flows.divide(edit self, pool: Pool, place: Place) -> List<(Size, Demand)> {
 
   claim every each in result { each.1.place == place }
   claim if pool.people == 0 and (old self).are_within_leeway() { @are_within_leeway() }
-  claim @has_rates_of(old self)
+  claim @is_same_year(old self)
   claim every each, flow in @flows {
     flow.owed.total + taken_by(result, each) * person
       == (old @flows)[each].owed.total + pool.due(flow.rates, @rates_by)

@@ -11,12 +11,14 @@ import ./rounding { Rate, rate_scale }
 pub const person = rate_scale
 const half = person / 2
 
-// The furthest that a total may get ahead or behind over the run. A year can be out by twice this.
-const leeway = person + half
+// The furthest that a total may get ahead or behind, both over the run and in one year.
+const leeway = 3 * person
+
+type WithinLeeway = Int where -leeway <= it <= leeway
 
 // A thin route has a thousand pools that are each due next to nothing, and weighing them all every
 // month would be slow. So a pool is only weighed when it takes an amount past a multiple of this.
-// The leeway has to be such a multiple, or a total could pass it unseen.
+// A total's ceiling has to be such a multiple, or a total could pass it unseen.
 const mark = person / 16
 
 // What a flow asks of one pool this month, and how many it takes.
@@ -70,6 +72,8 @@ pub spec fn are_exhausted(demands: [Demand]) -> Bool {
 // What's been due less what's been taken.
 pub type Ledger {
   pub readonly total: Int = 0,
+  // The total as the year began, or the nearest to it that's within the leeway.
+  pub readonly opening: WithinLeeway = 0,
   pub readonly by_age_group: List<Int>,
   by_month: List<Int> = [],
   // By month of the stay, and then by age group.
@@ -78,16 +82,31 @@ pub type Ledger {
   is_overdue: Bool = false,
 }
 
-// Says that taking some more people would be enough to have the total under its leeway.
-pub spec fn Ledger.can_catch_up(self, people: Int) -> Bool { @total < leeway + people * person }
+// The total is kept from `floor` up to just under `ceiling`.
+fn Ledger.floor(self) -> Int { max(@opening, 0) - leeway }
 
-pub spec fn Ledger.is_ahead(self) -> Bool { @total < -leeway }
+fn Ledger.ceiling(self) -> Int { min(@opening.floor_div(mark), 0) * mark + leeway }
 
-// This spells out the promised bound, so that a wider `leeway` couldn't loosen the claims.
-pub spec fn Ledger.is_within_leeway(self) -> Bool { -3 * person <= 2 * @total < 3 * person }
+// Says that taking some more people would be enough to have the total under its ceiling.
+pub spec fn Ledger.can_catch_up(self, people: Int) -> Bool { @total < @ceiling() + people * person }
+
+pub spec fn Ledger.is_ahead(self) -> Bool { @total < @floor() }
+
+// This spells out the promised bounds, so that a wider `leeway` couldn't loosen the claims.
+pub spec fn Ledger.is_within_leeway(self) -> Bool {
+  @floor() <= @total < @ceiling()
+    and -3 * person <= @total <= 3 * person
+    and -3 * person <= @total - @opening <= 3 * person
+}
 
 pub fn Ledger.new(age_groups: Size) -> Ledger {
   Ledger { by_age_group: List.filled(age_groups, 0) }
+}
+
+pub fn Ledger.start_year(edit self) {
+  claim if (old self).is_within_leeway() { @opening == @total and @is_within_leeway() }
+
+  @opening = @total.clamp(-leeway, leeway)
 }
 
 // Charges what's due from the pools of one month of a stay, if it's too slight to change anything,
@@ -154,24 +173,25 @@ pub fn Ledger.charge_and_guess(edit self, edit demand: Demand) -> Bool {
 pub fn Ledger.settle(edit self, edit demands: [Demand], nudge: Int) {
   // Whoever is taken comes off the total, which ends within its leeway if there are enough people.
   claim @total + taken(demands) * person == old @total + taken(old demands) * person
-  claim @total < leeway or are_exhausted(demands)
-  claim @total >= min(old @total, -leeway)
-  claim if (old self).can_catch_up(spare(old demands)) { @total < leeway }
+  claim @total < @ceiling() or are_exhausted(demands)
+  claim @total >= min(old @total, @floor())
+  claim if (old self).can_catch_up(spare(old demands)) { @total < @ceiling() }
   claim every at, demand in demands {
     demand.most == (old demands)[at].most and demand.place == (old demands)[at].place
   }
 
   @top_up(edit demands, nudge)
   while @exchange_one(edit demands) {}
-  @is_overdue = @total >= leeway
+  @is_overdue = @total >= @ceiling()
 }
 
 // Takes people until the total is at the nearest whole person. It uses its leeway where that would
 // favor an age group or a month of a stay, or pass one over.
 fn Ledger.top_up(edit self, edit demands: [Demand], nudge: Int) {
-  while @total - person >= -leeway {
+  while @total - person >= @floor() {
     at = @furthest_behind(demands) else break
-    if @total < leeway and @total + nudge + @urgency(demands[at]) < half { break }
+    lean = nudge + @urgency(demands[at]) + @strain(demands[at])
+    if @total < @ceiling() and @total + lean < half { break }
     @take_one(edit demands[at])
   }
 }
@@ -250,6 +270,21 @@ fn Ledger.urgency(self, demand: Demand) -> Int {
 // Returns how far an amount is above one person, or below none. In between, it's within a person
 // of what's due whether or not another is taken.
 fn excess(owed: Int) -> Int { owed - owed.clamp(0, person) }
+
+// Returns how much further behind a pool's age group and month are than those that have strayed
+// furthest either way. Other pools then hold back for one that's far behind, or the total would
+// have no leeway left when that one next has people.
+fn Ledger.strain(self, demand: Demand) -> Int {
+  strain(@by_age_group, demand.age_group) + strain(@by_month, demand.place.month)
+}
+
+fn strain(owed: [Int], at: Size) -> Int {
+  var highest = owed[at], lowest = owed[at]
+  for each in owed { (highest, lowest) = (max(highest, each), min(lowest, each)) }
+  2 * strayed(owed[at]) - strayed(highest) - strayed(lowest)
+}
+
+fn strayed(owed: Int) -> Int { owed - owed.clamp(-leeway / 2, leeway / 2) }
 
 pub fn Ledger.charge(edit self, demand: Demand) {
   @make_room(demand.place.month)

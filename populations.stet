@@ -81,12 +81,14 @@ export fn Projection.advance_month(edit self) fails Problem {
   }
 
   // A region's births and deaths are what its rates ask of those who began the month, apart from
-  // what's carried over. That's never more than a person and a half.
+  // what's carried over. That's never more than 3 people, over the run or since the year began.
   claim if succeeds {
     every region, births in @state.rates.births {
       born = @state.books.births_in(region)
         - if is_new_year { 0 } else { was.books.births_in(region) }
-      is_paid_or_owed(births, was.rates.births[region], born, was.groups, region, was.rates.ages)
+      earlier = was.rates.births[region]
+      is_paid_or_owed(births, earlier, born, was.groups, region, was.rates.ages)
+        and births.opening(0) == if is_new_year { earlier.owed(0) } else { earlier.opening(0) }
     }
   }
 
@@ -94,7 +96,9 @@ export fn Projection.advance_month(edit self) fails Problem {
     every region, deaths in @state.rates.deaths {
       died = @state.books.deaths_in(region)
         - if is_new_year { 0 } else { was.books.deaths_in(region) }
-      is_paid_or_owed(deaths, was.rates.deaths[region], died, was.groups, region, was.rates.ages)
+      earlier = was.rates.deaths[region]
+      is_paid_or_owed(deaths, earlier, died, was.groups, region, was.rates.ages)
+        and deaths.opening(0) == if is_new_year { earlier.owed(0) } else { earlier.opening(0) }
     }
   }
 

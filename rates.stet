@@ -43,7 +43,7 @@ pub spec fn due(groups: [Group], region: Int, rates: [Rate], ages: AgeGroups) ->
 }
 
 // Says that what a region's births or deaths were due in a month was taken, or is now owed, and
-// that what's owed is within a person and a half of nothing.
+// that what's owed is within 3 people of nothing, and of what was owed as the year began.
 pub spec fn is_paid_or_owed(
   now: Flows,
   was: Flows,
@@ -54,7 +54,8 @@ pub spec fn is_paid_or_owed(
 ) -> Bool {
   now.rates(0) == was.rates(0)
     and now.owed(0) + taken * rate_scale == was.owed(0) + due(groups, region, was.rates(0), ages)
-    and -3 * rate_scale <= 2 * now.owed(0) < 3 * rate_scale
+    and -3 * rate_scale <= now.owed(0) <= 3 * rate_scale
+    and -3 * rate_scale <= now.owed(0) - now.opening(0) <= 3 * rate_scale
 }
 
 // Returns how many people belong in one of a region's pools.
@@ -118,6 +119,26 @@ pub fn Rates.new(scenario: Scenario) -> Rates {
   }
 }
 
+spec fn all_open_after(now: [Flows], last_year: [Flows]) -> Bool {
+  now.size == last_year.size and every at, flows in now { flows.opens_after(last_year[at]) }
+}
+
+pub spec fn Rates.opens_after(self, last_year: Rates) -> Bool {
+  all_open_after(@births, last_year.births)
+    and all_open_after(@deaths, last_year.deaths)
+    and all_open_after(@moves, last_year.moves)
+    and all_open_after(@returns, last_year.returns)
+}
+
+pub fn Rates.start_year(edit self) {
+  claim @opens_after(old self)
+
+  for edit flows in @births { flows.start_year() }
+  for edit flows in @deaths { flows.start_year() }
+  for edit flows in @moves { flows.start_year() }
+  for edit flows in @returns { flows.start_year() }
+}
+
 fn Rates.empty_by_region(self) -> List<Pools> { List.filled(@routes_from.size, Pools.new()) }
 
 // Returns each region's pools. Here and below, the groups have to be in order of region and age.
@@ -140,6 +161,7 @@ pub fn Rates.draw_births(edit self, take by_region: List<Pools>) -> List<Size> {
   claim every region, pools in old by_region {
     (now, was) = (@births[region], (old @births)[region])
     now.rates(0) == was.rates(0)
+      and now.opening(0) == was.opening(0)
       and now.owed(0) + result[region] * rate_scale
         == was.owed(0) + pools.due(was.rates(0), :age_group)
   }
@@ -169,6 +191,7 @@ fn draw_each(edit flows: [Flows], edit by_region: [Pools]) {
 
 spec fn has_drawn(now: Flows, was: Flows, pools: Pools, fresh: Pools) -> Bool {
   now.rates(0) == was.rates(0)
+    and now.opening(0) == was.opening(0)
     and now.owed(0) + pools.given(0) * rate_scale
       == was.owed(0) + fresh.due(was.rates(0), :age_group)
     and pools.census == fresh.census
@@ -183,6 +206,7 @@ pub fn Rates.plan_deaths(edit self, take by_region: List<Pools>) -> Deaths {
   claim every region, pools in old by_region {
     (now, was, plan) = (@deaths[region], (old @deaths)[region], result.by_region[region])
     now.rates(0) == was.rates(0)
+      and now.opening(0) == was.opening(0)
       and now.owed(0) + plan.to_take(0) * rate_scale
         == was.owed(0) + pools.due(was.rates(0), :age_group)
       and plan.undrawn == pools.census

@@ -71,6 +71,9 @@ pub fn State.start_year(edit self) {
     @books.births_in(region) == 0 and @books.deaths_in(region) == 0
   }
 
+  claim @rates.opens_after(old @rates)
+
+  @rates.start_year()
   @books.start_year()
   @gaps.start_year()
 }
@@ -80,6 +83,10 @@ pub fn State.draw_births(edit self, take pools: List<Pools>) -> List<Size> {
   proved require pools.size == @rates.births.size and are_pooled(@groups, pools, @rates.ages)
 
   claim result.size == @rates.births.size == old @rates.births.size
+  claim every region, flows in @rates.births {
+    flows.opening(0) == (old @rates.births)[region].opening(0)
+  }
+
   claim every region, flows in @rates.births {
     is_paid_or_owed(
       flows,
@@ -96,6 +103,10 @@ pub fn State.draw_births(edit self, take pools: List<Pools>) -> List<Size> {
 
 pub fn State.remove_dead(edit self, take pools: List<Pools>) {
   proved require pools.size == @rates.deaths.size and are_pooled(@groups, pools, @rates.ages)
+
+  claim every region, flows in @rates.deaths {
+    flows.opening(0) == (old @rates.deaths)[region].opening(0)
+  }
 
   claim every region, flows in @rates.deaths {
     died = @books.deaths_in(region) - (old @books).deaths_in(region)
