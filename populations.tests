@@ -398,3 +398,15 @@ test "someone who has just come back isn't passed over for setting out again" {
 
   expect_rates_followed(scenario, 600)
 }
+
+// Sixths can't be written exactly, so these rates add up to just under 100%.
+test "the last of several equal routes gets its share of a large region" {
+  rate = each(rate_scale, rate_scale - percent / 100) / 6
+  var routes = List<Route>()
+  for from in 0..7 {
+    for step in 1..7 { routes.push(route(from, (from + step) % 7, rate)) }
+  }
+
+  regions = List.filled_by(7, at => region([1_000_000 * (at + 1)]))
+  expect_rates_followed(Scenario { age_groups: [0], countries, regions, routes }, 120)
+}
