@@ -20,8 +20,6 @@ pub type Audit {
   deaths: List<Shortfall>,
   moves: List<Shortfall>,
   returns: List<Shortfall>,
-  // The regions whose routes have taken the last people of an age group in a month of a stay.
-  drained: Set<Int> = Set(),
 }
 
 pub fn Audit.new(take scenario: Scenario) -> Audit {
@@ -48,8 +46,6 @@ fn in_parts(people: Int, rate: Int = rate_scale) -> i128 { i128(people) * rate }
 pub fn Audit.add_month(edit self, draws: Draws) {
   for region, people in draws.babies { @births[region].add_to_total(-in_parts(people)) }
 
-  // By region, age group and month of a stay.
-  var set_out = Set<(Int, Int, Int)>(), stayed = Set<(Int, Int, Int)>()
   for fate in draws.fates {
     group = fate.group
     region = @scenario.regions[group.region]
@@ -67,7 +63,6 @@ pub fn Audit.add_month(edit self, draws: Draws) {
     for move in fate.moves {
       if move.route is some(route) {
         @moves[route].add(age_group, month, -in_parts(move.people))
-        set_out.add((group.region, age_group, month))
       } else {
         returned += move.people
       }
@@ -83,11 +78,7 @@ pub fn Audit.add_month(edit self, draws: Draws) {
       due = in_parts(left - returned, route.move_rates[age_group])
       @moves[number].add(age_group, month, due)
     }
-
-    if fate.moves.sum(move => move.people) < left { stayed.add((group.region, age_group, month)) }
   }
-
-  for (region, _, _) in set_out.difference(stayed) { @drained.add(region) }
 }
 
 // A rate of 0 takes nobody, and one of 100% takes everyone, as do routes that add up to it.
@@ -127,17 +118,8 @@ pub fn Audit.start_year(edit self) {
   for edit flow in @returns { flow.this_year = 0 }
 }
 
-// If `may_give_way`, the routes out of a drained region only have to keep from getting ahead.
-pub fn Audit.expect_within(self, people: Int, may_give_way: Bool) {
-  most = in_parts(people)
-  for flow in @births + @deaths + @returns { flow.expect_within(most) }
-  for at, flow in @moves {
-    if may_give_way and @drained.has(@scenario.routes[at].from) {
-      expect flow.whole_run >= -most
-    } else {
-      flow.expect_within(most)
-    }
-  }
+pub fn Audit.expect_within(self, people: Int) {
+  for flow in @births + @deaths + @moves + @returns { flow.expect_within(in_parts(people)) }
 }
 
 fn Shortfall.expect_within(self, most: i128) {
@@ -256,5 +238,28 @@ pub fn competing(seed: u32, crowd: Int, leaving: Int) -> Scenario {
     countries: List.filled_by(3, _ => Country { threshold: rng.below(4) }),
     regions,
     routes,
+  }
+}
+
+// Makes one region with up to a dozen routes out of it, whose rates add up to `leaving`. Everyone
+// is back within two months, so the routes go on competing for as long as the run lasts.
+pub fn hub(seed: u32, crowd: Int, leaving: Int) -> Scenario {
+  var rng = random.new(seed)
+  (ages, width) = [(4, 3), (2, 1), (1, 1)][rng.below(3)]
+  spokes = 2 + rng.below(11)
+  turnover = List.filled(ages, rate_scale / [10, 100, 1000][rng.below(3)])
+  people = random_shape(edit rng, ages, crowd)
+  center = Region { country: 0, people, birth_rates: turnover, death_rates: turnover }
+  by_age = List.filled_by(ages, _ => competing_rates(edit rng, spokes, leaving))
+  Scenario {
+    age_groups: List.filled_by(ages, at => at * width),
+    countries: [Country { threshold: 0 }],
+    regions: [center] + List.filled(spokes, Region { ..center, people: List.filled(ages, 0) }),
+    routes: List.filled_by(spokes, at => Route {
+      from: 0,
+      to: at + 1,
+      move_rates: by_age.map(rates => rates[at]),
+      return_rates: [rng.below(rate_scale), rate_scale],
+    }),
   }
 }

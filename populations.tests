@@ -1,6 +1,6 @@
 import random
 import ./draws { Draws, Fate }
-import ./dues { Audit, competing, few_travelers, finely_divided }
+import ./dues { Audit, competing, few_travelers, finely_divided, hub }
 import ./model { Model }
 import ./rules { random_scenario }
 import ./scenario { Country, Region, Route }
@@ -180,12 +180,12 @@ fn Projection.watch_month(edit self) -> Draws {
 }
 
 // Runs a scenario, and after each month expects every flow to be within 3 people of what's due.
-fn expect_rates_followed(scenario: Scenario, months: Int, may_give_way: Bool = false) {
+fn expect_rates_followed(scenario: Scenario, months: Int) {
   var projection = Projection.new(scenario), audit = Audit.new(scenario)
   for month in 0..months {
     if month % 12 == 0 { audit.start_year() }
     audit.add_month(projection.watch_month())
-    audit.expect_within(3, may_give_way)
+    audit.expect_within(3)
   }
 }
 
@@ -222,11 +222,18 @@ test "so is each where routes compete for half of a region every month" (seed: u
   expect_rates_followed(competing(seed, crowd, 50 * percent), 15)
 }
 
-test "the bounds only give way for routes that have run out of people" (seed: u32) {
+test "so is each where they compete for nearly all of it, or all" (seed: u32) {
   set_time_limit(120s)
   crowd = [10, 1000, 3 * rate_scale, max_people / 500][seed % 4]
   leaving = [90 * percent, rate_scale - percent / 10, rate_scale][seed % 3]
-  expect_rates_followed(competing(seed, crowd, leaving), 15, may_give_way: true)
+  expect_rates_followed(competing(seed, crowd, leaving), 15)
+}
+
+test "so is each where a dozen routes compete for years" (seed: u32) {
+  set_time_limit(120s)
+  crowd = [10, 1000, 3 * rate_scale][seed % 3]
+  staying = [50 * percent, 40 * percent, 10 * percent, percent, percent / 100, 1, 0][seed % 7]
+  expect_rates_followed(hub(seed, crowd, rate_scale - staying), 60)
 }
 
 // Only one month of the stay has anyone in it at a time, so the months never meet to be compared.
