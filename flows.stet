@@ -114,13 +114,19 @@ pub fn Flows.draw(edit self, edit pools: Pools) {
 
   if @flows.is_empty() { return }
 
-  // Pools that have to be emptied come first, so that the others can make up for their rounding.
-  @empty_pools(edit pools)
+  // Pools that are shared out come first, so that the others can make up for their rounding.
+  @share_busy_pools(edit pools)
   @draw_in_turn(edit pools)
 }
 
-// Shares out each pool whose rates add up to 100%.
-fn Flows.empty_pools(edit self, edit pools: Pools) {
+// Returns whether rates that add up to so much have to be rounded together. If they drew in turn,
+// they could leave behind someone who has to go, or the first flows could leave the last too few.
+fn Flows.is_busy(self, pool: Pool) -> Bool {
+  rate = @all_rates[@rates_by.index(pool)]
+  pool.people > 0 and (rate == rate_scale or (@flows.size > 1 and rate > rate_scale / 2))
+}
+
+fn Flows.share_busy_pools(edit self, edit pools: Pools) {
   proved require pools.are_whole()
 
   claim pools.are_whole()
@@ -138,9 +144,7 @@ fn Flows.empty_pools(edit self, edit pools: Pools) {
   for month in 0..pools.by_month.size {
     for at in 0..pools.by_month[month].size {
       place = Place { month, at }
-      if @all_rates[@rates_by.index(pools.at(place))] == rate_scale {
-        @share_out(edit pools, place)
-      }
+      if @is_busy(pools.at(place)) { @share_out(edit pools, place) }
     }
   }
 }
@@ -184,11 +188,10 @@ fn Flows.draw_in_turn(edit self, edit pools: Pools) {
   }
 }
 
-// Gives out everyone in a pool whose rates add up to 100%.
+// Gives all the flows their people from a busy pool.
 fn Flows.share_out(edit self, edit pools: Pools, place: Place) {
   proved require pools.are_whole()
-  proved require pools.find(place) is some(pool)
-    and @all_rates.get(@rates_by.index(pool)) == rate_scale
+  proved require pools.find(place) is some(pool) and @may_share(pool)
 
   claim pools.are_whole()
   claim if @flows.size == 1 and are_for_first_flow(old pools.portions) {
@@ -219,6 +222,10 @@ fn Flows.share_out(edit self, edit pools: Pools, place: Place) {
         == charged.credit(each, old pools) + taken_by(demands[..at], each) * person
     }
 
+    invariant pools.find(place) is some(now)
+      and now.people == pool.people
+      and now.left == pool.left - taken_by_all(demands[..at])
+
     @flows[number].give(number, edit pools, demand)
   }
 
@@ -229,16 +236,25 @@ fn Flows.share_out(edit self, edit pools: Pools, place: Place) {
   pools.close(place)
 }
 
+spec fn Flows.may_share(self, pool: Pool) -> Bool {
+  pool.people > 0 and (@flows.size > 1 or @all_rates.get(@rates_by.index(pool)) == rate_scale)
+}
+
 spec fn taken_by(demands: [(Size, Demand)], number: Int) -> Int {
   demands.sum(each => if each.0 == number { each.1.taken } else { 0 })
 }
 
+spec fn taken_by_all(demands: [(Size, Demand)]) -> Int { demands.sum(each => each.1.taken) }
+
 // Charges the flows for such a pool, and returns what each of them takes from it.
 fn Flows.divide(edit self, pool: Pool, place: Place) -> List<(Size, Demand)> {
-  proved require pool.left == pool.people and @all_rates.get(@rates_by.index(pool)) == rate_scale
+  proved require pool.left == pool.people and @may_share(pool)
 
   claim every each in result { each.1.place == place }
-  claim if pool.people == 0 and (old self).are_within_leeway() { @are_within_leeway() }
+  claim if (old self).are_within_leeway() {
+    @are_within_leeway() or taken_by_all(result) >= pool.left
+  }
+
   claim @is_same_year(old self)
   claim every each, flow in @flows {
     flow.owed.total + taken_by(result, each) * person
@@ -253,10 +269,12 @@ fn Flows.divide(edit self, pool: Pool, place: Place) -> List<(Size, Demand)> {
           + if each < number { pool.due(other.rates, @rates_by) } else { 0 }
     }
 
-    invariant if @flows.size == 1 { demands.sum(each => each.1.least) == number * pool.people }
-    invariant if @flows.size == 1 or pool.people == 0 {
+    invariant if @flows.size == 1 { taken_by_all(demands) == number * pool.people }
+    invariant if @flows.size == 1 {
       every each, other in @flows { other.owed.total == (old @flows)[each].owed.total }
     }
+
+    invariant if (old self).are_within_leeway() { can_be_settled(@flows, demands) }
 
     rate = flow.rates[@rates_by.index(pool)]
     if rate == 0 { continue }
@@ -265,15 +283,47 @@ fn Flows.divide(edit self, pool: Pool, place: Place) -> List<(Size, Demand)> {
     demands.push((number, demand))
   }
 
-  for _ in demands.sum(each => each.1.least)..pool.left {
-    next = demands.find_max_by(
-      ((number, demand)) => @flows[number].owed.priority_among_flows(demand)
-    ) else panic("the rates add up to 100%")
-    edit chosen = demands[next]
-    @flows[chosen.0].owed.take_one(edit chosen.1)
+  must_all_go = @all_rates[@rates_by.index(pool)] == rate_scale
+  round_up(edit @flows, edit demands, pool.left, must_all_go)
+  demands
+}
+
+// Says that no flow is too far ahead, and that any that's too far behind has one of the demands.
+spec fn can_be_settled(flows: [Flow], demands: [(Size, Demand)]) -> Bool {
+  every number, flow in flows {
+    not flow.owed.is_ahead()
+      and (flow.owed.can_catch_up(0) or any each in demands { each.0 == number })
+  }
+}
+
+// Gives the rest of a pool's people to the highest bidders, one at a time, while they're wanted.
+fn round_up(edit flows: [Flow], edit demands: [(Size, Demand)], people: Size, must_all_go: Bool) {
+  claim every each, flow in flows {
+    was = (old flows)[each]
+    flow.rates == was.rates
+      and flow.owed.opening == was.owed.opening
+      and flow.owed.total + taken_by(demands, each) * person
+        == was.owed.total + taken_by(old demands, each) * person
   }
 
-  demands
+  claim every at, each in demands { each.1.place == (old demands)[at].1.place }
+  claim if taken_by_all(old demands) == people { identical(flows, old flows) }
+  claim if can_be_settled(old flows, old demands) and taken_by_all(demands) < people {
+    every flow in flows { flow.owed.is_within_leeway() }
+  }
+
+  for count in demands.sum(each => each.1.taken)..people {
+    invariant taken_by_all(demands) >= count
+    invariant if can_be_settled(old flows, old demands) and not must_all_go {
+      can_be_settled(flows, demands)
+    }
+
+    next = demands.find_max_by(((number, demand)) => flows[number].owed.bid(demand))
+      else panic("a busy pool has a rate")
+    edit chosen = demands[next]
+    if not must_all_go and not flows[chosen.0].owed.bid(chosen.1).wants_one() { return }
+    flows[chosen.0].owed.take_one(edit chosen.1)
+  }
 }
 
 // What several flows are owed in all. Each leans a little against the others' rounding, or routes

@@ -257,9 +257,20 @@ fn Ledger.priority(self, demand: Demand) -> Int {
     + 3 * @urgency(demand)
 }
 
-// Returns how strong a claim this flow has on someone who has to go with one flow or another.
-pub fn Ledger.priority_among_flows(self, demand: Demand) -> Int {
-  @total + 4 * excess(@total) + @priority(demand)
+// How strong a claim a flow has on the next person of a pool that's being shared out.
+pub data Bid { is_overdue: Bool, has_leeway: Bool, priority: Int }
+
+Bid is Ordered
+
+// A priority adds up four amounts, so this has each of them rounded up from about a half.
+pub fn Bid.wants_one(self) -> Bool { @is_overdue or (@has_leeway and @priority >= 4 * half) }
+
+pub fn Ledger.bid(self, demand: Demand) -> Bid {
+  Bid {
+    is_overdue: @total >= @ceiling(),
+    has_leeway: @total - person >= @floor(),
+    priority: @total + 4 * excess(@total) + @priority(demand),
+  }
 }
 
 // Returns how much a pool's age group and month call for taking someone, or if negative, against.

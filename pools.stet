@@ -11,10 +11,13 @@ import ./rounding { Fraction, Rate, Rest, Share }
 pub data Pool {
   month: Size,
   age_group: Size,
+  // This is 0 once the pool has been closed.
   people: Size,
   // Those whom no flow has taken.
   left: Size,
-} where left <= people
+} where left <= people or people == 0
+
+pub spec fn Pool.is_whole(self) -> Bool { @left == @people or @people == 0 }
 
 // What a list of rates has an item for.
 pub type RatesBy = age_group | month_of_stay
@@ -82,7 +85,7 @@ pub type Pools {
   }
   claim every turn, each in @portions { each.turn == turn and @is_unstarted(each) }
   claim every row in @by_month, pool in row {
-    pool.left == pool.people or (not @portions.is_empty() and pool.left > 0) or @has_run_out()
+    pool.is_whole() or (not @portions.is_empty() and pool.left > 0) or @has_run_out()
   }
 
 // Says that a month's pools have got as far as an age group.
@@ -105,7 +108,7 @@ pub spec fn Pools.has_run_out(self) -> Bool {
 
 // Says that nobody has been taken from a pool that anything is still due from.
 pub spec fn Pools.are_whole(self) -> Bool {
-  every row in @by_month, pool in row { pool.left == pool.people }
+  every row in @by_month, pool in row { pool.is_whole() }
 }
 
 pub spec fn row_due(row: [Pool], rates: [Rate], rates_by: RatesBy) -> Int {
@@ -175,9 +178,7 @@ pub spec fn Pools.find(self, place: Place) -> Pool? { @by_month.get(place.month)
 
 pub spec fn Pools.are_whole_except(self, place: Place) -> Bool {
   every month, row in @by_month {
-    every at, pool in row {
-      pool.left == pool.people or (month == place.month and at == place.at)
-    }
+    every at, pool in row { pool.is_whole() or (month == place.month and at == place.at) }
   }
 }
 
@@ -205,7 +206,7 @@ pub fn Pools.give(edit self, place: Place, flow: Size, people: Size, head_start:
   @portions.push(Portion { month: place.month, age_group: pool.age_group, flow, share, turn })
 }
 
-// Says that nothing more is due from a pool that's been emptied.
+// Says that nothing more is due from a pool that's been shared out.
 pub fn Pools.close(edit self, place: Place) {
   claim every rates: List<Rate>, rates_by: RatesBy {
     @due(rates, rates_by)
