@@ -417,3 +417,29 @@ test "the last of several equal routes gets its share of a large region" {
   regions = List.filled_by(7, at => region([1_000_000 * (at + 1)]))
   expect_rates_followed(Scenario { age_groups: [0], countries, regions, routes }, 120)
 }
+
+// Returns a region with many equal routes out of it, from which everyone is back within two months.
+fn equal_spokes(spokes: Size, people: Int, leaving: Int) -> Scenario {
+  turnover = List.filled(2, percent / 2)
+  center = Region { ..region([people, people]), birth_rates: turnover, death_rates: turnover }
+  move_rates = List.filled(2, leaving / spokes)
+  return_rates: List<Int> = [50 * percent, 100 * percent]
+  Scenario {
+    age_groups: [0, 1],
+    countries,
+    regions: [center] + List.filled(spokes, Region { ..center, people: [0, 0] }),
+    routes: List.filled_by(spokes, at => Route { from: 0, to: at + 1, move_rates, return_rates }),
+  }
+}
+
+test "200 routes that take half of a region between them each get their share" {
+  set_time_limit(120s)
+  expect_rates_followed(equal_spokes(200, 30, 50 * percent), 600)
+}
+
+test "busy routes with the same rate don't all take someone at once" {
+  routes = List.filled_by(20, at => route(0, at + 1, 3 * percent))
+  var projection = start([50] + List.filled(20, 0), routes)
+  projection.advance(1)
+  expect 27 <= projection.year().regions[0].actual.departures <= 33
+}
