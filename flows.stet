@@ -8,6 +8,9 @@ import ./rounding { Fraction, Rate, rate_scale }
 // The golden ratio's fraction. Its multiples cover the range evenly, and fall into no short cycle.
 const golden_step = 618_033_989
 
+// Rounding routes together weighs each of them for each person, which is too slow for thin ones.
+const busy_rate = rate_scale / 10
+
 type Flow { rates: List<Rate>, owed: Ledger, head_start: Fraction = person / 2 }
 
 // Flows that draw on the same people, such as the routes out of a region. They're known by their
@@ -123,7 +126,7 @@ pub fn Flows.draw(edit self, edit pools: Pools) {
 // they could leave behind someone who has to go, or the first flows could leave the last too few.
 fn Flows.is_busy(self, pool: Pool) -> Bool {
   rate = @all_rates[@rates_by.index(pool)]
-  pool.people > 0 and (rate == rate_scale or (@flows.size > 1 and rate > rate_scale / 2))
+  pool.people > 0 and (rate == rate_scale or (@flows.size > 1 and rate > busy_rate))
 }
 
 fn Flows.share_busy_pools(edit self, edit pools: Pools) {
@@ -297,6 +300,7 @@ spec fn can_be_settled(flows: [Flow], demands: [(Size, Demand)]) -> Bool {
 }
 
 // Gives the rest of a pool's people to the highest bidders, one at a time, while they're wanted.
+// What the flows are owed in all counts too, or those with the same rate would all round one way.
 fn round_up(edit flows: [Flow], edit demands: [(Size, Demand)], people: Size, must_all_go: Bool) {
   claim every each, flow in flows {
     was = (old flows)[each]
@@ -321,7 +325,9 @@ fn round_up(edit flows: [Flow], edit demands: [(Size, Demand)], people: Size, mu
     next = demands.find_max_by(((number, demand)) => flows[number].owed.bid(demand))
       else panic("a busy pool has a rate")
     edit chosen = demands[next]
-    if not must_all_go and not flows[chosen.0].owed.bid(chosen.1).wants_one() { return }
+    together = flows.sum(flow => flow.owed.by_age_group[chosen.1.age_group])
+    nudge = (together - person / 2).clamp(-2 * person, 2 * person)
+    if not must_all_go and not flows[chosen.0].owed.bid(chosen.1).wants_one(nudge) { return }
     flows[chosen.0].owed.take_one(edit chosen.1)
   }
 }

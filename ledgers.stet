@@ -263,7 +263,9 @@ pub data Bid { is_overdue: Bool, has_leeway: Bool, priority: Int }
 Bid is Ordered
 
 // A priority adds up four amounts, so this has each of them rounded up from about a half.
-pub fn Bid.wants_one(self) -> Bool { @is_overdue or (@has_leeway and @priority >= 4 * half) }
+pub fn Bid.wants_one(self, nudge: Int) -> Bool {
+  @is_overdue or (@has_leeway and @priority + nudge >= 4 * half)
+}
 
 pub fn Ledger.bid(self, demand: Demand) -> Bid {
   Bid {
