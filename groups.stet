@@ -61,6 +61,24 @@ pub spec fn headcount(groups: [Group], rule: Int, region: Int) -> Int {
 
 pub spec fn total(groups: [Group]) -> Int { groups.sum(group => group.people) }
 
+// Returns how many people are in a region, of one age, and at the same point of the same stay.
+pub spec fn alike(groups: [Group], region: Size, age: Size, stay: Stay?) -> Int {
+  groups.sum(group => {
+    if group.region == region and group.age == age and group.stay == stay {
+      group.people
+    } else {
+      0
+    }
+  })
+}
+
+// Says that two lists have the same people, however they're split into groups.
+pub spec fn are_same_people(a: [Group], b: [Group]) -> Bool {
+  every region: Size, age: Size, stay: Stay? {
+    alike(a, region, age, stay) == alike(b, region, age, stay)
+  }
+}
+
 // Orders groups by region and age, which is quick, and saves `merged` from leaping about in memory.
 pub fn presorted(take groups: List<Group>) -> List<Group> {
   claim total(result) == total(old groups)
@@ -76,6 +94,7 @@ pub fn presorted(take groups: List<Group>) -> List<Group> {
 
 // Sorts the groups, joins those that have become alike, and drops the empty ones.
 pub fn merged(take groups: List<Group>) -> List<Group> {
+  claim are_same_people(result, old groups)
   claim total(result) == total(old groups)
   claim every rule: Int, region: Int {
     headcount(result, rule, region) == headcount(old groups, rule, region)
@@ -94,6 +113,7 @@ pub fn merged(take groups: List<Group>) -> List<Group> {
   spec sorted = groups
   var joined = List<Group>()
   for at, group in take groups {
+    invariant are_same_people(joined, sorted[..at])
     invariant total(joined) == total(sorted[..at])
     invariant every rule: Int, region: Int {
       headcount(joined, rule, region) == headcount(sorted[..at], rule, region)

@@ -2,7 +2,7 @@
 
 import ./books { Books }
 import ./gaps { Gaps, View }
-import ./groups { Group, headcount, merged, no_rule, presorted, total }
+import ./groups { Group, are_same_people, headcount, merged, no_rule, presorted, total }
 import ./histories { History, fits_history }
 import ./pools { Pools, a_finished_plan_has_taken_all }
 import ./rates { Move, Rates, are_pooled, in_pool, is_paid_or_owed }
@@ -383,6 +383,8 @@ pub fn State.add_babies(edit self, babies: [Size]) {
 }
 
 pub fn State.merge_groups(edit self) {
+  // Nobody takes on another's age or stay, which could have them counted early or late.
+  claim are_same_people(@groups, old @groups)
   claim if (old self).is_still() { @is_still() }
   claim total(@groups) == total(old @groups)
 
