@@ -73,6 +73,14 @@ fn Book.add_moves(edit self, from: Size, to: Size, people: Size) {
 
 // The book of where people are, and a book for each rule of residence.
 pub type Books { pub readonly actual: Book, pub readonly recorded: List<Book> }
+  // Each rule records just the births and deaths that happened, and the births where they did.
+  claim every book in @recorded {
+    book.accounts.sum(account => account.deaths) == @actual.accounts.sum(account => account.deaths)
+      and book.accounts.size == @actual.accounts.size
+      and every region, account in book.accounts {
+        account.births == @actual.accounts[region].births
+      }
+  }
 
 pub spec fn Books.closing(self, rule: Int, region: Int) -> Int {
   book = @recorded.get(rule) else @actual
@@ -116,6 +124,10 @@ pub spec fn Books.has_deaths_of(self, other: Books) -> Bool {
 
 pub spec fn Books.adds_only_moves_to(self, earlier: Books) -> Bool {
   @opens_like(earlier) and @has_births_of(earlier) and @has_deaths_of(earlier)
+}
+
+pub spec fn Books.migrations_from(self, rule: Int, region: Int) -> Int {
+  @recorded.get(rule)?.accounts.get(region)?.departures else 0
 }
 
 // Returns the crossings in the book that a country's regions are reported from.
@@ -215,6 +227,11 @@ pub fn Books.add_moves(edit self, from: Size, to: Size, people: Size) {
 
 pub fn Books.add_migrations(edit self, rule: Size, from: Size, to: Size, people: Size) {
   claim @opens_like(old self)
+  claim every each: Int, region: Int {
+    @migrations_from(each, region)
+      == (old self).migrations_from(each, region)
+        + if each == rule and region == from { people } else { 0 }
+  }
 
   @recorded[rule].add_moves(from, to, people)
 }

@@ -103,6 +103,12 @@ pub spec fn Rules.is_due(self, rule: Int, group: Group) -> Bool {
   @thresholds.get(rule) is some(threshold) and months + 1 >= threshold
 }
 
+// Returns how many of a group a rule has living in a region, and due to leave it this month.
+pub spec fn Rules.due_to_leave(self, rule: Int, region: Int, group: Group) -> Int {
+  is_away = group.home(rule) == region and group.region != region
+  if is_away and @is_due(rule, group) { group.people } else { 0 }
+}
+
 // Returns whether a rule should now move the residence of people who are staying in a region.
 pub fn Rules.is_migration(self, rule: Size, region: Size, stay: Stay) -> Bool {
   residence = stay.records[rule].residence

@@ -113,6 +113,7 @@ pub fn State.remove_dead(edit self, take pools: List<Pools>) {
     is_paid_or_owed(flows, (old @rates.deaths)[region], died, old @groups, region, @rates.ages)
   }
 
+  claim @books.has_moves_of(old @books)
   claim @books.opens_like(old @books) and @books.has_births_of(old @books)
   claim total(@groups) + @books.deaths() == total(old @groups) + (old @books).deaths()
   claim if (old self).is_still() { @is_still() }
@@ -149,6 +150,7 @@ pub fn State.move_people(edit self) {
 
   claim total(@groups) == total(old @groups)
   claim @books.adds_only_moves_to(old @books)
+  claim identical(@books.recorded, old @books.recorded)
 
   // Those who arrive are kept apart until the end, so that nobody moves twice in a month.
   var arrived = List<Group>(), moves = @rates.plan_moves(@groups)
@@ -255,7 +257,18 @@ pub fn State.pass_month(edit self) {
   claim @books.adds_only_moves_to(old @books)
   claim @months == old @months + 1 and @is_still()
 
+  // It records the departures of just those whose stay elsewhere reaches a threshold.
+  claim every rule: Size, region: Int {
+    @books.migrations_from(rule, region) - (old @books).migrations_from(rule, region)
+      == (old @groups).sum(group => @rules.due_to_leave(rule, region, group))
+  }
+
   for at in 0..@groups.size {
+    invariant every rule: Size, region: Int {
+      @books.migrations_from(rule, region) - (old @books).migrations_from(rule, region)
+        == (old @groups)[..at].sum(each => @rules.due_to_leave(rule, region, each))
+    }
+
     // Waiting for each group's records to come from memory is much of a large run's time.
     if @groups.get(at + 32)?.stay is some(stay) { stay.records.prefetch(0) }
 
@@ -285,6 +298,11 @@ fn extend_stay(edit group: Group, rates: Rates, rules: Rules, edit books: Books,
 
   claim if (old gaps).agrees_with(old books, rules) { gaps.agrees_with(books, rules) }
   claim group.people == old group.people and books.adds_only_moves_to(old books)
+
+  claim every rule: Size, region: Int {
+    books.migrations_from(rule, region) - (old books).migrations_from(rule, region)
+      == rules.due_to_leave(rule, region, old group)
+  }
 
   // A residence follows people when their stay reaches the threshold, and never before.
   claim group.region == old group.region
@@ -322,6 +340,11 @@ fn extend_stay(edit group: Group, rates: Rates, rules: Rules, edit books: Books,
     invariant every each in 0..rule {
       group.home(each)
         == if rules.is_due(each, old group) { group.region } else { (old group).home(each) }
+    }
+
+    invariant every each: Size, region: Int {
+      books.migrations_from(each, region) - (old books).migrations_from(each, region)
+        == if each < rule { rules.due_to_leave(each, region, old group) } else { 0 }
     }
 
     if rules.is_migration(rule, group.region, stay) {
@@ -364,6 +387,7 @@ fn migrate(
 }
 
 pub fn State.add_babies(edit self, babies: [Size]) {
+  claim @books.has_moves_of(old @books)
   claim @books.opens_like(old @books) and @books.has_deaths_of(old @books)
   claim every region, people in babies {
     @books.births_in(region) == (old @books).births_in(region) + people
