@@ -6,5 +6,8 @@ import ./rates { Move }
 // A group as the month began, and the parts of it that died or left.
 pub data Fate { group: Group, deaths: Size, moves: List<Move> }
 
+// The births to people of one age group and month of a stay.
+pub data Parents { region: Size, age_group: Size, month: Size, babies: Size }
+
 // `babies` is by region.
-pub data Draws { babies: List<Size>, fates: List<Fate> }
+pub data Draws { babies: List<Size>, parents: List<Parents>, fates: List<Fate> }

@@ -28,13 +28,9 @@ pub fn Audit.new(take scenario: Scenario) -> Audit {
   Audit { scenario, births: by_region, deaths: by_region, moves: by_route, returns: by_route }
 }
 
-fn Shortfall.add_to_total(edit self, parts: i128) {
+fn Shortfall.add(edit self, age_group: Int, month: Int, parts: i128) {
   @this_year += parts
   @whole_run += parts
-}
-
-fn Shortfall.add(edit self, age_group: Int, month: Int, parts: i128) {
-  @add_to_total(parts)
   @by_age_group.grow_to(age_group + 1, 0)
   @by_age_group[age_group] += parts
   @by_month_of_stay.grow_to(month + 1, 0)
@@ -44,7 +40,10 @@ fn Shortfall.add(edit self, age_group: Int, month: Int, parts: i128) {
 fn in_parts(people: Int, rate: Int = rate_scale) -> i128 { i128(people) * rate }
 
 pub fn Audit.add_month(edit self, draws: Draws) {
-  for region, people in draws.babies { @births[region].add_to_total(-in_parts(people)) }
+  for each in draws.parents {
+    expect @scenario.regions[each.region].birth_rates[each.age_group] > 0
+    @births[each.region].add(each.age_group, each.month, -in_parts(each.babies))
+  }
 
   for fate in draws.fates {
     group = fate.group
@@ -57,7 +56,8 @@ pub fn Audit.add_month(edit self, draws: Draws) {
     left = group.people - fate.deaths
     deaths = in_parts(group.people, region.death_rates[age_group]) - in_parts(fate.deaths)
     @deaths[group.region].add(age_group, month, deaths)
-    @births[group.region].add_to_total(in_parts(group.people, region.birth_rates[age_group]))
+    births = in_parts(group.people, region.birth_rates[age_group])
+    @births[group.region].add(age_group, month, births)
 
     var returned = 0
     for move in fate.moves {

@@ -1,5 +1,5 @@
 import random
-import ./draws { Draws, Fate }
+import ./draws { Draws, Fate, Parents }
 import ./dues { Audit, competing, few_travelers, finely_divided, hub }
 import ./model { Model }
 import ./rules { random_scenario }
@@ -160,6 +160,15 @@ fn Projection.watch_month(edit self) -> Draws {
   if steps.months % 12 == 0 { steps.start_year() }
 
   pools = steps.rates.pooled(steps.groups)
+  var parents = List<Parents>(), births = copy steps.rates.births, drawn = copy pools
+  for region, edit own in drawn {
+    births[region].draw(edit own)
+    for each in own.portions {
+      (age_group, month) = (each.age_group, each.month)
+      parents.push(Parents { region, age_group, month, babies: each.share.parts })
+    }
+  }
+
   babies = steps.draw_births(pools)
   steps.remove_dead(pools)
   var rates = copy steps.rates, plan = rates.plan_moves(steps.groups), fates = List<Fate>()
@@ -169,6 +178,7 @@ fn Projection.watch_month(edit self) -> Draws {
   }
 
   // What was seen has to be what happens.
+  expect babies == drawn.map(own => own.portions.sum(each => each.share.parts))
   steps.move_people()
   expect steps.groups[fates.size..].map(group => (group.region, group.people)).sorted()
     == fates.flat_map(fate => fate.moves.map(move => (move.to, move.people))).sorted()
@@ -176,7 +186,7 @@ fn Projection.watch_month(edit self) -> Draws {
   steps.add_babies(babies)
   @advance_month()
   expect @state.books.actual.accounts == steps.books.actual.accounts
-  Draws { babies, fates }
+  Draws { babies, parents, fates }
 }
 
 // Runs a scenario, and after each month expects every flow to be within 3 people of what's due.
