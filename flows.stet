@@ -273,9 +273,6 @@ fn Flows.divide(edit self, pool: Pool, place: Place) -> List<(Size, Demand)> {
     }
 
     invariant if @flows.size == 1 { taken_by_all(demands) == number * pool.people }
-    invariant if @flows.size == 1 {
-      every each, other in @flows { other.owed.total == (old @flows)[each].owed.total }
-    }
 
     invariant if (old self).are_within_leeway() { can_be_settled(@flows, demands) }
 

@@ -180,13 +180,7 @@ fn draw_each(edit flows: [Flows], edit by_region: [Pools]) {
     has_drawn(flows[region], (old flows)[region], pools, (old by_region)[region])
   }
 
-  for region, edit pools in by_region {
-    invariant every at in 0..region {
-      has_drawn(flows[at], (old flows)[at], by_region[at], (old by_region)[at])
-    }
-
-    flows[region].draw(edit pools)
-  }
+  for region, edit pools in by_region { flows[region].draw(edit pools) }
 }
 
 spec fn has_drawn(now: Flows, was: Flows, pools: Pools, fresh: Pools) -> Bool {

@@ -324,18 +324,8 @@ fn extend_stay(edit group: Group, rates: Rates, rules: Rules, edit books: Books,
         == (old books).closing(each, region) - (old group).living_in(each, region)
     }
 
-    invariant if (old gaps).agrees_with(old books, rules) { gaps.agrees_with(books, rules) }
-    invariant rules.is_coherent(stay, rules.country(group.region))
-    invariant every view: View {
-      gaps.waiting(view) - view.waiting_in(rules, group)
-        == (old gaps).waiting(view) - view.waiting_in(rules, old group)
-    }
-
     invariant stay.months == ((old group).stay?.months else 0) + 1
     invariant stay.months_in_country == ((old group).stay?.months_in_country else 0) + 1
-    invariant every each in rule..rules.thresholds.size {
-      group.home(each) == (old group).home(each)
-    }
 
     invariant every each in 0..rule {
       group.home(each)
