@@ -1,12 +1,14 @@
 # Notes
 
 ## Open questions
+- **With a handful of people, may an age group or a month of a stay be slightly over 3 people out,
+  though no rates compete?** For now it may, since a flow's total comes first. It's rare, and
+  README.md has the figures. The alternative is to let the total give way instead.
 - **Is an age group's bound of 3 people for each route, or for all a region's routes together?** For
-  each route. The routes lean against each other's rounding, but with a dozen of them an age group's
-  departures in all have been 9 people out.
-- **May the bounds give way in a large region, when the "last few people of a group" are just the
-  newcomers of one age and month?** Yes. It's only been seen where routes take 90% or more of a
-  region every month, and README.md has the figures.
+  each route. The routes lean against each other's rounding, but with up to a dozen of them an age
+  group's departures in all have been 5 people out.
+- **Does each month of a stay after the first year need a bound of its own, for births, deaths and
+  setting out?** No, they share one. Keeping them apart would mean remembering every stay for good.
 
 ## Rules that must always hold
 1. Moves never change the total population.
@@ -34,7 +36,7 @@
 - Moves happen as a month begins, so every stay lasts at least a month, and thresholds of 0 and 1
   are the same. A stay of exactly the threshold counts.
 - A country applies its threshold to a person's whole history, so someone can be recorded in several
-  countries or in none. A death is recorded wherever the person is.
+  countries or in none. A death is recorded wherever the person was recorded as living.
 - A return is a stay like any other, and has to reach the threshold to undo a recorded migration.
 - A move between regions of one country is counted at that country's threshold. It's in the regions'
   arrivals and departures, and not in the gaps.

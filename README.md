@@ -51,7 +51,7 @@ and [NOTES.md](NOTES.md) has the model's conventions.
 Time and memory grow with the people whose stay is still remembered. That's for a year, or up to the
 longest threshold or return table, so a threshold of many years is costly. A scenario of 460 million
 people, 54 regions, 101 age groups and every possible route takes about 2 seconds a month and
-1.6 GB. Running out of memory aborts the process, unless the call is made in `populations_TRY`.
+1.5 GB. Running out of memory aborts the process, unless the call is made in `populations_TRY`.
 
 ## Rounding
 
@@ -62,13 +62,15 @@ of a stay, however many there are. A rate of 0 takes nobody. A rate of 100% take
 do routes whose rates add up to 100%.
 
 **These bounds may give way where rates compete for the last few people of a group, or nobody is
-left to take.** Routes that add up to 100% always compete for the last few. A route that misses out
-makes it up when it next has people to take. An age group whose last people have gone can't, as when
-a population dies out one person at a time. No group ever goes below zero.
+left to take.** A route that misses out makes it up when it next has people to take. An age group
+whose last people have gone can't, as when a population dies out one person at a time. No group ever
+goes below zero. In trials where up to 200 routes took up to 100% of a region every month, the bounds
+held.
 
-A large region has small groups too, since newcomers are kept apart by age and month. In trials
-where routes took half of a region every month, the bounds held. Where they took 90% or more, a
-route was up to 4 people out, and one of its age groups up to 15 after 20 years.
+With a handful of people, an age group or a month of a stay can also slip just past its bound when no
+rates compete. The total comes first, and rounding can't foresee which of them will have people
+again. That happened in 4 of 80,000 trials of tiny populations at high rates, which ran for up to 50
+years. The worst was 3.5 people out.
 
 ## What's proved
 
@@ -88,7 +90,9 @@ These hold for every call that returns. Most of the claims are on `advance_month
 - After every month, people are recorded just where their whole history puts them. A stay counts in
   the month when it reaches the threshold, and never before, and no month is skipped or counted
   twice. [histories.stet](histories.stet) states that rule without the counters that the code keeps.
-- Each region is reported under its own country's threshold.
+- A region's recorded departures are just those of people whose stay elsewhere reached the threshold.
+- Groups are only joined when their people have the same age and the same stay.
+- Each region is reported under its own country's threshold. Its recorded births are its actual ones.
 
 **Gaps**
 - On each side of a gap, the reasons add up to the count, and no figure is negative.
@@ -117,9 +121,8 @@ These hold for every call that returns. Most of the claims are on `advance_month
   runs by itself, and at those in between it's told how many the library took from each group.
 - The bounds of 3 people for moves and returns, and for each age group and month of a stay, and that
   0 takes nobody and 100% everyone. An audit works out what's due, in populations from a handful to
-  near the limit, and with routes that compete for up to 100%. At 90% or more, the routes of a
-  region that has had a pool emptied are only held to not getting 3 ahead. Births are audited by
-  region alone, and not by their parents' age group or month of a stay.
+  near the limit, in runs of up to 50 years, and with routes that compete for up to 100%.
+- That moves and returns use the rates that the scenario gave their routes.
 - Thresholds never change where anyone actually is, on random scenarios.
 - Placing a scenario's people at the start, which scenarios are refused, and the C programs.
 

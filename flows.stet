@@ -273,7 +273,6 @@ fn Flows.divide(edit self, pool: Pool, place: Place) -> List<(Size, Demand)> {
     }
 
     invariant if @flows.size == 1 { taken_by_all(demands) == number * pool.people }
-
     invariant if (old self).are_within_leeway() { can_be_settled(@flows, demands) }
 
     rate = flow.rates[@rates_by.index(pool)]
