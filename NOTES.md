@@ -1,26 +1,25 @@
 # Notes
 
 ## Open questions
-- **With a handful of people, may an age group or a month of a stay be slightly over 3 people out,
-  though no rates compete?** For now it may, since a flow's total comes first. It's rare, and
-  README.md has the figures. The alternative is to let the total give way instead.
-- **Is an age group's bound of 3 people for each route, or for all a region's routes together?** For
-  each route. The routes lean against each other's rounding, but with up to a dozen of them an age
-  group's departures in all have been 5 people out.
-- **Does each month of a stay after the first year need a bound of its own, for births, deaths and
-  setting out?** No, they share one. Keeping them apart would mean remembering every stay for good.
+There are none.
 
 ## Rules that must always hold
 1. Moves never change the total population.
 2. Groups are whole people, and rounding never takes one below zero.
-3. A stay counts as migration only on reaching the counting country's threshold.
+3. A stay counts as migration just when it first ends a month at or past the threshold that the
+   counting country has in that month, and only once.
 4. Each year's closing population is its opening population plus births and arrivals, minus deaths
    and departures. That goes for every region, both as it is and as it's recorded.
 5. The reasons given for a gap between two countries add up to exactly that gap.
-6. A threshold changes what's recorded, and never where anyone actually is.
-7. Births, deaths, moves and returns follow the rates to within 3 people, in each year and over the
-   run, however finely the ages are divided. No age group or month of a stay is favored or passed
-   over for that. README.md says where this may give way.
+6. A threshold changes what's recorded, and never where anyone actually is, however it's revised.
+7. Births, deaths, moves and returns follow each month's rates to within 3 people, in each year and
+   over the run, however finely the ages are divided and however often the rates are revised. No age
+   group or month of a stay is favored or passed over for that. README.md says where this may give
+   way.
+8. A revision never rewrites the past: every table reads the same just after it as just before. One
+   that's refused, repeats what's in force, or is undone before a month runs changes no later figure.
+9. Revising one country's threshold never changes what another records, beyond rounding.
+10. Time and memory don't grow with the number of revisions.
 
 ## Other rules
 - A move inside a country doesn't restart a stay in that country. Six months in one region and six
@@ -46,8 +45,24 @@
 - Everyone starts settled, so the first year's recorded flows lack the stays that would already have
   been under way. To avoid that, run some years first and discard them.
 - An age group's people start spread evenly over its months. No age group can begin after 150 years.
-- Rates and thresholds are fixed for the whole run. A birth rate is per person, as there are no sexes.
-- For births, deaths and setting out, all who have been in a region for a year or more count as one
-  month of a stay, since it's the thresholds that decide whether a longer stay is remembered.
+- A birth rate is per person, as there are no sexes.
+- A flow's total comes first, so with a handful of people an age group or a month of a stay may be
+  slightly over 3 people out, though no rates compete.
+- An age group's bound of 3 people is for each route, and not for all a region's routes together.
+- For births, deaths and setting out, all who have been in a region for a year or more share the
+  bound of one month of a stay, since it's the thresholds that decide whether a longer stay is
+  remembered.
 - Those taken from an age group are spread over its months of age and its origins, with no bound on
   each. Reordering the routes can change which way a person is rounded.
+- A revision is taken whole or not at all, and holds from the next month until it's revised again.
+  A region's routes have to take at most 100% once all its changes are in, and not after each one.
+- New return rates apply to those already away, by the month of their stay. Once a month ends with a
+  stay longer than its route's list, zeros included, no later list brings those people back. Move
+  rates of 0 don't stop a route's returns.
+- A stay's months before a revision count toward the new threshold. After a lowering, those who are
+  past it are ordinary arrivals and departures of the next month, if they're still there as it ends.
+  After a raising, those already counted stay counted. That goes for returns and for moves inside a
+  country too.
+- Two countries that come to share a threshold each keep what they've recorded. In a gap, either
+  country may be the one that's waited for, and both may be in one year.
+- Someone who has dropped off the list of newcomers doesn't reappear until they move again.
