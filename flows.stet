@@ -50,6 +50,16 @@ pub fn Flows.new(rates: [List<Int>], rates_by: RatesBy, age_groups: Size) -> Flo
   }
 }
 
+// Replaces a flow's rates, and keeps what it's owed. Only a flow that's alone can change their
+// number.
+pub fn Flows.set_rates(edit self, number: Size, rates: [Int]) {
+  edit own = @flows[number].rates
+  @all_rates.truncate(rates.size)
+  @all_rates.grow_to(rates.size, 0)
+  for at, edit total in @all_rates { total += rates[at] - (own.get(at) else 0) }
+  own = rates.map(rate => Rate(rate))
+}
+
 pub spec fn Flows.is_one_flow(self, rates_by: RatesBy) -> Bool {
   @flows.size == 1 and @rates_by == rates_by
 }

@@ -5,6 +5,7 @@ import ./gaps { Gap }
 import ./groups { headcount, no_rule, total }
 import ./rates { Rates, is_paid_or_owed }
 import ./residence { Rules }
+import ./revisions { Revision }
 import ./rounding
 import ./scenario { Problem, Scenario, max_people }
 import ./state { State }
@@ -53,6 +54,12 @@ export fn Projection.new(scenario: Scenario) -> Projection fails Problem {
 
   scenario.check()
   Projection { state: State.new(scenario), region_count: scenario.regions.size }
+}
+
+// Replaces some rates from the next month on. It's taken whole, or refused and changes nothing.
+export fn Projection.revise(edit self, revision: Revision) fails Problem {
+  revision.check(@state.rates)
+  @state.revise_rates(revision)
 }
 
 // Runs a month. It's refused, and changes nothing, if the population has grown too large to count.

@@ -7,6 +7,7 @@ import ./ages { AgeGroups }
 import ./flows { Flows }
 import ./groups { Group }
 import ./pools { Plan, Pools, are_for_first_flow }
+import ./revisions { Revision }
 import ./rounding { Rate, rate_scale }
 import ./scenario { Route, Scenario }
 import ./stays { first_year }
@@ -117,6 +118,12 @@ pub fn Rates.new(scenario: Scenario) -> Rates {
     ),
     returns: scenario.routes.map(route => Flows.new([route.return_rates], :month_of_stay, count)),
   }
+}
+
+// The revision has to have passed its check.
+pub fn Rates.revise(edit self, revision: Revision) {
+  for change in revision.birth_rates { @births[change.region].set_rates(0, change.rates) }
+  for change in revision.death_rates { @deaths[change.region].set_rates(0, change.rates) }
 }
 
 spec fn all_open_after(now: [Flows], last_year: [Flows]) -> Bool {

@@ -45,7 +45,8 @@ pub data Scenario {
   routes: List<Route> = [],
 }
 
-// Why a scenario or a month was refused. Each number is a position in one of the scenario's lists.
+// Why a scenario, a revision or a month was refused. Each number is a position in one of the
+// scenario's lists.
 pub type Problem =
   | bad_age_groups
   | bad_threshold(Size)
@@ -59,6 +60,8 @@ pub type Problem =
   | bad_route_rate(Size)
   | too_many_leaving(Size)
   | too_many_people
+  | no_such_region(Int)
+  | region_revised_twice(Size)
 
 Problem is Shown {
   fn text(self) -> Text {
@@ -75,11 +78,13 @@ Problem is Shown {
       :bad_route_rate(route) => "route {route} has a rate outside 0 to {rate_scale}"
       :too_many_leaving(region) => "the routes from region {region} take over 100% of an age group"
       :too_many_people => "there are more than {max_people.with_commas()} people"
+      :no_such_region(region) => "the scenario has no region {region}"
+      :region_revised_twice(region) => "region {region} has its birth or death rates given twice"
     }
   }
 }
 
-// Returns a message for the person who wrote the scenario.
+// Returns a message for the person who wrote the scenario or the revision.
 export fn Problem.message(self) -> Text { "{self}" }
 
 pub fn Scenario.check(self) fails Problem {
@@ -144,4 +149,4 @@ fn Scenario.check_routes(self) fails Problem {
   }
 }
 
-fn are_rates(numbers: [Int]) -> Bool { numbers.all(number => Rate.of(number) is not none) }
+pub fn are_rates(numbers: [Int]) -> Bool { numbers.all(number => Rate.of(number) is not none) }

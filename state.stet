@@ -7,6 +7,7 @@ import ./histories { History, fits_history }
 import ./pools { Pools, a_finished_plan_has_taken_all }
 import ./rates { Move, Rates, are_pooled, in_pool, is_paid_or_owed }
 import ./residence { Rules }
+import ./revisions { Revision }
 import ./scenario { Scenario }
 import ./stays { Stay }
 
@@ -64,6 +65,9 @@ pub fn State.new(scenario: Scenario) -> State {
   books = Books.new(groups, scenario.regions.size, rules.thresholds.size)
   State { rates, rules, groups: merged(groups), books, gaps: Gaps.new() }
 }
+
+// The revision has to have passed its check.
+pub fn State.revise_rates(edit self, revision: Revision) { @rates.revise(revision) }
 
 pub fn State.start_year(edit self) {
   claim @books.opens_after(old @books) and @books.births() == 0 and @books.deaths() == 0
