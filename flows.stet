@@ -19,7 +19,7 @@ pub type Flows {
   flows: List<Flow>,
   rates_by: RatesBy,
   // The flows' rates added together.
-  all_rates: List<Int>,
+  pub readonly all_rates: List<Int>,
   age_groups: Size,
 }
   // A flow that has its people to itself is always within 3 people of what's been due.

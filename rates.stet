@@ -10,11 +10,12 @@ import ./pools { Plan, Pools, are_for_first_flow }
 import ./revisions { Revision }
 import ./rounding { Rate, rate_scale }
 import ./scenario { Route, Scenario }
-import ./stays { first_year }
+import ./stays { Stay, first_year }
 
 pub type Rates {
   pub readonly ages: AgeGroups,
-  routes: List<Route>,
+  // These have the rates that are in force.
+  pub readonly routes: List<Route>,
   // These are by region. The flows of moves are in the order of `routes_from`.
   routes_from: List<List<Size>>,
   routes_into: List<List<Size>>,
@@ -124,7 +125,21 @@ pub fn Rates.new(scenario: Scenario) -> Rates {
 pub fn Rates.revise(edit self, revision: Revision) {
   for change in revision.birth_rates { @births[change.region].set_rates(0, change.rates) }
   for change in revision.death_rates { @deaths[change.region].set_rates(0, change.rates) }
+  for change in revision.move_rates {
+    from = @routes[change.route].from
+    flow = @routes_from[from].partition_point(route => route < change.route)
+    @moves[from].set_rates(flow, change.rates)
+    @routes[change.route].move_rates = change.rates
+  }
+
+  for change in revision.return_rates {
+    @returns[change.route].set_rates(0, change.rates)
+    @routes[change.route].return_rates = change.rates
+  }
 }
+
+// Returns the move rates of all a region's routes added together, by age group.
+pub fn Rates.leaving(self, region: Size) -> List<Int> { @moves[region].all_rates }
 
 spec fn all_open_after(now: [Flows], last_year: [Flows]) -> Bool {
   now.size == last_year.size and every at, flows in now { flows.opens_after(last_year[at]) }
@@ -244,6 +259,13 @@ pub fn Rates.can_return(self, route: Size, months: Size) -> Bool {
   months <= @routes[route].return_rates.size
 }
 
+// Returns the route whose return rates apply to a stay this month. A stay keeps its route until a
+// month ends, so a revision may have left it past the end of the list.
+fn Rates.way_back(self, stay: Stay) -> Size? {
+  route = try stay.route
+  if @can_return(route, stay.months) { route } else { none }
+}
+
 // How many go back from each route's pools this month, and how many set out from each region's.
 pub type Moves { by_route: List<Plan>, by_region: List<Plan> }
 
@@ -262,7 +284,7 @@ pub fn Rates.plan_moves(edit self, groups: [Group]) -> Moves {
     for group in neighbors {
       age_group = @ages.group_of(group.age)
       everyone.add(group.month_of_stay(), age_group, group.people)
-      if group.stay is some(stay) and stay.route is not none {
+      if group.stay is some(stay) and @way_back(stay) is not none {
         visitors[stay.origin].add(stay.months, age_group, group.people)
       }
     }
@@ -303,7 +325,7 @@ pub fn Moves.draw(edit self, group: Group, rates: Rates) -> List<Move> {
 
   age_group = rates.ages.group_of(group.age)
   var moves = List<Move>(), remaining = group.people
-  if group.stay is some(stay) and stay.route is some(route) {
+  if group.stay is some(stay) and rates.way_back(stay) is some(route) {
     people = @by_route[route].draw(stay.months, age_group, remaining).sum(drawn => drawn.people)
     if people > 0 { moves.push(Move { to: stay.origin, route: none, people }) }
     remaining -= people

@@ -2,18 +2,31 @@
 // plain Ints, so that a bad one is a failure.
 
 import ./rates { Rates }
+import ./rounding { rate_scale }
 import ./scenario { Problem, are_rates }
 
 // A region's position in the scenario, and a whole list to replace one of its own.
 pub data RegionRates { region: Int, rates: List<Int> }
 
+// The same for a route.
+pub data RouteRates { route: Int, rates: List<Int> }
+
 // Each item replaces what was there, and whatever is left out stays.
-pub data Revision { birth_rates: List<RegionRates> = [], death_rates: List<RegionRates> = [] }
+pub data Revision {
+  birth_rates: List<RegionRates> = [],
+  death_rates: List<RegionRates> = [],
+  move_rates: List<RouteRates> = [],
+  // These may change in length, and apply to those who are already away.
+  return_rates: List<RouteRates> = [],
+}
 
 // `rates` are those in force.
 pub fn Revision.check(self, rates: Rates) fails Problem {
   check_regions(@birth_rates, rates)
   check_regions(@death_rates, rates)
+  check_routes(@move_rates, rates)
+  check_routes(@return_rates, rates)
+  check_leaving(@move_rates, rates)
 }
 
 fn check_regions(changes: [RegionRates], rates: Rates) fails Problem {
@@ -26,5 +39,35 @@ fn check_regions(changes: [RegionRates], rates: Rates) fails Problem {
 
     if change.rates.size != rates.ages.count() { fail :wrong_region_size(region) }
     if not are_rates(change.rates) { fail :bad_region_rate(region) }
+  }
+}
+
+fn check_routes(changes: [RouteRates], rates: Rates) fails Problem {
+  var seen = Set<Int>()
+  for change in changes {
+    route = change.route
+    if not 0 <= route < rates.routes.size { fail :no_such_route(route) }
+    if seen.has(route) { fail :route_revised_twice(route) }
+    seen.add(route)
+
+    if not are_rates(change.rates) { fail :bad_route_rate(route) }
+  }
+}
+
+// A region is judged once all its changes are in, since one route may make room for another.
+fn check_leaving(changes: [RouteRates], rates: Rates) fails Problem {
+  var leaving = Map<Int, List<Int>>()
+  for change in changes {
+    if change.rates.size != rates.ages.count() { fail :wrong_route_size(change.route) }
+
+    route = rates.routes[change.route]
+    edit totals = leaving.get_or_insert_by(route.from, () => rates.leaving(route.from))
+    for age_group, edit total in totals {
+      total += change.rates[age_group] - route.move_rates[age_group]
+    }
+  }
+
+  for region, totals in leaving {
+    if totals.any(total => total > rate_scale) { fail :too_many_leaving(region) }
   }
 }

@@ -1,7 +1,8 @@
 // Revises small scenarios through the public functions.
 
 import ./books { Account }
-import ./populations { Newcomers, Population, Projection, Year, rate_scale }
+import ./gaps { Gap, Tally }
+import ./populations { Newcomers, Population, Projection, Year }
 import ./scenario { Country, Region, Route, Scenario }
 
 const percent = rate_scale / 100
@@ -13,12 +14,12 @@ fn region(country: Int, people: Int = 0) -> Region {
 }
 
 // Alda has 1,000 people and Borea has nobody. Route 0 goes from Alda to Borea.
-fn two_countries(thresholds: [Int] = [12, 3], return_rates: [Int] = []) -> Scenario {
+fn two_countries(thresholds: [Int] = [12, 3], returns: [Int] = []) -> Scenario {
   Scenario {
     age_groups: [0],
     countries: thresholds.map(threshold => Country { threshold }),
     regions: [region(alda, 1000), region(borea)],
-    routes: [Route { from: alda, to: borea, move_rates: [0], return_rates }],
+    routes: [Route { from: alda, to: borea, move_rates: [0], return_rates: returns }],
   }
 }
 
@@ -28,6 +29,14 @@ fn birth_rates(region: Int, rates: [Int]) -> Revision {
 
 fn death_rates(region: Int, rates: [Int]) -> Revision {
   Revision { death_rates: [RegionRates { region, rates }] }
+}
+
+fn move_rates(route: Int, rates: [Int]) -> Revision {
+  Revision { move_rates: [RouteRates { route, rates }] }
+}
+
+fn return_rates(route: Int, rates: [Int]) -> Revision {
+  Revision { return_rates: [RouteRates { route, rates }] }
 }
 
 data Tables { populations: List<Population>, newcomers: List<Newcomers>, year: Year }
@@ -48,6 +57,16 @@ fn Projection.revise_before(edit self, month: Int, revision: Revision) {
   @revise(revision)
   expect @tables() == before
 }
+
+// Has everyone take route 0 in one month, and nobody after it.
+fn Projection.move_all_in(edit self, month: Int) {
+  @revise_before(month, move_rates(0, [100 * percent]))
+  @revise_before(month + 1, move_rates(0, [0]))
+}
+
+fn Projection.whereabouts(self) -> List<Int> { @year().regions.map(each => each.actual.closing) }
+
+fn Projection.recorded(self, region: Size) -> Account { @year().regions[region].recorded }
 
 fn Projection.actual(self, region: Size) -> Account { @year().regions[region].actual }
 
@@ -120,4 +139,126 @@ test "a region's rates are refused if it doesn't exist, or a scenario couldn't h
 test "an empty revision is taken" {
   var projection = Projection.new(two_countries())
   expect projection.refusal(Revision {}) is none
+}
+
+test "a thin route that's only open in odd months has its moves every year" {
+  zeros = List.filled(101, 0)
+  empty = Region { country: borea, people: zeros, birth_rates: zeros, death_rates: zeros }
+  var projection = Projection.new(Scenario {
+    ..two_countries(),
+    age_groups: List.filled_by(101, year => 12 * year),
+    regions: [Region { ..empty, country: alda, people: List.filled(101, 5000) }, empty],
+    routes: [Route { from: alda, to: borea, move_rates: zeros }],
+  })
+
+  for month in 1..=120 {
+    projection.revise_before(month, move_rates(0, List.filled(101, month % 2 * 8000)))
+    before = projection.whereabouts()
+    projection.advance_month()
+    if month % 2 == 0 { expect projection.whereabouts() == before }
+    if month % 12 == 0 { expect 22 <= projection.actual(borea).arrivals <= 27 }
+  }
+}
+
+test "new return rates apply to those who are already away" {
+  var projection = Projection.new(two_countries(returns: List.filled(12, 0)))
+  projection.move_all_in(5)
+  for month in 5..=12 {
+    if month == 10 {
+      projection.revise_before(10, return_rates(0, List.filled(12, rate_scale)))
+    }
+
+    projection.run_to(month)
+    expect projection.whereabouts() == if month <= 9 { [0, 1000] } else { [1000, 0] }
+    expect projection.recorded(borea).arrivals == Int(month >= 7) * 1000
+    expect projection.recorded(borea).departures == Int(month >= 12) * 1000
+    expect projection.recorded(alda) == Account { opening: 1000, closing: 1000 }
+  }
+
+  arrivals = Tally { counted: 1000, returned_early: 1000 }
+  expect projection.year().gaps[0] == Gap { from: alda, to: borea, moves: 1000, arrivals }
+}
+
+test "a longer list of return rates only brings back those who weren't past the old one" {
+  var projection = Projection.new(two_countries(each([12, 3], [60, 60]), [0, 0]))
+  projection.move_all_in(1)
+  revised = each(3, 4)
+  projection.revise_before(revised, return_rates(0, [0, 0, 0, 100 * percent]))
+  for month in 4..=72 {
+    projection.run_to(month)
+    expect projection.whereabouts()
+      == if revised == 3 and month >= 5 { [1000, 0] } else { [0, 1000] }
+  }
+}
+
+test "a shorter list only ends people's returns once a month has run under it" {
+  rates = [0, 0, 0, 0, 100 * percent]
+  var projection = Projection.new(two_countries(returns: rates))
+  projection.move_all_in(1)
+  projection.revise_before(4, return_rates(0, List.filled(each(0..=3), 0)))
+  restored = each(4, 5)
+  projection.revise_before(restored, return_rates(0, rates))
+  projection.run_to(12)
+  expect projection.whereabouts() == if restored == 4 { [1000, 0] } else { [0, 1000] }
+}
+
+// Alda has routes to Borea at 60% and to a third country at 40%.
+fn three_countries() -> Scenario {
+  var scenario = two_countries([12, 3, 6])
+  scenario.regions.push(region(2))
+  scenario.routes[0].move_rates = [60 * percent]
+  scenario.routes.push(Route { from: alda, to: 2, move_rates: [40 * percent] })
+  scenario
+}
+
+test "a revision whose routes take over 100% is refused whole" {
+  var projection = Projection.new(three_countries())
+  revision = Revision {
+    ..move_rates(1, [60 * percent]),
+    death_rates: [RegionRates { region: alda, rates: [50 * percent] }],
+  }
+
+  expect projection.refusal(revision) == "the routes from region 0 take over 100% of an age group"
+  projection.run_to(1)
+  expect projection.actual(alda).deaths == 0 and projection.whereabouts() == [0, 600, 400]
+}
+
+test "a route may take the room that another gives up later in the same revision" {
+  var projection = Projection.new(three_countries())
+  projection.revise(Revision {
+    move_rates: [
+      RouteRates { route: 1, rates: [60 * percent] },
+      RouteRates { route: 0, rates: [40 * percent] },
+    ],
+  })
+
+  // The next revision is judged by the new rates.
+  expect projection.revise(move_rates(0, [40 * percent + 1])) fails :too_many_leaving(0)
+  projection.run_to(1)
+  expect projection.whereabouts() == [0, 400, 600]
+}
+
+test "a route's rates are refused if it doesn't exist, or a scenario couldn't have them" {
+  var projection = Projection.new(three_countries())
+  good = RouteRates { route: 0, rates: [50 * percent] }
+  (bad, message) = each(
+    (RouteRates { route: 2, rates: [0] }, "the scenario has no route 2"),
+    (RouteRates { route: -1, rates: [0] }, "the scenario has no route -1"),
+    (RouteRates { route: 1, rates: [-1] }, "route 1 has a rate outside 0 to 1000000000"),
+    (
+      RouteRates { route: 1, rates: [rate_scale + 1] },
+      "route 1 has a rate outside 0 to 1000000000",
+    ),
+    (good, "route 0 has its move or return rates given twice"),
+  )
+
+  revision = each(
+    Revision { move_rates: [good, bad], return_rates: [good] },
+    Revision { move_rates: [good], return_rates: [good, bad] },
+  )
+
+  expect projection.refusal(revision) == message
+  expect projection.revise(move_rates(1, List.filled(each(0, 2), 0))) fails :wrong_route_size(1)
+  projection.run_to(2)
+  expect projection.whereabouts() == [0, 600, 400]
 }

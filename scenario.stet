@@ -62,6 +62,8 @@ pub type Problem =
   | too_many_people
   | no_such_region(Int)
   | region_revised_twice(Size)
+  | no_such_route(Int)
+  | route_revised_twice(Size)
 
 Problem is Shown {
   fn text(self) -> Text {
@@ -80,6 +82,8 @@ Problem is Shown {
       :too_many_people => "there are more than {max_people.with_commas()} people"
       :no_such_region(region) => "the scenario has no region {region}"
       :region_revised_twice(region) => "region {region} has its birth or death rates given twice"
+      :no_such_route(route) => "the scenario has no route {route}"
+      :route_revised_twice(route) => "route {route} has its move or return rates given twice"
     }
   }
 }
