@@ -182,6 +182,11 @@ pub fn Books.start_year(edit self) {
   for edit book in @recorded { book.start_year() }
 }
 
+// Gives each new rule a copy of the book of the old rule that it goes on from.
+pub fn Books.inherit(edit self, sources: [Size]) {
+  @recorded = sources.map(source => @recorded[source])
+}
+
 // Babies live where they're born, under every rule.
 pub fn Books.add_births(edit self, at: Size, people: Size) {
   claim @recorded.size == old @recorded.size

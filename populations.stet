@@ -14,7 +14,13 @@ import ./state { State }
 export const rate_scale = rounding.rate_scale
 
 // A scenario's people, some number of months after its start.
-pub type Projection { state: State, region_count: Size }
+pub type Projection {
+  state: State,
+  region_count: Size,
+  // By country, for the next month. The state only adopts them as that begins, so one that's undone
+  // before then leaves no trace.
+  thresholds: List<Size>,
+}
   // Each month goes into the histories after its moves, so they leave no move out.
   claim @state.is_still()
   claim @state.rates.births.size == @region_count
@@ -53,13 +59,17 @@ export fn Projection.new(scenario: Scenario) -> Projection fails Problem {
   }
 
   scenario.check()
-  Projection { state: State.new(scenario), region_count: scenario.regions.size }
+  state = State.new(scenario)
+  thresholds = state.rules.threshold_by_country
+  Projection { state, region_count: scenario.regions.size, thresholds }
 }
 
-// Replaces some rates from the next month on. It's taken whole, or refused and changes nothing.
+// Replaces some rates and thresholds from the next month on. It's taken whole, or else it's refused
+// and changes nothing.
 export fn Projection.revise(edit self, revision: Revision) fails Problem {
-  revision.check(@state.rates)
+  revision.check(@state.rates, @thresholds.size)
   @state.revise_rates(revision)
+  for change in revision.thresholds { @thresholds[change.country] = Size(change.threshold) }
 }
 
 // Runs a month. It's refused, and changes nothing, if the population has grown too large to count.
@@ -111,6 +121,7 @@ export fn Projection.advance_month(edit self) fails Problem {
 
   if @state.groups.sum(group => group.people) > max_people { fail :too_many_people }
   if @state.months % 12 == 0 { @state.start_year() }
+  @state.adopt_thresholds(@thresholds)
 
   pools = @state.rates.pooled(@state.groups)
   babies = @state.draw_births(pools)
@@ -144,7 +155,8 @@ export fn Projection.populations(self) -> List<Population> {
 }
 
 // Returns those who arrived less than a year ago, haven't reached the longest threshold, or still
-// have a return rate ahead of them. The rows are ordered by region, origin and months.
+// have a return rate ahead of them. No revision brings back someone who has dropped off this list.
+// The rows are ordered by region, origin and months.
 export fn Projection.newcomers(self) -> List<Newcomers> {
   var totals = Map<(Size, Size, Size), Int>()
   for group in @state.groups {

@@ -1,16 +1,17 @@
 // Decides where the statistics have people living.
 //
 // A country applies its own threshold to everywhere that a person has been, and counts them if that
-// puts them in one of its regions. Countries with the same threshold always agree, so they share a
-// rule, and a stay has a record for each rule.
+// puts them in one of its regions. Countries that have always had the same threshold agree, so they
+// share a rule, and a stay has a record for each rule.
 
 import ./groups { Group, no_rule }
 import ./scenario { Scenario }
 import ./stays { Record, Stay }
 
 pub type Rules {
-  // The different thresholds, shortest first. A rule is a position in this list.
+  // A rule is a position in this list. After a revision, two may have the same threshold.
   pub readonly thresholds: List<Size>,
+  pub readonly threshold_by_country: List<Size>,
   rule_by_country: List<Size>,
   country_by_region: List<Size>,
 }
@@ -32,9 +33,27 @@ pub fn Rules.new(scenario: Scenario) -> Rules {
 
   Rules {
     thresholds,
+    threshold_by_country: given,
     rule_by_country: given.map(months => thresholds.find(months) else panic("each one is listed")),
     country_by_region: scenario.regions.map(region => Size(region.country)),
   }
+}
+
+// Returns the rules once the countries have these thresholds, and for each of them, the old rule
+// whose records it goes on from. Countries share a rule if they did before and still agree.
+pub fn Rules.revised(self, thresholds: [Size]) -> (Rules, List<Size>) {
+  wanted = List.filled_by(thresholds.size, country => (@of_country(country), thresholds[country]))
+  var kinds = wanted.sorted()
+  kinds.dedup()
+
+  rules = Rules {
+    thresholds: kinds.map(kind => kind.1),
+    threshold_by_country: thresholds,
+    rule_by_country: wanted.map(kind => kinds.find(kind) else panic("each one is listed")),
+    country_by_region: @country_by_region,
+  }
+
+  (rules, kinds.map(kind => kind.0))
 }
 
 pub fn Rules.country_of(self, region: Size) -> Size { @country_by_region[region] }

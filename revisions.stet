@@ -11,6 +11,8 @@ pub data RegionRates { region: Int, rates: List<Int> }
 // The same for a route.
 pub data RouteRates { route: Int, rates: List<Int> }
 
+pub data CountryThreshold { country: Int, threshold: Int }
+
 // Each item replaces what was there, and whatever is left out stays.
 pub data Revision {
   birth_rates: List<RegionRates> = [],
@@ -18,15 +20,18 @@ pub data Revision {
   move_rates: List<RouteRates> = [],
   // These may change in length, and apply to those who are already away.
   return_rates: List<RouteRates> = [],
+  // These apply to stays that are under way, with all the months that they've lasted.
+  thresholds: List<CountryThreshold> = [],
 }
 
 // `rates` are those in force.
-pub fn Revision.check(self, rates: Rates) fails Problem {
+pub fn Revision.check(self, rates: Rates, country_count: Size) fails Problem {
   check_regions(@birth_rates, rates)
   check_regions(@death_rates, rates)
   check_routes(@move_rates, rates)
   check_routes(@return_rates, rates)
   check_leaving(@move_rates, rates)
+  check_countries(@thresholds, country_count)
 }
 
 fn check_regions(changes: [RegionRates], rates: Rates) fails Problem {
@@ -69,5 +74,17 @@ fn check_leaving(changes: [RouteRates], rates: Rates) fails Problem {
 
   for region, totals in leaving {
     if totals.any(total => total > rate_scale) { fail :too_many_leaving(region) }
+  }
+}
+
+fn check_countries(changes: [CountryThreshold], country_count: Size) fails Problem {
+  var seen = Set<Int>()
+  for change in changes {
+    country = change.country
+    if not 0 <= country < country_count { fail :no_such_country(country) }
+    if seen.has(country) { fail :country_revised_twice(country) }
+    seen.add(country)
+
+    if Size.of(change.threshold) is none { fail :bad_threshold(country) }
   }
 }

@@ -17,7 +17,7 @@ fn region(country: Int, people: Int = 0) -> Region {
 fn two_countries(thresholds: [Int] = [12, 3], returns: [Int] = []) -> Scenario {
   Scenario {
     age_groups: [0],
-    countries: thresholds.map(threshold => Country { threshold }),
+    countries: thresholds.map(months => Country { threshold: months }),
     regions: [region(alda, 1000), region(borea)],
     routes: [Route { from: alda, to: borea, move_rates: [0], return_rates: returns }],
   }
@@ -37,6 +37,10 @@ fn move_rates(route: Int, rates: [Int]) -> Revision {
 
 fn return_rates(route: Int, rates: [Int]) -> Revision {
   Revision { return_rates: [RouteRates { route, rates }] }
+}
+
+fn threshold(country: Int, months: Int) -> Revision {
+  Revision { thresholds: [CountryThreshold { country, threshold: months }] }
 }
 
 data Tables { populations: List<Population>, newcomers: List<Newcomers>, year: Year }
@@ -69,6 +73,33 @@ fn Projection.whereabouts(self) -> List<Int> { @year().regions.map(each => each.
 fn Projection.recorded(self, region: Size) -> Account { @year().regions[region].recorded }
 
 fn Projection.actual(self, region: Size) -> Account { @year().regions[region].actual }
+
+// Runs on to the end of `last`, and returns each month that adds to a region's recorded figure,
+// with how many it adds.
+fn Projection.by_month(
+  edit self,
+  region: Size,
+  last: Int,
+  figure: fn(Account) -> Int,
+) -> List<(Int, Int)> {
+  var added = List<(Int, Int)>()
+  for month in @state.months + 1..=last {
+    before = if month % 12 == 1 { 0 } else { figure(@recorded(region)) }
+    @advance_month()
+    people = figure(@recorded(region)) - before
+    if people != 0 { added.push((month, people)) }
+  }
+
+  added
+}
+
+fn Projection.arrivals_by_month(edit self, region: Size, last: Int) -> List<(Int, Int)> {
+  @by_month(region, last, account => account.arrivals)
+}
+
+fn Projection.departures_by_month(edit self, region: Size, last: Int) -> List<(Int, Int)> {
+  @by_month(region, last, account => account.departures)
+}
 
 // Returns why a revision is refused, or none if it's taken.
 fn Projection.refusal(edit self, revision: Revision) -> Text? {
@@ -261,4 +292,119 @@ test "a route's rates are refused if it doesn't exist, or a scenario couldn't ha
   expect projection.revise(move_rates(1, List.filled(each(0, 2), 0))) fails :wrong_route_size(1)
   projection.run_to(2)
   expect projection.whereabouts() == [0, 600, 400]
+}
+
+test "after a lowering, those who are still there are counted as the next month ends" {
+  var projection = Projection.new(two_countries(returns: [0, 0, 0, 0, 40 * percent]))
+  projection.move_all_in(8)
+  expect projection.arrivals_by_month(borea, 12) == [(10, 1000)]
+
+  projection.revise_before(13, threshold(alda, 3))
+  expect projection.recorded(alda).departures == 0
+  expect projection.year().gaps[0].arrivals.waiting_at_closing == 1000
+
+  projection.run_to(13)
+  expect projection.whereabouts() == [400, 600]
+  expect projection.recorded(alda) == Account { opening: 1000, departures: 600, closing: 400 }
+  expect projection.departures_by_month(borea, 24) == [(15, 400)]
+  expect projection.year().gaps[0] == Gap {
+    from: alda,
+    to: borea,
+    matched: 600,
+    departures: Tally { counted: 600 },
+    arrivals: Tally { waiting_at_opening: 1000, returned_early: 400 },
+  }
+}
+
+test "after a raising, those already counted stay counted, and the rest wait" {
+  var projection = Projection.new(two_countries([3, 3]))
+  projection.revise_before(1, move_rates(0, [50 * percent]))
+  projection.revise_before(2, move_rates(0, [0]))
+  projection.revise_before(3, move_rates(0, [100 * percent]))
+  projection.run_to(3)
+  expect projection.recorded(alda).departures == 500 and projection.recorded(borea).arrivals == 500
+
+  projection.revise_before(4, threshold(borea, 12))
+  var later = copy projection
+  expect later.arrivals_by_month(borea, 36) == [(14, 500)]
+  expect projection.departures_by_month(alda, 12) == [(5, 500)]
+  expect projection.recorded(alda).closing == 0 and projection.recorded(borea).closing == 500
+
+  departures = Tally { counted: 1000, waiting_at_closing: 500 }
+  arrivals = Tally { counted: 500 }
+  expect projection.year().gaps
+    == [Gap { from: alda, to: borea, moves: 1000, matched: 500, departures, arrivals }]
+}
+
+test "a lowered threshold counts the months in a country's other regions" {
+  var scenario = two_countries([12, 12])
+  scenario.regions.push(region(borea))
+  scenario.routes.push(Route { from: 1, to: 2, move_rates: [0] })
+  var projection = Projection.new(scenario)
+  projection.move_all_in(1)
+  projection.revise_before(5, move_rates(1, [100 * percent]))
+  projection.revise_before(7, threshold(borea, 6))
+  expect projection.year().regions.all(each => each.recorded.arrivals == 0)
+
+  var first = copy projection, second = copy projection
+  expect first.arrivals_by_month(1, 36).is_empty()
+  expect second.arrivals_by_month(2, 36) == [(7, 1000)]
+  expect projection.departures_by_month(alda, 36) == [(12, 1000)]
+}
+
+test "two countries that come to share a threshold each keep what they've recorded" {
+  var projection = Projection.new(two_countries())
+  projection.move_all_in(10)
+  projection.revise_before(13, threshold(borea, 12))
+  projection.run_to(20)
+  expect projection.recorded(alda) == Account { opening: 1000, closing: 1000 }
+  expect projection.recorded(borea) == Account { opening: 1000, closing: 1000 }
+  expect projection.departures_by_month(alda, 24) == [(21, 1000)]
+  expect projection.recorded(borea).arrivals == 0 and projection.year().gaps[0].matched == 1000
+}
+
+test "each country can be waited for in the same year" {
+  var projection = Projection.new(two_countries())
+  projection.revise_before(3, move_rates(0, [30 * percent]))
+  projection.revise_before(4, move_rates(0, [0]))
+  projection.revise_before(6, threshold(borea, 24))
+  projection.move_all_in(6)
+  projection.revise_before(8, threshold(alda, 2))
+  projection.run_to(12)
+  expect projection.year().gaps[0] == Gap {
+    from: alda,
+    to: borea,
+    moves: 1000,
+    matched: 300,
+    departures: Tally { counted: 1000, waiting_at_closing: 700 },
+    arrivals: Tally { counted: 300 },
+  }
+}
+
+test "a raising keeps newcomers on the list, and brings none back to it" {
+  var projection = Projection.new(two_countries())
+  projection.move_all_in(1)
+  revised = each(12, 13)
+  projection.revise_before(revised, threshold(each(alda, borea), 24))
+  projection.run_to(23)
+  expect projection.newcomers().size == Int(revised == 12)
+  projection.run_to(24)
+  expect projection.newcomers().is_empty()
+}
+
+test "a threshold is refused if its country doesn't exist, or a scenario couldn't have it" {
+  var projection = Projection.new(three_countries())
+  (country, months, message) = each(
+    (3, 6, "the scenario has no country 3"),
+    (-1, 6, "the scenario has no country -1"),
+    (1, -1, "country 1 has a threshold outside 0 to 2^56 months"),
+    (1, Int.max_value(), "country 1 has a threshold outside 0 to 2^56 months"),
+    (0, 1, "country 0 has its threshold given twice"),
+  )
+
+  var revision = Revision { ..move_rates(0, [0]), thresholds: threshold(alda, 1).thresholds }
+  revision.thresholds.push(CountryThreshold { country, threshold: months })
+  expect projection.refusal(revision) == message
+  projection.run_to(1)
+  expect projection.whereabouts() == [0, 600, 400] and projection.recorded(alda).departures == 0
 }

@@ -64,6 +64,8 @@ pub type Problem =
   | region_revised_twice(Size)
   | no_such_route(Int)
   | route_revised_twice(Size)
+  | no_such_country(Int)
+  | country_revised_twice(Size)
 
 Problem is Shown {
   fn text(self) -> Text {
@@ -84,6 +86,8 @@ Problem is Shown {
       :region_revised_twice(region) => "region {region} has its birth or death rates given twice"
       :no_such_route(route) => "the scenario has no route {route}"
       :route_revised_twice(route) => "route {route} has its move or return rates given twice"
+      :no_such_country(country) => "the scenario has no country {country}"
+      :country_revised_twice(country) => "country {country} has its threshold given twice"
     }
   }
 }

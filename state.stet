@@ -69,6 +69,22 @@ pub fn State.new(scenario: Scenario) -> State {
 // The revision has to have passed its check.
 pub fn State.revise_rates(edit self, revision: Revision) { @rates.revise(revision) }
 
+// Puts each country's threshold in force. Everyone stays recorded where they are for now.
+pub fn State.adopt_thresholds(edit self, thresholds: [Size]) {
+  if thresholds == @rules.threshold_by_country { return }
+
+  (rules, sources) = @rules.revised(thresholds)
+  if sources != List.filled_by(@rules.thresholds.size, rule => Size(rule)) {
+    @books.inherit(sources)
+    for edit group in @groups {
+      edit stay = group.stay else continue
+      stay.records = sources.map(source => stay.records[source])
+    }
+  }
+
+  @rules = rules
+}
+
 pub fn State.start_year(edit self) {
   claim @books.opens_after(old @books) and @books.births() == 0 and @books.deaths() == 0
   claim every region: Int {
