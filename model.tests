@@ -8,7 +8,10 @@ import ./draws { Draws }
 import ./gaps { Gap, Tally }
 import ./groups { Group }
 import ./populations { Newcomers, Projection, rate_scale }
+import ./residence { Rules }
+import ./revisions { Revision }
 import ./scenario { Country, Region, Route, Scenario }
+import ./schedules { apply, no_revisions, random_schedule }
 
 // `places` has the person's region at the end of each month of the run that they were alive for,
 // and their first region for the months before that. Month 0 is the start.
@@ -17,7 +20,9 @@ data Person {
   places: List<Int>,
   died: Int? = none,
   // The route that they can go back along, and the month when they took it.
-  trip: (Route, Int)? = none,
+  trip: (Size, Int)? = none,
+  // The latest month that they ended with no reason to be on the list of newcomers.
+  last_unlisted: Int = 0,
 }
 
 fn Person.is_alive(self, month: Int) -> Bool { @born <= month < @places.size }
@@ -33,9 +38,22 @@ fn Person.latest_move(self) -> Newcomers? {
   Newcomers { region, origin: @places[left], months_since_arrival: now - left, people: 1 }
 }
 
-// Returns whether a return rate applies to them in the month after this one.
-fn Person.can_return(self, month: Int) -> Bool {
-  @trip is some((route, began)) and month - began < route.return_rates.size
+// Returns their latest move, unless they've dropped off the list of newcomers since they made it.
+fn Person.as_newcomer(self) -> Newcomers? {
+  arrival = try @latest_move()
+  if @last_unlisted < @places.size - arrival.months_since_arrival { arrival } else { none }
+}
+
+// What lapses as a month ends stays lapsed, whatever is revised later.
+fn Person.end_month(edit self, scenario: Scenario, month: Int) {
+  months = @latest_move()?.months_since_arrival else return
+  if @trip is some((route, _)) and months > scenario.routes[route].return_rates.size {
+    @trip = none
+  }
+
+  if @trip is none and months >= 12 and scenario.countries.all(each => months >= each.threshold) {
+    @last_unlisted = month
+  }
 }
 
 fn Person.live_month(edit self, scenario: Scenario, month: Int) {
@@ -46,12 +64,14 @@ fn Person.live_month(edit self, scenario: Scenario, month: Int) {
     return
   }
 
-  route = scenario.routes.first_where(each => each.from == here and each.move_rates[age_group] > 0)
-  if @trip is some((taken, began)) and taken.return_rates.get(month - began - 1) == rate_scale {
-    @places.push(taken.from)
+  routes = scenario.routes
+  route = routes.find_where(each => each.from == here and each.move_rates[age_group] > 0)
+  if @trip is some((taken, began))
+      and routes[taken].return_rates.get(month - began - 1) == rate_scale {
+    @places.push(routes[taken].from)
     @trip = none
   } else if route is some(taken) {
-    @places.push(taken.to)
+    @places.push(routes[taken].to)
     @trip = (taken, month)
   } else {
     @places.push(here)
@@ -59,15 +79,31 @@ fn Person.live_month(edit self, scenario: Scenario, month: Int) {
 }
 
 // Everyone who has lived in the first `months` of a run.
-pub type Model { scenario: Scenario, people: List<Person> = [], months: Int = 0 }
+pub type Model {
+  // This has the rates and thresholds that are in force.
+  scenario: Scenario,
+  // For each country, the threshold that it had in each month.
+  thresholds: List<List<Int>>,
+  people: List<Person> = [],
+  months: Int = 0,
+}
 
 pub fn Model.new(take scenario: Scenario, groups: [Group]) -> Model {
-  var model = Model { scenario }
+  var model = Model { thresholds: scenario.countries.map(each => [each.threshold]), scenario }
   for group in groups {
     model.people.grow_by(group.people, Person { born: -group.age, places: [group.region] })
   }
 
   model
+}
+
+pub fn Model.revise(edit self, revision: Revision) { apply(edit @scenario, revision) }
+
+fn Model.end_month(edit self) {
+  for at, country in @scenario.countries { @thresholds[at].push(country.threshold) }
+  for edit person in @people {
+    if person.is_alive(@months) { person.end_month(@scenario, @months) }
+  }
 }
 
 fn baby(month: Int, region: Int) -> Person {
@@ -89,20 +125,23 @@ fn Model.live_month(edit self) {
   }
 
   @people.append(babies)
+  @end_month()
 }
 
 // Runs a month in which each group's fate falls on people whose histories put them in that group.
 pub fn Model.follow(edit self, draws: Draws) {
   for fate in draws.fates {
-    for _ in 0..fate.deaths { @people[@find_member(fate.group)].died = @months + 1 }
+    for _ in 0..fate.deaths {
+      @people[@find_member(fate.group, draws.rules)].died = @months + 1
+    }
 
     for move in fate.moves {
       for _ in 0..move.people {
-        edit person = @people[@find_member(fate.group)]
-        person.trip = move.route.map(route => (@scenario.routes[route], @months + 1))
+        edit person = @people[@find_member(fate.group, draws.rules)]
+        person.trip = move.route.map(route => (route, @months + 1))
         if person.trip is some((route, _)) {
-          expect route.from == fate.group.region
-          person.places.push(route.to)
+          expect @scenario.routes[route].from == fate.group.region
+          person.places.push(@scenario.routes[route].to)
         } else {
           person.places.push(person.latest_move()?.origin else panic("they're going back"))
         }
@@ -110,35 +149,35 @@ pub fn Model.follow(edit self, draws: Draws) {
     }
 
     for _ in fate.deaths + fate.moves.sum(move => move.people)..fate.group.people {
-      @people[@find_member(fate.group)].places.push(fate.group.region)
+      @people[@find_member(fate.group, draws.rules)].places.push(fate.group.region)
     }
   }
 
   @months += 1
   expect @people.all(person => person.is_alive(@months) or person.died is not none)
   for region, count in draws.babies { @people.grow_by(count, baby(@months, region)) }
+  @end_month()
 }
 
 // Returns one of a group's people who hasn't yet been given a fate this month.
-fn Model.find_member(self, group: Group) -> Size {
+fn Model.find_member(self, group: Group, rules: Rules) -> Size {
   @people.find_where(person => {
-    person.died is none and person.places.size == @months + 1 and @is_member(person, group)
+    person.died is none and person.places.size == @months + 1 and @is_member(person, group, rules)
   }) else panic("a group has more people than have its history")
 }
 
-fn Model.is_member(self, person: Person, group: Group) -> Bool {
+fn Model.is_member(self, person: Person, group: Group, rules: Rules) -> Bool {
   if person.places[@months] != group.region { return false }
   if min(@months - person.born, @scenario.age_groups.last() else 0) != group.age { return false }
 
-  arrival = @as_newcomer(person) else return group.stay is none
+  arrival = person.as_newcomer() else return group.stay is none
   stay = group.stay else return false
   if stay.months != arrival.months_since_arrival or stay.origin != arrival.origin { return false }
-  if (stay.route is not none) != person.can_return(@months) { return false }
+  if stay.route != person.trip.map(trip => trip.0) { return false }
 
-  var thresholds = @scenario.countries.map(each => each.threshold).sorted()
-  thresholds.dedup()
-  homes = thresholds.map(threshold => residence(@scenario, person.places, threshold))
-  if stay.records.map(record => Int(record.residence)) != homes { return false }
+  records = List.filled_by(@thresholds.size, country => stay.records[rules.of_country(country)])
+  homes = @thresholds.map(own => residence(@scenario, person.places, own))
+  if records.map(record => Int(record.residence)) != homes { return false }
 
   // How they entered the country only matters while some threshold has them living abroad.
   country = @country_of(group.region)
@@ -146,42 +185,31 @@ fn Model.is_member(self, person: Person, group: Group) -> Bool {
 
   left = person.places.find_last_where(place => @country_of(place) != country) else return false
   stay.months_in_country == @months - left
-    and stay.records.map(record => Int(record.country_before))
-      == thresholds.map(months => @country_of(residence(@scenario, person.places[..=left], months)))
+    and records.map(record => Int(record.country_before))
+      == @thresholds.map(own => @country_of(residence(@scenario, person.places[..=left], own)))
 }
 
 fn Model.country_of(self, region: Int) -> Int { @scenario.regions[region].country }
 
-// Returns a person's latest move, if it's recent enough to be remembered.
-fn Model.as_newcomer(self, person: Person) -> Newcomers? {
-  arrival = try person.latest_move()
-  months = arrival.months_since_arrival
-  is_remembered = months < 12
-    or @scenario.countries.any(country => months < country.threshold)
-    or person.can_return(@months)
-
-  if is_remembered { arrival } else { none }
-}
-
 fn Model.newcomers(self) -> List<Newcomers> {
   @people
-    .filter_map(person => if person.is_alive(@months) { @as_newcomer(person) } else { none })
+    .filter_map(person => if person.is_alive(@months) { person.as_newcomer() } else { none })
     .sorted_by(row => (row.region, row.origin, row.months_since_arrival))
     .chunks_by(row => row)
     .map(alike => Newcomers { ..alike[0], people: alike.size })
 }
 
-// Returns where a threshold has someone living at the end of their history.
-fn residence(scenario: Scenario, history: [Int], threshold: Int) -> Int {
-  residences(scenario, history, threshold)[history.size - 1]
+// Returns where a country with these thresholds by month has someone living as their history ends.
+fn residence(scenario: Scenario, history: [Int], thresholds: [Int]) -> Int {
+  residences(scenario, history, thresholds)[history.size - 1]
 }
 
 // Returns the same for the end of each month.
-fn residences(scenario: Scenario, history: [Int], threshold: Int) -> List<Int> {
+fn residences(scenario: Scenario, history: [Int], thresholds: [Int]) -> List<Int> {
   var home = history[0], homes = List<Int>()
   for month, place in history {
     country = scenario.regions[place].country
-    recent = history[..=month].last_items(threshold)
+    recent = history[..=month].last_items(thresholds[month])
     has_stayed = if scenario.regions[home].country == country {
       recent.all(each => each == place)
     } else {
@@ -214,11 +242,13 @@ data Visit { start: Int, end: Int, next_country: Int?, has_ended: Bool }
 // How one country sees a visit: where they came from, and the month when it reaches the threshold.
 data View { origin: Int, due: Int }
 
-// Returns how a country sees the visit that comes straight after a history.
-fn view(scenario: Scenario, history: [Int], country: Int) -> View {
-  threshold = scenario.countries[country].threshold
-  home = residence(scenario, history, threshold)
-  View { origin: scenario.regions[home].country, due: history.size + max(threshold, 1) - 1 }
+// Returns how a country sees the visit that comes straight after a history. One that's short of the
+// threshold in every month so far is due some time after them.
+fn Model.view(self, history: [Int], country: Int) -> View {
+  thresholds = @thresholds[country]
+  var due = history.size
+  while due <= @months and due - history.size + 1 < thresholds[due] { due += 1 }
+  View { origin: @country_of(residence(@scenario, history, thresholds)), due }
 }
 
 // Adds a visit to one side's tally for the months from `first` to `last`.
@@ -245,15 +275,15 @@ fn Tally.add(edit self, gap: Gap, visit: Visit, own: View, other: View, first: I
   }
 }
 
-fn Gap.add(edit self, scenario: Scenario, person: Person, first: Int, last: Int) {
-  countries = person.places.map(place => scenario.regions[place].country)
+fn Gap.add(edit self, model: Model, person: Person, first: Int, last: Int) {
+  countries = person.places.map(place => model.country_of(place))
   for start in 1..countries.size {
     if countries[start] != @to or countries[start - 1] == @to { continue }
 
     end = start + (countries[start..].find_where(each => each != @to) else (countries.size - start))
     visit = Visit { start, end, next_country: countries.get(end), has_ended: end <= last }
-    sender = view(scenario, person.places[..start], @from)
-    receiver = view(scenario, person.places[..start], @to)
+    sender = model.view(person.places[..start], @from)
+    receiver = model.view(person.places[..start], @to)
 
     if countries[start - 1] == @from and first <= start <= last { @moves += 1 }
     both = max(sender.due, receiver.due)
@@ -267,13 +297,13 @@ fn Gap.add(edit self, scenario: Scenario, person: Person, first: Int, last: Int)
   }
 }
 
-fn model_gaps(scenario: Scenario, people: [Person], first: Int, last: Int) -> List<Gap> {
+fn Model.gaps(self, first: Int, last: Int) -> List<Gap> {
   var rows = List<Gap>()
-  for from in 0..scenario.countries.size {
-    for to in 0..scenario.countries.size {
+  for from in 0..@scenario.countries.size {
+    for to in 0..@scenario.countries.size {
       if from == to { continue }
       var gap = Gap { from, to }
-      for person in people { gap.add(scenario, person, first, last) }
+      for person in @people { gap.add(self, person, first, last) }
       if gap != Gap { from, to } { rows.push(gap) }
     }
   }
@@ -285,14 +315,14 @@ fn model_gaps(scenario: Scenario, people: [Person], first: Int, last: Int) -> Li
 pub fn Model.expect_figures_of(self, projection: Projection) {
   year = projection.year()
   first = (@months - 1) / 12 * 12 + 1
-  expect year.gaps == model_gaps(@scenario, @people, first, @months)
+  expect year.gaps == @gaps(first, @months)
   expect projection.newcomers() == @newcomers()
 
   var rows = projection.populations()
   for place, region in @scenario.regions {
     var actual = Account {}, recorded = Account {}
     for person in @people {
-      homes = residences(@scenario, person.places, @scenario.countries[region.country].threshold)
+      homes = residences(@scenario, person.places, @thresholds[region.country])
       actual.add(person, person.places, place, first, @months)
       recorded.add(person, homes, place, first, @months)
 
@@ -339,15 +369,17 @@ fn all_or_nothing(seed: u32) -> Scenario {
   }
 }
 
-fn expect_model_agrees(scenario: Scenario) {
-  var projection = Projection.new(scenario), model = Model { scenario }
+fn expect_model_agrees(scenario: Scenario, schedule: [Revision]) {
+  var projection = Projection.new(scenario), model = Model.new(scenario, [])
   for place, region in scenario.regions {
     for age, count in region.people {
       model.people.grow_by(count, Person { born: -age, places: [place] })
     }
   }
 
-  for _ in 0..27 {
+  for revision in schedule {
+    projection.revise(revision)
+    model.revise(revision)
     projection.advance_month()
     model.live_month()
     model.expect_figures_of(projection)
@@ -359,10 +391,16 @@ fn expect_model_agrees(scenario: Scenario) {
 
 test "every figure agrees with the people's whole histories" (seed: u32) {
   set_time_limit(120s)
-  expect_model_agrees(all_or_nothing(seed))
+  expect_model_agrees(all_or_nothing(seed), no_revisions(27))
+}
+
+test "they agree when rates and thresholds are revised" (seed: u32) {
+  set_time_limit(120s)
+  scenario = all_or_nothing(seed)
+  expect_model_agrees(scenario, random_schedule(seed, scenario, 27))
 }
 
 test "they agree in a population that nearly doubles every month" {
   set_time_limit(120s)
-  expect_model_agrees(all_or_nothing(3_489_195_002))
+  expect_model_agrees(all_or_nothing(3_489_195_002), no_revisions(27))
 }

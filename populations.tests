@@ -4,6 +4,7 @@ import ./dues { Audit, competing, few_travelers, finely_divided, hub }
 import ./model { Model }
 import ./rules { random_scenario }
 import ./scenario { Country, Region, Route }
+import ./schedules { no_revisions, random_schedule }
 
 fn Projection.advance(edit self, months: Int) {
   for _ in 0..months { @advance_month() }
@@ -158,7 +159,9 @@ test "a scenario with no regions runs, and has nothing to report" {
 fn Projection.watch_month(edit self) -> Draws {
   var steps = copy @state
   if steps.months % 12 == 0 { steps.start_year() }
+  steps.adopt_thresholds(@thresholds)
 
+  groups = steps.groups
   pools = steps.rates.pooled(steps.groups)
   var parents = List<Parents>(), births = copy steps.rates.births, drawn = copy pools
   for region, edit own in drawn {
@@ -173,8 +176,8 @@ fn Projection.watch_month(edit self) -> Draws {
   steps.remove_dead(pools)
   var rates = copy steps.rates, plan = rates.plan_moves(steps.groups), fates = List<Fate>()
   for at, survivors in steps.groups {
-    deaths = @state.groups[at].people - survivors.people
-    fates.push(Fate { group: @state.groups[at], deaths, moves: plan.draw(survivors, rates) })
+    deaths = groups[at].people - survivors.people
+    fates.push(Fate { group: groups[at], deaths, moves: plan.draw(survivors, rates) })
   }
 
   // What was seen has to be what happens.
@@ -186,7 +189,7 @@ fn Projection.watch_month(edit self) -> Draws {
   steps.add_babies(babies)
   @advance_month()
   expect @state.books.actual.accounts == steps.books.actual.accounts
-  Draws { babies, parents, fates }
+  Draws { babies, parents, fates, rules: steps.rules }
 }
 
 // Runs a scenario, and after each month expects every flow to be within 3 people of what's due.
@@ -199,15 +202,27 @@ fn expect_rates_followed(scenario: Scenario, months: Int) {
   }
 }
 
-test "at rates that need rounding, every figure agrees with the people's histories" (seed: u32) {
-  set_time_limit(120s)
-  var rng = random.new(seed)
-  scenario = random_scenario(edit rng, 16)
+fn expect_histories_followed(scenario: Scenario, schedule: [Revision]) {
   var projection = Projection.new(scenario), followed = Model.new(scenario, projection.state.groups)
-  for _ in 0..27 {
+  for revision in schedule {
+    projection.revise(revision)
+    followed.revise(revision)
     followed.follow(projection.watch_month())
     followed.expect_figures_of(projection)
   }
+}
+
+test "at rates that need rounding, every figure agrees with the people's histories" (seed: u32) {
+  set_time_limit(120s)
+  var rng = random.new(seed)
+  expect_histories_followed(random_scenario(edit rng, 16), no_revisions(27))
+}
+
+test "they still agree when those rates and the thresholds are revised" (seed: u32) {
+  set_time_limit(120s)
+  var rng = random.new(seed)
+  scenario = random_scenario(edit rng, 10)
+  expect_histories_followed(scenario, random_schedule(seed, scenario, 39))
 }
 
 test "every flow, age group and month of a stay is within 3 people of what's due" (seed: u32) {
