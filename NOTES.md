@@ -1,7 +1,10 @@
 # Notes
 
 ## Open questions
-There are none.
+- **May an age group be over 3 people out when revisions work against its rounding?** For now it may,
+  by the rule that a flow's total comes first. It takes a schedule such as one that sets each age
+  group's rate to 0 as soon as someone is taken from it, and README.md has the figures. No seasonal
+  or random schedule has done it. The alternative is to let the total give way instead.
 
 ## Rules that must always hold
 1. Moves never change the total population.

@@ -72,6 +72,10 @@ rates compete. The total comes first, and rounding can't foresee which of them w
 again. That happened in 4 of 80,000 trials of tiny populations at high rates, which ran for up to 50
 years. The worst was 3.5 people out.
 
+Nor can rounding foresee which age groups will have a rate again. The bounds held in 16,800 trials
+of seasonal and random revisions. But if revisions set each of 101 age groups to 0 as soon as someone
+is taken from it, the last ends up to 4.7 people out, even in a large region. The total still holds.
+
 ## What's proved
 
 These hold for every call that returns. Most of the claims are on `advance_month` and `year` in

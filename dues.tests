@@ -2,8 +2,10 @@
 
 import random
 import ./draws { Draws, Fate }
+import ./revisions { Revision }
 import ./rounding { rate_scale }
 import ./scenario { Country, Region, Route, Scenario }
+import ./schedules { apply }
 
 // What's due less what's been taken, in parts of `rate_scale`, for one flow.
 data Shortfall {
@@ -26,6 +28,13 @@ pub fn Audit.new(take scenario: Scenario) -> Audit {
   by_region = scenario.regions.map(_ => Shortfall {})
   by_route = scenario.routes.map(_ => Shortfall {})
   Audit { scenario, births: by_region, deaths: by_region, moves: by_route, returns: by_route }
+}
+
+pub fn Audit.revise(edit self, revision: Revision) { apply(edit @scenario, revision) }
+
+// A revision can leave a stay past the end of its route's list, and then nobody is due back.
+fn Audit.return_rate(self, route: Size, months: Size) -> Int {
+  @scenario.routes[route].return_rates.get(months - 1) else 0
 }
 
 fn Shortfall.add(edit self, age_group: Int, month: Int, parts: i128) {
@@ -69,7 +78,7 @@ pub fn Audit.add_month(edit self, draws: Draws) {
     }
 
     if group.stay is some(stay) and stay.route is some(route) {
-      due = in_parts(left, @scenario.routes[route].return_rates[stay.months - 1])
+      due = in_parts(left, @return_rate(route, stay.months))
       @returns[route].add(age_group, stay.months, due - in_parts(returned))
     }
 
@@ -89,7 +98,7 @@ fn Audit.expect_all_or_nobody(self, fate: Fate, age_group: Int) {
   left = group.people - fate.deaths
   returned = fate.moves.sum(move => if move.route is none { move.people } else { 0 })
   if group.stay is some(stay) and stay.route is some(route) {
-    expect_taken(returned, left, @scenario.routes[route].return_rates[stay.months - 1])
+    expect_taken(returned, left, @return_rate(route, stay.months))
   } else {
     expect returned == 0
   }

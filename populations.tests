@@ -2,6 +2,7 @@ import random
 import ./draws { Draws, Fate, Parents }
 import ./dues { Audit, competing, few_travelers, finely_divided, hub }
 import ./model { Model }
+import ./revisions { RegionRates }
 import ./rules { random_scenario }
 import ./scenario { Country, Region, Route }
 import ./schedules { no_revisions, random_schedule }
@@ -194,8 +195,15 @@ fn Projection.watch_month(edit self) -> Draws {
 
 // Runs a scenario, and after each month expects every flow to be within 3 people of what's due.
 fn expect_rates_followed(scenario: Scenario, months: Int) {
+  expect_schedule_followed(scenario, no_revisions(months))
+}
+
+// Does the same with a revision before each month.
+fn expect_schedule_followed(scenario: Scenario, schedule: [Revision]) {
   var projection = Projection.new(scenario), audit = Audit.new(scenario)
-  for month in 0..months {
+  for month, revision in schedule {
+    projection.revise(revision)
+    audit.revise(revision)
     if month % 12 == 0 { audit.start_year() }
     audit.add_month(projection.watch_month())
     audit.expect_within(3)
@@ -259,6 +267,60 @@ test "so is each where a dozen routes compete for years" (seed: u32) {
   crowd = [10, 1000, 3 * rate_scale][seed % 3]
   staying = [50 * percent, 40 * percent, 10 * percent, percent, percent / 100, 1, 0][seed % 7]
   expect_rates_followed(hub(seed, crowd, rate_scale - staying), 60)
+}
+
+test "the bounds hold across revisions, however finely the ages are divided" (seed: u32) {
+  set_time_limit(120s)
+  scenario = finely_divided(seed, [200, 200, 5000, max_people / 500][seed % 4])
+  expect_schedule_followed(scenario, random_schedule(seed, scenario, 26))
+}
+
+test "they hold across fifty years of revisions for a handful of people" (seed: u32) {
+  set_time_limit(120s)
+  scenario = few_travelers(seed)
+  expect_schedule_followed(scenario, random_schedule(seed, scenario, 600))
+}
+
+test "they hold across revisions of routes that compete" (seed: u32) {
+  set_time_limit(120s)
+  crowd = [10, 1000, 3 * rate_scale][seed % 3]
+  leaving = [50 * percent, 90 * percent, rate_scale - 1, rate_scale][seed % 4]
+  scenario = competing(seed, crowd, leaving)
+  expect_schedule_followed(scenario, random_schedule(seed, scenario, 15))
+}
+
+test "they hold across years of revisions of a dozen routes" (seed: u32) {
+  set_time_limit(120s)
+  crowd = [10, 1000, 3 * rate_scale][seed % 3]
+  staying = [50 * percent, 10 * percent, percent, 1, 0][seed % 5]
+  scenario = hub(seed, crowd, rate_scale - staying)
+  expect_schedule_followed(scenario, random_schedule(seed, scenario, 60))
+}
+
+// This is the limit that README.md gives. Those that are left open fall further and further behind,
+// since the total can't get far enough ahead to take someone from each of them.
+test "the total comes first if revisions close each age group once it's been taken from" {
+  town = region(List.filled(101, 12_000))
+  scenario = Scenario { age_groups: List.filled_by(101, at => 12 * at), countries, regions: [town] }
+  var projection = Projection.new(scenario), is_open = List.filled(101, true)
+  var owed = List.filled(101, 0), worst = 0
+  due = each(30, 100, 250) * percent
+  while is_open.has(true) {
+    people = projection.actual_people()
+    share = due / is_open.count(open => open)
+    rates = List.filled_by(101, at => if is_open[at] { share / max(people[at], 1) } else { 0 })
+    projection.revise(Revision { birth_rates: [RegionRates { region: 0, rates }] })
+    for at, rate in rates { owed[at] += people[at] * rate }
+    for parents in projection.watch_month().parents {
+      owed[parents.age_group] -= parents.babies * rate_scale
+      is_open[parents.age_group] = false
+    }
+
+    expect owed.sum().abs() <= 3 * rate_scale
+    for parts in owed { worst = max(worst, parts.abs()) }
+  }
+
+  expect worst <= 470 * percent
 }
 
 // Only one month of the stay has anyone in it at a time, so the months never meet to be compared.
