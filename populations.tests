@@ -424,6 +424,18 @@ test "thresholds don't change where anyone is when routes compete" (seed: u32) {
   expect one.actual_people() == other.actual_people()
 }
 
+test "nor does revising them, with fine ages or with routes that compete" (seed: u32) {
+  set_time_limit(120s)
+  scenario = if seed % 2 == 0 { finely_divided(seed) } else { competing(seed, 1000, 99 * percent) }
+  var one = Projection.new(scenario), other = Projection.new(scenario)
+  for revision in random_schedule(seed, scenario, 20) {
+    one.revise(Revision { thresholds: revision.thresholds })
+    one.advance_month()
+    other.advance_month()
+    expect one.actual_people() == other.actual_people()
+  }
+}
+
 test "a few deaths in a wide age group don't all fall at one end of it" {
   town = Region { ..region([1200, 0]), death_rates: [percent / 20, 0] }
   var projection = Projection.new(Scenario { age_groups: [0, 1200], countries, regions: [town] })

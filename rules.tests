@@ -4,7 +4,9 @@ import random
 import ./books { Account }
 import ./gaps { Gap, Tally }
 import ./populations { Projection, Year, rate_scale }
-import ./scenario { Country, Region, Route, Scenario }
+import ./revisions { Revision, RouteRates }
+import ./scenario { Country, Problem, Region, Route, Scenario }
+import ./schedules { apply, everything_in, random_schedule }
 
 const age_groups: List<Int> = [0, 2, 5]
 
@@ -119,6 +121,73 @@ test "other thresholds don't change where anyone is" (seed: u32) {
     other.advance_month()
     expect one.populations().map(row => row.actual) == other.populations().map(row => row.actual)
     expect one.year().regions.map(row => row.actual) == other.year().regions.map(row => row.actual)
+  }
+}
+
+test "nor do revisions of the thresholds" (seed: u32) {
+  var rng = random.new(seed)
+  scenario = random_scenario(edit rng, each(4, 100))
+  var one = Projection.new(scenario), other = Projection.new(scenario)
+  for revision in random_schedule(seed, scenario, 39) {
+    one.revise(revision)
+    other.revise(Revision { ..revision, thresholds: [] })
+    one.advance_month()
+    other.advance_month()
+    expect one.populations().map(row => row.actual) == other.populations().map(row => row.actual)
+    expect one.year().regions.map(row => row.actual) == other.year().regions.map(row => row.actual)
+  }
+}
+
+fn expect_same_tables(one: Projection, other: Projection) {
+  expect one.populations() == other.populations() and one.newcomers() == other.newcomers()
+  expect one.year() == other.year()
+}
+
+test "a revision that's refused, repeated or undone changes no figure" (seed: u32) {
+  var rng = random.new(seed), scenario = random_scenario(edit rng, 100)
+  var plain = Projection.new(scenario), teased = Projection.new(scenario)
+  detours = random_schedule(~seed, scenario, 27)
+  for month, revision in random_schedule(seed, scenario, 27) {
+    teased.revise(detours[month])
+    expect_same_tables(teased, plain)
+    teased.revise(everything_in(scenario))
+
+    apply(edit scenario, revision)
+    plain.revise(revision)
+    teased.revise(revision)
+    teased.revise(everything_in(scenario))
+
+    var refused = copy detours[month]
+    refused.thresholds.extend(everything_in(scenario).thresholds.flat_map(each => [each, each]))
+    expect teased.revise(refused) fails :country_revised_twice(_)
+
+    plain.advance_month()
+    teased.advance_month()
+    expect_same_tables(teased, plain)
+  }
+}
+
+fn is_accepted(step: fn() fails Problem) -> Bool {
+  step() catch _ { return false }
+  true
+}
+
+test "move rates are refused just when a scenario that had them would be" (seed: u32) {
+  var rng = random.new(seed), scenario = random_scenario(edit rng, 4)
+  var projection = Projection.new(scenario)
+  for _ in 0..50 {
+    var revision = Revision {}
+    for route in 0..scenario.routes.size {
+      rates = age_groups.map(_ => rng.below(4) * rate_scale / 5 + Int(rng.below(20) == 0))
+      if rng.below(4) == 0 { revision.move_rates.push(RouteRates { route, rates }) }
+    }
+
+    rng.shuffle(edit revision.move_rates)
+    var revised = scenario
+    apply(edit revised, revision)
+    is_taken = is_accepted(() => projection.revise(revision))
+    expect is_taken == is_accepted(() => revised.check())
+    if is_taken { scenario = revised }
   }
 }
 

@@ -88,3 +88,23 @@ fn random_picks(edit rng: random.Rng, count: Size) -> List<Size?> {
 fn pick(rates: [Int], picks: [Size?]) -> List<Int> {
   picks.map(each => if each is some(at) { rates[at] } else { 0 })
 }
+
+// Returns a revision that gives every rate and threshold of a scenario.
+pub fn everything_in(scenario: Scenario) -> Revision {
+  var revision = Revision {}
+  for region, given in scenario.regions {
+    revision.birth_rates.push(RegionRates { region, rates: given.birth_rates })
+    revision.death_rates.push(RegionRates { region, rates: given.death_rates })
+  }
+
+  for route, given in scenario.routes {
+    revision.move_rates.push(RouteRates { route, rates: given.move_rates })
+    revision.return_rates.push(RouteRates { route, rates: given.return_rates })
+  }
+
+  for country, given in scenario.countries {
+    revision.thresholds.push(CountryThreshold { country, threshold: given.threshold })
+  }
+
+  revision
+}
