@@ -120,7 +120,11 @@ export fn Projection.advance_month(edit self) fails Problem {
   }
 
   if @state.groups.sum(group => group.people) > max_people { fail :too_many_people }
-  if @state.months % 12 == 0 { @state.start_year() }
+  if @state.months % 12 == 0 {
+    @state.start_year()
+    @state.rejoin_rules()
+  }
+
   @state.adopt_thresholds(@thresholds)
 
   pools = @state.rates.pooled(@state.groups)

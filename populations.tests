@@ -159,7 +159,11 @@ test "a scenario with no regions runs, and has nothing to report" {
 // Runs a month, and returns whom it took. Its steps are first taken on a copy, to see that.
 fn Projection.watch_month(edit self) -> Draws {
   var steps = copy @state
-  if steps.months % 12 == 0 { steps.start_year() }
+  if steps.months % 12 == 0 {
+    steps.start_year()
+    steps.rejoin_rules()
+  }
+
   steps.adopt_thresholds(@thresholds)
 
   groups = steps.groups

@@ -1,7 +1,7 @@
 // Decides where the statistics have people living.
 //
 // A country applies its own threshold to everywhere that a person has been, and counts them if that
-// puts them in one of its regions. Countries that have always had the same threshold agree, so they
+// puts them in one of its regions. Countries that have the same threshold and agree about everyone
 // share a rule, and a stay has a record for each rule.
 
 import ./groups { Group, no_rule }
@@ -12,7 +12,7 @@ pub type Rules {
   // A rule is a position in this list. After a revision, two may have the same threshold.
   pub readonly thresholds: List<Size>,
   pub readonly threshold_by_country: List<Size>,
-  rule_by_country: List<Size>,
+  pub readonly rule_by_country: List<Size>,
   country_by_region: List<Size>,
 }
 
@@ -39,10 +39,10 @@ pub fn Rules.new(scenario: Scenario) -> Rules {
   }
 }
 
-// Returns the rules once the countries have these thresholds, and for each of them, the old rule
-// whose records it goes on from. Countries share a rule if they did before and still agree.
-pub fn Rules.revised(self, thresholds: [Size]) -> (Rules, List<Size>) {
-  wanted = List.filled_by(thresholds.size, country => (@of_country(country), thresholds[country]))
+// Returns the rules once each country has its threshold, and goes on from the records of its
+// source, which is one of these rules. Also returns each new rule's source.
+pub fn Rules.revised(self, sources: [Size], thresholds: [Size]) -> (Rules, List<Size>) {
+  wanted = List.filled_by(thresholds.size, country => (sources[country], thresholds[country]))
   var kinds = wanted.sorted()
   kinds.dedup()
 

@@ -408,3 +408,38 @@ test "a threshold is refused if its country doesn't exist, or a scenario couldn'
   projection.run_to(1)
   expect projection.whereabouts() == [0, 600, 400] and projection.recorded(alda).departures == 0
 }
+
+test "thresholds that are tried and put back leave no lasting cost" {
+  var scenario = two_countries(List.filled(10, 6))
+  scenario.regions = List.filled_by(10, country => region(country, 1000))
+  scenario.routes = List.filled_by(10, from => {
+    Route { from, to: (from + 1) % 10, move_rates: [2 * percent], return_rates: [0, 0, 0, percent] }
+  })
+
+  var projection = Projection.new(scenario), plain = Projection.new(scenario)
+  for month in 1..=100 by 2 {
+    projection.revise_before(month, threshold(month / 2 % 10, month % 17))
+    projection.revise_before(month + 1, threshold(month / 2 % 10, 6))
+    expect projection.state.rules.thresholds.size <= 10
+  }
+
+  projection.run_to(150)
+  plain.run_to(150)
+  expect projection.state.rules.thresholds == [6]
+  expect projection.state.groups.size == plain.state.groups.size
+}
+
+test "countries with the same totals don't share their records while they disagree about someone" {
+  var scenario = two_countries([3, 12])
+  scenario.regions[borea].people = [1000]
+  scenario.routes.push(Route { from: borea, to: alda, move_rates: [0] })
+  var projection = Projection.new(scenario)
+  for month, rate in Map.of_pairs([(8, rate_scale), (9, 0)]) {
+    projection.revise_before(month, move_rates(0, [rate]))
+    projection.revise_before(month, move_rates(1, [rate]))
+  }
+
+  projection.revise_before(12, threshold(alda, 12))
+  expect projection.arrivals_by_month(borea, 24) == [(19, 1000)]
+  expect projection.recorded(alda) == Account { opening: 1000, closing: 1000 }
+}

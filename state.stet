@@ -69,22 +69,6 @@ pub fn State.new(scenario: Scenario) -> State {
 // The revision has to have passed its check.
 pub fn State.revise_rates(edit self, revision: Revision) { @rates.revise(revision) }
 
-// Puts each country's threshold in force. Everyone stays recorded where they are for now.
-pub fn State.adopt_thresholds(edit self, thresholds: [Size]) {
-  if thresholds == @rules.threshold_by_country { return }
-
-  (rules, sources) = @rules.revised(thresholds)
-  if sources != List.filled_by(@rules.thresholds.size, rule => Size(rule)) {
-    @books.inherit(sources)
-    for edit group in @groups {
-      edit stay = group.stay else continue
-      stay.records = sources.map(source => stay.records[source])
-    }
-  }
-
-  @rules = rules
-}
-
 pub fn State.start_year(edit self) {
   claim @books.opens_after(old @books) and @books.births() == 0 and @books.deaths() == 0
   claim every region: Int {
@@ -96,6 +80,44 @@ pub fn State.start_year(edit self) {
   @rates.start_year()
   @books.start_year()
   @gaps.start_year()
+}
+
+// Puts each country's threshold in force. Everyone stays recorded where they are for now.
+pub fn State.adopt_thresholds(edit self, thresholds: [Size]) {
+  if thresholds != @rules.threshold_by_country { @change_rules(@rules.rule_by_country, thresholds) }
+}
+
+// Has countries share a rule again once nothing tells them apart, or each revision could add to a
+// run's time and memory for good. It's for the start of a year, when the books have no past.
+pub fn State.rejoin_rules(edit self) {
+  twins = List.filled_by(@rules.thresholds.size, rule => @first_twin(rule))
+  @change_rules(@rules.rule_by_country.map(rule => twins[rule]), @rules.threshold_by_country)
+}
+
+// Returns the first rule that has the same threshold as this one, and says the same of everyone.
+fn State.first_twin(self, rule: Size) -> Size {
+  for other in 0..rule {
+    is_twin = @rules.thresholds[other] == @rules.thresholds[rule]
+      and @books.recorded[other].accounts == @books.recorded[rule].accounts
+      and @groups.all(group => group.stay?.records[other] == group.stay?.records[rule])
+    if is_twin { return other }
+  }
+
+  rule
+}
+
+// Gives each country a threshold, and the records of one of the present rules.
+fn State.change_rules(edit self, by_country: [Size], thresholds: [Size]) {
+  (rules, sources) = @rules.revised(by_country, thresholds)
+  if sources != List.filled_by(@rules.thresholds.size, rule => Size(rule)) {
+    @books.inherit(sources)
+    for edit group in @groups {
+      edit stay = group.stay else continue
+      stay.records = sources.map(source => stay.records[source])
+    }
+  }
+
+  @rules = rules
 }
 
 // Returns how many are born in each region. They join at the end of the month.
