@@ -184,6 +184,11 @@ pub fn Books.start_year(edit self) {
 
 // Gives each new rule a copy of the book of the old rule that it goes on from.
 pub fn Books.inherit(edit self, sources: [Size]) {
+  claim identical(@actual, old @actual) and @recorded.size == sources.size
+  claim every rule, source in sources {
+    identical(@recorded.get(rule), (old @recorded).get(source))
+  }
+
   @recorded = sources.map(source => @recorded[source])
 }
 

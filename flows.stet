@@ -25,7 +25,8 @@ pub type Flows {
   // A flow that has its people to itself is always within 3 people of what's been due.
   claim if @flows.size == 1 { @flows[0].owed.is_within_leeway() }
   claim if @flows.size == 1 {
-    every at, rate in @all_rates { @flows[0].rates.get(at) == rate }
+    @all_rates.size == @flows[0].rates.size
+      and every at, rate in @all_rates { @flows[0].rates.get(at) == rate }
   }
 
 pub spec fn Flows.are_within_leeway(self) -> Bool {
@@ -53,6 +54,8 @@ pub fn Flows.new(rates: [List<Int>], rates_by: RatesBy, age_groups: Size) -> Flo
 // Replaces a flow's rates, and keeps what it's owed. Only a flow that's alone can change their
 // number.
 pub fn Flows.set_rates(edit self, number: Size, rates: [Int]) {
+  claim @rates(number).map(rate => Int(rate)) == rates and @has_ledgers_of(old self)
+
   edit own = @flows[number].rates
   @all_rates.truncate(rates.size)
   @all_rates.grow_to(rates.size, 0)
@@ -85,6 +88,12 @@ pub spec fn Flows.has_rates_of(self, other: Flows) -> Bool {
   @rates_by == other.rates_by
     and @flows.size == other.flows.size
     and every number, flow in @flows { flow.rates == other.flows[number].rates }
+}
+
+pub spec fn Flows.has_ledgers_of(self, other: Flows) -> Bool {
+  @rates_by == other.rates_by
+    and @flows.size == other.flows.size
+    and every number, flow in @flows { identical(flow.owed, other.flows[number].owed) }
 }
 
 pub spec fn Flows.is_same_year(self, other: Flows) -> Bool {

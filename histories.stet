@@ -3,16 +3,22 @@
 
 import ./groups { Group }
 import ./residence { Rules }
+import ./stays { Stay }
 
 // The region that someone began in, and then the one where they spent each month up to `month`.
-pub spec data History { regions: List<Int>, month: Int }
+// `thresholds` has what every country's was in each of those months.
+pub spec data History { regions: List<Int>, thresholds: List<List<Size>>, month: Int }
 
 pub spec fn History.begun(region: Int, month: Int) -> History {
-  History { regions: [region], month }
+  History { regions: [region], thresholds: [], month }
 }
 
-pub spec fn History.then(self, region: Int) -> History {
-  History { regions: @regions + [region], month: @month + 1 }
+pub spec fn History.then(self, region: Int, thresholds: List<Size>) -> History {
+  History {
+    regions: @regions + [region],
+    thresholds: @thresholds + [thresholds],
+    month: @month + 1,
+  }
 }
 
 // Returns how many of the latest months were spent in a region, without a break.
@@ -23,38 +29,57 @@ spec fn months_in_region(regions: [Int], region: Int) -> Int {
   months_in_region(regions[..regions.size - 1], region) + 1
 }
 
-spec fn months_in_country(rules: Rules, regions: [Int], country: Int) -> Int {
+// `countries` has each region's country.
+spec fn months_in_country(countries: [Size], regions: [Int], country: Int) -> Int {
   claim result >= 0
 
   last = regions.last() else return 0
-  if rules.country(last) != country { return 0 }
-  months_in_country(rules, regions[..regions.size - 1], country) + 1
+  if (countries.get(last) else 0) != country { return 0 }
+  months_in_country(countries, regions[..regions.size - 1], country) + 1
 }
 
-// Returns where a threshold has someone living. That follows them once they've stayed for so long
-// in another country, or in another region of the country that they live in, and never before.
-spec fn residence(rules: Rules, regions: [Int], threshold: Int) -> Int {
+// Returns where a country has someone living. That follows them once they end a month having stayed
+// for its threshold of that month in another country, or in another region of the country that they
+// live in, and never before. No other country's threshold comes into it.
+spec fn residence(
+  countries: [Size],
+  regions: [Int],
+  thresholds: [List<Size>],
+  counting: Int,
+) -> Int {
   here = regions.last() else return 0
-  if regions.size == 1 { return here }
+  in_force = thresholds.last() else return here
 
-  home = residence(rules, regions[..regions.size - 1], threshold)
-  stayed = if rules.country(home) == rules.country(here) {
+  home =
+    residence(countries, regions[..regions.size - 1], thresholds[..thresholds.size - 1], counting)
+  country = countries.get(here) else 0
+  stayed = if (countries.get(home) else 0) == country {
     months_in_region(regions, here)
   } else {
-    months_in_country(rules, regions, rules.country(here))
+    months_in_country(countries, regions, country)
   }
 
-  if stayed >= threshold { here } else { home }
+  if stayed >= (in_force.get(counting) else 0) { here } else { home }
+}
+
+// Says that a stay looks back past its own start for less than the longest threshold of the month
+// before it. Otherwise the kinds of stay, and so the time and memory that a month takes, could grow
+// for as long as a run lasts.
+spec fn History.has_short_memory(self, stay: Stay) -> Bool {
+  earlier = stay.months_in_country - stay.months
+  in_force = @thresholds.get(@thresholds.size - stay.months - 1) else []
+  earlier == 0 or any threshold in in_force { earlier < threshold }
 }
 
 // Says that a group's residences, origin and counts of months are those that its history gives,
 // as far back as that can matter.
 pub spec fn fits_history(rules: Rules, group: Group) -> Bool {
-  regions = group.history.regions
-  has_right_homes = every rule, threshold in rules.thresholds {
-    group.home(rule) == residence(rules, regions, threshold)
+  (countries, regions) = (rules.country_by_region, group.history.regions)
+  has_right_homes = every counting, rule in rules.rule_by_country {
+    group.home(rule) == residence(countries, regions, group.history.thresholds, counting)
   }
 
+  if regions.size != group.history.thresholds.size + 1 { return false }
   stay = group.stay else return has_right_homes and regions.last() == group.region
   country = rules.country(group.region)
   has_right_homes
@@ -63,9 +88,9 @@ pub spec fn fits_history(rules: Rules, group: Group) -> Bool {
     and regions.get(regions.size - stay.months - 1) == stay.origin
     and rules.is_coherent(stay, country)
     and stay.origin != group.region
-    and rules.has_short_memory(stay)
+    and group.history.has_short_memory(stay)
     and every record in stay.records {
       rules.country(record.residence) == country
-        or stay.months_in_country == months_in_country(rules, regions, country)
+        or stay.months_in_country == months_in_country(countries, regions, country)
     }
 }

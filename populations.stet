@@ -24,6 +24,7 @@ pub type Projection {
   // Each month goes into the histories after its moves, so they leave no move out.
   claim @state.is_still()
   claim @state.rates.births.size == @region_count
+  claim @thresholds.size == @state.rules.threshold_by_country.size
 
 // The people of one age group in one region.
 pub data Population {
@@ -56,6 +57,7 @@ export fn Projection.new(scenario: Scenario) -> Projection fails Problem {
   claim if succeeds {
     identical(result.state.rules, Rules.new(scenario))
       and identical(result.state.rates, Rates.new(scenario))
+      and result.thresholds == result.state.rules.threshold_by_country
   }
 
   scenario.check()
@@ -67,6 +69,27 @@ export fn Projection.new(scenario: Scenario) -> Projection fails Problem {
 // Replaces some rates and thresholds from the next month on. It's taken whole, or else it's refused
 // and changes nothing.
 export fn Projection.revise(edit self, revision: Revision) fails Problem {
+  spec was = old @state
+
+  claim if fails { identical(self, old self) }
+
+  // It never rewrites the past.
+  claim identical(@state.groups, was.groups) and identical(@state.rules, was.rules)
+  claim identical(@state.books, was.books) and identical(@state.gaps, was.gaps)
+  claim @year() == (old self).year() and @newcomers() == (old self).newcomers()
+  claim @populations() == (old self).populations()
+
+  // Each item replaces what was there, and the rest stays, as does what rounding has carried over.
+  claim if succeeds { @state.rates.follows(revision, was.rates) }
+  claim if succeeds {
+    every change in revision.thresholds { @thresholds.get(change.country) == change.threshold }
+  }
+
+  claim every country, threshold in @thresholds {
+    threshold == (old @thresholds)[country]
+      or any change in revision.thresholds { change.country == country }
+  }
+
   revision.check(@state.rates, @thresholds.size)
   @state.revise_rates(revision)
   for change in revision.thresholds { @thresholds[change.country] = Size(change.threshold) }
@@ -79,14 +102,24 @@ export fn Projection.advance_month(edit self) fails Problem {
 
   claim fails == (total(was.groups) > max_people)
   claim if fails { identical(self, old self) } else { @state.months == was.months + 1 }
-  claim identical(@state.rules, was.rules) and identical(@state.rates.ages, was.rates.ages)
+  claim @state.rules.country_by_region == was.rules.country_by_region
+  claim identical(@state.rates.ages, was.rates.ages)
 
-  // Each year opens with the last one's closing, in every account, and that's never revised.
+  // The month is counted under the latest thresholds, and they stay in force.
+  claim @thresholds == old @thresholds
+  claim if succeeds { @state.rules.threshold_by_country == @thresholds }
+
+  // Each year opens with the last one's closing, in every account, and that's never revised. A
+  // number that's no country's stands for the actual accounts.
   claim if succeeds {
-    if is_new_year {
-      @state.books.opens_after(was.books)
-    } else {
-      @state.books.opens_like(was.books)
+    every country: Int, region: Int {
+      rule = was.rules.rule(country)
+      @state.books.opening(@state.rules.rule(country), region)
+        == if is_new_year {
+          was.books.closing(rule, region)
+        } else {
+          was.books.opening(rule, region)
+        }
     }
   }
 

@@ -7,7 +7,7 @@ import ./ages { AgeGroups }
 import ./flows { Flows }
 import ./groups { Group }
 import ./pools { Plan, Pools, are_for_first_flow }
-import ./revisions { Revision }
+import ./revisions { RegionRates, Revision, has_each_region_once }
 import ./rounding { Rate, rate_scale }
 import ./scenario { Route, Scenario }
 import ./stays { Stay, first_year }
@@ -121,10 +121,39 @@ pub fn Rates.new(scenario: Scenario) -> Rates {
   }
 }
 
+spec fn are_owed_alike(now: [Flows], was: [Flows]) -> Bool {
+  now.size == was.size and every at, flows in now { flows.has_ledgers_of(was[at]) }
+}
+
+// Says that each region has the rates that it was given, or if it wasn't, those that it had.
+spec fn are_revised(now: [Flows], was: [Flows], changes: [RegionRates]) -> Bool {
+  (every change in changes {
+    now.get(change.region)?.rates(0).map(rate => Int(rate)) == change.rates
+  })
+    and every region, flows in now {
+      identical(flows, was.get(region)) or any change in changes { change.region == region }
+    }
+}
+
+// Says that births and deaths have a revision's rates, and that no flow's ledger has changed.
+pub spec fn Rates.follows(self, revision: Revision, was: Rates) -> Bool {
+  identical(@ages, was.ages)
+    and are_revised(@births, was.births, revision.birth_rates)
+    and are_revised(@deaths, was.deaths, revision.death_rates)
+    and are_owed_alike(@births, was.births)
+    and are_owed_alike(@deaths, was.deaths)
+    and are_owed_alike(@moves, was.moves)
+    and are_owed_alike(@returns, was.returns)
+}
+
 // The revision has to have passed its check.
 pub fn Rates.revise(edit self, revision: Revision) {
-  for change in revision.birth_rates { @births[change.region].set_rates(0, change.rates) }
-  for change in revision.death_rates { @deaths[change.region].set_rates(0, change.rates) }
+  proved require revision.gives_each_once()
+
+  claim @follows(revision, old self)
+
+  revise_each(edit @births, revision.birth_rates)
+  revise_each(edit @deaths, revision.death_rates)
   for change in revision.move_rates {
     from = @routes[change.route].from
     flow = @routes_from[from].partition_point(route => route < change.route)
@@ -136,6 +165,17 @@ pub fn Rates.revise(edit self, revision: Revision) {
     @returns[change.route].set_rates(0, change.rates)
     @routes[change.route].return_rates = change.rates
   }
+}
+
+// Revises some regions' births, or their deaths.
+fn revise_each(edit flows: [Flows], changes: [RegionRates]) {
+  proved require has_each_region_once(changes)
+  proved require every each in flows { each.is_one_flow(:age_group) }
+
+  claim every each in flows { each.is_one_flow(:age_group) }
+  claim are_revised(flows, old flows, changes) and are_owed_alike(flows, old flows)
+
+  for change in changes { flows[change.region].set_rates(0, change.rates) }
 }
 
 // Returns the move rates of all a region's routes added together, by age group.

@@ -13,8 +13,15 @@ pub type Rules {
   pub readonly thresholds: List<Size>,
   pub readonly threshold_by_country: List<Size>,
   pub readonly rule_by_country: List<Size>,
-  country_by_region: List<Size>,
+  pub readonly country_by_region: List<Size>,
 }
+  // A country's rule has its threshold.
+  claim @rule_by_country.size == @threshold_by_country.size
+  claim every country, rule in @rule_by_country {
+    @thresholds.get(rule) == @threshold_by_country[country]
+  }
+  // No rule outlasts its countries, so there are never more rules than countries.
+  claim every rule in 0..@thresholds.size { @rule_by_country.has(rule) }
 
 // The scenario has to have passed its check.
 pub fn Rules.new(scenario: Scenario) -> Rules {
@@ -26,6 +33,10 @@ pub fn Rules.new(scenario: Scenario) -> Rules {
   }
 
   claim every at, region in scenario.regions { result.country(at) == region.country }
+  claim result.threshold_by_country.size == scenario.countries.size
+  claim every at, country in scenario.countries {
+    result.threshold_by_country[at] == country.threshold
+  }
 
   given = scenario.countries.map(country => Size(country.threshold))
   var thresholds = given.sorted()
@@ -42,6 +53,13 @@ pub fn Rules.new(scenario: Scenario) -> Rules {
 // Returns the rules once each country has its threshold, and goes on from the records of its
 // source, which is one of these rules. Also returns each new rule's source.
 pub fn Rules.revised(self, sources: [Size], thresholds: [Size]) -> (Rules, List<Size>) {
+  spec next = result.0
+  spec inherited = result.1
+
+  claim next.threshold_by_country == thresholds and next.country_by_region == @country_by_region
+  claim inherited.size == next.thresholds.size
+  claim every country, rule in next.rule_by_country { inherited[rule] == sources[country] }
+
   wanted = List.filled_by(thresholds.size, country => (sources[country], thresholds[country]))
   var kinds = wanted.sorted()
   kinds.dedup()
@@ -71,14 +89,6 @@ pub spec fn Rules.is_coherent(self, stay: Stay, country: Int) -> Bool {
   every record in stay.records {
     @country(record.residence) == country or @country(record.residence) == record.country_before
   }
-}
-
-// Says that a stay looks back past its own start for less than the longest threshold. Otherwise the
-// kinds of stay, and so the time and memory that a month takes, could grow for as long as a run
-// lasts.
-pub spec fn Rules.has_short_memory(self, stay: Stay) -> Bool {
-  earlier = stay.months_in_country - stay.months
-  earlier == 0 or any threshold in @thresholds { earlier < threshold }
 }
 
 // Returns the stay that part of a group begins by moving. The move itself changes no residence.

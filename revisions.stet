@@ -24,8 +24,22 @@ pub data Revision {
   thresholds: List<CountryThreshold> = [],
 }
 
+pub spec fn Revision.gives_each_once(self) -> Bool {
+  has_each_region_once(@birth_rates)
+    and has_each_region_once(@death_rates)
+    and every j in 0..@thresholds.size, i in 0..j {
+      @thresholds[i].country != @thresholds[j].country
+    }
+}
+
+pub spec fn has_each_region_once(changes: [RegionRates]) -> Bool {
+  every j in 0..changes.size, i in 0..j { changes[i].region != changes[j].region }
+}
+
 // `rates` are those in force.
 pub fn Revision.check(self, rates: Rates, country_count: Size) fails Problem {
+  claim if succeeds { @gives_each_once() }
+
   check_regions(@birth_rates, rates)
   check_regions(@death_rates, rates)
   check_routes(@move_rates, rates)

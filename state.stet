@@ -5,9 +5,10 @@ import ./gaps { Gaps, View }
 import ./groups { Group, are_same_people, headcount, merged, no_rule, presorted, total }
 import ./histories { History, fits_history }
 import ./pools { Pools, a_finished_plan_has_taken_all }
-import ./rates { Move, Rates, are_pooled, in_pool, is_paid_or_owed }
+import ./rates { Move, Rates, are_pooled, due, in_pool, is_paid_or_owed }
 import ./residence { Rules }
 import ./revisions { Revision }
+import ./rounding { Rate }
 import ./scenario { Scenario }
 import ./stays { Stay }
 
@@ -25,7 +26,7 @@ pub type State {
   claim every rule in no_rule..@books.recorded.size, region: Int {
     @books.excess(@groups, rule, region) == 0
   }
-  // Each threshold has people living just where their whole history puts them.
+  // Each country has people living just where their whole history puts them.
   claim every group in @groups {
     fits_history(@rules, group) and group.history.month == @months
   }
@@ -67,7 +68,13 @@ pub fn State.new(scenario: Scenario) -> State {
 }
 
 // The revision has to have passed its check.
-pub fn State.revise_rates(edit self, revision: Revision) { @rates.revise(revision) }
+pub fn State.revise_rates(edit self, revision: Revision) {
+  proved require revision.gives_each_once()
+
+  claim @rates.follows(revision, old @rates)
+
+  @rates.revise(revision)
+}
 
 pub fn State.start_year(edit self) {
   claim @books.opens_after(old @books) and @books.births() == 0 and @books.deaths() == 0
@@ -75,27 +82,61 @@ pub fn State.start_year(edit self) {
     @books.births_in(region) == 0 and @books.deaths_in(region) == 0
   }
 
-  claim @rates.opens_after(old @rates)
+  claim @rates.opens_after(old @rates) and @books.has_no_moves()
 
   @rates.start_year()
   @books.start_year()
   @gaps.start_year()
 }
 
+// Says that two states differ at most in their thresholds, and in which countries share a rule.
+pub spec fn State.has_records_of(self, other: State) -> Bool {
+  @rules.country_by_region == other.rules.country_by_region
+    and identical(@books.actual, other.books.actual)
+    and (every country: Int {
+      identical(
+        @books.recorded.get(@rules.rule(country)),
+        other.books.recorded.get(other.rules.rule(country)),
+      )
+    })
+    and total(@groups) == total(other.groups)
+    and (every region: Int, rates: List<Rate> {
+      due(@groups, region, rates, @rates.ages) == due(other.groups, region, rates, @rates.ages)
+    })
+    and if other.is_still() { @is_still() }
+}
+
 // Puts each country's threshold in force. Everyone stays recorded where they are for now.
 pub fn State.adopt_thresholds(edit self, thresholds: [Size]) {
+  proved require thresholds.size == @rules.threshold_by_country.size
+
+  claim @rules.threshold_by_country == thresholds and @has_records_of(old self)
+
   if thresholds != @rules.threshold_by_country { @change_rules(@rules.rule_by_country, thresholds) }
 }
 
 // Has countries share a rule again once nothing tells them apart, or each revision could add to a
 // run's time and memory for good. It's for the start of a year, when the books have no past.
 pub fn State.rejoin_rules(edit self) {
+  proved require @books.has_no_moves()
+
+  claim @rules.threshold_by_country == old @rules.threshold_by_country and @has_records_of(old self)
+
   twins = List.filled_by(@rules.thresholds.size, rule => @first_twin(rule))
   @change_rules(@rules.rule_by_country.map(rule => twins[rule]), @rules.threshold_by_country)
 }
 
+spec fn State.are_twins(self, a: Int, b: Int) -> Bool {
+  identical(@books.recorded.get(a), @books.recorded.get(b))
+    and every group in @groups { group.stay?.records.get(a) == group.stay?.records.get(b) }
+}
+
 // Returns the first rule that has the same threshold as this one, and says the same of everyone.
 fn State.first_twin(self, rule: Size) -> Size {
+  proved require @books.has_no_moves()
+
+  claim @are_twins(result, rule)
+
   for other in 0..rule {
     is_twin = @rules.thresholds[other] == @rules.thresholds[rule]
       and @books.recorded[other].accounts == @books.recorded[rule].accounts
@@ -108,16 +149,60 @@ fn State.first_twin(self, rule: Size) -> Size {
 
 // Gives each country a threshold, and the records of one of the present rules.
 fn State.change_rules(edit self, by_country: [Size], thresholds: [Size]) {
+  proved require by_country.size == thresholds.size == @rules.rule_by_country.size
+  proved require every country, source in by_country { @are_twins(source, @rules.rule(country)) }
+
+  claim @rules.threshold_by_country == thresholds and @has_records_of(old self)
+
   (rules, sources) = @rules.revised(by_country, thresholds)
   if sources != List.filled_by(@rules.thresholds.size, rule => Size(rule)) {
     @books.inherit(sources)
-    for edit group in @groups {
-      edit stay = group.stay else continue
-      stay.records = sources.map(source => stay.records[source])
+    for at, edit group in @groups {
+      invariant every rule in no_rule..sources.size, region: Int {
+        headcount(@groups[..at], rule, region)
+          == headcount((old @groups)[..at], sources.get(rule) else no_rule, region)
+      }
+
+      invariant every view: View {
+        view.waiting(rules, @groups[..at]) == view.waiting(@rules, (old @groups)[..at])
+      }
+
+      invariant every each in @groups[..at] { fits_history(rules, each) }
+
+      inherit_records(edit group, sources, proof_only(@rules), proof_only(rules))
     }
   }
 
   @rules = rules
+}
+
+// Says that each country's new rule goes on from records that say what its old one did of a group.
+spec fn keeps_records(group: Group, sources: [Size], was: Rules, now: Rules) -> Bool {
+  now.country_by_region == was.country_by_region
+    and now.rule_by_country.size == was.rule_by_country.size
+    and now.thresholds.size == sources.size
+    and every country, rule in now.rule_by_country {
+      group.stay?.records.get(sources[rule]) == group.stay?.records.get(was.rule(country))
+    }
+}
+
+// Gives a group a record for each new rule, which changes nothing that any country says of it.
+fn inherit_records(
+  edit group: Group,
+  sources: [Size],
+  was: ProofOnly<Rules>,
+  now: ProofOnly<Rules>,
+) {
+  proved require fits_history(was, group) and keeps_records(group, sources, was, now)
+
+  claim fits_history(now, group)
+  claim every rule, source in sources { group.home(rule) == (old group).home(source) }
+  claim every view: View {
+    view.waiting_in(now, group) == view.waiting_in(was, old group)
+  }
+
+  edit stay = group.stay else return
+  stay.records = sources.map(source => stay.records[source])
 }
 
 // Returns how many are born in each region. They join at the end of the month.
@@ -353,9 +438,10 @@ fn extend_stay(edit group: Group, rates: Rates, rules: Rules, edit books: Books,
       == if rules.is_due(rule, old group) { group.region } else { (old group).home(rule) }
   }
 
-  claim group.history == (old group.history).then(group.region) and fits_history(rules, group)
+  claim group.history == (old group.history).then(group.region, rules.threshold_by_country)
+  claim fits_history(rules, group)
 
-  group.history = proof_only(group.history.then(group.region))
+  group.history = proof_only(group.history.then(group.region, rules.threshold_by_country))
   edit stay = group.stay else return
   stay.months_in_country += 1
   stay.months += 1
