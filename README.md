@@ -39,6 +39,7 @@ positions in them. Rates are monthly, in parts of `populations_rate_scale`, whic
 | `populations_…` | What it does |
 |-|-|
 | `Projection_new` | Checks the scenario and starts it, or gives a `Problem`. |
+| `Projection_revise` | Replaces some rates and thresholds from the next month on, or gives a `Problem`. |
 | `Projection_advance_month` | Runs a month, or gives a `Problem` once there are over 10^16 people. |
 | `Projection_populations` | Gives the actual and recorded people, by region and age group. |
 | `Projection_newcomers` | Gives recent arrivals, by region, origin and months since arrival. |
@@ -52,6 +53,35 @@ Time and memory grow with the people whose stay is still remembered. That's for 
 longest threshold or return table, so a threshold of many years is costly. A scenario of 460 million
 people, 54 regions, 101 age groups and every possible route takes about 2 seconds a month and
 1.5 GB. Running out of memory aborts the process, unless the call is made in `populations_TRY`.
+
+## Revising a run
+
+Before any month, fill in a `populations_Revision` with any number of these. Each replaces what was
+there until it's revised again, and whatever is left out stays.
+
+| List | Each item has |
+|-|-|
+| `birth_rates`, `death_rates` | A `region`, and its `rates` for every age group. |
+| `move_rates` | A `route`, and its `rates` for every age group. |
+| `return_rates` | A `route`, and its `rates` by month of the stay, which can be of any length. |
+| `thresholds` | A `country`, and its `threshold`. |
+
+    populations_RouteRates moves[] = {{.route = 0, .rates = {summer_rates, age_group_count, 0}}};
+    populations_CountryThreshold thresholds[] = {{.country = 0, .threshold = 3}};
+    populations_NothingOrProblem outcome = populations_Projection_revise(projection,
+      &(populations_Revision){.move_rates = {moves, 1, 0}, .thresholds = {thresholds, 1, 0}});
+
+A revision is refused, and changes nothing, if a scenario couldn't have its values, it names
+something that doesn't exist, or it gives an item twice. One that's taken changes no table until the
+next month runs. New return rates and thresholds then apply to the stays that are under way.
+
+[hosts/c/seasons.c](hosts/c/seasons.c) is a small caller, which builds like the demo. Its route is
+only open in summer, and most workers go back after four months. Alda's threshold falls from 12
+months to 3 as the second year begins, so that year also counts those who had stayed on:
+
+    Year 1: 2970 leave Alda, which records 0. Borea records 2970.
+    Year 2: 2953 leave Alda, which records 3547. Borea records 2953.
+    Year 3: 2934 leave Alda, which records 2934. Borea records 2934.
 
 ## Rounding
 

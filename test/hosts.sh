@@ -16,5 +16,12 @@ compile batch
 dist/batch > dist/batch.txt
 diff hosts/c/batch.txt dist/batch.txt
 
+compile seasons
+dist/seasons > dist/seasons.txt
+diff hosts/c/seasons.txt dist/seasons.txt
+
+compile undo_test
+dist/undo_test
+
 compile europe_test
 dist/europe_test 1

@@ -97,8 +97,38 @@ static void test_an_early_return(void) {
   populations_drop_Projection(&projection);
 }
 
+static void test_a_revision_is_copied_or_refused(void) {
+  int64_t ages[] = {0}, people[] = {1000}, zeros[] = {0}, deaths[] = {populations_rate_scale / 2};
+  populations_Country countries[] = {{.threshold = 12}};
+  populations_Region regions[] = {
+    {.country = 0, .people = LIST(people), .birth_rates = LIST(zeros), .death_rates = LIST(zeros)},
+  };
+  populations_Projection projection = start(&(populations_Scenario){
+    .age_groups = LIST(ages), .countries = LIST(countries), .regions = LIST(regions),
+  });
+
+  populations_RegionRates changes[] = {{.region = 0, .rates = LIST(deaths)}};
+  populations_Revision revision = {.death_rates = LIST(changes)};
+  EXPECT(populations_Projection_revise(&projection, &revision).kind == populations_NothingOrProblem_ok);
+
+  deaths[0] = 0;
+  populations_RouteRates missing[] = {{.route = INT64_MIN, .rates = LIST(zeros)}};
+  revision.return_rates = (populations_RouteRatesList)LIST(missing);
+  populations_NothingOrProblem refused = populations_Projection_revise(&projection, &revision);
+  EXPECT(refused.kind == populations_NothingOrProblem_failed);
+  EXPECT(refused.failed.kind == populations_Problem_no_such_route);
+  EXPECT(refused.failed.no_such_route == INT64_MIN);
+
+  advance(&projection, 1);
+  populations_PopulationList rows = populations_Projection_populations(&projection);
+  EXPECT(rows.size == 1 && rows.data[0].actual == 500);
+  populations_drop_PopulationList(&rows);
+  populations_drop_Projection(&projection);
+}
+
 int main(void) {
   test_people_age();
   test_an_early_return();
   test_a_bad_number_is_a_failure();
+  test_a_revision_is_copied_or_refused();
 }
