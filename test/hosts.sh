@@ -25,3 +25,4 @@ dist/undo_test
 
 compile europe_test
 dist/europe_test 1
+dist/europe_test 1 revised

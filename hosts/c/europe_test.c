@@ -1,5 +1,5 @@
 // Runs a projection of about the EU's size, and checks each year's accounts.
-// Usage: europe_test YEARS
+// Usage: europe_test YEARS [revised]
 #include <stdio.h>
 #include <stdlib.h>
 #include "populations.h"
@@ -15,6 +15,10 @@ static void expect(bool is_true, const char *what) {
   exit(1);
 }
 
+static populations_Country countries[COUNTRIES];
+static populations_Region regions[REGIONS];
+static populations_Route routes[ROUTES];
+
 static populations_Projection start(void) {
   static int64_t starts[AGES], people[AGES], births[AGES], deaths[AGES];
   static int64_t abroad[AGES], inland[AGES], returns[RETURN_MONTHS];
@@ -28,9 +32,6 @@ static populations_Projection start(void) {
   }
   for (int month = 0; month < RETURN_MONTHS; month++) returns[month] = 3 * PERCENT;
 
-  static populations_Country countries[COUNTRIES];
-  static populations_Region regions[REGIONS];
-  static populations_Route routes[ROUTES];
   const int64_t thresholds[] = {12, 3, 6, 0, 12, 4};
   for (int at = 0; at < COUNTRIES; at++) countries[at].threshold = thresholds[at % 6];
 
@@ -55,6 +56,30 @@ static populations_Projection start(void) {
   });
   expect(made.kind == populations_ProjectionOrProblem_ok, "the scenario is accepted");
   return made.ok;
+}
+
+// Gives every rate, with moves and deaths lower in odd months, and changes one country's threshold.
+static void revise(populations_Projection *projection, int month) {
+  static int64_t deaths[AGES], moves[ROUTES][AGES];
+  static populations_RegionRates born[REGIONS], dying[REGIONS];
+  static populations_RouteRates leaving[ROUTES], returning[ROUTES];
+  for (int age = 0; age < AGES; age++) deaths[age] = regions[0].death_rates.data[age] / (1 + month % 2);
+  for (int at = 0; at < REGIONS; at++) {
+    born[at] = (populations_RegionRates){at, regions[at].birth_rates};
+    dying[at] = (populations_RegionRates){at, LIST(deaths)};
+  }
+  for (int at = 0; at < ROUTES; at++) {
+    for (int age = 0; age < AGES; age++) moves[at][age] = routes[at].move_rates.data[age] / (1 + month % 2);
+    leaving[at] = (populations_RouteRates){at, LIST(moves[at])};
+    returning[at] = (populations_RouteRates){at, routes[at].return_rates};
+  }
+
+  populations_CountryThreshold thresholds[] = {{month % COUNTRIES, 12 - month % 7}};
+  populations_NothingOrProblem outcome = populations_Projection_revise(projection, &(populations_Revision){
+    .birth_rates = LIST(born), .death_rates = LIST(dying), .move_rates = LIST(leaving),
+    .return_rates = LIST(returning), .thresholds = LIST(thresholds),
+  });
+  expect(outcome.kind == populations_NothingOrProblem_ok, "the revision is taken");
 }
 
 static bool is_balanced(populations_Account account) {
@@ -101,11 +126,12 @@ static void check_year(const populations_Projection *projection) {
 }
 
 int main(int argc, char **argv) {
-  int years = argc == 2 ? atoi(argv[1]) : 0;
+  int years = argc >= 2 ? atoi(argv[1]) : 0;
   expect(years > 0, "the number of years is given");
 
   populations_Projection projection = start();
   for (int month = 1; month <= 12 * years; month++) {
+    if (argc > 2) revise(&projection, month);
     populations_NothingOrProblem step = populations_Projection_advance_month(&projection);
     expect(step.kind == populations_NothingOrProblem_ok, "the month runs");
     if (month % 12 == 0) check_year(&projection);
