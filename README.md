@@ -83,6 +83,11 @@ months to 3 as the second year begins, so that year also counts those who had st
     Year 2: 2953 leave Alda, which records 3547. Borea records 2953.
     Year 3: 2934 leave Alda, which records 2934. Borea records 2934.
 
+Revising every rate of the large scenario above takes about 1% of a month's time. Countries that
+have the same threshold share their records. One whose threshold is revised needs its own, until the
+two agree about everyone again, which can take some years. With all 27 countries apart, that scenario
+takes about twice the time and memory, and no number of revisions adds more records than that.
+
 ## Rounding
 
 What's due is each month's rate times the people it applied to, added up with no rounding. A
@@ -108,8 +113,9 @@ is taken from it, the last ends up to 4.7 people out, even in a large region. Th
 
 ## What's proved
 
-These hold for every call that returns. Most of the claims are on `advance_month` and `year` in
-[populations.stet](populations.stet), and on `State` in [state.stet](state.stet).
+These hold for every call that returns, however a run is revised. Most of the claims are on
+`advance_month`, `revise` and `year` in [populations.stet](populations.stet), and on `State` in
+[state.stet](state.stet).
 
 **People and accounts**
 - Moves don't change the total population. A whole month changes it by just the births minus the
@@ -121,12 +127,19 @@ These hold for every call that returns. Most of the claims are on `advance_month
 - A month is refused just when there are over 10^16 people, and then it changes nothing.
 
 **Thresholds**
-- After every month, people are recorded just where their whole history puts them. A stay counts in
-  the month when it reaches the threshold, and never before, and no month is skipped or counted
-  twice. [histories.stet](histories.stet) states that rule without the counters that the code keeps.
+- After every month, a country records people just where their whole history and its own thresholds
+  put them. A stay counts when it first ends a month at or past that month's threshold, and never
+  before, and no month is skipped or counted twice. [histories.stet](histories.stet) states that
+  rule without the counters that the code keeps.
 - A region's recorded departures are just those of people whose stay elsewhere reached the threshold.
 - Groups are only joined when their people have the same age and the same stay.
 - Each region is reported under its own country's threshold. Its recorded births are its actual ones.
+
+**Revisions**
+- One that's refused changes nothing, and one that's taken changes no table.
+- One that's taken sets just the thresholds and the birth and death rates that it gives, and the next
+  month uses them. For move and return rates, that's only tested.
+- No revision changes what rounding has carried over, for any flow.
 
 **Gaps**
 - On each side of a gap, the reasons add up to the count, and no figure is negative.
@@ -152,13 +165,19 @@ These hold for every call that returns. Most of the claims are on `advance_month
 - Each figure is the right one, where that's not proved above. That includes which reason a stay
   goes under, those waiting at a year's opening, aging, the tables by age and the list of newcomers.
   They're compared with a slow model that keeps every person's history. At rates of 0 and 100% it
-  runs by itself, and at those in between it's told how many the library took from each group.
+  runs by itself, and at those in between it's told how many the library took from each group. Both
+  are run with and without revisions.
 - The bounds of 3 people for moves and returns, and for each age group and month of a stay, and that
   0 takes nobody and 100% everyone. An audit works out what's due, in populations from a handful to
-  near the limit, in runs of up to 50 years, and with routes that compete for up to 100%.
-- That moves and returns use the rates that the scenario gave their routes.
-- Thresholds never change where anyone actually is, on random scenarios.
-- Placing a scenario's people at the start, which scenarios are refused, and the C programs.
+  near the limit, in runs of up to 50 years, with routes that compete for up to 100%, and with
+  revisions every month.
+- That moves and returns use the rates that the scenario or a revision gave their routes, and who is
+  past returning.
+- Thresholds never change where anyone actually is, on random scenarios and revisions.
+- A revision that repeats what's in force, or is undone before a month runs, changes no later figure.
+- That countries come to share their records again after a threshold is put back.
+- Placing a scenario's people at the start, which scenarios and revisions are refused, and the C
+  programs.
 
 ## What's checked at run time
 

@@ -89,7 +89,7 @@ pub fn State.start_year(edit self) {
   @gaps.start_year()
 }
 
-// Says that two states differ at most in their thresholds, and in which countries share a rule.
+// Says that each country's book and the people at risk are the same, whichever rules are shared.
 pub spec fn State.has_records_of(self, other: State) -> Bool {
   @rules.country_by_region == other.rules.country_by_region
     and identical(@books.actual, other.books.actual)
