@@ -109,7 +109,8 @@ years. The worst was 3.5 people out.
 
 Nor can rounding foresee which age groups will have a rate again. The bounds held in 16,800 trials
 of seasonal and random revisions. But if revisions set each of 101 age groups to 0 as soon as someone
-is taken from it, the last ends up to 4.7 people out, even in a large region. The total still holds.
+is taken from it, the last ends up to 4.7 people out, even in a large region. With 150 age groups it
+was 5. The total still holds.
 
 ## What's proved
 
