@@ -1,10 +1,11 @@
 # Notes
 
 ## Open questions
-- **May an age group be over 3 people out when revisions work against its rounding?** For now it may,
-  by the rule that a flow's total comes first. It takes a schedule such as one that sets each age
-  group's rate to 0 as soon as someone is taken from it, and README.md has the figures. No seasonal
-  or random schedule has done it. The alternative is to let the total give way instead.
+- **Should rounded figures still add up, when the nearest multiples don't?** For now they do, as rules
+  1, 4 and 5 outrank the request for the nearest. With 10,000 people, 140 births and 60 deaths, the
+  nearest hundreds would say that 10,000 + 100 - 100 is 10,100, so the deaths read 0. The price is
+  that a count may be nearly a unit out, and may read differently in two places. The alternative is
+  to exempt rounded figures from those rules, and publish them with a note that they may not add up.
 
 ## Rules that must always hold
 1. Moves never change the total population.
@@ -23,6 +24,9 @@
    that's refused, repeats what's in force, or is undone before a month runs changes no later figure.
 9. Revising one country's threshold never changes what another records, beyond rounding.
 10. Time and memory don't grow with the number of revisions.
+11. Asking for rounded figures changes nothing in the run, and asking twice gives the same answer.
+12. Every rounded count is a multiple of the unit, and less than one unit from the exact count. Rules
+    1, 4 and 5 hold for the rounded figures too.
 
 ## Other rules
 - A move inside a country doesn't restart a stay in that country. Six months in one region and six
@@ -50,7 +54,8 @@
 - An age group's people start spread evenly over its months. No age group can begin after 150 years.
 - A birth rate is per person, as there are no sexes.
 - A flow's total comes first, so with a handful of people an age group or a month of a stay may be
-  slightly over 3 people out, though no rates compete.
+  slightly over 3 people out, though no rates compete. It also comes first when revisions work
+  against an age group's rounding.
 - An age group's bound of 3 people is for each route, and not for all a region's routes together.
 - For births, deaths and setting out, all who have been in a region for a year or more share the
   bound of one month of a stay, since it's the thresholds that decide whether a longer stay is
@@ -69,3 +74,8 @@
 - Two countries that come to share a threshold each keep what they've recorded. In a gap, either
   country may be the one that's waited for, and both may be in one year.
 - Someone who has dropped off the list of newcomers doesn't reappear until they move again.
+- A rounded count is the nearest multiple, with a half going up, unless rule 1, 4 or 5 would then
+  fail. Flows and reasons give way first, starting with the one that's closest to a half, then a
+  closing figure, and last an opening one. Ties go by position, so reordering regions can change them.
+- In rounded figures, rule 1 means that all the regions' actual arrivals equal their departures. The
+  recorded ones are held to that only if the exact ones are equal, as with one threshold for all.
