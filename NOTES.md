@@ -2,7 +2,7 @@
 
 ## Open questions
 - **Should rounded figures still add up, when the nearest multiples don't?** For now they do, as rules
-  1, 4 and 5 outrank the request for the nearest. With 10,000 people, 140 births and 60 deaths, the
+  1, 4 and 5 outrank the request for the nearest. With 10,000 people, 130 births and 55 deaths, the
   nearest hundreds would say that 10,000 + 100 - 100 is 10,100, so the deaths read 0. The price is
   that a count may be nearly a unit out, and may read differently in two places. The alternative is
   to exempt rounded figures from those rules, and publish them with a note that they may not add up.

@@ -1,0 +1,135 @@
+import random
+
+// Fills in the closing.
+fn balanced(account: Account) -> Account {
+  change = account.births + account.arrivals - account.deaths - account.departures
+  Account { ..account, closing: account.opening + change }
+}
+
+fn hundreds(accounts: [Account]) -> List<Account> {
+  round_accounts(accounts.map(account => balanced(account)), 100)
+}
+
+test "an account that wouldn't balance gives up a flow, and keeps its populations" {
+  expect hundreds([Account { opening: 10_000, births: 130, deaths: 55 }])
+    == [Account { opening: 10_000, births: 100, closing: 10_100 }]
+  expect hundreds([Account { opening: 10_000, births: 140, deaths: 60 }])
+    == [Account { opening: 10_000, births: 200, deaths: 100, closing: 10_100 }]
+  expect hundreds([Account { opening: 10_049, births: 2 }])
+    == [Account { opening: 10_000, births: 100, closing: 10_100 }]
+}
+
+test "rounded moves don't change the total, though the nearest ones would lose 100 people" {
+  expect hundreds([
+    Account { opening: 10_000, departures: 85 },
+    Account { opening: 5000, arrivals: 40 },
+    Account { opening: 5000, arrivals: 45 },
+  ])
+    == [
+      Account { opening: 10_000, departures: 100, closing: 9900 },
+      Account { opening: 5000, closing: 5000 },
+      Account { opening: 5000, arrivals: 100, closing: 5100 },
+    ]
+}
+
+test "a region that can keep its closing gives way before one that can't" {
+  expect hundreds([
+    Account { opening: 10_000, departures: 75 },
+    Account { opening: 5000, arrivals: 30, deaths: 10 },
+    Account { opening: 5000, arrivals: 45 },
+  ])[1..]
+    == [
+      Account { opening: 5000, arrivals: 100, deaths: 100, closing: 5000 },
+      Account { opening: 5000, closing: 5000 },
+    ]
+}
+
+// Each of the five closes with exactly 100, and only 300 people can come to them.
+test "an opening gives way if nothing else can" {
+  sender = Account { opening: 300, departures: 300 }
+  rounded = hundreds([sender] + List.filled(5, Account { opening: 40, arrivals: 60 }))
+  expect rounded.map(account => account.opening) == [300, 100, 100, 0, 0, 0]
+  expect rounded.map(account => account.arrivals) == [0, 0, 0, 100, 100, 100]
+}
+
+test "recorded moves that don't cancel aren't made to" {
+  expect hundreds([Account { opening: 1000, departures: 40 }, Account { arrivals: 60 }])
+    == [Account { opening: 1000, closing: 1000 }, Account { arrivals: 100, closing: 100 }]
+}
+
+// The ticket's rule, worked out another way than the code does.
+fn plain_nearest(people: Int, unit: Int) -> Int {
+  Int((2 * i128(people) + unit) / (2 * i128(unit)) * unit)
+}
+
+// Expects counts to be rounded, and to be the nearest multiples if those would follow the rules.
+fn expect_rounded(rounded: [Int], exact: [Int], unit: Int, adds_up: fn([Int]) -> Bool) {
+  expect rounded.size == exact.size and adds_up(rounded)
+  for at, people in rounded {
+    expect people >= 0 and people % unit == 0 and (people - exact[at]).abs() < unit
+  }
+
+  closest = exact.map(people => plain_nearest(people, unit))
+  if adds_up(closest) { expect rounded == closest }
+}
+
+fn counts_of(accounts: [Account]) -> List<Int> {
+  accounts.flat_map(it => [
+    it.opening,
+    it.births,
+    it.deaths,
+    it.arrivals,
+    it.departures,
+    it.closing,
+  ])
+}
+
+fn do_moves_cancel(counts: [Int]) -> Bool { counts.chunks(6).map(it => it[3] - it[4]).sum() == 0 }
+
+fn expect_accounts_rounded(rounded: [Account], exact: [Account], unit: Int) {
+  expect_rounded(counts_of(rounded), counts_of(exact), unit, counts => {
+    counts.chunks(6).all(it => it[0] + it[1] - it[2] + it[3] - it[4] == it[5])
+      and (do_moves_cancel(counts) or not do_moves_cancel(counts_of(exact)))
+  })
+}
+
+// Small units give many halves and exact multiples.
+fn random_unit(edit rng: random.Rng) -> Int {
+  [1, 2, 2, 3, 4, 7, 10, 100, 1000, Int.max_value()][rng.below(10)]
+}
+
+fn random_count(edit rng: random.Rng) -> Int {
+  if rng.below(3) == 0 { 0 } else { rng.below(300) }
+}
+
+test "any accounts add up when rounded, and are the nearest if those add up" (seed: u32) {
+  var rng = random.new(seed)
+  for _ in 0..20 {
+    regions = 1 + rng.below(6)
+    var accounts = List.filled_by(regions, _ => Account {
+      opening: 3000 + random_count(edit rng),
+      births: random_count(edit rng),
+      deaths: random_count(edit rng),
+    })
+
+    is_recorded = rng.below(2) == 0
+    for _ in 0..regions {
+      people = random_count(edit rng)
+      (from, to) = (rng.below(regions), rng.below(regions))
+      accounts[from].departures += people
+      accounts[to].arrivals += if is_recorded { random_count(edit rng) } else { people }
+    }
+
+    exact = accounts.map(account => balanced(account))
+    unit = random_unit(edit rng)
+    rounded = round_accounts(exact, unit)
+    expect_accounts_rounded(rounded, exact, unit)
+
+    // Only keeping the total can take a population from the nearest.
+    if do_moves_cancel(counts_of(exact)) { continue }
+    for at, account in rounded {
+      expect account.opening == plain_nearest(exact[at].opening, unit)
+      expect account.closing == plain_nearest(exact[at].closing, unit)
+    }
+  }
+}
