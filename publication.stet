@@ -4,7 +4,8 @@
 // case some take the multiple on their other side.
 
 import ./books { Account }
-import ./multiples { Term, Unit, fit, minus, plus }
+import ./gaps { Gap, Tally }
+import ./multiples { Term, Unit, fit, minus, nearest, plus }
 
 // A closing figure is published again as the next year's opening, so these give way after the
 // flows. Each weight is enough to outweigh all of an account's lighter counts.
@@ -56,4 +57,48 @@ fn round_account(exact: Account, net: Int, unit: Unit) -> RoundedAccount {
   }
 
   RoundedAccount { account, cost: moves.cost + rest.cost }
+}
+
+// Rounds gaps, and leaves out those that then have nothing in them. Only reasons give way, so two
+// countries that counted the same still do.
+pub fn round_gaps(gaps: [Gap], unit: Unit) -> List<Gap> {
+  gaps.map(gap => round_gap(gap, unit)).filter(gap => gap != Gap { from: gap.from, to: gap.to })
+}
+
+fn round_gap(exact: Gap, unit: Unit) -> Gap {
+  matched = nearest(exact.matched, unit)
+  Gap {
+    from: exact.from,
+    to: exact.to,
+    moves: nearest(exact.moves, unit),
+    matched,
+    departures: round_tally(exact.departures, matched, unit),
+    arrivals: round_tally(exact.arrivals, matched, unit),
+  }
+}
+
+// Rounds one side of a gap, whose `matched` has already been rounded.
+fn round_tally(exact: Tally, matched: Int, unit: Unit) -> Tally {
+  counted = nearest(exact.counted, unit)
+  terms = [
+    minus(exact.waiting_at_opening, unit, opening_weight),
+    plus(exact.waiting_at_closing, unit, closing_weight),
+    plus(exact.returned_early, unit),
+    plus(exact.moved_on, unit),
+    plus(exact.died, unit),
+    plus(exact.already_resident, unit),
+    plus(exact.other_origin, unit),
+  ]
+
+  reasons = fit(terms, counted - matched, unit).multiples
+  Tally {
+    counted,
+    waiting_at_opening: -reasons[0],
+    waiting_at_closing: reasons[1],
+    returned_early: reasons[2],
+    moved_on: reasons[3],
+    died: reasons[4],
+    already_resident: reasons[5],
+    other_origin: reasons[6],
+  }
 }
