@@ -3,6 +3,7 @@
 import ./books { Account }
 import ./gaps { Gap }
 import ./groups { headcount, no_rule, total }
+import ./publication { round_accounts, round_gaps }
 import ./rates { Rates, is_paid_or_owed }
 import ./residence { Rules }
 import ./revisions { Revision }
@@ -239,5 +240,25 @@ export fn Projection.year(self) -> Year {
       recorded: @state.books.recorded[@state.rules.of_region(region)].accounts[region],
     }),
     gaps: @state.gaps.rows(),
+  }
+}
+
+// Returns the year with every count of people rounded to a multiple of `unit`, for publication.
+// That's the nearest multiple, with a half going up, unless the figures then wouldn't add up. It's
+// always less than a unit from the exact count. A gap whose counts all come to 0 is left out.
+export fn Projection.rounded_year(self, unit: Int) -> Year fails Problem {
+  if unit < 1 { fail :bad_unit(unit) }
+
+  exact = @year()
+  actual = round_accounts(exact.regions.map(region => region.actual), unit)
+  recorded = round_accounts(exact.regions.map(region => region.recorded), unit)
+  Year {
+    number: exact.number,
+    months: exact.months,
+    regions: List.filled_by(exact.regions.size, at => RegionAccounts {
+      actual: actual[at],
+      recorded: recorded[at],
+    }),
+    gaps: round_gaps(exact.gaps, unit),
   }
 }

@@ -1,4 +1,8 @@
 import random
+import ./populations { Projection, RegionAccounts, Year, rate_scale }
+import ./rules { random_scenario }
+import ./scenario { Country, Region, Route, Scenario, max_people }
+import ./schedules { everything_in, random_schedule }
 
 // Fills in the closing.
 fn balanced(account: Account) -> Account {
@@ -214,4 +218,188 @@ test "any gaps add up when rounded, and are the nearest if those add up" (seed: 
 
   unit = random_unit(edit rng)
   expect_gaps_rounded(round_gaps(exact, unit), exact, unit)
+}
+
+const per_1000 = rate_scale / 1000
+
+// One of the ticket's cases. Alda's birth, death and move rates are for month 1 only.
+data Case {
+  people: List<Int> = [10_000, 5000],
+  births: Int = 0,
+  deaths: Int = 0,
+  moves: Int = 0,
+  returns: List<Int> = [],
+}
+
+fn Case.scenario(self) -> Scenario {
+  Scenario {
+    age_groups: [0],
+    countries: [Country { threshold: 12 }, Country { threshold: 3 }],
+    regions: [
+      Region { country: 0, people: [@people[0]], birth_rates: [@births], death_rates: [@deaths] },
+      Region { country: 1, people: [@people[1]], birth_rates: [0], death_rates: [0] },
+    ],
+    routes: [Route { from: 0, to: 1, move_rates: [@moves], return_rates: @returns }],
+  }
+}
+
+fn Case.run(self, months: Int = 12) -> Projection {
+  var projection = Projection.new(@scenario())
+  for _ in 0..months {
+    projection.advance_month()
+    projection.revise(everything_in(Case { returns: @returns }.scenario()))
+  }
+
+  projection
+}
+
+fn both(account: Account) -> RegionAccounts {
+  RegionAccounts { actual: account, recorded: account }
+}
+
+fn steady(people: Int) -> RegionAccounts { both(Account { opening: people, closing: people }) }
+
+fn first_year(
+  take regions: List<RegionAccounts>,
+  take gaps: List<Gap> = [],
+  months: Int = 12,
+) -> Year {
+  Year { number: 1, months, regions, gaps }
+}
+
+test "populations are rounded to any unit, even before the first month" {
+  months = each(0, 12)
+  projection = Case { people: [12_349, 5050] }.run(months)
+  for (unit, alda, borea) in [(100, 12_300, 5100), (1000, 12_000, 5000), (7, 12_348, 5047)] {
+    expect projection.rounded_year(unit) == first_year([steady(alda), steady(borea)], [], months)
+  }
+}
+
+test "births and deaths are rounded" {
+  alda = Account { opening: 10_000, births: 300, deaths: 100, closing: 10_200 }
+  expect Case { births: 31 * per_1000, deaths: 12 * per_1000 }.run().rounded_year(100)
+    == first_year([both(alda), steady(5000)])
+}
+
+test "moves and their gap are rounded, for the year so far" {
+  moving = Case { moves: 123 * per_1000 }
+  alda = Account { opening: 10_000, departures: 1200, closing: 8800 }
+  borea = both(Account { opening: 5000, arrivals: 1200, closing: 6200 })
+  counted = Tally { counted: 1200 }
+  gap = Gap { from: 0, to: 1, moves: 1200, matched: 1200, departures: counted, arrivals: counted }
+  expect moving.run().rounded_year(100) == first_year([both(alda), borea], [gap])
+
+  waiting = Gap {
+    from: 0,
+    to: 1,
+    moves: 1200,
+    arrivals: Tally { ..counted, waiting_at_closing: 1200 },
+  }
+
+  expect moving.run(6).rounded_year(100)
+    == first_year([RegionAccounts { ..steady(10_000), actual: alda }, borea], [waiting], 6)
+}
+
+test "early returns are rounded, in both directions" {
+  projection = Case { moves: 200 * per_1000, returns: [0, 0, 0, 0, 210 * per_1000] }.run()
+  alda = RegionAccounts {
+    actual: Account { opening: 10_000, arrivals: 400, departures: 2000, closing: 8400 },
+    recorded: Account { opening: 10_000, departures: 1600, closing: 8400 },
+  }
+
+  borea = both(Account { opening: 5000, arrivals: 2000, departures: 400, closing: 6600 })
+  out = Gap {
+    from: 0,
+    to: 1,
+    moves: 2000,
+    matched: 1600,
+    departures: Tally { counted: 1600 },
+    arrivals: Tally { counted: 2000, returned_early: 400 },
+  }
+
+  back = Gap {
+    from: 1,
+    to: 0,
+    moves: 400,
+    departures: Tally { counted: 400, already_resident: 400 },
+  }
+
+  expect projection.rounded_year(100) == first_year([alda, borea], [out, back])
+}
+
+test "a flow that's too small for the unit has no gap" {
+  projection = Case { moves: 4 * per_1000 }.run()
+  expect projection.rounded_year(100) == first_year([steady(10_000), steady(5000)])
+  expect projection.rounded_year(10) == projection.year() and projection.year().gaps.size == 1
+}
+
+fn Projection.unit_refusal(self, unit: Int) -> Text? {
+  _ = @rounded_year(unit) catch problem { return problem.message() }
+  none
+}
+
+test "a unit below 1 is refused, and the largest leaves every region a row of zeros" {
+  projection = Case { moves: 123 * per_1000 }.run()
+  for unit in [0, -100, Int.min_value()] {
+    expect projection.unit_refusal(unit) == "the unit to round to must be 1 or more, and not {unit}"
+  }
+
+  expect projection.rounded_year(Int.max_value()) == first_year([steady(0), steady(0)])
+}
+
+fn Projection.expect_year_rounded(self, unit: Int) {
+  (exact, rounded) = (@year(), @rounded_year(unit))
+  expect rounded.number == exact.number and rounded.months == exact.months
+  expect_accounts_rounded(
+    rounded.regions.map(it => it.actual),
+    exact.regions.map(it => it.actual),
+    unit,
+  )
+  expect_accounts_rounded(
+    rounded.regions.map(it => it.recorded),
+    exact.regions.map(it => it.recorded),
+    unit,
+  )
+  expect_gaps_rounded(rounded.gaps, exact.gaps, unit)
+  expect @rounded_year(unit) == rounded and @rounded_year(1) == exact
+}
+
+test "every month of a revised run can be rounded" (seed: u32) {
+  var rng = random.new(seed)
+  scenario = random_scenario(edit rng, 100)
+  var projection = Projection.new(scenario)
+  for revision in random_schedule(seed, scenario, 15) {
+    projection.revise(revision)
+    projection.advance_month()
+    projection.expect_year_rounded(random_unit(edit rng))
+  }
+}
+
+test "so can the largest flows, to any unit, and a scenario with no regions" (size: Unit) {
+  var scenario = Case { people: [max_people - 1, 1], moves: rate_scale }.scenario()
+  scenario.routes.push(Route { from: 1, to: 0, move_rates: [rate_scale] })
+  var projection = Projection.new(scenario)
+  for _ in 0..12 { projection.advance_month() }
+  for unit in [size, 3, max_people, 12 * max_people, Int.max_value() - size + 1] {
+    projection.expect_year_rounded(unit)
+  }
+
+  expect Projection.new(Scenario { age_groups: [0], countries: [], regions: [] }).rounded_year(size)
+    == first_year([], [], 0)
+}
+
+test "thresholds don't change the rounded actual accounts, and one of 0 records the same" (
+  seed: u32,
+) {
+  var rng = random.new(seed), scenario = random_scenario(edit rng, 100)
+  var one = Projection.new(scenario)
+  scenario.countries.fill(Country { threshold: 0 })
+  var other = Projection.new(scenario)
+  for _ in 0..6 {
+    one.advance_month()
+    other.advance_month()
+    unit = random_unit(edit rng)
+    expect other.rounded_year(unit).regions
+      == one.rounded_year(unit).regions.map(it => both(it.actual))
+  }
 }

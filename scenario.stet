@@ -45,8 +45,8 @@ pub data Scenario {
   routes: List<Route> = [],
 }
 
-// Why a scenario, a revision or a month was refused. Each number is a position in one of the
-// scenario's lists.
+// Why a scenario, a revision, a month or a unit was refused. Each number but the unit is a position
+// in one of the scenario's lists.
 pub type Problem =
   | bad_age_groups
   | bad_threshold(Size)
@@ -66,6 +66,7 @@ pub type Problem =
   | route_revised_twice(Size)
   | no_such_country(Int)
   | country_revised_twice(Size)
+  | bad_unit(Int)
 
 Problem is Shown {
   fn text(self) -> Text {
@@ -88,11 +89,12 @@ Problem is Shown {
       :route_revised_twice(route) => "route {route} has its move or return rates given twice"
       :no_such_country(country) => "the scenario has no country {country}"
       :country_revised_twice(country) => "country {country} has its threshold given twice"
+      :bad_unit(unit) => "the unit to round to must be 1 or more, and not {unit}"
     }
   }
 }
 
-// Returns a message for the person who wrote the scenario or the revision.
+// Returns a message for the person who supplied what was refused.
 export fn Problem.message(self) -> Text { "{self}" }
 
 pub fn Scenario.check(self) fails Problem {
