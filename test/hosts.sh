@@ -23,6 +23,9 @@ diff hosts/c/seasons.txt dist/seasons.txt
 compile undo_test
 dist/undo_test
 
+compile rounded_test
+dist/rounded_test
+
 compile europe_test
 dist/europe_test 1
 dist/europe_test 1 revised

@@ -1,4 +1,4 @@
-// Runs a projection of about the EU's size, and checks each year's accounts.
+// Runs a projection of about the EU's size, and checks each year's accounts, exact and rounded.
 // Usage: europe_test YEARS [revised]
 #include <stdio.h>
 #include <stdlib.h>
@@ -92,6 +92,26 @@ static int64_t unmatched(populations_Tally tally) {
     + tally.died + tally.already_resident + tally.other_origin;
 }
 
+static void check_rounded_year(const populations_Projection *projection, int64_t unit) {
+  populations_YearOrProblem year = populations_Projection_rounded_year(projection, unit);
+  expect(year.kind == populations_YearOrProblem_ok && year.ok.regions.size == REGIONS, "the year is rounded");
+
+  int64_t net_moves = 0;
+  for (size_t at = 0; at < REGIONS; at++) {
+    populations_RegionAccounts accounts = year.ok.regions.data[at];
+    expect(is_balanced(accounts.actual) && is_balanced(accounts.recorded), "the rounded accounts balance");
+    net_moves += accounts.actual.arrivals - accounts.actual.departures;
+  }
+  expect(net_moves == 0, "rounded moves don't change the total");
+
+  for (size_t at = 0; at < year.ok.gaps.size; at++) {
+    populations_Gap gap = year.ok.gaps.data[at];
+    expect(gap.departures.counted - gap.arrivals.counted
+      == unmatched(gap.departures) - unmatched(gap.arrivals), "the rounded reasons add up to the gap");
+  }
+  populations_drop_Year(&year.ok);
+}
+
 static void check_year(const populations_Projection *projection) {
   populations_Year year = populations_Projection_year(projection);
   int64_t actual = 0, recorded = 0, net_moves = 0;
@@ -135,6 +155,7 @@ int main(int argc, char **argv) {
     populations_NothingOrProblem step = populations_Projection_advance_month(&projection);
     expect(step.kind == populations_NothingOrProblem_ok, "the month runs");
     if (month % 12 == 0) check_year(&projection);
+    for (int64_t unit = 10; unit <= 1000000; unit *= 10) check_rounded_year(&projection, unit);
   }
   populations_drop_Projection(&projection);
 }

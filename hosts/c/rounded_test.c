@@ -1,0 +1,36 @@
+// Runs the demo's scenario twice. One run is asked for rounded figures after each month, which
+// mustn't change any table.
+#include "demo_runs.h"
+
+static populations_Year rounded(const populations_Projection *projection, int64_t unit) {
+  populations_YearOrProblem outcome = populations_Projection_rounded_year(projection, unit);
+  if (outcome.kind == populations_YearOrProblem_failed) stop(&outcome.failed);
+  return outcome.ok;
+}
+
+static void expect_rounds_to(const populations_Projection *projection, int64_t unit, populations_Year expected) {
+  populations_Year year = rounded(projection, unit);
+  expect_same_year(year, expected);
+  populations_drop_Year(&year);
+  populations_drop_Year(&expected);
+}
+
+static void expect_a_bad_unit_is_refused(const populations_Projection *projection) {
+  populations_YearOrProblem outcome = populations_Projection_rounded_year(projection, -100);
+  expect(outcome.kind == populations_YearOrProblem_failed, "a negative unit is refused");
+  expect(outcome.failed.kind == populations_Problem_bad_unit && outcome.failed.bad_unit == -100,
+    "the problem has the unit");
+}
+
+int main(void) {
+  populations_Projection runs[] = {start(), start()};
+  for (int month = 1; month <= 36; month++) {
+    for (int at = 0; at < 2; at++) check(populations_Projection_advance_month(&runs[at]));
+    expect_rounds_to(&runs[1], 1, populations_Projection_year(&runs[0]));
+    expect_rounds_to(&runs[1], 100, rounded(&runs[1], 100));
+    expect_a_bad_unit_is_refused(&runs[1]);
+    expect_same_tables(runs);
+  }
+
+  for (int at = 0; at < 2; at++) populations_drop_Projection(&runs[at]);
+}
