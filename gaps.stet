@@ -45,7 +45,7 @@ pub data Gap {
 }
 
 // Says that every stay that a side counted is under exactly one heading.
-spec fn Tally.is_explained(self, matched: Int) -> Bool {
+pub spec fn Tally.is_explained(self, matched: Int) -> Bool {
   @counted + @waiting_at_opening
     == matched
       + @waiting_at_closing

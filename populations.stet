@@ -3,7 +3,10 @@
 import ./books { Account }
 import ./gaps { Gap }
 import ./groups { headcount, no_rule, total }
-import ./publication { round_accounts, round_gaps }
+import ./publication {
+  do_moves_cancel, do_nearest_add_up, is_account_nearest, is_account_rounded, is_gap_rounded,
+  round_accounts, round_gaps,
+}
 import ./rates { Rates, is_paid_or_owed }
 import ./residence { Rules }
 import ./revisions { Revision }
@@ -247,18 +250,72 @@ export fn Projection.year(self) -> Year {
 // That's the nearest multiple, with a half going up, unless the figures then wouldn't add up. It's
 // always less than a unit from the exact count. A gap whose counts all come to 0 is left out.
 export fn Projection.rounded_year(self, unit: Int) -> Year fails Problem {
+  spec year = @year()
+  spec exact_actual = year.regions.map(region => region.actual)
+  spec exact_recorded = year.regions.map(region => region.recorded)
+
+  claim fails == (unit < 1)
+  claim if succeeds {
+    result.number == year.number
+      and result.months == year.months
+      and result.regions.size == @region_count
+  }
+
+  // Every count is a multiple of the unit, and less than one unit from the exact count.
+  claim if succeeds {
+    every at, region in result.regions {
+      is_account_rounded(region.actual, year.regions[at].actual, unit)
+        and is_account_rounded(region.recorded, year.regions[at].recorded, unit)
+    }
+  }
+
+  claim if succeeds {
+    every gap in result.gaps {
+      any row in year.gaps { is_gap_rounded(gap, row, unit) }
+    }
+  }
+
+  // Whoever reads the published figures can add them up.
+  claim if succeeds {
+    every region in result.regions {
+      region.actual.is_balanced() and region.recorded.is_balanced()
+    }
+  }
+
+  claim if succeeds and do_moves_cancel(exact_actual) {
+    do_moves_cancel(result.regions.map(region => region.actual))
+  }
+
+  claim if succeeds and do_moves_cancel(exact_recorded) {
+    do_moves_cancel(result.regions.map(region => region.recorded))
+  }
+
+  claim if succeeds {
+    every gap in result.gaps { gap.is_explained() and gap.has_nothing_negative() }
+  }
+
+  // The accounts only leave the nearest multiples if those wouldn't add up.
+  claim if succeeds and do_nearest_add_up(exact_actual, unit) {
+    every at, region in result.regions { is_account_nearest(region.actual, exact_actual[at], unit) }
+  }
+
+  claim if succeeds and do_nearest_add_up(exact_recorded, unit) {
+    every at, region in result.regions {
+      is_account_nearest(region.recorded, exact_recorded[at], unit)
+    }
+  }
+
   if unit < 1 { fail :bad_unit(unit) }
 
   exact = @year()
   actual = round_accounts(exact.regions.map(region => region.actual), unit)
   recorded = round_accounts(exact.regions.map(region => region.recorded), unit)
-  Year {
-    number: exact.number,
-    months: exact.months,
-    regions: List.filled_by(exact.regions.size, at => RegionAccounts {
-      actual: actual[at],
-      recorded: recorded[at],
-    }),
-    gaps: round_gaps(exact.gaps, unit),
-  }
+  regions = List.filled_by(exact.regions.size, at => RegionAccounts {
+    actual: actual[at],
+    recorded: recorded[at],
+  })
+
+  prove regions.map(region => region.actual) == actual
+  prove regions.map(region => region.recorded) == recorded
+  Year { ..exact, regions, gaps: round_gaps(exact.gaps, unit) }
 }

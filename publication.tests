@@ -88,12 +88,12 @@ fn counts_of(accounts: [Account]) -> List<Int> {
   ])
 }
 
-fn do_moves_cancel(counts: [Int]) -> Bool { counts.chunks(6).map(it => it[3] - it[4]).sum() == 0 }
+fn is_net_zero(counts: [Int]) -> Bool { counts.chunks(6).map(it => it[3] - it[4]).sum() == 0 }
 
 fn expect_accounts_rounded(rounded: [Account], exact: [Account], unit: Int) {
   expect_rounded(counts_of(rounded), counts_of(exact), unit, counts => {
     counts.chunks(6).all(it => it[0] + it[1] - it[2] + it[3] - it[4] == it[5])
-      and (do_moves_cancel(counts) or not do_moves_cancel(counts_of(exact)))
+      and (is_net_zero(counts) or not is_net_zero(counts_of(exact)))
   })
 }
 
@@ -130,7 +130,7 @@ test "any accounts add up when rounded, and are the nearest if those add up" (se
     expect_accounts_rounded(rounded, exact, unit)
 
     // Only keeping the total can take a population from the nearest.
-    if do_moves_cancel(counts_of(exact)) { continue }
+    if is_net_zero(counts_of(exact)) { continue }
     for at, account in rounded {
       expect account.opening == plain_nearest(exact[at].opening, unit)
       expect account.closing == plain_nearest(exact[at].closing, unit)
