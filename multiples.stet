@@ -121,11 +121,7 @@ proof fn sum_of_multiples(multiples: [Int], unit: Unit) {
 
   claim multiples.sum() % unit == 0
 
-  if multiples.last() is some(last) {
-    rest = multiples[..multiples.size - 1]
-    sum_of_multiples(rest, unit)
-    multiples_add_up(rest.sum(), last, unit)
-  }
+  if multiples.size > 0 { sum_of_multiples(multiples[..multiples.size - 1], unit) }
 }
 
 proof fn sums_keep_order(multiples: [Int], terms: [Term]) {

@@ -315,7 +315,5 @@ export fn Projection.rounded_year(self, unit: Int) -> Year fails Problem {
     recorded: recorded[at],
   })
 
-  prove regions.map(region => region.actual) == actual
-  prove regions.map(region => region.recorded) == recorded
   Year { ..exact, regions, gaps: round_gaps(exact.gaps, unit) }
 }

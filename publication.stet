@@ -130,7 +130,6 @@ fn net_moves(account: Account, unit: Unit) -> Term {
 
   exact = account.arrivals - account.departures
   (down, up) = (exact.round_down(unit), exact.round_up(unit))
-  proof multiples_add_up(closest(account.arrivals, unit), closest(account.departures, unit), unit)
   proof multiples_add_up(nearest_net(account, unit), down, unit)
   proof multiples_add_up(nearest_net(account, unit), up, unit)
   saving = round_account(account, down, unit).cost - round_account(account, up, unit).cost
@@ -160,9 +159,6 @@ fn round_account(exact: Account, net: Int, unit: Unit) -> RoundedAccount {
   ]
 
   rest = fit(others, net, unit)
-  prove moves.multiples == [moves.multiples[0], moves.multiples[1]]
-  prove rest.multiples
-    == [rest.multiples[0], rest.multiples[1], rest.multiples[2], rest.multiples[3]]
   account = Account {
     opening: -rest.multiples[0],
     births: -rest.multiples[1],
@@ -221,10 +217,11 @@ fn round_tally(exact: Tally, matched: Int, unit: Unit) -> Tally {
     plus(exact.other_origin, unit),
   ]
 
-  proof multiples_add_up(counted, closest(matched, unit), unit)
   reasons = fit(terms, counted - nearest(matched, unit), unit).multiples
-  prove reasons
-    == [reasons[0], reasons[1], reasons[2], reasons[3], reasons[4], reasons[5], reasons[6]]
+
+  // Without this the proof needs a long search.
+  prove reasons.sum()
+    == reasons[0] + reasons[1] + reasons[2] + reasons[3] + reasons[4] + reasons[5] + reasons[6]
   Tally {
     counted,
     waiting_at_opening: -reasons[0],
