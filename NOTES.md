@@ -75,7 +75,8 @@
   country may be the one that's waited for, and both may be in one year.
 - Someone who has dropped off the list of newcomers doesn't reappear until they move again.
 - A rounded count is the nearest multiple, with a half going up, unless rule 1, 4 or 5 would then
-  fail. Flows and reasons give way first, starting with the one that's closest to a half, then a
-  closing figure, and last an opening one. Ties go by position, so reordering regions can change them.
+  fail. Flows and reasons give way first, with a preference for those that are closest to a half,
+  then a closing figure, and last an opening one. Ties go by position, so reordering the regions can
+  change them.
 - In rounded figures, rule 1 means that all the regions' actual arrivals equal their departures. The
   recorded ones are held to that only if the exact ones are equal, as with one threshold for all.

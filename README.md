@@ -44,6 +44,7 @@ positions in them. Rates are monthly, in parts of `populations_rate_scale`, whic
 | `Projection_populations` | Gives the actual and recorded people, by region and age group. |
 | `Projection_newcomers` | Gives recent arrivals, by region, origin and months since arrival. |
 | `Projection_year` | Gives the year's actual and recorded accounts, and its gaps. Read it after every twelfth month. |
+| `Projection_rounded_year` | Gives the same with its counts rounded to a unit, or a `Problem` if the unit is below 1. |
 | `Problem_message` | Says what's wrong, and in which country, region or route. |
 
 Free each result with its `populations_drop_…` function. out/populations.h describes every field,
@@ -88,7 +89,39 @@ have the same threshold share their records. One whose threshold is revised need
 two agree about everyone again, which can take some years. With all 27 countries apart, that scenario
 takes about twice the time and memory, and no number of revisions adds more records than that.
 
-## Rounding
+## Rounding for publication
+
+Whenever you can ask for the year, you can ask for it in multiples of any unit from 1 up:
+
+    populations_YearOrProblem outcome = populations_Projection_rounded_year(projection, 100);
+    if (outcome.kind == populations_YearOrProblem_failed) stop(&outcome.failed);
+    populations_Year year = outcome.ok;
+    printf("%" PRId64 "\n", year.regions.data[0].actual.closing);  // 12,349 people read 12300.
+    populations_drop_Year(&year);
+
+Each count in the accounts and gaps goes to the nearest multiple, and a half goes up. A gap whose
+counts all come to 0 is left out, and every region keeps its row. The run doesn't change, and the
+tables by age and the list of newcomers stay exact.
+
+**Where the nearest multiples wouldn't add up, some counts take the multiple on their other side.**
+They're still less than a unit from the exact count. So every account balances, moves don't change
+the total population, and a gap's reasons add up to it.
+
+| | opening | births | deaths | closing |
+|-|-:|-:|-:|-:|
+| Exact | 10,000 | 130 | 55 | 10,075 |
+| The nearest hundreds, which don't balance | 10,000 | 100 | 100 | 10,100 |
+| What you get | 10,000 | 100 | 0 | 10,100 |
+
+- In an account, the flows give way first. Over fifty years of the demo, in hundreds and thousands,
+  13% of them did, and no opening or closing did. Those only give way to keep moves from changing
+  the total, as when a region sends 40 people to each of two others and nothing else happens.
+- In a gap, only the reasons give way. Its moves, matched, departures and arrivals are the nearest.
+- A count that appears twice can therefore read one unit apart: a region's actual and recorded
+  births, a flow in an account and in a gap, or a closing figure and the next year's opening. Rounded
+  gaps needn't add up to the regions' rounded flows.
+
+## Rounding in a run
 
 What's due is each month's rate times the people it applied to, added up with no rounding. A
 region's births and deaths, and a route's moves and returns, are each within 3 people of what's due,
@@ -110,13 +143,13 @@ years. The worst was 3.5 people out.
 Nor can rounding foresee which age groups will have a rate again. The bounds held in 16,800 trials
 of seasonal and random revisions. But if revisions set each of 101 age groups to 0 as soon as someone
 is taken from it, the last ends up to 4.7 people out, even in a large region. With 150 age groups it
-was 5. The total still holds.
+was 5. The total comes first here too, and still holds.
 
 ## What's proved
 
 These hold for every call that returns, however a run is revised. Most of the claims are on
-`advance_month`, `revise` and `year` in [populations.stet](populations.stet), and on `State` in
-[state.stet](state.stet).
+`advance_month`, `revise`, `year` and `rounded_year` in [populations.stet](populations.stet), and on
+`State` in [state.stet](state.stet). They're about the exact figures, apart from the last group.
 
 **People and accounts**
 - Moves don't change the total population. A whole month changes it by just the births minus the
@@ -149,7 +182,7 @@ These hold for every call that returns, however a run is revised. Most of the cl
 - Those waiting at the closing are a true count of the people whom both countries have coming from
   the same one, and only one has counted.
 
-**Rounding**
+**Rounding in a run**
 - A region's actual births and its deaths are each within 3 people of what's due, over the run and
   in each year. This never gives way. It takes each person's age group as given.
 - For moves and returns, the proofs start from the *pools* that people are gathered into, by age
@@ -160,6 +193,16 @@ These hold for every call that returns, however a run is revised. Most of the cl
     that can come early in a run.
   - Once a pool's people have all been drawn from, each route has taken just the number that it was
     given, however they were split into groups.
+
+**Rounding for publication**
+- A unit is refused just when it's below 1. The call can only read the run, and nothing else.
+- The year's number and months are the exact ones, and every region has its row.
+- Every count is a multiple of the unit, and less than one unit from the exact count.
+- Every account balances, and on each side of a gap the reasons add up to the count.
+- If all the regions' exact arrivals equal their departures, so do the rounded ones. That goes for
+  the actual accounts and for the recorded ones.
+- The actual accounts are the nearest multiples whenever those add up in these ways, and so are the
+  recorded ones. A gap's moves, matched, departures and arrivals always are.
 
 ## What's only tested
 
@@ -177,6 +220,8 @@ These hold for every call that returns, however a run is revised. Most of the cl
 - Thresholds never change where anyone actually is, on random scenarios and revisions.
 - A revision that repeats what's in force, or is undone before a month runs, changes no later figure.
 - That countries come to share their records again after a threshold is put back.
+- In rounded figures: which counts give way, that a gap's reasons are the nearest whenever those add
+  up, which gaps are left out, and the order of the rest.
 - Placing a scenario's people at the start, which scenarios and revisions are refused, and the C
   programs.
 
