@@ -179,30 +179,36 @@ These hold for every call that returns, however a run is revised. Most of the cl
 - On each side of a gap, the reasons add up to the count, and no figure is negative.
 - A gap's moves, departures and arrivals are just those in the regions' actual and recorded accounts
   that go from the one country to the other. No gap that has anything in it is left out.
-- Those waiting at the closing are a true count of the people whom both countries have coming from
-  the same one, and only one has counted.
+- Those waiting at the closing are a true count. They're the people whose stay only one of the two
+  countries has counted so far, where both agree on which country they came from.
 
 **Rounding in a run**
 - A region's actual births and its deaths are each within 3 people of what's due, over the run and
   in each year. This never gives way. It takes each person's age group as given.
-- For moves and returns, the proofs start from the *pools* that people are gathered into, by age
-  group and month of a stay. Gathering them, and drawing from those same people, is only tested.
-  - All that's due from the pools is either given to the route or carried over.
-  - What's carried over for returns is within 3 people, over the run and in each year. So is that
-    for moves, until a route out of the region takes the last people of a pool. With few newcomers,
-    that can come early in a run.
-  - Once a pool's people have all been drawn from, each route has taken just the number that it was
-    given, however they were split into groups.
+- For moves and returns, less is proved. The library gathers people into *pools*, by age group and
+  month of a stay. That the right people are gathered, and then moved, is only tested.
+  - All that's due to a route from the pools is either given to it or carried over to a later month.
+  - A route's returns carry over at most 3 people, over the run and in each year.
+  - So do its moves, but only until a route out of that region first empties a pool. One newcomer
+    can be a whole pool, so in most runs this bound is only tested.
+  - If everyone in a pool is considered for moving, each route takes just the number it was given.
+- Each bound is for one region's births or deaths, or for one route. No tighter one is proved for a
+  sum, such as a region's departures or a country's deaths. [REVIEWS.md](REVIEWS.md) has cases where
+  such sums are far out.
 
 **Rounding for publication**
-- A unit is refused just when it's below 1. The call can only read the run, and nothing else.
-- The year's number and months are the exact ones, and every region has its row.
+- A unit is refused just when it's below 1. Asking changes nothing, and the answer depends only on
+  the run and the unit.
+- The year's number and months are the exact ones, and every region has its row. That every gap with
+  something to show has its row, once and in order, is only tested.
 - Every count is a multiple of the unit, and less than one unit from the exact count.
 - Every account balances, and on each side of a gap the reasons add up to the count.
 - If all the regions' exact arrivals equal their departures, so do the rounded ones. That goes for
   the actual accounts and for the recorded ones.
-- The actual accounts are the nearest multiples whenever those add up in these ways, and so are the
-  recorded ones. A gap's moves, matched, departures and arrivals always are.
+- A gap's moves, matched, departures and arrivals are the nearest multiples.
+- So are the actual accounts, if the nearest multiples add up in every region and overall. The same
+  goes for the recorded ones. If even one region's don't, as is likely with many regions, no count in
+  those accounts is proved to be the nearest.
 
 ## What's only tested
 
@@ -220,8 +226,8 @@ These hold for every call that returns, however a run is revised. Most of the cl
 - Thresholds never change where anyone actually is, on random scenarios and revisions.
 - A revision that repeats what's in force, or is undone before a month runs, changes no later figure.
 - That countries come to share their records again after a threshold is put back.
-- In rounded figures: which counts give way, that a gap's reasons are the nearest whenever those add
-  up, which gaps are left out, and the order of the rest.
+- In rounded figures: which counts give way, and that a gap's reasons are the nearest whenever those
+  add up.
 - Placing a scenario's people at the start, which scenarios and revisions are refused, and the C
   programs.
 
