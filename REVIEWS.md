@@ -64,3 +64,76 @@ These are as README.md or NOTES.md describes, but could hurt a user.
   after the call, and one small run under valgrind.
 - Times: 6 years at the EU's size (2.5 s a month, 1.4 GB), 1,165 routes from one region, 1,201 age
   groups, and 600 return rates.
+
+## 2027-01-08, second review, at ac11e82
+
+Two more bugs were found, through the C interface of a release build. The one above is still open.
+This review looked at *who* is taken at everyday sizes, as the last one's model had 10^13 people.
+
+### Bug: a small country's migrants hardly ever move on, if it's the first or last origin listed
+**Input.** There's one age group, and 29 countries of one region each. Regions 0, 1 and 2 each have a
+route to region 3. One of them is small, with 100,000 people and a move rate of 50,000, so it sends 5
+a month. The other two have 50,000,000 people and a rate of 500,000. Regions 3 to 28 start empty, and
+a route goes from region 3 to each of 4 to 28 at 1,000,000, which is 2.5% a month in all. Country 3's
+threshold is 3, and the others' are 12. There are no births, deaths, returns or revisions.
+
+**The right answer.** Rates don't depend on origin, so 2.5% of the small country's people in region 3
+leave it each month, wherever that country is in the list. This is its gap to country 3, added up
+over 50 years:
+
+| | What the rates give | Small one is region 0 | Region 1 | Region 2 |
+|-|-:|-:|-:|-:|
+| `moves` | 2,956 | 2,956 | 2,956 | 2,956 |
+| `arrivals.moved_on` | 566 | **88** | 573 | **78** |
+| `departures.counted` | 2,197 | **2,803** | 2,236 | **2,805** |
+
+**What it did.** Listing the small country as 2 in place of 1 raises its recorded emigration by a
+quarter, and shrinks the gap between its departures and country 3's arrivals from 614 to 122. No call
+gave a `Problem`. NOTES.md puts "no bound" on each origin's share, but this doesn't even out: 98 too
+few have moved on after 10 years, and 488 after 50.
+
+With the small country as region 0, 1 and 2, `moved_on` in other forms of the scenario was:
+- 118, 529 and 117, with the 25 rates scattered by up to 50% either way. So they needn't be equal.
+- 392, 580 and 403, with 5 routes at 5,000,000. With one at 25,000,000 it was 654, 550 and 397.
+- 77, 93 and 70 over 10 years (109 due), with the demo's four age groups. It didn't show clearly over
+  5 years with 21 age groups.
+
+**Long stays are passed over too, and rule 9 then fails.** Region 0 has 10,000,000 people and sends 1
+a month, at a rate of 100, to region 1. That has 1,000,000 people, a threshold of 24, and 25 routes at
+1,000,000 to empty countries. The other thresholds are 12. In 10 years region 1 records 85 arrivals,
+where 54 are due. If a country with no people and no routes revises its threshold to 60 before month
+1, region 1 records 65, and year 5 has 3 in place of 12.
+
+### Minor bug: a rounded closing figure gives way when the flows could have
+**Input.** There's one age group and three countries of one region each, with thresholds of 12. They
+have 10,060, 10,060 and 10,030 people, birth rates of 0.1%, 0.2% and 0.3%, and death rates of 0.9%,
+0.9% and 0.4%. Routes go from 0 to 2 at 0.4%, and from 2 to 1 at 0.6%. Ask for hundreds after month 1.
+
+| Actual account | opening | births | deaths | arrivals | departures | closing |
+|-|-:|-:|-:|-:|-:|-:|
+| Region 1, exact | 10,060 | 20 | 91 | 60 | 0 | 10,049 |
+| The program | 10,100 | 0 | 100 | 100 | 0 | **10,100** |
+| A right answer | 10,100 | 0 | 100 | 0 | 0 | 10,000 |
+| Region 2, exact | 10,030 | 30 | 40 | 40 | 60 | 10,000 |
+| The program | 10,000 | 0 | 0 | 100 | 100 | 10,000 |
+| A right answer | 10,000 | 0 | 100 | 100 | 0 | 10,000 |
+
+NOTES.md has flows give way before a closing figure. With region 0 as the program gives it, the right
+answer keeps rules 1, 4 and 12, and has every opening and closing at its nearest. In 60,000 random
+small years an opening or a closing gave way in 83, and a search showed that 20 of those needn't have.
+
+### For the owner to decide
+- **A gap's `moved_on` can read 0 for years, even in a large region and with unequal rates.** This is
+  the known lack of a bound on sums. With 101 age groups, a region of 500,000 and a threshold of 1
+  gets 100 newcomers a month, and 200 unequal routes take 0.2% a month in all. Years 1 to 4 have 0, 0,
+  1 and 9, where 13, 26, 26 and 26 are due. With 26 routes, only year 1 is far out (1 for 13).
+
+### What else was tried, with nothing found
+- Those 60,000 years kept every rounded gap whose moves, matched or counts reach half a unit.
+- Eight threads that each revised a run of their own and read a shared one, with AddressSanitizer.
+  185 heap limits in `populations_TRY`, of which 152 stopped the run, with no leak or crash.
+- 300 years with a threshold and a return list revised every month. Time and memory didn't grow.
+- 300 pairs of runs with and without a revised threshold, whose actual accounts were the same.
+- Times: up to 1,000 routes that take 10% of 10 million people a month (at most 7 s a month), 360
+  return rates with 101 age groups, and 60 with 1,201 (under 0.2 s a month).
+- README.md's two C programs print what it says.
