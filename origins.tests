@@ -1,6 +1,7 @@
 // Rates don't depend on where people came from or how long they've stayed, so nor may their fates.
 
-import ./populations { Projection, Year }
+import random
+import ./populations { Newcomers, Projection, Year, rate_scale }
 import ./revisions { CountryThreshold, Revision }
 import ./scenario { Country, Region, Route, Scenario }
 
@@ -67,4 +68,80 @@ test "people on long stays move on, whatever an unconnected country's threshold 
   expect revised.map(year => year.regions[1].recorded.arrivals) == arrivals
   expect revised.flat_map(year => year.regions.map(region => region.actual))
     == plain.flat_map(year => year.regions.map(region => region.actual))
+}
+
+// Stays are followed for this many months.
+const followed = 24
+
+// Those of one origin who left a region or died there, and what was due, in parts of a person.
+data Losses { people: Int = 0, due: Int = 0 }
+
+// Runs a scenario in which `rate` of a host's people leave or die each month. Expects each origin
+// to lose its share in the first year of a stay, and again after that.
+fn expect_fair_shares(take scenario: Scenario, host: Size, rate: Int, months: Int) {
+  scenario.countries[host].threshold = followed + 1
+  var projection = Projection.new(scenario), present = List<Newcomers>()
+  var losses = Map<(Size, Bool), Losses>()
+  for _ in 0..months {
+    for row in present.filter(each => each.months_since_arrival < followed) {
+      edit own = losses.get_or_insert((row.origin, row.months_since_arrival >= 12), Losses {})
+      own.people += row.people
+      own.due += row.people * rate
+    }
+
+    projection.advance_month()
+    present = projection.newcomers().filter(row => row.region == host)
+    for row in present.filter(each => each.months_since_arrival > 1) {
+      losses[(row.origin, row.months_since_arrival > 12)].people -= row.people
+    }
+  }
+
+  // Drawing lots has a standard deviation of at most the square root of what's due.
+  for _, own in losses {
+    due = own.due / rate_scale
+    expect (own.people - due).abs() <= 5 * (due + 1).isqrt() + 3
+  }
+}
+
+test "no origin or length of stay is favored or passed over, in deaths or moves" (seed: u32) {
+  set_time_limit(120s)
+  var rng = random.new(seed)
+  (origins, routes) = (2 + rng.below(3), [0, 1, 3, 12][rng.below(4)])
+  (ages, width) = [(1, 1), (1, 1), (2, 3), (4, 1)][rng.below(4)]
+  rate = [6, 24, 60, 120][rng.below(4)] * rate_scale / 1000
+  var scenario = countries(origins + 1 + routes, List.filled_by(ages, at => at * width))
+  for origin in 0..origins {
+    scenario.regions[origin].people.fill([300, 1000, 5000, 2_000_000][rng.below(4)] * 10)
+    add_route(edit scenario, origin, origins, 100_000)
+  }
+
+  scenario.regions[origins].people.fill([0, 1_000_000][rng.below(2)])
+  add_losses(edit scenario, origins, rate)
+  expect_fair_shares(scenario, origins, rate, 120)
+}
+
+// Has people leave a host for all the regions after it, or die there if there are none. Those who
+// leave are of no more interest, so they die at once.
+fn add_losses(edit scenario: Scenario, host: Size, rate: Int) {
+  routes = scenario.regions.size - host - 1
+  if routes == 0 { scenario.regions[host].death_rates.fill(rate) }
+  for to in host + 1..scenario.regions.size {
+    add_route(edit scenario, host, to, rate / routes)
+    scenario.regions[to].death_rates.fill(rate_scale)
+  }
+}
+
+// One origin sends one person every month, so the other's are always in a pool of two. A lean
+// that's too slight to show in a short run does in this one.
+test "nor is an origin whose people always have company" {
+  set_time_limit(120s)
+  (routes, rate) = (each(0, 3), each(24, 90, 180) * rate_scale / 1000)
+  var scenario = countries(3 + routes)
+  for origin, people in [400_000_000, 1_000_000_000] {
+    scenario.regions[origin].people = [people]
+    add_route(edit scenario, origin, 2, 1)
+  }
+
+  add_losses(edit scenario, 2, rate)
+  expect_fair_shares(scenario, 2, rate, 24_000)
 }
