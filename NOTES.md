@@ -27,6 +27,8 @@
 11. Asking for rounded figures changes nothing in the run, and asking twice gives the same answer.
 12. Every rounded count is a multiple of the unit, and less than one unit from the exact count. Rules
     1, 4 and 5 hold for the rounded figures too.
+13. Nobody is favored or passed over, in deaths or moves, for their origin or their length of stay.
+    Each one's share is as close as drawing lots would make it.
 
 ## Other rules
 - A move inside a country doesn't restart a stay in that country. Six months in one region and six
@@ -60,8 +62,8 @@
 - For births, deaths and setting out, all who have been in a region for a year or more share the
   bound of one month of a stay, since it's the thresholds that decide whether a longer stay is
   remembered.
-- Those taken from an age group are spread over its months of age and its origins, with no bound on
-  each. Reordering the routes can change which way a person is rounded.
+- Those taken from an age group are spread over its months of age and its origins by lots, which are
+  the same on every run. Adding or reordering regions or routes can change how they fall.
 - A revision is taken whole or not at all, and holds from the next month until it's revised again.
   A region's routes have to take at most 100% once all its changes are in, and not after each one.
 - New return rates apply to those already away, by the month of their stay. Once a month ends with a

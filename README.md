@@ -3,7 +3,7 @@
 A library for C that ages regional populations month by month through births, deaths and moves. It
 keeps where people actually are apart from where each country's statistics have them living, and
 explains the gap between one country's departures and another's arrivals. It counts whole people,
-uses no randomness, and leaves files and tables to its caller.
+gives the same figures on every run, and leaves files and tables to its caller.
 
 ## Build it, and run the demo
 
@@ -15,13 +15,13 @@ uses no randomness, and leaves files and tables to its caller.
 countries, and [prints](hosts/c/batch.txt) their accounts, populations and gaps. Alda needs a stay
 of 12 months and Borea one of 3, so in the second year:
 
-    Alda to Borea: 14280 moves, 8896 departures, 13893 arrivals, gap -4997
-       +7682  counted by one country before this year
-       -7500  not yet at the longer threshold
-       -4873  returned early
+    Alda to Borea: 14281 moves, 8879 departures, 13894 arrivals, gap -5015
+       +7674  counted by one country before this year
+       -7509  not yet at the longer threshold
+       -4883  returned early
          -52  moved on to a third country
-         -33  died
-        -220  already living there, by one threshold
+         -34  died
+        -210  already living there, by one threshold
           -1  from a third country, by one threshold
 
 ## Calling it

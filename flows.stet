@@ -1,17 +1,15 @@
 // Decides how many whole people each flow takes from each pool in a month. A flow is a region's
 // births or its deaths, or a route's moves or its returns.
 
+import random
 import ./ledgers { Demand, Ledger, are_exhausted, person, spare, taken }
 import ./pools { Place, Pool, Pools, RatesBy, are_for_first_flow, row_due }
-import ./rounding { Fraction, Rate, rate_scale }
-
-// The golden ratio's fraction. Its multiples cover the range evenly, and fall into no short cycle.
-const golden_step = 618_033_989
+import ./rounding { Rate, rate_scale }
 
 // Rounding routes together weighs each of them for each person, which is too slow for thin ones.
 const busy_rate = rate_scale / 10
 
-type Flow { rates: List<Rate>, owed: Ledger, head_start: Fraction = person / 2 }
+type Flow { rates: List<Rate>, owed: Ledger, rng: random.Rng }
 
 // Flows that draw on the same people, such as the routes out of a region. They're known by their
 // positions.
@@ -34,16 +32,17 @@ pub spec fn Flows.are_within_leeway(self) -> Bool {
 }
 
 // `rates` has a list for each flow, and they're all of one size.
-pub fn Flows.new(rates: [List<Int>], rates_by: RatesBy, age_groups: Size) -> Flows {
+pub fn Flows.new(rates: [List<Int>], rates_by: RatesBy, age_groups: Size, seed: u64) -> Flows {
   claim if rates.size == 1 { result.is_one_flow(rates_by) }
   claim every number, own in rates {
     result.owed(number) == 0 and result.rates(number).map(rate => Int(rate)) == own
   }
 
   Flows {
-    flows: rates.map(own => Flow {
-      rates: own.map(rate => Rate(rate)),
+    flows: List.filled_by(rates.size, number => Flow {
+      rates: rates[number].map(rate => Rate(rate)),
       owed: Ledger.new(age_groups),
+      rng: random.stream(seed, number),
     }),
     rates_by,
     all_rates: List.filled_by(rates.first()?.size else 0, at => rates.sum(own => own[at])),
@@ -436,9 +435,6 @@ fn Flow.charge(edit self, rates_by: RatesBy, pools: Pools, others: Together) -> 
   demands
 }
 
-// The head start moves on each time, or the same end of a pool would always be the one to go.
 fn Flow.give(edit self, number: Size, edit pools: Pools, demand: Demand) {
-  if demand.taken == 0 { return }
-  pools.give(demand.place, number, demand.taken, @head_start)
-  @head_start = (@head_start + golden_step) % person
+  if demand.taken > 0 { pools.give(demand.place, number, demand.taken, @rng.next()) }
 }

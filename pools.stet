@@ -5,7 +5,7 @@
 
 part plans
 
-import ./rounding { Fraction, Rate, Rest, Share }
+import ./rounding { Rate, Rest, Share }
 
 // The people of one age group who are in the same month of a stay.
 pub data Pool {
@@ -184,8 +184,8 @@ pub spec fn Pools.are_whole_except(self, place: Place) -> Bool {
 
 pub fn Pools.at(self, place: Place) -> Pool { @by_month[place.month][place.at] }
 
-// Gives a flow some of the people who are left in a pool. `head_start` decides which it gets.
-pub fn Pools.give(edit self, place: Place, flow: Size, people: Size, head_start: Fraction) {
+// Gives a flow some of the people who are left in a pool. `seed` decides which it gets.
+pub fn Pools.give(edit self, place: Place, flow: Size, people: Size, seed: u64) {
   claim every each: Int {
     @given(each) == (old self).given(each) + if each == flow { people } else { 0 }
   }
@@ -200,7 +200,7 @@ pub fn Pools.give(edit self, place: Place, flow: Size, people: Size, head_start:
 
   if people == 0 { return }
   edit pool = @by_month[place.month][place.at]
-  share = Share.new(people, pool.left, head_start)
+  share = Share.new(people, pool.left, seed)
   pool.left -= people
   turn: ProofOnly<Size> = proof_only(@portions.size)
   @portions.push(Portion { month: place.month, age_group: pool.age_group, flow, share, turn })

@@ -1,5 +1,3 @@
-import ./rounding { rate_scale }
-
 const first = Place { month: 0, at: 0 }
 
 fn pooled(groups: [Int]) -> Pools {
@@ -17,12 +15,13 @@ test "groups of the same age group and month of a stay share a pool" {
   expect pools.by_month.map(row => row.map(pool => pool.people)) == [[2], [], [5, 8]]
 }
 
-test "what a pool gives is spread over its groups by their sizes" {
+test "what a pool gives is spread over its groups by their sizes" (seed: u64) {
   groups = [100, 300, 0, 600]
   var pools = pooled(groups)
-  pools.give(first, 7, 10, each(0, rate_scale - 1))
+  pools.give(first, 7, 100, seed)
   var plan = pools.plan()
-  expect groups.map(people => plan.draw(0, 0, people).sum(drawn => drawn.people)) == [1, 3, 0, 6]
+  taken = groups.map(people => plan.draw(0, 0, people).sum(drawn => drawn.people))
+  expect taken is [9..=11, 29..=31, 0, 59..=61] and taken.sum() == 100
 }
 
 test "a pool that gave nobody doesn't draw on another's account" {
@@ -33,11 +32,11 @@ test "a pool that gave nobody doesn't draw on another's account" {
   expect [0, 1, 2].map(age_group => plan.draw(0, age_group, 5).size) == [0, 1, 0]
 }
 
-test "each flow gets what it was given" (groups: List<u32>, gifts: List<(Bool, u32, Fraction)>) {
+test "each flow gets what it was given" (groups: List<u32>, gifts: List<(Bool, u32, u64)>) {
   var pools = pooled(groups.map(people => Int(people)) + [1]), owed = [0, 0]
-  for (is_second, wanted, head_start) in gifts {
+  for (is_second, wanted, seed) in gifts {
     people = min(Int(wanted), pools.at(first).left)
-    pools.give(first, Int(is_second), people, head_start)
+    pools.give(first, Int(is_second), people, seed)
     owed[Int(is_second)] += people
   }
 

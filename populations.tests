@@ -442,13 +442,15 @@ test "nor does revising them, with fine ages or with routes that compete" (seed:
 
 test "a few deaths in a wide age group don't all fall at one end of it" {
   town = Region { ..region([1200, 0]), death_rates: [percent / 20, 0] }
-  var projection = Projection.new(Scenario { age_groups: [0, 1200], countries, regions: [town] })
+  regions = List.filled(50, town)
+  var projection = Projection.new(Scenario { age_groups: [0, 1200], countries, regions })
   projection.advance(120)
 
-  // Everyone now aged 10 to 100 was at risk all along, and 5.8% of them should have died.
+  // Everyone now aged 10 to 100 was at risk all along, and 5.8% of them should have died. Lots
+  // decide which, so this goes by the towns' average.
   for decade in 1..10 {
     alive = projection.state.groups.count(group => group.age / 120 == decade)
-    expect 111 <= alive <= 115
+    expect 111 * regions.size <= alive <= 115 * regions.size
   }
 }
 

@@ -3,6 +3,7 @@
 // Deaths and moves take two steps. A plan says how many each pool gives up this month, and then
 // each group that it was made for is drawn from, once.
 
+import random
 import ./ages { AgeGroups }
 import ./flows { Flows }
 import ./groups { Group }
@@ -106,18 +107,26 @@ pub fn Rates.new(scenario: Scenario) -> Rates {
     routes_into[route.to].push(at)
   }
 
+  // Every flow draws its own lots, and every run of a scenario draws the same ones.
+  var seeds = random.new(0)
   count = ages.count()
   Rates {
     ages,
     routes: scenario.routes,
     routes_from,
     routes_into,
-    births: scenario.regions.map(region => Flows.new([region.birth_rates], :age_group, count)),
-    deaths: scenario.regions.map(region => Flows.new([region.death_rates], :age_group, count)),
-    moves: routes_from.map(
-      routes => Flows.new(routes.map(at => scenario.routes[at].move_rates), :age_group, count)
+    births: scenario.regions.map(
+      region => Flows.new([region.birth_rates], :age_group, count, seeds.next())
     ),
-    returns: scenario.routes.map(route => Flows.new([route.return_rates], :month_of_stay, count)),
+    deaths: scenario.regions.map(
+      region => Flows.new([region.death_rates], :age_group, count, seeds.next())
+    ),
+    moves: routes_from.map(routes => {
+      Flows.new(routes.map(at => scenario.routes[at].move_rates), :age_group, count, seeds.next())
+    }),
+    returns: scenario.routes.map(
+      route => Flows.new([route.return_rates], :month_of_stay, count, seeds.next())
+    ),
   }
 }
 

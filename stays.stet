@@ -29,6 +29,8 @@ pub data Stay {
 //
 // What depends on the thresholds has to come last. Groups that differ only in that are then drawn
 // from in a row, which gives what one group would, so rounding can't let a threshold move anyone.
+// The longest stays come first, next to the settled, so that remembering them for longer doesn't
+// change where the shorter ones stand.
 pub fn Stay.comes_before(self, other: Stay) -> Bool {
   if @numbers() != other.numbers() {
     @numbers() < other.numbers()
@@ -38,7 +40,7 @@ pub fn Stay.comes_before(self, other: Stay) -> Bool {
 }
 
 fn Stay.numbers(self) -> (Int, Int, Int, Int) {
-  (@route else -1, @months, @origin, @months_in_country)
+  (@route else -1, -@months, @origin, @months_in_country)
 }
 
 // Every stay is remembered for this many months, whatever the thresholds are.
