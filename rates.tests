@@ -101,3 +101,45 @@ test "routes with the same thin rate don't all take someone at once" {
   for _ in 0..10 { expect 2 <= run_year(edit projection)[0].departures <= 7 }
   expect projection.populations()[10..100].all(row => row.actual >= 997)
 }
+
+// Starts 505 people in a region that has 200 routes to one other country, all at the same rate.
+fn start_small_region(ages: Size, rate: Int) -> Projection {
+  zeros = List.filled(ages, 0)
+  abroad = Region { country: 1, people: zeros, birth_rates: zeros, death_rates: zeros }
+  home = Region { ..abroad, country: 0, people: List.filled(ages, 505 / ages) }
+  move_rates = List.filled(ages, rate)
+  Projection.new(Scenario {
+    age_groups: List.filled_by(ages, at => at * 12),
+    countries: [Country { threshold: 12 }, Country { threshold: 3 }],
+    regions: [home] + List.filled(200, abroad),
+    routes: List.filled_by(200, at => Route { from: 0, to: at + 1, move_rates }),
+  })
+}
+
+test "a small region with many routes loses its people steadily" {
+  set_time_limit(120s)
+  var projection = start_small_region(each(single_years, 1), 50_000), people: List<Int> = [505]
+  for month in 1..=180 {
+    projection.advance_month()
+    people.push(projection.year().regions[0].actual.closing)
+    expect people[month - 1] - people[month] <= 15
+  }
+
+  expect 52 <= people[0] - people[12] <= 62
+  expect 87 <= people[166] <= 104
+}
+
+test "its routes each follow their rates, and so do all of them together" {
+  rate = 478_000
+  var projection = start_small_region(single_years, rate), people = 505, due = 0
+  for _ in 0..18 {
+    due += people * rate
+    projection.advance_month()
+    closings = projection.year().regions.map(accounts => accounts.actual.closing)
+    people = closings[0]
+    expect closings[1..].all(arrived => (arrived * rate_scale - due).abs() <= 3 * rate_scale)
+    expect ((505 - people) * rate_scale - 200 * due).abs() <= 5 * rate_scale
+  }
+
+  expect 74 <= people <= 91
+}
