@@ -2,7 +2,7 @@
 
 import random
 import ./draws { Draws, Fate }
-import ./revisions { Revision }
+import ./revisions { Revision, RouteRates }
 import ./rounding { rate_scale }
 import ./scenario { Country, Region, Route, Scenario }
 import ./schedules { apply }
@@ -129,6 +129,17 @@ pub fn Audit.start_year(edit self) {
 
 pub fn Audit.expect_within(self, people: Int) {
   for flow in @births + @deaths + @moves + @returns { flow.expect_within(in_parts(people)) }
+}
+
+// Expects those who set out from each region, by all its routes together, to be near what's due.
+pub fn Audit.expect_regions_within(self, people: Int) {
+  var by_region = @scenario.regions.map(_ => Shortfall {})
+  for number, route in @scenario.routes {
+    by_region[route.from].this_year += @moves[number].this_year
+    by_region[route.from].whole_run += @moves[number].whole_run
+  }
+
+  for region in by_region { region.expect_within(in_parts(people)) }
 }
 
 fn Shortfall.expect_within(self, most: i128) {
@@ -271,4 +282,52 @@ pub fn hub(seed: u32, crowd: Int, leaving: Int) -> Scenario {
       return_rates: [rng.below(rate_scale), rate_scale],
     }),
   }
+}
+
+// Makes a region that has few people for its many routes. Their rates are equal, scattered, each for
+// its own age groups, or rising with age, so that they may only compete for the old.
+pub fn many_routes(seed: u32) -> Scenario {
+  var rng = random.new(seed)
+  (ages, count) = ([1, 4, 30][rng.below(3)], [8, 26, 60][rng.below(3)])
+  leaving = [10, 50, 95, 150, 600][rng.below(5)] * rate_scale / 1000
+  (shape, return_months) = (rng.below(4), rng.below(2))
+  routes = List.filled_by(count, at => {
+    move_rates = List.filled_by(ages, age => match shape {
+      0 => leaving / count
+      1 => rng.below(leaving / count * 3 / 2)
+      2 => if (age - at) % min(ages, count) == 0 { leaving / count.ceil_div(ages) } else { 0 }
+      else => leaving / count * (age + 1) / ages
+    })
+
+    Route { from: 0, to: at + 1, move_rates, return_rates: List.filled(return_months, rate_scale) }
+  })
+
+  zeros = List.filled(ages, 0)
+  empty = Region { country: 0, people: zeros, birth_rates: zeros, death_rates: zeros }
+  people = List.filled(ages, [1, 2, 5, 40][rng.below(4)])
+  Scenario {
+    age_groups: List.filled_by(ages, at => at * 12),
+    countries: [Country { threshold: 0 }],
+    regions: [Region { ..empty, people }] + List.filled(count, empty),
+    routes,
+  }
+}
+
+// Returns a revision for each month that closes some routes, which are left with whatever they're
+// owed. They're open always, at random, in turn, or until a month of their own.
+pub fn closures(seed: u32, scenario: Scenario, months: Size) -> List<Revision> {
+  var rng = random.new(~seed)
+  (pattern, count) = (rng.below(4), scenario.routes.size)
+  List.filled_by(months, month => Revision {
+    move_rates: List.filled_by(count, route => {
+      is_open = match pattern {
+        0 => true
+        1 => rng.below(3) == 0
+        2 => route % 6 == month % 6
+        else => route * months / count >= month
+      }
+
+      RouteRates { route, rates: scenario.routes[route].move_rates.map(rate => rate * Int(is_open)) }
+    }),
+  })
 }

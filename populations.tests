@@ -1,6 +1,6 @@
 import random
 import ./draws { Draws, Fate, Parents }
-import ./dues { Audit, competing, few_travelers, finely_divided, hub }
+import ./dues { Audit, closures, competing, few_travelers, finely_divided, hub, many_routes }
 import ./model { Model }
 import ./revisions { RegionRates }
 import ./rules { random_scenario }
@@ -197,7 +197,8 @@ fn Projection.watch_month(edit self) -> Draws {
   Draws { babies, parents, fates, rules: steps.rules }
 }
 
-// Runs a scenario, and after each month expects every flow to be within 3 people of what's due.
+// Runs a scenario, and after each month expects every flow to be within 3 people of what's due,
+// and each region's routes to be within 5 together.
 fn expect_rates_followed(scenario: Scenario, months: Int) {
   expect_schedule_followed(scenario, no_revisions(months))
 }
@@ -211,6 +212,7 @@ fn expect_schedule_followed(scenario: Scenario, schedule: [Revision]) {
     if month % 12 == 0 { audit.start_year() }
     audit.add_month(projection.watch_month())
     audit.expect_within(3)
+    audit.expect_regions_within(5)
   }
 }
 
@@ -299,6 +301,18 @@ test "they hold across years of revisions of a dozen routes" (seed: u32) {
   staying = [50 * percent, 10 * percent, percent, 1, 0][seed % 5]
   scenario = hub(seed, crowd, rate_scale - staying)
   expect_schedule_followed(scenario, random_schedule(seed, scenario, 60))
+}
+
+test "they hold for a small region with many routes, as those open and close" (seed: u32) {
+  set_time_limit(120s)
+  scenario = many_routes(seed)
+  expect_schedule_followed(scenario, closures(seed, scenario, 36))
+}
+
+test "they hold for such a region when its routes trade their rates" (seed: u32) {
+  set_time_limit(120s)
+  scenario = many_routes(seed)
+  expect_schedule_followed(scenario, random_schedule(seed, scenario, 26))
 }
 
 // This is the limit that README.md gives. Those that are left open fall further and further behind,
