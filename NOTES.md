@@ -1,6 +1,11 @@
 # Notes
 
 ## Open questions
+- **Which gives way when a route's bound of 3 and its region's bound of 5 can't both hold?** That
+  takes revisions that work against rounding, such as closing each of over 50 equal routes as soon as
+  it has taken someone. The last ones then reach their bounds together. For now each route keeps its
+  3, and with 200 routes the region ends up to 12 people out. The alternative is to keep the 5, and
+  let those last routes fall further behind.
 - **Should rounded figures still add up, when the nearest multiples don't?** For now they do, as rules
   1, 4 and 5 outrank the request for the nearest. With 10,000 people, 130 births and 55 deaths, the
   nearest hundreds would say that 10,000 + 100 - 100 is 10,100, so the deaths read 0. The price is
@@ -29,6 +34,8 @@
     1, 4 and 5 hold for the rounded figures too.
 13. Nobody is favored or passed over, in deaths or moves, for their origin or their length of stay.
     Each one's share is as close as drawing lots would make it.
+14. Those who set out from a region, on all its routes together, are within 5 people of what's due,
+    in each year and over the run. README.md says where this and rule 13 may give way.
 
 ## Other rules
 - A move inside a country doesn't restart a stay in that country. Six months in one region and six

@@ -15,14 +15,13 @@ gives the same figures on every run, and leaves files and tables to its caller.
 countries, and [prints](hosts/c/batch.txt) their accounts, populations and gaps. Alda needs a stay
 of 12 months and Borea one of 3, so in the second year:
 
-    Alda to Borea: 14281 moves, 8879 departures, 13894 arrivals, gap -5015
-       +7674  counted by one country before this year
-       -7509  not yet at the longer threshold
-       -4883  returned early
-         -52  moved on to a third country
-         -34  died
-        -210  already living there, by one threshold
-          -1  from a third country, by one threshold
+    Alda to Borea: 14280 moves, 8893 departures, 13899 arrivals, gap -5006
+       +7676  counted by one country before this year
+       -7506  not yet at the longer threshold
+       -4874  returned early
+         -50  moved on to a third country
+         -30  died
+        -222  already living there, by one threshold
 
 ## Calling it
 

@@ -284,8 +284,8 @@ pub fn hub(seed: u32, crowd: Int, leaving: Int) -> Scenario {
   }
 }
 
-// Makes a region that has few people for its many routes. Their rates are equal, scattered, each for
-// its own age groups, or rising with age, so that they may only compete for the old.
+// Makes a region that has few people for its many routes. Their rates are equal, scattered, each
+// for its own age groups, or rising with age, so that they may only compete for the old.
 pub fn many_routes(seed: u32) -> Scenario {
   var rng = random.new(seed)
   (ages, count) = ([1, 4, 30][rng.below(3)], [8, 26, 60][rng.below(3)])
@@ -327,7 +327,10 @@ pub fn closures(seed: u32, scenario: Scenario, months: Size) -> List<Revision> {
         else => route * months / count >= month
       }
 
-      RouteRates { route, rates: scenario.routes[route].move_rates.map(rate => rate * Int(is_open)) }
+      RouteRates {
+        route,
+        rates: scenario.routes[route].move_rates.map(rate => rate * Int(is_open)),
+      }
     }),
   })
 }

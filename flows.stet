@@ -2,7 +2,8 @@
 // births or its deaths, or a route's moves or its returns.
 
 import random
-import ./ledgers { Demand, Ledger, are_exhausted, person, spare, taken }
+import ./ledgers { Demand, Ledger, Others, are_exhausted, person, spare, taken }
+import ./lots { Sample }
 import ./pools { Place, Pool, Pools, RatesBy, are_for_first_flow, row_due }
 import ./rounding { Rate, rate_scale }
 
@@ -19,6 +20,8 @@ pub type Flows {
   // The flows' rates added together.
   pub readonly all_rates: List<Int>,
   age_groups: Size,
+  // What they were owed in all as the year began.
+  joint_opening: Int = 0,
 }
   // A flow that has its people to itself is always within 3 people of what's been due.
   claim if @flows.size == 1 { @flows[0].owed.is_within_leeway() }
@@ -113,6 +116,7 @@ pub spec fn Flows.opens_after(self, last_year: Flows) -> Bool {
 pub fn Flows.start_year(edit self) {
   claim @opens_after(old self)
 
+  @joint_opening = @flows.sum(flow => flow.owed.total)
   for edit flow in @flows { flow.owed.start_year() }
 }
 
@@ -188,7 +192,7 @@ fn Flows.draw_in_turn(edit self, edit pools: Pools) {
       == (old self).credit(number, old pools) + (old self).due(number, old pools)
   }
 
-  var others = Together { by_age_group: List.filled(@age_groups, 0) }
+  var others = Others { by_age_group: List.filled(@age_groups, 0), joint_opening: @joint_opening }
   for flow in @flows { others.add(flow.owed, 1) }
   for number, edit flow in @flows {
     invariant every rates: List<Rate> {
@@ -296,12 +300,13 @@ fn Flows.divide(edit self, pool: Pool, place: Place) -> List<(Size, Demand)> {
     rate = flow.rates[@rates_by.index(pool)]
     if rate == 0 { continue }
     demand = Demand.new(pool, place, rate)
-    flow.owed.charge(demand)
+    flow.owed.charge_shared(demand)
     demands.push((number, demand))
   }
 
   must_all_go = @all_rates[@rates_by.index(pool)] == rate_scale
-  round_up(edit @flows, edit demands, pool.left, must_all_go)
+  lot = @flows[0].rng.below(person)
+  round_up(edit @flows, edit demands, pool.left, must_all_go, lot, @joint_opening)
   demands
 }
 
@@ -314,8 +319,15 @@ spec fn can_be_settled(flows: [Flow], demands: [(Size, Demand)]) -> Bool {
 }
 
 // Gives the rest of a pool's people to the highest bidders, one at a time, while they're wanted.
-// What the flows are owed in all counts too, or those with the same rate would all round one way.
-fn round_up(edit flows: [Flow], edit demands: [(Size, Demand)], people: Size, must_all_go: Bool) {
+// `lot` is a random part of a person, and decides which way the pool is rounded.
+fn round_up(
+  edit flows: [Flow],
+  edit demands: [(Size, Demand)],
+  people: Size,
+  must_all_go: Bool,
+  lot: Int,
+  joint_opening: Int,
+) {
   claim every each, flow in flows {
     was = (old flows)[each]
     flow.rates == was.rates
@@ -330,6 +342,7 @@ fn round_up(edit flows: [Flow], edit demands: [(Size, Demand)], people: Size, mu
     every flow in flows { flow.owed.is_within_leeway() }
   }
 
+  var rest = demands.sum(each => each.1.parts)
   for count in demands.sum(each => each.1.taken)..people {
     invariant taken_by_all(demands) >= count
     invariant if can_be_settled(old flows, old demands) and not must_all_go {
@@ -339,23 +352,28 @@ fn round_up(edit flows: [Flow], edit demands: [(Size, Demand)], people: Size, mu
     next = demands.find_max_by(((number, demand)) => flows[number].owed.bid(demand))
       else panic("a busy pool has a rate")
     edit chosen = demands[next]
-    together = flows.sum(flow => flow.owed.by_age_group[chosen.1.age_group])
-    nudge = (together - person / 2).clamp(-2 * person, 2 * person)
-    if not must_all_go and not flows[chosen.0].owed.bid(chosen.1).wants_one(nudge) { return }
-    flows[chosen.0].owed.take_one(edit chosen.1)
+    owed = flows[chosen.0].owed
+    others = Others { total: flows.sum(flow => flow.owed.total) - owed.total, joint_opening }
+    luck = chance_of_one_more(flows, chosen.1, rest) - lot
+    if not must_all_go and not owed.wants_shared(chosen.1, others, luck) { return }
+    flows[chosen.0].owed.take_shared(edit chosen.1)
+    rest -= person
   }
 }
 
-// What several flows are owed in all. Each leans a little against the others' rounding, or routes
-// with the same rates would all take someone in the same month, and from the same age group.
-type Together { total: Int = 0, by_age_group: List<Int> }
+// Returns the chance that a pool gives up another person, when `rest` is still due from it. That's
+// just the fraction that's due, tilted by how far behind the flows were before they came to it.
+fn chance_of_one_more(flows: [Flow], demand: Demand, rest: Int) -> Int {
+  if not 0 < rest < person { return rest }
 
-fn Together.add(edit self, owed: Ledger, sign: Int) {
-  @total += sign * owed.total
-  for at, parts in owed.by_age_group { @by_age_group[at] += sign * parts }
+  total = flows.sum(flow => flow.owed.total) - rest
+  age_group = flows.sum(flow => flow.owed.by_age_group[demand.age_group]) - rest
+  month = flows.sum(flow => flow.owed.by_month.get(demand.place.month) else 0) - rest
+  tilt = (total + (age_group + month) / 2).clamp(-2 * person, 2 * person)
+  rest + tilt * min(rest, person - rest) / person
 }
 
-fn Flow.draw(edit self, number: Size, rates_by: RatesBy, edit pools: Pools, others: Together) {
+fn Flow.draw(edit self, number: Size, rates_by: RatesBy, edit pools: Pools, others: Others) {
   claim @owed.total + pools.given(number) * person
     == old @owed.total + (old pools).given(number) * person + (old pools).due(@rates, rates_by)
 
@@ -376,8 +394,9 @@ fn Flow.draw(edit self, number: Size, rates_by: RatesBy, edit pools: Pools, othe
     @owed.is_within_leeway()
   }
 
-  var demands = @charge(rates_by, pools, others)
-  @owed.settle(edit demands, others.total.clamp(-person, person) / 2)
+  earlier = copy @owed
+  var demands = @charge(rates_by, pools)
+  @owed.settle(edit demands, earlier, others, edit @rng)
   for at, demand in demands {
     invariant pools.given(number) == (old pools).given(number) + taken(demands[..at])
     invariant if at == 0 {
@@ -391,7 +410,7 @@ fn Flow.draw(edit self, number: Size, rates_by: RatesBy, edit pools: Pools, othe
 }
 
 // Charges all that's due from the pools, and returns the demands that are worth settling.
-fn Flow.charge(edit self, rates_by: RatesBy, pools: Pools, others: Together) -> List<Demand> {
+fn Flow.charge(edit self, rates_by: RatesBy, pools: Pools) -> List<Demand> {
   claim @owed.total + taken(result) * person == old @owed.total + pools.due(@rates, rates_by)
   claim every demand in result { demand.is_for(pools) }
   claim (old @owed).is_ahead() or not @owed.is_ahead()
@@ -401,7 +420,9 @@ fn Flow.charge(edit self, rates_by: RatesBy, pools: Pools, others: Together) -> 
     @owed.can_catch_up(spare(result))
   }
 
-  var demands = List<Demand>()
+  @owed.make_room(pools.by_month.size)
+  all_due = pools.by_month.sum(row => row.sum(pool => @due_from(pool, rates_by)))
+  var demands = List<Demand>(), sample = Sample.new(all_due, edit @rng)
   for month, row in pools.by_month {
     spec charged =
       old @owed.total + pools.by_month[..month].sum(each => row_due(each, @rates, rates_by))
@@ -413,8 +434,6 @@ fn Flow.charge(edit self, rates_by: RatesBy, pools: Pools, others: Together) -> 
       @owed.can_catch_up(spare(demands))
     }
 
-    if @owed.charge_if_slight(month, row, @rates, rates_by) { continue }
-
     for at, pool in row {
       invariant @owed.total + taken(demands) * person
         == charged + row_due(row[..at], @rates, rates_by)
@@ -424,15 +443,27 @@ fn Flow.charge(edit self, rates_by: RatesBy, pools: Pools, others: Together) -> 
         @owed.can_catch_up(spare(demands))
       }
 
-      rate = @rates[rates_by.index(pool)]
-      if rate == 0 or pool.people == 0 { continue }
-      var demand = Demand.new(pool, Place { month, at }, rate)
-      demand.nudge = others.by_age_group[pool.age_group].clamp(-2 * person, 2 * person)
-      if @owed.charge_and_guess(edit demand) { demands.push(demand) }
+      due = @due_from(pool, rates_by)
+      if due == 0 { continue }
+      is_kept = sample.keeps(due)
+      if not is_kept and @owed.charge_if_slight(pool, due) { continue }
+
+      var demand = Demand.new(pool, Place { month, at }, @rates[rates_by.index(pool)])
+      @owed.charge(edit demand)
+      if is_kept {
+        demand.weight = F64(max(demand.parts, sample.step)) * F64(pool.left) / F64(pool.people)
+        demand.is_reserve = @rng.chance(2.0 * demand.weight / F64(person))
+      }
+
+      demands.push(demand)
     }
   }
 
   demands
+}
+
+fn Flow.due_from(self, pool: Pool, rates_by: RatesBy) -> i128 {
+  i128(pool.people) * @rates[rates_by.index(pool)]
 }
 
 fn Flow.give(edit self, number: Size, edit pools: Pools, demand: Demand) {

@@ -2,9 +2,13 @@
 // what's been due over the run.
 //
 // If each of those were rounded by itself, a hundred of them could hold back a hundred people. So
-// the total decides how many are taken, and the others decide who.
+// the total decides how many are taken, and lots decide who. The others tilt the lots, and only
+// overrule them near their bounds. If they chose outright, a pool of one person would give as often
+// as a pool of two, and an origin's share would depend on whose company its people were in.
 
-import ./pools { Place, Pool, Pools, RatesBy, row_due }
+import random
+import ./lots { boosts, draw_by_weight }
+import ./pools { Place, Pool, Pools }
 import ./rounding { Rate, rate_scale }
 
 // Amounts are in parts of a person.
@@ -17,24 +21,28 @@ const leeway = 3 * person
 type WithinLeeway = Int where -leeway <= it <= leeway
 
 // A thin route has a thousand pools that are each due next to nothing, and weighing them all every
-// month would be slow. So a pool is only weighed when it takes an amount past a multiple of this.
-// A total's ceiling has to be such a multiple, or a total could pass it unseen.
+// month would be slow. So it weighs a sample, and any pool that takes the total past a multiple of
+// this. A total's ceiling has to be such a multiple, or a total could pass it unseen.
 const mark = person / 16
 
 // What a flow asks of one pool this month, and how many it takes.
 pub data Demand {
   place: Place,
   age_group: Size,
-  // The whole people that are due, or as many of them as are left.
+  // Those who are taken however it's rounded.
   least: Size,
   // What's due beyond those.
   parts: Size,
   most: Size,
   taken: Size,
-  // Raises or lowers the pool's priority.
-  nudge: Int = 0,
+  // Its chance in the lots, before they're tilted.
+  weight: F64 = 0.0,
+  // Whether it's among the first to be turned to when the lots are overruled. That goes by its
+  // weight too.
+  is_reserve: Bool = false,
 } where least <= taken <= most
 
+// It starts with the whole people that are due, or as many of them as are left.
 pub fn Demand.new(pool: Pool, place: Place, rate: Rate) -> Demand {
   claim result.taken * person + result.parts == pool.people * rate
   claim result.most == pool.left and result.place == place
@@ -75,11 +83,26 @@ pub type Ledger {
   // The total as the year began, or the nearest to it that's within the leeway.
   pub readonly opening: WithinLeeway = 0,
   pub readonly by_age_group: List<Int>,
-  by_month: List<Int> = [],
-  // By month of the stay, and then by age group.
-  by_pool: List<List<Int>> = [],
-  // Whether it found too few people to take last month. Every pool is then weighed.
-  is_overdue: Bool = false,
+  pub readonly by_month: List<Int> = [],
+  // The part of the total that's left over from sharing out busy pools. The other pools only make
+  // it up slowly, or the few in them would be taken to pay for the rounding of the many.
+  shared: Int = 0,
+}
+
+// What the other flows that draw on the same people are owed in all. Each rounds against that, or
+// routes with the same rates would all hold back together, and then all take someone at once.
+pub data Others {
+  total: Int = 0,
+  shared: Int = 0,
+  by_age_group: List<Int> = [],
+  // What all the flows were owed as the year began, with none left out.
+  joint_opening: Int,
+}
+
+pub fn Others.add(edit self, owed: Ledger, sign: Int) {
+  @total += sign * owed.total
+  @shared += sign * owed.shared
+  for at, parts in owed.by_age_group { @by_age_group[at] += sign * parts }
 }
 
 // The total is kept from `floor` up to just under `ceiling`.
@@ -109,68 +132,72 @@ pub fn Ledger.start_year(edit self) {
   @opening = @total.clamp(-leeway, leeway)
 }
 
-// Charges what's due from the pools of one month of a stay, if it's too slight to change anything,
-// and returns whether it was. A thin route would otherwise spend its time weighing pools that
-// hardly ever give it anyone.
-pub fn Ledger.charge_if_slight(
-  edit self,
-  month: Size,
-  pools: [Pool],
-  rates: [Rate],
-  rates_by: RatesBy,
-) -> Bool {
-  claim @total == old @total + if result { row_due(pools, rates, rates_by) } else { 0 }
-  claim @total >= old @total and @total.floor_div(mark) == (old @total).floor_div(mark)
+// Returns whether to take another person when the total is `total`. The bounds decide that if they
+// can, and the flow's own come first.
+fn Ledger.should_take(self, total: Int, others: Others, would_rather: Bool) -> Bool {
+  claim if result { total - person >= @floor() } else { total < @ceiling() }
 
-  @make_room(month)
-  due = pools.sum(pool => i128(pool.people) * rates[rates_by.index(pool)])
-  if @is_overdue or passes_mark(@total, due) or passes_mark(@by_month[month], due) { return false }
+  if total >= @ceiling() { return true }
+  if total - person < @floor() { return false }
 
+  // A region's routes are promised 5 people together. They only use 3 by choice, which leaves room
+  // for those that reach their own bounds.
+  joint = total + others.total
+  if joint >= min(others.joint_opening, 0) + leeway { return true }
+  if joint - person < max(others.joint_opening, 0) - leeway { return false }
+  would_rather
+}
+
+// Rounds a flow that's alone to the nearest person. Among others, what they're all owed counts as
+// much as what it is. A positive `lean` has it rounded up sooner.
+fn Ledger.rounds_up(self, total: Int, others: Others, lean: Int = 0) -> Bool {
+  claim if result { total - person >= @floor() } else { total < @ceiling() }
+
+  own = total - @shared
+  joint = total + others.total - (@shared + others.shared).clamp(-leeway / 2, leeway / 2)
+  @should_take(total, others, (own + joint) / 2 + lean >= half)
+}
+
+// Has to be called before anything is charged to those months of a stay.
+pub fn Ledger.make_room(edit self, months: Size) { @by_month.grow_to(months, 0) }
+
+// Charges what's due from a pool, unless the total would pass a mark, and returns whether it did.
+pub fn Ledger.charge_if_slight(edit self, pool: Pool, due: i128) -> Bool {
+  claim @total == old @total + if result { due } else { 0 }
+  claim if due >= 0 { @total.floor_div(mark) == (old @total).floor_div(mark) }
+
+  if @total.floor_mod(mark) + due >= mark { return false }
   @total += Int(due)
-  @by_month[month] += Int(due)
-  edit by_pool = @by_pool[month]
-  for pool in pools {
-    parts = pool.people * rates[rates_by.index(pool)]
-    @by_age_group[pool.age_group] += parts
-    by_pool[pool.age_group] += parts
-  }
-
+  @by_age_group[pool.age_group] += Int(due)
+  @by_month[pool.month] += Int(due)
   true
 }
 
-fn passes_mark(owed: Int, added: i128) -> Bool { owed.floor_mod(mark) + added >= mark }
-
-// Charges a demand, and makes a first guess at rounding it. Returns false if it takes nobody and is
-// too slight to settle. Both leave little for `settle`, which looks through its list at each step.
-pub fn Ledger.charge_and_guess(edit self, edit demand: Demand) -> Bool {
-  claim @total + demand.taken * person == old @total + old demand.taken * person + demand.parts
-  claim result or demand.taken == 0
+// Charges a demand that's going to be settled.
+pub fn Ledger.charge(edit self, edit demand: Demand) {
+  claim @total + demand.taken * person == old @total + old demand.taken * person + old demand.parts
   claim demand.most == old demand.most and demand.place == old demand.place
-  claim @total >= min(old @total, 0)
+  claim @total >= old @total
 
-  // If the pool has enough people, then it offers enough to pay for each mark that the total
-  // passes.
-  claim if not result or demand.parts <= (demand.most - old demand.taken) * person {
-    offered = if result { demand.most - demand.taken } else { 0 }
-    (@total - offered * person).floor_div(mark) <= (old @total).floor_div(mark)
+  // One whole person goes into the lots too. Otherwise a crowded pool that happened to have little
+  // left over would leave the small ones to round the total up.
+  if demand.least > 0 {
+    demand.least -= 1
+    demand.taken -= 1
+    demand.parts += person
   }
 
-  is_slight = not @is_overdue
-    and not passes_mark(@total, demand.parts)
-    and not passes_mark(@by_age_group[demand.age_group], demand.parts)
-    and not passes_mark(@by_month[demand.place.month], demand.parts)
-
-  @charge(demand)
-  if is_slight { return demand.taken > 0 }
-  if @total >= person and demand.taken < demand.most and @priority(demand) >= person + half {
-    @take_one(edit demand)
-  }
-
-  true
+  @add(demand, demand.parts)
 }
 
-// Finishes rounding a month's demands. A positive `nudge` has the total rounded up sooner.
-pub fn Ledger.settle(edit self, edit demands: [Demand], nudge: Int) {
+// Rounds a month's demands. `earlier` is the ledger as it was before they were charged.
+pub fn Ledger.settle(
+  edit self,
+  edit demands: [Demand],
+  earlier: Ledger,
+  others: Others,
+  edit rng: random.Rng,
+) {
   // Whoever is taken comes off the total, which ends within its leeway if there are enough people.
   claim @total + taken(demands) * person == old @total + taken(old demands) * person
   claim @total < @ceiling() or are_exhausted(demands)
@@ -180,33 +207,91 @@ pub fn Ledger.settle(edit self, edit demands: [Demand], nudge: Int) {
     demand.most == (old demands)[at].most and demand.place == (old demands)[at].place
   }
 
-  @top_up(edit demands, nudge)
+  due = @total - earlier.total
+  @shared -= @shared.clamp(-due / 4, due / 4)
+  for at in @draw_lots(demands, earlier, others, edit rng) {
+    edit demand = demands[at]
+    if demand.taken < demand.most and @rounds_up(@total, others) { @take_one(edit demand) }
+  }
+
+  @even_out(edit demands)
+  @hold_back(edit demands, others)
   while @exchange_one(edit demands) {}
-  @is_overdue = @total >= @ceiling()
+  @top_up(edit demands, others)
 }
 
-// Takes people until the total is at the nearest whole person. It uses its leeway where that would
-// favor an age group or a month of a stay, or pass one over.
-fn Ledger.top_up(edit self, edit demands: [Demand], nudge: Int) {
-  while @total - person >= @floor() {
-    at = @furthest_behind(demands) else break
-    lean = nudge + @urgency(demands[at]) + @strain(demands[at])
-    if @total < @ceiling() and @total + lean < half { break }
-    @take_one(edit demands[at])
+// Returns the position of a demand for each person whom the total calls for.
+fn Ledger.draw_lots(
+  self,
+  demands: [Demand],
+  earlier: Ledger,
+  others: Others,
+  edit rng: random.Rng,
+) -> List<Size> {
+  var count = 0
+  while @rounds_up(@total - count * person, others) { count += 1 }
+  if count == 0 { return [] }
+
+  by_age_group = tilts(@by_age_group, earlier.by_age_group, others.by_age_group)
+  by_month = tilts(@by_month, earlier.by_month, [])
+  weights =
+    demands.map(each => each.weight * by_age_group[each.age_group] * by_month[each.place.month])
+  draw_by_weight(weights, count, edit rng)
+}
+
+// Returns the boosts for some amounts that are owed. What the other flows are owed counts a little,
+// so that thin routes spread their people over the age groups between them.
+fn tilts(now: [Int], earlier: [Int], others: [Int]) -> List<F64> {
+  behind = List.filled_by(now.size, at => {
+    (earlier.get(at) else 0) + (others.get(at) else 0).clamp(-person, person) / 2
+  })
+
+  boosts(behind, List.filled_by(now.size, at => now[at] - (earlier.get(at) else 0)))
+}
+
+// Mends in one pass most of what the lots left uneven, since the later steps look through all the
+// demands for each person.
+fn Ledger.even_out(edit self, edit demands: [Demand]) {
+  for edit demand in demands {
+    if demand.taken > demand.least {
+      @put_back(edit demand)
+      if @urgency(demand) + max(excess(@total), 0) >= -half { @take_one(edit demand) }
+    }
+
+    can_take = demand.taken < demand.most and @total - person >= @floor()
+    if can_take and @need(demand) + min(excess(@total), 0) > half { @take_one(edit demand) }
+  }
+}
+
+// This and `top_up` use the total's leeway, where the nearest whole person would favor an age group
+// or a month of a stay, or pass one over.
+fn Ledger.hold_back(edit self, edit demands: [Demand], others: Others) {
+  while @furthest_ahead(demands) is some(at) {
+    edit demand = demands[at]
+    @put_back(edit demand)
+    if @rounds_up(@total, others, 2 * @urgency(demand) + @strain(demand)) {
+      @take_one(edit demand)
+      return
+    }
+  }
+}
+
+fn Ledger.top_up(edit self, edit demands: [Demand], others: Others) {
+  while @furthest_behind(demands) is some(at) {
+    edit demand = demands[at]
+    if not @rounds_up(@total, others, 2 * @need(demand) + @strain(demand)) { return }
+    @take_one(edit demand)
   }
 }
 
 // Puts back the person who's least due, if someone else is a clearly better choice. Each exchange
 // leaves the ledger more even, so they can't go on for ever.
 fn Ledger.exchange_one(edit self, edit demands: [Demand]) -> Bool {
-  claim if are_exhausted(old demands) { are_exhausted(demands) }
-
   from = @furthest_ahead(demands) else return false
-  demands[from].taken -= 1
-  @add(demands[from], person)
+  @put_back(edit demands[from])
 
   to = @furthest_behind(demands) else panic("someone was just put back")
-  is_better = @priority(demands[to]) > @priority(demands[from]) + 2 * person
+  is_better = @need(demands[to]) > @urgency(demands[from]) + half
   @take_one(edit demands[if is_better { to } else { from }])
   is_better
 }
@@ -227,9 +312,8 @@ fn Ledger.furthest_behind(self, demands: [Demand]) -> Size? {
       highest == Int.min_value() and are_exhausted(demands[..at])
     }
 
-    if each.taken < each.most and @priority(each) >= highest {
-      (best, highest) = (at, @priority(each))
-    }
+    priority = @priority(each) + if each.is_reserve { 3 * person } else { 0 }
+    if each.taken < each.most and priority >= highest { (best, highest) = (at, priority) }
   }
 
   best
@@ -246,26 +330,15 @@ fn Ledger.furthest_ahead(self, demands: [Demand]) -> Size? {
   best
 }
 
-// Returns how strong a claim a pool has to be taken from next. Its own amount is capped, since that
-// can drift once the people of other pools have gone, and mustn't then outweigh the rest.
+// Returns how strong a claim a pool has to be taken from next.
 fn Ledger.priority(self, demand: Demand) -> Int {
-  own = @by_pool[demand.place.month][demand.age_group].clamp(-person, person)
-  @by_age_group[demand.age_group]
-    + @by_month[demand.place.month]
-    + own
-    + demand.nudge
-    + 3 * @urgency(demand)
+  @by_age_group[demand.age_group] + @by_month[demand.place.month] + 3 * @urgency(demand)
 }
 
 // How strong a claim a flow has on the next person of a pool that's being shared out.
 pub data Bid { is_overdue: Bool, has_leeway: Bool, priority: Int }
 
 Bid is Ordered
-
-// A priority adds up four amounts, so this has each of them rounded up from about a half.
-pub fn Bid.wants_one(self, nudge: Int) -> Bool {
-  @is_overdue or (@has_leeway and @priority + nudge >= 4 * half)
-}
 
 pub fn Ledger.bid(self, demand: Demand) -> Bid {
   Bid {
@@ -275,14 +348,28 @@ pub fn Ledger.bid(self, demand: Demand) -> Bid {
   }
 }
 
+// Returns whether the highest bidder takes the next person of a pool that's being shared out. The
+// lots are for that if `luck` is positive.
+pub fn Ledger.wants_shared(self, demand: Demand, others: Others, luck: Int) -> Bool {
+  claim if result { @total - person >= @floor() } else { @total < @ceiling() }
+
+  lean = excess(@total) + excess(@total + others.total) + @urgency(demand)
+  @should_take(@total, others, luck + 2 * lean > 0)
+}
+
 // Returns how much a pool's age group and month call for taking someone, or if negative, against.
 fn Ledger.urgency(self, demand: Demand) -> Int {
   excess(@by_age_group[demand.age_group]) + excess(@by_month[demand.place.month])
 }
 
-// Returns how far an amount is above one person, or below none. In between, it's within a person
-// of what's due whether or not another is taken.
-fn excess(owed: Int) -> Int { owed - owed.clamp(0, person) }
+// Returns how much they call for taking someone whom the lots didn't choose.
+fn Ledger.need(self, demand: Demand) -> Int {
+  @urgency(demand) - if demand.is_reserve { 0 } else { half }
+}
+
+// Returns how far an amount is outside the range that's left to the lots. Inside it, it's within
+// half its leeway whether or not another person is taken.
+fn excess(owed: Int) -> Int { owed - owed.clamp(person - leeway / 2, leeway / 2) }
 
 // Returns how much further behind a pool's age group and month are than those that have strayed
 // furthest either way. Other pools then hold back for one that's far behind, or the total would
@@ -299,19 +386,24 @@ fn strain(owed: [Int], at: Size) -> Int {
 
 fn strayed(owed: Int) -> Int { owed - owed.clamp(-leeway / 2, leeway / 2) }
 
-pub fn Ledger.charge(edit self, demand: Demand) {
-  @make_room(demand.place.month)
+// These two are for a pool that's being shared out.
+pub fn Ledger.charge_shared(edit self, demand: Demand) {
+  @make_room(demand.place.month + 1)
   @add(demand, demand.parts)
+  @shared += demand.parts
 }
 
-fn Ledger.make_room(edit self, month: Size) {
-  while @by_month.size <= month {
-    @by_month.push(0)
-    @by_pool.push(List.filled(@by_age_group.size, 0))
-  }
+pub fn Ledger.take_shared(edit self, edit demand: Demand) {
+  @take_one(edit demand)
+  @shared -= person
 }
 
-pub fn Ledger.take_one(edit self, edit demand: Demand) {
+fn Ledger.put_back(edit self, edit demand: Demand) {
+  demand.taken -= 1
+  @add(demand, person)
+}
+
+fn Ledger.take_one(edit self, edit demand: Demand) {
   demand.taken += 1
   @add(demand, -person)
 }
@@ -320,5 +412,4 @@ fn Ledger.add(edit self, demand: Demand, parts: Int) {
   @total += parts
   @by_age_group[demand.age_group] += parts
   @by_month[demand.place.month] += parts
-  @by_pool[demand.place.month][demand.age_group] += parts
 }

@@ -2,6 +2,7 @@
 
 import ./books { Account }
 import ./populations { Projection }
+import ./revisions { RouteRates }
 import ./scenario { Country, Region }
 
 const single_years = 101
@@ -142,4 +143,40 @@ test "its routes each follow their rates, and so do all of them together" {
   }
 
   expect 74 <= people <= 91
+}
+
+// Runs equal routes out of a large region, and closes each once it has taken someone. Returns the
+// furthest that a route was from what's due, and the same for all of them together.
+fn close_routes_once_taken(count: Size, rate: Int) -> (Int, Int) {
+  empty = Region { country: 0, people: [0], birth_rates: [0], death_rates: [0] }
+  routes = List.filled_by(count, at => Route { from: 0, to: at + 1, move_rates: [rate] })
+  var people = 1_000_000, owed = List.filled(count, 0), worst = (0, 0)
+  var projection = start([Region { ..empty, people: [people] }] + List.filled(count, empty), routes)
+  var open = List.filled_by(count, route => route)
+  while not open.is_empty() {
+    projection.advance_month()
+    rows = projection.populations()
+    for route in open {
+      arrived = rows[route + 1].actual
+      owed[route] += people * rate - arrived * rate_scale
+      worst.0 = max(worst.0, owed[route].abs())
+      if arrived > 0 {
+        projection.revise(Revision { move_rates: [RouteRates { route, rates: [0] }] })
+      }
+    }
+
+    worst.1 = max(worst.1, owed.sum().abs())
+    open.retain(route => rows[route + 1].actual == 0)
+    people = rows[0].actual
+  }
+
+  worst
+}
+
+// With enough routes, the last reach their bounds together. This is the limit that README.md gives.
+test "both bounds hold if revisions close 50 routes as they're taken, and each route's with 200" {
+  rate = each(10, 100, 300, 700)
+  (few, many) = (close_routes_once_taken(50, rate), close_routes_once_taken(200, rate))
+  expect few.0 <= 3 * rate_scale and few.1 <= 5 * rate_scale
+  expect many.0 <= 3 * rate_scale and many.1 <= 12 * rate_scale
 }
