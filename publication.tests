@@ -403,3 +403,48 @@ test "thresholds don't change the rounded actual accounts, and one of 0 records 
       == one.rounded_year(unit).regions.map(it => both(it.actual))
   }
 }
+
+// Runs a month of regions that are each a country. A region is its people and its birth and death
+// rates, a route is its ends and its rate, and rates are per 1,000.
+fn first_month(regions: [(Int, Int, Int)], routes: [(Int, Int, Int)]) -> Projection {
+  var projection = Projection.new(Scenario {
+    age_groups: [0],
+    countries: regions.map(_ => Country { threshold: 12 }),
+    regions: List.filled_by(regions.size, country => {
+      (people, births, deaths) = regions[country]
+      Region {
+        country,
+        people: [people],
+        birth_rates: [births * per_1000],
+        death_rates: [deaths * per_1000],
+      }
+    }),
+    routes: routes.map(((from, to, rate)) => Route { from, to, move_rates: [rate * per_1000] }),
+  })
+
+  projection.advance_month()
+  projection
+}
+
+test "the same babies are published as one number" {
+  regions = first_month([(10_000, 4, 0), (10_000, 4, 0), (10_000, 2, 0)], [(0, 2, 4), (1, 2, 4)])
+    .rounded_year(100).regions
+
+  expect regions.map(it => it.actual.closing) == [10_000, 10_000, 10_100]
+  expect regions.map(it => it.actual.births).sorted() == [0, 0, 100]
+  for region in regions {
+    (actual, recorded) = (region.actual, region.recorded)
+    expect actual.opening == 10_000 and recorded.opening == 10_000
+    expect recorded.births == actual.births and recorded.closing == 10_000 + actual.births
+  }
+}
+
+test "a closing keeps its nearest multiple if other roundings of the flows allow it" {
+  regions = first_month([(10_060, 1, 9), (10_060, 2, 9), (10_030, 3, 4)], [(0, 2, 4), (2, 1, 6)])
+    .rounded_year(100).regions
+
+  expect regions.map(it => it.actual.opening) == [10_100, 10_100, 10_000]
+  expect regions.map(it => it.recorded.opening) == [10_100, 10_100, 10_000]
+  expect regions.map(it => it.actual.closing) == [9900, 10_000, 10_000]
+  expect regions.map(it => it.recorded.closing) == [10_000, 10_000, 10_000]
+}

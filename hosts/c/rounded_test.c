@@ -1,5 +1,5 @@
 // Runs the demo's scenario twice. One run is asked for rounded figures after each month, which
-// mustn't change any table.
+// mustn't change any table. A third run checks 25 years of rounded births.
 #include "demo_runs.h"
 
 static populations_Year rounded(const populations_Projection *projection, int64_t unit) {
@@ -22,7 +22,25 @@ static void expect_a_bad_unit_is_refused(const populations_Projection *projectio
     "the problem has the unit");
 }
 
+static void expect_births_agree(void) {
+  populations_Projection projection = start();
+  for (int year = 1; year <= 25; year++) {
+    for (int month = 1; month <= 12; month++) check(populations_Projection_advance_month(&projection));
+    for (int64_t unit = 100; unit <= 1000; unit *= 10) {
+      populations_Year figures = rounded(&projection, unit);
+      for (size_t at = 0; at < figures.regions.size; at++) {
+        populations_RegionAccounts region = figures.regions.data[at];
+        expect(region.actual.births == region.recorded.births, "a region's births are the same in both accounts");
+      }
+      populations_drop_Year(&figures);
+    }
+  }
+  populations_drop_Projection(&projection);
+}
+
 int main(void) {
+  expect_births_agree();
+
   populations_Projection runs[] = {start(), start()};
   for (int month = 1; month <= 36; month++) {
     for (int at = 0; at < 2; at++) check(populations_Projection_advance_month(&runs[at]));
