@@ -275,6 +275,11 @@ export fn Projection.rounded_year(self, unit: Int) -> Year fails Problem {
     }
   }
 
+  // The same babies are never published as two numbers.
+  claim if succeeds {
+    every region in result.regions { region.actual.births == region.recorded.births }
+  }
+
   // Whoever reads the published figures can add them up.
   claim if succeeds {
     every region in result.regions {

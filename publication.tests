@@ -350,6 +350,7 @@ test "a unit below 1 is refused, and the largest leaves every region a row of ze
 fn Projection.expect_year_rounded(self, unit: Int) {
   (exact, rounded) = (@year(), @rounded_year(unit))
   expect rounded.number == exact.number and rounded.months == exact.months
+  expect rounded.regions.all(it => it.actual.births == it.recorded.births)
   expect_accounts_rounded(
     rounded.regions.map(it => it.actual),
     exact.regions.map(it => it.actual),
@@ -447,4 +448,88 @@ test "a closing keeps its nearest multiple if other roundings of the flows allow
   expect regions.map(it => it.recorded.opening) == [10_100, 10_100, 10_000]
   expect regions.map(it => it.actual.closing) == [9900, 10_000, 10_000]
   expect regions.map(it => it.recorded.closing) == [10_000, 10_000, 10_000]
+}
+
+// How many openings, and how many closings, aren't the nearest multiple.
+data Strays { openings: Int = 0, closings: Int = 0 }
+
+Strays is Ordered
+
+fn Strays.plus(self, rounded: RegionAccounts, exact: RegionAccounts, unit: Int) -> Strays {
+  pairs = [(rounded.actual, exact.actual), (rounded.recorded, exact.recorded)]
+  Strays {
+    openings: @openings + pairs.count(it => it.0.opening != plain_nearest(it.1.opening, unit)),
+    closings: @closings + pairs.count(it => it.0.closing != plain_nearest(it.1.closing, unit)),
+  }
+}
+
+// Returns every rounding of an account that balances.
+fn all_roundings(exact: Account, unit: Int) -> List<Account> {
+  counts = counts_of([exact])
+  var found = List<Account>()
+  for ups in 0..32 {
+    [opening, births, deaths, arrivals, departures] = List.filled_by(5, at => {
+      (counts[at] + ((ups >> at) & 1) * (unit - 1)) / unit * unit
+    }) else panic("there are five")
+
+    account = balanced(Account { opening, births, deaths, arrivals, departures })
+    if (account.closing - exact.closing).abs() < unit { found.push_unique(account) }
+  }
+
+  found
+}
+
+fn net_of(account: Account) -> Int { account.arrivals - account.departures }
+
+// Tries every rounding that follows the rules. It keeps the best for each total of the moves so
+// far.
+fn fewest_strays(exact: [RegionAccounts], unit: Int) -> Strays {
+  var best = Map.of_pairs([((0, 0), Strays {})])
+  for region in exact {
+    var next = Map<(Int, Int), Strays>()
+    for actual in all_roundings(region.actual, unit) {
+      for recorded in all_roundings(region.recorded, unit)
+          .filter(it => it.births == actual.births) {
+        for nets, earlier in best {
+          strays = earlier.plus(RegionAccounts { actual, recorded }, region, unit)
+          key = (nets.0 + net_of(actual), nets.1 + net_of(recorded))
+          next[key] = min(strays, next.get(key) else strays)
+        }
+      }
+    }
+
+    best = next
+  }
+
+  is_recorded_free = exact.sum(it => net_of(it.recorded)) != 0
+  best.retain((nets, _) => nets.0 == 0 and (nets.1 == 0 or is_recorded_free))
+  best.values().min() else panic("some rounding follows the rules")
+}
+
+test "as few openings as possible give way, and then as few closings" (seed: u32) {
+  var rng = random.new(seed)
+  for _ in 0..10 {
+    count = 2 + rng.below(4)
+    regions = List.filled_by(count, _ => {
+      (
+        1000 + rng.below(2) * rng.below(10),
+        rng.below(2) * rng.below(10),
+        rng.below(2) * rng.below(10),
+      )
+    })
+
+    routes = List.filled_by(
+      count,
+      from => (Int(from), (from + 1 + rng.below(count - 1)) % count, rng.below(2) * rng.below(10)),
+    )
+    projection = first_month(regions, routes)
+    (exact, rounded) = (projection.year().regions, projection.rounded_year(10).regions)
+    expect_fewest_strays(rounded, exact, 10)
+  }
+}
+
+fn expect_fewest_strays(rounded: [RegionAccounts], exact: [RegionAccounts], unit: Int) {
+  var strays = Strays {}
+  for at, region in rounded { strays = strays.plus(region, exact[at], unit) }
+  expect strays == fewest_strays(exact, unit)
 }
