@@ -6,11 +6,6 @@
   it has taken someone. The last ones then reach their bounds together. For now each route keeps its
   3, and with 200 routes the region ends up to 12 people out. The alternative is to keep the 5, and
   let those last routes fall further behind.
-- **Should rounded figures still add up, when the nearest multiples don't?** For now they do, as rules
-  1, 4 and 5 outrank the request for the nearest. With 10,000 people, 130 births and 55 deaths, the
-  nearest hundreds would say that 10,000 + 100 - 100 is 10,100, so the deaths read 0. The price is
-  that a count may be nearly a unit out, and may read differently in two places. The alternative is
-  to exempt rounded figures from those rules, and publish them with a note that they may not add up.
 
 ## Rules that must always hold
 1. Moves never change the total population.
@@ -31,7 +26,7 @@
 10. Time and memory don't grow with the number of revisions.
 11. Asking for rounded figures changes nothing in the run, and asking twice gives the same answer.
 12. Every rounded count is a multiple of the unit, and less than one unit from the exact count. Rules
-    1, 4 and 5 hold for the rounded figures too.
+    1, 4 and 5 hold for the rounded figures too, and a region's births read the same in both accounts.
 13. Nobody is favored or passed over, in deaths or moves, for their origin or their length of stay.
     Each one's share is as close as drawing lots would make it.
 14. Those who set out from a region, on all its routes together, are within 5 people of what's due,
@@ -83,9 +78,13 @@
 - Two countries that come to share a threshold each keep what they've recorded. In a gap, either
   country may be the one that's waited for, and both may be in one year.
 - Someone who has dropped off the list of newcomers doesn't reappear until they move again.
-- A rounded count is the nearest multiple, with a half going up, unless rule 1, 4 or 5 would then
-  fail. Flows and reasons give way first, with a preference for those that are closest to a half,
-  then a closing figure, and last an opening one. Ties go by position, so reordering the regions can
-  change them.
+- A rounded count is the nearest multiple, with a half going up, unless rule 12 would then fail.
+  Across the actual and recorded accounts together, as few openings as possible give way, and then as
+  few closings. Among flows and reasons, those closest to a half are preferred. Ties go by position,
+  so reordering the regions can change them.
+- If the nearest multiples add up in all the actual accounts, or in all the recorded ones, those only
+  give way for the other side's births when nothing else will do or it saves an opening or a closing.
+- The two accounts share their births, so a threshold can change which way an actual count is rounded
+  for publication. Rule 6 is about the exact figures.
 - In rounded figures, rule 1 means that all the regions' actual arrivals equal their departures. The
   recorded ones are held to that only if the exact ones are equal, as with one threshold for all.

@@ -13,7 +13,7 @@ pub spec fn closest(people: Int, unit: Unit) -> Int {
   (people + unit / 2).floor_div(unit) * unit
 }
 
-pub proof fn multiples_add_up(a: Int, b: Int, unit: Unit) {
+proof fn multiples_add_up(a: Int, b: Int, unit: Unit) {
   require a % unit == 0 and b % unit == 0
 
   claim (a + b) % unit == 0 and (a - b) % unit == 0
@@ -28,6 +28,13 @@ pub fn nearest(people: Int, unit: Unit) -> Int {
   if rest < unit - rest { people - rest } else { people + (unit - rest) }
 }
 
+// Returns the multiple on a count's other side from the nearest, unless the count is a multiple.
+pub fn next_nearest(people: Int, unit: Unit) -> Int {
+  claim is_rounded(result, people, unit)
+
+  if nearest(people, unit) < people { people.round_up(unit) } else { people.round_down(unit) }
+}
+
 // One number in a sum.
 pub data Term {
   exact: Int,
@@ -40,7 +47,6 @@ pub data Term {
 // Returns a count that's added to a sum. One with a greater weight is slower to leave the nearest.
 pub fn plus(people: Int, unit: Unit, weight: u8 = 1) -> Term {
   claim result.exact == people and result.preferred == closest(people, unit)
-  claim result.cost > 0 or weight == 0
 
   preferred = nearest(people, unit)
   Term { exact: people, preferred, cost: i128(unit - (preferred - people).abs()) * weight }
@@ -49,30 +55,24 @@ pub fn plus(people: Int, unit: Unit, weight: u8 = 1) -> Term {
 // Returns a count that's subtracted.
 pub fn minus(people: Int, unit: Unit, weight: u8 = 1) -> Term {
   claim result.exact == -people and result.preferred == -closest(people, unit)
-  claim result.cost > 0 or weight == 0
 
   term = plus(people, unit, weight)
   Term { exact: -people, preferred: -term.preferred, cost: term.cost }
 }
 
-// A multiple for each term, and the cost of those that aren't the preferred ones.
-pub data Fit { multiples: List<Int>, cost: i128 }
-
 // Rounds terms so that they add up to `total`, which has to be their exact sum rounded up or down.
 // It takes as few as it can from their preferred multiples, and the cheapest first.
-pub fn fit(terms: [Term], total: Int, unit: Unit) -> Fit {
+pub fn fit(terms: [Term], total: Int, unit: Unit) -> List<Int> {
   proved require every term in terms { is_rounded(term.preferred, term.exact, unit) }
   proved require is_rounded(total, terms.sum(term => term.exact), unit)
 
-  claim result.multiples.size == terms.size and result.multiples.sum() == total
-  claim every at, term in terms { is_rounded(result.multiples[at], term.exact, unit) }
+  claim result.size == terms.size and result.sum() == total
+  claim every at, term in terms { is_rounded(result[at], term.exact, unit) }
   claim if total == terms.sum(term => term.preferred) {
-    result.cost == 0 and every at, term in terms { result.multiples[at] == term.preferred }
-  } else if every term in terms { term.cost > 0 } {
-    result.cost > 0
+    every at, term in terms { result[at] == term.preferred }
   }
 
-  var multiples = terms.map(term => term.preferred), cost = i128(0)
+  var multiples = terms.map(term => term.preferred)
   var missing = total - terms.sum(term => i128(term.preferred))
   order = List.filled_by(terms.size, each => each).sorted_by(each => terms[each].cost)
   spec wanted = missing
@@ -88,9 +88,7 @@ pub fn fit(terms: [Term], total: Int, unit: Unit) -> Fit {
     }
 
     invariant if missing == wanted {
-      cost == 0 and every each, term in terms { multiples[each] == term.preferred }
-    } else if every term in terms { term.cost > 0 } {
-      cost > 0
+      every each, term in terms { multiples[each] == term.preferred }
     }
 
     step = if missing > 0 and multiples[at] < terms[at].exact {
@@ -106,14 +104,13 @@ pub fn fit(terms: [Term], total: Int, unit: Unit) -> Fit {
     proof multiples_add_up(missing, 0, unit)
     multiples[at] += step
     missing -= step
-    cost += terms[at].cost
   }
 
   // If any were still missing, every term would be past its exact value, and so would their sum.
   prove every at in 0..terms.size { order.has(at) }
   proof multiples_add_up(missing, 0, unit)
   proof sums_keep_order(multiples, terms)
-  Fit { multiples, cost }
+  multiples
 }
 
 proof fn sum_of_multiples(multiples: [Int], unit: Unit) {

@@ -6,12 +6,12 @@ test "a count goes to the nearest multiple, and a half goes up" {
 }
 
 fn hundreds(counts: [Int], total: Int) -> List<Int> {
-  fit(counts.map(people => plus(people, 100)), total, 100).multiples
+  fit(counts.map(people => plus(people, 100)), total, 100)
 }
 
 test "terms that already add up stay at the nearest" {
   expect hundreds([140, 250, 10], 400) == [100, 300, 0]
-  expect fit([plus(150, 100), minus(50, 100)], 100, 100) == Fit { multiples: [200, -100], cost: 0 }
+  expect fit([plus(150, 100), minus(50, 100)], 100, 100) == [200, -100]
 }
 
 test "otherwise those that are closest to a half give way, and the first of any that tie" {
@@ -21,7 +21,7 @@ test "otherwise those that are closest to a half give way, and the first of any 
 }
 
 test "a heavier term gives way later" {
-  expect fit([plus(45, 100, 10), plus(20, 100)], 100, 100) == Fit { multiples: [0, 100], cost: 80 }
+  expect fit([plus(45, 100, 10), plus(20, 100)], 100, 100) == [0, 100]
 }
 
 test "any terms fit their sum, rounded either way" (counts: List<(u16, Bool)>, size: u8) {
@@ -30,7 +30,7 @@ test "any terms fit their sum, rounded either way" (counts: List<(u16, Bool)>, s
     counts.map(((people, adds)) => if adds { plus(people, unit) } else { minus(people, unit) })
   sum = terms.sum(term => term.exact)
   total = each(sum.floor_div(unit), sum.ceil_div(unit)) * unit
-  multiples = fit(terms, total, unit).multiples
+  multiples = fit(terms, total, unit)
   expect multiples.sum() == total
   for at, multiple in multiples {
     expect multiple % unit == 0 and (multiple - terms[at].exact).abs() < unit

@@ -247,8 +247,9 @@ export fn Projection.year(self) -> Year {
 }
 
 // Returns the year with every count of people rounded to a multiple of `unit`, for publication.
-// That's the nearest multiple, with a half going up, unless the figures then wouldn't add up. It's
-// always less than a unit from the exact count. A gap whose counts all come to 0 is left out.
+// That's the nearest multiple, with a half going up, unless the figures then wouldn't add up, or a
+// region's two accounts would have different births. It's always less than a unit from the exact
+// count. A gap whose counts all come to 0 is left out.
 export fn Projection.rounded_year(self, unit: Int) -> Year fails Problem {
   spec year = @year()
   spec exact_actual = year.regions.map(region => region.actual)
@@ -300,21 +301,26 @@ export fn Projection.rounded_year(self, unit: Int) -> Year fails Problem {
   }
 
   // The accounts only leave the nearest multiples if those wouldn't add up.
-  claim if succeeds and do_nearest_add_up(exact_actual, unit) {
-    every at, region in result.regions { is_account_nearest(region.actual, exact_actual[at], unit) }
+  claim if succeeds and do_nearest_add_up(exact_actual, unit) and do_nearest_add_up(exact_recorded, unit) {
+    every at, region in result.regions {
+      is_account_nearest(region.actual, exact_actual[at], unit)
+        and is_account_nearest(region.recorded, exact_recorded[at], unit)
+    }
   }
 
-  claim if succeeds and do_nearest_add_up(exact_recorded, unit) {
-    every at, region in result.regions {
-      is_account_nearest(region.recorded, exact_recorded[at], unit)
-    }
+  claim if succeeds and exact_actual == exact_recorded {
+    every region in result.regions { region.actual == region.recorded }
   }
 
   if unit < 1 { fail :bad_unit(unit) }
 
   exact = @year()
-  actual = round_accounts(exact.regions.map(region => region.actual), unit)
-  recorded = round_accounts(exact.regions.map(region => region.recorded), unit)
+  (actual, recorded) = round_accounts(
+    exact.regions.map(region => region.actual),
+    exact.regions.map(region => region.recorded),
+    unit,
+  )
+
   regions = List.filled_by(exact.regions.size, at => RegionAccounts {
     actual: actual[at],
     recorded: recorded[at],

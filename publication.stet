@@ -4,13 +4,21 @@
 // case some take the multiple on their other side.
 
 import ./books { Account }
+import ./choices { Choice, Nets, cheapest_that_cancel }
 import ./gaps { Gap, Tally }
-import ./multiples { Term, Unit, closest, fit, is_rounded, minus, multiples_add_up, nearest, plus }
+import ./multiples { Unit, closest, fit, is_rounded, minus, nearest, next_nearest, plus }
 
-// A closing figure is published again as the next year's opening, so these give way after the
-// flows. Each weight is enough to outweigh all of an account's lighter counts.
+// A closing figure is published again as the next year's opening, so these give way after a gap's
+// other reasons. Each weight is enough to outweigh all of the lighter ones.
 const closing_weight = 10
 const opening_weight = 100
+
+// In the accounts, a count that gives way costs up to a unit, and so many more if it's one of
+// these. One rounding leads to another by changes of at most nine counts, so each outweighs those
+// before it.
+const balanced_flow_penalty = 10
+const closing_penalty = 1000
+const opening_penalty = 100_000
 
 pub spec fn is_account_rounded(rounded: Account, exact: Account, unit: Unit) -> Bool {
   is_rounded(rounded.opening, exact.opening, unit)
@@ -72,43 +80,110 @@ pub spec fn do_moves_cancel(accounts: [Account]) -> Bool {
   accounts.sum(account => account.arrivals - account.departures) == 0
 }
 
-// Rounds an account for each region. Each still balances, and if the moves among them leave the
-// total as it was, so do the rounded moves.
-pub fn round_accounts(accounts: [Account], unit: Unit) -> List<Account> {
-  proved require every account in accounts { account.is_balanced() }
+spec fn are_nearest(rounded: [Account], exact: [Account], unit: Unit) -> Bool {
+  rounded.size == exact.size
+    and every at, account in rounded { is_account_nearest(account, exact[at], unit) }
+}
 
-  claim result.size == accounts.size
-  claim every at, account in result {
-    account.is_balanced() and is_account_rounded(account, accounts[at], unit)
+// Says that each account still balances, and that the moves still cancel if the exact ones do.
+spec fn are_rounded(rounded: [Account], exact: [Account], unit: Unit) -> Bool {
+  rounded.size == exact.size
+    and (do_moves_cancel(rounded) or not do_moves_cancel(exact))
+    and every at, account in rounded {
+      account.is_balanced() and is_account_rounded(account, exact[at], unit)
+    }
+}
+
+// Rounds the regions' actual accounts and their recorded ones, and returns them in that order. As
+// few openings as possible leave their nearest multiple, and then as few closings.
+pub fn round_accounts(
+  actual: [Account],
+  recorded: [Account],
+  unit: Unit,
+) -> (List<Account>, List<Account>) {
+  proved require actual.size == recorded.size
+  proved require every at, account in actual { account.births == recorded[at].births }
+
+  claim are_rounded(result.0, actual, unit) and are_rounded(result.1, recorded, unit)
+  claim every at, account in result.0 { account.births == result.1[at].births }
+  claim if actual == recorded { result.0 == result.1 }
+  claim if do_nearest_add_up(actual, unit) and do_nearest_add_up(recorded, unit) {
+    are_nearest(result.0, actual, unit) and are_nearest(result.1, recorded, unit)
   }
 
-  claim if do_moves_cancel(accounts) { do_moves_cancel(result) }
-  claim if do_nearest_add_up(accounts, unit) {
-    every at, account in result { is_account_nearest(account, accounts[at], unit) }
+  sides = (Side.new(actual, unit), Side.new(recorded, unit))
+  if sides.0.do_nearest_add_up and sides.1.do_nearest_add_up {
+    return (all_nearest(actual, unit), all_nearest(recorded, unit))
   }
 
-  terms = accounts.map(account => net_moves(account, unit))
-  is_total_kept = terms.sum(term => i128(term.exact)) == 0
+  choices = List.filled_by(actual.size, at => choices_for(actual[at], recorded[at], sides, unit))
+  chosen = cheapest_that_cancel(choices, unit)
+  prove every at, choice in chosen { is_choice_for(choice, actual[at], recorded[at], sides, unit) }
+
+  rounded = (chosen.map(each => each.actual), chosen.map(each => each.recorded))
+  prove if sides.0.do_moves_cancel { do_moves_cancel(rounded.0) } by {
+    sums_agree(rounded.0, each => each.arrivals - each.departures, chosen, each => each.nets.actual)
+  }
+
+  prove if sides.1.do_moves_cancel { do_moves_cancel(rounded.1) } by {
+    sums_agree(
+      rounded.1,
+      each => each.arrivals - each.departures,
+      chosen,
+      each => each.nets.recorded,
+    )
+  }
+
+  // Sides that are alike are rounded equally well, but ties could have gone different ways.
+  if actual == recorded { (rounded.0, rounded.0) } else { rounded }
+}
+
+// What's true of all the actual accounts together, or of all the recorded ones.
+data Side { do_moves_cancel: Bool, do_nearest_add_up: Bool }
+
+fn Side.new(accounts: [Account], unit: Unit) -> Side {
+  claim result.do_moves_cancel == do_moves_cancel(accounts)
+  claim result.do_nearest_add_up == do_nearest_add_up(accounts, unit)
+
+  cancel = net_moves(accounts) == 0
+  rounded = all_nearest(accounts, unit)
+  Side {
+    do_moves_cancel: cancel,
+    do_nearest_add_up: rounded.all(each => balances(each))
+      and (not cancel or net_moves(rounded) == 0),
+  }
+}
+
+fn net_moves(accounts: [Account]) -> i128 {
+  claim result == accounts.sum(account => account.arrivals - account.departures)
+
+  accounts.sum(account => i128(account.arrivals) - account.departures)
+}
+
+// Returns an account's part in the moves that have to cancel.
+fn Side.net(self, account: Account) -> i128 {
+  if @do_moves_cancel { i128(account.arrivals) - account.departures } else { 0 }
+}
+
+fn balances(account: Account) -> Bool {
+  claim result == account.is_balanced()
+
+  i128(account.opening) + account.births + account.arrivals
+    == i128(account.closing) + account.deaths + account.departures
+}
+
+fn all_nearest(accounts: [Account], unit: Unit) -> List<Account> {
+  claim are_nearest(result, accounts, unit)
+  claim result.sum(account => account.arrivals - account.departures)
+    == accounts.sum(account => nearest_net(account, unit))
+
+  rounded = accounts.map(account => round_account(account, 0, unit))
   proof sums_agree(
+    rounded,
+    each => each.arrivals - each.departures,
     accounts,
-    account => account.arrivals - account.departures,
-    terms,
-    term => term.exact,
+    each => nearest_net(each, unit),
   )
-  prove if do_nearest_add_up(accounts, unit) {
-    accounts.sum(account => nearest_net(account, unit)) == terms.sum(term => term.preferred)
-  } by {
-    sums_agree(accounts, account => nearest_net(account, unit), terms, term => term.preferred)
-  }
-
-  nets = if is_total_kept {
-    fit(terms, 0, unit).multiples
-  } else {
-    terms.map(term => term.preferred)
-  }
-
-  rounded = List.filled_by(accounts.size, at => round_account(accounts[at], nets[at], unit).account)
-  proof sums_agree(rounded, account => account.arrivals - account.departures, nets, net => net)
   rounded
 }
 
@@ -120,55 +195,107 @@ proof fn sums_agree<A: Exact, B: Exact>(a: [A], f: fn(A) -> Int, b: [B], g: fn(B
   if a.size > 0 { sums_agree(a[..a.size - 1], f, b[..b.size - 1], g) }
 }
 
-// Returns arrivals minus departures, which would rather be rounded the way that suits the account.
-fn net_moves(account: Account, unit: Unit) -> Term {
-  proved require account.is_balanced()
-
-  claim result.exact == account.arrivals - account.departures
-  claim is_rounded(result.preferred, result.exact, unit)
-  claim if does_nearest_balance(account, unit) { result.preferred == nearest_net(account, unit) }
-
-  exact = account.arrivals - account.departures
-  (down, up) = (exact.round_down(unit), exact.round_up(unit))
-  proof multiples_add_up(nearest_net(account, unit), down, unit)
-  proof multiples_add_up(nearest_net(account, unit), up, unit)
-  saving = round_account(account, down, unit).cost - round_account(account, up, unit).cost
-  Term { exact, preferred: if saving > 0 { up } else { down }, cost: saving.abs() }
+spec fn is_choice_for(
+  choice: Choice,
+  actual: Account,
+  recorded: Account,
+  sides: (Side, Side),
+  unit: Unit,
+) -> Bool {
+  choice.actual.is_balanced()
+    and choice.recorded.is_balanced()
+    and is_account_rounded(choice.actual, actual, unit)
+    and is_account_rounded(choice.recorded, recorded, unit)
+    and choice.actual.births == choice.recorded.births
+    and choice.nets.actual == sides.0.net(choice.actual)
+    and choice.nets.recorded == sides.1.net(choice.recorded)
 }
 
-data RoundedAccount { account: Account, cost: i128 }
+// Returns the ways to round one region's accounts that give both the same births.
+fn choices_for(
+  actual: Account,
+  recorded: Account,
+  sides: (Side, Side),
+  unit: Unit,
+) -> List<Choice> {
+  claim every choice in result { is_choice_for(choice, actual, recorded, sides, unit) }
 
-// Rounds an account whose arrivals minus departures have already been rounded to `net`.
-fn round_account(exact: Account, net: Int, unit: Unit) -> RoundedAccount {
-  proved require exact.is_balanced() and is_rounded(net, exact.arrivals - exact.departures, unit)
-
-  claim result.account.is_balanced() and is_account_rounded(result.account, exact, unit)
-  claim result.account.arrivals - result.account.departures == net
-  claim if does_nearest_balance(exact, unit) and net == nearest_net(exact, unit) {
-    result.cost == 0 and is_account_nearest(result.account, exact, unit)
-  } else {
-    result.cost > 0
+  var choices = List<Choice>()
+  others = sides.1.roundings(recorded, unit)
+  for one in sides.0.roundings(actual, unit) {
+    for other in others {
+      if one.births != other.births { continue }
+      choices.push(Choice {
+        actual: one,
+        recorded: other,
+        nets: Nets { actual: sides.0.net(one), recorded: sides.1.net(other) },
+        cost: sides.0.cost(one, actual, unit) + sides.1.cost(other, recorded, unit),
+      })
+    }
   }
 
-  moves = fit([plus(exact.arrivals, unit), minus(exact.departures, unit)], net, unit)
-  others = [
-    minus(exact.opening, unit, opening_weight),
-    minus(exact.births, unit),
-    plus(exact.deaths, unit),
-    plus(exact.closing, unit, closing_weight),
+  choices
+}
+
+// Returns an account's cheapest rounding that balances, for each births and net that it can have.
+fn Side.roundings(self, exact: Account, unit: Unit) -> List<Account> {
+  claim every account in result {
+    account.is_balanced() and is_account_rounded(account, exact, unit)
+  }
+
+  var best = List<Account>()
+  for giving_way in 0..64 {
+    account = round_account(exact, giving_way, unit)
+    if not balances(account) { continue }
+
+    rival = best.find_where(each => each.births == account.births and @net(each) == @net(account))
+    if rival is some(at) {
+      if @cost(account, exact, unit) < @cost(best[at], exact, unit) { best[at] = account }
+    } else {
+      best.push(account)
+    }
+  }
+
+  best
+}
+
+// `giving_way` has a bit for each count that doesn't take its nearest multiple.
+fn round_account(exact: Account, giving_way: Int, unit: Unit) -> Account {
+  claim is_account_rounded(result, exact, unit)
+  claim if giving_way == 0 { is_account_nearest(result, exact, unit) }
+
+  Account {
+    opening: round_count(exact.opening, (giving_way & 1) != 0, unit),
+    births: round_count(exact.births, (giving_way & 2) != 0, unit),
+    deaths: round_count(exact.deaths, (giving_way & 4) != 0, unit),
+    arrivals: round_count(exact.arrivals, (giving_way & 8) != 0, unit),
+    departures: round_count(exact.departures, (giving_way & 16) != 0, unit),
+    closing: round_count(exact.closing, (giving_way & 32) != 0, unit),
+  }
+}
+
+fn round_count(people: Int, gives_way: Bool, unit: Unit) -> Int {
+  claim is_rounded(result, people, unit) and (gives_way or result == closest(people, unit))
+
+  if gives_way { next_nearest(people, unit) } else { nearest(people, unit) }
+}
+
+// A side whose nearest multiples add up keeps them, rather than spare the other side's flows.
+fn Side.cost(self, rounded: Account, exact: Account, unit: Unit) -> i128 {
+  flow_penalty = if @do_nearest_add_up { balanced_flow_penalty } else { 0 }
+  counts = [
+    (rounded.opening, exact.opening, opening_penalty),
+    (rounded.births, exact.births, flow_penalty),
+    (rounded.deaths, exact.deaths, flow_penalty),
+    (rounded.arrivals, exact.arrivals, flow_penalty),
+    (rounded.departures, exact.departures, flow_penalty),
+    (rounded.closing, exact.closing, closing_penalty),
   ]
 
-  rest = fit(others, net, unit)
-  account = Account {
-    opening: -rest.multiples[0],
-    births: -rest.multiples[1],
-    deaths: rest.multiples[2],
-    arrivals: moves.multiples[0],
-    departures: -moves.multiples[1],
-    closing: rest.multiples[3],
-  }
-
-  RoundedAccount { account, cost: moves.cost + rest.cost }
+  counts.sum(((multiple, people, penalty)) => {
+    term = plus(people, unit)
+    if multiple == term.preferred { 0 } else { term.cost + i128(penalty) * unit }
+  })
 }
 
 // Rounds gaps, and leaves out those that then have nothing in them. Only reasons give way, so two
@@ -217,7 +344,7 @@ fn round_tally(exact: Tally, matched: Int, unit: Unit) -> Tally {
     plus(exact.other_origin, unit),
   ]
 
-  reasons = fit(terms, counted - nearest(matched, unit), unit).multiples
+  reasons = fit(terms, counted - nearest(matched, unit), unit)
 
   // Without this the proof needs a long search.
   prove reasons.sum()

@@ -11,7 +11,8 @@ fn balanced(account: Account) -> Account {
 }
 
 fn hundreds(accounts: [Account]) -> List<Account> {
-  round_accounts(accounts.map(account => balanced(account)), 100)
+  exact = accounts.map(account => balanced(account))
+  round_accounts(exact, exact, 100).0
 }
 
 test "an account that wouldn't balance gives up a flow, and keeps its populations" {
@@ -90,10 +91,29 @@ fn counts_of(accounts: [Account]) -> List<Int> {
 
 fn is_net_zero(counts: [Int]) -> Bool { counts.chunks(6).map(it => it[3] - it[4]).sum() == 0 }
 
+fn do_add_up(counts: [Int], exact: [Account]) -> Bool {
+  counts.chunks(6).all(it => it[0] + it[1] - it[2] + it[3] - it[4] == it[5])
+    and (is_net_zero(counts) or not is_net_zero(counts_of(exact)))
+}
+
 fn expect_accounts_rounded(rounded: [Account], exact: [Account], unit: Int) {
+  expect_rounded(counts_of(rounded), counts_of(exact), unit, counts => do_add_up(counts, exact))
+}
+
+fn expect_regions_rounded(rounded: [RegionAccounts], exact: [RegionAccounts], unit: Int) {
+  expect rounded.all(it => it.actual.births == it.recorded.births)
+  (actual, recorded) = (exact.map(it => it.actual), exact.map(it => it.recorded))
+  expect_side_rounded(rounded.map(it => it.actual), actual, recorded, unit)
+  expect_side_rounded(rounded.map(it => it.recorded), recorded, actual, unit)
+}
+
+// Nearest multiples that add up may only be left if the other side's don't, and some births gave
+// way.
+fn expect_side_rounded(rounded: [Account], exact: [Account], other: [Account], unit: Int) {
+  is_other_content = do_add_up(counts_of(other).map(people => plain_nearest(people, unit)), other)
   expect_rounded(counts_of(rounded), counts_of(exact), unit, counts => {
-    counts.chunks(6).all(it => it[0] + it[1] - it[2] + it[3] - it[4] == it[5])
-      and (is_net_zero(counts) or not is_net_zero(counts_of(exact)))
+    has_same_births = counts.chunks(6).map(it => it[1]) == rounded.map(it => it.births)
+    do_add_up(counts, exact) and (is_other_content or has_same_births)
   })
 }
 
@@ -126,7 +146,7 @@ test "any accounts add up when rounded, and are the nearest if those add up" (se
 
     exact = accounts.map(account => balanced(account))
     unit = random_unit(edit rng)
-    rounded = round_accounts(exact, unit)
+    rounded = round_accounts(exact, exact, unit).0
     expect_accounts_rounded(rounded, exact, unit)
 
     // Only keeping the total can take a population from the nearest.
@@ -350,17 +370,7 @@ test "a unit below 1 is refused, and the largest leaves every region a row of ze
 fn Projection.expect_year_rounded(self, unit: Int) {
   (exact, rounded) = (@year(), @rounded_year(unit))
   expect rounded.number == exact.number and rounded.months == exact.months
-  expect rounded.regions.all(it => it.actual.births == it.recorded.births)
-  expect_accounts_rounded(
-    rounded.regions.map(it => it.actual),
-    exact.regions.map(it => it.actual),
-    unit,
-  )
-  expect_accounts_rounded(
-    rounded.regions.map(it => it.recorded),
-    exact.regions.map(it => it.recorded),
-    unit,
-  )
+  expect_regions_rounded(rounded.regions, exact.regions, unit)
   expect_gaps_rounded(rounded.gaps, exact.gaps, unit)
   expect @rounded_year(unit) == rounded and @rounded_year(1) == exact
 }
@@ -389,9 +399,8 @@ test "so can the largest flows, to any unit, and a scenario with no regions" (si
     == first_year([], [], 0)
 }
 
-test "thresholds don't change the rounded actual accounts, and one of 0 records the same" (
-  seed: u32,
-) {
+// The births that they share are all that lets the recorded accounts sway the actual ones.
+test "a threshold of 0 rounds both accounts as the actual ones would be by themselves" (seed: u32) {
   var rng = random.new(seed), scenario = random_scenario(edit rng, 100)
   var one = Projection.new(scenario)
   scenario.countries.fill(Country { threshold: 0 })
@@ -400,8 +409,9 @@ test "thresholds don't change the rounded actual accounts, and one of 0 records 
     one.advance_month()
     other.advance_month()
     unit = random_unit(edit rng)
+    actual = one.year().regions.map(it => it.actual)
     expect other.rounded_year(unit).regions
-      == one.rounded_year(unit).regions.map(it => both(it.actual))
+      == round_accounts(actual, actual, unit).0.map(it => both(it))
   }
 }
 
@@ -532,4 +542,53 @@ fn expect_fewest_strays(rounded: [RegionAccounts], exact: [RegionAccounts], unit
   var strays = Strays {}
   for at, region in rounded { strays = strays.plus(region, exact[at], unit) }
   expect strays == fewest_strays(exact, unit)
+}
+
+// Returns accounts with the given births, many of whose counts are multiples of 10 and can't give
+// way.
+fn tight_accounts(edit rng: random.Rng, births: [Int], do_cancel: Bool) -> List<Account> {
+  var accounts = births.map(people => {
+    Account {
+      opening: 100 + rng.below(2) * rng.below(10),
+      births: people,
+      deaths: rng.below(3) / 2 * rng.below(10),
+    }
+  })
+
+  for _ in 0..rng.below(births.size + 1) {
+    people = rng.below(10)
+    accounts[rng.below(2)].departures += people
+    accounts[rng.below(births.size)].arrivals += if do_cancel { people } else { rng.below(10) }
+  }
+
+  accounts.map(account => balanced(account))
+}
+
+test "any two sets of accounts add up with the same births, and the fewest give way" (seed: u32) {
+  set_time_limit(120s)
+  var rng = random.new(seed)
+  for _ in 0..40 {
+    births = List.filled_by(2 + rng.below(7), _ => rng.below(2) * rng.below(10))
+    actual = tight_accounts(edit rng, births, true)
+    do_cancel = rng.below(3) > 0
+    recorded = tight_accounts(edit rng, births, do_cancel)
+    unit = [2, 4, 10, 10, 20][rng.below(5)]
+    rounded = round_accounts(actual, recorded, unit)
+    expect_regions_rounded(side_by_side(rounded.0, rounded.1), side_by_side(actual, recorded), unit)
+    expect_fewest_strays(side_by_side(rounded.0, rounded.1), side_by_side(actual, recorded), unit)
+  }
+}
+
+fn side_by_side(actual: [Account], recorded: [Account]) -> List<RegionAccounts> {
+  List.filled_by(actual.size, at => RegionAccounts { actual: actual[at], recorded: recorded[at] })
+}
+
+test "births give way in accounts that would have balanced, but only to save a closing" {
+  actual = balanced(Account { opening: 1000, births: 45, deaths: 45 })
+  stuck = balanced(Account { opening: 1040, births: 45 })
+  expect round_accounts([actual], [stuck], 100).0
+    == [Account { opening: 1000, births: 100, deaths: 100, closing: 1000 }]
+
+  free = balanced(Account { ..stuck, arrivals: 1 })
+  expect round_accounts([actual], [free], 100).0 == [Account { opening: 1000, closing: 1000 }]
 }
