@@ -60,12 +60,13 @@
 - A flow's total comes first, so with a handful of people an age group or a month of a stay may be
   slightly over 3 people out, though no rates compete. It also comes first when revisions work
   against an age group's rounding.
-- An age group's bound of 3 people is for each route, and not for all a region's routes together.
+- An age group's bound of 3 people is for each route, and not for all a region's routes together. It
+  doesn't follow a cohort as it ages, so what that loses over the years is as close as lots make it.
 - For births, deaths and setting out, all who have been in a region for a year or more share the
   bound of one month of a stay, since it's the thresholds that decide whether a longer stay is
   remembered.
 - Those taken from an age group are spread over its months of age and its origins by lots, which are
-  the same on every run. Adding or reordering regions or routes can change how they fall.
+  the same on every run. Reordering the regions or routes can change how they fall.
 - A revision is taken whole or not at all, and holds from the next month until it's revised again.
   A region's routes have to take at most 100% once all its changes are in, and not after each one.
 - New return rates apply to those already away, by the month of their stay. Once a month ends with a

@@ -15,13 +15,13 @@ gives the same figures on every run, and leaves files and tables to its caller.
 countries, and [prints](hosts/c/batch.txt) their accounts, populations and gaps. Alda needs a stay
 of 12 months and Borea one of 3, so in the second year:
 
-    Alda to Borea: 14280 moves, 8893 departures, 13899 arrivals, gap -5006
-       +7676  counted by one country before this year
-       -7506  not yet at the longer threshold
-       -4874  returned early
-         -50  moved on to a third country
-         -30  died
-        -222  already living there, by one threshold
+    Alda to Borea: 14280 moves, 8877 departures, 13896 arrivals, gap -5019
+       +7670  counted by one country before this year
+       -7509  not yet at the longer threshold
+       -4876  returned early
+         -45  moved on to a third country
+         -38  died
+        -221  already living there, by one threshold
 
 ## Calling it
 

@@ -27,13 +27,15 @@ Step is Ordered
 // Steps by how they change the nets. Some are stale, as their region has since made another choice.
 type Steps { by_change: Map<Nets, Heap<Step>> = Map() }
 
-// Returns a choice for each region. They have to include its cheapest for any nets that it can have.
+// Returns a choice for each region. They have to include its cheapest for any nets that it can
+// have.
 pub fn cheapest_that_cancel(choices: [List<Choice>], unit: Unit) -> List<Choice> {
   claim result.size == choices.size
   claim every region, choice in result { choices[region].has(choice) }
   claim result.sum(each => each.nets.actual) == 0 and result.sum(each => each.nets.recorded) == 0
 
-  var steps = Steps {}, chosen = choices.map(own => {
+  var steps = Steps {}
+  var chosen = choices.map(own => {
     own.min_by(each => each.cost) else panic("any region can be rounded")
   })
 

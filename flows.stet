@@ -34,8 +34,8 @@ pub spec fn Flows.are_within_leeway(self) -> Bool {
   every flow in @flows { flow.owed.is_within_leeway() }
 }
 
-// `rates` has a list for each flow, and they're all of one size.
-pub fn Flows.new(rates: [List<Int>], rates_by: RatesBy, age_groups: Size, seed: u64) -> Flows {
+// `rates` has a list for each flow, and they're all of one size. `seed` fixes their lots.
+pub fn Flows.new(rates: [List<Int>], rates_by: RatesBy, age_groups: Size, seed: Int) -> Flows {
   claim if rates.size == 1 { result.is_one_flow(rates_by) }
   claim every number, own in rates {
     result.owed(number) == 0 and result.rates(number).map(rate => Int(rate)) == own

@@ -301,7 +301,9 @@ export fn Projection.rounded_year(self, unit: Int) -> Year fails Problem {
   }
 
   // The accounts only leave the nearest multiples if those wouldn't add up.
-  claim if succeeds and do_nearest_add_up(exact_actual, unit) and do_nearest_add_up(exact_recorded, unit) {
+  claim if succeeds
+      and do_nearest_add_up(exact_actual, unit)
+      and do_nearest_add_up(exact_recorded, unit) {
     every at, region in result.regions {
       is_account_nearest(region.actual, exact_actual[at], unit)
         and is_account_nearest(region.recorded, exact_recorded[at], unit)

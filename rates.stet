@@ -3,7 +3,6 @@
 // Deaths and moves take two steps. A plan says how many each pool gives up this month, and then
 // each group that it was made for is drawn from, once.
 
-import random
 import ./ages { AgeGroups }
 import ./flows { Flows }
 import ./groups { Group }
@@ -107,26 +106,26 @@ pub fn Rates.new(scenario: Scenario) -> Rates {
     routes_into[route.to].push(at)
   }
 
-  // Every flow draws its own lots, and every run of a scenario draws the same ones.
-  var seeds = random.new(0)
-  count = ages.count()
+  // No two of these have the same seed, or their lots would fall together.
+  (regions, routes, count) = (scenario.regions, scenario.routes, ages.count())
   Rates {
     ages,
-    routes: scenario.routes,
+    routes,
     routes_from,
     routes_into,
-    births: scenario.regions.map(
-      region => Flows.new([region.birth_rates], :age_group, count, seeds.next())
-    ),
-    deaths: scenario.regions.map(
-      region => Flows.new([region.death_rates], :age_group, count, seeds.next())
-    ),
-    moves: routes_from.map(routes => {
-      Flows.new(routes.map(at => scenario.routes[at].move_rates), :age_group, count, seeds.next())
+    births: List.filled_by(regions.size, at => {
+      Flows.new([regions[at].birth_rates], :age_group, count, 4 * at)
     }),
-    returns: scenario.routes.map(
-      route => Flows.new([route.return_rates], :month_of_stay, count, seeds.next())
-    ),
+    deaths: List.filled_by(regions.size, at => {
+      Flows.new([regions[at].death_rates], :age_group, count, 4 * at + 1)
+    }),
+    moves: List.filled_by(regions.size, at => {
+      rates = routes_from[at].map(route => routes[route].move_rates)
+      Flows.new(rates, :age_group, count, 4 * at + 2)
+    }),
+    returns: List.filled_by(routes.size, at => {
+      Flows.new([routes[at].return_rates], :month_of_stay, count, 4 * at + 3)
+    }),
   }
 }
 

@@ -100,7 +100,7 @@ test "routes with the same thin rate don't all take someone at once" {
   // Each route is due 0.24 moves a year, which makes 4.8 in all.
   var projection = start(regions, routes)
   for _ in 0..10 { expect 2 <= run_year(edit projection)[0].departures <= 7 }
-  expect projection.populations()[10..100].all(row => row.actual >= 997)
+  expect projection.populations()[10..100].all(row => row.actual >= 996)
 }
 
 // Starts 505 people in a region that has 200 routes to one other country, all at the same rate.
