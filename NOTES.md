@@ -6,6 +6,10 @@
   it has taken someone. The last ones then reach their bounds together. For now each route keeps its
   3, and with 200 routes the region ends up to 12 people out. The alternative is to keep the 5, and
   let those last routes fall further behind.
+- **Should an age group's bound of 3 still come before fair shares?** Someone who is alone in an age
+  group gets likelier to be taken the longer they stay, or it would fall behind. For now the bound
+  comes first. In trials that showed at a rate of 20% a month, and not at 2.5%. The alternative is to
+  leave such age groups to plain lots, with no bound.
 
 ## Rules that must always hold
 1. Moves never change the total population.

@@ -50,9 +50,10 @@ Free each result with its `populations_drop_…` function. out/populations.h des
 and [NOTES.md](NOTES.md) has the model's conventions.
 
 Time and memory grow with the people whose stay is still remembered. That's for a year, or up to the
-longest threshold or return table, so a threshold of many years is costly. A scenario of 460 million
-people, 54 regions, 101 age groups and every possible route takes about 2 seconds a month and
-1.5 GB. Running out of memory aborts the process, unless the call is made in `populations_TRY`.
+longest threshold or return table, so **a very long threshold is slow**, and one that's meant as
+"never" makes each year slower than the last. A scenario of 460 million people, 54 regions, 101 age
+groups and every possible route takes about 2 seconds a month and 1.5 GB. Running out of memory
+aborts the process, unless the call is made in `populations_TRY`.
 
 ## Revising a run
 
@@ -74,6 +75,9 @@ there until it's revised again, and whatever is left out stays.
 A revision is refused, and changes nothing, if a scenario couldn't have its values, it names
 something that doesn't exist, or it gives an item twice. One that's taken changes no table until the
 next month runs. New return rates and thresholds then apply to the stays that are under way.
+
+**Return rates that are added later miss those who are already past the old list.** If a route's list
+may grow, pad it with zeros from the start.
 
 [hosts/c/seasons.c](hosts/c/seasons.c) is a small caller, which builds like the demo. Its route is
 only open in summer, and most workers go back after four months. Alda's threshold falls from 12
@@ -104,7 +108,9 @@ tables by age and the list of newcomers stay exact.
 
 **Where the nearest multiples wouldn't add up, some counts take the multiple on their other side.**
 They're still less than a unit from the exact count. So every account balances, moves don't change
-the total population, and a gap's reasons add up to it.
+the total population, and a gap's reasons add up to it. A region's births are the same in its actual
+and recorded accounts, even if one of those must then leave nearest multiples that would have
+balanced.
 
 | | opening | births | deaths | closing |
 |-|-:|-:|-:|-:|
@@ -112,37 +118,53 @@ the total population, and a gap's reasons add up to it.
 | The nearest hundreds, which don't balance | 10,000 | 100 | 100 | 10,100 |
 | What you get | 10,000 | 100 | 0 | 10,100 |
 
-- In an account, the flows give way first. Over fifty years of the demo, in hundreds and thousands,
-  13% of them did, and no opening or closing did. Those only give way to keep moves from changing
-  the total, as when a region sends 40 people to each of two others and nothing else happens.
+- In the accounts, the flows give way first. Across the actual and recorded ones together, as few
+  openings as possible do, and then as few closings. One has to if, say, a region sends 40 people to
+  each of two others and nothing else happens.
 - In a gap, only the reasons give way. Its moves, matched, departures and arrivals are the nearest.
-- A count that appears twice can therefore read one unit apart: a region's actual and recorded
-  births, a flow in an account and in a gap, or a closing figure and the next year's opening. Rounded
-  gaps needn't add up to the regions' rounded flows.
+- **A rounded opening can differ from the last year's rounded closing,** by one unit. So can a flow in
+  an account and the same flow in a gap. Rounded gaps needn't add up to the regions' rounded flows.
 
 ## Rounding in a run
 
 What's due is each month's rate times the people it applied to, added up with no rounding. A
 region's births and deaths, and a route's moves and returns, are each within 3 people of what's due,
 in every year and over the run so far. Over the run, so is each of their age groups and each month
-of a stay, however many there are. A rate of 0 takes nobody. A rate of 100% takes everyone, and so
-do routes whose rates add up to 100%.
+of a stay, however many there are. Those who set out from a region, on all its routes together, are
+within 5 people in every year and over the run. A rate of 0 takes nobody. A rate of 100% takes
+everyone, and so do routes whose rates add up to 100%.
+
+Lots decide who is taken, and they're the same on every run. No origin or length of stay is favored,
+and each one's share is as close as lots make it: where 566 are due, usually within about 25.
 
 **These bounds may give way where rates compete for the last few people of a group, or nobody is
 left to take.** A route that misses out makes it up when it next has people to take. An age group
 whose last people have gone can't, as when a population dies out one person at a time. No group ever
-goes below zero. In trials where up to 200 routes took up to 100% of a region every month, the bounds
-held.
+goes below zero. The bounds held in trials where a dozen routes took up to 100% of a region every
+month, and where 200 took up to 60%.
 
 With a handful of people, an age group or a month of a stay can also slip just past its bound when no
 rates compete. The total comes first, and rounding can't foresee which of them will have people
-again. That happened in 4 of 80,000 trials of tiny populations at high rates, which ran for up to 50
-years. The worst was 3.5 people out.
+again. That happened in 4 of 80,000 trials of tiny populations at high rates, which ran for 50
+years. The worst was 3.6 people out.
 
-Nor can rounding foresee which age groups will have a rate again. The bounds held in 16,800 trials
-of seasonal and random revisions. But if revisions set each of 101 age groups to 0 as soon as someone
-is taken from it, the last ends up to 4.7 people out, even in a large region. With 150 age groups it
-was 5. The total comes first here too, and still holds.
+Nor can rounding foresee which age groups or routes will have a rate again. The bounds held in
+thousands of trials of seasonal and random revisions, but revisions can work against them:
+- If they set each of 101 age groups to 0 as soon as someone is taken from it, the last ends up to 4.7
+  people out, even in a large region, and further with more age groups. The total comes first here
+  too, and still holds.
+- If they do that to each of over 50 equal routes, the last ones reach their bounds together. Each
+  route keeps its 3, and the region can pass its 5. It was 7 people out with 100 routes, 12 with 200
+  and 51 with 1,000.
+
+**An age group's bound comes before fair shares,** which matters where newcomers are alone in their
+age groups and rates are high. They make up its rounding, and get likelier to be taken the longer they
+stay. At 20% a month, the few who had stayed a year lost up to half as many again as were due. No lean
+showed at 2.5% a month.
+
+**Other sums have no bound of their own.** A sum over many regions, such as a country's deaths, can be
+far out, since small regions that are alike all round the same way. So can a gap's small count of
+those who moved on by many thin routes.
 
 ## What's proved
 
@@ -191,9 +213,8 @@ These hold for every call that returns, however a run is revised. Most of the cl
   - So do its moves, but only until a route out of that region first empties a pool. One newcomer
     can be a whole pool, so in most runs this bound is only tested.
   - If everyone in a pool is considered for moving, each route takes just the number it was given.
-- Each bound is for one region's births or deaths, or for one route. No tighter one is proved for a
-  sum, such as a region's departures or a country's deaths. [REVIEWS.md](REVIEWS.md) has cases where
-  such sums are far out.
+- Each of those bounds is for one region's births or deaths, or for one route. The bound of 5 on a
+  region's routes together is only tested.
 
 **Rounding for publication**
 - A unit is refused just when it's below 1. Asking changes nothing, and the answer depends only on
@@ -202,12 +223,15 @@ These hold for every call that returns, however a run is revised. Most of the cl
   something to show has its row, once and in order, is only tested.
 - Every count is a multiple of the unit, and less than one unit from the exact count.
 - Every account balances, and on each side of a gap the reasons add up to the count.
+- A region's births are the same in its two accounts. If every region's two exact accounts are alike,
+  so are the rounded ones.
 - If all the regions' exact arrivals equal their departures, so do the rounded ones. That goes for
-  the actual accounts and for the recorded ones.
+  the actual accounts and for the recorded ones. It's checked on every call, by a search that goes on
+  until they do. That the search always finds a rounding that follows these rules is only tested.
 - A gap's moves, matched, departures and arrivals are the nearest multiples.
-- So are the actual accounts, if the nearest multiples add up in every region and overall. The same
-  goes for the recorded ones. If even one region's don't, as is likely with many regions, no count in
-  those accounts is proved to be the nearest.
+- So are the accounts, if the nearest multiples add up in every region and overall, both as it is and
+  as it's recorded. If even one account's don't, as is likely with many regions, no count in the
+  accounts is proved to be the nearest.
 
 ## What's only tested
 
@@ -220,17 +244,21 @@ These hold for every call that returns, however a run is revised. Most of the cl
   0 takes nobody and 100% everyone. An audit works out what's due, in populations from a handful to
   near the limit, in runs of up to 50 years, with routes that compete for up to 100%, and with
   revisions every month.
-- That moves and returns use the rates that the scenario or a revision gave their routes, and who is
+- The bound of 5 for a region's routes together, by the same audit, and in small regions whose many
+  routes open and close.
+- That each origin has its share of deaths and moves, in the first year of a stay and after it.
+ that the scenario or a revision gave their routes, and who is
   past returning.
 - Thresholds never change where anyone actually is, on random scenarios and revisions.
 - A revision that repeats what's in force, or is undone before a month runs, changes no later figure.
 - That countries come to share their records again after a threshold is put back.
 - In rounded figures: which counts give way, and that a gap's reasons are the nearest whenever those
-  add up.
+  add up. The number of openings and closings that give way is compared with a full search.
 - Placing a scenario's people at the start, which scenarios and revisions are refused, and the C
   programs.
 
 ## What's checked at run time
 
-Indexes, overflow, and that groups come to a pool youngest first and before it gives anyone. No
-valid scenario is known to fail those checks. That every call returns is only tested.
+Indexes, overflow, that groups come to a pool youngest first and before it gives anyone, and that a
+year's accounts can be rounded. No valid scenario is known to fail those checks. That every call
+returns is only tested.
