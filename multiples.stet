@@ -77,7 +77,6 @@ pub fn fit(terms: [Term], total: Int, unit: Unit) -> List<Int> {
   order = List.filled_by(terms.size, each => each).sorted_by(each => terms[each].cost)
   spec wanted = missing
   proof sum_of_multiples(multiples, unit)
-  proof multiples_add_up(total, multiples.sum(), unit)
   for done, at in order {
     invariant multiples.size == terms.size and missing == total - multiples.sum()
     invariant missing % unit == 0 and min(wanted, 0) <= missing <= max(wanted, 0)
@@ -99,9 +98,7 @@ pub fn fit(terms: [Term], total: Int, unit: Unit) -> List<Int> {
       continue
     }
 
-    proof multiples_add_up(multiples[at], step, unit)
     proof multiples_add_up(missing, step, unit)
-    proof multiples_add_up(missing, 0, unit)
     multiples[at] += step
     missing -= step
   }

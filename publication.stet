@@ -178,12 +178,6 @@ fn all_nearest(accounts: [Account], unit: Unit) -> List<Account> {
     == accounts.sum(account => nearest_net(account, unit))
 
   rounded = accounts.map(account => round_account(account, 0, unit))
-  proof sums_agree(
-    rounded,
-    each => each.arrivals - each.departures,
-    accounts,
-    each => nearest_net(each, unit),
-  )
   rounded
 }
 

@@ -32,7 +32,7 @@ spec fn Ring.choice(self, stretch: Int) -> Int {
 }
 
 fn Ring.choose(self, stretch: Int) -> Int {
-  claim result == @choice(stretch) by { unfold @choice(stretch) }
+  claim result == @choice(stretch)
 
   start = Int((i128(stretch) * @whole).floor_div(@parts))
   end = Int((i128(stretch + 1) * @whole).floor_div(@parts))
@@ -60,9 +60,6 @@ proof fn each_lap_is_alike(ring: Ring, stretch: Int) {
   claim ring.choice(stretch + ring.parts) == ring.choice(stretch) + ring.whole by {
     prove ring.start(stretch + ring.parts) == ring.start(stretch) + ring.whole
     prove ring.start(stretch + ring.parts + 1) == ring.start(stretch + 1) + ring.whole
-    prove (stretch + ring.parts).floor_mod(ring.parts) == stretch.floor_mod(ring.parts)
-    unfold ring.choice(stretch + ring.parts)
-    unfold ring.choice(stretch)
   }
 }
 
@@ -96,6 +93,8 @@ pub fn Share.new(parts: Size, whole: Size, seed: u64) -> Share {
   ring = Ring { parts, whole, seed: rng.next() }
   position = rng.below(whole)
   stretch = ring.next_stretch(position)
+
+  // One lap later, it stands between the same two choices, and so has passed `parts` of them.
   proof each_lap_is_alike(ring, stretch - 1)
   proof each_lap_is_alike(ring, stretch)
   Share {
