@@ -23,6 +23,9 @@ of 12 months and Borea one of 3, so in the second year:
          -38  died
         -221  already living there, by one threshold
 
+**The first year's recorded flows are too low.** Everyone starts settled, so they lack the stays that
+would already have been under way. To avoid that, run some years first and discard them.
+
 ## Calling it
 
 Fill in a `populations_Scenario`. Its lists are `{data, size, 0}`, and things are known by their
@@ -247,7 +250,7 @@ These hold for every call that returns, however a run is revised. Most of the cl
 - The bound of 5 for a region's routes together, by the same audit, and in small regions whose many
   routes open and close.
 - That each origin has its share of deaths and moves, in the first year of a stay and after it.
- that the scenario or a revision gave their routes, and who is
+- That moves and returns use the rates that the scenario or a revision gave their routes, and who is
   past returning.
 - Thresholds never change where anyone actually is, on random scenarios and revisions.
 - A revision that repeats what's in force, or is undone before a month runs, changes no later figure.
