@@ -1,6 +1,7 @@
 // Works out what's due with no rounding, for comparison with the people who were really taken.
 
 import random
+import ./builders { Spoke, hub, percent, region }
 import ./draws { Draws, Fate }
 import ./revisions { Revision, RouteRates }
 import ./rounding { rate_scale }
@@ -171,7 +172,6 @@ fn random_shape(edit rng: random.Rng, count: Size, top: Int) -> List<Int> {
 pub fn finely_divided(seed: u32, crowd: Int = 200) -> Scenario {
   var rng = random.new(seed)
   (ages, width) = [(101, 1), (30, 3), (12, 12), (1, 1)][rng.below(4)]
-  percent = rate_scale / 100
   regions = [0, 1, 2].map(country => Region {
     country,
     people: random_profile(edit rng, ages, crowd),
@@ -263,25 +263,20 @@ pub fn competing(seed: u32, crowd: Int, leaving: Int) -> Scenario {
 
 // Makes one region with up to a dozen routes out of it, whose rates add up to `leaving`. Everyone
 // is back within two months, so the routes go on competing for as long as the run lasts.
-pub fn hub(seed: u32, crowd: Int, leaving: Int) -> Scenario {
+pub fn busy_hub(seed: u32, crowd: Int, leaving: Int) -> Scenario {
   var rng = random.new(seed)
   (ages, width) = [(4, 3), (2, 1), (1, 1)][rng.below(3)]
-  spokes = 2 + rng.below(11)
+  count = 2 + rng.below(11)
   turnover = List.filled(ages, rate_scale / [10, 100, 1000][rng.below(3)])
   people = random_shape(edit rng, ages, crowd)
   center = Region { country: 0, people, birth_rates: turnover, death_rates: turnover }
-  by_age = List.filled_by(ages, _ => competing_rates(edit rng, spokes, leaving))
-  Scenario {
-    age_groups: List.filled_by(ages, at => at * width),
-    countries: [Country { threshold: 0 }],
-    regions: [center] + List.filled(spokes, Region { ..center, people: List.filled(ages, 0) }),
-    routes: List.filled_by(spokes, at => Route {
-      from: 0,
-      to: at + 1,
-      move_rates: by_age.map(rates => rates[at]),
-      return_rates: [rng.below(rate_scale), rate_scale],
-    }),
-  }
+  by_age = List.filled_by(ages, _ => competing_rates(edit rng, count, leaving))
+  spokes = List.filled_by(count, at => Spoke {
+    move_rates: by_age.map(rates => rates[at]),
+    return_rates: [rng.below(rate_scale), rate_scale],
+  })
+
+  hub(center, spokes, months_apart: width)
 }
 
 // Makes a region that has few people for its many routes. Their rates are equal, scattered, each
@@ -291,7 +286,7 @@ pub fn many_routes(seed: u32) -> Scenario {
   (ages, count) = ([1, 4, 30][rng.below(3)], [8, 26, 60][rng.below(3)])
   leaving = [10, 50, 95, 150, 600][rng.below(5)] * rate_scale / 1000
   (shape, return_months) = (rng.below(4), rng.below(2))
-  routes = List.filled_by(count, at => {
+  spokes = List.filled_by(count, at => {
     move_rates = List.filled_by(ages, age => match shape {
       0 => leaving / count
       1 => rng.below(leaving / count * 3 / 2)
@@ -299,18 +294,10 @@ pub fn many_routes(seed: u32) -> Scenario {
       else => leaving / count * (age + 1) / ages
     })
 
-    Route { from: 0, to: at + 1, move_rates, return_rates: List.filled(return_months, rate_scale) }
+    Spoke { move_rates, return_rates: List.filled(return_months, rate_scale) }
   })
 
-  zeros = List.filled(ages, 0)
-  empty = Region { country: 0, people: zeros, birth_rates: zeros, death_rates: zeros }
-  people = List.filled(ages, [1, 2, 5, 40][rng.below(4)])
-  Scenario {
-    age_groups: List.filled_by(ages, at => at * 12),
-    countries: [Country { threshold: 0 }],
-    regions: [Region { ..empty, people }] + List.filled(count, empty),
-    routes,
-  }
+  hub(region(List.filled(ages, [1, 2, 5, 40][rng.below(4)])), spokes)
 }
 
 // Returns a revision for each month that closes some routes, which are left with whatever they're

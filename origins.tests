@@ -1,20 +1,15 @@
 // Rates don't depend on where people came from or how long they've stayed, so nor may their fates.
 
 import random
+import ./builders { region, scenario_of }
 import ./populations { Newcomers, Projection, Year, rate_scale }
 import ./revisions { CountryThreshold, Revision }
 import ./scenario { Country, Region, Route, Scenario }
 
 // Returns empty regions that are each a country, with a threshold of 12.
-fn countries(count: Size, take age_groups: List<Int> = [0]) -> Scenario {
-  zeros = age_groups.map(_ => 0)
-  Scenario {
-    age_groups,
-    countries: List.filled(count, Country { threshold: 12 }),
-    regions: List.filled_by(count, country => {
-      Region { country, people: zeros, birth_rates: zeros, death_rates: zeros }
-    }),
-  }
+fn countries(count: Size, ages: Size = 1, months_apart: Int = 12) -> Scenario {
+  regions = List.filled(count, region(List.filled(ages, 0)))
+  scenario_of(regions, [], List.filled(count, 12), months_apart)
 }
 
 fn add_route(edit scenario: Scenario, from: Int, to: Int, rate: Int) {
@@ -109,7 +104,7 @@ test "no origin or length of stay is favored or passed over, in deaths or moves"
   (origins, routes) = (2 + rng.below(3), [0, 1, 3, 12][rng.below(4)])
   (ages, width) = [(1, 1), (1, 1), (2, 3), (4, 1)][rng.below(4)]
   rate = [6, 24, 60, 120][rng.below(4)] * rate_scale / 1000
-  var scenario = countries(origins + 1 + routes, List.filled_by(ages, at => at * width))
+  var scenario = countries(origins + 1 + routes, ages, width)
   for origin in 0..origins {
     scenario.regions[origin].people.fill([300, 1000, 5000, 2_000_000][rng.below(4)] * 10)
     add_route(edit scenario, origin, origins, 100_000)

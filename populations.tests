@@ -1,36 +1,22 @@
 import random
+import ./builders { Spoke, actual_people, advance, hub, percent, region, route, scenario_of }
 import ./draws { Draws, Fate, Parents }
-import ./dues { Audit, closures, competing, few_travelers, finely_divided, hub, many_routes }
+import ./dues { Audit, closures, competing, few_travelers, finely_divided, busy_hub, many_routes }
 import ./model { Model }
 import ./revisions { RegionRates }
 import ./rules { random_scenario }
 import ./scenario { Country, Region, Route }
 import ./schedules { no_revisions, random_schedule }
 
-fn Projection.advance(edit self, months: Int) {
-  for _ in 0..months { @advance_month() }
-}
-
-fn Projection.actual_people(self) -> List<Int> { @populations().map(row => row.actual) }
-
-const percent = rate_scale / 100
-const countries: List<Country> = [Country { threshold: 0 }]
-
-// Returns a region in which nobody is born or dies.
-fn region(people: [Int]) -> Region {
-  Region { country: 0, people, birth_rates: people.map(_ => 0), death_rates: people.map(_ => 0) }
-}
-
 test "people pass through the age groups, and stay in the last" {
-  var projection =
-    Projection.new(Scenario { age_groups: [0, 12, 24], countries, regions: [region([120, 0, 7])] })
+  var projection = Projection.new(scenario_of([region([120, 0, 7])]))
 
-  projection.advance(1)
-  expect projection.actual_people() == [110, 10, 7]
-  projection.advance(12)
-  expect projection.actual_people() == [0, 110, 17]
-  projection.advance(100)
-  expect projection.actual_people() == [0, 0, 127]
+  advance(edit projection, 1)
+  expect actual_people(projection) == [110, 10, 7]
+  advance(edit projection, 12)
+  expect actual_people(projection) == [0, 110, 17]
+  advance(edit projection, 100)
+  expect actual_people(projection) == [0, 0, 127]
 }
 
 test "births and deaths come from the people who began the month" {
@@ -41,56 +27,47 @@ test "births and deaths come from the people who began the month" {
     death_rates: [100 * percent, 50 * percent],
   }
 
-  var projection = Projection.new(Scenario { age_groups: [0, 12], countries, regions: [town] })
-  projection.advance(1)
-  expect projection.actual_people() == [100, 500]
-  projection.advance(1)
-  expect projection.actual_people() == [50, 250]
+  var projection = Projection.new(scenario_of([town]))
+  advance(edit projection, 1)
+  expect actual_people(projection) == [100, 500]
+  advance(edit projection, 1)
+  expect actual_people(projection) == [50, 250]
   expect projection.year().regions[0].actual
     == Account { opening: 1000, births: 150, deaths: 850, closing: 300 }
 }
 
 test "a year opens with what the last one closed with" {
   town = Region { ..region([1000]), death_rates: [1 * percent] }
-  var projection = Projection.new(Scenario { age_groups: [0], countries, regions: [town] })
+  var projection = Projection.new(scenario_of([town]))
   expect projection.year() is Year { number: 1, months: 0, .. }
 
-  projection.advance(12)
+  advance(edit projection, 12)
   expect projection.year() is Year { number: 1, months: 12, .. }
   expect projection.year().regions[0].actual == Account { opening: 1000, deaths: 114, closing: 886 }
 
-  projection.advance(1)
+  advance(edit projection, 1)
   expect projection.year() is Year { number: 2, months: 1, .. }
   expect projection.year().regions[0].actual == Account { opening: 886, deaths: 8, closing: 878 }
 }
 
 test "a population that outgrows the counts is refused, and left as it was" {
   town = Region { ..region([max_people]), birth_rates: [100 * percent] }
-  var projection = Projection.new(Scenario { age_groups: [0], countries, regions: [town] })
-  projection.advance(1)
+  var projection = Projection.new(scenario_of([town]))
+  advance(edit projection, 1)
   year = projection.year()
   expect projection.advance_month() fails :too_many_people
-  expect projection.year() == year and projection.actual_people() == [2 * max_people]
-}
-
-fn route(from: Int, to: Int, rate: Int, take return_rates: List<Int> = []) -> Route {
-  Route { from, to, move_rates: [rate], return_rates }
+  expect projection.year() == year and actual_people(projection) == [2 * max_people]
 }
 
 // Starts regions that have one age group, and no births or deaths.
 fn start(people: [Int], routes: [Route]) -> Projection {
-  Projection.new(Scenario {
-    age_groups: [0],
-    countries,
-    regions: people.map(each => region([each])),
-    routes,
-  })
+  Projection.new(scenario_of(people.map(each => region([each])), routes))
 }
 
 test "each route takes its share of the region" {
   var projection = start([1000, 0, 0], [route(0, 1, 10 * percent), route(0, 2, 30 * percent)])
-  projection.advance(1)
-  expect projection.actual_people() == [600, 100, 300]
+  advance(edit projection, 1)
+  expect actual_people(projection) == [600, 100, 300]
   expect projection.year().regions.map(accounts => accounts.actual) == [
     Account { opening: 1000, departures: 400, closing: 600 },
     Account { arrivals: 100, closing: 100 },
@@ -100,58 +77,58 @@ test "each route takes its share of the region" {
 
 test "one person isn't sent along two routes that would each round up" {
   var projection = start([1, 0, 0], [route(0, 1, 50 * percent), route(0, 2, 50 * percent)])
-  projection.advance(1)
-  expect projection.actual_people() == [0, 1, 0]
+  advance(edit projection, 1)
+  expect actual_people(projection) == [0, 1, 0]
 }
 
 test "nobody moves twice in a month" {
   var projection = start([5, 0, 0], [route(0, 1, 100 * percent), route(1, 2, 100 * percent)])
-  projection.advance(1)
-  expect projection.actual_people() == [0, 5, 0]
+  advance(edit projection, 1)
+  expect actual_people(projection) == [0, 5, 0]
 }
 
 test "a route that takes less than a person a month still takes its share" {
   var projection = start([1000, 0], [route(0, 1, percent / 100)])
-  projection.advance(100)
-  expect projection.actual_people() == [990, 10]
+  advance(edit projection, 100)
+  expect actual_people(projection) == [990, 10]
 }
 
 test "people go back at the rate for the length of their stay" {
   var projection = start([1000, 0], [route(0, 1, 10 * percent, [0, 50 * percent])])
-  projection.advance(2)
+  advance(edit projection, 2)
   expect projection.newcomers() == [
     Newcomers { region: 1, origin: 0, months_since_arrival: 1, people: 90 },
     Newcomers { region: 1, origin: 0, months_since_arrival: 2, people: 100 },
   ]
 
-  projection.advance(1)
-  expect projection.actual_people() == [810 - 81 + 50, 190 + 81 - 50]
+  advance(edit projection, 1)
+  expect actual_people(projection) == [810 - 81 + 50, 190 + 81 - 50]
 }
 
 test "people go back to their own origin" {
   back = 100 * percent
   var projection = start([3, 5, 0], [route(0, 2, back, [back]), route(1, 2, back, [back])])
-  projection.advance(2)
-  expect projection.actual_people() == [3, 5, 0]
+  advance(edit projection, 2)
+  expect actual_people(projection) == [3, 5, 0]
 }
 
 test "going back isn't a trip that has a return of its own" {
   routes = [route(0, 1, 10 * percent, [100 * percent]), route(1, 0, 0, [100 * percent])]
   var projection = start([100, 0], routes)
-  projection.advance(3)
-  expect projection.actual_people() == [91, 9]
+  advance(edit projection, 3)
+  expect actual_people(projection) == [91, 9]
 }
 
 test "the largest population can move every month of a year" {
   var projection = start([max_people, 0], [route(0, 1, 100 * percent), route(1, 0, 100 * percent)])
-  projection.advance(12)
+  advance(edit projection, 12)
   flow = 6 * max_people
   expect projection.year().regions[1].recorded == Account { arrivals: flow, departures: flow }
 }
 
 test "a scenario with no regions runs, and has nothing to report" {
   var projection = Projection.new(Scenario { age_groups: [0], countries: [], regions: [] })
-  projection.advance(13)
+  advance(edit projection, 13)
   expect projection.populations().is_empty() and projection.newcomers().is_empty()
   expect projection.year() == Year { number: 2, months: 1, regions: [], gaps: [] }
 }
@@ -272,7 +249,7 @@ test "so is each where a dozen routes compete for years" (seed: u32) {
   set_time_limit(120s)
   crowd = [10, 1000, 3 * rate_scale][seed % 3]
   staying = [50 * percent, 40 * percent, 10 * percent, percent, percent / 100, 1, 0][seed % 7]
-  expect_rates_followed(hub(seed, crowd, rate_scale - staying), 60)
+  expect_rates_followed(busy_hub(seed, crowd, rate_scale - staying), 60)
 }
 
 test "the bounds hold across revisions, however finely the ages are divided" (seed: u32) {
@@ -299,7 +276,7 @@ test "they hold across years of revisions of a dozen routes" (seed: u32) {
   set_time_limit(120s)
   crowd = [10, 1000, 3 * rate_scale][seed % 3]
   staying = [50 * percent, 10 * percent, percent, 1, 0][seed % 5]
-  scenario = hub(seed, crowd, rate_scale - staying)
+  scenario = busy_hub(seed, crowd, rate_scale - staying)
   expect_schedule_followed(scenario, random_schedule(seed, scenario, 60))
 }
 
@@ -318,13 +295,12 @@ test "they hold for such a region when its routes trade their rates" (seed: u32)
 // This is the limit that README.md gives. Those that are left open fall further and further behind,
 // since the total can't get far enough ahead to take someone from each of them.
 test "the total comes first if revisions close each age group once it's been taken from" {
-  town = region(List.filled(101, 12_000))
-  scenario = Scenario { age_groups: List.filled_by(101, at => 12 * at), countries, regions: [town] }
+  scenario = scenario_of([region(List.filled(101, 12_000))])
   var projection = Projection.new(scenario), is_open = List.filled(101, true)
   var owed = List.filled(101, 0), worst = 0
   due = each(30, 100, 250) * percent
   while is_open.has(true) {
-    people = projection.actual_people()
+    people = actual_people(projection)
     share = due / is_open.count(open => open)
     rates = List.filled_by(101, at => if is_open[at] { share / max(people[at], 1) } else { 0 })
     projection.revise(Revision { birth_rates: [RegionRates { region: 0, rates }] })
@@ -344,17 +320,10 @@ test "the total comes first if revisions close each age group once it's been tak
 // Only one month of the stay has anyone in it at a time, so the months never meet to be compared.
 test "parties that set out once a year don't always return in the same month" {
   ages = 12 * 30
-  zeros = List.filled(ages + 1, 0)
   people = List.filled_by(ages + 1, age => if age % 12 == 11 { 10 } else { 0 })
   move_rates = List.filled_by(ages + 1, age => if age == ages - 1 { rate_scale } else { 0 })
   return_rates = List.filled(each(2, 4, 10), each(1, 3, 5) * percent)
-  scenario = Scenario {
-    age_groups: List.filled_by(ages + 1, age => Int(age)),
-    countries,
-    regions: [region(people), region(zeros)],
-    routes: [Route { from: 0, to: 1, move_rates, return_rates }],
-  }
-
+  scenario = hub(region(people), [Spoke { move_rates, return_rates }], months_apart: 1)
   expect_rates_followed(scenario, ages)
 }
 
@@ -363,9 +332,9 @@ test "routes whose rates add up to 100% leave nobody behind" {
   third = rate_scale / 3
   routes = [route(0, 1, 0), route(0, 2, third), route(0, 3, third), route(0, 4, third + 1)]
   var projection = start([people, 0, 0, 0, 0], routes)
-  projection.advance(1)
-  expect projection.actual_people()[..2] == [0, 0]
-  expect projection.actual_people()[2..].all(arrived => people / 3 <= arrived <= people / 3 + 1)
+  advance(edit projection, 1)
+  expect actual_people(projection)[..2] == [0, 0]
+  expect actual_people(projection)[2..].all(arrived => people / 3 <= arrived <= people / 3 + 1)
 }
 
 // Most of the settled, and nearly all the newcomers, end up in the last age group. Its pool of the
@@ -380,38 +349,20 @@ test "a crowded age group doesn't pay for the rounding of the others" {
     death_rates: rates,
   }
 
-  scenario = Scenario {
-    age_groups: List.filled_by(ages, age => Int(age)),
-    countries,
-    regions: [region(List.filled(ages, 500)), town],
-    routes: [Route { from: 0, to: 1, move_rates: List.filled(ages, each(1, 2) * percent / 5) }],
-  }
-
+  inward = Route { from: 0, to: 1, move_rates: List.filled(ages, each(1, 2) * percent / 5) }
+  scenario = scenario_of([region(List.filled(ages, 500)), town], [inward], months_apart: 1)
   expect_rates_followed(scenario, 240)
 }
 
 // With 2 people a month, the first two routes sometimes take both, and the third has to catch up.
 test "a route that loses the last people of a group to others makes it up later" {
   ages = 200
-  zeros = List.filled(ages + 1, 0)
-  routes = [(1, 25), (2, 25), (3, each(49, 50))].map(((to, rate)) => {
-    move_rates = List.filled_by(ages + 1, age => if age == ages - 1 { rate * percent } else { 0 })
-    Route { from: 0, to, move_rates }
+  spokes = [25, 25, each(49, 50)].map(rate => Spoke {
+    move_rates: List.filled_by(ages + 1, age => if age == ages - 1 { rate * percent } else { 0 }),
   })
 
-  scenario = Scenario {
-    age_groups: List.filled_by(ages + 1, age => Int(age)),
-    countries,
-    regions: [
-      region(List.filled(ages + 1, each(1, 2))),
-      region(zeros),
-      region(zeros),
-      region(zeros),
-    ],
-    routes,
-  }
-
-  expect_rates_followed(scenario, ages)
+  center = region(List.filled(ages + 1, each(1, 2)))
+  expect_rates_followed(hub(center, spokes, months_apart: 1), ages)
 }
 
 test "thresholds don't change where anyone is, however finely the ages are divided" (seed: u32) {
@@ -423,9 +374,9 @@ test "thresholds don't change where anyone is, however finely the ages are divid
     countries: [0, 14, 40].map(threshold => Country { threshold }),
   })
 
-  one.advance(36)
-  other.advance(36)
-  expect one.actual_people() == other.actual_people()
+  advance(edit one, 36)
+  advance(edit other, 36)
+  expect actual_people(one) == actual_people(other)
 }
 
 test "thresholds don't change where anyone is when routes compete" (seed: u32) {
@@ -437,9 +388,9 @@ test "thresholds don't change where anyone is when routes compete" (seed: u32) {
     countries: [5, 14, 40].map(threshold => Country { threshold }),
   })
 
-  one.advance(18)
-  other.advance(18)
-  expect one.actual_people() == other.actual_people()
+  advance(edit one, 18)
+  advance(edit other, 18)
+  expect actual_people(one) == actual_people(other)
 }
 
 test "nor does revising them, with fine ages or with routes that compete" (seed: u32) {
@@ -450,15 +401,15 @@ test "nor does revising them, with fine ages or with routes that compete" (seed:
     one.revise(Revision { thresholds: revision.thresholds })
     one.advance_month()
     other.advance_month()
-    expect one.actual_people() == other.actual_people()
+    expect actual_people(one) == actual_people(other)
   }
 }
 
 test "a few deaths in a wide age group don't all fall at one end of it" {
   town = Region { ..region([1200, 0]), death_rates: [percent / 20, 0] }
   regions = List.filled(50, town)
-  var projection = Projection.new(Scenario { age_groups: [0, 1200], countries, regions })
-  projection.advance(120)
+  var projection = Projection.new(scenario_of(regions, months_apart: 1200))
+  advance(edit projection, 120)
 
   // Everyone now aged 10 to 100 was at risk all along, and 5.8% of them should have died. Lots
   // decide which, so this goes by the towns' average.
@@ -471,25 +422,15 @@ test "a few deaths in a wide age group don't all fall at one end of it" {
 // Each age group is one person, whom the first route nearly always takes before the second looks.
 test "a thin route gets its share of what a busy one leaves" {
   ages = 400
-  zeros = List.filled(ages, 0)
   people = List.filled_by(ages, age => Int(age < 100))
-  busy = List.filled(ages, 99 * percent)
-  scenario = Scenario {
-    age_groups: List.filled_by(ages, age => Int(age)),
-    countries,
-    regions: [region(people), region(zeros), region(zeros)],
-    routes: [
-      Route { from: 0, to: 1, move_rates: busy, return_rates: [100 * percent] },
-      Route { from: 0, to: 2, move_rates: List.filled(ages, percent / 20) },
-    ],
-  }
-
-  expect_rates_followed(scenario, 300)
+  busy = Spoke { move_rates: List.filled(ages, 99 * percent), return_rates: [100 * percent] }
+  thin = Spoke { move_rates: List.filled(ages, percent / 20) }
+  expect_rates_followed(hub(region(people), [busy, thin], months_apart: 1), 300)
 }
 
 test "people who keep moving inside a country don't make each year slower than the last" {
   var projection = start([1_000_000, 0], [route(0, 1, 20 * percent), route(1, 0, 20 * percent)])
-  projection.advance(120)
+  advance(edit projection, 120)
 
   // Each region has its settled people, and newcomers of 1 to 11 months.
   expect projection.state.groups.size == 24
@@ -497,32 +438,15 @@ test "people who keep moving inside a country don't make each year slower than t
 
 test "a month in which nearly everyone goes back isn't passed over for the later ones" {
   return_rates = List.filled_by(14, month => 90 * percent / (month + 1))
-  scenario = Scenario {
-    age_groups: [0],
-    countries,
-    regions: [region([each(5, 10, 20, 50, 100, 200)]), region([0])],
-    routes: [route(0, 1, each(1, 2, 5, 10) * percent, return_rates)],
-  }
-
-  expect_rates_followed(scenario, 600)
+  center = region([each(5, 10, 20, 50, 100, 200)])
+  spoke = Spoke { move_rates: [each(1, 2, 5, 10) * percent], return_rates }
+  expect_rates_followed(hub(center, [spoke]), 600)
 }
 
 test "someone who has just come back isn't passed over for setting out again" {
-  scenario = Scenario {
-    age_groups: [0, 60, 120, 180, 240],
-    countries,
-    regions: [region([1, 0, 0, 0, 0]), region([0, 0, 0, 0, 0])],
-    routes: [
-      Route {
-        from: 0,
-        to: 1,
-        move_rates: [10, 20, 30, 40, 50].map(rate => rate * percent),
-        return_rates: [rate_scale],
-      },
-    ],
-  }
-
-  expect_rates_followed(scenario, 600)
+  move_rates = [10, 20, 30, 40, 50].map(rate => rate * percent)
+  spoke = Spoke { move_rates, return_rates: [rate_scale] }
+  expect_rates_followed(hub(region([1, 0, 0, 0, 0]), [spoke], months_apart: 60), 600)
 }
 
 // Sixths can't be written exactly, so these rates add up to just under 100%.
@@ -534,31 +458,24 @@ test "the last of several equal routes gets its share of a large region" {
   }
 
   regions = List.filled_by(7, at => region([1_000_000 * (at + 1)]))
-  expect_rates_followed(Scenario { age_groups: [0], countries, regions, routes }, 120)
-}
-
-// Returns a region with many equal routes out of it, from which everyone is back within two months.
-fn equal_spokes(spokes: Size, people: Int, leaving: Int) -> Scenario {
-  turnover = List.filled(2, percent / 2)
-  center = Region { ..region([people, people]), birth_rates: turnover, death_rates: turnover }
-  move_rates = List.filled(2, leaving / spokes)
-  return_rates: List<Int> = [50 * percent, 100 * percent]
-  Scenario {
-    age_groups: [0, 1],
-    countries,
-    regions: [center] + List.filled(spokes, Region { ..center, people: [0, 0] }),
-    routes: List.filled_by(spokes, at => Route { from: 0, to: at + 1, move_rates, return_rates }),
-  }
+  expect_rates_followed(scenario_of(regions, routes), 120)
 }
 
 test "200 routes that take half of a region between them each get their share" {
   set_time_limit(120s)
-  expect_rates_followed(equal_spokes(200, 30, 50 * percent), 600)
+  turnover = List.filled(2, percent / 2)
+  center = Region { ..region([30, 30]), birth_rates: turnover, death_rates: turnover }
+  spoke = Spoke {
+    move_rates: List.filled(2, 50 * percent / 200),
+    return_rates: [50 * percent, 100 * percent],
+  }
+
+  expect_rates_followed(hub(center, List.filled(200, spoke), months_apart: 1), 600)
 }
 
 test "busy routes with the same rate don't all take someone at once" {
-  routes = List.filled_by(20, at => route(0, at + 1, 3 * percent))
-  var projection = start([50] + List.filled(20, 0), routes)
-  projection.advance(1)
+  spokes = List.filled(20, Spoke { move_rates: [3 * percent] })
+  var projection = Projection.new(hub(region([50]), spokes))
+  advance(edit projection, 1)
   expect 27 <= projection.year().regions[0].actual.departures <= 33
 }

@@ -1,6 +1,6 @@
 // Thin flows, each of which is owed much less than a person a month by any one age group.
 
-import ./books { Account }
+import ./builders { Spoke, advance, hub, region, run_year }
 import ./populations { Projection }
 import ./revisions { RouteRates }
 import ./scenario { Country, Region }
@@ -9,80 +9,58 @@ const single_years = 101
 
 fn at_every_age(number: Int) -> List<Int> { List.filled(single_years, number) }
 
-// Returns a region with the same number of people in each of its first few years of age.
-fn region(people: Int = 0, years: Int = single_years) -> Region {
-  Region {
-    country: 0,
-    people: List.filled_by(single_years, age => if age < years { people } else { 0 }),
-    birth_rates: at_every_age(0),
-    death_rates: at_every_age(0),
-  }
+// Returns the same number for each of the first few years of age, and 0 for the rest.
+fn up_to_age(years: Int, number: Int) -> List<Int> {
+  List.filled_by(single_years, age => if age < years { number } else { 0 })
 }
 
-// Starts a projection in which each region is its own country.
-fn start(take regions: List<Region>, routes: [Route] = [], months_apart: Int = 12) -> Projection {
-  for at, edit each in regions { each.country = at }
-  Projection.new(Scenario {
-    age_groups: List.filled_by(regions[0].people.size, at => at * months_apart),
-    countries: regions.map(each => Country { threshold: if each.country == 0 { 12 } else { 3 } }),
-    regions,
-    routes,
-  })
-}
-
-// Runs a year, and returns each region's actual account.
-fn run_year(edit projection: Projection) -> List<Account> {
-  for _ in 0..12 { projection.advance_month() }
-  projection.year().regions.map(accounts => accounts.actual)
+// Starts a hub in which each region is its own country.
+fn start(center: Region, spokes: [Spoke] = [], months_apart: Int = 12) -> Projection {
+  Projection.new(hub(center, spokes, [12] + spokes.map(_ => 3), months_apart))
 }
 
 test "a thin route has its moves every year" {
-  route = Route { from: 0, to: 1, move_rates: at_every_age(4000) }
-  var projection = start([region(5000), region()], [route])
+  var projection = start(region(at_every_age(5000)), [Spoke { move_rates: at_every_age(4000) }])
   for _ in 0..10 { expect 22 <= run_year(edit projection)[1].arrivals <= 27 }
 }
 
 test "a small region has its deaths every year" {
-  var projection = start([Region { ..region(200, 60), death_rates: at_every_age(100_000) }])
+  town = Region { ..region(up_to_age(60, 200)), death_rates: at_every_age(100_000) }
+  var projection = start(town)
   for _ in 0..10 { expect 12 <= run_year(edit projection)[0].deaths <= 17 }
 }
 
 test "a small region has its births every year" {
-  var projection = start([Region { ..region(200, 60), birth_rates: at_every_age(100_000) }])
+  town = Region { ..region(up_to_age(60, 200)), birth_rates: at_every_age(100_000) }
+  var projection = start(town)
   for _ in 0..10 { expect 12 <= run_year(edit projection)[0].births <= 17 }
 }
 
 test "a few people don't escape death by passing through the age groups" {
-  var village = Region { ..region(), death_rates: at_every_age(2_000_000) }
+  var village = Region { ..region(at_every_age(0)), death_rates: at_every_age(2_000_000) }
   village.people[20] = 20
-  var projection = start([village])
+  var projection = start(village)
   for _ in 0..49 { _ = run_year(edit projection) }
   expect 3 <= run_year(edit projection)[0].closing <= 9
 }
 
 test "a few people don't escape returning by passing through the months of a stay" {
-  empty = Region { country: 0, people: [0, 0], birth_rates: [0, 0], death_rates: [0, 0] }
-  return_rates = List.filled(36, rate_scale / 50)
-  route = Route { from: 0, to: 1, move_rates: [rate_scale, 0], return_rates }
-  var projection = start([Region { ..empty, people: [20, 0] }, empty], [route], months_apart: 1)
-  for _ in 0..37 { projection.advance_month() }
+  spoke = Spoke { move_rates: [rate_scale, 0], return_rates: List.filled(36, rate_scale / 50) }
+  var projection = start(region([20, 0]), [spoke], months_apart: 1)
+  advance(edit projection, 37)
   expect 8 <= projection.year().regions[0].actual.closing <= 13
 }
 
 test "a few deaths a year are spread over the age groups" {
-  var projection = start([Region { ..region(1000, 100), death_rates: at_every_age(10_000) }])
+  town = Region { ..region(up_to_age(100, 1000)), death_rates: at_every_age(10_000) }
+  var projection = start(town)
   for _ in 0..10 { expect 9 <= run_year(edit projection)[0].deaths <= 15 }
   expect projection.populations()[10..100].all(row => row.actual >= 996)
 }
 
 test "thin routes out of one region each have their own moves every year" {
-  var regions: List<Region> = [region(5000)], routes = List<Route>()
-  for rate in [1000, 2000, 4000, 40_000] {
-    routes.push(Route { from: 0, to: regions.size, move_rates: at_every_age(rate) })
-    regions.push(region())
-  }
-
-  var projection = start(regions, routes)
+  spokes = [1000, 2000, 4000, 40_000].map(rate => Spoke { move_rates: at_every_age(rate) })
+  var projection = start(region(at_every_age(5000)), spokes)
   for _ in 0..5 {
     moves = run_year(edit projection).map(account => account.arrivals)
     expect 4 <= moves[1] <= 9 and 10 <= moves[2] <= 15
@@ -91,30 +69,17 @@ test "thin routes out of one region each have their own moves every year" {
 }
 
 test "routes with the same thin rate don't all take someone at once" {
-  var regions: List<Region> = [region(1000)], routes = List<Route>()
-  for to in 1..=20 {
-    routes.push(Route { from: 0, to, move_rates: at_every_age(200) })
-    regions.push(region())
-  }
-
   // Each route is due 0.24 moves a year, which makes 4.8 in all.
-  var projection = start(regions, routes)
+  spokes = List.filled(20, Spoke { move_rates: at_every_age(200) })
+  var projection = start(region(at_every_age(1000)), spokes)
   for _ in 0..10 { expect 2 <= run_year(edit projection)[0].departures <= 7 }
   expect projection.populations()[10..100].all(row => row.actual >= 996)
 }
 
 // Starts 505 people in a region that has 200 routes to one other country, all at the same rate.
 fn start_small_region(ages: Size, rate: Int) -> Projection {
-  zeros = List.filled(ages, 0)
-  abroad = Region { country: 1, people: zeros, birth_rates: zeros, death_rates: zeros }
-  home = Region { ..abroad, country: 0, people: List.filled(ages, 505 / ages) }
-  move_rates = List.filled(ages, rate)
-  Projection.new(Scenario {
-    age_groups: List.filled_by(ages, at => at * 12),
-    countries: [Country { threshold: 12 }, Country { threshold: 3 }],
-    regions: [home] + List.filled(200, abroad),
-    routes: List.filled_by(200, at => Route { from: 0, to: at + 1, move_rates }),
-  })
+  spokes = List.filled(200, Spoke { move_rates: List.filled(ages, rate) })
+  Projection.new(hub(region(List.filled(ages, 505 / ages)), spokes, [12, 3]))
 }
 
 test "a small region with many routes loses its people steadily" {
@@ -148,10 +113,9 @@ test "its routes each follow their rates, and so do all of them together" {
 // Runs equal routes out of a large region, and closes each once it has taken someone. Returns the
 // furthest that a route was from what's due, and the same for all of them together.
 fn close_routes_once_taken(count: Size, rate: Int) -> (Int, Int) {
-  empty = Region { country: 0, people: [0], birth_rates: [0], death_rates: [0] }
-  routes = List.filled_by(count, at => Route { from: 0, to: at + 1, move_rates: [rate] })
   var people = 1_000_000, owed = List.filled(count, 0), worst = (0, 0)
-  var projection = start([Region { ..empty, people: [people] }] + List.filled(count, empty), routes)
+  spokes = List.filled(count, Spoke { move_rates: [rate] })
+  var projection = Projection.new(hub(region([people]), spokes, [12] + List.filled(count, 3)))
   var open = List.filled_by(count, route => route)
   while not open.is_empty() {
     projection.advance_month()

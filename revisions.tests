@@ -1,26 +1,17 @@
 // Revises small scenarios through the public functions.
 
 import ./books { Account }
+import ./builders { Spoke, hub, percent, region, route, scenario_of }
 import ./gaps { Gap, Tally }
 import ./populations { Newcomers, Population, Projection, Year }
 import ./scenario { Country, Region, Route, Scenario }
 
-const percent = rate_scale / 100
 const alda = 0
 const borea = 1
 
-fn region(country: Int, people: Int = 0) -> Region {
-  Region { country, people: [people], birth_rates: [0], death_rates: [0] }
-}
-
 // Alda has 1,000 people and Borea has nobody. Route 0 goes from Alda to Borea.
 fn two_countries(thresholds: [Int] = [12, 3], returns: [Int] = []) -> Scenario {
-  Scenario {
-    age_groups: [0],
-    countries: thresholds.map(months => Country { threshold: months }),
-    regions: [region(alda, 1000), region(borea)],
-    routes: [Route { from: alda, to: borea, move_rates: [0], return_rates: returns }],
-  }
+  scenario_of([region([1000]), region([0])], [route(alda, borea, 0, returns)], thresholds)
 }
 
 fn birth_rates(region: Int, rates: [Int]) -> Revision {
@@ -173,15 +164,8 @@ test "an empty revision is taken" {
 }
 
 test "a thin route that's only open in odd months has its moves every year" {
-  zeros = List.filled(101, 0)
-  empty = Region { country: borea, people: zeros, birth_rates: zeros, death_rates: zeros }
-  var projection = Projection.new(Scenario {
-    ..two_countries(),
-    age_groups: List.filled_by(101, year => 12 * year),
-    regions: [Region { ..empty, country: alda, people: List.filled(101, 5000) }, empty],
-    routes: [Route { from: alda, to: borea, move_rates: zeros }],
-  })
-
+  closed = Spoke { move_rates: List.filled(101, 0) }
+  var projection = Projection.new(hub(region(List.filled(101, 5000)), [closed], [12, 3]))
   for month in 1..=120 {
     projection.revise_before(month, move_rates(0, List.filled(101, month % 2 * 8000)))
     before = projection.whereabouts()
@@ -236,9 +220,9 @@ test "a shorter list only ends people's returns once a month has run under it" {
 // Alda has routes to Borea at 60% and to a third country at 40%.
 fn three_countries() -> Scenario {
   var scenario = two_countries([12, 3, 6])
-  scenario.regions.push(region(2))
+  scenario.regions.push(region([0], country: 2))
   scenario.routes[0].move_rates = [60 * percent]
-  scenario.routes.push(Route { from: alda, to: 2, move_rates: [40 * percent] })
+  scenario.routes.push(route(alda, 2, 40 * percent))
   scenario
 }
 
@@ -338,8 +322,8 @@ test "after a raising, those already counted stay counted, and the rest wait" {
 
 test "a lowered threshold counts the months in a country's other regions" {
   var scenario = two_countries([12, 12])
-  scenario.regions.push(region(borea))
-  scenario.routes.push(Route { from: 1, to: 2, move_rates: [0] })
+  scenario.regions.push(region([0], borea))
+  scenario.routes.push(route(1, 2, 0))
   var projection = Projection.new(scenario)
   projection.move_all_in(1)
   projection.revise_before(5, move_rates(1, [100 * percent]))
@@ -411,7 +395,7 @@ test "a threshold is refused if its country doesn't exist, or a scenario couldn'
 
 test "thresholds that are tried and put back leave no lasting cost" {
   var scenario = two_countries(List.filled(10, 6))
-  scenario.regions = List.filled_by(10, country => region(country, 1000))
+  scenario.regions = List.filled_by(10, country => region([1000], country))
   scenario.routes = List.filled_by(10, from => {
     Route { from, to: (from + 1) % 10, move_rates: [2 * percent], return_rates: [0, 0, 0, percent] }
   })
@@ -432,7 +416,7 @@ test "thresholds that are tried and put back leave no lasting cost" {
 test "countries with the same totals don't share their records while they disagree about someone" {
   var scenario = two_countries([3, 12])
   scenario.regions[borea].people = [1000]
-  scenario.routes.push(Route { from: borea, to: alda, move_rates: [0] })
+  scenario.routes.push(route(borea, alda, 0))
   var projection = Projection.new(scenario)
   for month, rate in Map.of_pairs([(8, rate_scale), (9, 0)]) {
     projection.revise_before(month, move_rates(0, [rate]))
