@@ -1,30 +1,6 @@
 // Checks that values and failures cross between C and the library intact.
-#include <stdio.h>
-#include <stdlib.h>
 #include <string.h>
-#include "populations.h"
-
-#define COUNT(array) (sizeof(array) / sizeof *(array))
-#define LIST(array) {array, COUNT(array), 0}
-#define EXPECT(condition) expect(condition, #condition, __LINE__)
-
-static void expect(bool is_true, const char *condition, int line) {
-  if (is_true) return;
-  fprintf(stderr, "api_test.c:%d: FAILED: %s\n", line, condition);
-  exit(1);
-}
-
-static populations_Projection start(const populations_Scenario *scenario) {
-  populations_ProjectionOrProblem made = populations_Projection_new(scenario);
-  EXPECT(made.kind == populations_ProjectionOrProblem_ok);
-  return made.ok;
-}
-
-static void advance(populations_Projection *projection, int months) {
-  for (int month = 0; month < months; month++) {
-    EXPECT(populations_Projection_advance_month(projection).kind == populations_NothingOrProblem_ok);
-  }
-}
+#include "testing.h"
 
 static void test_people_age(void) {
   int64_t ages[] = {0, 12}, people[] = {120, 7}, zeros[] = {0, 0};
@@ -109,7 +85,7 @@ static void test_a_revision_is_copied_or_refused(void) {
 
   populations_RegionRates changes[] = {{.region = 0, .rates = LIST(deaths)}};
   populations_Revision revision = {.death_rates = LIST(changes)};
-  EXPECT(populations_Projection_revise(&projection, &revision).kind == populations_NothingOrProblem_ok);
+  revise(&projection, &revision);
 
   deaths[0] = 0;
   populations_RouteRates missing[] = {{.route = INT64_MIN, .rates = LIST(zeros)}};

@@ -1,25 +1,15 @@
 // Runs a projection of about the EU's size, and checks each year's accounts, exact and rounded.
 // Usage: europe_test YEARS [revised]
-#include <stdio.h>
-#include <stdlib.h>
-#include "populations.h"
+#include "testing.h"
 
 enum { COUNTRIES = 27, REGIONS = 54, AGES = 101, RETURN_MONTHS = 11 };
 enum { ROUTES = REGIONS * (REGIONS - 1), PERCENT = populations_rate_scale / 100 };
-
-#define LIST(array) {array, sizeof(array) / sizeof *(array), 0}
-
-static void expect(bool is_true, const char *what) {
-  if (is_true) return;
-  fprintf(stderr, "FAILED: %s\n", what);
-  exit(1);
-}
 
 static populations_Country countries[COUNTRIES];
 static populations_Region regions[REGIONS];
 static populations_Route routes[ROUTES];
 
-static populations_Projection start(void) {
+static populations_Projection start_europe(void) {
   static int64_t starts[AGES], people[AGES], births[AGES], deaths[AGES];
   static int64_t abroad[AGES], inland[AGES], returns[RETURN_MONTHS];
   for (int age = 0; age < AGES; age++) {
@@ -50,16 +40,14 @@ static populations_Projection start(void) {
     }
   }
 
-  populations_ProjectionOrProblem made = populations_Projection_new(&(populations_Scenario){
+  return start(&(populations_Scenario){
     .age_groups = LIST(starts), .countries = LIST(countries),
     .regions = LIST(regions), .routes = LIST(routes),
   });
-  expect(made.kind == populations_ProjectionOrProblem_ok, "the scenario is accepted");
-  return made.ok;
 }
 
 // Gives every rate, with moves and deaths lower in odd months, and changes one country's threshold.
-static void revise(populations_Projection *projection, int month) {
+static void revise_everything(populations_Projection *projection, int month) {
   static int64_t deaths[AGES], moves[ROUTES][AGES];
   static populations_RegionRates born[REGIONS], dying[REGIONS];
   static populations_RouteRates leaving[ROUTES], returning[ROUTES];
@@ -75,11 +63,10 @@ static void revise(populations_Projection *projection, int month) {
   }
 
   populations_CountryThreshold thresholds[] = {{month % COUNTRIES, 12 - month % 7}};
-  populations_NothingOrProblem outcome = populations_Projection_revise(projection, &(populations_Revision){
+  revise(projection, &(populations_Revision){
     .birth_rates = LIST(born), .death_rates = LIST(dying), .move_rates = LIST(leaving),
     .return_rates = LIST(returning), .thresholds = LIST(thresholds),
   });
-  expect(outcome.kind == populations_NothingOrProblem_ok, "the revision is taken");
 }
 
 static bool is_balanced(populations_Account account) {
@@ -92,54 +79,45 @@ static int64_t unmatched(populations_Tally tally) {
     + tally.died + tally.already_resident + tally.other_origin;
 }
 
-static void check_rounded_year(const populations_Projection *projection, int64_t unit) {
-  populations_YearOrProblem year = populations_Projection_rounded_year(projection, unit);
-  expect(year.kind == populations_YearOrProblem_ok && year.ok.regions.size == REGIONS, "the year is rounded");
+// Expects that accounts balance, moves don't change the total, and each gap's reasons add up to it.
+static void expect_adds_up(populations_Year year) {
+  EXPECT(year.regions.size == REGIONS);
 
   int64_t net_moves = 0;
   for (size_t at = 0; at < REGIONS; at++) {
-    populations_RegionAccounts accounts = year.ok.regions.data[at];
-    expect(is_balanced(accounts.actual) && is_balanced(accounts.recorded), "the rounded accounts balance");
+    populations_RegionAccounts accounts = year.regions.data[at];
+    EXPECT(is_balanced(accounts.actual) && is_balanced(accounts.recorded));
     net_moves += accounts.actual.arrivals - accounts.actual.departures;
   }
-  expect(net_moves == 0, "rounded moves don't change the total");
+  EXPECT(net_moves == 0);
 
-  for (size_t at = 0; at < year.ok.gaps.size; at++) {
-    populations_Gap gap = year.ok.gaps.data[at];
-    expect(gap.departures.counted - gap.arrivals.counted
-      == unmatched(gap.departures) - unmatched(gap.arrivals), "the rounded reasons add up to the gap");
+  for (size_t at = 0; at < year.gaps.size; at++) {
+    populations_Tally out = year.gaps.data[at].departures, in = year.gaps.data[at].arrivals;
+    EXPECT(out.counted - in.counted == unmatched(out) - unmatched(in));
   }
-  populations_drop_Year(&year.ok);
 }
 
-static void check_year(const populations_Projection *projection) {
+static void check_exact_year(const populations_Projection *projection) {
   populations_Year year = populations_Projection_year(projection);
-  int64_t actual = 0, recorded = 0, net_moves = 0;
-  for (size_t at = 0; at < year.regions.size; at++) {
-    populations_RegionAccounts accounts = year.regions.data[at];
-    expect(is_balanced(accounts.actual) && is_balanced(accounts.recorded), "the accounts balance");
-    actual += accounts.actual.closing;
-    recorded += accounts.recorded.closing;
-    net_moves += accounts.actual.arrivals - accounts.actual.departures;
-  }
-  expect(net_moves == 0, "moves don't change the total");
+  expect_adds_up(year);
+  EXPECT(year.gaps.size == COUNTRIES * (COUNTRIES - 1));
 
-  expect(year.gaps.size == COUNTRIES * (COUNTRIES - 1), "every pair of countries has a row");
-  for (size_t at = 0; at < year.gaps.size; at++) {
-    populations_Gap gap = year.gaps.data[at];
-    expect(gap.departures.counted - gap.arrivals.counted
-      == unmatched(gap.departures) - unmatched(gap.arrivals), "the reasons add up to the gap");
+  int64_t actual = 0, recorded = 0;
+  for (size_t at = 0; at < REGIONS; at++) {
+    actual += year.regions.data[at].actual.closing;
+    recorded += year.regions.data[at].recorded.closing;
   }
 
   printf("Year %lld: %lld people, %lld recorded\n",
     (long long)year.number, (long long)actual, (long long)recorded);
 
+  // The closing populations match the tables by age.
   populations_PopulationList rows = populations_Projection_populations(projection);
   for (size_t at = 0; at < rows.size; at++) {
     actual -= rows.data[at].actual;
     recorded -= rows.data[at].recorded;
   }
-  expect(actual == 0 && recorded == 0, "the closing populations match the tables by age");
+  EXPECT(actual == 0 && recorded == 0);
 
   populations_drop_PopulationList(&rows);
   populations_drop_Year(&year);
@@ -147,15 +125,18 @@ static void check_year(const populations_Projection *projection) {
 
 int main(int argc, char **argv) {
   int years = argc >= 2 ? atoi(argv[1]) : 0;
-  expect(years > 0, "the number of years is given");
+  EXPECT(years > 0);
 
-  populations_Projection projection = start();
+  populations_Projection projection = start_europe();
   for (int month = 1; month <= 12 * years; month++) {
-    if (argc > 2) revise(&projection, month);
-    populations_NothingOrProblem step = populations_Projection_advance_month(&projection);
-    expect(step.kind == populations_NothingOrProblem_ok, "the month runs");
-    if (month % 12 == 0) check_year(&projection);
-    for (int64_t unit = 10; unit <= 1000000; unit *= 10) check_rounded_year(&projection, unit);
+    if (argc > 2) revise_everything(&projection, month);
+    advance(&projection, 1);
+    if (month % 12 == 0) check_exact_year(&projection);
+    for (int64_t unit = 10; unit <= 1000000; unit *= 10) {
+      populations_Year year = rounded_year(&projection, unit);
+      expect_adds_up(year);
+      populations_drop_Year(&year);
+    }
   }
   populations_drop_Projection(&projection);
 }

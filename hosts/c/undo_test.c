@@ -22,19 +22,19 @@ static void revise_everything(populations_Projection *projection, bool is_wiped)
     thresholds[at] = (populations_CountryThreshold){at, is_wiped ? 1 : countries[at].threshold};
   }
 
-  check(populations_Projection_revise(projection, &(populations_Revision){
+  revise(projection, &(populations_Revision){
     .birth_rates = LIST(born), .death_rates = LIST(dying), .move_rates = LIST(moves),
     .return_rates = LIST(returns), .thresholds = LIST(thresholds),
-  }));
+  });
 }
 
 int main(void) {
-  populations_Projection runs[] = {start(), start()};
+  populations_Projection runs[] = {start(&demo), start(&demo)};
   for (int month = 1; month <= 36; month++) {
     revise_everything(&runs[1], true);
     expect_same_tables(runs);
     revise_everything(&runs[1], false);
-    for (int at = 0; at < 2; at++) check(populations_Projection_advance_month(&runs[at]));
+    for (int at = 0; at < 2; at++) advance(&runs[at], 1);
     expect_same_tables(runs);
   }
 
