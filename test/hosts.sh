@@ -26,6 +26,9 @@ dist/undo_test
 compile rounded_test
 dist/rounded_test
 
+compile empty_region_test
+dist/empty_region_test
+
 compile europe_test
 dist/europe_test 1
 dist/europe_test 1 revised

@@ -17,29 +17,41 @@ static const populations_Scenario demo = {
   .regions = LIST(regions), .routes = LIST(routes),
 };
 
-static void expect_same_year(populations_Year one, populations_Year other) {
+static inline void expect_same_year(populations_Year one, populations_Year other) {
   EXPECT(one.number == other.number && one.months == other.months);
   EXPECT(ARE_SAME(one.regions, other.regions));
   EXPECT(ARE_SAME(one.gaps, other.gaps));
 }
 
-static void expect_same_tables(const populations_Projection runs[2]) {
-  populations_PopulationList rows[2];
-  populations_NewcomersList newcomers[2];
-  populations_Year years[2];
-  for (int at = 0; at < 2; at++) {
-    rows[at] = populations_Projection_populations(&runs[at]);
-    newcomers[at] = populations_Projection_newcomers(&runs[at]);
-    years[at] = populations_Projection_year(&runs[at]);
-  }
+typedef struct {
+  populations_PopulationList populations;
+  populations_NewcomersList newcomers;
+  populations_Year year;
+} Tables;
 
-  EXPECT(ARE_SAME(rows[0], rows[1]));
-  EXPECT(ARE_SAME(newcomers[0], newcomers[1]));
-  expect_same_year(years[0], years[1]);
+static inline Tables read_tables(const populations_Projection *projection) {
+  return (Tables){
+    .populations = populations_Projection_populations(projection),
+    .newcomers = populations_Projection_newcomers(projection),
+    .year = populations_Projection_year(projection),
+  };
+}
 
-  for (int at = 0; at < 2; at++) {
-    populations_drop_PopulationList(&rows[at]);
-    populations_drop_NewcomersList(&newcomers[at]);
-    populations_drop_Year(&years[at]);
-  }
+static inline void drop_tables(Tables *tables) {
+  populations_drop_PopulationList(&tables->populations);
+  populations_drop_NewcomersList(&tables->newcomers);
+  populations_drop_Year(&tables->year);
+}
+
+static inline void expect_same_tables(Tables one, Tables other) {
+  EXPECT(ARE_SAME(one.populations, other.populations));
+  EXPECT(ARE_SAME(one.newcomers, other.newcomers));
+  expect_same_year(one.year, other.year);
+}
+
+static inline void expect_runs_agree(const populations_Projection runs[2]) {
+  Tables one = read_tables(&runs[0]), other = read_tables(&runs[1]);
+  expect_same_tables(one, other);
+  drop_tables(&one);
+  drop_tables(&other);
 }

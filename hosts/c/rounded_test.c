@@ -40,7 +40,7 @@ int main(void) {
     expect_rounds_to(&runs[1], 1, populations_Projection_year(&runs[0]));
     expect_rounds_to(&runs[1], 100, rounded_year(&runs[1], 100));
     expect_a_bad_unit_is_refused(&runs[1]);
-    expect_same_tables(runs);
+    expect_runs_agree(runs);
   }
 
   for (int at = 0; at < 2; at++) populations_drop_Projection(&runs[at]);

@@ -32,10 +32,10 @@ int main(void) {
   populations_Projection runs[] = {start(&demo), start(&demo)};
   for (int month = 1; month <= 36; month++) {
     revise_everything(&runs[1], true);
-    expect_same_tables(runs);
+    expect_runs_agree(runs);
     revise_everything(&runs[1], false);
     for (int at = 0; at < 2; at++) advance(&runs[at], 1);
-    expect_same_tables(runs);
+    expect_runs_agree(runs);
   }
 
   for (int at = 0; at < 2; at++) populations_drop_Projection(&runs[at]);
