@@ -1,16 +1,17 @@
 // Compares the library with a slow model that keeps each person's whole history, and works out
 // every figure from those histories afresh. At rates of 0 and 100% the model runs by itself. At
-// others it's told how many the library took from each group, and dues.tests audits those numbers.
+// others it's told how many the library took from each group, and audit.tests checks those numbers.
 
 import random
 import ./books { Account }
-import ./draws { Draws }
+import ./draws { Draws, watch_month }
 import ./gaps { Gap, Tally }
 import ./groups { Group }
 import ./populations { Newcomers, Projection, rate_scale }
+import ./random_scenarios { all_or_nothing, random_scenario }
 import ./residence { Rules }
 import ./revisions { Revision }
-import ./scenario { Country, Region, Route, Scenario }
+import ./scenario { Scenario }
 import ./schedules { apply, no_revisions, random_schedule }
 
 // `places` has the person's region at the end of each month of the run that they were alive for,
@@ -339,36 +340,6 @@ pub fn Model.expect_figures_of(self, projection: Projection) {
   expect rows.all(row => row.actual == 0 and row.recorded == 0)
 }
 
-// Makes five regions in three countries, in which each month of age has its own fate.
-fn all_or_nothing(seed: u32) -> Scenario {
-  var rng = random.new(seed)
-  ages = 30
-  regions = [0, 0, 1, 1, 2].map(country => Region {
-    country,
-    people: List.filled_by(ages, age => if age < 6 { rng.below(3) } else { 0 }),
-    birth_rates: List.filled_by(ages, age => Int(age < 29 and rng.below(30) == 0) * rate_scale),
-    death_rates: List.filled_by(ages, _ => Int(rng.below(30) == 0) * rate_scale),
-  })
-
-  var routes = List<Route>()
-  for from in 0..regions.size {
-    destinations = List.filled_by(ages, _ => rng.below(16))
-    for to in 0..regions.size {
-      if to == from { continue }
-      move_rates = destinations.map(each => Int(each == to) * rate_scale)
-      return_rates = List.filled_by(rng.below(9), _ => Int(rng.below(8) == 0) * rate_scale)
-      routes.push(Route { from, to, move_rates, return_rates })
-    }
-  }
-
-  Scenario {
-    age_groups: List.filled_by(ages, age => Int(age)),
-    countries: List.filled_by(3, _ => Country { threshold: [0, 1, 2, 3, 4, 6, 14][rng.below(7)] }),
-    regions,
-    routes,
-  }
-}
-
 fn expect_model_agrees(scenario: Scenario, schedule: [Revision]) {
   var projection = Projection.new(scenario), model = Model.new(scenario, [])
   for place, region in scenario.regions {
@@ -425,4 +396,27 @@ test "without rounding, one country's thresholds don't change another's records"
     expect one.populations().filter(row => row.region < 4)
       == other.populations().filter(row => row.region < 4)
   }
+}
+
+fn expect_histories_followed(scenario: Scenario, schedule: [Revision]) {
+  var projection = Projection.new(scenario), followed = Model.new(scenario, projection.state.groups)
+  for revision in schedule {
+    projection.revise(revision)
+    followed.revise(revision)
+    followed.follow(watch_month(edit projection))
+    followed.expect_figures_of(projection)
+  }
+}
+
+test "at rates that need rounding, every figure agrees with the people's histories" (seed: u32) {
+  set_time_limit(120s)
+  var rng = random.new(seed)
+  expect_histories_followed(random_scenario(edit rng, 16), no_revisions(27))
+}
+
+test "they still agree when those rates and the thresholds are revised" (seed: u32) {
+  set_time_limit(120s)
+  var rng = random.new(seed)
+  scenario = random_scenario(edit rng, 10)
+  expect_histories_followed(scenario, random_schedule(seed, scenario, 39))
 }

@@ -1,12 +1,10 @@
-import random
+import ./audit { expect_rates_followed, expect_schedule_followed }
 import ./builders { Spoke, actual_people, advance, hub, percent, region, route, scenario_of }
-import ./draws { Draws, Fate, Parents }
-import ./dues { Audit, closures, competing, few_travelers, finely_divided, busy_hub, many_routes }
-import ./model { Model }
+import ./draws { watch_month }
+import ./random_scenarios { busy_hub, competing, few_travelers, finely_divided, many_routes }
 import ./revisions { RegionRates }
-import ./rules { random_scenario }
 import ./scenario { Country, Region, Route }
-import ./schedules { no_revisions, random_schedule }
+import ./schedules { closures, random_schedule }
 
 test "people pass through the age groups, and stay in the last" {
   var projection = Projection.new(scenario_of([region([120, 0, 7])]))
@@ -133,89 +131,6 @@ test "a scenario with no regions runs, and has nothing to report" {
   expect projection.year() == Year { number: 2, months: 1, regions: [], gaps: [] }
 }
 
-// Runs a month, and returns whom it took. Its steps are first taken on a copy, to see that.
-fn Projection.watch_month(edit self) -> Draws {
-  var steps = copy @state
-  if steps.months % 12 == 0 {
-    steps.start_year()
-    steps.rejoin_rules()
-  }
-
-  steps.adopt_thresholds(@thresholds)
-
-  groups = steps.groups
-  pools = steps.rates.pooled(steps.groups)
-  var parents = List<Parents>(), births = copy steps.rates.births, drawn = copy pools
-  for region, edit own in drawn {
-    births[region].draw(edit own)
-    for each in own.portions {
-      (age_group, month) = (each.age_group, each.month)
-      parents.push(Parents { region, age_group, month, babies: each.share.parts })
-    }
-  }
-
-  babies = steps.draw_births(pools)
-  steps.remove_dead(pools)
-  var rates = copy steps.rates, plan = rates.plan_moves(steps.groups), fates = List<Fate>()
-  for at, survivors in steps.groups {
-    deaths = groups[at].people - survivors.people
-    fates.push(Fate { group: groups[at], deaths, moves: plan.draw(survivors, rates) })
-  }
-
-  // What was seen has to be what happens.
-  expect babies == drawn.map(own => own.portions.sum(each => each.share.parts))
-  steps.move_people()
-  expect steps.groups[fates.size..].map(group => (group.region, group.people)).sorted()
-    == fates.flat_map(fate => fate.moves.map(move => (move.to, move.people))).sorted()
-
-  steps.add_babies(babies)
-  @advance_month()
-  expect @state.books.actual.accounts == steps.books.actual.accounts
-  Draws { babies, parents, fates, rules: steps.rules }
-}
-
-// Runs a scenario, and after each month expects every flow to be within 3 people of what's due,
-// and each region's routes to be within 5 together.
-fn expect_rates_followed(scenario: Scenario, months: Int) {
-  expect_schedule_followed(scenario, no_revisions(months))
-}
-
-// Does the same with a revision before each month.
-fn expect_schedule_followed(scenario: Scenario, schedule: [Revision]) {
-  var projection = Projection.new(scenario), audit = Audit.new(scenario)
-  for month, revision in schedule {
-    projection.revise(revision)
-    audit.revise(revision)
-    if month % 12 == 0 { audit.start_year() }
-    audit.add_month(projection.watch_month())
-    audit.expect_within(3)
-    audit.expect_regions_within(5)
-  }
-}
-
-fn expect_histories_followed(scenario: Scenario, schedule: [Revision]) {
-  var projection = Projection.new(scenario), followed = Model.new(scenario, projection.state.groups)
-  for revision in schedule {
-    projection.revise(revision)
-    followed.revise(revision)
-    followed.follow(projection.watch_month())
-    followed.expect_figures_of(projection)
-  }
-}
-
-test "at rates that need rounding, every figure agrees with the people's histories" (seed: u32) {
-  set_time_limit(120s)
-  var rng = random.new(seed)
-  expect_histories_followed(random_scenario(edit rng, 16), no_revisions(27))
-}
-
-test "they still agree when those rates and the thresholds are revised" (seed: u32) {
-  set_time_limit(120s)
-  var rng = random.new(seed)
-  scenario = random_scenario(edit rng, 10)
-  expect_histories_followed(scenario, random_schedule(seed, scenario, 39))
-}
-
 test "every flow, age group and month of a stay is within 3 people of what's due" (seed: u32) {
   set_time_limit(120s)
   expect_rates_followed(finely_divided(seed), 36)
@@ -305,7 +220,7 @@ test "the total comes first if revisions close each age group once it's been tak
     rates = List.filled_by(101, at => if is_open[at] { share / max(people[at], 1) } else { 0 })
     projection.revise(Revision { birth_rates: [RegionRates { region: 0, rates }] })
     for at, rate in rates { owed[at] += people[at] * rate }
-    for parents in projection.watch_month().parents {
+    for parents in watch_month(edit projection).parents {
       owed[parents.age_group] -= parents.babies * rate_scale
       is_open[parents.age_group] = false
     }

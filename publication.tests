@@ -1,6 +1,6 @@
 import random
 import ./populations { Projection, RegionAccounts, Year, rate_scale }
-import ./rules { random_scenario }
+import ./random_scenarios { random_scenario }
 import ./scenario { Country, Region, Route, Scenario, max_people }
 import ./schedules { everything_in, random_schedule }
 

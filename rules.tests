@@ -4,44 +4,10 @@ import random
 import ./books { Account }
 import ./gaps { Gap, Tally }
 import ./populations { Projection, Year, rate_scale }
+import ./random_scenarios { random_countries, random_scenario }
 import ./revisions { Revision, RouteRates }
 import ./scenario { Country, Problem, Region, Route, Scenario }
 import ./schedules { apply, everything_in, random_schedule }
-
-const age_groups: List<Int> = [0, 2, 5]
-
-fn random_rates(edit rng: random.Rng, count: Size, most: Int) -> List<Int> {
-  List.filled_by(count, _ => if rng.below(4) == 0 { 0 } else { rng.below(most + 1) })
-}
-
-fn random_countries(edit rng: random.Rng) -> List<Country> {
-  List.filled_by(3, _ => Country { threshold: rng.below(15) })
-}
-
-// Makes four regions in three countries, with groups of fewer than `crowd` people.
-pub fn random_scenario(edit rng: random.Rng, crowd: Int) -> Scenario {
-  regions = [0, 1, 1, 2].map(country => Region {
-    country,
-    people: age_groups.map(_ => rng.below(crowd)),
-    birth_rates: random_rates(edit rng, 3, rate_scale / 10),
-    death_rates: random_rates(edit rng, 3, rate_scale / 10),
-  })
-
-  most_moving = rate_scale / [3, 10, 100][rng.below(3)]
-  var routes = List<Route>()
-  for from in 0..4 {
-    for to in 0..4 {
-      if from == to or rng.below(5) == 0 { continue }
-      move_rates = random_rates(edit rng, 3, most_moving)
-      return_months = rng.below(8)
-      return_rates = random_rates(edit rng, return_months, rate_scale / 2)
-      routes.push(Route { from, to, move_rates, return_rates })
-    }
-  }
-
-  rng.shuffle(edit routes)
-  Scenario { age_groups, countries: random_countries(edit rng), regions, routes }
-}
 
 fn expect_balanced(account: Account, last_year: Account, people: Int) {
   expect account.opening == last_year.closing and account.closing == people
@@ -178,7 +144,7 @@ test "move rates are refused just when a scenario that had them would be" (seed:
   for _ in 0..50 {
     var revision = Revision {}
     for route in 0..scenario.routes.size {
-      rates = age_groups.map(_ => rng.below(4) * rate_scale / 5 + Int(rng.below(20) == 0))
+      rates = scenario.age_groups.map(_ => rng.below(4) * rate_scale / 5 + Int(rng.below(20) == 0))
       if rng.below(4) == 0 { revision.move_rates.push(RouteRates { route, rates }) }
     }
 

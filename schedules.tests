@@ -108,3 +108,25 @@ pub fn everything_in(scenario: Scenario) -> Revision {
 
   revision
 }
+
+// Returns a revision for each month that closes some routes, which are left with whatever they're
+// owed. They're open always, at random, in turn, or until a month of their own.
+pub fn closures(seed: u32, scenario: Scenario, months: Size) -> List<Revision> {
+  var rng = random.new(~seed)
+  (pattern, count) = (rng.below(4), scenario.routes.size)
+  List.filled_by(months, month => Revision {
+    move_rates: List.filled_by(count, route => {
+      is_open = match pattern {
+        0 => true
+        1 => rng.below(3) == 0
+        2 => route % 6 == month % 6
+        else => route * months / count >= month
+      }
+
+      RouteRates {
+        route,
+        rates: scenario.routes[route].move_rates.map(rate => rate * Int(is_open)),
+      }
+    }),
+  })
+}

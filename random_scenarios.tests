@@ -1,152 +1,72 @@
-// Works out what's due with no rounding, for comparison with the people who were really taken.
+// Makes up scenarios of several shapes for other tests. schedules.tests makes up their revisions.
 
 import random
 import ./builders { Spoke, hub, percent, region }
-import ./draws { Draws, Fate }
-import ./revisions { Revision, RouteRates }
 import ./rounding { rate_scale }
 import ./scenario { Country, Region, Route, Scenario }
-import ./schedules { apply }
 
-// What's due less what's been taken, in parts of `rate_scale`, for one flow.
-data Shortfall {
-  this_year: i128 = 0,
-  whole_run: i128 = 0,
-  by_age_group: List<i128> = [],
-  by_month_of_stay: List<i128> = [],
+fn random_rates(edit rng: random.Rng, count: Size, most: Int) -> List<Int> {
+  List.filled_by(count, _ => if rng.below(4) == 0 { 0 } else { rng.below(most + 1) })
 }
 
-// Births and deaths are by region, and moves and returns are by route.
-pub type Audit {
-  scenario: Scenario,
-  births: List<Shortfall>,
-  deaths: List<Shortfall>,
-  moves: List<Shortfall>,
-  returns: List<Shortfall>,
+pub fn random_countries(edit rng: random.Rng) -> List<Country> {
+  List.filled_by(3, _ => Country { threshold: rng.below(15) })
 }
 
-pub fn Audit.new(take scenario: Scenario) -> Audit {
-  by_region = scenario.regions.map(_ => Shortfall {})
-  by_route = scenario.routes.map(_ => Shortfall {})
-  Audit { scenario, births: by_region, deaths: by_region, moves: by_route, returns: by_route }
-}
-
-pub fn Audit.revise(edit self, revision: Revision) { apply(edit @scenario, revision) }
-
-// A revision can leave a stay past the end of its route's list, and then nobody is due back.
-fn Audit.return_rate(self, route: Size, months: Size) -> Int {
-  @scenario.routes[route].return_rates.get(months - 1) else 0
-}
-
-fn Shortfall.add(edit self, age_group: Int, month: Int, parts: i128) {
-  @this_year += parts
-  @whole_run += parts
-  @by_age_group.grow_to(age_group + 1, 0)
-  @by_age_group[age_group] += parts
-  @by_month_of_stay.grow_to(month + 1, 0)
-  @by_month_of_stay[month] += parts
-}
-
-fn in_parts(people: Int, rate: Int = rate_scale) -> i128 { i128(people) * rate }
-
-pub fn Audit.add_month(edit self, draws: Draws) {
-  for each in draws.parents {
-    expect @scenario.regions[each.region].birth_rates[each.age_group] > 0
-    @births[each.region].add(each.age_group, each.month, -in_parts(each.babies))
-  }
-
-  for fate in draws.fates {
-    group = fate.group
-    region = @scenario.regions[group.region]
-    age_group = @scenario.age_groups.partition_point(start => start <= group.age) - 1
-    @expect_all_or_nobody(fate, age_group)
-
-    // Not every stay is remembered after its first year, so those months are counted together.
-    month = min(group.stay?.months else 12, 12)
-    left = group.people - fate.deaths
-    deaths = in_parts(group.people, region.death_rates[age_group]) - in_parts(fate.deaths)
-    @deaths[group.region].add(age_group, month, deaths)
-    births = in_parts(group.people, region.birth_rates[age_group])
-    @births[group.region].add(age_group, month, births)
-
-    var returned = 0
-    for move in fate.moves {
-      if move.route is some(route) {
-        @moves[route].add(age_group, month, -in_parts(move.people))
-      } else {
-        returned += move.people
-      }
-    }
-
-    if group.stay is some(stay) and stay.route is some(route) {
-      due = in_parts(left, @return_rate(route, stay.months))
-      @returns[route].add(age_group, stay.months, due - in_parts(returned))
-    }
-
-    for number, route in @scenario.routes {
-      if route.from != group.region { continue }
-      due = in_parts(left - returned, route.move_rates[age_group])
-      @moves[number].add(age_group, month, due)
-    }
-  }
-}
-
-// A rate of 0 takes nobody, and one of 100% takes everyone, as do routes that add up to it.
-fn Audit.expect_all_or_nobody(self, fate: Fate, age_group: Int) {
-  group = fate.group
-  expect_taken(fate.deaths, group.people, @scenario.regions[group.region].death_rates[age_group])
-
-  left = group.people - fate.deaths
-  returned = fate.moves.sum(move => if move.route is none { move.people } else { 0 })
-  if group.stay is some(stay) and stay.route is some(route) {
-    expect_taken(returned, left, @return_rate(route, stay.months))
-  } else {
-    expect returned == 0
-  }
-
-  leaving = @scenario.routes.sum(route => if route.from == group.region {
-    route.move_rates[age_group]
-  } else {
-    0
+// Makes four regions in three countries, with groups of fewer than `crowd` people.
+pub fn random_scenario(edit rng: random.Rng, crowd: Int) -> Scenario {
+  age_groups: List<Int> = [0, 2, 5]
+  regions = [0, 1, 1, 2].map(country => Region {
+    country,
+    people: age_groups.map(_ => rng.below(crowd)),
+    birth_rates: random_rates(edit rng, 3, rate_scale / 10),
+    death_rates: random_rates(edit rng, 3, rate_scale / 10),
   })
 
-  expect_taken(fate.moves.sum(move => move.people) - returned, left - returned, leaving)
-  for move in fate.moves {
-    if move.route is some(route) { expect @scenario.routes[route].move_rates[age_group] > 0 }
-  }
-}
-
-fn expect_taken(taken: Int, people: Int, rate: Int) {
-  if rate == 0 { expect taken == 0 }
-  if rate == rate_scale { expect taken == people }
-}
-
-pub fn Audit.start_year(edit self) {
-  for edit flow in @births { flow.this_year = 0 }
-  for edit flow in @deaths { flow.this_year = 0 }
-  for edit flow in @moves { flow.this_year = 0 }
-  for edit flow in @returns { flow.this_year = 0 }
-}
-
-pub fn Audit.expect_within(self, people: Int) {
-  for flow in @births + @deaths + @moves + @returns { flow.expect_within(in_parts(people)) }
-}
-
-// Expects those who set out from each region, by all its routes together, to be near what's due.
-pub fn Audit.expect_regions_within(self, people: Int) {
-  var by_region = @scenario.regions.map(_ => Shortfall {})
-  for number, route in @scenario.routes {
-    by_region[route.from].this_year += @moves[number].this_year
-    by_region[route.from].whole_run += @moves[number].whole_run
+  most_moving = rate_scale / [3, 10, 100][rng.below(3)]
+  var routes = List<Route>()
+  for from in 0..4 {
+    for to in 0..4 {
+      if from == to or rng.below(5) == 0 { continue }
+      move_rates = random_rates(edit rng, 3, most_moving)
+      return_months = rng.below(8)
+      return_rates = random_rates(edit rng, return_months, rate_scale / 2)
+      routes.push(Route { from, to, move_rates, return_rates })
+    }
   }
 
-  for region in by_region { region.expect_within(in_parts(people)) }
+  rng.shuffle(edit routes)
+  Scenario { age_groups, countries: random_countries(edit rng), regions, routes }
 }
 
-fn Shortfall.expect_within(self, most: i128) {
-  expect @this_year.abs() <= most and @whole_run.abs() <= most
-  expect @by_age_group.all(parts => parts.abs() <= most)
-  expect @by_month_of_stay.all(parts => parts.abs() <= most)
+// Makes five regions in three countries, in which each month of age has its own fate.
+pub fn all_or_nothing(seed: u32) -> Scenario {
+  var rng = random.new(seed)
+  ages = 30
+  regions = [0, 0, 1, 1, 2].map(country => Region {
+    country,
+    people: List.filled_by(ages, age => if age < 6 { rng.below(3) } else { 0 }),
+    birth_rates: List.filled_by(ages, age => Int(age < 29 and rng.below(30) == 0) * rate_scale),
+    death_rates: List.filled_by(ages, _ => Int(rng.below(30) == 0) * rate_scale),
+  })
+
+  var routes = List<Route>()
+  for from in 0..regions.size {
+    destinations = List.filled_by(ages, _ => rng.below(16))
+    for to in 0..regions.size {
+      if to == from { continue }
+      move_rates = destinations.map(each => Int(each == to) * rate_scale)
+      return_rates = List.filled_by(rng.below(9), _ => Int(rng.below(8) == 0) * rate_scale)
+      routes.push(Route { from, to, move_rates, return_rates })
+    }
+  }
+
+  Scenario {
+    age_groups: List.filled_by(ages, age => Int(age)),
+    countries: List.filled_by(3, _ => Country { threshold: [0, 1, 2, 3, 4, 6, 14][rng.below(7)] }),
+    regions,
+    routes,
+  }
 }
 
 fn random_profile(edit rng: random.Rng, count: Size, most: Int) -> List<Int> {
@@ -298,26 +218,4 @@ pub fn many_routes(seed: u32) -> Scenario {
   })
 
   hub(region(List.filled(ages, [1, 2, 5, 40][rng.below(4)])), spokes)
-}
-
-// Returns a revision for each month that closes some routes, which are left with whatever they're
-// owed. They're open always, at random, in turn, or until a month of their own.
-pub fn closures(seed: u32, scenario: Scenario, months: Size) -> List<Revision> {
-  var rng = random.new(~seed)
-  (pattern, count) = (rng.below(4), scenario.routes.size)
-  List.filled_by(months, month => Revision {
-    move_rates: List.filled_by(count, route => {
-      is_open = match pattern {
-        0 => true
-        1 => rng.below(3) == 0
-        2 => route % 6 == month % 6
-        else => route * months / count >= month
-      }
-
-      RouteRates {
-        route,
-        rates: scenario.routes[route].move_rates.map(rate => rate * Int(is_open)),
-      }
-    }),
-  })
 }
