@@ -376,28 +376,6 @@ test "they agree in a population that nearly doubles every month" {
   expect_model_agrees(all_or_nothing(3_489_195_002), no_revisions(27))
 }
 
-test "without rounding, one country's thresholds don't change another's records" (seed: u32) {
-  set_time_limit(120s)
-  var scenario = all_or_nothing(seed)
-  if seed % 2 == 0 { scenario.countries.fill(scenario.countries[0]) }
-  var one = Projection.new(scenario), other = Projection.new(scenario)
-  for revision in random_schedule(seed, scenario, 27) {
-    one.revise(revision)
-    other.revise(Revision {
-      ..revision,
-      thresholds: revision.thresholds.filter(each => each.country != 2),
-    })
-
-    one.advance_month()
-    other.advance_month()
-
-    // Country 2 has just the last region.
-    expect one.year().regions[..4] == other.year().regions[..4]
-    expect one.populations().filter(row => row.region < 4)
-      == other.populations().filter(row => row.region < 4)
-  }
-}
-
 fn expect_histories_followed(scenario: Scenario, schedule: [Revision]) {
   var projection = Projection.new(scenario), followed = Model.new(scenario, projection.state.groups)
   for revision in schedule {

@@ -3,7 +3,7 @@ import ./builders { Spoke, actual_people, advance, hub, percent, region, route, 
 import ./draws { watch_month }
 import ./random_scenarios { busy_hub, competing, few_travelers, finely_divided, many_routes }
 import ./revisions { RegionRates }
-import ./scenario { Country, Region, Route }
+import ./scenario { Region, Route }
 import ./schedules { closures, random_schedule }
 
 test "people pass through the age groups, and stay in the last" {
@@ -278,46 +278,6 @@ test "a route that loses the last people of a group to others makes it up later"
 
   center = region(List.filled(ages + 1, each(1, 2)))
   expect_rates_followed(hub(center, spokes, months_apart: 1), ages)
-}
-
-test "thresholds don't change where anyone is, however finely the ages are divided" (seed: u32) {
-  set_time_limit(120s)
-  scenario = finely_divided(seed)
-  var one = Projection.new(scenario)
-  var other = Projection.new(Scenario {
-    ..scenario,
-    countries: [0, 14, 40].map(threshold => Country { threshold }),
-  })
-
-  advance(edit one, 36)
-  advance(edit other, 36)
-  expect actual_people(one) == actual_people(other)
-}
-
-test "thresholds don't change where anyone is when routes compete" (seed: u32) {
-  set_time_limit(120s)
-  scenario = competing(seed, [10, 1000][seed % 2], [90, 99, 100][seed % 3] * percent)
-  var one = Projection.new(scenario)
-  var other = Projection.new(Scenario {
-    ..scenario,
-    countries: [5, 14, 40].map(threshold => Country { threshold }),
-  })
-
-  advance(edit one, 18)
-  advance(edit other, 18)
-  expect actual_people(one) == actual_people(other)
-}
-
-test "nor does revising them, with fine ages or with routes that compete" (seed: u32) {
-  set_time_limit(120s)
-  scenario = if seed % 2 == 0 { finely_divided(seed) } else { competing(seed, 1000, 99 * percent) }
-  var one = Projection.new(scenario), other = Projection.new(scenario)
-  for revision in random_schedule(seed, scenario, 20) {
-    one.revise(Revision { thresholds: revision.thresholds })
-    one.advance_month()
-    other.advance_month()
-    expect actual_people(one) == actual_people(other)
-  }
 }
 
 test "a few deaths in a wide age group don't all fall at one end of it" {

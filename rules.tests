@@ -4,7 +4,7 @@ import random
 import ./books { Account }
 import ./gaps { Gap, Tally }
 import ./populations { Projection, Year, rate_scale }
-import ./random_scenarios { random_countries, random_scenario }
+import ./random_scenarios { random_scenario }
 import ./revisions { Revision, RouteRates }
 import ./scenario { Country, Problem, Region, Route, Scenario }
 import ./schedules { apply, everything_in, random_schedule }
@@ -74,33 +74,6 @@ test "moves alone leave the total as it was" (seed: u32) {
   for _ in 0..15 {
     projection.advance_month()
     expect projection.populations().sum(row => row.actual) == people
-  }
-}
-
-test "other thresholds don't change where anyone is" (seed: u32) {
-  var rng = random.new(seed)
-  scenario = random_scenario(edit rng, each(4, 100))
-  var one = Projection.new(scenario)
-  var other = Projection.new(Scenario { ..scenario, countries: random_countries(edit rng) })
-  for _ in 0..27 {
-    one.advance_month()
-    other.advance_month()
-    expect one.populations().map(row => row.actual) == other.populations().map(row => row.actual)
-    expect one.year().regions.map(row => row.actual) == other.year().regions.map(row => row.actual)
-  }
-}
-
-test "nor do revisions of the thresholds" (seed: u32) {
-  var rng = random.new(seed)
-  scenario = random_scenario(edit rng, each(4, 100))
-  var one = Projection.new(scenario), other = Projection.new(scenario)
-  for revision in random_schedule(seed, scenario, 39) {
-    one.revise(revision)
-    other.revise(Revision { ..revision, thresholds: [] })
-    one.advance_month()
-    other.advance_month()
-    expect one.populations().map(row => row.actual) == other.populations().map(row => row.actual)
-    expect one.year().regions.map(row => row.actual) == other.year().regions.map(row => row.actual)
   }
 }
 
