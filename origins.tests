@@ -4,7 +4,7 @@ import random
 import ./builders { region, scenario_of }
 import ./populations { Newcomers, Projection, Year, rate_scale }
 import ./revisions { CountryThreshold, Revision }
-import ./scenario { Country, Region, Route, Scenario }
+import ./scenario { Region, Route, Scenario }
 
 // Returns empty regions that are each a country, with a threshold of 12.
 fn countries(count: Size, ages: Size = 1, months_apart: Int = 12) -> Scenario {
@@ -139,4 +139,23 @@ test "nor is an origin whose people always have company" {
 
   add_losses(edit scenario, 2, rate)
   expect_fair_shares(scenario, 2, rate, 24_000)
+}
+
+// Rounding mustn't favor small groups of newcomers, or pass them over.
+test "newcomers die at the same rate as everyone else" {
+  rate = rate_scale / 1000
+  town = Region { ..region([each(777_777, 1_000_000), 0]), death_rates: [rate, rate] }
+  route = Route { from: 0, to: 1, move_rates: [3 * rate, 3 * rate] }
+  var projection = Projection.new(scenario_of([town, town], [route], [12, 1], months_apart: 1200))
+  var at_risk = 0, died = 0
+  for _ in 0..60 {
+    at_risk += projection.year().gaps.sum(gap => gap.arrivals.waiting_at_closing)
+    projection.advance_month()
+    if projection.year().months == 12 {
+      died += projection.year().gaps.sum(gap => gap.arrivals.died)
+    }
+  }
+
+  // When newcomers shared a remainder with the settled, these were 14% apart.
+  expect (died - at_risk / 1000).abs() <= 1 and died > 1000
 }

@@ -140,31 +140,3 @@ test "with one threshold for all, everyone is recorded once and there's no gap" 
     expect projection.year().gaps.all(gap => gap.departures.counted == gap.arrivals.counted)
   }
 }
-
-// Rounding mustn't favor small groups of newcomers, or pass them over.
-test "newcomers die at the same rate as everyone else" {
-  rate = rate_scale / 1000
-  region = Region {
-    country: 0,
-    people: [each(777_777, 1_000_000), 0],
-    birth_rates: [0, 0],
-    death_rates: [rate, rate],
-  }
-
-  var projection = Projection.new(Scenario {
-    age_groups: [0, 1200],
-    countries: [Country { threshold: 12 }, Country { threshold: 1 }],
-    regions: [region, Region { ..region, country: 1 }],
-    routes: [Route { from: 0, to: 1, move_rates: [3 * rate, 3 * rate] }],
-  })
-
-  var at_risk = 0, died = 0
-  for _ in 0..60 {
-    at_risk += total(projection.year(), gap => gap.arrivals.waiting_at_closing)
-    projection.advance_month()
-    if projection.year().months == 12 { died += total(projection.year(), gap => gap.arrivals.died) }
-  }
-
-  // When newcomers shared a remainder with the settled, these were 14% apart.
-  expect (died - at_risk / 1000).abs() <= 1 and died > 1000
-}

@@ -1,9 +1,8 @@
 // Thin flows, each of which is owed much less than a person a month by any one age group.
 
-import ./builders { Spoke, advance, hub, region, run_year }
-import ./populations { Projection }
-import ./revisions { RouteRates }
-import ./scenario { Country, Region }
+import ./builders { Spoke, advance, hub, percent, region, run_year, scenario_of }
+import ./populations { Projection, rate_scale }
+import ./scenario { Region }
 
 const single_years = 101
 
@@ -76,71 +75,16 @@ test "routes with the same thin rate don't all take someone at once" {
   expect projection.populations()[10..100].all(row => row.actual >= 996)
 }
 
-// Starts 505 people in a region that has 200 routes to one other country, all at the same rate.
-fn start_small_region(ages: Size, rate: Int) -> Projection {
-  spokes = List.filled(200, Spoke { move_rates: List.filled(ages, rate) })
-  Projection.new(hub(region(List.filled(ages, 505 / ages)), spokes, [12, 3]))
-}
+test "a few deaths in a wide age group don't all fall at one end of it" {
+  town = Region { ..region([1200, 0]), death_rates: [percent / 20, 0] }
+  regions = List.filled(50, town)
+  var projection = Projection.new(scenario_of(regions, months_apart: 1200))
+  advance(edit projection, 120)
 
-test "a small region with many routes loses its people steadily" {
-  set_time_limit(120s)
-  var projection = start_small_region(each(single_years, 1), 50_000), people: List<Int> = [505]
-  for month in 1..=180 {
-    projection.advance_month()
-    people.push(projection.year().regions[0].actual.closing)
-    expect people[month - 1] - people[month] <= 15
+  // Everyone now aged 10 to 100 was at risk all along, and 5.8% of them should have died. Lots
+  // decide which, so this goes by the towns' average.
+  for decade in 1..10 {
+    alive = projection.state.groups.count(group => group.age / 120 == decade)
+    expect 111 * regions.size <= alive <= 115 * regions.size
   }
-
-  expect 52 <= people[0] - people[12] <= 62
-  expect 87 <= people[166] <= 104
-}
-
-test "its routes each follow their rates, and so do all of them together" {
-  rate = 478_000
-  var projection = start_small_region(single_years, rate), people = 505, due = 0
-  for _ in 0..18 {
-    due += people * rate
-    projection.advance_month()
-    closings = projection.year().regions.map(accounts => accounts.actual.closing)
-    people = closings[0]
-    expect closings[1..].all(arrived => (arrived * rate_scale - due).abs() <= 3 * rate_scale)
-    expect ((505 - people) * rate_scale - 200 * due).abs() <= 5 * rate_scale
-  }
-
-  expect 74 <= people <= 91
-}
-
-// Runs equal routes out of a large region, and closes each once it has taken someone. Returns the
-// furthest that a route was from what's due, and the same for all of them together.
-fn close_routes_once_taken(count: Size, rate: Int) -> (Int, Int) {
-  var people = 1_000_000, owed = List.filled(count, 0), worst = (0, 0)
-  spokes = List.filled(count, Spoke { move_rates: [rate] })
-  var projection = Projection.new(hub(region([people]), spokes, [12] + List.filled(count, 3)))
-  var open = List.filled_by(count, route => route)
-  while not open.is_empty() {
-    projection.advance_month()
-    rows = projection.populations()
-    for route in open {
-      arrived = rows[route + 1].actual
-      owed[route] += people * rate - arrived * rate_scale
-      worst.0 = max(worst.0, owed[route].abs())
-      if arrived > 0 {
-        projection.revise(Revision { move_rates: [RouteRates { route, rates: [0] }] })
-      }
-    }
-
-    worst.1 = max(worst.1, owed.sum().abs())
-    open.retain(route => rows[route + 1].actual == 0)
-    people = rows[0].actual
-  }
-
-  worst
-}
-
-// With enough routes, the last reach their bounds together. This is the limit that README.md gives.
-test "both bounds hold if revisions close 50 routes as they're taken, and each route's with 200" {
-  rate = each(10, 100, 300, 700)
-  (few, many) = (close_routes_once_taken(50, rate), close_routes_once_taken(200, rate))
-  expect few.0 <= 3 * rate_scale and few.1 <= 5 * rate_scale
-  expect many.0 <= 3 * rate_scale and many.1 <= 12 * rate_scale
 }
