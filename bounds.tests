@@ -15,13 +15,13 @@ test "every flow, age group and month of a stay is within 3 people of what's due
   expect_rates_followed(finely_divided(seed), 36)
 }
 
-test "so is each in a population of thousands, of billions, or near the limit" (seed: u32) {
+test "the bounds hold in a population of thousands, of billions, or near the limit" (seed: u32) {
   set_time_limit(120s)
   crowd = [5000, 3 * rate_scale, max_people / 500][seed % 3]
   expect_rates_followed(finely_divided(seed, crowd), 15)
 }
 
-test "so is each for a handful of people, over fifty years" (seed: u32) {
+test "the bounds hold for a handful of people, over fifty years" (seed: u32) {
   set_time_limit(120s)
   expect_rates_followed(few_travelers(seed), 600)
 }
@@ -32,7 +32,7 @@ test "the bounds hold across revisions, however finely the ages are divided" (se
   expect_schedule_followed(scenario, random_schedule(seed, scenario, 26))
 }
 
-test "they hold across fifty years of revisions for a handful of people" (seed: u32) {
+test "the bounds hold across fifty years of revisions for a handful of people" (seed: u32) {
   set_time_limit(120s)
   scenario = few_travelers(seed)
   expect_schedule_followed(scenario, random_schedule(seed, scenario, 600))

@@ -9,27 +9,27 @@ import ./revisions { Revision, RouteRates }
 import ./scenario { Region, Route, max_people }
 import ./schedules { closures, random_schedule }
 
-test "so is each where routes compete for half of a region every month" (seed: u32) {
+test "the bounds hold where routes compete for half of a region every month" (seed: u32) {
   set_time_limit(120s)
   crowd = [10, 1000, 3 * rate_scale][seed % 3]
   expect_rates_followed(competing(seed, crowd, 50 * percent), 15)
 }
 
-test "so is each where they compete for nearly all of it, or all" (seed: u32) {
+test "the bounds hold where routes compete for nearly all of a region, or all" (seed: u32) {
   set_time_limit(120s)
   crowd = [10, 1000, 3 * rate_scale, max_people / 500][seed % 4]
   leaving = [90 * percent, rate_scale - percent / 10, rate_scale][seed % 3]
   expect_rates_followed(competing(seed, crowd, leaving), 15)
 }
 
-test "so is each where a dozen routes compete for years" (seed: u32) {
+test "the bounds hold where a dozen routes compete for years" (seed: u32) {
   set_time_limit(120s)
   crowd = [10, 1000, 3 * rate_scale][seed % 3]
   staying = [50 * percent, 40 * percent, 10 * percent, percent, percent / 100, 1, 0][seed % 7]
   expect_rates_followed(busy_hub(seed, crowd, rate_scale - staying), 60)
 }
 
-test "they hold across revisions of routes that compete" (seed: u32) {
+test "the bounds hold across revisions of routes that compete" (seed: u32) {
   set_time_limit(120s)
   crowd = [10, 1000, 3 * rate_scale][seed % 3]
   leaving = [50 * percent, 90 * percent, rate_scale - 1, rate_scale][seed % 4]
@@ -37,7 +37,7 @@ test "they hold across revisions of routes that compete" (seed: u32) {
   expect_schedule_followed(scenario, random_schedule(seed, scenario, 15))
 }
 
-test "they hold across years of revisions of a dozen routes" (seed: u32) {
+test "the bounds hold across years of revisions of a dozen routes" (seed: u32) {
   set_time_limit(120s)
   crowd = [10, 1000, 3 * rate_scale][seed % 3]
   staying = [50 * percent, 10 * percent, percent, 1, 0][seed % 5]
@@ -45,13 +45,13 @@ test "they hold across years of revisions of a dozen routes" (seed: u32) {
   expect_schedule_followed(scenario, random_schedule(seed, scenario, 60))
 }
 
-test "they hold for a small region with many routes, as those open and close" (seed: u32) {
+test "the bounds hold for a small region with many routes, as those open and close" (seed: u32) {
   set_time_limit(120s)
   scenario = many_routes(seed)
   expect_schedule_followed(scenario, closures(seed, scenario, 36))
 }
 
-test "they hold for such a region when its routes trade their rates" (seed: u32) {
+test "the bounds hold for a small region whose many routes trade their rates" (seed: u32) {
   set_time_limit(120s)
   scenario = many_routes(seed)
   expect_schedule_followed(scenario, random_schedule(seed, scenario, 26))
@@ -127,7 +127,7 @@ test "a small region with many routes loses its people steadily" {
   expect 87 <= people[166] <= 104
 }
 
-test "its routes each follow their rates, and so do all of them together" {
+test "a small region's many routes follow their rates, both singly and together" {
   rate = 478_000
   var projection = start_small_region(101, rate), people = 505, due = 0
   for _ in 0..18 {

@@ -365,13 +365,13 @@ test "every figure agrees with the people's whole histories" (seed: u32) {
   expect_model_agrees(all_or_nothing(seed), no_revisions(27))
 }
 
-test "they agree when rates and thresholds are revised" (seed: u32) {
+test "every figure agrees with the histories when rates and thresholds are revised" (seed: u32) {
   set_time_limit(120s)
   scenario = all_or_nothing(seed)
   expect_model_agrees(scenario, random_schedule(seed, scenario, 27))
 }
 
-test "they agree in a population that nearly doubles every month" {
+test "every figure agrees with the histories in a population that nearly doubles every month" {
   set_time_limit(120s)
   expect_model_agrees(all_or_nothing(3_489_195_002), no_revisions(27))
 }
@@ -392,7 +392,9 @@ test "at rates that need rounding, every figure agrees with the people's histori
   expect_histories_followed(random_scenario(edit rng, 16), no_revisions(27))
 }
 
-test "they still agree when those rates and the thresholds are revised" (seed: u32) {
+test "at rates that need rounding, every figure of a revised run agrees with the histories" (
+  seed: u32,
+) {
   set_time_limit(120s)
   var rng = random.new(seed)
   scenario = random_scenario(edit rng, 10)

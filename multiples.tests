@@ -14,7 +14,7 @@ test "terms that already add up stay at the nearest" {
   expect fit([plus(150, 100), minus(50, 100)], 100, 100) == [200, -100]
 }
 
-test "otherwise those that are closest to a half give way, and the first of any that tie" {
+test "the terms that are closest to a half give way, and the first of any that tie" {
   expect hundreds([130, 45, 25, 100], 300) == [100, 100, 0, 100]
   expect hundreds([170, 55, 75, 100], 400) == [200, 0, 100, 100]
   expect hundreds([40, 40, 40, 40, 40], 200) == [100, 100, 0, 0, 0]

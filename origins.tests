@@ -128,7 +128,7 @@ fn add_losses(edit scenario: Scenario, host: Size, rate: Int) {
 
 // One origin sends one person every month, so the other's are always in a pool of two. A lean
 // that's too slight to show in a short run does in this one.
-test "nor is an origin whose people always have company" {
+test "an origin whose people always have company isn't favored or passed over" {
   set_time_limit(120s)
   (routes, rate) = (each(0, 3), each(24, 90, 180) * rate_scale / 1000)
   var scenario = countries(3 + routes)

@@ -62,7 +62,7 @@ test "recorded moves that don't cancel aren't made to" {
     == [Account { opening: 1000, closing: 1000 }, Account { arrivals: 100, closing: 100 }]
 }
 
-// The ticket's rule, worked out another way than the code does.
+// Returns the nearest multiple, with a half going up. The code works that out another way.
 fn plain_nearest(people: Int, unit: Int) -> Int {
   Int((2 * i128(people) + unit) / (2 * i128(unit)) * unit)
 }
@@ -242,7 +242,7 @@ test "any gaps add up when rounded, and are the nearest if those add up" (seed: 
 
 const per_1000 = rate_scale / 1000
 
-// One of the ticket's cases. Alda's birth, death and move rates are for month 1 only.
+// Alda, and a route from it to Borea. Alda's birth, death and move rates are for month 1 only.
 data Case {
   people: List<Int> = [10_000, 5000],
   births: Int = 0,
@@ -386,7 +386,7 @@ test "every month of a revised run can be rounded" (seed: u32) {
   }
 }
 
-test "so can the largest flows, to any unit, and a scenario with no regions" (size: Unit) {
+test "the largest flows, and a year with no regions, can be rounded to any unit" (size: Unit) {
   var scenario = Case { people: [max_people - 1, 1], moves: rate_scale }.scenario()
   scenario.routes.push(Route { from: 1, to: 0, move_rates: [rate_scale] })
   var projection = Projection.new(scenario)
