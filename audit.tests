@@ -1,9 +1,9 @@
 // Works out what's due with no rounding, for comparison with the people who were really taken.
 
 import ./draws { Draws, Fate, watch_month }
+import ./fractions { rate_scale }
 import ./populations { Projection }
 import ./revisions { Revision }
-import ./rounding { rate_scale }
 import ./scenario { Scenario }
 import ./schedules { apply, no_revisions }
 

@@ -2,10 +2,10 @@
 // births or its deaths, or a route's moves or its returns.
 
 import random
-import ./ledgers { Demand, Ledger, Others, are_exhausted, person, spare, taken }
+import ./fractions { Rate, person, rate_scale }
+import ./ledgers { Demand, Ledger, Others, are_exhausted, spare, taken }
 import ./lots { Sample }
 import ./pools { Place, Pool, Pools, RatesBy, are_for_first_flow, row_due }
-import ./rounding { Rate, rate_scale }
 
 // Rounding routes together weighs each of them for each person, which is too slow for thin ones.
 const busy_rate = rate_scale / 10

@@ -7,12 +7,10 @@
 // as a pool of two, and an origin's share would depend on whose company its people were in.
 
 import random
+import ./fractions { Rate, person, rate_scale }
 import ./lots { boosts, draw_by_weight }
 import ./pools { Place, Pool, Pools }
-import ./rounding { Rate, rate_scale }
 
-// Amounts are in parts of a person.
-pub const person = rate_scale
 const half = person / 2
 
 // The furthest that a total may get ahead or behind, both over the run and in one year.
@@ -20,9 +18,8 @@ const leeway = 3 * person
 
 type WithinLeeway = Int where -leeway <= it <= leeway
 
-// A thin route has a thousand pools that are each due next to nothing, and weighing them all every
-// month would be slow. So it weighs a sample, and any pool that takes the total past a multiple of
-// this. A total's ceiling has to be such a multiple, or a total could pass it unseen.
+// A pool that takes the total past a multiple of this is settled, even if it's not in the month's
+// sample. A total's ceiling has to be such a multiple, or a total could pass it unseen.
 const mark = person / 16
 
 // What a flow asks of one pool this month, and how many it takes.

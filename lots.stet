@@ -1,14 +1,16 @@
 // Draws lots among pools, each with a chance that's in proportion to what's due from it.
+// shares.stet then draws those among each pool's people.
 
 import random
-import ./rounding { rate_scale }
+import ./fractions { person }
 
-// Thins out a flow's pools. Of those that are due less than a `step`, it keeps one for each step
-// that they add up to, and that one stands for them all.
+// A thin route has a thousand pools that are each due next to nothing, and weighing them all every
+// month would be slow. So it weighs a sample. Of the pools that are due less than a `step`, that
+// keeps one for each step that they add up to, and the one that's kept stands for them all.
 pub type Sample { pub readonly step: Int, to_next: Int }
 
 // The most that a pool can be due and still be left out.
-const longest_step = rate_scale / 16
+const longest_step = person / 16
 
 // Enough pools are kept for the lots to have a choice, however little is `due` from them all.
 pub fn Sample.new(due: i128, edit rng: random.Rng) -> Sample {
@@ -43,7 +45,7 @@ pub fn draw_by_weight(weights: [F64], count: Size, edit rng: random.Rng) -> List
 }
 
 // An age group that's due little in a month has its chance doubled by being this far behind.
-const doubling = F64(rate_scale / 2)
+const doubling = F64(person / 2)
 
 // One that's far ahead keeps a slight chance, since it may be the only one that has people.
 const least_boost = 0.02

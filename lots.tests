@@ -12,6 +12,6 @@ test "a sample keeps every large pool, and one small one for each step" (seed: u
 
 test "only what's further behind than the rest is boosted" {
   due: List<Int> = [1000, 1000]
-  expect boosts([rate_scale, rate_scale], due) == [1.0, 1.0]
-  expect boosts([rate_scale, 0], due) is [behind, ahead] and behind > 1.0 > ahead
+  expect boosts([person, person], due) == [1.0, 1.0]
+  expect boosts([person, 0], due) is [behind, ahead] and behind > 1.0 > ahead
 }

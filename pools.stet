@@ -5,7 +5,8 @@
 
 part plans
 
-import ./rounding { Rate, Rest, Share }
+import ./fractions { Rate }
+import ./shares { Rest, Share }
 
 // The people of one age group who are in the same month of a stay.
 pub data Pool {

@@ -1,6 +1,7 @@
 // Ages regional populations month by month through births, deaths and moves.
 
 import ./books { Account }
+import ./fractions
 import ./gaps { Gap }
 import ./groups { headcount, no_rule, total }
 import ./publication {
@@ -10,12 +11,11 @@ import ./publication {
 import ./rates { Rates, is_paid_or_owed }
 import ./residence { Rules }
 import ./revisions { Revision }
-import ./rounding
 import ./scenario { Problem, Scenario, max_people }
 import ./state { State }
 
 // A rate is a number of parts in this many, so this rate applies to everyone.
-export const rate_scale = rounding.rate_scale
+export const rate_scale = fractions.rate_scale
 
 // A scenario's people, some number of months after its start.
 pub type Projection {

@@ -2,7 +2,7 @@
 
 import random
 import ./builders { Spoke, hub, percent, region }
-import ./rounding { rate_scale }
+import ./fractions { rate_scale }
 import ./scenario { Country, Region, Route, Scenario }
 
 fn random_rates(edit rng: random.Rng, count: Size, most: Int) -> List<Int> {

@@ -5,10 +5,10 @@
 
 import ./ages { AgeGroups }
 import ./flows { Flows }
+import ./fractions { Rate, rate_scale }
 import ./groups { Group }
 import ./pools { Plan, Pools, are_for_first_flow }
 import ./revisions { RegionRates, Revision, has_each_region_once }
-import ./rounding { Rate, rate_scale }
 import ./scenario { Route, Scenario }
 import ./stays { Stay, first_year }
 

@@ -1,8 +1,8 @@
 // Changes to a scenario that's under way, and the checks on them. As in a scenario, the numbers are
 // plain Ints, so that a bad one is a failure.
 
+import ./fractions { rate_scale }
 import ./rates { Rates }
-import ./rounding { rate_scale }
 import ./scenario { Problem, are_rates }
 
 // A region's position in the scenario, and a whole list to replace one of its own.

@@ -1,7 +1,7 @@
 // What the caller supplies, and the checks on it. Its numbers are plain Ints and not ranged types,
 // so that a bad cell in a table is a failure that names its row, and doesn't abort the C program.
 
-import ./rounding { Rate, rate_scale }
+import ./fractions { Rate, rate_scale }
 
 // This leaves room in 64 bits for a year's flows, which can count each person many times.
 pub const max_people = 10_000_000_000_000_000

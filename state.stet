@@ -1,6 +1,7 @@
 // The people and their accounts, and the steps that a month takes them through.
 
 import ./books { Books }
+import ./fractions { Rate }
 import ./gaps { Gaps, View }
 import ./groups { Group, are_same_people, headcount, merged, no_rule, presorted, total }
 import ./histories { History, fits_history }
@@ -8,7 +9,6 @@ import ./pools { Pools, a_finished_plan_has_taken_all }
 import ./rates { Move, Rates, are_pooled, due, in_pool, is_paid_or_owed }
 import ./residence { Rules }
 import ./revisions { Revision }
-import ./rounding { Rate }
 import ./scenario { Scenario }
 import ./stays { Stay }
 

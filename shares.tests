@@ -1,3 +1,5 @@
+import ./fractions { Rate, rate_scale }
+
 fn drawn(parts: Size, groups: [Int], seed: u64) -> List<Int> {
   var share = Share.new(parts, groups.sum(), seed)
   groups.map(people => Int(share.draw(people)))

@@ -1,10 +1,6 @@
-// Rates, and the taking of whole people from groups.
+// Draws lots among a pool's people, for who is taken. lots.stet draws those among the pools.
 
 import random
-
-pub const rate_scale = 1_000_000_000
-
-pub type Rate = Int where 0 <= it <= rate_scale
 
 // Chooses `parts` people out of `whole`. They stand in a ring that's cut into so many stretches,
 // and each stretch draws lots for one of its people. Positions and stretches go on being numbered
