@@ -53,6 +53,8 @@ pub fn Flows.new(rates: [List<Int>], rates_by: RatesBy, age_groups: Size, seed: 
   }
 }
 
+pub fn Flows.rates_of(self, number: Size) -> [Rate] { @flows[number].rates }
+
 // Replaces a flow's rates, and keeps what it's owed. Only a flow that's alone can change their
 // number.
 pub fn Flows.set_rates(edit self, number: Size, rates: [Int]) {

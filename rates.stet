@@ -9,13 +9,15 @@ import ./fractions { Rate, rate_scale }
 import ./groups { Group }
 import ./pools { Plan, Pools, are_for_first_flow }
 import ./revisions { RegionRates, Revision, has_each_region_once }
-import ./scenario { Route, Scenario }
+import ./scenario { Scenario }
 import ./stays { Stay, first_year }
+
+// The regions that a route joins. Its rates are kept by its flows.
+pub data Ends { from: Int, to: Int }
 
 pub type Rates {
   pub readonly ages: AgeGroups,
-  // These have the rates that are in force.
-  pub readonly routes: List<Route>,
+  pub readonly routes: List<Ends>,
   // These are by region. The flows of moves are in the order of `routes_from`.
   routes_from: List<List<Size>>,
   routes_into: List<List<Size>>,
@@ -110,7 +112,7 @@ pub fn Rates.new(scenario: Scenario) -> Rates {
   (regions, routes, count) = (scenario.regions, scenario.routes, ages.count())
   Rates {
     ages,
-    routes,
+    routes: routes.map(route => Ends { from: route.from, to: route.to }),
     routes_from,
     routes_into,
     births: List.filled_by(regions.size, at => {
@@ -163,16 +165,10 @@ pub fn Rates.revise(edit self, revision: Revision) {
   revise_each(edit @births, revision.birth_rates)
   revise_each(edit @deaths, revision.death_rates)
   for change in revision.move_rates {
-    from = @routes[change.route].from
-    flow = @routes_from[from].partition_point(route => route < change.route)
-    @moves[from].set_rates(flow, change.rates)
-    @routes[change.route].move_rates = change.rates
+    @moves[@routes[change.route].from].set_rates(@flow_of(change.route), change.rates)
   }
 
-  for change in revision.return_rates {
-    @returns[change.route].set_rates(0, change.rates)
-    @routes[change.route].return_rates = change.rates
-  }
+  for change in revision.return_rates { @returns[change.route].set_rates(0, change.rates) }
 }
 
 // Revises some regions' births, or their deaths.
@@ -184,6 +180,15 @@ fn revise_each(edit flows: [Flows], changes: [RegionRates]) {
   claim are_revised(flows, old flows, changes) and are_owed_alike(flows, old flows)
 
   for change in changes { flows[change.region].set_rates(0, change.rates) }
+}
+
+// Returns a route's position among the flows of moves out of its region.
+fn Rates.flow_of(self, route: Size) -> Size {
+  @routes_from[@routes[route].from].partition_point(each => each < route)
+}
+
+pub fn Rates.move_rates(self, route: Size) -> [Rate] {
+  @moves[@routes[route].from].rates_of(@flow_of(route))
 }
 
 // Returns the move rates of all a region's routes added together, by age group.
@@ -304,7 +309,7 @@ pub fn Deaths.draw(edit self, group: Group, ages: AgeGroups) -> Size {
 
 // Returns whether a route has a return rate for a stay of this length.
 pub fn Rates.can_return(self, route: Size, months: Size) -> Bool {
-  months <= @routes[route].return_rates.size
+  months <= @returns[route].all_rates.size
 }
 
 // Returns the route whose return rates apply to a stay this month. A stay keeps its route until a

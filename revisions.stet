@@ -79,11 +79,10 @@ fn check_leaving(changes: [RouteRates], rates: Rates) fails Problem {
   for change in changes {
     if change.rates.size != rates.ages.count() { fail :wrong_route_size(change.route) }
 
-    route = rates.routes[change.route]
-    edit totals = leaving.get_or_insert_by(route.from, () => rates.leaving(route.from))
-    for age_group, edit total in totals {
-      total += change.rates[age_group] - route.move_rates[age_group]
-    }
+    from = rates.routes[change.route].from
+    in_force = rates.move_rates(change.route)
+    edit totals = leaving.get_or_insert_by(from, () => rates.leaving(from))
+    for age_group, edit total in totals { total += change.rates[age_group] - in_force[age_group] }
   }
 
   for region, totals in leaving {
