@@ -38,25 +38,23 @@ pub fn Rules.new(scenario: Scenario) -> Rules {
     result.threshold_by_country[at] == country.threshold
   }
 
-  given = scenario.countries.map(country => Size(country.threshold))
-  var thresholds = given.sorted()
-  thresholds.dedup()
-
-  Rules {
-    thresholds,
-    threshold_by_country: given,
-    rule_by_country: given.map(months => thresholds.find(months) else panic("each one is listed")),
-    country_by_region: scenario.regions.map(region => Size(region.country)),
-  }
+  // Nobody has moved yet, so all the countries start from the same records.
+  thresholds = scenario.countries.map(country => Size(country.threshold))
+  country_by_region = scenario.regions.map(region => Size(region.country))
+  share_rules(country_by_region, thresholds.map(_ => Size(0)), thresholds).0
 }
 
-// Returns the rules once each country has its threshold, and goes on from the records of its
-// source, which is one of these rules. Also returns each new rule's source.
-pub fn Rules.revised(self, sources: [Size], thresholds: [Size]) -> (Rules, List<Size>) {
+// Returns one rule for all the countries that have the same threshold and the same source, which is
+// the earlier rule whose records they go on from. Also returns each new rule's source.
+pub fn share_rules(
+  country_by_region: [Size],
+  sources: [Size],
+  thresholds: [Size],
+) -> (Rules, List<Size>) {
   spec next = result.0
   spec inherited = result.1
 
-  claim next.threshold_by_country == thresholds and next.country_by_region == @country_by_region
+  claim next.threshold_by_country == thresholds and next.country_by_region == country_by_region
   claim inherited.size == next.thresholds.size
   claim every country, rule in next.rule_by_country { inherited[rule] == sources[country] }
 
@@ -68,7 +66,7 @@ pub fn Rules.revised(self, sources: [Size], thresholds: [Size]) -> (Rules, List<
     thresholds: kinds.map(kind => kind.1),
     threshold_by_country: thresholds,
     rule_by_country: wanted.map(kind => kinds.find(kind) else panic("each one is listed")),
-    country_by_region: @country_by_region,
+    country_by_region,
   }
 
   (rules, kinds.map(kind => kind.0))

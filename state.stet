@@ -7,7 +7,7 @@ import ./groups { Group, are_same_people, headcount, merged, no_rule, presorted,
 import ./histories { History, fits_history }
 import ./pools { Pools, a_finished_plan_has_taken_all }
 import ./rates { Move, Rates, are_pooled, due, in_pool, is_paid_or_owed }
-import ./residence { Rules }
+import ./residence { Rules, share_rules }
 import ./revisions { Revision }
 import ./scenario { Scenario }
 import ./stays { Stay }
@@ -154,7 +154,7 @@ fn State.change_rules(edit self, by_country: [Size], thresholds: [Size]) {
 
   claim @rules.threshold_by_country == thresholds and @has_records_of(old self)
 
-  (rules, sources) = @rules.revised(by_country, thresholds)
+  (rules, sources) = share_rules(@rules.country_by_region, by_country, thresholds)
   if sources != List.filled_by(@rules.thresholds.size, rule => Size(rule)) {
     @books.inherit(sources)
     for at, edit group in @groups {
