@@ -1,10 +1,9 @@
-// Rounds one flow, so that its total, each age group and each month of a stay all keep close to
-// what's been due over the run.
+// Keeps what one flow is owed within bounds: in total, by age group and by month of a stay.
 //
-// If each of those were rounded by itself, a hundred of them could hold back a hundred people. So
-// the total decides how many are taken, and lots decide who. The others tilt the lots, and only
-// overrule them near their bounds. If they chose outright, a pool of one person would give as often
-// as a pool of two, and an origin's share would depend on whose company its people were in.
+// Who is taken inside those bounds is decided in settling.stet, or for a pool that several flows
+// round together, in busy_pools.stet.
+
+part settling
 
 import random
 import ./fractions { Rate, person, rate_scale }
@@ -86,22 +85,6 @@ pub type Ledger {
   shared: Int = 0,
 }
 
-// What the other flows that draw on the same people are owed in all. Each rounds against that, or
-// routes with the same rates would all hold back together, and then all take someone at once.
-pub data Others {
-  total: Int = 0,
-  shared: Int = 0,
-  by_age_group: List<Int> = [],
-  // What all the flows were owed as the year began, with none left out.
-  joint_opening: Int,
-}
-
-pub fn Others.add(edit self, owed: Ledger, sign: Int) {
-  @total += sign * owed.total
-  @shared += sign * owed.shared
-  for at, parts in owed.by_age_group { @by_age_group[at] += sign * parts }
-}
-
 // The total is kept from `floor` up to just under `ceiling`.
 fn Ledger.floor(self) -> Int { max(@opening, 0) - leeway }
 
@@ -145,16 +128,6 @@ fn Ledger.should_take(self, total: Int, others: Others, would_rather: Bool) -> B
   would_rather
 }
 
-// Rounds a flow that's alone to the nearest person. Among others, what they're all owed counts as
-// much as what it is. A positive `lean` has it rounded up sooner.
-fn Ledger.rounds_up(self, total: Int, others: Others, lean: Int = 0) -> Bool {
-  claim if result { total - person >= @floor() } else { total < @ceiling() }
-
-  own = total - @shared
-  joint = total + others.total - (@shared + others.shared).clamp(-leeway / 2, leeway / 2)
-  @should_take(total, others, (own + joint) / 2 + lean >= half)
-}
-
 // Has to be called before anything is charged to those months of a stay.
 pub fn Ledger.make_room(edit self, months: Size) { @by_month.grow_to(months, 0) }
 
@@ -168,163 +141,6 @@ pub fn Ledger.charge_if_slight(edit self, pool: Pool, due: i128) -> Bool {
   @by_age_group[pool.age_group] += Int(due)
   @by_month[pool.month] += Int(due)
   true
-}
-
-// Charges a demand that's going to be settled.
-pub fn Ledger.charge(edit self, edit demand: Demand) {
-  claim @total + demand.taken * person == old @total + old demand.taken * person + old demand.parts
-  claim demand.most == old demand.most and demand.place == old demand.place
-  claim @total >= old @total
-
-  // One whole person goes into the lots too. Otherwise a crowded pool that happened to have little
-  // left over would leave the small ones to round the total up.
-  if demand.least > 0 {
-    demand.least -= 1
-    demand.taken -= 1
-    demand.parts += person
-  }
-
-  @add(demand, demand.parts)
-}
-
-// Rounds a month's demands. `earlier` is the ledger as it was before they were charged.
-pub fn Ledger.settle(
-  edit self,
-  edit demands: [Demand],
-  earlier: Ledger,
-  others: Others,
-  edit rng: random.Rng,
-) {
-  // Whoever is taken comes off the total, which ends within its leeway if there are enough people.
-  claim @total + taken(demands) * person == old @total + taken(old demands) * person
-  claim @total < @ceiling() or are_exhausted(demands)
-  claim @total >= min(old @total, @floor())
-  claim if (old self).can_catch_up(spare(old demands)) { @total < @ceiling() }
-  claim every at, demand in demands {
-    demand.most == (old demands)[at].most and demand.place == (old demands)[at].place
-  }
-
-  due = @total - earlier.total
-  @shared -= @shared.clamp(-due / 4, due / 4)
-  for at in @draw_lots(demands, earlier, others, edit rng) {
-    edit demand = demands[at]
-    if demand.taken < demand.most and @rounds_up(@total, others) { @take_one(edit demand) }
-  }
-
-  @even_out(edit demands)
-  @hold_back(edit demands, others)
-  while @exchange_one(edit demands) {}
-  @top_up(edit demands, others)
-}
-
-// Returns the position of a demand for each person whom the total calls for.
-fn Ledger.draw_lots(
-  self,
-  demands: [Demand],
-  earlier: Ledger,
-  others: Others,
-  edit rng: random.Rng,
-) -> List<Size> {
-  var count = 0
-  while @rounds_up(@total - count * person, others) { count += 1 }
-  if count == 0 { return [] }
-
-  by_age_group = tilts(@by_age_group, earlier.by_age_group, others.by_age_group)
-  by_month = tilts(@by_month, earlier.by_month, [])
-  weights =
-    demands.map(each => each.weight * by_age_group[each.age_group] * by_month[each.place.month])
-  draw_by_weight(weights, count, edit rng)
-}
-
-// Returns the boosts for some amounts that are owed. What the other flows are owed counts a little,
-// so that thin routes spread their people over the age groups between them.
-fn tilts(now: [Int], earlier: [Int], others: [Int]) -> List<F64> {
-  behind = List.filled_by(now.size, at => {
-    (earlier.get(at) else 0) + (others.get(at) else 0).clamp(-person, person) / 2
-  })
-
-  boosts(behind, List.filled_by(now.size, at => now[at] - (earlier.get(at) else 0)))
-}
-
-// Mends in one pass most of what the lots left uneven, since the later steps look through all the
-// demands for each person.
-fn Ledger.even_out(edit self, edit demands: [Demand]) {
-  for edit demand in demands {
-    if demand.taken > demand.least {
-      @put_back(edit demand)
-      if @urgency(demand) + max(excess(@total), 0) >= -half { @take_one(edit demand) }
-    }
-
-    can_take = demand.taken < demand.most and @total - person >= @floor()
-    if can_take and @need(demand) + min(excess(@total), 0) > half { @take_one(edit demand) }
-  }
-}
-
-// This and `top_up` use the total's leeway, where the nearest whole person would favor an age group
-// or a month of a stay, or pass one over.
-fn Ledger.hold_back(edit self, edit demands: [Demand], others: Others) {
-  while @furthest_ahead(demands) is some(at) {
-    edit demand = demands[at]
-    @put_back(edit demand)
-    if @rounds_up(@total, others, 2 * @urgency(demand) + @strain(demand)) {
-      @take_one(edit demand)
-      return
-    }
-  }
-}
-
-fn Ledger.top_up(edit self, edit demands: [Demand], others: Others) {
-  while @furthest_behind(demands) is some(at) {
-    edit demand = demands[at]
-    if not @rounds_up(@total, others, 2 * @need(demand) + @strain(demand)) { return }
-    @take_one(edit demand)
-  }
-}
-
-// Puts back the person who's least due, if someone else is a clearly better choice. Each exchange
-// leaves the ledger more even, so they can't go on for ever.
-fn Ledger.exchange_one(edit self, edit demands: [Demand]) -> Bool {
-  from = @furthest_ahead(demands) else return false
-  @put_back(edit demands[from])
-
-  to = @furthest_behind(demands) else panic("someone was just put back")
-  is_better = @need(demands[to]) > @urgency(demands[from]) + half
-  @take_one(edit demands[if is_better { to } else { from }])
-  is_better
-}
-
-// Returns the pool to take someone from. A tie goes to the later one, which people will move into.
-fn Ledger.furthest_behind(self, demands: [Demand]) -> Size? {
-  claim if result is some(at) {
-    demands[at].taken < demands[at].most
-  } else {
-    are_exhausted(demands)
-  }
-
-  var best: Size? = none, highest = Int.min_value()
-  for at, each in demands {
-    invariant if best is some(found) {
-      found < at and demands[found].taken < demands[found].most
-    } else {
-      highest == Int.min_value() and are_exhausted(demands[..at])
-    }
-
-    priority = @priority(each) + if each.is_reserve { 3 * person } else { 0 }
-    if each.taken < each.most and priority >= highest { (best, highest) = (at, priority) }
-  }
-
-  best
-}
-
-fn Ledger.furthest_ahead(self, demands: [Demand]) -> Size? {
-  var best: Size? = none, lowest = Int.max_value()
-  for at, each in demands {
-    if each.taken > each.least and @priority(each) < lowest {
-      (best, lowest) = (at, @priority(each))
-    }
-  }
-
-  best
 }
 
 // Returns how strong a claim a pool has to be taken from next.
@@ -359,29 +175,9 @@ fn Ledger.urgency(self, demand: Demand) -> Int {
   excess(@by_age_group[demand.age_group]) + excess(@by_month[demand.place.month])
 }
 
-// Returns how much they call for taking someone whom the lots didn't choose.
-fn Ledger.need(self, demand: Demand) -> Int {
-  @urgency(demand) - if demand.is_reserve { 0 } else { half }
-}
-
 // Returns how far an amount is outside the range that's left to the lots. Inside it, it's within
 // half its leeway whether or not another person is taken.
 fn excess(owed: Int) -> Int { owed - owed.clamp(person - leeway / 2, leeway / 2) }
-
-// Returns how much further behind a pool's age group and month are than those that have strayed
-// furthest either way. Other pools then hold back for one that's far behind, or the total would
-// have no leeway left when that one next has people.
-fn Ledger.strain(self, demand: Demand) -> Int {
-  strain(@by_age_group, demand.age_group) + strain(@by_month, demand.place.month)
-}
-
-fn strain(owed: [Int], at: Size) -> Int {
-  var highest = owed[at], lowest = owed[at]
-  for each in owed { (highest, lowest) = (max(highest, each), min(lowest, each)) }
-  2 * strayed(owed[at]) - strayed(highest) - strayed(lowest)
-}
-
-fn strayed(owed: Int) -> Int { owed - owed.clamp(-leeway / 2, leeway / 2) }
 
 // These two are for a pool that's being shared out.
 pub fn Ledger.charge_shared(edit self, demand: Demand) {
