@@ -1,14 +1,13 @@
 // Decides how many whole people each flow takes from each pool in a month. A flow is a region's
 // births or its deaths, or a route's moves or its returns.
 
+part busy_pools
+
 import random
 import ./fractions { Rate, person, rate_scale }
-import ./ledgers { Demand, Ledger, Others, are_exhausted, spare, taken }
+import ./ledgers { Competition, Demand, Joint, Ledger, Others, are_exhausted, excess, spare, taken }
 import ./lots { Sample }
 import ./pools { Place, Pool, Pools, RatesBy, are_for_first_flow, row_due }
-
-// Rounding routes together weighs each of them for each person, which is too slow for thin ones.
-const busy_rate = rate_scale / 10
 
 type Flow { rates: List<Rate>, owed: Ledger, rng: random.Rng }
 
@@ -146,36 +145,6 @@ pub fn Flows.draw(edit self, edit pools: Pools) {
   @draw_in_turn(edit pools)
 }
 
-// Returns whether rates that add up to so much have to be rounded together. If they drew in turn,
-// they could leave behind someone who has to go, or the first flows could leave the last too few.
-fn Flows.is_busy(self, pool: Pool) -> Bool {
-  rate = @all_rates[@rates_by.index(pool)]
-  pool.people > 0 and (rate == rate_scale or (@flows.size > 1 and rate > busy_rate))
-}
-
-fn Flows.share_busy_pools(edit self, edit pools: Pools) {
-  proved require pools.are_whole()
-
-  claim pools.are_whole()
-  claim if @flows.size == 1 and are_for_first_flow(old pools.portions) {
-    are_for_first_flow(pools.portions)
-  }
-
-  claim if (old self).are_within_leeway() { @are_within_leeway() or pools.has_run_out() }
-  claim @is_same_year(old self)
-  claim every number in 0..@flows.size {
-    @credit(number, pools) + @due(number, pools)
-      == (old self).credit(number, old pools) + (old self).due(number, old pools)
-  }
-
-  for month in 0..pools.by_month.size {
-    for at in 0..pools.by_month[month].size {
-      place = Place { month, at }
-      if @is_busy(pools.at(place)) { @share_out(edit pools, place) }
-    }
-  }
-}
-
 // Has each flow draw on what the earlier ones have left.
 fn Flows.draw_in_turn(edit self, edit pools: Pools) {
   proved require pools.are_whole()
@@ -194,8 +163,12 @@ fn Flows.draw_in_turn(edit self, edit pools: Pools) {
       == (old self).credit(number, old pools) + (old self).due(number, old pools)
   }
 
-  var others = Others { by_age_group: List.filled(@age_groups, 0), joint_opening: @joint_opening }
-  for flow in @flows { others.add(flow.owed, 1) }
+  var competition = Competition {
+    others: Others { by_age_group: List.filled(@age_groups, 0) },
+    joint_opening: @joint_opening,
+  }
+
+  for flow in @flows { competition.others.add(flow.owed, 1) }
   for number, edit flow in @flows {
     invariant every rates: List<Rate> {
       pools.due(rates, @rates_by) == (old pools).due(rates, @rates_by)
@@ -209,173 +182,19 @@ fn Flows.draw_in_turn(edit self, edit pools: Pools) {
 
     invariant number > 0 or pools.are_whole()
 
-    others.add(flow.owed, -1)
-    flow.draw(number, @rates_by, edit pools, others)
-    others.add(flow.owed, 1)
+    competition.others.add(flow.owed, -1)
+    flow.draw(number, @rates_by, edit pools, competition)
+    competition.others.add(flow.owed, 1)
   }
 }
 
-// Gives all the flows their people from a busy pool.
-fn Flows.share_out(edit self, edit pools: Pools, place: Place) {
-  proved require pools.are_whole()
-  proved require pools.find(place) is some(pool) and @may_share(pool)
-
-  claim pools.are_whole()
-  claim if @flows.size == 1 and are_for_first_flow(old pools.portions) {
-    are_for_first_flow(pools.portions)
-  }
-
-  claim if (old self).are_within_leeway() or (old pools).has_run_out() {
-    @are_within_leeway() or pools.has_run_out()
-  }
-
-  claim @is_same_year(old self)
-  claim every number in 0..@flows.size {
-    @credit(number, pools) + @due(number, pools)
-      == (old self).credit(number, old pools) + (old self).due(number, old pools)
-  }
-
-  pool = pools.at(place)
-  demands = @divide(pool, place)
-  spec charged = self
-  for at, (number, demand) in demands {
-    invariant every rates: List<Rate> {
-      pools.due(rates, @rates_by) == (old pools).due(rates, @rates_by)
-        and pools.find(place)?.due(rates, @rates_by) == pool.due(rates, @rates_by)
-    }
-
-    invariant every each in 0..@flows.size {
-      @credit(each, pools)
-        == charged.credit(each, old pools) + taken_by(demands[..at], each) * person
-    }
-
-    invariant pools.find(place) is some(now)
-      and now.people == pool.people
-      and now.left == pool.left - taken_by_all(demands[..at])
-
-    @flows[number].give(number, edit pools, demand)
-  }
-
-  prove every each, flow in @flows {
-    @credit(each, pools) == (old self).credit(each, old pools) + pool.due(flow.rates, @rates_by)
-  }
-
-  pools.close(place)
-}
-
-spec fn Flows.may_share(self, pool: Pool) -> Bool {
-  pool.people > 0 and (@flows.size > 1 or @all_rates.get(@rates_by.index(pool)) == rate_scale)
-}
-
-spec fn taken_by(demands: [(Size, Demand)], number: Int) -> Int {
-  demands.sum(each => if each.0 == number { each.1.taken } else { 0 })
-}
-
-spec fn taken_by_all(demands: [(Size, Demand)]) -> Int { demands.sum(each => each.1.taken) }
-
-// Charges the flows for such a pool, and returns what each of them takes from it.
-fn Flows.divide(edit self, pool: Pool, place: Place) -> List<(Size, Demand)> {
-  proved require pool.left == pool.people and @may_share(pool)
-
-  claim every each in result { each.1.place == place }
-  claim if (old self).are_within_leeway() {
-    @are_within_leeway() or taken_by_all(result) >= pool.left
-  }
-
-  claim @is_same_year(old self)
-  claim every each, flow in @flows {
-    flow.owed.total + taken_by(result, each) * person
-      == (old @flows)[each].owed.total + pool.due(flow.rates, @rates_by)
-  }
-
-  var demands = List<(Size, Demand)>()
-  for number, edit flow in @flows {
-    invariant every each, other in @flows {
-      other.owed.total + taken_by(demands, each) * person
-        == (old @flows)[each].owed.total
-          + if each < number { pool.due(other.rates, @rates_by) } else { 0 }
-    }
-
-    invariant if @flows.size == 1 { taken_by_all(demands) == number * pool.people }
-    invariant if (old self).are_within_leeway() { can_be_settled(@flows, demands) }
-
-    rate = flow.rates[@rates_by.index(pool)]
-    if rate == 0 { continue }
-    demand = Demand.new(pool, place, rate)
-    flow.owed.charge_shared(demand)
-    demands.push((number, demand))
-  }
-
-  must_all_go = @all_rates[@rates_by.index(pool)] == rate_scale
-  lot = @flows[0].rng.below(person)
-  round_up(edit @flows, edit demands, pool.left, must_all_go, lot, @joint_opening)
-  demands
-}
-
-// Says that no flow is too far ahead, and that any that's too far behind has one of the demands.
-spec fn can_be_settled(flows: [Flow], demands: [(Size, Demand)]) -> Bool {
-  every number, flow in flows {
-    not flow.owed.is_ahead()
-      and (flow.owed.can_catch_up(0) or any each in demands { each.0 == number })
-  }
-}
-
-// Gives the rest of a pool's people to the highest bidders, one at a time, while they're wanted.
-// `lot` is a random part of a person, and decides which way the pool is rounded.
-fn round_up(
-  edit flows: [Flow],
-  edit demands: [(Size, Demand)],
-  people: Size,
-  must_all_go: Bool,
-  lot: Int,
-  joint_opening: Int,
+fn Flow.draw(
+  edit self,
+  number: Size,
+  rates_by: RatesBy,
+  edit pools: Pools,
+  competition: Competition,
 ) {
-  claim every each, flow in flows {
-    was = (old flows)[each]
-    flow.rates == was.rates
-      and flow.owed.opening == was.owed.opening
-      and flow.owed.total + taken_by(demands, each) * person
-        == was.owed.total + taken_by(old demands, each) * person
-  }
-
-  claim every at, each in demands { each.1.place == (old demands)[at].1.place }
-  claim if taken_by_all(old demands) == people { identical(flows, old flows) }
-  claim if can_be_settled(old flows, old demands) and taken_by_all(demands) < people {
-    every flow in flows { flow.owed.is_within_leeway() }
-  }
-
-  var rest = demands.sum(each => each.1.parts)
-  for count in demands.sum(each => each.1.taken)..people {
-    invariant taken_by_all(demands) >= count
-    invariant if can_be_settled(old flows, old demands) and not must_all_go {
-      can_be_settled(flows, demands)
-    }
-
-    next = demands.find_max_by(((number, demand)) => flows[number].owed.bid(demand))
-      else panic("a busy pool has a rate")
-    edit chosen = demands[next]
-    owed = flows[chosen.0].owed
-    others = Others { total: flows.sum(flow => flow.owed.total) - owed.total, joint_opening }
-    luck = chance_of_one_more(flows, chosen.1, rest) - lot
-    if not must_all_go and not owed.wants_shared(chosen.1, others, luck) { return }
-    flows[chosen.0].owed.take_shared(edit chosen.1)
-    rest -= person
-  }
-}
-
-// Returns the chance that a pool gives up another person, when `rest` is still due from it. That's
-// just the fraction that's due, tilted by how far behind the flows were before they came to it.
-fn chance_of_one_more(flows: [Flow], demand: Demand, rest: Int) -> Int {
-  if not 0 < rest < person { return rest }
-
-  total = flows.sum(flow => flow.owed.total) - rest
-  age_group = flows.sum(flow => flow.owed.by_age_group[demand.age_group]) - rest
-  month = flows.sum(flow => flow.owed.by_month.get(demand.place.month) else 0) - rest
-  tilt = (total + (age_group + month) / 2).clamp(-2 * person, 2 * person)
-  rest + tilt * min(rest, person - rest) / person
-}
-
-fn Flow.draw(edit self, number: Size, rates_by: RatesBy, edit pools: Pools, others: Others) {
   claim @owed.total + pools.given(number) * person
     == old @owed.total + (old pools).given(number) * person + (old pools).due(@rates, rates_by)
 
@@ -398,7 +217,7 @@ fn Flow.draw(edit self, number: Size, rates_by: RatesBy, edit pools: Pools, othe
 
   earlier = copy @owed
   var demands = @charge(rates_by, pools)
-  @owed.settle(edit demands, earlier, others, edit @rng)
+  @owed.settle(edit demands, earlier, competition, edit @rng)
   for at, demand in demands {
     invariant pools.given(number) == (old pools).given(number) + taken(demands[..at])
     invariant if at == 0 {

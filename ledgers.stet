@@ -82,13 +82,18 @@ pub type Ledger {
   pub readonly by_month: List<Int> = [],
   // The part of the total that's left over from sharing out busy pools. The other pools only make
   // it up slowly, or the few in them would be taken to pay for the rounding of the many.
-  shared: Int = 0,
+  from_busy_pools: Int = 0,
 }
 
 // The total is kept from `floor` up to just under `ceiling`.
 fn Ledger.floor(self) -> Int { max(@opening, 0) - leeway }
 
 fn Ledger.ceiling(self) -> Int { min(@opening.floor_div(mark), 0) * mark + leeway }
+
+pub fn Ledger.is_overdue(self) -> Bool { @total >= @ceiling() }
+
+// Returns whether the total's bounds allow another person to be taken.
+pub fn Ledger.has_leeway(self) -> Bool { @total - person >= @floor() }
 
 // Says that taking some more people would be enough to have the total under its ceiling.
 pub spec fn Ledger.can_catch_up(self, people: Int) -> Bool { @total < @ceiling() + people * person }
@@ -112,9 +117,12 @@ pub fn Ledger.start_year(edit self) {
   @opening = @total.clamp(-leeway, leeway)
 }
 
+// What all the flows that draw on the same people are owed, now and as the year began.
+pub data Joint { total: Int, opening: Int }
+
 // Returns whether to take another person when the total is `total`. The bounds decide that if they
 // can, and the flow's own come first.
-fn Ledger.should_take(self, total: Int, others: Others, would_rather: Bool) -> Bool {
+pub fn Ledger.should_take(self, total: Int, joint: Joint, would_rather: Bool) -> Bool {
   claim if result { total - person >= @floor() } else { total < @ceiling() }
 
   if total >= @ceiling() { return true }
@@ -122,9 +130,8 @@ fn Ledger.should_take(self, total: Int, others: Others, would_rather: Bool) -> B
 
   // A region's routes are promised 5 people together. They only use 3 by choice, which leaves room
   // for those that reach their own bounds.
-  joint = total + others.total
-  if joint >= min(others.joint_opening, 0) + leeway { return true }
-  if joint - person < max(others.joint_opening, 0) - leeway { return false }
+  if joint.total >= min(joint.opening, 0) + leeway { return true }
+  if joint.total - person < max(joint.opening, 0) - leeway { return false }
   would_rather
 }
 
@@ -144,51 +151,28 @@ pub fn Ledger.charge_if_slight(edit self, pool: Pool, due: i128) -> Bool {
 }
 
 // Returns how strong a claim a pool has to be taken from next.
-fn Ledger.priority(self, demand: Demand) -> Int {
+pub fn Ledger.priority(self, demand: Demand) -> Int {
   @by_age_group[demand.age_group] + @by_month[demand.place.month] + 3 * @urgency(demand)
 }
 
-// How strong a claim a flow has on the next person of a pool that's being shared out.
-pub data Bid { is_overdue: Bool, has_leeway: Bool, priority: Int }
-
-Bid is Ordered
-
-pub fn Ledger.bid(self, demand: Demand) -> Bid {
-  Bid {
-    is_overdue: @total >= @ceiling(),
-    has_leeway: @total - person >= @floor(),
-    priority: @total + 4 * excess(@total) + @priority(demand),
-  }
-}
-
-// Returns whether the highest bidder takes the next person of a pool that's being shared out. The
-// lots are for that if `luck` is positive.
-pub fn Ledger.wants_shared(self, demand: Demand, others: Others, luck: Int) -> Bool {
-  claim if result { @total - person >= @floor() } else { @total < @ceiling() }
-
-  lean = excess(@total) + excess(@total + others.total) + @urgency(demand)
-  @should_take(@total, others, luck + 2 * lean > 0)
-}
-
 // Returns how much a pool's age group and month call for taking someone, or if negative, against.
-fn Ledger.urgency(self, demand: Demand) -> Int {
+pub fn Ledger.urgency(self, demand: Demand) -> Int {
   excess(@by_age_group[demand.age_group]) + excess(@by_month[demand.place.month])
 }
 
 // Returns how far an amount is outside the range that's left to the lots. Inside it, it's within
 // half its leeway whether or not another person is taken.
-fn excess(owed: Int) -> Int { owed - owed.clamp(person - leeway / 2, leeway / 2) }
+pub fn excess(owed: Int) -> Int { owed - owed.clamp(person - leeway / 2, leeway / 2) }
 
-// These two are for a pool that's being shared out.
-pub fn Ledger.charge_shared(edit self, demand: Demand) {
+pub fn Ledger.charge_busy_pool(edit self, demand: Demand) {
   @make_room(demand.place.month + 1)
   @add(demand, demand.parts)
-  @shared += demand.parts
+  @from_busy_pools += demand.parts
 }
 
-pub fn Ledger.take_shared(edit self, edit demand: Demand) {
+pub fn Ledger.take_from_busy_pool(edit self, edit demand: Demand) {
   @take_one(edit demand)
-  @shared -= person
+  @from_busy_pools -= person
 }
 
 fn Ledger.put_back(edit self, edit demand: Demand) {

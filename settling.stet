@@ -8,20 +8,21 @@
 
 part of ledgers
 
-// What the other flows that draw on the same people are owed in all. Each rounds against that, or
-// routes with the same rates would all hold back together, and then all take someone at once.
-pub data Others {
-  total: Int = 0,
-  shared: Int = 0,
-  by_age_group: List<Int> = [],
-  // What all the flows were owed as the year began, with none left out.
-  joint_opening: Int,
-}
+// What the other flows that draw on the same people are owed in all.
+pub data Others { total: Int = 0, from_busy_pools: Int = 0, by_age_group: List<Int> }
 
 pub fn Others.add(edit self, owed: Ledger, sign: Int) {
   @total += sign * owed.total
-  @shared += sign * owed.shared
+  @from_busy_pools += sign * owed.from_busy_pools
   for at, parts in owed.by_age_group { @by_age_group[at] += sign * parts }
+}
+
+// What a flow has to allow for when it's one of several. Otherwise routes with the same rates would
+// all hold back together, and then all take someone at once.
+pub data Competition {
+  others: Others,
+  // What they and this flow were owed in all as the year began.
+  joint_opening: Int,
 }
 
 // Charges a demand that's going to be settled.
@@ -46,7 +47,7 @@ pub fn Ledger.settle(
   edit self,
   edit demands: [Demand],
   earlier: Ledger,
-  others: Others,
+  competition: Competition,
   edit rng: random.Rng,
 ) {
   // Whoever is taken comes off the total, which ends within its leeway if there are enough people.
@@ -59,26 +60,28 @@ pub fn Ledger.settle(
   }
 
   due = @total - earlier.total
-  @shared -= @shared.clamp(-due / 4, due / 4)
-  for at in @draw_lots(demands, earlier, others, edit rng) {
+  @from_busy_pools -= @from_busy_pools.clamp(-due / 4, due / 4)
+  for at in @draw_lots(demands, earlier, competition, edit rng) {
     edit demand = demands[at]
-    if demand.taken < demand.most and @rounds_up(@total, others) { @take_one(edit demand) }
+    if demand.taken < demand.most and @rounds_up(@total, competition) { @take_one(edit demand) }
   }
 
   @even_out(edit demands)
-  @hold_back(edit demands, others)
+  @hold_back(edit demands, competition)
   while @exchange_one(edit demands) {}
-  @top_up(edit demands, others)
+  @top_up(edit demands, competition)
 }
 
 // Rounds a flow that's alone to the nearest person. Among others, what they're all owed counts as
 // much as what it is. A positive `lean` has it rounded up sooner.
-fn Ledger.rounds_up(self, total: Int, others: Others, lean: Int = 0) -> Bool {
+fn Ledger.rounds_up(self, total: Int, competition: Competition, lean: Int = 0) -> Bool {
   claim if result { total - person >= @floor() } else { total < @ceiling() }
 
-  own = total - @shared
-  joint = total + others.total - (@shared + others.shared).clamp(-leeway / 2, leeway / 2)
-  @should_take(total, others, (own + joint) / 2 + lean >= half)
+  others = competition.others
+  joint = Joint { total: total + others.total, opening: competition.joint_opening }
+  own = total - @from_busy_pools
+  all = joint.total - (@from_busy_pools + others.from_busy_pools).clamp(-leeway / 2, leeway / 2)
+  @should_take(total, joint, (own + all) / 2 + lean >= half)
 }
 
 // Returns the position of a demand for each person whom the total calls for.
@@ -86,14 +89,14 @@ fn Ledger.draw_lots(
   self,
   demands: [Demand],
   earlier: Ledger,
-  others: Others,
+  competition: Competition,
   edit rng: random.Rng,
 ) -> List<Size> {
   var count = 0
-  while @rounds_up(@total - count * person, others) { count += 1 }
+  while @rounds_up(@total - count * person, competition) { count += 1 }
   if count == 0 { return [] }
 
-  by_age_group = tilts(@by_age_group, earlier.by_age_group, others.by_age_group)
+  by_age_group = tilts(@by_age_group, earlier.by_age_group, competition.others.by_age_group)
   by_month = tilts(@by_month, earlier.by_month, [])
   weights =
     demands.map(each => each.weight * by_age_group[each.age_group] * by_month[each.place.month])
@@ -119,28 +122,28 @@ fn Ledger.even_out(edit self, edit demands: [Demand]) {
       if @urgency(demand) + max(excess(@total), 0) >= -half { @take_one(edit demand) }
     }
 
-    can_take = demand.taken < demand.most and @total - person >= @floor()
+    can_take = demand.taken < demand.most and @has_leeway()
     if can_take and @need(demand) + min(excess(@total), 0) > half { @take_one(edit demand) }
   }
 }
 
 // This and `top_up` use the total's leeway, where the nearest whole person would favor an age group
 // or a month of a stay, or pass one over.
-fn Ledger.hold_back(edit self, edit demands: [Demand], others: Others) {
+fn Ledger.hold_back(edit self, edit demands: [Demand], competition: Competition) {
   while @furthest_ahead(demands) is some(at) {
     edit demand = demands[at]
     @put_back(edit demand)
-    if @rounds_up(@total, others, 2 * @urgency(demand) + @strain(demand)) {
+    if @rounds_up(@total, competition, 2 * @urgency(demand) + @strain(demand)) {
       @take_one(edit demand)
       return
     }
   }
 }
 
-fn Ledger.top_up(edit self, edit demands: [Demand], others: Others) {
+fn Ledger.top_up(edit self, edit demands: [Demand], competition: Competition) {
   while @furthest_behind(demands) is some(at) {
     edit demand = demands[at]
-    if not @rounds_up(@total, others, 2 * @need(demand) + @strain(demand)) { return }
+    if not @rounds_up(@total, competition, 2 * @need(demand) + @strain(demand)) { return }
     @take_one(edit demand)
   }
 }
