@@ -192,22 +192,22 @@ data Bid { is_overdue: Bool, has_leeway: Bool, rank: Int }
 
 Bid is Ordered
 
-// This is more than a pool's age group or month is given in `Ledger.priority`, since a flow's total
-// comes before those.
+// This is more than the `pool_pressure_weight` in a pool's rank, since a flow's total comes before
+// its age groups and its months of a stay.
 const total_pressure_weight = 4
 
 fn Bid.new(owed: Ledger, demand: Demand) -> Bid {
   Bid {
     is_overdue: owed.is_overdue(),
     has_leeway: owed.has_leeway(),
-    rank: owed.total + total_pressure_weight * excess(owed.total) + owed.priority(demand),
+    rank: owed.total + total_pressure_weight * pressure(owed.total) + owed.pool_rank(demand),
   }
 }
 
 // Returns whether the highest bidder wants a pool's next person, where the bounds leave it a
 // choice. The lots are for that if `luck` is positive.
 fn wants_one_more(owed: Ledger, demand: Demand, joint: Joint, luck: Int) -> Bool {
-  luck + 2 * (excess(owed.total) + excess(joint.total) + owed.urgency(demand)) > 0
+  luck + 2 * (pressure(owed.total) + pressure(joint.total) + owed.pool_pressure(demand)) > 0
 }
 
 // Returns the chance that a pool gives up another person, when `rest` is still due from it. That's

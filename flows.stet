@@ -5,7 +5,9 @@ part busy_pools
 
 import random
 import ./fractions { Rate, person, rate_scale }
-import ./ledgers { Competition, Demand, Joint, Ledger, Others, are_exhausted, excess, spare, taken }
+import ./ledgers {
+  Competition, Demand, Joint, Ledger, Others, are_exhausted, pressure, spare, taken,
+}
 import ./lots { Sample }
 import ./pools { Place, Pool, Pools, RatesBy, are_for_first_flow, row_due }
 

@@ -1,7 +1,8 @@
 // Keeps what one flow is owed within bounds: in total, by age group and by month of a stay.
 //
 // Who is taken inside those bounds is decided in settling.stet, or for a pool that several flows
-// round together, in busy_pools.stet.
+// round together, in busy_pools.stet. The weights in these three files are tuned, and not derived.
+// No proof depends on them, but the audited bounds do, and changing one changes how the lots fall.
 
 part settling
 
@@ -150,19 +151,25 @@ pub fn Ledger.charge_if_slight(edit self, pool: Pool, due: i128) -> Bool {
   true
 }
 
-// Returns how strong a claim a pool has to be taken from next.
-pub fn Ledger.priority(self, demand: Demand) -> Int {
-  @by_age_group[demand.age_group] + @by_month[demand.place.month] + 3 * @urgency(demand)
-}
-
-// Returns how much a pool's age group and month call for taking someone, or if negative, against.
-pub fn Ledger.urgency(self, demand: Demand) -> Int {
-  excess(@by_age_group[demand.age_group]) + excess(@by_month[demand.place.month])
-}
-
-// Returns how far an amount is outside the range that's left to the lots. Inside it, it's within
+// Returns how hard an amount that's owed presses for someone to be taken, or if negative, against.
+// That's how far it is outside the range that's left to the lots. Inside that range, it's within
 // half its leeway whether or not another person is taken.
-pub fn excess(owed: Int) -> Int { owed - owed.clamp(person - leeway / 2, leeway / 2) }
+pub fn pressure(owed: Int) -> Int { owed - owed.clamp(person - leeway / 2, leeway / 2) }
+
+// Returns the pressure from a pool's age group and its month of a stay together.
+pub fn Ledger.pool_pressure(self, demand: Demand) -> Int {
+  pressure(@by_age_group[demand.age_group]) + pressure(@by_month[demand.place.month])
+}
+
+// With this weight, a pool whose age group is within a person of its bound outranks any that's
+// under no pressure, unless its month presses the other way.
+const pool_pressure_weight = 3
+
+// The pool with the highest rank is the best one to take the next person from.
+pub fn Ledger.pool_rank(self, demand: Demand) -> Int {
+  owed = @by_age_group[demand.age_group] + @by_month[demand.place.month]
+  owed + pool_pressure_weight * @pool_pressure(demand)
+}
 
 pub fn Ledger.charge_busy_pool(edit self, demand: Demand) {
   @make_room(demand.place.month + 1)

@@ -59,6 +59,8 @@ pub fn Ledger.settle(
     demand.most == (old demands)[at].most and demand.place == (old demands)[at].place
   }
 
+  // These pools make up for the busy ones by at most a quarter of what's due from them, so that
+  // their people's chances stay near the rates.
   due = @total - earlier.total
   @from_busy_pools -= @from_busy_pools.clamp(-due / 4, due / 4)
   for at in @draw_lots(demands, earlier, competition, edit rng) {
@@ -119,11 +121,13 @@ fn Ledger.even_out(edit self, edit demands: [Demand]) {
   for edit demand in demands {
     if demand.taken > demand.least {
       @put_back(edit demand)
-      if @urgency(demand) + max(excess(@total), 0) >= -half { @take_one(edit demand) }
+      if @pool_pressure(demand) + max(pressure(@total), 0) >= -half { @take_one(edit demand) }
     }
 
     can_take = demand.taken < demand.most and @has_leeway()
-    if can_take and @need(demand) + min(excess(@total), 0) > half { @take_one(edit demand) }
+    if can_take and @pressure_to_overrule_lots(demand) + min(pressure(@total), 0) > half {
+      @take_one(edit demand)
+    }
   }
 }
 
@@ -133,7 +137,7 @@ fn Ledger.hold_back(edit self, edit demands: [Demand], competition: Competition)
   while @furthest_ahead(demands) is some(at) {
     edit demand = demands[at]
     @put_back(edit demand)
-    if @rounds_up(@total, competition, 2 * @urgency(demand) + @strain(demand)) {
+    if @rounds_up(@total, competition, 2 * @pool_pressure(demand) + @pool_lag(demand)) {
       @take_one(edit demand)
       return
     }
@@ -143,7 +147,14 @@ fn Ledger.hold_back(edit self, edit demands: [Demand], competition: Competition)
 fn Ledger.top_up(edit self, edit demands: [Demand], competition: Competition) {
   while @furthest_behind(demands) is some(at) {
     edit demand = demands[at]
-    if not @rounds_up(@total, competition, 2 * @need(demand) + @strain(demand)) { return }
+    if not @rounds_up(
+      @total,
+      competition,
+      2 * @pressure_to_overrule_lots(demand) + @pool_lag(demand),
+    ) {
+      return
+    }
+
     @take_one(edit demand)
   }
 }
@@ -155,10 +166,14 @@ fn Ledger.exchange_one(edit self, edit demands: [Demand]) -> Bool {
   @put_back(edit demands[from])
 
   to = @furthest_behind(demands) else panic("someone was just put back")
-  is_better = @need(demands[to]) > @urgency(demands[from]) + half
+  is_better = @pressure_to_overrule_lots(demands[to]) > @pool_pressure(demands[from]) + half
   @take_one(edit demands[if is_better { to } else { from }])
   is_better
 }
+
+// The ranks of pools that are under no pressure span 4 people. So this puts a reserve ahead of most
+// of those, but not of one whose age group has reached its bound.
+const reserve_head_start = 3 * person
 
 // Returns the pool to take someone from. A tie goes to the later one, which people will move into.
 fn Ledger.furthest_behind(self, demands: [Demand]) -> Size? {
@@ -176,8 +191,8 @@ fn Ledger.furthest_behind(self, demands: [Demand]) -> Size? {
       highest == Int.min_value() and are_exhausted(demands[..at])
     }
 
-    priority = @priority(each) + if each.is_reserve { 3 * person } else { 0 }
-    if each.taken < each.most and priority >= highest { (best, highest) = (at, priority) }
+    rank = @pool_rank(each) + if each.is_reserve { reserve_head_start } else { 0 }
+    if each.taken < each.most and rank >= highest { (best, highest) = (at, rank) }
   }
 
   best
@@ -186,30 +201,32 @@ fn Ledger.furthest_behind(self, demands: [Demand]) -> Size? {
 fn Ledger.furthest_ahead(self, demands: [Demand]) -> Size? {
   var best: Size? = none, lowest = Int.max_value()
   for at, each in demands {
-    if each.taken > each.least and @priority(each) < lowest {
-      (best, lowest) = (at, @priority(each))
+    if each.taken > each.least and @pool_rank(each) < lowest {
+      (best, lowest) = (at, @pool_rank(each))
     }
   }
 
   best
 }
 
-// Returns how much they call for taking someone whom the lots didn't choose.
-fn Ledger.need(self, demand: Demand) -> Int {
-  @urgency(demand) - if demand.is_reserve { 0 } else { half }
+// Returns the pressure to take someone whom the lots didn't choose. The reserves are turned to half
+// a person sooner than the other pools.
+fn Ledger.pressure_to_overrule_lots(self, demand: Demand) -> Int {
+  @pool_pressure(demand) - if demand.is_reserve { 0 } else { half }
 }
 
 // Returns how much further behind a pool's age group and month are than those that have strayed
 // furthest either way. Other pools then hold back for one that's far behind, or the total would
 // have no leeway left when that one next has people.
-fn Ledger.strain(self, demand: Demand) -> Int {
-  strain(@by_age_group, demand.age_group) + strain(@by_month, demand.place.month)
+fn Ledger.pool_lag(self, demand: Demand) -> Int {
+  lag_behind_extremes(@by_age_group, demand.age_group)
+    + lag_behind_extremes(@by_month, demand.place.month)
 }
 
-fn strain(owed: [Int], at: Size) -> Int {
+fn lag_behind_extremes(owed: [Int], at: Size) -> Int {
   var highest = owed[at], lowest = owed[at]
   for each in owed { (highest, lowest) = (max(highest, each), min(lowest, each)) }
-  2 * strayed(owed[at]) - strayed(highest) - strayed(lowest)
+  2 * past_half_leeway(owed[at]) - past_half_leeway(highest) - past_half_leeway(lowest)
 }
 
-fn strayed(owed: Int) -> Int { owed - owed.clamp(-leeway / 2, leeway / 2) }
+fn past_half_leeway(owed: Int) -> Int { owed - owed.clamp(-leeway / 2, leeway / 2) }
