@@ -4,13 +4,13 @@ import ./books { Account }
 import ./fractions
 import ./gaps { Gap }
 import ./groups { headcount, no_rule, total }
-import ./publication {
-  do_moves_cancel, do_nearest_add_up, is_account_nearest, is_account_rounded, is_gap_rounded,
-  round_accounts, round_gaps,
-}
 import ./rates { Rates, is_paid_or_owed }
 import ./residence { Rules }
 import ./revisions { Revision }
+import ./rounded_accounts {
+  do_moves_cancel, do_nearest_add_up, is_account_nearest, is_account_rounded, round_accounts,
+}
+import ./rounded_gaps { is_gap_rounded, round_gaps }
 import ./scenario { Problem, Scenario, max_people }
 import ./state { State }
 

@@ -219,3 +219,13 @@ pub fn many_routes(seed: u32) -> Scenario {
 
   hub(region(List.filled(ages, [1, 2, 5, 40][rng.below(4)])), spokes)
 }
+
+// Returns a unit to round to. Small units give many halves and exact multiples.
+pub fn random_unit(edit rng: random.Rng) -> Int {
+  [1, 2, 2, 3, 4, 7, 10, 100, 1000, Int.max_value()][rng.below(10)]
+}
+
+// Returns a count of people to round.
+pub fn random_count(edit rng: random.Rng) -> Int {
+  if rng.below(3) == 0 { 0 } else { rng.below(300) }
+}
