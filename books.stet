@@ -18,6 +18,8 @@ pub spec fn Account.is_balanced(self) -> Bool {
   @closing == @opening + @births + @arrivals - @deaths - @departures
 }
 
+pub data RegionAccounts { actual: Account, recorded: Account }
+
 spec data Entry { from: Int, to: Int, people: Int }
 
 // An account for each region, under one idea of where people live.

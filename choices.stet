@@ -6,7 +6,7 @@
 // always one in whole units. It's found by giving each region its cheapest choice, and then sending
 // a unit at a time along the cheapest path from a hub that has too much to one that has too little.
 
-import ./books { Account }
+import ./books { RegionAccounts }
 import ./multiples { Unit }
 
 // Arrivals minus departures. It's 0 for a kind of account whose moves needn't cancel.
@@ -17,7 +17,7 @@ fn Nets.less(self, other: Nets) -> Nets {
 }
 
 // One way to round a region's two accounts.
-pub data Choice { actual: Account, recorded: Account, nets: Nets, cost: i128 }
+pub data Choice { accounts: RegionAccounts, nets: Nets, cost: i128 }
 
 // A change to another of a region's choices.
 data Step { extra_cost: i128, region: Size, choice: Size }

@@ -1,7 +1,6 @@
 // Tries every rounding of a year's accounts, to find the fewest populations that have to give way.
 
-import ./books { Account }
-import ./populations { RegionAccounts }
+import ./books { Account, RegionAccounts }
 import ./rounding_checks { balanced, counts_of, plain_nearest }
 
 // How many openings, and how many closings, aren't the nearest multiple.

@@ -1,6 +1,6 @@
 // Ages regional populations month by month through births, deaths and moves.
 
-import ./books { Account }
+import ./books { RegionAccounts }
 import ./fractions
 import ./gaps { Gap }
 import ./groups { headcount, no_rule, total }
@@ -42,8 +42,6 @@ pub data Population {
 
 // People who moved from `origin` to `region`, perhaps on their way back, and are still there.
 pub data Newcomers { region: Size, origin: Size, months_since_arrival: Size, people: Int }
-
-pub data RegionAccounts { actual: Account, recorded: Account }
 
 // The year that the latest month belongs to, as far as it has gone.
 pub data Year {
@@ -317,16 +315,5 @@ export fn Projection.rounded_year(self, unit: Int) -> Year fails Problem {
   if unit < 1 { fail :bad_unit(unit) }
 
   exact = @year()
-  (actual, recorded) = round_accounts(
-    exact.regions.map(region => region.actual),
-    exact.regions.map(region => region.recorded),
-    unit,
-  )
-
-  regions = List.filled_by(exact.regions.size, at => RegionAccounts {
-    actual: actual[at],
-    recorded: recorded[at],
-  })
-
-  Year { ..exact, regions, gaps: round_gaps(exact.gaps, unit) }
+  Year { ..exact, regions: round_accounts(exact.regions, unit), gaps: round_gaps(exact.gaps, unit) }
 }

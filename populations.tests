@@ -1,5 +1,6 @@
 // The basic calls, on scenarios that are small enough to work out by hand.
 
+import ./books { Account }
 import ./builders { actual_people, advance, percent, region, route, scenario_of }
 import ./scenario { Region, Route }
 

@@ -1,12 +1,12 @@
 // Rounds the years of real runs, through the public call.
 
 import random
-import ./books { Account }
+import ./books { Account, RegionAccounts }
 import ./builders { advance, region, route, scenario_of }
 import ./full_search { expect_fewest_strays }
 import ./gaps { Gap, Tally }
 import ./multiples { Unit }
-import ./populations { Projection, RegionAccounts, Year, rate_scale }
+import ./populations { Projection, Year, rate_scale }
 import ./random_scenarios { random_scenario, random_unit }
 import ./rounded_accounts { round_accounts }
 import ./rounding_checks { expect_gaps_rounded, expect_regions_rounded }
@@ -175,9 +175,8 @@ test "a threshold of 0 rounds both accounts as the actual ones would be by thems
     one.advance_month()
     other.advance_month()
     unit = random_unit(edit rng)
-    actual = one.year().regions.map(it => it.actual)
-    expect other.rounded_year(unit).regions
-      == round_accounts(actual, actual, unit).0.map(it => both(it))
+    actual = one.year().regions.map(it => both(it.actual))
+    expect other.rounded_year(unit).regions == round_accounts(actual, unit)
   }
 }
 

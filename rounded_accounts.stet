@@ -3,16 +3,9 @@
 // Each count is the nearest multiple of the unit, unless the accounts then wouldn't add up. In that
 // case some take the multiple on their other side.
 
-import ./books { Account }
+import ./books { Account, RegionAccounts }
 import ./choices { Choice, Nets, cheapest_that_cancel }
-import ./multiples { Unit, closest, is_rounded, nearest, next_nearest, plus }
-
-// In the accounts, a count that gives way costs up to a unit, and so many more if it's one of
-// these. One rounding leads to another by changes of at most nine counts, so each outweighs those
-// before it.
-const balanced_flow_penalty = 10
-const closing_penalty = 1000
-const opening_penalty = 100_000
+import ./multiples { Unit, closest, is_rounded, nearest, next_nearest }
 
 pub spec fn is_account_rounded(rounded: Account, exact: Account, unit: Unit) -> Bool {
   is_rounded(rounded.opening, exact.opening, unit)
@@ -68,60 +61,90 @@ spec fn are_rounded(rounded: [Account], exact: [Account], unit: Unit) -> Bool {
     }
 }
 
-// Rounds the regions' actual accounts and their recorded ones, and returns them in that order. As
-// few openings as possible leave their nearest multiple, and then as few closings.
-pub fn round_accounts(
-  actual: [Account],
-  recorded: [Account],
-  unit: Unit,
-) -> (List<Account>, List<Account>) {
-  proved require actual.size == recorded.size
-  proved require every at, account in actual { account.births == recorded[at].births }
+spec fn all_actual(regions: [RegionAccounts]) -> List<Account> {
+  regions.map(region => region.actual)
+}
 
-  claim are_rounded(result.0, actual, unit) and are_rounded(result.1, recorded, unit)
-  claim every at, account in result.0 { account.births == result.1[at].births }
-  claim if actual == recorded { result.0 == result.1 }
-  claim if do_nearest_add_up(actual, unit) and do_nearest_add_up(recorded, unit) {
-    are_nearest(result.0, actual, unit) and are_nearest(result.1, recorded, unit)
+spec fn all_recorded(regions: [RegionAccounts]) -> List<Account> {
+  regions.map(region => region.recorded)
+}
+
+// Rounds the regions' accounts. As few openings as possible leave their nearest multiple, and then
+// as few closings.
+pub fn round_accounts(exact: [RegionAccounts], unit: Unit) -> List<RegionAccounts> {
+  proved require every region in exact { region.actual.births == region.recorded.births }
+
+  claim are_rounded(all_actual(result), all_actual(exact), unit)
+    and are_rounded(all_recorded(result), all_recorded(exact), unit)
+  claim every region in result { region.actual.births == region.recorded.births }
+  claim if all_actual(exact) == all_recorded(exact) { all_actual(result) == all_recorded(result) }
+  claim if do_nearest_add_up(all_actual(exact), unit)
+      and do_nearest_add_up(all_recorded(exact), unit) {
+    are_nearest(all_actual(result), all_actual(exact), unit)
+      and are_nearest(all_recorded(result), all_recorded(exact), unit)
   }
 
-  sides = (Side.new(actual, unit), Side.new(recorded, unit))
-  if sides.0.do_nearest_add_up and sides.1.do_nearest_add_up {
-    return (all_nearest(actual, unit), all_nearest(recorded, unit))
+  kinds = Kinds {
+    actual: Kind.new(exact.map(region => region.actual), unit),
+    recorded: Kind.new(exact.map(region => region.recorded), unit),
   }
 
-  choices = List.filled_by(actual.size, at => choices_for(actual[at], recorded[at], sides, unit))
-  chosen = cheapest_that_cancel(choices, unit)
-  prove every at, choice in chosen { is_choice_for(choice, actual[at], recorded[at], sides, unit) }
-
-  rounded = (chosen.map(each => each.actual), chosen.map(each => each.recorded))
-  prove if sides.0.do_moves_cancel { do_moves_cancel(rounded.0) } by {
-    sums_agree(rounded.0, each => each.arrivals - each.departures, chosen, each => each.nets.actual)
+  if kinds.actual.do_nearest_add_up and kinds.recorded.do_nearest_add_up {
+    return exact.map(region => RegionAccounts {
+      actual: round_account(region.actual, none_giving_way, unit),
+      recorded: round_account(region.recorded, none_giving_way, unit),
+    })
   }
 
-  prove if sides.1.do_moves_cancel { do_moves_cancel(rounded.1) } by {
+  chosen = cheapest_that_cancel(exact.map(region => choices_for(region, kinds, unit)), unit)
+  prove every at, choice in chosen { is_choice_for(choice, exact[at], kinds, unit) }
+
+  // Kinds that are alike are rounded equally well, but ties could have gone different ways.
+  are_alike = exact.all(region => region.actual == region.recorded)
+  rounded = chosen.map(choice => RegionAccounts {
+    actual: choice.accounts.actual,
+    recorded: if are_alike { choice.accounts.actual } else { choice.accounts.recorded },
+  })
+
+  prove if kinds.actual.do_moves_cancel { do_moves_cancel(all_actual(rounded)) } by {
     sums_agree(
-      rounded.1,
+      all_actual(rounded),
+      each => each.arrivals - each.departures,
+      chosen,
+      each => each.nets.actual,
+    )
+  }
+
+  prove if kinds.recorded.do_moves_cancel and not are_alike {
+    do_moves_cancel(all_recorded(rounded))
+  } by {
+    sums_agree(
+      all_recorded(rounded),
       each => each.arrivals - each.departures,
       chosen,
       each => each.nets.recorded,
     )
   }
 
-  // Sides that are alike are rounded equally well, but ties could have gone different ways.
-  if actual == recorded { (rounded.0, rounded.0) } else { rounded }
+  prove if are_alike {
+    all_actual(exact) == all_recorded(exact) and all_actual(rounded) == all_recorded(rounded)
+  }
+
+  rounded
 }
 
-// What's true of all the actual accounts together, or of all the recorded ones.
-data Side { do_moves_cancel: Bool, do_nearest_add_up: Bool }
+// What's true of all the accounts of one kind, which is actual or recorded.
+data Kind { do_moves_cancel: Bool, do_nearest_add_up: Bool }
 
-fn Side.new(accounts: [Account], unit: Unit) -> Side {
+data Kinds { actual: Kind, recorded: Kind }
+
+fn Kind.new(accounts: [Account], unit: Unit) -> Kind {
   claim result.do_moves_cancel == do_moves_cancel(accounts)
   claim result.do_nearest_add_up == do_nearest_add_up(accounts, unit)
 
   cancel = net_moves(accounts) == 0
   rounded = all_nearest(accounts, unit)
-  Side {
+  Kind {
     do_moves_cancel: cancel,
     do_nearest_add_up: rounded.all(each => balances(each))
       and (not cancel or net_moves(rounded) == 0),
@@ -135,7 +158,7 @@ fn net_moves(accounts: [Account]) -> i128 {
 }
 
 // Returns an account's part in the moves that have to cancel.
-fn Side.net(self, account: Account) -> i128 {
+fn Kind.net(self, account: Account) -> i128 {
   if @do_moves_cancel { i128(account.arrivals) - account.departures } else { 0 }
 }
 
@@ -151,7 +174,7 @@ fn all_nearest(accounts: [Account], unit: Unit) -> List<Account> {
   claim result.sum(account => account.arrivals - account.departures)
     == accounts.sum(account => nearest_net(account, unit))
 
-  rounded = accounts.map(account => round_account(account, 0, unit))
+  rounded = accounts.map(account => round_account(account, none_giving_way, unit))
   rounded
 }
 
@@ -163,41 +186,31 @@ proof fn sums_agree<A: Exact, B: Exact>(a: [A], f: fn(A) -> Int, b: [B], g: fn(B
   if a.size > 0 { sums_agree(a[..a.size - 1], f, b[..b.size - 1], g) }
 }
 
-spec fn is_choice_for(
-  choice: Choice,
-  actual: Account,
-  recorded: Account,
-  sides: (Side, Side),
-  unit: Unit,
-) -> Bool {
-  choice.actual.is_balanced()
-    and choice.recorded.is_balanced()
-    and is_account_rounded(choice.actual, actual, unit)
-    and is_account_rounded(choice.recorded, recorded, unit)
-    and choice.actual.births == choice.recorded.births
-    and choice.nets.actual == sides.0.net(choice.actual)
-    and choice.nets.recorded == sides.1.net(choice.recorded)
+spec fn is_choice_for(choice: Choice, exact: RegionAccounts, kinds: Kinds, unit: Unit) -> Bool {
+  rounded = choice.accounts
+  rounded.actual.is_balanced()
+    and rounded.recorded.is_balanced()
+    and is_account_rounded(rounded.actual, exact.actual, unit)
+    and is_account_rounded(rounded.recorded, exact.recorded, unit)
+    and rounded.actual.births == rounded.recorded.births
+    and choice.nets.actual == kinds.actual.net(rounded.actual)
+    and choice.nets.recorded == kinds.recorded.net(rounded.recorded)
 }
 
 // Returns the ways to round one region's accounts that give both the same births.
-fn choices_for(
-  actual: Account,
-  recorded: Account,
-  sides: (Side, Side),
-  unit: Unit,
-) -> List<Choice> {
-  claim every choice in result { is_choice_for(choice, actual, recorded, sides, unit) }
+fn choices_for(exact: RegionAccounts, kinds: Kinds, unit: Unit) -> List<Choice> {
+  claim every choice in result { is_choice_for(choice, exact, kinds, unit) }
 
   var choices = List<Choice>()
-  others = sides.1.roundings(recorded, unit)
-  for one in sides.0.roundings(actual, unit) {
-    for other in others {
-      if one.births != other.births { continue }
+  recorded_roundings = kinds.recorded.roundings(exact.recorded, unit)
+  for actual in kinds.actual.roundings(exact.actual, unit) {
+    for recorded in recorded_roundings {
+      if actual.births != recorded.births { continue }
       choices.push(Choice {
-        actual: one,
-        recorded: other,
-        nets: Nets { actual: sides.0.net(one), recorded: sides.1.net(other) },
-        cost: sides.0.cost(one, actual, unit) + sides.1.cost(other, recorded, unit),
+        accounts: RegionAccounts { actual, recorded },
+        nets: Nets { actual: kinds.actual.net(actual), recorded: kinds.recorded.net(recorded) },
+        cost: kinds.actual.cost(actual, exact.actual, unit)
+          + kinds.recorded.cost(recorded, exact.recorded, unit),
       })
     }
   }
@@ -205,14 +218,20 @@ fn choices_for(
   choices
 }
 
+// A set of an account's six counts, with a bit for each that doesn't take its nearest multiple.
+type GivingWay = Int where none_giving_way <= it <= all_giving_way
+
+const none_giving_way = 0b000000
+const all_giving_way = 0b111111
+
 // Returns an account's cheapest rounding that balances, for each births and net that it can have.
-fn Side.roundings(self, exact: Account, unit: Unit) -> List<Account> {
+fn Kind.roundings(self, exact: Account, unit: Unit) -> List<Account> {
   claim every account in result {
     account.is_balanced() and is_account_rounded(account, exact, unit)
   }
 
   var best = List<Account>()
-  for giving_way in 0..64 {
+  for giving_way in none_giving_way..=all_giving_way {
     account = round_account(exact, giving_way, unit)
     if not balances(account) { continue }
 
@@ -227,10 +246,9 @@ fn Side.roundings(self, exact: Account, unit: Unit) -> List<Account> {
   best
 }
 
-// `giving_way` has a bit for each count that doesn't take its nearest multiple.
-fn round_account(exact: Account, giving_way: Int, unit: Unit) -> Account {
+fn round_account(exact: Account, giving_way: GivingWay, unit: Unit) -> Account {
   claim is_account_rounded(result, exact, unit)
-  claim if giving_way == 0 { is_account_nearest(result, exact, unit) }
+  claim if giving_way == none_giving_way { is_account_nearest(result, exact, unit) }
 
   Account {
     opening: round_count(exact.opening, (giving_way & 1) != 0, unit),
@@ -248,8 +266,15 @@ fn round_count(people: Int, gives_way: Bool, unit: Unit) -> Int {
   if gives_way { next_nearest(people, unit) } else { nearest(people, unit) }
 }
 
-// A side whose nearest multiples add up keeps them, rather than spare the other side's flows.
-fn Side.cost(self, rounded: Account, exact: Account, unit: Unit) -> i128 {
+// A count that gives way costs its distance from the exact one, and so many units more if it's one
+// of these. One rounding leads to another by changes of at most nine counts, so each outweighs
+// those before it.
+const balanced_flow_penalty = 10
+const closing_penalty = 1000
+const opening_penalty = 100_000
+
+// A kind whose nearest multiples add up keeps them, rather than spare the other kind's flows.
+fn Kind.cost(self, rounded: Account, exact: Account, unit: Unit) -> i128 {
   flow_penalty = if @do_nearest_add_up { balanced_flow_penalty } else { 0 }
   counts = [
     (rounded.opening, exact.opening, opening_penalty),
@@ -261,7 +286,7 @@ fn Side.cost(self, rounded: Account, exact: Account, unit: Unit) -> i128 {
   ]
 
   counts.sum(((multiple, people, penalty)) => {
-    term = plus(people, unit)
-    if multiple == term.preferred { 0 } else { term.cost + i128(penalty) * unit }
+    gives_way = multiple != nearest(people, unit)
+    if gives_way { (multiple - people).abs() + i128(penalty) * unit } else { 0 }
   })
 }

@@ -1,14 +1,21 @@
 import random
 import ./full_search { expect_fewest_strays }
-import ./populations { RegionAccounts }
 import ./random_scenarios { random_count, random_unit }
 import ./rounding_checks {
   balanced, counts_of, expect_accounts_rounded, expect_regions_rounded, is_net_zero, plain_nearest,
 }
 
+fn side_by_side(actual: [Account], recorded: [Account]) -> List<RegionAccounts> {
+  List.filled_by(actual.size, at => RegionAccounts { actual: actual[at], recorded: recorded[at] })
+}
+
+fn rounded_actual(actual: [Account], recorded: [Account], unit: Unit) -> List<Account> {
+  round_accounts(side_by_side(actual, recorded), unit).map(region => region.actual)
+}
+
 fn hundreds(accounts: [Account]) -> List<Account> {
   exact = accounts.map(account => balanced(account))
-  round_accounts(exact, exact, 100).0
+  rounded_actual(exact, exact, 100)
 }
 
 test "an account that wouldn't balance gives up a flow, and keeps its populations" {
@@ -78,7 +85,7 @@ test "any accounts add up when rounded, and are the nearest if those add up" (se
 
     exact = accounts.map(account => balanced(account))
     unit = random_unit(edit rng)
-    rounded = round_accounts(exact, exact, unit).0
+    rounded = rounded_actual(exact, exact, unit)
     expect_accounts_rounded(rounded, exact, unit)
 
     // Only keeping the total can take a population from the nearest.
@@ -119,22 +126,19 @@ test "any two sets of accounts add up with the same births, and the fewest give 
     do_cancel = rng.below(3) > 0
     recorded = tight_accounts(edit rng, births, do_cancel)
     unit = [2, 4, 10, 10, 20][rng.below(5)]
-    rounded = round_accounts(actual, recorded, unit)
-    expect_regions_rounded(side_by_side(rounded.0, rounded.1), side_by_side(actual, recorded), unit)
-    expect_fewest_strays(side_by_side(rounded.0, rounded.1), side_by_side(actual, recorded), unit)
+    exact = side_by_side(actual, recorded)
+    rounded = round_accounts(exact, unit)
+    expect_regions_rounded(rounded, exact, unit)
+    expect_fewest_strays(rounded, exact, unit)
   }
-}
-
-fn side_by_side(actual: [Account], recorded: [Account]) -> List<RegionAccounts> {
-  List.filled_by(actual.size, at => RegionAccounts { actual: actual[at], recorded: recorded[at] })
 }
 
 test "births give way in accounts that would have balanced, but only to save a closing" {
   actual = balanced(Account { opening: 1000, births: 45, deaths: 45 })
   stuck = balanced(Account { opening: 1040, births: 45 })
-  expect round_accounts([actual], [stuck], 100).0
+  expect rounded_actual([actual], [stuck], 100)
     == [Account { opening: 1000, births: 100, deaths: 100, closing: 1000 }]
 
   free = balanced(Account { ..stuck, arrivals: 1 })
-  expect round_accounts([actual], [free], 100).0 == [Account { opening: 1000, closing: 1000 }]
+  expect rounded_actual([actual], [free], 100) == [Account { opening: 1000, closing: 1000 }]
 }

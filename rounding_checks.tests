@@ -1,8 +1,7 @@
 // Says what rounded figures have to be, without using any of the code that rounds them.
 
-import ./books { Account }
+import ./books { Account, RegionAccounts }
 import ./gaps { Gap }
-import ./populations { RegionAccounts }
 
 // Returns the nearest multiple, with a half going up. The code works that out another way.
 pub fn plain_nearest(people: Int, unit: Int) -> Int {
@@ -51,13 +50,13 @@ pub fn expect_accounts_rounded(rounded: [Account], exact: [Account], unit: Int) 
 pub fn expect_regions_rounded(rounded: [RegionAccounts], exact: [RegionAccounts], unit: Int) {
   expect rounded.all(it => it.actual.births == it.recorded.births)
   (actual, recorded) = (exact.map(it => it.actual), exact.map(it => it.recorded))
-  expect_side_rounded(rounded.map(it => it.actual), actual, recorded, unit)
-  expect_side_rounded(rounded.map(it => it.recorded), recorded, actual, unit)
+  expect_kind_rounded(rounded.map(it => it.actual), actual, recorded, unit)
+  expect_kind_rounded(rounded.map(it => it.recorded), recorded, actual, unit)
 }
 
-// Nearest multiples that add up may only be left if the other side's don't, and some births gave
+// Nearest multiples that add up may only be left if the other kind's don't, and some births gave
 // way.
-fn expect_side_rounded(rounded: [Account], exact: [Account], other: [Account], unit: Int) {
+fn expect_kind_rounded(rounded: [Account], exact: [Account], other: [Account], unit: Int) {
   is_other_content = do_add_up(counts_of(other).map(people => plain_nearest(people, unit)), other)
   expect_rounded(counts_of(rounded), counts_of(exact), unit, counts => {
     has_same_births = counts.chunks(6).map(it => it[1]) == rounded.map(it => it.births)
