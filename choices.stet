@@ -24,8 +24,45 @@ data Step { extra_cost: i128, region: Size, choice: Size }
 
 Step is Ordered
 
+type Hub = actual_moves | recorded_moves | all_else
+
+// Returns what it does to the nets for a hub to gain a unit. Shared births run from one account
+// into the other, so the recorded moves count the opposite way.
+fn Hub.gain(self, unit: Unit) -> Nets {
+  match self {
+    :actual_moves => Nets { actual: unit, recorded: 0 }
+    :recorded_moves => Nets { actual: 0, recorded: -unit }
+    :all_else => Nets { actual: 0, recorded: 0 }
+  }
+}
+
+fn sending(from: Hub, to: Hub, unit: Unit) -> Nets { to.gain(unit).less(from.gain(unit)) }
+
+// A unit goes from one hub to another in one step, or in two by way of the third.
+data Path { from: Hub, via: Hub, to: Hub }
+
+// Returns a path from a hub that has too much to one that has too little. `total` can't be nothing.
+fn Path.new(total: Nets) -> Path {
+  if total.actual < 0 and total.recorded < 0 {
+    Path { from: :recorded_moves, via: :all_else, to: :actual_moves }
+  } else if total.actual > 0 and total.recorded > 0 {
+    Path { from: :actual_moves, via: :all_else, to: :recorded_moves }
+  } else if total.actual < 0 {
+    Path { from: :all_else, via: :recorded_moves, to: :actual_moves }
+  } else if total.actual > 0 {
+    Path { from: :actual_moves, via: :recorded_moves, to: :all_else }
+  } else if total.recorded < 0 {
+    Path { from: :recorded_moves, via: :actual_moves, to: :all_else }
+  } else {
+    Path { from: :all_else, via: :actual_moves, to: :recorded_moves }
+  }
+}
+
 // Steps by how they change the nets. Some are stale, as their region has since made another choice.
 type Steps { by_change: Map<Nets, Heap<Step>> = Map() }
+
+// Each region's choice so far, what their nets add up to, and the steps that lead on from them.
+type Search { chosen: List<Choice>, total: Nets, steps: Steps }
 
 // Returns a choice for each region. They have to include its cheapest for any nets that it can
 // have.
@@ -34,28 +71,50 @@ pub fn cheapest_that_cancel(choices: [List<Choice>], unit: Unit) -> List<Choice>
   claim every region, choice in result { choices[region].has(choice) }
   claim result.sum(each => each.nets.actual) == 0 and result.sum(each => each.nets.recorded) == 0
 
-  var steps = Steps {}
-  var chosen = choices.map(own => {
-    own.min_by(each => each.cost) else panic("any region can be rounded")
-  })
+  var search = Search.new(choices)
+  while search.total.actual != 0 or search.total.recorded != 0 { search.send_unit(choices, unit) }
+  search.chosen
+}
 
+fn Search.new(choices: [List<Choice>]) -> Search {
+  chosen = choices.map(own => own.min_by(each => each.cost) else panic("any region can be rounded"))
+  var steps = Steps {}
   for region, choice in chosen { steps.add(region, choice, choices[region]) }
 
-  var total = Nets {
+  total = Nets {
     actual: chosen.sum(each => each.nets.actual),
     recorded: chosen.sum(each => each.nets.recorded),
   }
 
-  while total.actual != 0 or total.recorded != 0 {
-    for step in steps.cheapest_path(total, choices, chosen, unit) {
-      choice = choices[step.region][step.choice]
-      total = total.less(chosen[step.region].nets.less(choice.nets))
-      chosen[step.region] = choice
-      steps.add(step.region, choice, choices[step.region])
+  Search { chosen, total, steps }
+}
+
+// Takes the total a unit nearer to nothing, by the one or two steps that cost least.
+fn Search.send_unit(edit self, choices: [List<Choice>], unit: Unit) {
+  Path { from, via, to } = Path.new(@total)
+  direct = @steps.cheapest(sending(from, to, unit), choices, @chosen)
+  first_leg = @steps.cheapest(sending(from, via, unit), choices, @chosen)
+  second_leg = @steps.cheapest(sending(via, to, unit), choices, @chosen)
+
+  // One region can't take both legs. It needn't, as its direct step would cost no more.
+  if first_leg is some(first) and second_leg is some(second) and first.region != second.region {
+    is_direct_better =
+      direct is some(step) and step.extra_cost <= first.extra_cost + second.extra_cost
+    if not is_direct_better {
+      @follow(first, choices)
+      @follow(second, choices)
+      return
     }
   }
 
-  chosen
+  @follow(direct else panic("some rounding has the moves cancel"), choices)
+}
+
+fn Search.follow(edit self, step: Step, choices: [List<Choice>]) {
+  choice = choices[step.region][step.choice]
+  @total = @total.less(@chosen[step.region].nets.less(choice.nets))
+  @chosen[step.region] = choice
+  @steps.add(step.region, choice, choices[step.region])
 }
 
 fn Steps.add(edit self, region: Size, from: Choice, choices: [Choice]) {
@@ -63,37 +122,6 @@ fn Steps.add(edit self, region: Size, from: Choice, choices: [Choice]) {
     step = Step { extra_cost: to.cost - from.cost, region, choice }
     @by_change.get_or_insert(to.nets.less(from.nets), Heap()).push(step, (a, b) => a < b)
   }
-}
-
-// How a unit that goes from one hub to another changes the actual and recorded nets. Each is the
-// sum of its two neighbors, which is the path by way of the third hub.
-const ways = [(1, 0), (1, 1), (0, 1), (-1, 0), (-1, -1), (0, -1)]
-
-// Returns the one or two steps that most cheaply take `total` a unit nearer to nothing.
-fn Steps.cheapest_path(
-  edit self,
-  total: Nets,
-  choices: [List<Choice>],
-  chosen: [Choice],
-  unit: Unit,
-) -> List<Step> {
-  (actual, recorded) = (-Int(total.actual.clamp(-1, 1)), -Int(total.recorded.clamp(-1, 1)))
-  way = ways.find((actual, recorded)) else ways.find((actual, 0)) else panic("the total isn't 0")
-
-  var found = List<Step?>()
-  for turn in [0, 1, 5] {
-    (x, y) = ways[(way + turn) % 6]
-    found.push(@cheapest(Nets { actual: x * unit, recorded: y * unit }, choices, chosen))
-  }
-
-  // Two steps in one region never cost less than its direct one, so these are in different regions.
-  if found[1] is some(first) and found[2] is some(second) {
-    is_direct_better =
-      found[0] is some(direct) and direct.extra_cost <= first.extra_cost + second.extra_cost
-    if not is_direct_better { return [first, second] }
-  }
-
-  [found[0] else panic("some rounding has the moves cancel")]
 }
 
 fn Steps.cheapest(edit self, change: Nets, choices: [List<Choice>], chosen: [Choice]) -> Step? {
