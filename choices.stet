@@ -6,8 +6,10 @@
 // always one in whole units. It's found by giving each region its cheapest choice, and then sending
 // a unit at a time along the cheapest path from a hub that has too much to one that has too little.
 
+part proofs/choices
+
 import ./books { RegionAccounts }
-import ./multiples { Unit }
+import ./multiples { Span, Unit, a_span_has_steps, is_multiple, multiples_combine }
 
 // Arrivals minus departures. It's 0 for a kind of account whose moves needn't cancel.
 pub data Nets { actual: i128, recorded: i128 }
@@ -65,21 +67,49 @@ type Steps { by_change: Map<Nets, Heap<Step>> = Map() }
 type Search { chosen: List<Choice>, total: Nets, steps: Steps }
 
 // Returns a choice for each region. They have to include its cheapest for any nets that it can
-// have.
-pub fn cheapest_that_cancel(choices: [List<Choice>], unit: Unit) -> List<Choice> {
+// have. `rooms` says which nets those are, for the proof that the search always succeeds.
+pub fn cheapest_that_cancel(
+  choices: [List<Choice>],
+  rooms: ProofOnly<List<Room>>,
+  unit: Unit,
+) -> List<Choice> {
+  proved require can_cancel(choices, rooms, unit)
+
+  claim terminates
   claim result.size == choices.size
   claim every region, choice in result { choices[region].has(choice) }
   claim result.sum(each => each.nets.actual) == 0 and result.sum(each => each.nets.recorded) == 0
 
   var search = Search.new(choices)
-  while search.total.actual != 0 or search.total.recorded != 0 { search.send_unit(choices, unit) }
+  while search.total.actual != 0 or search.total.recorded != 0 {
+    invariant search.is_among(choices) and search.steps.are_complete(choices, search.chosen)
+    decreases search.total.point().size()
+
+    search.send_unit(choices, rooms, unit)
+  }
+
   search.chosen
 }
 
+// Returns a value that each caller has to prove is there.
+fn certain<T>(take found: T?) -> T {
+  proved require found is not none
+
+  found else never
+}
+
 fn Search.new(choices: [List<Choice>]) -> Search {
-  chosen = choices.map(own => own.min_by(each => each.cost) else panic("any region can be rounded"))
+  proved require every own in choices { not own.is_empty() }
+
+  claim result.is_among(choices) and result.steps.are_complete(choices, result.chosen)
+
+  chosen = choices.map(own => certain(own.min_by(each => each.cost)))
   var steps = Steps {}
-  for region, choice in chosen { steps.add(region, choice, choices[region]) }
+  for region, choice in chosen {
+    invariant every each in 0..region { steps.lead_from(each, chosen[each], choices[each]) }
+
+    steps.add(region, choice, choices[region])
+  }
 
   total = Nets {
     actual: chosen.sum(each => each.nets.actual),
@@ -90,8 +120,18 @@ fn Search.new(choices: [List<Choice>]) -> Search {
 }
 
 // Takes the total a unit nearer to nothing, by the one or two steps that cost least.
-fn Search.send_unit(edit self, choices: [List<Choice>], unit: Unit) {
-  Path { from, via, to } = Path.new(@total)
+fn Search.send_unit(edit self, choices: [List<Choice>], rooms: ProofOnly<List<Room>>, unit: Unit) {
+  proved require can_cancel(choices, rooms, unit) and @total.point().size() > 0
+  proved require @is_among(choices) and @steps.are_complete(choices, @chosen)
+
+  claim @is_among(choices) and @steps.are_complete(choices, @chosen)
+  claim @total.point().size() < (old @total).point().size()
+
+  path = Path.new(@total)
+  proof a_path_is_open(self, choices, rooms, path, unit)
+  proof a_path_leads_nearer(self, choices, rooms, path, unit)
+
+  Path { from, via, to } = path
   direct = @steps.cheapest(sending(from, to, unit), choices, @chosen)
   first_leg = @steps.cheapest(sending(from, via, unit), choices, @chosen)
   second_leg = @steps.cheapest(sending(via, to, unit), choices, @chosen)
@@ -103,14 +143,20 @@ fn Search.send_unit(edit self, choices: [List<Choice>], unit: Unit) {
     if not is_direct_better {
       @follow(first, choices)
       @follow(second, choices)
+      prove @total.point() == (old @total).point().after(from, to, unit)
       return
     }
   }
 
-  @follow(direct else panic("some rounding has the moves cancel"), choices)
+  @follow(certain(direct), choices)
+  prove @total.point() == (old @total).point().after(from, to, unit)
 }
 
 fn Search.follow(edit self, step: Step, choices: [List<Choice>]) {
+  proved require @is_among(choices) and @steps.are_complete(choices, @chosen)
+
+  claim @is_among(choices) and @steps.are_complete(choices, @chosen)
+
   choice = choices[step.region][step.choice]
   @total = @total.less(@chosen[step.region].nets.less(choice.nets))
   @chosen[step.region] = choice
@@ -118,15 +164,33 @@ fn Search.follow(edit self, step: Step, choices: [List<Choice>]) {
 }
 
 fn Steps.add(edit self, region: Size, from: Choice, choices: [Choice]) {
+  claim @lead_from(region, from, choices) and @include(old self)
+
   for choice, to in choices {
+    invariant @lead_from(region, from, choices[..choice]) and @include(old self)
+
     step = Step { extra_cost: to.cost - from.cost, region, choice }
     @by_change.get_or_insert(to.nets.less(from.nets), Heap()).push(step, (a, b) => a < b)
   }
 }
 
+// Returns the cheapest step that makes a change, and drops the stale ones that come before it.
 fn Steps.cheapest(edit self, change: Nets, choices: [List<Choice>], chosen: [Choice]) -> Step? {
+  proved require @are_complete(choices, chosen)
+
+  claim @are_complete(choices, chosen)
+  claim if result is some(step) {
+    change.leads(chosen[step.region], choices[step.region][step.choice])
+  } else {
+    every region, own in choices {
+      every to in own { not change.leads(chosen[region], to) }
+    }
+  }
+
   edit heap = @by_change.get(change) else return none
   while heap.peek() is some(step) {
+    invariant @are_complete(choices, chosen)
+
     to = choices[step.region][step.choice]
     if to.nets.less(chosen[step.region].nets) == change { return step }
     heap.pop((a, b) => a < b)

@@ -1,5 +1,7 @@
 // Rounds counts of people to multiples of a unit, in such a way that they still add up.
 
+part proofs/spans
+
 pub type Unit = Int where it >= 1
 
 pub spec fn is_rounded(rounded: Int, exact: Int, unit: Unit) -> Bool {
@@ -30,7 +32,7 @@ pub fn nearest(people: Int, unit: Unit) -> Int {
 
 // Returns the multiple on a count's other side from the nearest, unless the count is a multiple.
 pub fn next_nearest(people: Int, unit: Unit) -> Int {
-  claim is_rounded(result, people, unit)
+  claim is_rounded(result, people, unit) and (result != closest(people, unit) or result == people)
 
   if nearest(people, unit) < people { people.round_up(unit) } else { people.round_down(unit) }
 }

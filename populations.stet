@@ -253,6 +253,8 @@ export fn Projection.rounded_year(self, unit: Int) -> Year fails Problem {
   spec exact_actual = year.regions.map(region => region.actual)
   spec exact_recorded = year.regions.map(region => region.recorded)
 
+  // Any year can be rounded to any unit from 1 up.
+  claim terminates
   claim fails == (unit < 1)
   claim if succeeds {
     result.number == year.number

@@ -3,9 +3,14 @@
 // Each count is the nearest multiple of the unit, unless the accounts then wouldn't add up. In that
 // case some take the multiple on their other side.
 
+part proofs/rounded_accounts
+
 import ./books { Account, RegionAccounts }
-import ./choices { Choice, Nets, cheapest_that_cancel }
-import ./multiples { Unit, closest, is_rounded, nearest, next_nearest }
+import ./choices { Choice, Nets, Point, Room, can_cancel, cheapest_that_cancel, fill, offers }
+import ./multiples {
+  Span, Unit, closest, is_multiple, is_rounded, multiples_combine, nearest, next_nearest,
+  roundings_are_the_ends, spans_combine,
+}
 
 pub spec fn is_account_rounded(rounded: Account, exact: Account, unit: Unit) -> Bool {
   is_rounded(rounded.opening, exact.opening, unit)
@@ -61,6 +66,12 @@ spec fn are_rounded(rounded: [Account], exact: [Account], unit: Unit) -> Bool {
     }
 }
 
+spec fn is_consistent(region: RegionAccounts) -> Bool {
+  region.actual.is_balanced()
+    and region.recorded.is_balanced()
+    and region.actual.births == region.recorded.births
+}
+
 spec fn all_actual(regions: [RegionAccounts]) -> List<Account> {
   regions.map(region => region.actual)
 }
@@ -72,8 +83,9 @@ spec fn all_recorded(regions: [RegionAccounts]) -> List<Account> {
 // Rounds the regions' accounts. As few openings as possible leave their nearest multiple, and then
 // as few closings.
 pub fn round_accounts(exact: [RegionAccounts], unit: Unit) -> List<RegionAccounts> {
-  proved require every region in exact { region.actual.births == region.recorded.births }
+  proved require every region in exact { is_consistent(region) }
 
+  claim terminates
   claim are_rounded(all_actual(result), all_actual(exact), unit)
     and are_rounded(all_recorded(result), all_recorded(exact), unit)
   claim every region in result { region.actual.births == region.recorded.births }
@@ -96,8 +108,7 @@ pub fn round_accounts(exact: [RegionAccounts], unit: Unit) -> List<RegionAccount
     })
   }
 
-  chosen = cheapest_that_cancel(exact.map(region => choices_for(region, kinds, unit)), unit)
-  prove every at, choice in chosen { is_choice_for(choice, exact[at], kinds, unit) }
+  chosen = choose_roundings(exact, kinds, unit)
 
   // Kinds that are alike are rounded equally well, but ties could have gone different ways.
   are_alike = exact.all(region => region.actual == region.recorded)
@@ -106,31 +117,28 @@ pub fn round_accounts(exact: [RegionAccounts], unit: Unit) -> List<RegionAccount
     recorded: if are_alike { choice.accounts.actual } else { choice.accounts.recorded },
   })
 
-  prove if kinds.actual.do_moves_cancel { do_moves_cancel(all_actual(rounded)) } by {
-    sums_agree(
-      all_actual(rounded),
-      each => each.arrivals - each.departures,
-      chosen,
-      each => each.nets.actual,
-    )
-  }
-
-  prove if kinds.recorded.do_moves_cancel and not are_alike {
-    do_moves_cancel(all_recorded(rounded))
-  } by {
-    sums_agree(
-      all_recorded(rounded),
-      each => each.arrivals - each.departures,
-      chosen,
-      each => each.nets.recorded,
-    )
-  }
-
+  proof nets_are_the_moves(chosen, kinds, rounded)
   prove if are_alike {
     all_actual(exact) == all_recorded(exact) and all_actual(rounded) == all_recorded(rounded)
   }
 
   rounded
+}
+
+// Returns the cheapest rounding of each region with which the moves cancel.
+fn choose_roundings(exact: [RegionAccounts], kinds: Kinds, unit: Unit) -> List<Choice> {
+  proved require every region in exact { is_consistent(region) }
+  proved require kinds.actual.do_moves_cancel == do_moves_cancel(all_actual(exact))
+  proved require kinds.recorded.do_moves_cancel == do_moves_cancel(all_recorded(exact))
+
+  claim result.size == exact.size
+  claim every at, choice in result { is_choice_for(choice, exact[at], kinds, unit) }
+  claim result.sum(each => each.nets.actual) == 0 and result.sum(each => each.nets.recorded) == 0
+
+  choices = exact.map(region => choices_for(region, kinds, unit))
+  spec rooms = exact.map(region => room_of(region, kinds, unit))
+  proof exact_nets_cancel(exact, kinds, rooms)
+  cheapest_that_cancel(choices, proof_only(rooms), unit)
 }
 
 // What's true of all the accounts of one kind, which is actual or recorded.
@@ -178,14 +186,6 @@ fn all_nearest(accounts: [Account], unit: Unit) -> List<Account> {
   rounded
 }
 
-proof fn sums_agree<A: Exact, B: Exact>(a: [A], f: fn(A) -> Int, b: [B], g: fn(B) -> Int) {
-  require a.size == b.size and every at in 0..a.size { f(a[at]) == g(b[at]) }
-
-  claim a.sum(f) == b.sum(g)
-
-  if a.size > 0 { sums_agree(a[..a.size - 1], f, b[..b.size - 1], g) }
-}
-
 spec fn is_choice_for(choice: Choice, exact: RegionAccounts, kinds: Kinds, unit: Unit) -> Bool {
   rounded = choice.accounts
   rounded.actual.is_balanced()
@@ -199,12 +199,23 @@ spec fn is_choice_for(choice: Choice, exact: RegionAccounts, kinds: Kinds, unit:
 
 // Returns the ways to round one region's accounts that give both the same births.
 fn choices_for(exact: RegionAccounts, kinds: Kinds, unit: Unit) -> List<Choice> {
+  proved require is_consistent(exact)
+
   claim every choice in result { is_choice_for(choice, exact, kinds, unit) }
+  claim not result.is_empty() and fill(result, room_of(exact, kinds, unit), unit)
 
   var choices = List<Choice>()
-  recorded_roundings = kinds.recorded.roundings(exact.recorded, unit)
-  for actual in kinds.actual.roundings(exact.actual, unit) {
-    for recorded in recorded_roundings {
+  actuals = kinds.actual.roundings(exact.actual, unit)
+  recordeds = kinds.recorded.roundings(exact.recorded, unit)
+  for i, actual in actuals {
+    invariant every earlier in actuals[..i] { has_pairs_of(choices, kinds, earlier, recordeds) }
+    invariant every choice in choices { is_pair_from(choice, kinds, actuals, recordeds) }
+
+    for j, recorded in recordeds {
+      invariant every earlier in actuals[..i] { has_pairs_of(choices, kinds, earlier, recordeds) }
+      invariant has_pairs_of(choices, kinds, actual, recordeds[..j])
+      invariant every choice in choices { is_pair_from(choice, kinds, actuals, recordeds) }
+
       if actual.births != recorded.births { continue }
       choices.push(Choice {
         accounts: RegionAccounts { actual, recorded },
@@ -215,6 +226,7 @@ fn choices_for(exact: RegionAccounts, kinds: Kinds, unit: Unit) -> List<Choice> 
     }
   }
 
+  proof choices_fill_the_room(choices, kinds, actuals, recordeds, exact, unit)
   choices
 }
 
@@ -230,8 +242,16 @@ fn Kind.roundings(self, exact: Account, unit: Unit) -> List<Account> {
     account.is_balanced() and is_account_rounded(account, exact, unit)
   }
 
+  claim @are_all_roundings(result, exact, unit)
+
   var best = List<Account>()
-  for giving_way in none_giving_way..=all_giving_way {
+  for giving_way in none_giving_way..(all_giving_way + 1) {
+    invariant every account in best { Counts.from(account).round(exact, unit) }
+    invariant every counts: Counts {
+      was_tried = counts.round(exact, unit) and counts.giving_way(exact, unit) < giving_way
+      not was_tried or @finds(@outline(counts), best)
+    }
+
     account = round_account(exact, giving_way, unit)
     if not balances(account) { continue }
 
@@ -250,6 +270,17 @@ fn round_account(exact: Account, giving_way: GivingWay, unit: Unit) -> Account {
   claim is_account_rounded(result, exact, unit)
   claim if giving_way == none_giving_way { is_account_nearest(result, exact, unit) }
 
+  claim Counts.from(result).take_sides(exact, giving_way, unit)
+
+  // No other rounding has the same counts give way.
+  claim every counts: Counts {
+    if counts.round(exact, unit) and counts.giving_way(exact, unit) == giving_way {
+      counts == Counts.from(result)
+    }
+  } by {
+    sides_decide_an_account(counts, Counts.from(result), exact, giving_way, unit)
+  }
+
   Account {
     opening: round_count(exact.opening, (giving_way & 1) != 0, unit),
     births: round_count(exact.births, (giving_way & 2) != 0, unit),
@@ -262,6 +293,7 @@ fn round_account(exact: Account, giving_way: GivingWay, unit: Unit) -> Account {
 
 fn round_count(people: Int, gives_way: Bool, unit: Unit) -> Int {
   claim is_rounded(result, people, unit) and (gives_way or result == closest(people, unit))
+  claim takes_side(result, people, gives_way, unit)
 
   if gives_way { next_nearest(people, unit) } else { nearest(people, unit) }
 }
