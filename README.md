@@ -1,34 +1,83 @@
 # populations
 
-A library for C that ages regional populations month by month through births, deaths and moves. It
-keeps where people actually are apart from where each country's statistics have them living, and
-explains the gap between one country's departures and another's arrivals. It counts whole people,
-gives the same figures on every run, and leaves files and tables to its caller.
+This is a library for C programs that project regional populations month by month, through births,
+deaths and moves.
 
-## Build it, and run the demo
+A country only counts a move as migration once the stay has lasted for its *threshold*, so two
+countries can count the same move differently. The library keeps where people actually are apart
+from where each country's statistics have them living, and it explains the gap between one country's
+departures and another's arrivals. It counts whole people, gives the same figures on every run, and
+leaves files and tables to its caller.
+
+## Run a projection
+
+You describe a scenario, advance it a month at a time, and read each year's figures. In this one, 1%
+of Alda's people leave for Borea each month, and half of them go back after four months. Alda's
+threshold is 12 months, and Borea's is 3.
+
+```c
+#include <inttypes.h>
+#include <stdio.h>
+#include "populations.h"
+
+#define LIST(array) {array, sizeof(array) / sizeof *(array), 0}
+enum { ALDA, BOREA, PERCENT = populations_rate_scale / 100 };
+
+int main(void) {
+  int64_t ages[] = {0}, people[] = {100000}, zero[] = {0};
+  int64_t moves[] = {PERCENT}, returns[] = {0, 0, 0, 50 * PERCENT};
+  populations_Country countries[] = {{.threshold = 12}, {.threshold = 3}};
+  populations_Region regions[] = {
+    {.country = ALDA, .people = LIST(people), .birth_rates = LIST(zero), .death_rates = LIST(zero)},
+    {.country = BOREA, .people = LIST(zero), .birth_rates = LIST(zero), .death_rates = LIST(zero)},
+  };
+  populations_Route routes[] = {
+    {.from = ALDA, .to = BOREA, .move_rates = LIST(moves), .return_rates = LIST(returns)},
+  };
+  populations_Scenario scenario = {LIST(ages), LIST(countries), LIST(regions), LIST(routes)};
+
+  populations_ProjectionOrProblem made = populations_Projection_new(&scenario);
+  if (made.kind != populations_ProjectionOrProblem_ok) return 1;
+  populations_Projection *run = &made.ok;
+  for (int month = 1; month <= 24; month++) {
+    if (populations_Projection_advance_month(run).kind != populations_NothingOrProblem_ok) return 1;
+  }
+
+  populations_Year year = populations_Projection_year(run);
+  populations_Gap gap = year.gaps.data[0];
+  printf("In year 2, %" PRId64 " people moved from Alda to Borea.\n", gap.moves);
+  printf("Alda counted %" PRId64 " departures.\n", gap.departures.counted);
+  printf("Borea counted %" PRId64 " arrivals.\n", gap.arrivals.counted);
+  printf("%" PRId64 " whom Borea counted went back too soon for Alda.\n", gap.arrivals.returned_early);
+  populations_drop_Year(&year);
+  populations_drop_Projection(run);
+}
+```
+
+Save that as example.c in this folder. These commands then build the library, and run the example:
 
     stet release populations.stet --lib c -o out
-    cc -O2 -iquote out hosts/c/batch.c out/populations_rt.c out/libpopulations.a -pthread -o out/batch
-    out/batch
+    cc -O2 -iquote out example.c out/populations_rt.c out/libpopulations.a -pthread -o out/example
+    out/example
 
-[hosts/c/batch.c](hosts/c/batch.c) is a small batch job to start from. It projects three invented
-countries, and [prints](hosts/c/batch.txt) their accounts, populations and gaps. Alda needs a stay
-of 12 months and Borea one of 3, so in the second year:
+```text
+In year 2, 10792 people moved from Alda to Borea.
+Alda counted 5710 departures.
+Borea counted 10786 arrivals.
+5445 whom Borea counted went back too soon for Alda.
+```
 
-    Alda to Borea: 14280 moves, 8877 departures, 13896 arrivals, gap -5019
-       +7670  counted by one country before this year
-       -7509  not yet at the longer threshold
-       -4876  returned early
-         -45  moved on to a third country
-         -38  died
-        -221  already living there, by one threshold
+Two fuller programs build in the same way, and you can copy either one to start from.
+[hosts/c/batch.c](hosts/c/batch.c) is the demo, which projects three countries and
+[prints](hosts/c/batch.txt) their accounts, their populations and every reason for each gap.
+[hosts/c/seasons.c](hosts/c/seasons.c) changes a rate and a threshold as it runs.
 
 **The first year's recorded flows are too low.** Everyone starts settled, so they lack the stays that
 would already have been under way. To avoid that, run some years first and discard them.
 
-## Calling it
+## The calls
 
-Fill in a `populations_Scenario`. Its lists are `{data, size, 0}`, and things are known by their
+A `populations_Scenario` has four lists. Each list is `{data, size, 0}`, and things are known by their
 positions in them. Rates are monthly, in parts of `populations_rate_scale`, which is a billion.
 
 | List | Each item has |
@@ -41,27 +90,21 @@ positions in them. Rates are monthly, in parts of `populations_rate_scale`, whic
 | `populations_…` | What it does |
 |-|-|
 | `Projection_new` | Checks the scenario and starts it, or gives a `Problem`. |
-| `Projection_revise` | Replaces some rates and thresholds from the next month on, or gives a `Problem`. |
 | `Projection_advance_month` | Runs a month, or gives a `Problem` once there are over 10^16 people. |
-| `Projection_populations` | Gives the actual and recorded people, by region and age group. |
-| `Projection_newcomers` | Gives recent arrivals, by region, origin and months since arrival. |
 | `Projection_year` | Gives the year's actual and recorded accounts, and its gaps. Read it after every twelfth month. |
 | `Projection_rounded_year` | Gives the same with its counts rounded to a unit, or a `Problem` if the unit is below 1. |
+| `Projection_populations` | Gives the actual and recorded people, by region and age group. |
+| `Projection_newcomers` | Gives recent arrivals, by region, origin and months since arrival. |
+| `Projection_revise` | Replaces some rates and thresholds from the next month on, or gives a `Problem`. |
 | `Problem_message` | Says what's wrong, and in which country, region or route. |
 
 Free each result with its `populations_drop_…` function. out/populations.h describes every field,
-and [NOTES.md](NOTES.md) has the model's conventions.
+and [NOTES.md](NOTES.md) has the model's rules.
 
-Time and memory grow with the people whose stay is still remembered. That's for a year, or up to the
-longest threshold or return table, so **a very long threshold is slow**, and one that's meant as
-"never" makes each year slower than the last. A scenario of 460 million people, 54 regions, 101 age
-groups and every possible route takes about 2 seconds a month and 1.5 GB. Running out of memory
-aborts the process, unless the call is made in `populations_TRY`.
+### Revising a run
 
-## Revising a run
-
-Before any month, fill in a `populations_Revision` with any number of these. Each replaces what was
-there until it's revised again, and whatever is left out stays.
+Before any month, you can pass a `populations_Revision` with any number of these. Each item replaces
+what was there until it's revised again, and whatever is left out stays.
 
 | List | Each item has |
 |-|-|
@@ -70,110 +113,65 @@ there until it's revised again, and whatever is left out stays.
 | `return_rates` | A `route`, and its `rates` by month of the stay, which can be of any length. |
 | `thresholds` | A `country`, and its `threshold`. |
 
-    populations_RouteRates moves[] = {{.route = 0, .rates = {summer_rates, age_group_count, 0}}};
-    populations_CountryThreshold thresholds[] = {{.country = 0, .threshold = 3}};
-    populations_NothingOrProblem outcome = populations_Projection_revise(projection,
-      &(populations_Revision){.move_rates = {moves, 1, 0}, .thresholds = {thresholds, 1, 0}});
+A revision is refused whole if a scenario couldn't have its values, it names something that doesn't
+exist, or it gives an item twice. One that's taken changes no table until the next month runs. New
+return rates and thresholds then apply to the stays that are under way.
 
-A revision is refused, and changes nothing, if a scenario couldn't have its values, it names
-something that doesn't exist, or it gives an item twice. One that's taken changes no table until the
-next month runs. New return rates and thresholds then apply to the stays that are under way.
+Once a month ends with a stay longer than its route's list of return rates, no later list brings
+those people back. **If a list may grow, pad it with zeros from the start.**
 
-**Return rates that are added later miss those who are already past the old list.** If a route's list
-may grow, pad it with zeros from the start.
+### Rounding for publication
 
-[hosts/c/seasons.c](hosts/c/seasons.c) is a small caller, which builds like the demo. Its route is
-only open in summer, and most workers go back after four months. Alda's threshold falls from 12
-months to 3 as the second year begins, so that year also counts those who had stayed on:
+`populations_Projection_rounded_year(run, 100)` gives the year in hundreds, and doesn't change the
+run. Each count goes to the nearest multiple, and a half goes up. Every region keeps its row, but a
+gap whose counts all come to 0 is left out.
 
-    Year 1: 2970 leave Alda, which records 0. Borea records 2970.
-    Year 2: 2953 leave Alda, which records 3547. Borea records 2953.
-    Year 3: 2934 leave Alda, which records 2934. Borea records 2934.
+Where the nearest multiples wouldn't add up, some counts *give way*, and take the multiple on their
+other side. So every account still balances, moves don't change the total population, a gap's reasons
+add up to it, and a region has the same births in both its accounts. For example, 10,000 people with
+130 births and 55 deaths close at 10,075. In hundreds, that's 100 births, no deaths and 10,100.
 
-Revising every rate of the large scenario above takes about 1% of a month's time. Countries that
-have the same threshold share their records. One whose threshold is revised needs its own, until the
-two agree about everyone again, which can take some years. With all 27 countries apart, that scenario
-takes about twice the time and memory, and no number of revisions adds more records than that.
+In the accounts, as few openings as possible give way, and then as few closings, so it's mostly the
+flows that do. In a gap, only the reasons give way.
 
-## Rounding for publication
+## Limits
 
-Whenever you can ask for the year, you can ask for it in multiples of any unit from 1 up:
+**Time and memory** grow with the people whose stay is still remembered. That's for a year, or up to
+the longest threshold or list of return rates, so a threshold that's meant as "never" makes each year
+slower than the last. A scenario of 460 million people, 54 regions, 101 age groups and every possible
+route takes about 2 seconds a month and 1.5 GB. Revising all its rates adds about 1% to a month, and
+revising all its 27 thresholds can double the time and memory. Running out of memory aborts the
+process, unless the call is made in `populations_TRY`.
 
-    populations_YearOrProblem outcome = populations_Projection_rounded_year(projection, 100);
-    if (outcome.kind == populations_YearOrProblem_failed) stop(&outcome.failed);
-    populations_Year year = outcome.ok;
-    printf("%" PRId64 "\n", year.regions.data[0].actual.closing);  // 12,349 people read 12300.
-    populations_drop_Year(&year);
+**Whole people can't follow the rates exactly.** What's *due* is each month's rate times the people
+it applied to, added up with no rounding. A region's births and deaths, and a route's moves and
+returns, each keep within 3 people of what's due, in every year and over the run. A region's routes
+together keep within 5. Over the run, each flow's age groups and months of a stay keep within 3 too.
+A rate of 0 takes nobody, and a rate of 100% takes everyone, as do routes that add up to 100%. Lots
+decide who is taken, so an origin that's due to lose 566 people is usually within about 25 of that.
 
-Each count in the accounts and gaps goes to the nearest multiple, and a half goes up. A gap whose
-counts all come to 0 is left out, and every region keeps its row. The run doesn't change, and the
-tables by age and the list of newcomers stay exact.
+There are some exceptions:
+- The bounds may give way where rates compete for the last few people of a group, or nobody is left
+  to take. A route makes that up when it next has people, but an age group that has died out can't.
+- A flow's total comes before its age groups and months of a stay. With a handful of people, those
+  have on rare occasions been up to 3.6 people out. If revisions close each of 101 age groups as soon
+  as it's taken from, the last ends up to 4.7 out, and further with more age groups.
+- A route's bound comes before its region's. If revisions close each of over 50 equal routes as soon
+  as it takes someone, the region can pass its 5. It was 12 out with 200 routes, and 51 with 1,000.
+- An age group's bound comes before fair shares. Where newcomers were alone in their age groups, long
+  stays lost up to half as many again as were due at 20% a month. No lean showed at 2.5%.
+- Other sums have no bound. A country's deaths can be far out if it has many small regions that are
+  alike, and so can a gap's small count of those who moved on by many thin routes.
 
-**Where the nearest multiples wouldn't add up, some counts take the multiple on their other side.**
-They're still less than a unit from the exact count. So every account balances, moves don't change
-the total population, and a gap's reasons add up to it. A region's births are the same in its actual
-and recorded accounts, even if one of those must then leave nearest multiples that would have
-balanced.
-
-| | opening | births | deaths | closing |
-|-|-:|-:|-:|-:|
-| Exact | 10,000 | 130 | 55 | 10,075 |
-| The nearest hundreds, which don't balance | 10,000 | 100 | 100 | 10,100 |
-| What you get | 10,000 | 100 | 0 | 10,100 |
-
-- In the accounts, the flows give way first. Across the actual and recorded ones together, as few
-  openings as possible do, and then as few closings. One has to if, say, a region sends 40 people to
-  each of two others and nothing else happens.
-- In a gap, only the reasons give way. Its moves, matched, departures and arrivals are the nearest.
-- **A rounded opening can differ from the last year's rounded closing,** by one unit. So can a flow in
-  an account and the same flow in a gap. Rounded gaps needn't add up to the regions' rounded flows.
-
-## Rounding in a run
-
-What's due is each month's rate times the people it applied to, added up with no rounding. A
-region's births and deaths, and a route's moves and returns, are each within 3 people of what's due,
-in every year and over the run so far. Over the run, so is each of their age groups and each month
-of a stay, however many there are. Those who set out from a region, on all its routes together, are
-within 5 people in every year and over the run. A rate of 0 takes nobody. A rate of 100% takes
-everyone, and so do routes whose rates add up to 100%.
-
-Lots decide who is taken, and they're the same on every run. No origin or length of stay is favored,
-and each one's share is as close as lots make it: where 566 are due, usually within about 25.
-
-**These bounds may give way where rates compete for the last few people of a group, or nobody is
-left to take.** A route that misses out makes it up when it next has people to take. An age group
-whose last people have gone can't, as when a population dies out one person at a time. No group ever
-goes below zero. The bounds held in trials where a dozen routes took up to 100% of a region every
-month, and where 200 took up to 60%.
-
-With a handful of people, an age group or a month of a stay can also slip just past its bound when no
-rates compete. The total comes first, and rounding can't foresee which of them will have people
-again. That happened in 4 of 80,000 trials of tiny populations at high rates, which ran for 50
-years. The worst was 3.6 people out.
-
-Nor can rounding foresee which age groups or routes will have a rate again. The bounds held in
-thousands of trials of seasonal and random revisions, but revisions can work against them:
-- If they set each of 101 age groups to 0 as soon as someone is taken from it, the last ends up to 4.7
-  people out, even in a large region, and further with more age groups. The total comes first here
-  too, and still holds.
-- If they do that to each of over 50 equal routes, the last ones reach their bounds together. Each
-  route keeps its 3, and the region can pass its 5. It was 7 people out with 100 routes, 12 with 200
-  and 51 with 1,000.
-
-**An age group's bound comes before fair shares,** which matters where newcomers are alone in their
-age groups and rates are high. They make up its rounding, and get likelier to be taken the longer they
-stay. At 20% a month, the few who had stayed a year lost up to half as many again as were due. No lean
-showed at 2.5% a month.
-
-**Other sums have no bound of their own.** A sum over many regions, such as a country's deaths, can be
-far out, since small regions that are alike all round the same way. So can a gap's small count of
-those who moved on by many thin routes.
+**Rounded figures needn't agree between tables.** An opening can differ by a unit from the last
+year's closing, and so can a flow in an account from the same flow in a gap. Rounded gaps needn't add
+up to the regions' rounded flows.
 
 ## What's proved
 
-These hold for every call that returns, however a run is revised. Most of the claims are on
-`advance_month`, `revise`, `year` and `rounded_year` in [populations.stet](populations.stet), and on
-`State` in [state.stet](state.stet). They're about the exact figures, apart from the last group.
+These hold for every call that returns, however a run is revised. Most of the claims are in
+[populations.stet](populations.stet) and [state.stet](state.stet). They're about the exact figures,
+apart from the last group.
 
 **People and accounts**
 - Moves don't change the total population. A whole month changes it by just the births minus the
@@ -216,12 +214,12 @@ These hold for every call that returns, however a run is revised. Most of the cl
   - So do its moves, but only until a route out of that region first empties a pool. One newcomer
     can be a whole pool, so in most runs this bound is only tested.
   - If everyone in a pool is considered for moving, each route takes just the number it was given.
-- Each of those bounds is for one region's births or deaths, or for one route. The bound of 5 on a
-  region's routes together is only tested.
 
 **Rounding for publication**
 - A unit is refused just when it's below 1. Asking changes nothing, and the answer depends only on
   the run and the unit.
+- Every year can be rounded by the rules below. The search for that rounding never gets stuck, and
+  always ends. Indexes and overflow are still checked as it runs.
 - The year's number and months are the exact ones, and every region has its row. That every gap with
   something to show has its row, once and in order, is only tested.
 - Every count is a multiple of the unit, and less than one unit from the exact count.
@@ -229,8 +227,7 @@ These hold for every call that returns, however a run is revised. Most of the cl
 - A region's births are the same in its two accounts. If every region's two exact accounts are alike,
   so are the rounded ones.
 - If all the regions' exact arrivals equal their departures, so do the rounded ones. That goes for
-  the actual accounts and for the recorded ones. It's checked on every call, by a search that goes on
-  until they do. That the search always finds a rounding that follows these rules is only tested.
+  the actual accounts and for the recorded ones.
 - A gap's moves, matched, departures and arrivals are the nearest multiples.
 - So are the accounts, if the nearest multiples add up in every region and overall, both as it is and
   as it's recorded. If even one account's don't, as is likely with many regions, no count in the
@@ -238,30 +235,28 @@ These hold for every call that returns, however a run is revised. Most of the cl
 
 ## What's only tested
 
-- Each figure is the right one, where that's not proved above. That includes which reason a stay
-  goes under, those waiting at a year's opening, aging, the tables by age and the list of newcomers.
-  They're compared with a slow model that keeps every person's history. At rates of 0 and 100% it
-  runs by itself, and at those in between it's told how many the library took from each group. Both
-  are run with and without revisions.
-- The bounds of 3 people for moves and returns, and for each age group and month of a stay, and that
-  0 takes nobody and 100% everyone. An audit works out what's due, in populations from a handful to
-  near the limit, in runs of up to 50 years, with routes that compete for up to 100%, and with
-  revisions every month.
-- The bound of 5 for a region's routes together, by the same audit, and in small regions whose many
-  routes open and close.
-- That each origin has its share of deaths and moves, in the first year of a stay and after it.
-- That moves and returns use the rates that the scenario or a revision gave their routes, and who is
-  past returning.
-- Thresholds never change where anyone actually is, on random scenarios and revisions.
-- A revision that repeats what's in force, or is undone before a month runs, changes no later figure.
-- That countries come to share their records again after a threshold is put back.
-- In rounded figures: which counts give way, and that a gap's reasons are the nearest whenever those
-  add up. The number of openings and closings that give way is compared with a full search.
-- Placing a scenario's people at the start, which scenarios and revisions are refused, and the C
-  programs.
+- Every figure is compared with a slow model that keeps each person's history, with and without
+  revisions. That covers which reason a stay goes under, those waiting at a year's opening, aging,
+  who is past returning, the tables by age and the list of newcomers. At rates of 0 and 100% the model
+  runs by itself, and at those in between it's told how many the library took from each group.
+- An audit works out what's due, in populations from a handful to near the limit, for up to 50 years,
+  with routes that compete and with revisions every month. It tests the bounds of 3 people for moves,
+  returns, age groups and months of a stay, the bound of 5 for a region's routes, and the rates of 0
+  and 100%.
+- That moves and returns use the rates that the scenario or a revision gave their routes is tested by
+  the same audit.
+- Long runs test that each origin has its share of deaths and moves, in a stay's first year and after.
+- Random runs test that thresholds never change where anyone actually is, and that a revision changes
+  no later figure if it repeats what's in force or is undone before a month runs.
+- In rounded figures, tests cover which counts give way, and that a gap's reasons are the nearest
+  whenever those add up. The number of openings and closings that give way is compared with a full
+  search.
+- Small examples test how people are placed at the start, which scenarios and revisions are refused,
+  and that a threshold leaves no lasting cost once it's put back. A script runs the C programs,
+  including the one above.
 
-## What's checked at run time
+Indexes, overflow and the order in which groups come to a pool are checked at run time. No valid
+scenario is known to fail those checks, but that every call returns is only tested.
 
-Indexes, overflow, that groups come to a pool youngest first and before it gives anyone, and that a
-year's accounts can be rounded. No valid scenario is known to fail those checks. That every call
-returns is only tested.
+`stet prove --thorough` checks the proofs, and `stet test --thorough --scripts` runs the tests.
+[AGENTS.md](AGENTS.md) says where things are in the code.

@@ -4,8 +4,9 @@ set -eu
 
 stet build --lib c populations.stet -o dist/c
 
+# Takes a program's name, and its folder if that isn't hosts/c.
 compile() {
-  cc -O2 -Wall -Wextra -Werror -iquote dist/c "hosts/c/$1.c" dist/c/populations_rt.c \
+  cc -O2 -Wall -Wextra -Werror -iquote dist/c "${2:-hosts/c}/$1.c" dist/c/populations_rt.c \
     dist/c/libpopulations.a -pthread -o "dist/$1"
 }
 
@@ -19,6 +20,16 @@ diff hosts/c/batch.txt dist/batch.txt
 compile seasons
 dist/seasons > dist/seasons.txt
 diff hosts/c/seasons.txt dist/seasons.txt
+
+# README.md's example has to print what it shows.
+readme_block() {
+  awk -v opening='```'"$1" '$0 == "```" { inside = 0 } inside; $0 == opening { inside = 1 }' README.md
+}
+
+readme_block c > dist/example.c
+compile example dist
+dist/example > dist/example.txt
+readme_block text | diff - dist/example.txt
 
 compile undo_test
 dist/undo_test
