@@ -82,6 +82,7 @@ pub fn cheapest_that_cancel(
 
   var search = Search.new(choices)
   while search.total.actual != 0 or search.total.recorded != 0 {
+    // No step goes missing from the heaps, so one that's open is always found.
     invariant search.is_among(choices) and search.steps.are_complete(choices, search.chosen)
     decreases search.total.point().size()
 

@@ -208,13 +208,9 @@ fn choices_for(exact: RegionAccounts, kinds: Kinds, unit: Unit) -> List<Choice> 
   actuals = kinds.actual.roundings(exact.actual, unit)
   recordeds = kinds.recorded.roundings(exact.recorded, unit)
   for i, actual in actuals {
-    invariant every earlier in actuals[..i] { has_pairs_of(choices, kinds, earlier, recordeds) }
-    invariant every choice in choices { is_pair_from(choice, kinds, actuals, recordeds) }
-
     for j, recorded in recordeds {
       invariant every earlier in actuals[..i] { has_pairs_of(choices, kinds, earlier, recordeds) }
       invariant has_pairs_of(choices, kinds, actual, recordeds[..j])
-      invariant every choice in choices { is_pair_from(choice, kinds, actuals, recordeds) }
 
       if actual.births != recorded.births { continue }
       choices.push(Choice {
@@ -246,7 +242,6 @@ fn Kind.roundings(self, exact: Account, unit: Unit) -> List<Account> {
 
   var best = List<Account>()
   for giving_way in none_giving_way..(all_giving_way + 1) {
-    invariant every account in best { Counts.from(account).round(exact, unit) }
     invariant every counts: Counts {
       was_tried = counts.round(exact, unit) and counts.giving_way(exact, unit) < giving_way
       not was_tried or @finds(@outline(counts), best)

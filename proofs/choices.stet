@@ -119,7 +119,6 @@ proof fn a_room_has_steps(room: Room, point: Point, path: Path, unit: Unit) {
   claim if point.at(path.to) < room.exact.at(path.to) { direct or second_leg }
   claim if first_leg and second_leg { direct }
 
-  multiples_combine(point.actual, point.recorded, unit)
   a_span_has_steps(room.actual, point.actual, unit)
   a_span_has_steps(room.recorded, point.recorded, unit)
   a_span_has_steps(room.difference, point.actual - point.recorded, unit)
@@ -140,10 +139,6 @@ proof fn a_region_has_steps(own: [Choice], choice: Choice, room: Room, path: Pat
   claim if choice.nets.point().at(path.to) < room.exact.at(path.to) { direct or second_leg }
   claim if first_leg and second_leg { direct }
 
-  unfold fill(own, room, unit)
-  prove direct == room.allows(choice.nets.point().after(path.from, path.to, unit), unit)
-  prove first_leg == room.allows(choice.nets.point().after(path.from, path.via, unit), unit)
-  prove second_leg == room.allows(choice.nets.point().after(path.via, path.to, unit), unit)
   a_room_has_steps(room, choice.nets.point(), path, unit)
 }
 
@@ -235,10 +230,7 @@ proof fn a_path_leads_nearer(
 
   claim total.after(path.from, path.to, unit).size() < total.size()
 
-  prove every region, choice in search.chosen { rooms[region].allows(choice.nets.point(), unit) }
   nets_add_up_in_units(search.chosen, unit)
-  multiples_combine(total.actual, 0, unit)
-  multiples_combine(total.recorded, 0, unit)
 }
 
 proof fn nets_add_up_in_units(chosen: [Choice], unit: Unit) {
@@ -252,7 +244,5 @@ proof fn nets_add_up_in_units(chosen: [Choice], unit: Unit) {
   if chosen.last() is some(last) {
     earlier = chosen[..chosen.size - 1]
     nets_add_up_in_units(earlier, unit)
-    multiples_combine(earlier.sum(each => each.nets.actual), last.nets.actual, unit)
-    multiples_combine(earlier.sum(each => each.nets.recorded), last.nets.recorded, unit)
   }
 }

@@ -68,11 +68,6 @@ proof fn a_side_decides_a_count(a: Int, b: Int, people: Int, gives_way: Bool, un
   claim if takes_side(a, people, gives_way, unit) and takes_side(b, people, gives_way, unit) {
     a == b
   }
-
-  roundings_are_the_ends(a, people, unit)
-  roundings_are_the_ends(b, people, unit)
-  roundings_are_the_ends(closest(people, unit), people, unit)
-  multiples_combine(Span.around(people, unit).low, Span.around(people, unit).high, unit)
 }
 
 proof fn sides_decide_an_account(
@@ -88,12 +83,6 @@ proof fn sides_decide_an_account(
   claim a == b
 
   unfold a.giving_way(exact, unit)
-  prove ((giving_way & 1) != 0) == (a.opening != closest(exact.opening, unit))
-  prove ((giving_way & 2) != 0) == (a.births != closest(exact.births, unit))
-  prove ((giving_way & 4) != 0) == (a.deaths != closest(exact.deaths, unit))
-  prove ((giving_way & 8) != 0) == (a.arrivals != closest(exact.arrivals, unit))
-  prove ((giving_way & 16) != 0) == (a.departures != closest(exact.departures, unit))
-  prove ((giving_way & 32) != 0) == (a.closing != closest(exact.closing, unit))
   prove a.take_sides(exact, giving_way, unit)
 }
 
@@ -145,6 +134,8 @@ proof fn limits_are_multiples(kind: Kind, exact: Account, unit: Unit) {
   claim limits_of(exact, unit).are_in(unit) and kind.limits(exact, unit).are_in(unit)
 
   (closing, deaths) = (Span.around(exact.closing, unit), Span.around(exact.deaths, unit))
+
+  // Each limit is a sum or a difference of multiples.
   spans_combine(Span.around(exact.arrivals, unit), Span.around(exact.departures, unit), unit)
   spans_combine(closing, deaths, unit)
   spans_combine(closing.plus(deaths), Span.around(exact.opening, unit), unit)
@@ -179,7 +170,6 @@ proof fn a_rounding_is_allowed(kind: Kind, counts: Counts, exact: Account, unit:
   claim kind.limits(exact, unit).allow(kind.outline(counts), unit)
 
   rounding_is_by_spans(counts, exact, unit)
-  multiples_combine(counts.arrivals, counts.departures, unit)
 }
 
 // Returns a rounding that has an outline, if the account's limits allow it.
@@ -208,6 +198,8 @@ proof fn limits_can_be_met(outline: Outline, exact: Account, unit: Unit) {
 
   counts = counts_with(outline, exact, unit)
   (gain, ever_there) = (outline.births + outline.net, counts.closing + counts.deaths)
+
+  // These follow `counts_with`, to show that each count in it is a multiple.
   multiples_combine(outline.net, Span.around(exact.departures, unit).high, unit)
   multiples_combine(counts.arrivals, outline.net, unit)
   multiples_combine(outline.births, outline.net, unit)
@@ -234,7 +226,6 @@ proof fn what_is_allowed_is_a_rounding(kind: Kind, outline: Outline, exact: Acco
     net = max(limits.net.low, limits.gain.low - births)
     limits_are_multiples(kind, exact, unit)
     multiples_combine(limits.gain.low, births, unit)
-    multiples_combine(births, net, unit)
     multiples_combine(net, limits.net.high, unit)
     multiples_combine(births + net, limits.gain.high, unit)
     limits_can_be_met(Outline { births, net }, exact, unit)
@@ -261,7 +252,6 @@ proof fn roundings_fill_the_limits(kind: Kind, accounts: [Account], exact: Accou
 
   claim kind.fills(accounts, limits, unit) and limits.have(kind.outline(Counts.from(exact)))
 
-  limits_are_multiples(kind, exact, unit)
   prove every account in accounts { limits.allow(kind.outline(Counts.from(account)), unit) } by {
     a_rounding_is_allowed(kind, Counts.from(account), exact, unit)
   }
@@ -396,6 +386,7 @@ proof fn pairs_fill_the_room(
 
   claim fill(choices, room, unit) and not choices.is_empty()
 
+  // The room's limits are multiples, so its corners are nets that it allows.
   spans_combine(actual.gain, actual.births, unit)
   spans_combine(recorded.gain, recorded.births, unit)
   spans_combine(actual.gain, recorded.gain, unit)
@@ -406,10 +397,13 @@ proof fn pairs_fill_the_room(
   } by {
     a_room_has_births(point, actual, recorded, exact, unit)
     shared = births_for(point, actual, recorded)
+
+    // Each account has a rounding with those births, and the two were paired.
     prove kinds.actual.finds(Outline { births: shared, net: point.actual }, actuals)
     prove kinds.recorded.finds(Outline { births: shared, net: point.recorded }, recordeds)
   }
 
+  // So there is at least one choice.
   prove offers(choices, lowest_in(room))
 }
 
@@ -432,7 +426,6 @@ proof fn choices_fill_the_room(
   (actual, recorded) =
     (kinds.actual.limits(exact.actual, unit), kinds.recorded.limits(exact.recorded, unit))
   nets = room_of(exact, kinds, unit).exact
-  prove room_of(exact, kinds, unit) == room_between(actual, recorded, nets)
   pairs_fill_the_room(
     choices, kinds, actuals, recordeds, actual, recorded, exact.actual.births, nets, unit,
   )
@@ -478,20 +471,11 @@ proof fn nets_are_the_moves(chosen: [Choice], kinds: Kinds, rounded: [RegionAcco
   claim if kinds.actual.do_moves_cancel
       and (every at, each in chosen { each.nets.actual == kinds.actual.net(actual[at]) }) {
     do_moves_cancel(actual)
-  } by {
-    sums_agree(actual, each => each.arrivals - each.departures, chosen, each => each.nets.actual)
   }
 
   claim if kinds.recorded.do_moves_cancel
       and (every at, each in chosen { each.nets.recorded == kinds.recorded.net(recorded[at]) }) {
     do_moves_cancel(recorded)
-  } by {
-    sums_agree(
-      recorded,
-      each => each.arrivals - each.departures,
-      chosen,
-      each => each.nets.recorded,
-    )
   }
 }
 

@@ -14,8 +14,6 @@ pub proof fn multiples_combine(a: Int, b: Int, unit: Unit) {
 
   claim is_multiple(a + b, unit) and is_multiple(a - b, unit)
   claim a == b or a + unit <= b or b + unit <= a
-
-  multiples_add_up(a, b, unit)
 }
 
 pub spec data Span { low: Int, high: Int }
@@ -33,10 +31,6 @@ pub proof fn a_span_has_steps(span: Span, number: Int, unit: Unit) {
   claim is_multiple(number + unit, unit) and is_multiple(number - unit, unit)
   claim number >= span.high or number + unit <= span.high
   claim number <= span.low or number - unit >= span.low
-
-  multiples_combine(number, unit, unit)
-  multiples_combine(number, span.low, unit)
-  multiples_combine(number, span.high, unit)
 }
 
 // Returns the multiples on either side of a count. They're the same if the count is one.
@@ -54,12 +48,6 @@ pub proof fn roundings_are_the_ends(rounded: Int, people: Int, unit: Unit) {
 
   claim is_rounded(rounded, people, unit) == (is_multiple(rounded, unit) and span.has(rounded))
   claim is_rounded(rounded, people, unit) == (rounded == span.low or rounded == span.high)
-
-  multiples_combine(span.low, span.high, unit)
-  if is_multiple(rounded, unit) {
-    multiples_combine(rounded, span.low, unit)
-    multiples_combine(rounded, span.high, unit)
-  }
 }
 
 // These two return the sums, and the differences, of a number from each span.
@@ -79,9 +67,4 @@ pub proof fn spans_combine(a: Span, b: Span, unit: Unit) {
   require a.is_in(unit), b.is_in(unit)
 
   claim a.plus(b).is_in(unit) and a.minus(b).is_in(unit)
-
-  multiples_combine(a.low, b.low, unit)
-  multiples_combine(a.low, b.high, unit)
-  multiples_combine(a.high, b.low, unit)
-  multiples_combine(a.high, b.high, unit)
 }
